@@ -1,0 +1,27 @@
+// The consortium's libraries.
+import ../../src/libraries
+import ./layout { Layout }
+
+view LibrariesScreen() at "/libraries" in Layout {
+  live listed = await Server.libraries.list()
+
+  <title>"Libraries"</title>
+  <h1>"Libraries"</h1>
+  <ul class="list">
+    for library in @listed { <li class="library-name">{library.name}</li> }
+  </ul>
+  <NewLibraryForm/>
+}
+
+view NewLibraryForm() {
+  <form
+    class="row"
+    on.submit={
+      _ = await Server.libraries.add(form)
+      form.reset()
+    }
+  >
+    <div><input name="name" aria-label="New library" placeholder="Library's name" required/></div>
+    <button class="primary">"Add library"</button>
+  </form>
+}
