@@ -1,18 +1,14 @@
 // The consortium's libraries.
 import calls
 import unicode
-import extra/text_order
 import server/backend { Staff, Tx, User }
+import ./access { NamedLibrary }
 import ./state { State }
 
 pub type LibraryName = state.LibraryName
 
-pub data Library { key id: Text, name: LibraryName }
-
-export query list(_: User, db: State) -> List<Library> {
-  var libraries = db.libraries.all().map(row => Library { id: row.key(), name: row.value().name })
-  text_order.sort_by(edit libraries, library => library.name)
-  libraries
+export query names(user: User, db: State) -> List<NamedLibrary> {
+  access.libraries(db, access.viewer(db, user))
 }
 
 export mutation add(_: Staff, edit db: State, edit tx: Tx, name: LibraryName) -> Text {

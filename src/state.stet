@@ -26,6 +26,9 @@ pub type State {
   // By user id. Show these to others, and not email addresses.
   pub names: store.Table<Text, UserName> = store.Table(),
   pub libraries: store.Table<Text, Library, store.InMemory, LibraryIndexes> = store.Table(),
+
+  // The id of the library that each person answers for, by user id.
+  pub placements: store.Table<Text, Text> = store.Table(),
 }
 
 pub State is store.Tables
@@ -37,27 +40,30 @@ pub const store_options: saved_state.Options = saved_state.Options {
   members: members.Options {
     token_transport: :cookie,
     names: :confirmed_emails,
-    // So that an admin who leaves can be removed by another. Any admin can then demote or disable
-    // the rest, so say that in your README.
-    top_role: Role.admin.rank(),
+    top_role: Role.coordinator.rank(),  // so that one who leaves can be removed by another
   },
 }
 
 pub State is saved_state.Stored {
   keeps_members = true
   keeps_jobs = true
-  staff_role = Role.staff.rank()  // The lowest rank for an export that takes `Staff`.
+  staff_role = Role.coordinator.rank()
 
-  // This runs after every change, whichever mutation, job or sign-up made it. If a rule is broken,
-  // nothing is saved. To add a rule, copy one of these, and test it in state.tests.
+  // This runs after every change. If a rule is broken, nothing is saved. Each `proved require` has
+  // the prover show that no mutation can break that rule, including any that's added later.
   fn rules(before: State, after: State, edit tx: saved_state.Tx) {
-    // A new table won't compile until it's listed here. Give it a rule, or write `name: _`.
-    State { names, libraries: _ } = after
+    State { names, libraries, placements } = after
+    is_coordinator = tx.role >= Role.coordinator.rank()
 
     only_own_name = names.all_changes(before.names, (member_id, _, _) => member_id == tx.user_id)
-    tx.guard_rule(
-      "only staff can set someone else's name",
-      only_own_name or tx.role >= Role.staff.rank(),
+    tx.guard_rule("only a coordinator sets someone else's name", only_own_name or is_coordinator)
+
+    same_members = libraries.all_changes(before.libraries, (_, _, _) => false)
+      and placements.all_changes(before.placements, (_, _, _) => false)
+    kept_members = tx.keeps_rule(
+      "only a coordinator lists libraries and places people",
+      same_members or is_coordinator,
     )
+    proved require kept_members
   }
 }

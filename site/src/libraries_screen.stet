@@ -1,9 +1,9 @@
 // The consortium's libraries.
 import ../../src/libraries
-import ./layout { Layout }
+import ./shell { Shell }
 
-view LibrariesScreen() at "/libraries" in Layout {
-  live listed = await Server.libraries.list()
+view LibrariesScreen() at "/libraries" in Shell {
+  live listed = await Server.libraries.names()
 
   <title>"Libraries"</title>
   <h1>"Libraries"</h1>

@@ -1,11 +1,9 @@
 // The first screen.
-import ../../src/account
-import ./layout { Layout }
+import ../../src/libraries
+import ./shell { Shell }
 
-view OverviewScreen() at "/" in Layout {
-  live name = await Server.account.my_name()
+view OverviewScreen() at "/" in Shell {
+  live listed = await Server.libraries.names()
 
-  <h1>"Welcome, {@name}"</h1>
-  <a href="/libraries">"Libraries"</a>
-  <button on.click={Server.sign_out("/")}>"Sign out"</button>
+  <h1>"A consortium of {@listed.size.with_noun("library", "libraries")}"</h1>
 }

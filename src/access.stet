@@ -1,0 +1,36 @@
+// Who may see and do what. Queries get their rows from these functions, and don't test the user
+// themselves. An export that's only for coordinators takes `Staff`.
+import calls
+import extra/text_order
+import server/backend { User }
+import ./roles { Role }
+import ./state { LibraryName, State }
+
+// Someone who belongs to the consortium. Only this module can make one.
+pub check Viewer { pub readonly library_id: Text?, pub readonly is_coordinator: Bool }
+
+pub fn viewer(db: State, user: User) -> Viewer {
+  claim succeeds == (user.role >= Role.coordinator.rank() or db.placements.row(user.id) is not none)
+  claim if succeeds {
+    result.library_id == db.placements.row(user.id)
+      and result.is_coordinator == (user.role >= Role.coordinator.rank())
+  }
+
+  library_id = db.placements.get(user.id)
+  is_coordinator = user.role >= Role.coordinator.rank()
+  if library_id is none and not is_coordinator {
+    fail calls.forbidden("The coordinator hasn't placed you at a library yet.")
+      .with_code("not_placed")
+  }
+
+  Viewer { library_id, is_coordinator }
+}
+
+pub data NamedLibrary { key id: Text, name: LibraryName }
+
+// Returns them in alphabetical order.
+pub fn libraries(db: State, _viewer: Viewer) -> List<NamedLibrary> {
+  var named = db.libraries.all().map(row => NamedLibrary { id: row.key(), name: row.value().name })
+  text_order.sort_by(edit named, library => library.name)
+  named
+}
