@@ -1,0 +1,85 @@
+// What each library has said about one title, and what it may say next. These are plain values,
+// with no idea of who is signed in.
+
+pub type Copies = Int where 1 <= it <= 99, "Enter a number of copies from 1 to 99."
+
+pub type Choice = keep | wish_to_discard | not_held
+
+// `relied_on` is the title's minimum when the discard was cleared.
+pub type Holding = answered(choice: Choice, year: Int) | discarded(relied_on: Copies, year: Int)
+
+// A library that has never answered has no entry.
+pub data Holdings { minimum: Copies, by_library: Map<Text, Holding> = Map() }
+
+pub type Refusal = already_discarded | promise_is_needed | not_wished | too_few_promises
+
+pub fn Holdings.has_discard(self) -> Bool {
+  @by_library.any((_, holding) => holding is :discarded(_, _))
+}
+
+pub fn Holdings.choice_in(self, library: Str, year: Int) -> Choice? {
+  match @by_library.get(library) {
+    some(:answered(choice, given)) if given == year => choice
+    else => none
+  }
+}
+
+// Whether the title would have its minimum without this library's set.
+pub fn Holdings.can_spare(self, library: Str, year: Int) -> Bool {
+  @by_library.count((id, holding) => id != library and holding == :answered(:keep, year))
+    >= @minimum
+}
+
+// Whether a discard relies on this library's promise, which may be from an earlier year.
+pub fn Holdings.is_bound(self, library: Str, year: Int) -> Bool {
+  @by_library.get(library) is some(:answered(:keep, _))
+    and @has_discard()
+    and not @can_spare(library, year)
+}
+
+pub fn Holdings.answer(edit self, library: Str, choice: Choice, year: Int) {
+  spec was = old self
+  spec is_gone = was.by_library.get(library) is some(:discarded(_, _))
+  spec is_withdrawal = was.by_library.get(library) is some(:answered(:keep, _)) and choice != :keep
+  spec is_relied_on = any _, holding in was.by_library { holding is :discarded(_, _) }
+  claim fails
+    == (is_gone or (is_withdrawal and is_relied_on and others(was, library, year) < was.minimum))
+  claim if succeeds { changes_only(was, self, library, :answered(choice, year)) }
+  claim if fails { identical(self, was) }
+
+  if @by_library.get(library) is some(:discarded(_, _)) { fail Refusal.already_discarded }
+  if choice != :keep and @is_bound(library, year) { fail Refusal.promise_is_needed }
+  @by_library[library] = :answered(choice, year)
+}
+
+pub fn Holdings.discard(edit self, library: Str, year: Int) {
+  spec was = old self
+  spec is_wished = was.by_library.get(library) == some(:answered(:wish_to_discard, year))
+  claim succeeds == (is_wished and others(was, library, year) >= was.minimum)
+  claim if succeeds {
+    changes_only(was, self, library, :discarded(was.minimum, year))
+  }
+
+  claim if fails { identical(self, was) }
+
+  // Nobody throws out the last copy.
+  claim if succeeds {
+    any id, holding in @by_library { id != library and holding == :answered(:keep, year) }
+  }
+
+  if @by_library.get(library) is some(:discarded(_, _)) { fail Refusal.already_discarded }
+  if @choice_in(library, year) != :wish_to_discard { fail Refusal.not_wished }
+  if not @can_spare(library, year) { fail Refusal.too_few_promises }
+  @by_library[library] = :discarded(@minimum, year)
+}
+
+// How many other libraries have promised in that year.
+spec fn others(holdings: Holdings, library: Str, year: Int) -> Int {
+  holdings.by_library.count((id, holding) => id != library and holding == :answered(:keep, year))
+}
+
+spec fn changes_only(was: Holdings, now: Holdings, library: Str, holding: Holding) -> Bool {
+  now.minimum == was.minimum and now.by_library.get(library) == holding and every id: Text {
+    id == library or now.by_library.get(id) == was.by_library.get(id)
+  }
+}

@@ -1,0 +1,48 @@
+// The brief's rules, as tests of one title's holdings before and after a change. `State.rules` runs
+// them on whatever is about to be saved. They call nothing in holdings.stet, so that a mistake
+// there can't be repeated here.
+import ./holdings { Holdings }
+
+// Only `library`'s entry has changed, and it's dated `year`.
+pub fn speaks_for_itself(was: Holdings, now: Holdings, library: Text?, year: Int) -> Bool {
+  was.by_library.all((id, _) => now.by_library.has(id))
+    and now.by_library.all((id, holding) => {
+      given = match holding { :answered(_, dated) | :discarded(_, dated) => dated }
+      was.by_library.get(id) == holding or (library == id and given == year)
+    })
+}
+
+pub fn discards_are_cleared(was: Holdings, now: Holdings, year: Int) -> Bool {
+  now.by_library.all((id, holding) => {
+    :discarded(relied_on, _) = holding else return true
+    was.by_library.get(id) == holding or (relied_on == now.minimum and is_covered(now, year))
+  })
+}
+
+pub fn withdrawals_leave_enough(was: Holdings, now: Holdings, year: Int) -> Bool {
+  is_relied_on = now.by_library.any((_, holding) => holding is :discarded(_, _))
+  is_withdrawn = was.by_library.any((id, holding) => {
+    holding is :answered(:keep, _) and now.by_library.get(id) is not some(:answered(:keep, _))
+  })
+
+  not (is_relied_on and is_withdrawn) or is_covered(now, year)
+}
+
+pub fn discards_are_final(was: Holdings, now: Holdings) -> Bool {
+  was.by_library.all((id, holding) => {
+    holding is not :discarded(_, _) or now.by_library.get(id) == holding
+  })
+}
+
+// Neither the standing promises nor the minimum is below what any discard relied on.
+pub fn backs_its_discards(holdings: Holdings) -> Bool {
+  standing = holdings.by_library.count((_, holding) => holding is :answered(:keep, _))
+  holdings.by_library.all((_, holding) => {
+    :discarded(relied_on, _) = holding else return true
+    relied_on <= standing and relied_on <= holdings.minimum
+  })
+}
+
+fn is_covered(holdings: Holdings, year: Int) -> Bool {
+  holdings.by_library.count((_, holding) => holding == :answered(:keep, year)) >= holdings.minimum
+}
