@@ -3,6 +3,7 @@
 import calls
 import extra/text_order
 import server/backend { User }
+import ./journal { Journal }
 import ./roles { Role }
 import ./state { LibraryName, State }
 
@@ -34,3 +35,9 @@ pub fn libraries(db: State, _viewer: Viewer) -> List<NamedLibrary> {
   text_order.sort_by(edit named, library => library.name)
   named
 }
+
+pub fn title(db: State, _viewer: Viewer, id: Str) -> Journal {
+  db.journals.get(id) else fail missing_title()
+}
+
+pub fn missing_title() -> calls.CallError { calls.not_found("That title is no longer listed.") }

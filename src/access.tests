@@ -14,6 +14,7 @@ test "each route keeps users apart" with scenarios {
     :shared("/_calls/account/join"),
     :shared("/_calls/reset/*"),
     :shared("/_calls/libraries/*"),
+    :shared("/_calls/catalog/*"),
   ])
 }
 
@@ -42,7 +43,11 @@ fn set_up_users(name: Str) -> Customer {
   Customer {
     people: [user],
     staff: [copy admin],  // They may see every user's data.
-    staff_only: ["/_calls/people/*", "/_calls/libraries/add"],
+    staff_only: [
+      "/_calls/people/*",
+      "/_calls/libraries/add",
+      "/_calls/catalog/* except /_calls/catalog/listing",
+    ],
     refused: [(signed_out, "/_calls/account/me")],
     leavers: [(leaver, admin.new_call(Server.people.set_disabled(leaver_id, true)))],
   }

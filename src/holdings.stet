@@ -73,6 +73,14 @@ pub fn Holdings.discard(edit self, library: Str, year: Int) {
   @by_library[library] = :discarded(@minimum, year)
 }
 
+pub fn Holdings.set_minimum(edit self, minimum: Copies) {
+  if @by_library.any((_, holding) => holding is :discarded(relied_on, _) and relied_on > minimum) {
+    fail Refusal.promise_is_needed
+  }
+
+  @minimum = minimum
+}
+
 // How many other libraries have promised in that year.
 spec fn others(holdings: Holdings, library: Str, year: Int) -> Int {
   holdings.by_library.count((id, holding) => id != library and holding == :answered(:keep, year))

@@ -5,11 +5,13 @@ import ./holdings { Holdings }
 
 // Only `library`'s entry has changed, and it's dated `year`.
 pub fn speaks_for_itself(was: Holdings, now: Holdings, library: Text?, year: Int) -> Bool {
-  was.by_library.all((id, _) => now.by_library.has(id))
-    and now.by_library.all((id, holding) => {
-      given = match holding { :answered(_, dated) | :discarded(_, dated) => dated }
-      was.by_library.get(id) == holding or (library == id and given == year)
-    })
+  was.by_library.all((id, _) => now.by_library.has(id)) and now.by_library.all((id, holding) => {
+    given = match holding {
+      :answered(_, dated) | :discarded(_, dated) => dated
+    }
+
+    was.by_library.get(id) == holding or (library == id and given == year)
+  })
 }
 
 pub fn discards_are_cleared(was: Holdings, now: Holdings, year: Int) -> Bool {

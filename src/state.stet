@@ -1,10 +1,14 @@
 // What the server saves, and the rules that it follows. Rows are held in memory, and each change is
 // synced to a log on disk before the reply is sent.
+import time
 import unicode
 import server/members
 import server/saved_state
 import server/store
+import ./holdings { Holdings }
+import ./journal { Journal, JournalIndexes }
 import ./roles { Role }
+import ./safeguards
 
 // A form shows the message that follows each `where`.
 pub type UserName = Text
@@ -22,6 +26,8 @@ pub LibraryIndexes is store.Indexes<Text, Library> {
   }
 }
 
+pub data Questionnaire { year: Int, due: time.Date }
+
 pub type State {
   // By user id. Show these to others, and not email addresses.
   pub names: store.Table<Text, UserName> = store.Table(),
@@ -29,9 +35,15 @@ pub type State {
 
   // The id of the library that each person answers for, by user id.
   pub placements: store.Table<Text, Text> = store.Table(),
+
+  pub journals: store.Table<Text, Journal, store.InMemory, JournalIndexes> = store.Table(),
+  pub questionnaire: Questionnaire? = none,  // the one that's open
 }
 
 pub State is store.Tables
+
+// This is 0 until the first questionnaire opens, and no answer has that date.
+pub fn State.year(self) -> Int { @questionnaire?.year else 0 }
 
 pub const database = saved_state.Database<State>.new()
 
@@ -52,7 +64,7 @@ pub State is saved_state.Stored {
   // This runs after every change. If a rule is broken, nothing is saved. Each `proved require` has
   // the prover show that no mutation can break that rule, including any that's added later.
   fn rules(before: State, after: State, edit tx: saved_state.Tx) {
-    State { names, libraries, placements } = after
+    State { names, libraries, placements, journals, questionnaire } = after
     is_coordinator = tx.role >= Role.coordinator.rank()
 
     only_own_name = names.all_changes(before.names, (member_id, _, _) => member_id == tx.user_id)
@@ -65,5 +77,69 @@ pub State is saved_state.Stored {
       same_members or is_coordinator,
     )
     proved require kept_members
+
+    same_terms = questionnaire == before.questionnaire
+      and journals.all_changes(before.journals, (_, was, now) => has_same_terms(was, now))
+    kept_terms = tx.keeps_rule(
+      "only a coordinator lists titles, sets minimums and opens a year",
+      same_terms or is_coordinator,
+    )
+    proved require kept_terms
+
+    year = after.year()
+    kept_order = tx.keeps_rule("an earlier year is never reopened", year >= before.year())
+    proved require kept_order
+
+    own_library = before.placements.get(tx.user_id)
+    own_answers = journals.all_changes(before.journals, (_, was, now) => {
+      listed = now else return true  // Removing a title takes its answers with it.
+      safeguards.speaks_for_itself(holdings_of(was), listed.holdings, own_library, year)
+    })
+
+    kept_own_answers =
+      tx.keeps_rule("only a library answers for itself, and for this year", own_answers)
+    proved require kept_own_answers
+
+    cleared =
+      all_holdings(before, after, (was, now) => safeguards.discards_are_cleared(was, now, year))
+    kept_cleared = tx.keeps_rule("a discard needs enough promises from this year", cleared)
+    proved require kept_cleared
+
+    enough_left =
+      all_holdings(before, after, (was, now) => safeguards.withdrawals_leave_enough(was, now, year))
+    kept_enough_left =
+      tx.keeps_rule("after a discard, no withdrawal goes below the minimum", enough_left)
+    proved require kept_enough_left
+
+    final = all_holdings(before, after, (was, now) => safeguards.discards_are_final(was, now))
+    kept_final = tx.keeps_rule("a discard is final", final)
+    proved require kept_final
+  }
+
+  // A new release also runs this on all the rows that it starts with, as if each were being added.
+  fn invariants(before: State, after: State, edit checks: saved_state.Checks) {
+    backed = all_holdings(before, after, (was, now) => {
+      safeguards.backs_its_discards(now) or not safeguards.backs_its_discards(was)
+    })
+
+    kept_backed = checks.keeps_rule("a discard keeps as many promises as it relied on", backed)
+    proved require kept_backed
   }
 }
+
+fn has_same_terms(old_journal: Journal?, new_journal: Journal?) -> Bool {
+  (some(was), some(now)) = (old_journal, new_journal) else return false
+  (was.title, was.issn, was.length, was.holdings.minimum)
+    == (now.title, now.issn, now.length, now.holdings.minimum)
+}
+
+// Tests each journal that has changed.
+fn all_holdings(before: State, after: State, rule: fn(Holdings, Holdings) -> Bool) -> Bool {
+  after.journals.all_changes(
+    before.journals,
+    (_, was, now) => rule(holdings_of(was), holdings_of(now)),
+  )
+}
+
+// A journal that isn't listed yet, or any longer, has no answers.
+fn holdings_of(row: Journal?) -> Holdings { row?.holdings else Holdings { minimum: 1 } }

@@ -1,24 +1,107 @@
-// These tests break each rule in `State.rules` on purpose. The mutations never do, so nothing else
-// would notice if a rule were weakened or removed.
+// These tests break each rule on purpose. The mutations never do, so nothing else would notice if a
+// rule were weakened or removed.
+import ./holdings { Holding }
 
-// Returns whether the rules let `user_id` make this edit.
-fn is_allowed(user_id: Str, role: Int = 0, make_edit: fn(edit State)) -> Bool {
-  before = State {}
-  var after = copy before, tx = saved_state.fake_tx(user_id, Moment.epoch(), role)
+const promise = Holding.answered(:keep, 2027)
+const wish = Holding.answered(:wish_to_discard, 2027)
+
+// Each title needs two copies. Cedar has discarded Mind, relying on Alder and Birch. It would like
+// to discard Isis too, but Birch's promise of that is last year's. Each library has a user with its
+// id.
+fn consortium() -> State {
+  due = time.Date.of(2027, 6, 1) else panic("that's a date")
+  var db = State { questionnaire: Questionnaire { year: 2027, due } }
+  for id in ["alder", "birch", "cedar", "dogwood"] { db.placements.put(id, id) }
+  for title in ["Mind", "Isis"] {
+    db.journals.put(title, Journal {
+      title,
+      issn: none,
+      length: 1,
+      holdings: Holdings { minimum: 2 },
+    })
+
+    force(edit db, title, "alder", promise)
+  }
+
+  force(edit db, "Mind", "birch", promise)
+  force(edit db, "Mind", "cedar", :discarded(2, 2027))
+  force(edit db, "Isis", "birch", :answered(:keep, 2026))
+  force(edit db, "Isis", "cedar", wish)
+  db
+}
+
+fn force(edit db: State, title: Str, library: Str, holding: Holding) {
+  _ = db.journals.update(title, row => { row.holdings.by_library[library] = holding })
+}
+
+fn force_minimum(edit db: State, title: Str, minimum: holdings.Copies) {
+  _ = db.journals.update(title, row => { row.holdings.minimum = minimum })
+}
+
+fn force_year(edit db: State, year: Int) {
+  if edit db.questionnaire is some(open) { open.year = year }
+}
+
+// Returns the name of the rule that this edit breaks. The user "office" is a coordinator.
+fn broken_by(user_id: Str, make_edit: fn(edit State)) -> Text? {
+  role: Role = if user_id == "office" { :coordinator } else { :librarian }
+  before = consortium()
+  var after = copy before, tx = saved_state.fake_tx(user_id, Moment.epoch(), role.rank())
   make_edit(edit after)
   saved_state.run_rules(before, after, edit tx)
-  tx.broken_rule is none  // It's an Error, whose text() is the rule's message, or else its name.
+  tx.broken_rule.map(rule => "{rule.text()}")
 }
 
 test "only a coordinator sets someone else's name" {
-  expect is_allowed("ann", current => current.names.put("ann", "Ann"))
-  expect not is_allowed("bo", current => current.names.put("ann", "Ann"))
-  expect is_allowed("bo", Role.coordinator.rank(), current => current.names.put("ann", "Ann"))
+  expect broken_by(each("ann", "office"), db => db.names.put("ann", "Ann")) is none
+  expect broken_by("bo", db => db.names.put("ann", "Ann")) is not none
 }
 
-test "only a coordinator lists libraries and places people" {
-  role = each(Role.librarian, Role.coordinator)
-  may_list = is_allowed("bo", role.rank(), db => db.libraries.put("elm", Library { name: "Elm" }))
-  may_place = is_allowed("bo", role.rank(), db => db.placements.put("bo", "alder"))
-  expect may_list == (role is :coordinator) and may_place == (role is :coordinator)
+test "only a coordinator changes the libraries, the people, the titles or the year" {
+  user = each("alder", "office")
+  broken = [
+    broken_by(user, db => db.libraries.put("elm", Library { name: "Elm" })),
+    broken_by(user, db => db.placements.put("alder", "birch")),
+    broken_by(user, db => db.journals.remove("Isis")),
+    broken_by(user, db => force_minimum(edit db, "Isis", 1)),
+    broken_by(user, db => force_year(edit db, 2028)),
+  ]
+  expect broken.all(rule => (rule is none) == (user == "office"))
+}
+
+test "an earlier year is never reopened" {
+  expect broken_by("office", db => force_year(edit db, 2026)) == "an earlier year is never reopened"
+}
+
+test "only a library answers for itself, and for this year" {
+  rule = "only a library answers for itself, and for this year"
+  expect broken_by("birch", db => force(edit db, "Isis", "birch", promise)) is none
+  expect broken_by(each("cedar", "office", ""), db => force(edit db, "Isis", "birch", promise))
+    == rule
+  expect broken_by("birch", db => force(edit db, "Isis", "birch", :answered(:keep, 2028))) == rule
+}
+
+test "a discard needs enough promises from this year" {
+  expect broken_by("dogwood", db => force(edit db, "Mind", "dogwood", :discarded(2, 2027))) is none
+  expect broken_by("dogwood", db => force(edit db, "Mind", "dogwood", :discarded(1, 2027)))
+    is not none
+  expect broken_by("cedar", db => force(edit db, "Isis", "cedar", :discarded(2, 2027)))
+    == "a discard needs enough promises from this year"
+}
+
+test "after a discard, no withdrawal goes below the minimum" {
+  expect broken_by("alder", db => force(edit db, "Isis", "alder", wish)) is none
+  expect broken_by("alder", db => force(edit db, "Mind", "alder", wish))
+    == "after a discard, no withdrawal goes below the minimum"
+}
+
+test "a discard is final" {
+  expect broken_by("cedar", db => force(edit db, "Mind", "cedar", promise)) == "a discard is final"
+  expect broken_by("office", db => db.journals.remove("Mind")) == "a discard is final"
+}
+
+test "a minimum isn't lowered below what a discard relied on" {
+  expect broken_by("office", db => force_minimum(edit db, "Mind", 3)) is none
+  expect broken_by("office", db => force_minimum(edit db, "Mind", 1))
+    == "a discard keeps as many promises as it relied on"
 }

@@ -1,0 +1,85 @@
+// The coordinator's list of shared journals.
+import calls { Edit, Seen }
+import unicode
+import server/backend { Staff, Tx, User }
+import ../share/issn
+import ./access
+import ./holdings { Copies, Holdings }
+import ./journal { Issn, Journal, SetLength, Title }
+import ./state { State }
+
+pub data Details { title: Title, issn: Issn? = none, length: SetLength, minimum: Copies = 2 }
+pub data Listing { key id: Text, details: Details }
+
+pub fn details_of(saved: Journal) -> Details {
+  Details {
+    title: saved.title,
+    issn: saved.issn,
+    length: saved.length,
+    minimum: saved.holdings.minimum,
+  }
+}
+
+export query listing(user: User, db: State, id: Text) -> Listing {
+  Listing { id, details: details_of(access.title(db, access.viewer(db, user), id)) }
+}
+
+export mutation add(_: Staff, edit db: State, edit tx: Tx, details: Details) -> Text {
+  id = tx.new_id()
+  check_is_unlisted(db, id, details)
+  db.journals.insert(id, details.journal(Holdings { minimum: details.minimum }))
+  id
+}
+
+export mutation update(_: Staff, edit db: State, id: Text, change: Edit<Details>) -> Details {
+  saved = db.journals.get(id) else fail access.missing_title()
+  details = change.over(details_of(saved))
+  check_is_unlisted(db, id, details)
+
+  var held = copy saved.holdings
+  held.set_minimum(details.minimum) catch _ {
+    fail calls.invalid(
+      "A library has already discarded its set, relying on more copies than that.",
+      field: "minimum",
+    )
+  }
+
+  edited = details.journal(held)
+  db.journals.put(id, edited)
+  details_of(edited)
+}
+
+export mutation remove(_: Staff, edit db: State, seen: Seen<Listing>) {
+  id = seen.value.id
+  saved = db.journals.get(id) else return
+  seen.check_unchanged(Listing { id, details: details_of(saved) })
+  if saved.holdings.has_discard() {
+    fail calls.invalid(
+      "A library has discarded this title, so its promises have to stay on record."
+    )
+  }
+
+  db.journals.remove(id)
+}
+
+fn Details.journal(self, take held: Holdings) -> Journal {
+  title = Title.of(unicode.trim(@title)) else fail calls.invalid("Enter a title.", field: "title")
+  Journal { title, issn: @usual_issn(), length: @length, holdings: held }
+}
+
+fn Details.usual_issn(self) -> Issn? { Issn.of(try issn.normalize(try @issn)) }
+
+fn check_is_unlisted(db: State, id: Str, details: Details) {
+  same_title = db.journals.find(it => it.title, unicode.name_key(details.title))
+  if same_title is some((other_id, _)) and other_id != id {
+    fail calls.invalid(
+      "That title is already listed. If this is another journal, add its place or years.",
+      field: "title",
+    )
+  }
+
+  number = details.usual_issn() else return
+  if db.journals.find(it => it.issn, number) is some((other_id, other)) and other_id != id {
+    fail calls.invalid("“{other.title}” already has that ISSN.", field: "issn")
+  }
+}

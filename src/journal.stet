@@ -1,0 +1,28 @@
+// A journal that the consortium shares, as it's saved.
+import unicode
+import server/store
+import ../share/issn
+import ./holdings { Holdings }
+
+pub type Title = Text
+  where not it.is_blank() and it.char_count() <= 300, "Enter a title of up to 300 characters."
+
+pub type Issn = Text
+  where issn.normalize(it) is not none,
+    "That isn't a valid ISSN. Check each digit, or leave it out."
+
+pub type Meters = Decimal(2)
+pub type SetLength = Meters where 0.01 <= it <= 1_000, "Enter a length from 0.01 to 1,000 meters."
+
+// Every library's answer is in this one row, so a rule about a title only has to look at that.
+pub data Journal { title: Title, issn: Issn?, length: SetLength, holdings: Holdings }
+
+// A journal that was listed twice would have its promises split between two rows.
+pub data JournalIndexes { title: store.Index<Text>, issn: store.Index<Text> }
+
+pub JournalIndexes is store.Indexes<Text, Journal> {
+  fn add_keys(edit self, _id: Text, journal: Journal) {
+    @title.add_unique(unicode.name_key(journal.title))
+    if journal.issn is some(number) { @issn.add_unique(number) }
+  }
+}
