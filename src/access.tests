@@ -14,6 +14,7 @@ test "each route keeps users apart" with scenarios {
     :shared("/_calls/account/join"),
     :shared("/_calls/reset/*"),
     :shared("/_calls/libraries/*"),
+    :shared("/_calls/years/*"),
     :shared("/_calls/catalog/*"),
   ])
 }
@@ -46,6 +47,7 @@ fn set_up_users(name: Str) -> Customer {
     staff_only: [
       "/_calls/people/*",
       "/_calls/libraries/add",
+      "/_calls/years/* except /_calls/years/current",
       "/_calls/catalog/* except /_calls/catalog/listing",
     ],
     refused: [(signed_out, "/_calls/account/me")],

@@ -1,9 +1,19 @@
 // The first screen.
-import ../../src/libraries
+import ../../src/account
+import ../../src/years
 import ./shell { Shell }
+import ./year_forms { DueDate, YearButtons }
 
 view OverviewScreen() at "/" in Shell {
-  live listed = await Server.libraries.names()
+  live me = await Server.account.me()
+  live current = await Server.years.current()
 
-  <h1>"A consortium of {@listed.size.with_noun("library", "libraries")}"</h1>
+  <header>
+    if @current is some(open) {
+      <hgroup><h1>"The {open.year} questionnaire"</h1><p><DueDate due={open.due}/></p></hgroup>
+    } else {
+      <h1>"Welcome, {@me.name}"</h1>
+    }
+    if @me.is_coordinator { <YearButtons current={@current}/> }
+  </header>
 }

@@ -1,0 +1,45 @@
+import test_tabs
+import server/scenarios
+import ./account { signed_in }
+import ./main { play }
+
+with scenarios
+
+pub fn day(text: Str) -> time.Date { time.Date.parse(text) else panic("that isn't a date") }
+
+test "the coordinator opens a year, moves its due date, and opens the next" with test_tabs {
+  play(() => {
+    tab = signed_in("admin").open_tab("/")
+    tab.click("Open the questionnaire")
+    tab.type("Answers are due", "2027-02-28")
+    tab.click("Open it")
+    expect tab.is_visible("That date has already passed.")
+    tab.type("Answers are due", "2027-04-30")
+    tab.click("Open it")
+    expect tab.is_visible("The 2027 questionnaire")
+      and tab.is_visible("Answers are due Apr 30, 2027")
+
+    tab.click("Change due date")
+    tab.type("Answers are due", "2027-05-14")
+    tab.click("Save")
+    expect tab.is_visible("Answers are due May 14, 2027")
+
+    tab.click("Open next year")
+    tab.type("Answers are due", "2028-04-30")
+    tab.click("Open it")
+    expect tab.is_visible("The 2028 questionnaire")
+  })
+}
+
+test "a year is opened just once, and not far ahead" {
+  play(() => {
+    (office, due) = (signed_in("admin"), day("2028-04-30"))
+    office.send(Server.years.open(2028, due))
+    for year in [2027, 2028, 2029] {
+      expect office.send(Server.years.open(year, due)) fails e and e.kind is :invalid
+    }
+
+    expect office.send(Server.years.set_due(2027, Edit.of(due, day("2027-05-01")))) fails e
+      and e.message == "The 2027 questionnaire has closed."
+  })
+}
