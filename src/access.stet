@@ -19,12 +19,18 @@ pub fn viewer(db: State, user: User) -> Viewer {
 
   library_id = db.placements.get(user.id)
   is_coordinator = user.role >= Role.coordinator.rank()
-  if library_id is none and not is_coordinator {
-    fail calls.forbidden("The coordinator hasn't placed you at a library yet.")
-      .with_code("not_placed")
-  }
+  if library_id is none and not is_coordinator { fail not_placed() }
 
   Viewer { library_id, is_coordinator }
+}
+
+// Returns the id of the one library that this user may answer for.
+pub fn own_library(db: State, user_id: Str) -> Text {
+  db.placements.get(user_id) else fail not_placed()
+}
+
+fn not_placed() -> calls.CallError {
+  calls.forbidden("The coordinator hasn't placed you at a library yet.").with_code("not_placed")
 }
 
 pub data NamedLibrary { key id: Text, name: LibraryName }
@@ -36,8 +42,15 @@ pub fn libraries(db: State, _viewer: Viewer) -> List<NamedLibrary> {
   named
 }
 
-pub fn title(db: State, _viewer: Viewer, id: Str) -> Journal {
-  db.journals.get(id) else fail missing_title()
-}
+pub fn library_ids(db: State, _viewer: Viewer) -> List<Text> { db.libraries.all().keys() }
 
-pub fn missing_title() -> calls.CallError { calls.not_found("That title is no longer listed.") }
+// Returns each with its id.
+pub fn titles(db: State, _viewer: Viewer) -> List<(Text, Journal)> { db.journals.all().to_list() }
+
+pub fn title(db: State, _viewer: Viewer, id: Str) -> Journal { title_to_change(db, id) }
+
+// For a mutation that has taken `Staff` or asked for `own_library`. `State.rules` limits what it
+// may save.
+pub fn title_to_change(db: State, id: Str) -> Journal {
+  db.journals.get(id) else fail calls.not_found("That title is no longer listed.")
+}

@@ -4,53 +4,59 @@ import server/two_worlds
 import ./account { joined, signed_in }
 import ./main { play }
 import ./people { invited }
+import ./scenes { add_library, add_title, open_office }
 
-// This fails if a user can see or change what's another's, or use what's only for staff. It finds
-// each export by itself, so keep it when you replace the example. If the app is meant to share
-// something, list that here.
-test "each route keeps users apart" with scenarios {
+// This finds each export by itself, and fails if someone can use one that isn't listed for them
+// below. The libraries all work on one list, so it doesn't try to keep their data apart.
+test "each kind of person is refused whatever isn't meant for them" with scenarios {
   set_time_limit(5m)
-  access_test.run(play, set_up_users, [
-    :shared("/_calls/account/join"),
-    :shared("/_calls/reset/*"),
-    :shared("/_calls/libraries/*"),
-    :shared("/_calls/years/*"),
-    :shared("/_calls/catalog/*"),
-  ])
+  access_test.run(play_in_2027, set_up_library, [:shared("/*")])
 }
 
-// The test above lets a `:shared` route send anything. This one plays a scene twice, changing only
-// a secret, and fails if any route then sends an outsider something different. Copy it for each
-// thing that your app hides, such as a private title or a bid.
-test "only coordinators can tell what someone's email address is" with scenarios {
-  set_time_limit(5m)
-  two_worlds.run(play, worlds => {
-    (admin, (bo, _)) = (signed_in("admin"), invited("bo"))
-    _ = worlds.secretly_either(
-      owner: admin,
-      outsiders: [bo, anonymous()],
-      () => admin.post_call(Server.people.invite("Ann", "ann@example.com", :librarian, none)),
-      () => admin.post_call(Server.people.invite("Ann", "amy@example.com", :librarian, none)),
-    )
+const for_anyone = "/_calls/account/* /_calls/reset/* /_calls/session /_calls/sign_out"
+const for_librarians = "/_calls/answers/*"
+const for_members = "/_calls/catalog/listing /_calls/libraries/names /_calls/years/current"
+
+fn play_in_2027(scene: fn()) {
+  play(() => {
+    _ = open_office()
+    scene()
   })
 }
 
-// This is called for each of two users, on one server. If the test can't make an export work, it
-// prints a line to add here, and a release waits for that.
-fn set_up_users(name: Str) -> Customer {
-  (user, signed_out, admin) = (joined(name), joined("old-{name}"), signed_in("admin"))
+// This is called for each of two libraries, on one server.
+fn set_up_library(name: Str) -> Customer {
+  office = signed_in("admin")
+  (librarian, newcomer) = (add_library(office, name), joined("new-{name}"))
+  librarian.answer(add_title(office, "The {name}", 1), :keep)
+
+  (signed_out, _) = invited("old-{name}", library_id: librarian.library_id)
   expect signed_out.post("/_calls/sign_out", "").status() == 204
-  (leaver, leaver_id) = invited("left-{name}", :coordinator)
+  (leaver, leaver_id) = invited("left-{name}", :coordinator, librarian.library_id)
+  office.send(Server.people.set_disabled(leaver_id, true))
   Customer {
-    people: [user],
-    staff: [copy admin],  // They may see every user's data.
-    staff_only: [
-      "/_calls/people/*",
-      "/_calls/libraries/add",
-      "/_calls/years/* except /_calls/years/current",
-      "/_calls/catalog/* except /_calls/catalog/listing",
+    people: [copy office, copy librarian.client],
+    refused: [
+      (leaver, "/_calls/* except {for_anyone}"),
+      (signed_out, "/_calls/account/me {for_members} {for_librarians}"),
+      (newcomer, "/_calls/* except {for_anyone}"),
+      (librarian.client, "/_calls/* except {for_anyone} {for_members} {for_librarians}"),
+      (office, for_librarians),
     ],
-    refused: [(signed_out, "/_calls/account/me")],
-    leavers: [(leaver, admin.new_call(Server.people.set_disabled(leaver_id, true)))],
   }
+}
+
+// This plays a scene twice, changing only a secret, and fails if any route then sends an outsider
+// something different.
+test "only coordinators can tell what someone's email address is" with scenarios {
+  set_time_limit(5m)
+  two_worlds.run(play, worlds => {
+    office = open_office()
+    _ = worlds.secretly_either(
+      owner: office,
+      outsiders: [add_library(office, "Birch").client, anonymous()],
+      () => office.post_call(Server.people.invite("Ann", "ann@example.com", :librarian, none)),
+      () => office.post_call(Server.people.invite("Ann", "amy@example.com", :librarian, none)),
+    )
+  })
 }

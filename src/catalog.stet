@@ -32,7 +32,7 @@ export mutation add(_: Staff, edit db: State, edit tx: Tx, details: Details) -> 
 }
 
 export mutation update(_: Staff, edit db: State, id: Text, change: Edit<Details>) -> Details {
-  saved = db.journals.get(id) else fail access.missing_title()
+  saved = access.title_to_change(db, id)
   details = change.over(details_of(saved))
   check_is_unlisted(db, id, details)
 

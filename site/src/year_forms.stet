@@ -37,6 +37,7 @@ view OpenDialog(closing: Int?, on.close) {
   var this_year = Int(time.date(Clock.now()).year)
 
   <FormDialog heading="Open a questionnaire" on.close={on.close()}>
+    // allow(unchecked-edit): The year is only a suggestion, and the server refuses an open one.
     <form
       on.submit={
         await Server.years.open(form)

@@ -1,0 +1,78 @@
+// A library's questionnaire, and its answers to it.
+import calls { Seen }
+import fields
+import server/backend { Tx, User }
+import ./access
+import ./coverage { Coverage, EarlierAnswer, Position }
+import ./holdings { Choice, Refusal }
+import ./journal { Journal, Meters }
+import ./state { State }
+
+// What a librarian was looking at when they decided. The page sends it back, so that a screen
+// that's out of date can't overwrite a colleague's answer, or make a promise for another year.
+pub data Question {
+  key journal_id: Text,
+  title: Text,
+  library_id: Text,
+  year: Int,
+  choice: Choice?,
+}
+
+pub data Row {
+  question: Question,
+  issn: Text?,
+  length: Meters,
+  position: Position,
+  earlier: EarlierAnswer?,
+  is_bound: Bool,
+  coverage: Coverage,
+}
+
+pub Row is fields.Fields
+
+pub fn question_for(journal_id: Str, saved: Journal, library_id: Str, year: Int) -> Question {
+  choice = saved.holdings.choice_in(library_id, year)
+  Question { journal_id, title: saved.title, library_id, year, choice }
+}
+
+export query list(user: User, db: State) -> List<Row> {
+  viewer = access.viewer(db, user)
+  (library_id, year) = (access.own_library(db, user.id), db.year())
+  library_ids = access.library_ids(db, viewer)
+  access.titles(db, viewer).map(((id, saved)) => Row {
+    question: question_for(id, saved, library_id, year),
+    issn: saved.issn,
+    length: saved.length,
+    position: coverage.position(saved.holdings, library_id, year),
+    earlier: coverage.earlier_answer(saved.holdings, library_id, year),
+    is_bound: saved.holdings.is_bound(library_id, year),
+    coverage: coverage.measure(saved.holdings, library_ids, year),
+  })
+}
+
+// Gives one answer to each of these questions. If any is refused, none is saved.
+export mutation give(edit db: State, edit tx: Tx, seen: Seen<List<Question>>, choice: Choice) {
+  (library_id, year) = (access.own_library(db, tx.user_id), db.year())
+  if db.questionnaire is none { fail calls.invalid("The questionnaire hasn't opened yet.") }
+
+  ids = seen.value.map(question => question.journal_id)
+  seen.check_unchanged(
+    ids.map(id => question_for(id, access.title_to_change(db, id), library_id, year))
+  )
+  for id in ids {
+    var saved = access.title_to_change(db, id)
+    if saved.holdings.choice_in(library_id, year) == choice { continue }
+    saved.holdings.answer(library_id, choice, year) catch refusal {
+      fail calls.invalid("“{saved.title}”: {explain(refusal)} Nothing was saved.")
+    }
+
+    db.journals.put(id, saved)
+  }
+}
+
+pub table explain(refusal: Refusal) -> Str {
+  :already_discarded => "your library has already discarded its set."
+  :promise_is_needed => "a discard relies on your promise, until another library takes your place."
+  :not_wished        => "your library hasn't said this year that it wishes to discard its set."
+  :too_few_promises  => "too few other libraries are promising to keep it, so hold on to your set."
+}

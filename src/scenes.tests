@@ -1,0 +1,49 @@
+// What the scenes share: a small consortium, and short ways to act in it.
+import calls { ExportCall, Seen }
+import server/scenarios { TestClient }
+import ./account { signed_in }
+import ./answers { Question }
+import ./catalog { Details }
+import ./holdings { Choice, Copies }
+import ./journal { SetLength }
+import ./libraries
+import ./people { invited }
+import ./years { day }
+
+pub data Librarian { client: TestClient, user_id: Text, library_id: Text }
+
+// Opens the 2027 questionnaire, and returns the coordinator.
+pub fn open_office() -> TestClient {
+  office = signed_in("admin")
+  office.send(Server.years.open(2027, day("2027-04-30")))
+  office
+}
+
+pub fn open_2028(office: TestClient) { office.send(Server.years.open(2028, day("2028-04-30"))) }
+
+// Lists a library, with a librarian who has its name.
+pub fn add_library(office: TestClient, name: Str) -> Librarian {
+  library_id = office.send(Server.libraries.add(name))
+  (client, user_id) = invited(name.lower_ascii(), library_id: library_id)
+  Librarian { client, user_id, library_id }
+}
+
+pub fn three_libraries(office: TestClient) -> (Librarian, Librarian, Librarian) {
+  (add_library(office, "Alder"), add_library(office, "Birch"), add_library(office, "Cedar"))
+}
+
+pub fn add_title(office: TestClient, title: Str, minimum: Copies, length: SetLength = 1) -> Text {
+  office.send(Server.catalog.add(Details { title, length, minimum }))
+}
+
+pub fn Librarian.row(self, id: Str) -> answers.Row {
+  rows = @client.send(Server.answers.list())
+  rows.first_where(row => row.question.journal_id == id) else panic("that title isn't listed")
+}
+
+pub fn Librarian.answering(self, id: Str, choice: Choice) -> ExportCall<()> {
+  questions: List<Question> = [@row(id).question]
+  Server.answers.give(Seen.of(questions), choice)
+}
+
+pub fn Librarian.answer(self, id: Str, choice: Choice) { @client.send(@answering(id, choice)) }
