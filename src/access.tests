@@ -14,7 +14,7 @@ test "each kind of person is refused whatever isn't meant for them" with scenari
 }
 
 const for_anyone = "/_calls/account/* /_calls/reset/* /_calls/session /_calls/sign_out"
-const for_librarians = "/_calls/answers/*"
+const for_librarians = "/_calls/answers/* /_calls/discards/*"
 const for_members = "/_calls/catalog/listing /_calls/libraries/names /_calls/years/current"
 
 fn play_in_2027(scene: fn()) {
@@ -28,7 +28,13 @@ fn play_in_2027(scene: fn()) {
 fn set_up_library(name: Str) -> Customer {
   office = signed_in("admin")
   (librarian, newcomer) = (add_library(office, name), joined("new-{name}"))
-  librarian.answer(add_title(office, "The {name}", 1), :keep)
+  keeper = add_library(office, "keeper-{name}")
+  for title in ["Old {name}", "New {name}"] {
+    id = add_title(office, title, 1)
+    keeper.answer(id, :keep)
+    librarian.answer(id, :wish_to_discard)
+    if title.starts_with("Old") { librarian.discard(id) }
+  }
 
   (signed_out, _) = invited("old-{name}", library_id: librarian.library_id)
   expect signed_out.post("/_calls/sign_out", "").status() == 204

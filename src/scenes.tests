@@ -9,6 +9,7 @@ import ./journal { SetLength }
 import ./libraries
 import ./people { invited }
 import ./years { day }
+import ./discards
 
 pub data Librarian { client: TestClient, user_id: Text, library_id: Text }
 
@@ -47,3 +48,13 @@ pub fn Librarian.answering(self, id: Str, choice: Choice) -> ExportCall<()> {
 }
 
 pub fn Librarian.answer(self, id: Str, choice: Choice) { @client.send(@answering(id, choice)) }
+
+pub fn Librarian.discarding(self, id: Str) -> ExportCall<()> {
+  Server.discards.confirm(Seen.of(@row(id).question))
+}
+
+// Wishes to discard the title, and then confirms it.
+pub fn Librarian.discard(self, id: Str) {
+  @answer(id, :wish_to_discard)
+  @client.send(@discarding(id))
+}

@@ -1,0 +1,63 @@
+// The sets that a library wishes to discard, and confirming that it will.
+import calls { Seen }
+import fields
+import server/backend { Tx, User }
+import ./access
+import ./answers { Question }
+import ./coverage
+import ./journal { Meters }
+import ./state { State }
+
+pub type Stage = cleared | waiting | discarded
+
+// `keepers` names the libraries that have promised this year.
+pub data Discard {
+  question: Question,
+  length: Meters,
+  stage: Stage,
+  minimum: Int,
+  keepers: List<Text>,
+}
+
+pub Discard is fields.Fields
+
+export query list(user: User, db: State) -> List<Discard> {
+  viewer = access.viewer(db, user)
+  (library_id, year) = (access.own_library(db, user.id), db.year())
+  libraries = access.libraries(db, viewer)
+
+  var discards = List<Discard>()
+  for (id, saved) in access.titles(db, viewer) {
+    held = saved.holdings
+    stage: Stage = match coverage.position(held, library_id, year) {
+      :wishes_to_discard => if held.can_spare(library_id, year) { :cleared } else { :waiting }
+      :discarded => :discarded
+      else => continue
+    }
+
+    keepers = libraries.filter(library => held.choice_in(library.id, year) == :keep)
+    discards.push(Discard {
+      question: answers.question_for(id, saved, library_id, year),
+      length: saved.length,
+      stage,
+      minimum: held.minimum,
+      keepers: keepers.map(library => Text(library.name)),
+    })
+  }
+
+  discards
+}
+
+// The promises are counted here, whatever the page showed. Changes take effect one at a time, so
+// none can be withdrawn between the count and the save.
+export mutation confirm(edit db: State, edit tx: Tx, seen: Seen<Question>) {
+  (library_id, year) = (access.own_library(db, tx.user_id), db.year())
+  id = seen.value.journal_id
+  var saved = access.title_to_change(db, id)
+  seen.check_unchanged(answers.question_for(id, saved, library_id, year))
+  saved.holdings.discard(library_id, year) catch refusal {
+    fail calls.invalid("“{saved.title}” wasn't cleared: {answers.explain(refusal)}")
+  }
+
+  db.journals.put(id, saved)
+}

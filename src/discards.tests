@@ -1,0 +1,133 @@
+import calls { Edit }
+import tasks
+import server/scenarios { kill, start, wait }
+import ./catalog { Details }
+import ./holdings { Choice }
+import ./main { play }
+import ./scenes { add_library, add_title, open_2028, open_office, three_libraries }
+import ./years
+
+with scenarios
+
+test "silence clears no discard, even after the due date" {
+  play(() => {
+    office = open_office()
+    ((alder, birch, cedar), mind) = (three_libraries(office), add_title(office, "Mind", 2))
+    _ = office.send(
+      Server.years.set_due(2027, Edit.of(years.day("2027-04-30"), years.day("2027-03-01")))
+    )
+    alder.answer(mind, :keep)
+    wait(25h)
+    expect cedar.discard(mind) fails e and e.message.contains("too few other libraries")
+
+    birch.answer(mind, :keep)
+    cedar.discard(mind)
+    expect cedar.row(mind).position is :discarded
+  })
+}
+
+test "a discard holds its promises in place, through a restart and into the next year" {
+  play(() => {
+    office = open_office()
+    ((alder, birch, cedar), mind) = (three_libraries(office), add_title(office, "Mind", 1))
+    alder.answer(mind, :keep)
+    cedar.discard(mind)
+    kill()
+    start([])
+    if each(false, true) { open_2028(office) }
+
+    for choice in [Choice.wish_to_discard, Choice.not_held] {
+      expect alder.answer(mind, choice) fails e and e.message.contains("relies on your promise")
+    }
+
+    expect cedar.answer(mind, :keep) fails e and e.message.contains("already discarded")
+    birch.answer(mind, :keep)
+    alder.discard(mind)
+    expect birch.row(mind).is_bound
+  })
+}
+
+test "the coordinator can't remove a discarded title, or lower what the discard relied on" {
+  play(() => {
+    office = open_office()
+    ((alder, birch, cedar), mind) = (three_libraries(office), add_title(office, "Mind", 2))
+    alder.answer(mind, :keep)
+    birch.answer(mind, :keep)
+    cedar.discard(mind)
+
+    seen = office.send(Server.catalog.listing(mind))
+    expect office.send(Server.catalog.remove(Seen.of(seen))) fails e
+      and e.message.contains("stay on record")
+    (one, three) = (Details { ..seen.details, minimum: 1 }, Details { ..seen.details, minimum: 3 })
+    expect office.send(Server.catalog.update(mind, Edit.of(seen.details, one))) fails e
+      and e.message.contains("relying on more copies")
+    _ = office.send(Server.catalog.update(mind, Edit.of(seen.details, three)))
+    _ = office.send(Server.catalog.update(mind, Edit.of(three, seen.details)))
+  })
+}
+
+test "if one answer of several would withdraw a needed promise, none is saved" {
+  play(() => {
+    office = open_office()
+    (alder, birch) = (add_library(office, "Alder"), add_library(office, "Birch"))
+    (isis, mind) = (add_title(office, "Isis", 1), add_title(office, "Mind", 1))
+    alder.answer(mind, :keep)
+    birch.discard(mind)
+    both: List<Question> = [alder.row(isis).question, alder.row(mind).question]
+    expect alder.client.send(Server.answers.give(Seen.of(both), :not_held)) fails e
+      and e.message.starts_with("“Mind”")
+    expect alder.row(isis).position is :silent
+  })
+}
+
+test "of two libraries that withdraw at once, only the one that can be spared does" {
+  play(() => {
+    office = open_office()
+    ((alder, birch, cedar), mind) = (three_libraries(office), add_title(office, "Mind", 1))
+    keepers = [alder, birch]
+    for keeper in keepers { keeper.answer(mind, :keep) }
+    cedar.discard(mind)
+
+    withdrawals = keepers.map(keeper => keeper.answering(mind, :wish_to_discard))
+    simulate(only: [], () => {
+      replies = tasks.map_index(2, i => keepers[i].client.post_call(withdrawals[i]))
+      expect replies.count(reply => reply.contains("relies on your promise")) == 1
+    })
+
+    expect cedar.row(mind).coverage.promised == 1
+  })
+}
+
+test "when a discard races the withdrawal of the promise that it needs, just one happens" {
+  play(() => {
+    office = open_office()
+    (alder, birch) = (add_library(office, "Alder"), add_library(office, "Birch"))
+    mind = add_title(office, "Mind", 1)
+    alder.answer(mind, :keep)
+    birch.answer(mind, :wish_to_discard)
+
+    race = [
+      (alder.client, alder.answering(mind, :not_held)),
+      (birch.client, birch.discarding(mind)),
+    ]
+    _ = simulate(only: [], () => tasks.map_index(2, i => race[i].0.post_call(race[i].1)))
+    outcome = (alder.row(mind).position, birch.row(mind).position)
+    expect outcome is (:promised, :discarded) | (:not_held, :wishes_to_discard)
+  })
+}
+
+test "a discard is confirmed once, even if the server crashes or its disk fails" {
+  play(() => {
+    office = open_office()
+    (alder, birch) = (add_library(office, "Alder"), add_library(office, "Birch"))
+    mind = add_title(office, "Mind", 1)
+    alder.answer(mind, :keep)
+    birch.answer(mind, :wish_to_discard)
+
+    (same_call, discarding) =
+      (birch.client.with_header("idempotency-key", "k1"), birch.discarding(mind))
+    _ = simulate(() => same_call.post_call(discarding))
+    same_call.send(discarding)
+    expect birch.row(mind).position is :discarded and alder.row(mind).is_bound
+  })
+}
