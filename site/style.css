@@ -6,10 +6,15 @@
 :root {
   --font-heading: "Iowan Old Style", "Palatino Linotype", Charter, Georgia, serif;
   --radius: 6px;
+  --buckram: light-dark(#27497a, #4f79b8);
+  --gilt: #e6c36f;
+  --shelf: light-dark(#8a6a48, #94775a);
 }
 
 h1 { font-size: 1.9rem; font-weight: 600 }
 h2 { font-size: 1.25rem; font-weight: 600 }
+
+.stats { margin-block-end: 1rem }
 
 .two-lines { display: grid; justify-items: start; min-width: 0 }
 .two-lines b { font-weight: 550 }
@@ -17,6 +22,13 @@ h2 { font-size: 1.25rem; font-weight: 600 }
 
 .me { flex-wrap: nowrap }
 .me > a { display: flex; flex: 1; gap: .6rem; align-items: center; min-width: 0; color: inherit; text-decoration: none; line-height: 1.25 }
+
+.answer { gap: .2rem }
+.answer svg { display: inline; width: .9em; height: .9em; vertical-align: -.1em }
+.answer .choice-keep[aria-pressed=true] { background: var(--primary); color: var(--primary-foreground) }
+.answer .choice-wish_to_discard[aria-pressed=true] { background: var(--gilt); color: #33260a }
+
+.bulk-bar { position: fixed; inset: auto 1rem 4.5rem; z-index: 5; display: flex; flex-wrap: wrap; gap: .5rem; align-items: center; width: fit-content; margin-inline: auto; padding: .6rem 1rem; border: 1px solid var(--primary); border-radius: 10px; background: var(--card); box-shadow: 0 8px 30px #0003 }
 
 .form-dialog { width: 32rem }
 .short-form { max-width: 28rem }

@@ -1,5 +1,6 @@
 // What the scenes share: a small consortium, and short ways to act in it.
 import calls { ExportCall, Seen }
+import test_tabs { BrowserTab, css }
 import server/scenarios { TestClient }
 import ./account { signed_in }
 import ./answers { Question }
@@ -58,3 +59,6 @@ pub fn Librarian.discard(self, id: Str) {
   @answer(id, :wish_to_discard)
   @client.send(@discarding(id))
 }
+
+// Returns the large figures at the top of a screen.
+pub fn figures(tab: BrowserTab) -> List<Text> { tab.texts(css(".stats dt + dd")) }

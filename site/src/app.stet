@@ -2,11 +2,12 @@
 // import that file here.
 import calls { CallError }
 import site
-import ./layout { Layout }
 import ./account_screen
+import ./layout { Layout }
 import ./libraries_screen
 import ./overview_screen
 import ./people_screen
+import ./questionnaire_screen
 import ./reset_screens
 import ./welcome { Waiting, Welcome }
 

@@ -16,6 +16,11 @@ pub view Shell(children: view()) in Layout {
       <a class="brand" href="/"><Icon name={icons.library_big}/>"Last Copy"</a>
       <nav>
         <a href="/" aria-current={current("")}><Icon name={icons.gauge}/>"Overview"</a>
+        if @me.library is not none {
+          <a href="/questionnaire" aria-current={current("questionnaire")}>
+            <Icon name={icons.clipboard_list}/>"Our answers"
+          </a>
+        }
         <a href="/libraries" aria-current={current("libraries")}>
           <Icon name={icons.landmark}/>"Libraries"
         </a>
@@ -26,7 +31,7 @@ pub view Shell(children: view()) in Layout {
       <div class="row me">
         <a href="/account" aria-label="Your account">
           <Avatar name={@me.name}/>
-          <span class="two-lines wide-only">
+          <span class="two-lines">
             <b>{@me.name}</b>
             <small>
               {@me.library else if @me.is_coordinator { "Consortium office" } else { "" }}

@@ -1,0 +1,152 @@
+// Where a librarian answers for their library, one title or many at a time.
+import calls
+import icons { Icon }
+import extra/data_table { DataTable, FilterOption }
+import widgets/toasts
+import ../../src/answers { Question, Row }
+import ../../src/coverage { Position }
+import ../../src/holdings { Choice }
+import ../../src/years
+import ./shell { Shell }
+import ./title_parts { CoverageCell, TitleLink }
+import ./words { choice_label, meters, position_label, status_options }
+import ./year_forms { DueDate }
+
+view QuestionnaireScreen() at "/questionnaire" in Shell {
+  live current = await Server.years.current()
+  live rows = await Server.answers.list()
+
+  <title>"Our answers"</title>
+  if @current is some(open) {
+    <header>
+      <hgroup><h1>"What will you keep in {open.year}?"</h1><p><DueDate due={open.due}/></p></hgroup>
+    </header>
+    <Totals rows={@rows}/>
+    <Questions rows={@rows}/>
+  } else {
+    <h1>"Our answers"</h1>
+    <p class="empty">"The coordinator hasn't opened the questionnaire yet."</p>
+  }
+}
+
+view Totals(rows: [Row]) {
+  live left = rows.count(row => row.position is :silent | :held_over)
+  live kept = rows.filter(row => row.position is :promised | :held_over)
+  live unwanted = rows.filter(row => row.position is :wishes_to_discard)
+
+  <dl class="stats">
+    <div>
+      <dt>"Answered"</dt>
+      <dd>"{rows.size - @left} of {rows.size}"</dd>
+      <dd>"Silence never counts as a promise"</dd>
+    </div>
+    <div>
+      <dt>"Committed to keep"</dt>
+      <dd>{meters(@kept.sum(row => row.length))}</dd>
+      <dd>{@kept.size.with_noun("title", "titles")}</dd>
+    </div>
+    <div>
+      <dt>"Hoping to discard"</dt>
+      <dd>{meters(@unwanted.sum(row => row.length))}</dd>
+      <dd>{@unwanted.size.with_noun("title", "titles")}</dd>
+    </div>
+  </dl>
+}
+
+view Questions(rows: List<Row>) {
+  live positions =
+    Position.all.map(it => FilterOption { value: it.name, label: position_label(it) })
+  live choices = Choice.all.map(it => FilterOption { value: it.name, label: choice_label(it) })
+  live columns = [
+    data_table.column("question.title", "Title", cell_class: "wrap", also_shows: ["issn"]),
+    data_table.column("length", "Length"),
+    data_table.column("coverage.status", "Promises", options: status_options()),
+    data_table.column("earlier.choice", "Earlier answer", options: @choices, hidden: true),
+    data_table.column("position", "Our answer", options: @positions),
+  ]
+  live table = data_table.table(
+    rows,
+    row => row.question.journal_id,
+    @columns,
+    default_sort: "question.title",
+    selectable: true,
+  )
+
+  fn answer_selected(choice: Choice) {
+    still_held = @table.rows_when_selected().filter(row => row.position is not :discarded)
+    questions = still_held.map(row => row.question)
+    await Server.answers.give(calls.Seen.of(questions), choice) catch refusal {
+      // A selection keeps its rows as they were, so one that's out of date would never be accepted.
+      if refusal.code == "changed_elsewhere" { @table.clear_selection() }
+      fail refusal
+    }
+
+    @table.clear_selection()
+    toasts.show("Answered for {questions.size.with_noun("title", "titles")}.", kind: :success)
+  }
+
+  <DataTable table={@table} label="Questionnaire" empty="The coordinator hasn't listed any titles.">
+    view buttons() {
+      if not @table.selected.is_empty() {
+        <div class="bulk-bar" role="group" aria-label="Answer for the selected titles">
+          <b>"{@table.selected.size} selected"</b>
+          for choice in Choice.all key choice {
+            <button class="small" on.click={await answer_selected(choice)}>
+              {choice_label(choice)}
+            </button>
+          }
+        </div>
+      }
+    }
+    view cell(row, field) {
+      match field {
+        "question.title" => <TitleLink
+          id={row.question.journal_id}
+          title={row.question.title}
+          detail={row.issn else ""}
+        />
+        "length" => "{meters(row.length)}"
+        "coverage.status" => <CoverageCell coverage={row.coverage}/>
+        "position" => <AnswerButtons row={row}/>
+        else => "{@table.cell_text(row, field)}"
+      }
+    }
+  </DataTable>
+}
+
+pub view AnswerButtons(row: Row) {
+  live questions: List<Question> = [row.question]
+  live decision = calls.deciding_on(@questions)
+
+  <div class="two-lines answer">
+    if row.position is :discarded {
+      <span class="badge">"Discarded"</span>
+    } else {
+      <div class="segmented" role="group" aria-label="Our answer for {row.question.title}">
+        for choice in Choice.all key choice {
+          <button
+            class="small choice-{choice.name}"
+            aria-label="{choice_label(choice)} {row.question.title}"
+            aria-pressed={row.question.choice == choice}
+            disabled={row.is_bound and choice != :keep}
+            on.click={await Server.answers.give(@decision.seen, choice)}
+          >
+            {choice_label(choice)}
+          </button>
+        }
+      </div>
+    }
+    if row.is_bound {
+      <small>
+        <Icon name={icons.lock}/>
+        if row.earlier is some(earlier) {
+          " A discard relies on your {earlier.year} promise"
+        } else {
+          " A discard relies on your promise"
+        }
+      </small>
+    } else if row.earlier is some(earlier) {
+      <small>"In {earlier.year} you said: {choice_label(earlier.choice)}"</small>
+    }
+  </div>
+}

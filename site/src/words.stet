@@ -1,0 +1,39 @@
+// How the screens word lengths, answers and statuses.
+import locale
+import extra/data_table { FilterOption }
+import ../../src/coverage { Position, Status }
+import ../../src/holdings { Choice }
+import ../../src/journal { Meters }
+
+pub fn meters(length: Meters) -> Text { "{locale.number(length, decimals: 2)} m" }
+
+pub table choice_label(choice: Choice) -> Str {
+  :keep            => "Keep"
+  :wish_to_discard => "Wish to discard"
+  :not_held        => "Don't hold"
+}
+
+pub table position_label(position: Position) -> Str {
+  :promised          => "Promised to keep"
+  :held_over         => "Bound by an earlier promise"
+  :wishes_to_discard => "Wishes to discard"
+  :silent            => "No answer yet"
+  :not_held          => "Doesn't hold it"
+  :discarded         => "Discarded"
+}
+
+pub table status_label(status: Status) -> Str {
+  :no_keeper => "No keeper"
+  :short     => "Short"
+  :covered   => "Covered"
+}
+
+pub table status_tone(status: Status) -> Literal {
+  :no_keeper => "danger"
+  :short     => "warning"
+  :covered   => "success"
+}
+
+pub fn status_options() -> List<FilterOption> {
+  Status.all.map(status => FilterOption { value: status.name, label: status_label(status) })
+}
