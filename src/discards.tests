@@ -1,10 +1,11 @@
 import calls { Edit }
 import tasks
+import test_tabs { css }
 import server/scenarios { kill, start, wait }
 import ./catalog { Details }
 import ./holdings { Choice }
 import ./main { play }
-import ./scenes { add_library, add_title, open_2028, open_office, three_libraries }
+import ./scenes { add_library, add_title, figures, open_2028, open_office, three_libraries }
 import ./years
 
 with scenarios
@@ -129,5 +130,54 @@ test "a discard is confirmed once, even if the server crashes or its disk fails"
     _ = simulate(() => same_call.post_call(discarding))
     same_call.send(discarding)
     expect birch.row(mind).position is :discarded and alder.row(mind).is_bound
+  })
+}
+
+// ## Through the page
+
+test "a librarian sees which sets may go, and confirms one" with test_tabs {
+  play(() => {
+    office = open_office()
+    (alder, birch, cedar) = three_libraries(office)
+    (isis, mind) =
+      (add_title(office, "Isis", 3, length: 2), add_title(office, "Mind", 2, length: 3.5))
+    for id in [isis, mind] {
+      alder.answer(id, :keep)
+      birch.answer(id, :keep)
+      cedar.answer(id, :wish_to_discard)
+    }
+
+    tab = cedar.client.open_tab("/discards")
+    expect figures(tab) == ["3.50 m", "2.00 m", "0.00 m"]
+    expect tab.texts(css(".journal")) == ["Mind"] and tab.is_visible("Kept by Alder and Birch")
+    tab.click("Confirm discard of Mind")
+    tab.click("Cancel")
+    expect cedar.row(mind).position is :wishes_to_discard
+    tab.click("Confirm discard of Mind")
+    tab.click("Discard our set")
+    expect figures(tab) == ["0.00 m", "2.00 m", "3.50 m"]
+
+    tab.click("Waiting (1)")
+    expect tab.texts(css(".journal")) == ["Isis"] and tab.texts(css(".tally")) == ["2 of 3"]
+    expect not tab.is_visible("Confirm discard of Isis")
+  })
+}
+
+test "a librarian is told if a promise is withdrawn just as they confirm" with test_tabs {
+  play(() => {
+    office = open_office()
+    (alder, birch) = (add_library(office, "Alder"), add_library(office, "Birch"))
+    mind = add_title(office, "Mind", 1)
+    alder.answer(mind, :keep)
+    birch.answer(mind, :wish_to_discard)
+
+    tab = birch.client.open_tab("/discards")
+    tab.click("Confirm discard of Mind")
+    tab.set_network(:late_request(2s))
+    tab.click("Discard our set")
+    alder.answer(mind, :not_held)
+    wait(5s)
+    expect tab.has_text(css("body"), "so hold on to your set")
+    expect birch.row(mind).position is :wishes_to_discard
   })
 }

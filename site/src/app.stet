@@ -3,6 +3,7 @@
 import calls { CallError }
 import site
 import ./account_screen
+import ./discards_screen
 import ./layout { Layout }
 import ./libraries_screen
 import ./overview_screen

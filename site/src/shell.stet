@@ -20,6 +20,9 @@ pub view Shell(children: view()) in Layout {
           <a href="/questionnaire" aria-current={current("questionnaire")}>
             <Icon name={icons.clipboard_list}/>"Our answers"
           </a>
+          <a href="/discards" aria-current={current("discards")}>
+            <Icon name={icons.archive_x}/>"Our discards"
+          </a>
         }
         <a href="/libraries" aria-current={current("libraries")}>
           <Icon name={icons.landmark}/>"Libraries"
