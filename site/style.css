@@ -33,7 +33,7 @@ h2 { font-size: 1.25rem; font-weight: 600 }
 .form-dialog { width: 32rem }
 .short-form { max-width: 28rem }
 
-.welcome { display: grid; grid-template-columns: repeat(auto-fit, minmax(min(20rem, 100%), 1fr)); gap: 3rem; align-items: center; align-content: center; max-width: 62rem; min-height: 100dvh; margin-inline: auto; padding: 1.5rem }
+.welcome { --set-width: 7rem; display: grid; grid-template-columns: repeat(auto-fit, minmax(min(20rem, 100%), 1fr)); gap: 3rem; align-items: center; align-content: center; max-width: 62rem; min-height: 100dvh; margin-inline: auto; padding: 1.5rem }
 .welcome h1 { font-size: clamp(2rem, 5vw, 3rem); line-height: 1.1 }
 .welcome .lead { color: var(--muted-foreground); font-size: 1.1rem }
 

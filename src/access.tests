@@ -14,8 +14,11 @@ test "each kind of person is refused whatever isn't meant for them" with scenari
 }
 
 const for_anyone = "/_calls/account/* /_calls/reset/* /_calls/session /_calls/sign_out"
-const for_librarians = "/_calls/answers/* /_calls/discards/*"
-const for_members = "/_calls/catalog/listing /_calls/libraries/names /_calls/years/current"
+const for_librarians = "/_calls/answers/list /_calls/answers/give /_calls/discards/*"
+const for_members = """
+  /_calls/answers/one /_calls/catalog/listing /_calls/libraries/names /_calls/titles/*
+  /_calls/years/current
+  """
 
 fn play_in_2027(scene: fn()) {
   play(() => {

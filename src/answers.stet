@@ -35,11 +35,8 @@ pub fn question_for(journal_id: Str, saved: Journal, library_id: Str, year: Int)
   Question { journal_id, title: saved.title, library_id, year, choice }
 }
 
-export query list(user: User, db: State) -> List<Row> {
-  viewer = access.viewer(db, user)
-  (library_id, year) = (access.own_library(db, user.id), db.year())
-  library_ids = access.library_ids(db, viewer)
-  access.titles(db, viewer).map(((id, saved)) => Row {
+fn row_for(id: Str, saved: Journal, library_id: Str, library_ids: [Text], year: Int) -> Row {
+  Row {
     question: question_for(id, saved, library_id, year),
     issn: saved.issn,
     length: saved.length,
@@ -47,7 +44,21 @@ export query list(user: User, db: State) -> List<Row> {
     earlier: coverage.earlier_answer(saved.holdings, library_id, year),
     is_bound: saved.holdings.is_bound(library_id, year),
     coverage: coverage.measure(saved.holdings, library_ids, year),
-  })
+  }
+}
+
+export query list(user: User, db: State) -> List<Row> {
+  viewer = access.viewer(db, user)
+  (library_id, library_ids) = (access.own_library(db, user.id), access.library_ids(db, viewer))
+  access.titles(db, viewer)
+    .map(((id, saved)) => row_for(id, saved, library_id, library_ids, db.year()))
+}
+
+// Gives none if the user has no library, or no questionnaire is open.
+export query one(user: User, db: State, id: Text) -> Row? {
+  viewer = access.viewer(db, user)
+  (library_id, open) = (try viewer.library_id, try db.questionnaire)
+  row_for(id, access.title(db, viewer, id), library_id, access.library_ids(db, viewer), open.year)
 }
 
 // Gives one answer to each of these questions. If any is refused, none is saved.

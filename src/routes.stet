@@ -10,6 +10,7 @@ import ./libraries
 import ./people
 import ./reset
 import ./state { database }
+import ./titles
 import ./years
 
 // To keep one user from filling the server, add `calls_per_tenant` (`stet doc OVERLOAD`).
@@ -28,6 +29,7 @@ pub fn add(edit router: backend.Router) {
   libraries.add_routes(edit router)
   people.add_routes(edit router)
   reset.add_routes(edit router)
+  titles.add_routes(edit router)
   years.add_routes(edit router)
   backend.add_sign_out(edit router, database)
   router.background(() => account_mail.send_codes(database))

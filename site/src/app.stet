@@ -10,6 +10,8 @@ import ./overview_screen
 import ./people_screen
 import ./questionnaire_screen
 import ./reset_screens
+import ./title_screen
+import ./titles_screen
 import ./welcome { Waiting, Welcome }
 
 // The page's settings, which an ordinary app leaves as they are.

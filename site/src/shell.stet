@@ -24,6 +24,9 @@ pub view Shell(children: view()) in Layout {
             <Icon name={icons.archive_x}/>"Our discards"
           </a>
         }
+        <a href="/titles" aria-current={current("titles")}>
+          <Icon name={icons.book_copy}/>"Titles"
+        </a>
         <a href="/libraries" aria-current={current("libraries")}>
           <Icon name={icons.landmark}/>"Libraries"
         </a>

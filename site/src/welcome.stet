@@ -1,5 +1,13 @@
 // What someone sees before they belong to the consortium.
+import ../../src/titles { Stance }
+import ./shelf { Shelf }
 import ./sign_in { SignInForm }
+
+const illustration: List<Stance> = [
+  Stance { library_id: "1", library: "The university", position: :promised },
+  Stance { library_id: "2", library: "The college", position: :wishes_to_discard },
+  Stance { library_id: "3", library: "Your library", position: :silent },
+]
 
 pub view Welcome() {
   <main class="welcome">
@@ -8,6 +16,7 @@ pub view Welcome() {
       <p class="lead">
         "Once a year, each library says which journals it will keep. Then everyone can clear their shelves, and nobody has to assume that someone else still has a set."
       </p>
+      <Shelf stances={illustration}/>
     </div>
     <SignInForm/>
   </main>

@@ -1,0 +1,58 @@
+// One title, and where each library stands on it.
+import ../../src/account
+import ../../src/answers
+import ../../src/catalog
+import ../../src/coverage { Coverage }
+import ../../src/titles
+import ./questionnaire_screen { AnswerButtons }
+import ./shelf { Shelf }
+import ./shell { Shell }
+import ./title_forms { TitleButtons }
+import ./words { meters, status_tone }
+
+view TitleScreen(id: Text) at "/titles/{id}" in Shell {
+  live me = await Server.account.me()
+  live listing = await Server.catalog.listing(id)
+  live standing = await Server.titles.standing(id)
+  live ours = await Server.answers.one(id)
+  live details = @listing.details
+
+  <title>{@details.title}</title>
+  <header>
+    <hgroup>
+      <h1>{@details.title}</h1>
+      <p>
+        if @details.issn is some(issn) { "ISSN {issn} · " }
+        "{meters(@details.length)} a set · {@details.minimum.with_noun("copy", "copies")} to preserve"
+      </p>
+    </hgroup>
+    if @me.is_coordinator {
+      <TitleButtons listing={@listing} has_discard={@standing.has_discard}/>
+    }
+  </header>
+  <p class="alert verdict {status_tone(@standing.coverage.status)}">
+    {verdict(@standing.coverage)}
+  </p>
+  <Shelf stances={@standing.stances}/>
+  if @ours is some(row) {
+    <section><h2>"Our answer"</h2><AnswerButtons row={row}/></section>
+  }
+}
+
+fn verdict(coverage: Coverage) -> Text {
+  Coverage { minimum, promised, held_over, wishing, silent, status } = coverage
+  if status is :covered {
+    return "Enough copies are promised. Any other set may be discarded."
+  }
+
+  needed = (minimum - promised).with_noun("more promise", "more promises")
+  opening = if status is :no_keeper { "Nobody has promised to keep this. " } else { "" }
+  most = promised + held_over + wishing + silent
+  closing: Text = match most {
+    0 => " No library holds it."
+    _ if most < minimum => " At most {most.with_noun("set is", "sets are")} left in the consortium."
+    else => ""
+  }
+
+  "{opening}It needs {needed} before any set can go.{closing}"
+}
