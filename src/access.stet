@@ -5,7 +5,7 @@ import extra/text_order
 import server/backend { User }
 import ./journal { Journal }
 import ./roles { Role }
-import ./state { LibraryName, State }
+import ./state { Event, LibraryName, State }
 
 // Someone who belongs to the consortium. Only this module can make one.
 pub check Viewer { pub readonly library_id: Text?, pub readonly is_coordinator: Bool }
@@ -53,4 +53,9 @@ pub fn title(db: State, _viewer: Viewer, id: Str) -> Journal { title_to_change(d
 // may save.
 pub fn title_to_change(db: State, id: Str) -> Journal {
   db.journals.get(id) else fail calls.not_found("That title is no longer listed.")
+}
+
+// Returns the newest first, each with its key.
+pub fn events(db: State, _viewer: Viewer, journal_id: Str) -> List<((Text, Text), Event)> {
+  db.history.all().under(journal_id).reversed().to_list()
 }

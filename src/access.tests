@@ -17,7 +17,7 @@ const for_anyone = "/_calls/account/* /_calls/reset/* /_calls/session /_calls/si
 const for_librarians = "/_calls/answers/list /_calls/answers/give /_calls/discards/*"
 const for_members = """
   /_calls/answers/one /_calls/catalog/listing /_calls/libraries/names /_calls/titles/*
-  /_calls/years/current
+  /_calls/history/* /_calls/years/current
   """
 
 fn play_in_2027(scene: fn()) {

@@ -22,8 +22,7 @@ export query me(user: User, db: State) -> Me {
 
 // Returns the name of the library that they're placed at.
 pub fn library_of(db: State, user_id: Str) -> Text? {
-  library = try db.libraries.get(try db.placements.get(user_id))
-  library.name
+  db.library_name(try db.placements.get(user_id))
 }
 
 // The page calls this twice: the first call mails a code, and the second brings it. Without that, a

@@ -4,6 +4,7 @@ import fields
 import server/backend { Tx, User }
 import ./access
 import ./coverage { Coverage, EarlierAnswer, Position }
+import ./history
 import ./holdings { Choice, Refusal }
 import ./journal { Journal, Meters }
 import ./state { State }
@@ -78,6 +79,7 @@ export mutation give(edit db: State, edit tx: Tx, seen: Seen<List<Question>>, ch
     }
 
     db.journals.put(id, saved)
+    history.record(edit db, edit tx, id, library_id, :answered(choice, year))
   }
 }
 

@@ -4,6 +4,7 @@ import unicode
 import server/backend { Staff, Tx, User }
 import ../share/issn
 import ./access
+import ./history
 import ./holdings { Copies, Holdings }
 import ./journal { Issn, Journal, SetLength, Title }
 import ./state { State }
@@ -27,11 +28,19 @@ export query listing(user: User, db: State, id: Text) -> Listing {
 export mutation add(_: Staff, edit db: State, edit tx: Tx, details: Details) -> Text {
   id = tx.new_id()
   check_is_unlisted(db, id, details)
-  db.journals.insert(id, details.journal(Holdings { minimum: details.minimum }))
+  added = details.journal(Holdings { minimum: details.minimum })
+  db.journals.insert(id, added)
+  history.record(edit db, edit tx, id, none, :listed(added.title, details.minimum))
   id
 }
 
-export mutation update(_: Staff, edit db: State, id: Text, change: Edit<Details>) -> Details {
+export mutation update(
+  _: Staff,
+  edit db: State,
+  edit tx: Tx,
+  id: Text,
+  change: Edit<Details>,
+) -> Details {
   saved = access.title_to_change(db, id)
   details = change.over(details_of(saved))
   check_is_unlisted(db, id, details)
@@ -45,7 +54,11 @@ export mutation update(_: Staff, edit db: State, id: Text, change: Edit<Details>
   }
 
   edited = details.journal(held)
-  db.journals.put(id, edited)
+  if edited != saved {
+    db.journals.put(id, edited)
+    history.record(edit db, edit tx, id, none, :listed(edited.title, details.minimum))
+  }
+
   details_of(edited)
 }
 
@@ -60,6 +73,7 @@ export mutation remove(_: Staff, edit db: State, seen: Seen<Listing>) {
   }
 
   db.journals.remove(id)
+  _ = db.history.remove_range(:under(id))
 }
 
 fn Details.journal(self, take held: Holdings) -> Journal {

@@ -5,6 +5,8 @@ import server/backend { Tx, User }
 import ./access
 import ./answers { Question }
 import ./coverage
+import ./history
+import ./holdings { Holdings }
 import ./journal { Meters }
 import ./state { State }
 
@@ -24,7 +26,6 @@ pub Discard is fields.Fields
 export query list(user: User, db: State) -> List<Discard> {
   viewer = access.viewer(db, user)
   (library_id, year) = (access.own_library(db, user.id), db.year())
-  libraries = access.libraries(db, viewer)
 
   var discards = List<Discard>()
   for (id, saved) in access.titles(db, viewer) {
@@ -35,13 +36,12 @@ export query list(user: User, db: State) -> List<Discard> {
       else => continue
     }
 
-    keepers = libraries.filter(library => held.choice_in(library.id, year) == :keep)
     discards.push(Discard {
       question: answers.question_for(id, saved, library_id, year),
       length: saved.length,
       stage,
       minimum: held.minimum,
-      keepers: keepers.map(library => Text(library.name)),
+      keepers: keeper_names(db, held),
     })
   }
 
@@ -60,4 +60,11 @@ export mutation confirm(edit db: State, edit tx: Tx, seen: Seen<Question>) {
   }
 
   db.journals.put(id, saved)
+  keepers = keeper_names(db, saved.holdings)
+  history.record(edit db, edit tx, id, library_id, :discarded(keepers))
+}
+
+fn keeper_names(db: State, held: Holdings) -> List<Text> {
+  ids = held.by_library.keys().filter(id => held.choice_in(id, db.year()) == :keep)
+  ids.map(id => db.library_name(id)).sorted()
 }

@@ -6,6 +6,7 @@ import ./account_mail
 import ./answers
 import ./catalog
 import ./discards
+import ./history
 import ./libraries
 import ./people
 import ./reset
@@ -26,6 +27,7 @@ pub fn add(edit router: backend.Router) {
   answers.add_routes(edit router)
   catalog.add_routes(edit router)
   discards.add_routes(edit router)
+  history.add_routes(edit router)
   libraries.add_routes(edit router)
   people.add_routes(edit router)
   reset.add_routes(edit router)

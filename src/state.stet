@@ -5,7 +5,7 @@ import unicode
 import server/members
 import server/saved_state
 import server/store
-import ./holdings { Holdings }
+import ./holdings { Choice, Holdings }
 import ./journal { Journal, JournalIndexes }
 import ./roles { Role }
 import ./safeguards
@@ -28,6 +28,14 @@ pub LibraryIndexes is store.Indexes<Text, Library> {
 
 pub data Questionnaire { year: Int, due: time.Date }
 
+// `keepers` has the names of the libraries that a discard relied on, as they were then.
+pub type Change =
+  | listed(title: Text, minimum: Int)
+  | answered(choice: Choice, year: Int)
+  | discarded(keepers: List<Text>)
+
+pub data Event { at: Moment, user_id: Text, library_id: Text?, change: Change }
+
 pub type State {
   // By user id. Show these to others, and not email addresses.
   pub names: store.Table<Text, UserName> = store.Table(),
@@ -37,13 +45,16 @@ pub type State {
   pub placements: store.Table<Text, Text> = store.Table(),
 
   pub journals: store.Table<Text, Journal, store.InMemory, JournalIndexes> = store.Table(),
-  pub questionnaire: Questionnaire? = none,  // the one that's open
+  pub history: store.Table<(Text, Text), Event> = store.Table(),  // by journal and id
+  pub questionnaire: Questionnaire? = none,                       // the one that's open
 }
 
 pub State is store.Tables
 
 // This is 0 until the first questionnaire opens, and no answer has that date.
 pub fn State.year(self) -> Int { @questionnaire?.year else 0 }
+
+pub fn State.library_name(self, id: Str) -> Text { @libraries.get(id)?.name else "" }
 
 pub const database = saved_state.Database<State>.new()
 
@@ -64,7 +75,7 @@ pub State is saved_state.Stored {
   // This runs after every change. If a rule is broken, nothing is saved. Each `proved require` has
   // the prover show that no mutation can break that rule, including any that's added later.
   fn rules(before: State, after: State, edit tx: saved_state.Tx) {
-    State { names, libraries, placements, journals, questionnaire } = after
+    State { names, libraries, placements, journals, history, questionnaire } = after
     is_coordinator = tx.role >= Role.coordinator.rank()
 
     only_own_name = names.all_changes(before.names, (member_id, _, _) => member_id == tx.user_id)
@@ -114,6 +125,16 @@ pub State is saved_state.Stored {
     final = all_holdings(before, after, (was, now) => safeguards.discards_are_final(was, now))
     kept_final = tx.keeps_rule("a discard is final", final)
     proved require kept_final
+
+    is_recorded = journals.all_changes(before.journals, (id, _, now) => {
+      now is none or history.count_under(id) > before.history.count_under(id)
+    })
+
+    tx.guard_rule("each change to a title is in its history", is_recorded)
+
+    is_fixed =
+      history.all_changes(before.history, (key, was, _) => was is none or not journals.has(key.0))
+    tx.guard_rule("a title's history is never rewritten", is_fixed)
   }
 
   // A new release also runs this on all the rows that it starts with, as if each were being added.

@@ -32,10 +32,17 @@ fn consortium() -> State {
 
 fn force(edit db: State, title: Str, library: Str, holding: Holding) {
   _ = db.journals.update(title, row => { row.holdings.by_library[library] = holding })
+  record(edit db, title)
 }
 
 fn force_minimum(edit db: State, title: Str, minimum: holdings.Copies) {
   _ = db.journals.update(title, row => { row.holdings.minimum = minimum })
+  record(edit db, title)
+}
+
+fn record(edit db: State, title: Str) {
+  event = Event { at: Moment.epoch(), user_id: "", library_id: none, change: :listed(title, 2) }
+  db.history.insert((title, "{db.history.size()}"), event)
 }
 
 fn force_year(edit db: State, year: Int) {
@@ -104,4 +111,11 @@ test "a minimum isn't lowered below what a discard relied on" {
   expect broken_by("office", db => force_minimum(edit db, "Mind", 3)) is none
   expect broken_by("office", db => force_minimum(edit db, "Mind", 1))
     == "a discard keeps as many promises as it relied on"
+}
+
+test "a title's history is complete, and never rewritten" {
+  unrecorded = broken_by("office", db => _ = db.journals.update("Isis", row => { row.length = 2 }))
+  expect unrecorded == "each change to a title is in its history"
+  expect broken_by("office", db => db.history.remove(("Mind", "0")))
+    == "a title's history is never rewritten"
 }

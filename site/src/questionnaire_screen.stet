@@ -75,8 +75,10 @@ view Questions(rows: List<Row>) {
   fn answer_selected(choice: Choice) {
     still_held = @table.rows_when_selected().filter(row => row.position is not :discarded)
     questions = still_held.map(row => row.question)
+
+    // allow(unchecked-edit): These rows are as they were when they were ticked.
     await Server.answers.give(calls.Seen.of(questions), choice) catch refusal {
-      // A selection keeps its rows as they were, so one that's out of date would never be accepted.
+      // A selection that's out of date would never be accepted.
       if refusal.code == "changed_elsewhere" { @table.clear_selection() }
       fail refusal
     }

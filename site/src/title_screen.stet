@@ -3,7 +3,9 @@ import ../../src/account
 import ../../src/answers
 import ../../src/catalog
 import ../../src/coverage { Coverage }
+import ../../src/history
 import ../../src/titles
+import ./history_list { HistoryList }
 import ./questionnaire_screen { AnswerButtons }
 import ./shelf { Shelf }
 import ./shell { Shell }
@@ -15,6 +17,7 @@ view TitleScreen(id: Text) at "/titles/{id}" in Shell {
   live listing = await Server.catalog.listing(id)
   live standing = await Server.titles.standing(id)
   live ours = await Server.answers.one(id)
+  live entries = await Server.history.of_title(id)
   live details = @listing.details
 
   <title>{@details.title}</title>
@@ -34,9 +37,12 @@ view TitleScreen(id: Text) at "/titles/{id}" in Shell {
     {verdict(@standing.coverage)}
   </p>
   <Shelf stances={@standing.stances}/>
-  if @ours is some(row) {
-    <section><h2>"Our answer"</h2><AnswerButtons row={row}/></section>
-  }
+  <div class="columns">
+    if @ours is some(row) {
+      <section><h2>"Our answer"</h2><AnswerButtons row={row}/></section>
+    }
+    <section><h2>"History"</h2><HistoryList entries={@entries}/></section>
+  </div>
 }
 
 fn verdict(coverage: Coverage) -> Text {

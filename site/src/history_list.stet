@@ -1,0 +1,34 @@
+// A title's history.
+import locale
+import ../../src/history { Entry }
+
+const shown_at_first = 8
+
+pub view HistoryList(entries: [Entry]) {
+  var shows_all = false
+
+  <ol class="list history">
+    for i, entry in entries if @shows_all or i < shown_at_first {
+      <li>
+        <div>
+          <span>{sentence(entry)}</span>
+          <small>"{entry.person} · {locale.date_time(entry.at)}"</small>
+        </div>
+      </li>
+    }
+  </ol>
+  if entries.size > shown_at_first and not @shows_all {
+    <div><button class="link" on.click={@shows_all = true}>"Show all {entries.size}"</button></div>
+  }
+}
+
+fn sentence(entry: Entry) -> Text {
+  library = entry.library else ""
+  match entry.change {
+    :listed(title, minimum) => "Listed as “{title}”, needing {minimum.with_noun("copy", "copies")}."
+    :answered(:keep, year) => "{library} promised to keep it in {year}."
+    :answered(:wish_to_discard, year) => "{library} wished to discard it in {year}."
+    :answered(:not_held, year) => "{library} didn't hold it in {year}."
+    :discarded(keepers) => "{library} discarded its set, relying on {locale.list(keepers)}."
+  }
+}

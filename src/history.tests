@@ -1,0 +1,29 @@
+import test_tabs { css }
+import server/scenarios
+import ./main { play }
+import ./scenes { add_title, open_2028, open_office, three_libraries }
+
+test "a title's history has each change once, and whom a discard relied on"
+    with scenarios, test_tabs {
+  play(() => {
+    office = open_office()
+    ((alder, birch, cedar), mind) = (three_libraries(office), add_title(office, "Mind", 1))
+    cedar.answer(mind, :keep)
+    open_2028(office)
+    for _ in 0..2 { alder.answer(mind, :keep) }
+    alder.answer(add_title(office, "Isis", 1), :keep)
+    birch.discard(mind)
+    cedar.answer(mind, :not_held)
+
+    tab = alder.client.open_tab("/titles/{mind}")
+    expect tab.texts(css(".history span")) == [
+      "Cedar didn't hold it in 2028.",
+      "Birch discarded its set, relying on Alder.",
+      "Birch wished to discard it in 2028.",
+      "Alder promised to keep it in 2028.",
+      "Cedar promised to keep it in 2027.",
+      "Listed as “Mind”, needing 1 copy.",
+    ]
+    expect tab.texts(css(".history small"))[0].starts_with("cedar · Mar 1, 2027")
+  })
+}
