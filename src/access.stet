@@ -3,9 +3,10 @@
 import calls
 import extra/text_order
 import server/backend { User }
+import server/private_rows { Private }
 import ./journal { Journal }
 import ./roles { Role }
-import ./state { Event, LibraryName, State }
+import ./state { Event, LibraryName, Request, State }
 
 // Someone who belongs to the consortium. Only this module can make one.
 pub check Viewer { pub readonly library_id: Text?, pub readonly is_coordinator: Bool }
@@ -38,8 +39,13 @@ pub data NamedLibrary { key id: Text, name: LibraryName }
 // Returns them in alphabetical order.
 pub fn libraries(db: State, _viewer: Viewer) -> List<NamedLibrary> {
   var named = db.libraries.all().map(row => NamedLibrary { id: row.key(), name: row.value().name })
-  text_order.sort_by(edit named, library => library.name)
+  text_order.sort_by(edit named, it => it.name)
   named
+}
+
+pub fn library(db: State, _viewer: Viewer, id: Str) -> NamedLibrary {
+  saved = db.libraries.get(id) else fail calls.not_found("That library has been removed.")
+  NamedLibrary { id, name: saved.name }
 }
 
 pub fn library_ids(db: State, _viewer: Viewer) -> List<Text> { db.libraries.all().keys() }
@@ -58,4 +64,27 @@ pub fn title_to_change(db: State, id: Str) -> Journal {
 // Returns the newest first, each with its key.
 pub fn events(db: State, _viewer: Viewer, journal_id: Str) -> List<((Text, Text), Event)> {
   db.history.all().under(journal_id).reversed().to_list()
+}
+
+// Returns none unless the request is this year's, and the viewer may see it.
+pub fn request(db: State, viewer: Viewer, library_id: Str, journal_id: Str) -> Request? {
+  found = try read_request(viewer, try db.requests.get((library_id, journal_id)))
+  if found.year == db.year() { found } else { none }
+}
+
+// Returns each that `request` would, by journal id.
+pub fn requests_to(db: State, viewer: Viewer, library_id: Str) -> Map<Text, Request> {
+  var found = Map<Text, Request>()
+  for (_, journal_id) in db.requests.keys_in(:under(library_id)) {
+    found[journal_id] = request(db, viewer, library_id, journal_id) else continue
+  }
+
+  found
+}
+
+pub fn read_request(viewer: Viewer, stored: Private<Request>) -> Request? {
+  claim if result is not none { viewer.is_coordinator or viewer.library_id == stored.owner }
+
+  if not viewer.is_coordinator and viewer.library_id != stored.owner { return none }
+  stored.read(private_rows.read_as(stored.owner))
 }

@@ -4,6 +4,7 @@ import server/two_worlds
 import ./account { joined, signed_in }
 import ./main { play }
 import ./people { invited }
+import ./requests { ask_to_keep, declining }
 import ./scenes { add_library, add_title, open_office }
 
 // This finds each export by itself, and fails if someone can use one that isn't listed for them
@@ -14,10 +15,12 @@ test "each kind of person is refused whatever isn't meant for them" with scenari
 }
 
 const for_anyone = "/_calls/account/* /_calls/reset/* /_calls/session /_calls/sign_out"
-const for_librarians = "/_calls/answers/list /_calls/answers/give /_calls/discards/*"
+const for_librarians = """
+  /_calls/answers/list /_calls/answers/give /_calls/discards/* /_calls/requests/decline
+  """
 const for_members = """
   /_calls/answers/one /_calls/catalog/listing /_calls/libraries/names /_calls/titles/*
-  /_calls/history/* /_calls/years/current
+  /_calls/history/* /_calls/requests/ours /_calls/years/current
   """
 
 fn play_in_2027(scene: fn()) {
@@ -37,6 +40,12 @@ fn set_up_library(name: Str) -> Customer {
     keeper.answer(id, :keep)
     librarian.answer(id, :wish_to_discard)
     if title.starts_with("Old") { librarian.discard(id) }
+  }
+
+  for title in ["Annals of {name}", "Letters of {name}"] {
+    id = add_title(office, title, 1)
+    ask_to_keep(office, librarian, id)
+    if title.starts_with("Annals") { librarian.client.send(declining(librarian, id, "No room")) }
   }
 
   (signed_out, _) = invited("old-{name}", library_id: librarian.library_id)

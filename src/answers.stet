@@ -36,7 +36,7 @@ pub fn question_for(journal_id: Str, saved: Journal, library_id: Str, year: Int)
   Question { journal_id, title: saved.title, library_id, year, choice }
 }
 
-fn row_for(id: Str, saved: Journal, library_id: Str, library_ids: [Text], year: Int) -> Row {
+pub fn row_for(id: Str, saved: Journal, library_id: Str, library_ids: [Text], year: Int) -> Row {
   Row {
     question: question_for(id, saved, library_id, year),
     issn: saved.issn,

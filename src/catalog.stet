@@ -74,6 +74,7 @@ export mutation remove(_: Staff, edit db: State, seen: Seen<Listing>) {
 
   db.journals.remove(id)
   _ = db.history.remove_range(:under(id))
+  for library_id in db.libraries.all().keys() { db.requests.remove((library_id, id)) }
 }
 
 fn Details.journal(self, take held: Holdings) -> Journal {

@@ -9,6 +9,7 @@ import ./discards
 import ./history
 import ./libraries
 import ./people
+import ./requests
 import ./reset
 import ./state { database }
 import ./titles
@@ -30,6 +31,7 @@ pub fn add(edit router: backend.Router) {
   history.add_routes(edit router)
   libraries.add_routes(edit router)
   people.add_routes(edit router)
+  requests.add_routes(edit router)
   reset.add_routes(edit router)
   titles.add_routes(edit router)
   years.add_routes(edit router)

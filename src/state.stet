@@ -3,6 +3,7 @@
 import time
 import unicode
 import server/members
+import server/private_rows { Private }
 import server/saved_state
 import server/store
 import ./holdings { Choice, Holdings }
@@ -16,6 +17,9 @@ pub type UserName = Text
 
 pub type LibraryName = Text
   where not it.is_blank() and it.char_count() <= 80, "Enter a name of up to 80 characters."
+
+pub type Remark = Text
+  where not it.is_blank() and it.char_count() <= 500, "Write a few words, in up to 500 characters."
 
 pub data Library { name: LibraryName }
 pub data LibraryIndexes { name: store.Index<Text> }
@@ -36,6 +40,9 @@ pub type Change =
 
 pub data Event { at: Moment, user_id: Text, library_id: Text?, change: Change }
 
+// The coordinator's request that a library keep a title. `declined` is the library's reason.
+pub data Request { year: Int, declined: Remark? = none }
+
 pub type State {
   // By user id. Show these to others, and not email addresses.
   pub names: store.Table<Text, UserName> = store.Table(),
@@ -47,6 +54,10 @@ pub type State {
   pub journals: store.Table<Text, Journal, store.InMemory, JournalIndexes> = store.Table(),
   pub history: store.Table<(Text, Text), Event> = store.Table(),  // by journal and id
   pub questionnaire: Questionnaire? = none,                       // the one that's open
+
+  // By library and journal. Each is private to that library, whose reason may be a closure or a
+  // cut.
+  pub requests: store.Table<(Text, Text), Private<Request>> = store.Table(),
 }
 
 pub State is store.Tables
@@ -75,7 +86,7 @@ pub State is saved_state.Stored {
   // This runs after every change. If a rule is broken, nothing is saved. Each `proved require` has
   // the prover show that no mutation can break that rule, including any that's added later.
   fn rules(before: State, after: State, edit tx: saved_state.Tx) {
-    State { names, libraries, placements, journals, history, questionnaire } = after
+    State { names, libraries, placements, journals, history, questionnaire, requests } = after
     is_coordinator = tx.role >= Role.coordinator.rank()
 
     only_own_name = names.all_changes(before.names, (member_id, _, _) => member_id == tx.user_id)
@@ -135,6 +146,15 @@ pub State is saved_state.Stored {
     is_fixed =
       history.all_changes(before.history, (key, was, _) => was is none or not journals.has(key.0))
     tx.guard_rule("a title's history is never rewritten", is_fixed)
+
+    only_replies = requests.all_changes(before.requests, (key, was, now) => {
+      own_library == key.0 and was is not none and now is not none
+    })
+
+    tx.guard_rule(
+      "only a coordinator asks, and only that library replies",
+      only_replies or is_coordinator,
+    )
   }
 
   // A new release also runs this on all the rows that it starts with, as if each were being added.

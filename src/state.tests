@@ -27,6 +27,7 @@ fn consortium() -> State {
   force(edit db, "Mind", "cedar", :discarded(2, 2027))
   force(edit db, "Isis", "birch", :answered(:keep, 2026))
   force(edit db, "Isis", "cedar", wish)
+  db.requests.put(("cedar", "Isis"), Private("cedar", Request { year: 2027 }))
   db
 }
 
@@ -118,4 +119,12 @@ test "a title's history is complete, and never rewritten" {
   expect unrecorded == "each change to a title is in its history"
   expect broken_by("office", db => db.history.remove(("Mind", "0")))
     == "a title's history is never rewritten"
+}
+
+test "only a coordinator asks, and only that library replies" {
+  (user, reply) =
+    (each("alder", "cedar", "office"), Private("cedar", Request { year: 2027, declined: "No" }))
+  may_ask = broken_by(user, db => db.requests.put(("cedar", "Mind"), reply)) is none
+  may_reply = broken_by(user, db => db.requests.put(("cedar", "Isis"), reply)) is none
+  expect may_ask == (user == "office") and may_reply == (user != "alder")
 }

@@ -1,0 +1,90 @@
+// The coordinator asks a library to keep a title. It agrees by answering Keep, or else declines.
+import calls { Seen }
+import server/backend { Staff, Tx, User }
+import server/private_rows { Private }
+import ./access
+import ./answers { Question }
+import ./coverage
+import ./holdings { Holdings }
+import ./state { Request, State }
+
+pub type Reason = state.Remark
+
+pub data Ask { journal_id: Text, library_id: Text }
+
+// Whether this library might still promise the title, and it would help. A request lapses by itself
+// while that isn't so.
+pub fn is_worth_asking(held: Holdings, library_id: Str, year: Int) -> Bool {
+  coverage.position(held, library_id, year) is :held_over | :wishes_to_discard | :silent
+    and not held.can_spare(library_id, year)
+}
+
+export mutation ask(staff: Staff, edit db: State, year: Int, asks: List<Ask>) {
+  viewer = access.viewer(db, User.of_staff(staff))
+  check_is_open(db, year)
+  for Ask { journal_id, library_id } in asks {
+    saved = access.title(db, viewer, journal_id)
+    name = access.library(db, viewer, library_id).name
+
+    // Another coordinator may have got there first, and the library may even have declined.
+    if access.request(db, viewer, library_id, journal_id) is not none { continue }
+    if not is_worth_asking(saved.holdings, library_id, year) {
+      fail calls.invalid(
+        "The answers about “{saved.title}” have changed, so there's no point in asking {name}. Nobody was asked."
+      )
+    }
+
+    db.requests.put((library_id, journal_id), Private(library_id, Request { year }))
+  }
+}
+
+export mutation cancel(staff: Staff, edit db: State, year: Int, asked: Ask) {
+  check_is_open(db, year)
+  viewer = access.viewer(db, User.of_staff(staff))
+  request = access.request(db, viewer, asked.library_id, asked.journal_id) else return
+  if request.declined is not none { fail calls.invalid("That library has already declined.") }
+  db.requests.remove((asked.library_id, asked.journal_id))
+}
+
+fn check_is_open(db: State, year: Int) {
+  if db.questionnaire?.year != year { fail calls.invalid("The {year} questionnaire isn't open.") }
+}
+
+// Gives the titles that the user's library has been asked to keep, and has yet to reply about.
+export query ours(user: User, db: State) -> List<answers.Row> {
+  viewer = access.viewer(db, user)
+  library_id = viewer.library_id else return []
+  library_ids = access.library_ids(db, viewer)
+
+  var rows = List<answers.Row>()
+  for journal_id, request in access.requests_to(db, viewer, library_id) {
+    saved = access.title(db, viewer, journal_id)
+    if request.declined is none and is_worth_asking(saved.holdings, library_id, db.year()) {
+      rows.push(answers.row_for(journal_id, saved, library_id, library_ids, db.year()))
+    }
+  }
+
+  rows
+}
+
+export mutation decline(
+  user: User,
+  edit db: State,
+  edit tx: Tx,
+  seen: Seen<Question>,
+  reason: Reason,
+) {
+  (viewer, library_id) = (access.viewer(db, user), access.own_library(db, tx.user_id))
+  id = seen.value.journal_id
+  seen.check_unchanged(
+    answers.question_for(id, access.title(db, viewer, id), library_id, db.year())
+  )
+
+  request = access.request(db, viewer, library_id, id)
+    else fail calls.invalid("The coordinator is no longer asking you to keep that.")
+  if request.declined is not none {
+    fail calls.invalid("Your library has already declined that.")
+  }
+
+  db.requests.put((library_id, id), Private(library_id, Request { ..request, declined: reason }))
+}

@@ -1,0 +1,84 @@
+import server/scenarios { TestClient, anonymous }
+import server/two_worlds
+import ./catalog
+import ./main { play }
+import ./scenes { Librarian, add_title, open_2028, open_office, three_libraries }
+
+with scenarios
+
+pub fn ask_to_keep(office: TestClient, library: Librarian, journal_id: Str) {
+  office.send(Server.requests.ask(2027, [Ask { journal_id, library_id: library.library_id }]))
+}
+
+pub fn declining(library: Librarian, id: Str, reason: Reason) -> calls.ExportCall<()> {
+  Server.requests.decline(Seen.of(library.row(id).question), reason)
+}
+
+pub fn asked_of(library: Librarian) -> List<Text> {
+  library.client.send(Server.requests.ours()).map(row => row.question.title)
+}
+
+type Ending = agreed | declined | canceled | covered | removed | year_closed
+
+test "a request isn't a promise, and stays until it's settled or no longer needed" {
+  play(() => {
+    office = open_office()
+    ((alder, birch, cedar), mind) = (three_libraries(office), add_title(office, "Mind", 1))
+    ask_to_keep(office, alder, mind)
+    expect asked_of(alder) == ["Mind"] and asked_of(birch).is_empty()
+    expect cedar.discard(mind) fails e and e.message.contains("too few")
+
+    match each(Ending.all) {
+      :agreed => alder.answer(mind, :keep)
+      :declined => alder.client.send(declining(alder, mind, "No room"))
+      :canceled => office.send(Server.requests.cancel(2027, Ask {
+        journal_id: mind,
+        library_id: alder.library_id,
+      }))
+      :covered => birch.answer(mind, :keep)
+      :removed =>
+        office.send(Server.catalog.remove(Seen.of(office.send(Server.catalog.listing(mind)))))
+      :year_closed => open_2028(office)
+    }
+
+    expect asked_of(alder).is_empty()
+  })
+}
+
+test "a library isn't asked for a set that it lacks, or asked again once it has declined" {
+  play(() => {
+    office = open_office()
+    ((alder, birch, cedar), mind) = (three_libraries(office), add_title(office, "Mind", 1))
+    birch.answer(mind, :not_held)
+    expect ask_to_keep(office, birch, mind) fails e
+      and e.message.contains("no point in asking Birch")
+    expect cedar.client.send(declining(cedar, mind, "No")) fails e
+      and e.message.contains("no longer asking")
+
+    ask_to_keep(office, alder, mind)
+    alder.client.send(declining(alder, mind, "No room"))
+    ask_to_keep(office, alder, mind)
+    expect asked_of(alder).is_empty()
+
+    open_2028(office)
+    expect ask_to_keep(office, cedar, mind) fails e
+      and e.message == "The 2027 questionnaire isn't open."
+  })
+}
+
+test "no other library can tell that one was asked, or that it declined" {
+  set_time_limit(5m)
+  two_worlds.run(play, worlds => {
+    office = open_office()
+    ((alder, birch, _), mind) = (three_libraries(office), add_title(office, "Mind", 1))
+    isis = add_title(office, "Isis", 1)
+    ask_to_keep(office, birch, mind)
+    _ = worlds.secretly(owner: alder.client, outsiders: [birch.client, anonymous()], () => {
+      for id in [isis, mind] { ask_to_keep(office, alder, id) }
+      alder.client.post_call(declining(alder, mind, "Our annex is being sold"))
+    })
+
+    birch.client.send(declining(birch, mind, "No room"))
+    expect birch.discard(mind) fails _
+  })
+}
