@@ -8,6 +8,7 @@ import ./history
 import ./holdings { Choice, Refusal }
 import ./journal { Journal, Meters }
 import ./state { State }
+import ./years
 
 // What a librarian was looking at when they decided. The page sends it back, so that a screen
 // that's out of date can't overwrite a colleague's answer, or make a promise for another year.
@@ -65,7 +66,7 @@ export query one(user: User, db: State, id: Text) -> Row? {
 // Gives one answer to each of these questions. If any is refused, none is saved.
 export mutation give(edit db: State, edit tx: Tx, seen: Seen<List<Question>>, choice: Choice) {
   (library_id, year) = (access.own_library(db, tx.user_id), db.year())
-  if db.questionnaire is none { fail calls.invalid("The questionnaire hasn't opened yet.") }
+  _ = years.check_is_open(db, year)
 
   ids = seen.value.map(question => question.journal_id)
   seen.check_unchanged(

@@ -7,6 +7,7 @@ import ./answers { Question }
 import ./coverage
 import ./holdings { Holdings }
 import ./state { Request, State }
+import ./years
 
 pub type Reason = state.Remark
 
@@ -21,7 +22,7 @@ pub fn is_worth_asking(held: Holdings, library_id: Str, year: Int) -> Bool {
 
 export mutation ask(staff: Staff, edit db: State, year: Int, asks: List<Ask>) {
   viewer = access.viewer(db, User.of_staff(staff))
-  check_is_open(db, year)
+  _ = years.check_is_open(db, year)
   for Ask { journal_id, library_id } in asks {
     saved = access.title(db, viewer, journal_id)
     name = access.library(db, viewer, library_id).name
@@ -39,15 +40,11 @@ export mutation ask(staff: Staff, edit db: State, year: Int, asks: List<Ask>) {
 }
 
 export mutation cancel(staff: Staff, edit db: State, year: Int, asked: Ask) {
-  check_is_open(db, year)
+  _ = years.check_is_open(db, year)
   viewer = access.viewer(db, User.of_staff(staff))
   request = access.request(db, viewer, asked.library_id, asked.journal_id) else return
   if request.declined is not none { fail calls.invalid("That library has already declined.") }
   db.requests.remove((asked.library_id, asked.journal_id))
-}
-
-fn check_is_open(db: State, year: Int) {
-  if db.questionnaire?.year != year { fail calls.invalid("The {year} questionnaire isn't open.") }
 }
 
 // Gives the titles that the user's library has been asked to keep, and has yet to reply about.

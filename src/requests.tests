@@ -62,7 +62,7 @@ test "a library isn't asked for a set that it lacks, or asked again once it has 
 
     open_2028(office)
     expect ask_to_keep(office, cedar, mind) fails e
-      and e.message == "The 2027 questionnaire isn't open."
+      and e.message == "The 2027 questionnaire has closed."
   })
 }
 

@@ -11,6 +11,7 @@ import ./libraries
 import ./people
 import ./requests
 import ./reset
+import ./shortfalls
 import ./state { database }
 import ./titles
 import ./years
@@ -33,6 +34,7 @@ pub fn add(edit router: backend.Router) {
   people.add_routes(edit router)
   requests.add_routes(edit router)
   reset.add_routes(edit router)
+  shortfalls.add_routes(edit router)
   titles.add_routes(edit router)
   years.add_routes(edit router)
   backend.add_sign_out(edit router, database)

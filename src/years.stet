@@ -35,13 +35,17 @@ export mutation set_due(
   year: Int,
   change: Edit<time.Date>,
 ) -> time.Date {
-  saved = db.questionnaire else fail calls.invalid("No questionnaire has been opened yet.")
-  if saved.year != year { fail calls.invalid("The {year} questionnaire has closed.") }
-
-  due = change.over(saved.due)
+  due = change.over(check_is_open(db, year).due)
   check_is_ahead(due, now)
   db.questionnaire = state.Questionnaire { year, due }
   due
+}
+
+// Returns the open questionnaire, if it's for that year.
+pub fn check_is_open(db: State, year: Int) -> state.Questionnaire {
+  saved = db.questionnaire else fail calls.invalid("The questionnaire hasn't opened yet.")
+  if saved.year != year { fail calls.invalid("The {year} questionnaire has closed.") }
+  saved
 }
 
 fn check_is_ahead(due: time.Date, now: Moment) {

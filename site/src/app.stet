@@ -10,6 +10,7 @@ import ./overview_screen
 import ./people_screen
 import ./questionnaire_screen
 import ./reset_screens
+import ./shortfalls_screen
 import ./title_screen
 import ./titles_screen
 import ./welcome { Waiting, Welcome }

@@ -24,6 +24,11 @@ pub view Shell(children: view()) in Layout {
             <Icon name={icons.archive_x}/>"Our discards"
           </a>
         }
+        if @me.is_coordinator {
+          <a href="/shortfalls" aria-current={current("shortfalls")}>
+            <Icon name={icons.hand_helping}/>"Whom to ask"
+          </a>
+        }
         <a href="/titles" aria-current={current("titles")}>
           <Icon name={icons.book_copy}/>"Titles"
         </a>

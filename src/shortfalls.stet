@@ -1,0 +1,125 @@
+// The coordinator's list of the titles that fall short, and of whom to ask about each.
+import fields
+import text_search
+import extra/data_table { Query, ServerPage }
+import extra/text_order
+import server/backend { Staff, User }
+import ./access { Viewer }
+import ./coverage { Coverage }
+import ./holdings { Holdings }
+import ./journal { Meters }
+import ./requests
+import ./state { Request, State }
+import ./suggestions { Need }
+import ./tallies
+
+// A `holder` has said, this year or before, that it has a set. An `unheard` library has never
+// answered about the title, so it can be asked but isn't suggested.
+pub type Approach = suggested | asked | declined | holder | unheard
+
+// A library that might still promise a title. `reason` is why it declined.
+pub data Prospect {
+  key library_id: Text,
+  library: Text,
+  committed: Meters,
+  approach: Approach,
+  reason: Text?,
+}
+
+pub type NextStep = ask | wait | look_further
+
+pub data Shortfall {
+  key id: Text,
+  title: Text,
+  length: Meters,
+  coverage: Coverage,
+  prospects: List<Prospect>,
+  next_step: NextStep = :look_further,
+}
+
+pub Shortfall is fields.Fields
+
+pub data Shortfalls { year: Int, page: ServerPage<Shortfall> }
+
+export query list(staff: Staff, db: State, query: Query) -> Shortfalls {
+  var rows = find_all(db, access.viewer(db, User.of_staff(staff)))
+  add_suggestions(edit rows)
+
+  (words, steps) = (query.search_words(), query.filter_values("next_step"))
+  rows.retain(row => words.all(word => text_search.contains(row.title, word)))
+  rows.retain(row => steps.is_empty() or steps.has(row.next_step.name))
+  text_order.sort_by(edit rows, row => row.title)
+  rows.sort_by(row => Int(row.coverage.status))
+  Shortfalls { year: db.year(), page: query.page_of(rows) }
+}
+
+fn find_all(db: State, viewer: Viewer) -> List<Shortfall> {
+  (titles, library_ids, year) =
+    (access.titles(db, viewer), access.library_ids(db, viewer), db.year())
+  lightest_first = access.libraries(db, viewer)
+    .map(library => (library, tallies.of_library(titles, library.id, year).committed))
+    .sorted_by(((_, committed)) => committed.units)
+
+  titles.filter_map(((id, saved)) => {
+    measured = coverage.measure(saved.holdings, library_ids, year)
+    if measured.status is :covered { return none }
+
+    prospects = lightest_first.filter_map(((library, committed)) => {
+      request = access.request(db, viewer, library.id, id)
+      approach = try approach_to(saved.holdings, library.id, year, request)
+      Prospect {
+        library_id: library.id,
+        library: library.name,
+        committed,
+        approach,
+        reason: request?.declined,
+      }
+    })
+
+    Shortfall { id, title: saved.title, length: saved.length, coverage: measured, prospects }
+  })
+}
+
+fn approach_to(held: Holdings, library_id: Str, year: Int, request: Request?) -> Approach? {
+  if not requests.is_worth_asking(held, library_id, year) { return none }
+  if request is some(made) {
+    return if made.declined is none { :asked } else { :declined }
+  }
+
+  match held.by_library.get(library_id) {
+    none => :unheard
+    some(:answered(:keep | :wish_to_discard, _)) => :holder
+    else => none
+  }
+}
+
+// A request that's awaiting a reply counts as if it will be granted.
+fn add_suggestions(edit rows: List<Shortfall>) {
+  var loads = Map<Text, Meters>()
+  for row in rows {
+    for prospect in row.prospects {
+      edit load = loads.get_or_insert(prospect.library_id, prospect.committed)
+      if prospect.approach is :asked { load += row.length }
+    }
+  }
+
+  suggested = suggestions.plan(rows.map(row => row.need()), loads)
+  for edit row in rows {
+    chosen = suggested[row.id]
+    if row.need().missing == 0 { row.next_step = :wait }
+    if not chosen.is_empty() { row.next_step = :ask }
+    for edit prospect in row.prospects {
+      if chosen.has(prospect.library_id) { prospect.approach = :suggested }
+    }
+  }
+}
+
+fn Shortfall.need(self) -> Need {
+  awaited = @prospects.count(it => it.approach is :asked)
+  Need {
+    journal_id: @id,
+    length: @length,
+    missing: max(0, @coverage.minimum - @coverage.promised - awaited),
+    holders: @prospects.filter(it => it.approach is :holder).map(it => it.library_id),
+  }
+}

@@ -1,0 +1,92 @@
+import test_tabs { becomes_true, css, wait }
+import server/scenarios { TestClient }
+import ./main { play }
+import ./requests { ask_to_keep, asked_of, declining }
+import ./scenes { Librarian, add_library, add_title, open_2028, open_office, three_libraries }
+
+with scenarios
+
+// Alder keeps one title of 9 m, Birch two that come to 5 m, and Cedar nothing. Alder and Birch wish
+// to discard Mind, which is 6 m and whose id is returned. Cedar doesn't hold it.
+fn unwanted_mind(office: TestClient) -> (Librarian, Librarian, Text) {
+  (alder, birch, cedar) = three_libraries(office)
+  alder.answer(add_title(office, "Nature", 1, length: 9), :keep)
+  for title in ["Speculum", "Science"] {
+    birch.answer(add_title(office, title, 1, length: 2.5), :keep)
+  }
+
+  mind = add_title(office, "Mind", 1, length: 6)
+  for library in [alder, birch] { library.answer(mind, :wish_to_discard) }
+  cedar.answer(mind, :not_held)
+  (alder, birch, mind)
+}
+
+fn suggested_for(office: TestClient, title: Str) -> List<Text> {
+  found = office.send(Server.shortfalls.list(Query { search: title }))
+  found.page.rows[0].prospects.filter(it => it.approach is :suggested).map(it => it.library)
+}
+
+test "the holder with the least shelf is suggested, and then the next if it declines"
+    with test_tabs {
+  play(() => {
+    office = open_office()
+    ((alder, birch, mind), _) = (unwanted_mind(office), add_library(office, "Dogwood"))
+    tab = office.open_tab("/shortfalls")
+    expect tab.texts(css(".journal")) == ["Mind"]
+    expect tab.texts(css(".prospect")) == ["Birch 5.00 m committed Ask"]
+
+    tab.click("Ask Birch to keep Mind")
+    expect tab.texts(css(".prospect small")) == ["Asked, and hasn't replied"]
+    birch.client.send(declining(birch, mind, "No room"))
+    wait(3s)
+    expect tab.texts(css(".prospect")) == ["Birch Declined: No room", "Alder 9.00 m committed Ask"]
+
+    tab.click("Ask all suggested")
+    tab.click("Send")
+    expect asked_of(alder) == ["Mind"]
+    alder.answer(mind, :keep)
+    expect becomes_true(3s, () => tab.is_visible("No title falls short."))
+  })
+}
+
+test "the coordinator can ask a library that isn't suggested, and stop asking" with test_tabs {
+  play(() => {
+    office = open_office()
+    (alder, _) = (add_library(office, "Alder"), add_title(office, "Mind", 1))
+    tab = office.open_tab("/shortfalls")
+    expect tab.is_visible("No other library is known to hold it.")
+    tab.click("Ask someone else about Mind")
+    tab.click("Alder · 0.00 m · may not hold it")
+    expect asked_of(alder) == ["Mind"]
+    tab.click("Stop asking Alder to keep Mind")
+    expect asked_of(alder).is_empty()
+  })
+}
+
+test "what a library is being asked for, or would be, counts toward its load" {
+  play(() => {
+    office = open_office()
+    ((alder, birch, mind), isis) = (unwanted_mind(office), add_title(office, "Isis", 1))
+    for library in [alder, birch] { library.answer(isis, :wish_to_discard) }
+    expect suggested_for(office, "Isis") == ["Alder"]
+    ask_to_keep(office, birch, mind)
+    expect suggested_for(office, "Isis") == ["Alder"] and suggested_for(office, "Mind").is_empty()
+
+    awaited = office.send(Server.shortfalls.list(Query { filter: "next_step:wait" }))
+    expect awaited.page.rows.map(row => row.title) == ["Mind"]
+  })
+}
+
+test "in a new year, last year's holders are suggested and last year's refusal is forgotten" {
+  play(() => {
+    office = open_office()
+    (alder, birch, mind) = unwanted_mind(office)
+    alder.answer(mind, :not_held)
+    ask_to_keep(office, birch, mind)
+    birch.client.send(declining(birch, mind, "No room"))
+    expect suggested_for(office, "Mind").is_empty()
+    open_2028(office)
+    expect suggested_for(office, "Mind") == ["Birch"]
+      and suggested_for(office, "Nature") == ["Alder"]
+  })
+}
