@@ -44,9 +44,11 @@ pub fn libraries(db: State, _viewer: Viewer) -> List<NamedLibrary> {
 }
 
 pub fn library(db: State, _viewer: Viewer, id: Str) -> NamedLibrary {
-  saved = db.libraries.get(id) else fail calls.not_found("That library has been removed.")
+  saved = db.libraries.get(id) else fail missing_library()
   NamedLibrary { id, name: saved.name }
 }
+
+pub fn missing_library() -> calls.CallError { calls.not_found("That library has been removed.") }
 
 pub fn library_ids(db: State, _viewer: Viewer) -> List<Text> { db.libraries.all().keys() }
 

@@ -19,7 +19,8 @@ const for_librarians = """
   /_calls/answers/list /_calls/answers/give /_calls/discards/* /_calls/requests/decline
   """
 const for_members = """
-  /_calls/answers/one /_calls/catalog/listing /_calls/libraries/names /_calls/titles/*
+  /_calls/answers/one /_calls/catalog/listing /_calls/libraries/list /_calls/libraries/names
+  /_calls/titles/*
   /_calls/history/* /_calls/requests/ours /_calls/years/current
   """
 

@@ -1,11 +1,28 @@
 // The consortium's libraries.
-import calls
+import calls { Edit, Seen }
+import fields
 import unicode
 import server/backend { Staff, Tx, User }
 import ./access { NamedLibrary }
 import ./state { State }
+import ./tallies { Tally }
 
 pub type LibraryName = state.LibraryName
+
+pub data LibraryRow { key id: Text, name: LibraryName, has_librarian: Bool, tally: Tally }
+
+pub LibraryRow is fields.Fields
+
+export query list(user: User, db: State) -> List<LibraryRow> {
+  viewer = access.viewer(db, user)
+  titles = access.titles(db, viewer)
+  access.libraries(db, viewer).map(library => LibraryRow {
+    id: library.id,
+    name: library.name,
+    has_librarian: not db.placed_at(library.id).is_empty(),
+    tally: tallies.of_library(titles, library.id, db.year()),
+  })
+}
 
 export query names(user: User, db: State) -> List<NamedLibrary> {
   access.libraries(db, access.viewer(db, user))
@@ -16,6 +33,31 @@ export mutation add(_: Staff, edit db: State, edit tx: Tx, name: LibraryName) ->
   check_name_is_free(db, id, name)
   db.libraries.insert(id, state.Library { name })
   id
+}
+
+export mutation rename(_: Staff, edit db: State, id: Text, name: Edit<LibraryName>) -> LibraryName {
+  var saved = db.libraries.get(id) else fail access.missing_library()
+  saved.name = name.over(saved.name)
+  check_name_is_free(db, id, saved.name)
+  db.libraries.put(id, saved)
+  saved.name
+}
+
+// This is for one that was listed by mistake.
+export mutation remove(_: Staff, edit db: State, seen: Seen<NamedLibrary>) {
+  id = seen.value.id
+  saved = db.libraries.get(id) else return
+  seen.check_unchanged(NamedLibrary { id, name: saved.name })
+  if db.has_answers_from(id) {
+    fail calls.invalid("{saved.name} has given answers, so it stays listed.")
+  }
+
+  if not db.placed_at(id).is_empty() {
+    fail calls.invalid("{saved.name} still has librarians. Place them elsewhere first.")
+  }
+
+  db.libraries.remove(id)
+  _ = db.requests.remove_range(:under(id))
 }
 
 fn check_name_is_free(db: State, id: Str, name: Str) {

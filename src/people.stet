@@ -8,10 +8,9 @@ import fields
 import server/backend { After, Staff, Tx }
 import server/members
 import server/password_reset
-import ./account
+import ./access
 import ./account { UserName }
 import ./account_mail
-import ./roles
 import ./roles { Role }
 import ./state { database, State }
 
@@ -90,7 +89,7 @@ export mutation place(_: Staff, edit db: State, edit tx: Tx, id: Text, library_i
 
 fn set_placement(edit db: State, id: Str, library_id: Text?) {
   chosen = library_id else return db.placements.remove(id)
-  if not db.libraries.has(chosen) { fail calls.not_found("That library has been removed.") }
+  if not db.libraries.has(chosen) { fail access.missing_library() }
   db.placements.put(id, chosen)
 }
 

@@ -67,6 +67,15 @@ pub fn State.year(self) -> Int { @questionnaire?.year else 0 }
 
 pub fn State.library_name(self, id: Str) -> Text { @libraries.get(id)?.name else "" }
 
+// Returns the user ids of a library's librarians.
+pub fn State.placed_at(self, library_id: Str) -> List<Text> {
+  @placements.all().keys().filter(user_id => @placements.get(user_id) == library_id)
+}
+
+pub fn State.has_answers_from(self, library_id: Str) -> Bool {
+  @journals.all().values().any(row => row.holdings.by_library.has(library_id))
+}
+
 pub const database = saved_state.Database<State>.new()
 
 // Users sign in with an email address that they've shown is theirs. Their session is in a cookie.
@@ -136,6 +145,12 @@ pub State is saved_state.Stored {
     final = all_holdings(before, after, (was, now) => safeguards.discards_are_final(was, now))
     kept_final = tx.keeps_rule("a discard is final", final)
     proved require kept_final
+
+    stays_listed = libraries.all_changes(
+      before.libraries,
+      (id, _, now) => now is not none or not after.has_answers_from(id),
+    )
+    tx.guard_rule("a library that has answered stays listed", stays_listed)
 
     is_recorded = journals.all_changes(before.journals, (id, _, now) => {
       now is none or history.count_under(id) > before.history.count_under(id)

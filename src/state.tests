@@ -11,7 +11,11 @@ const wish = Holding.answered(:wish_to_discard, 2027)
 fn consortium() -> State {
   due = time.Date.of(2027, 6, 1) else panic("that's a date")
   var db = State { questionnaire: Questionnaire { year: 2027, due } }
-  for id in ["alder", "birch", "cedar", "dogwood"] { db.placements.put(id, id) }
+  for id in ["alder", "birch", "cedar", "dogwood"] {
+    db.libraries.put(id, Library { name: id })
+    db.placements.put(id, id)
+  }
+
   for title in ["Mind", "Isis"] {
     db.journals.put(title, Journal {
       title,
@@ -127,4 +131,9 @@ test "only a coordinator asks, and only that library replies" {
   may_ask = broken_by(user, db => db.requests.put(("cedar", "Mind"), reply)) is none
   may_reply = broken_by(user, db => db.requests.put(("cedar", "Isis"), reply)) is none
   expect may_ask == (user == "office") and may_reply == (user != "alder")
+}
+
+test "a library that has answered stays listed" {
+  expect broken_by("office", db => db.libraries.remove("dogwood")) is none
+  expect broken_by("office", db => db.libraries.remove("alder")) is not none
 }
