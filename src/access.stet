@@ -6,7 +6,7 @@ import server/backend { User }
 import server/private_rows { Private }
 import ./journal { Journal }
 import ./roles { Role }
-import ./state { Event, LibraryName, Request, State }
+import ./state { Event, LibraryName, Outcome, Request, State }
 
 // Someone who belongs to the consortium. Only this module can make one.
 pub check Viewer { pub readonly library_id: Text?, pub readonly is_coordinator: Bool }
@@ -66,6 +66,11 @@ pub fn title_to_change(db: State, id: Str) -> Journal {
 // Returns the newest first, each with its key.
 pub fn events(db: State, _viewer: Viewer, journal_id: Str) -> List<((Text, Text), Event)> {
   db.history.all().under(journal_id).reversed().to_list()
+}
+
+// Returns the latest first.
+pub fn outcomes(db: State, _viewer: Viewer) -> List<Outcome> {
+  db.outcomes.all().reversed().values()
 }
 
 // Returns none unless the request is this year's, and the viewer may see it.

@@ -20,7 +20,7 @@ const for_librarians = """
   """
 const for_members = """
   /_calls/answers/one /_calls/catalog/listing /_calls/libraries/list /_calls/libraries/names
-  /_calls/titles/*
+  /_calls/titles/* /_calls/overview/*
   /_calls/history/* /_calls/requests/ours /_calls/years/current
   """
 

@@ -31,7 +31,7 @@ export query list(user: User, db: State) -> List<Discard> {
   for (id, saved) in access.titles(db, viewer) {
     held = saved.holdings
     stage: Stage = match coverage.position(held, library_id, year) {
-      :wishes_to_discard => if held.can_spare(library_id, year) { :cleared } else { :waiting }
+      :wishes_to_discard => if held.is_cleared(library_id, year) { :cleared } else { :waiting }
       :discarded => :discarded
       else => continue
     }

@@ -30,6 +30,11 @@ pub fn Holdings.can_spare(self, library: Str, year: Int) -> Bool {
     >= @minimum
 }
 
+// Whether this library has only to confirm its discard.
+pub fn Holdings.is_cleared(self, library: Str, year: Int) -> Bool {
+  @choice_in(library, year) == :wish_to_discard and @can_spare(library, year)
+}
+
 // Whether a discard relies on this library's promise, which may be from an earlier year.
 pub fn Holdings.is_bound(self, library: Str, year: Int) -> Bool {
   @by_library.get(library) is some(:answered(:keep, _))

@@ -8,6 +8,7 @@ import ./catalog
 import ./discards
 import ./history
 import ./libraries
+import ./overview
 import ./people
 import ./requests
 import ./reset
@@ -31,6 +32,7 @@ pub fn add(edit router: backend.Router) {
   discards.add_routes(edit router)
   history.add_routes(edit router)
   libraries.add_routes(edit router)
+  overview.add_routes(edit router)
   people.add_routes(edit router)
   requests.add_routes(edit router)
   reset.add_routes(edit router)

@@ -1,5 +1,6 @@
 // What the server saves, and the rules that it follows. Rows are held in memory, and each change is
 // synced to a log on disk before the reply is sent.
+import json { Json }
 import time
 import unicode
 import server/members
@@ -7,7 +8,7 @@ import server/private_rows { Private }
 import server/saved_state
 import server/store
 import ./holdings { Choice, Holdings }
-import ./journal { Journal, JournalIndexes }
+import ./journal { Journal, JournalIndexes, Meters }
 import ./roles { Role }
 import ./safeguards
 
@@ -32,6 +33,17 @@ pub LibraryIndexes is store.Indexes<Text, Library> {
 
 pub data Questionnaire { year: Int, due: time.Date }
 
+// How many titles had each status when a year closed, and the length of that year's discards.
+pub data Outcome {
+  year: Int,
+  covered: Int = 0,
+  short: Int = 0,
+  no_keeper: Int = 0,
+  freed: Meters = 0,
+}
+
+pub Outcome is Json  // The page is sent all of it.
+
 // `keepers` has the names of the libraries that a discard relied on, as they were then.
 pub type Change =
   | listed(title: Text, minimum: Int)
@@ -54,6 +66,7 @@ pub type State {
   pub journals: store.Table<Text, Journal, store.InMemory, JournalIndexes> = store.Table(),
   pub history: store.Table<(Text, Text), Event> = store.Table(),  // by journal and id
   pub questionnaire: Questionnaire? = none,                       // the one that's open
+  pub outcomes: store.Table<Int, Outcome> = store.Table(),        // by year
 
   // By library and journal. Each is private to that library, whose reason may be a closure or a
   // cut.
@@ -95,7 +108,8 @@ pub State is saved_state.Stored {
   // This runs after every change. If a rule is broken, nothing is saved. Each `proved require` has
   // the prover show that no mutation can break that rule, including any that's added later.
   fn rules(before: State, after: State, edit tx: saved_state.Tx) {
-    State { names, libraries, placements, journals, history, questionnaire, requests } = after
+    State { names, libraries, placements, journals, history, questionnaire, outcomes, requests } =
+      after
     is_coordinator = tx.role >= Role.coordinator.rank()
 
     only_own_name = names.all_changes(before.names, (member_id, _, _) => member_id == tx.user_id)
@@ -110,6 +124,7 @@ pub State is saved_state.Stored {
     proved require kept_members
 
     same_terms = questionnaire == before.questionnaire
+      and outcomes.all_changes(before.outcomes, (_, _, _) => false)
       and journals.all_changes(before.journals, (_, was, now) => has_same_terms(was, now))
     kept_terms = tx.keeps_rule(
       "only a coordinator lists titles, sets minimums and opens a year",

@@ -3,6 +3,7 @@ import calls { Edit }
 import time
 import server/backend { Now, Staff, User }
 import ./access
+import ./overview
 import ./state { State }
 
 pub data Questionnaire { year: Int, due: time.Date }
@@ -13,7 +14,7 @@ export query current(user: User, db: State) -> Questionnaire? {
 }
 
 // No answer is touched. Each has its year, and so stops counting by itself.
-export mutation open(_: Staff, edit db: State, now: Now, year: Int, due: time.Date) {
+export mutation open(staff: Staff, edit db: State, now: Now, year: Int, due: time.Date) {
   if year <= db.year() {
     fail calls.invalid("The {db.year()} questionnaire has already been opened.", field: "year")
   }
@@ -25,6 +26,11 @@ export mutation open(_: Staff, edit db: State, now: Now, year: Int, due: time.Da
   }
 
   check_is_ahead(due, now)
+  if db.questionnaire is not none {
+    outcome = overview.outcome_so_far(db, access.viewer(db, User.of_staff(staff)))
+    db.outcomes.put(outcome.year, outcome)
+  }
+
   db.questionnaire = state.Questionnaire { year, due }
 }
 

@@ -43,3 +43,15 @@ test "a year is opened just once, and not far ahead" {
       and e.message == "The 2027 questionnaire has closed."
   })
 }
+
+test "answers are only late once the due date is over" with test_tabs {
+  play(() => {
+    office = signed_in("admin")
+    office.send(Server.years.open(2027, day("2027-03-01")))
+    tab = office.open_tab("/")
+    expect tab.is_visible("Answers are due Mar 1, 2027")
+    tab.close()
+    scenarios.wait(24h)
+    expect office.open_tab("/").is_visible("Answers were due Mar 1, 2027. Late ones still count.")
+  })
+}

@@ -1,0 +1,68 @@
+// The consortium at a glance, and what's waiting for one's own library.
+import server/backend { User }
+import ./access { Viewer }
+import ./coverage
+import ./state { State }
+import ./tallies
+import ./titles { TitleRow }
+
+pub type Outcome = state.Outcome
+
+// `unwanted` has the first few titles that some library wishes to discard and none is keeping.
+pub data Overview {
+  outcome: Outcome,
+  libraries: Int,
+  finished: Int,
+  unwanted: List<TitleRow>,
+  unwanted_count: Int,
+  earlier: List<Outcome>,
+}
+
+pub data Chores { unanswered: Int = 0, cleared: Int = 0 }
+
+const most_unwanted = 6
+
+export query consortium(user: User, db: State) -> Overview {
+  viewer = access.viewer(db, user)
+  (saved, library_ids) = (access.titles(db, viewer), access.library_ids(db, viewer))
+  unwanted = titles.rows(db, viewer)
+    .filter(row => row.coverage.status is :no_keeper and row.coverage.wishing > 0)
+    .sorted_by(row => -row.coverage.wishing)
+
+  Overview {
+    outcome: outcome_so_far(db, viewer),
+    libraries: library_ids.size,
+    finished: library_ids.count(id => tallies.of_library(saved, id, db.year()).unanswered == 0),
+    unwanted: unwanted[..min(most_unwanted, unwanted.size)],
+    unwanted_count: unwanted.size,
+    earlier: access.outcomes(db, viewer),
+  }
+}
+
+pub fn outcome_so_far(db: State, viewer: Viewer) -> Outcome {
+  (library_ids, year) = (access.library_ids(db, viewer), db.year())
+  var outcome = Outcome { year }
+  for (_, saved) in access.titles(db, viewer) {
+    match coverage.measure(saved.holdings, library_ids, year).status {
+      :covered => outcome.covered += 1
+      :short => outcome.short += 1
+      :no_keeper => outcome.no_keeper += 1
+    }
+
+    discards =
+      saved.holdings.by_library.count((_, it) => it is :discarded(_, when) and when == year)
+    outcome.freed += saved.length * discards
+  }
+
+  outcome
+}
+
+export query chores(user: User, db: State) -> Chores {
+  viewer = access.viewer(db, user)
+  library_id = viewer.library_id else return Chores {}
+  (saved, year) = (access.titles(db, viewer), db.year())
+  Chores {
+    unanswered: tallies.of_library(saved, library_id, year).unanswered,
+    cleared: saved.count(((_, title)) => title.holdings.is_cleared(library_id, year)),
+  }
+}

@@ -1,0 +1,49 @@
+import test_tabs { css }
+import server/scenarios { TestClient }
+import ./main { play }
+import ./scenes { Librarian, add_title, figures, open_2028, open_office, three_libraries }
+
+with scenarios, test_tabs
+
+// Two titles are covered, one is short and three have no keeper. Returns Birch.
+fn a_busy_year(office: TestClient) -> Librarian {
+  (alder, birch, cedar) = three_libraries(office)
+  (isis, mind) = (add_title(office, "Isis", 1, length: 2.5), add_title(office, "Mind", 1))
+  (nature, science) = (add_title(office, "Nature", 2), add_title(office, "Science", 1))
+  speculum = add_title(office, "Speculum", 1)
+  alder.answer(add_title(office, "Traditio", 1), :not_held)
+  for id in [isis, mind, nature] { alder.answer(id, :keep) }
+  for id in [science, speculum] { alder.answer(id, :wish_to_discard) }
+  for id in [mind, nature, speculum] { birch.answer(id, :wish_to_discard) }
+  for library in [birch, cedar] { library.discard(isis) }
+  birch
+}
+
+test "the overview counts the titles, and names those that everyone leaves to the others" {
+  play(() => {
+    tab = a_busy_year(open_office()).client.open_tab("/")
+    expect tab.texts(css(".chores a")) == ["Answer for 2 titles", "1 discard is ready to confirm"]
+    expect figures(tab) == ["2 of 6", "1 of 3", "5.00 m"]
+    expect tab.texts(css(".legend a")) == ["Covered: 2", "Short: 1", "No keeper: 3"]
+    expect (tab.attribute(css(".part-no_keeper"), "style") else "").contains("3")
+    expect tab.texts(css(".unwanted a")) == ["Speculum", "Science"]
+    expect tab.texts(css(".unwanted small"))[0] == "2 would discard it · 1 yet to answer"
+
+    tab.click("Short: 1")
+    expect tab.texts(css(".journal")) == ["Nature"]
+  })
+}
+
+test "a new year starts from nothing, and remembers how the last one ended" {
+  play(() => {
+    office = open_office()
+    birch = a_busy_year(office)
+    open_2028(office)
+    tab = birch.client.open_tab("/")
+    expect figures(tab) == ["0 of 6", "0 of 3", "0.00 m"]
+    expect tab.texts(css(".chores a")) == ["Answer for 5 titles"]
+    expect tab.is_visible("No title is in that position.")
+    expect tab.texts(css(".earlier li"))
+      == ["2027 2 covered, 1 short, 3 with no keeper, 5.00 m freed"]
+  })
+}
