@@ -12,7 +12,7 @@
 }
 
 h1 { font-size: 1.9rem; font-weight: 600 }
-h2 { font-size: 1.25rem; font-weight: 600 }
+h2 { font: 600 1.3rem/1.25 var(--font-heading) }
 
 .stats { margin-block-end: 1rem }
 
@@ -31,6 +31,7 @@ h2 { font-size: 1.25rem; font-weight: 600 }
 .bulk-bar { position: fixed; inset: auto 1rem 4.5rem; z-index: 5; display: flex; flex-wrap: wrap; gap: .5rem; align-items: center; width: fit-content; margin-inline: auto; padding: .6rem 1rem; border: 1px solid var(--primary); border-radius: 10px; background: var(--card); box-shadow: 0 8px 30px #0003 }
 
 .form-dialog { width: 32rem; text-align: start; white-space: normal }
+.verdict { max-width: none; margin-block-end: .75rem }
 .short-form { max-width: 28rem }
 
 .welcome { --set-width: 7rem; display: grid; grid-template-columns: repeat(auto-fit, minmax(min(20rem, 100%), 1fr)); gap: 3rem; align-items: center; align-content: center; max-width: 62rem; min-height: 100dvh; margin-inline: auto; padding: 1.5rem }

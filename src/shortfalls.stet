@@ -17,13 +17,15 @@ import ./tallies
 // answered about the title, so it can be asked but isn't suggested.
 pub type Approach = suggested | asked | declined | holder | unheard
 
-// A library that might still promise a title. `reason` is why it declined.
+// A library that might still promise a title. `reason` is why it declined, and `planned` is what
+// it would have committed if it granted every request and suggestion.
 pub data Prospect {
   key library_id: Text,
   library: Text,
   committed: Meters,
   approach: Approach,
   reason: Text?,
+  planned: Meters = 0,
 }
 
 pub type NextStep = ask | wait | look_further
@@ -93,17 +95,8 @@ fn approach_to(held: Holdings, library_id: Str, year: Int, request: Request?) ->
   }
 }
 
-// A request that's awaiting a reply counts as if it will be granted.
 fn add_suggestions(edit rows: List<Shortfall>) {
-  var loads = Map<Text, Meters>()
-  for row in rows {
-    for prospect in row.prospects {
-      edit load = loads.get_or_insert(prospect.library_id, prospect.committed)
-      if prospect.approach is :asked { load += row.length }
-    }
-  }
-
-  suggested = suggestions.plan(rows.map(row => row.need()), loads)
+  suggested = suggestions.plan(rows.map(row => row.need()), planned_loads(rows))
   for edit row in rows {
     chosen = suggested[row.id]
     if row.need().missing == 0 { row.next_step = :wait }
@@ -112,6 +105,24 @@ fn add_suggestions(edit rows: List<Shortfall>) {
       if chosen.has(prospect.library_id) { prospect.approach = :suggested }
     }
   }
+
+  loads = planned_loads(rows)
+  for edit row in rows {
+    for edit prospect in row.prospects { prospect.planned = loads[prospect.library_id] }
+  }
+}
+
+// Returns what each library would have committed if it granted all that these rows ask or suggest.
+fn planned_loads(rows: [Shortfall]) -> Map<Text, Meters> {
+  var loads = Map<Text, Meters>()
+  for row in rows {
+    for prospect in row.prospects {
+      edit load = loads.get_or_insert(prospect.library_id, prospect.committed)
+      if prospect.approach is :asked | :suggested { load += row.length }
+    }
+  }
+
+  loads
 }
 
 fn Shortfall.need(self) -> Need {

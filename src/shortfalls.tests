@@ -33,13 +33,14 @@ test "the holder with the least shelf is suggested, and then the next if it decl
     ((alder, birch, mind), _) = (unwanted_mind(office), add_library(office, "Dogwood"))
     tab = office.open_tab("/shortfalls")
     expect tab.texts(css(".journal")) == ["Mind"]
-    expect tab.texts(css(".prospect")) == ["Birch 5.00 m committed Ask"]
+    expect tab.texts(css(".prospect")) == ["Birch Keeps 5.00 m, or 11.00 m if it agrees to all Ask"]
 
     tab.click("Ask Birch to keep Mind")
     expect tab.texts(css(".prospect small")) == ["Asked, and hasn't replied"]
     birch.client.send(declining(birch, mind, "No room"))
     wait(3s)
-    expect tab.texts(css(".prospect")) == ["Birch Declined: No room", "Alder 9.00 m committed Ask"]
+    expect tab.texts(css(".prospect"))
+      == ["Birch Declined: No room", "Alder Keeps 9.00 m, or 15.00 m if it agrees to all Ask"]
 
     tab.click("Ask all suggested")
     tab.click("Send")

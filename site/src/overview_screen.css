@@ -7,4 +7,4 @@
 .chores span { flex: 1 }
 
 .unwanted { padding: 0; list-style: none }
-.unwanted li { display: flex; gap: 1rem; justify-content: space-between; align-items: center; margin: 0; border-inline-start: 3px solid var(--destructive) }
+.unwanted li { display: flex; gap: 1rem; justify-content: space-between; align-items: center; margin: 0; padding: .9rem 1rem; border-color: color-mix(in srgb, var(--destructive) 35%, var(--border)) }

@@ -105,6 +105,7 @@ view AskAllButton(rows: [Shortfall], year: Int) {
 }
 
 view Prospects(shortfall: Shortfall, year: Int) {
+  live hoped_for = shortfall.prospects.count(it => it.approach is :suggested | :asked)
   live others = shortfall.prospects
     .filter(it => it.approach is :holder | :unheard)
     .sorted_by(it => Int(it.approach))
@@ -113,7 +114,7 @@ view Prospects(shortfall: Shortfall, year: Int) {
     for prospect in shortfall.prospects if prospect.approach is :suggested | :asked | :declined {
       <ProspectLine shortfall={shortfall} prospect={prospect} year={year}/>
     }
-    if shortfall.next_step is :look_further {
+    if shortfall.coverage.promised + @hoped_for < shortfall.coverage.minimum {
       <span class="muted">"No other library is known to hold it."</span>
     }
     if not @others.is_empty() {
@@ -142,7 +143,7 @@ view ProspectLine(shortfall: Shortfall, prospect: Prospect, year: Int) {
         match prospect.approach {
           :declined => "Declined: {prospect.reason else ""}"
           :asked => "Asked, and hasn't replied"
-          else => "{meters(prospect.committed)} committed"
+          else => "Keeps {meters(prospect.committed)}, or {meters(prospect.planned)} if it agrees to all"
         }
       </small>
     </span>

@@ -13,7 +13,7 @@ pub view TitleLink(id: Str, title: Str, detail: Str) {
 
 // A tiny shelf, with a spine for each promised copy and a gap for each that's still needed.
 pub view Spines(promised: Int, minimum: Int) {
-  <span class="copies">
+  <span class="copies" data-tip="{promised} promised, {minimum} needed">
     <span class="spines" aria-hidden="true">
       gaps = (minimum - promised).clamp(0, most_spines)
       for i in 0..min(promised, most_spines - gaps) key i { <i class="spine"></i> }

@@ -48,7 +48,7 @@ view TitleScreen(id: Text) at "/titles/{id}" in Shell {
 fn verdict(coverage: Coverage) -> Text {
   Coverage { minimum, promised, held_over, wishing, silent, status } = coverage
   if status is :covered {
-    return "Enough copies are promised. Any other set may be discarded."
+    return "Enough copies are promised. Other libraries can confirm their discards."
   }
 
   needed = (minimum - promised).with_noun("more promise", "more promises")
