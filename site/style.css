@@ -31,6 +31,7 @@ h2 { font: 600 1.3rem/1.25 var(--font-heading) }
 .bulk-bar { position: fixed; inset: auto 1rem 4.5rem; z-index: 5; display: flex; flex-wrap: wrap; gap: .5rem; align-items: center; width: fit-content; margin-inline: auto; padding: .6rem 1rem; border: 1px solid var(--primary); border-radius: 10px; background: var(--card); box-shadow: 0 8px 30px #0003 }
 
 .form-dialog { width: 32rem; text-align: start; white-space: normal }
+.requests { margin-block-end: 1rem; border-color: var(--gilt) }
 .verdict { max-width: none; margin-block-end: .75rem }
 .short-form { max-width: 28rem }
 

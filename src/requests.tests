@@ -1,3 +1,4 @@
+import test_tabs { css }
 import server/scenarios { TestClient, anonymous }
 import server/two_worlds
 import ./catalog
@@ -80,5 +81,25 @@ test "no other library can tell that one was asked, or that it declined" {
 
     birch.client.send(declining(birch, mind, "No room"))
     expect birch.discard(mind) fails _
+  })
+}
+
+test "a librarian agrees to one request and declines another" with test_tabs {
+  play(() => {
+    office = open_office()
+    (alder, _, _) = three_libraries(office)
+    (isis, mind) =
+      (add_title(office, "Isis", 1, length: 2), add_title(office, "Mind", 1, length: 3.5))
+    for id in [isis, mind] { ask_to_keep(office, alder, id) }
+
+    tab = alder.client.open_tab("/")
+    expect tab.has_text(css(".requests"), "asking for 5.50 m")
+    tab.click("Promise to keep Mind")
+    expect tab.texts(css(".requests a")) == ["Isis"] and alder.row(mind).position is :promised
+    tab.click("Decline Isis")
+    tab.type("Your reason", "Ours has gaps")
+    tab.click("Tell the coordinator")
+    expect tab.count(css(".requests")) == 0
+    expect office.open_tab("/shortfalls").is_visible("Declined: Ours has gaps")
   })
 }

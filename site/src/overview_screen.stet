@@ -2,8 +2,10 @@
 import icons { Icon }
 import ../../src/account { Me }
 import ../../src/overview { Chores, Overview }
+import ../../src/requests
 import ../../src/years
 import ./outcomes { CoverageBar, EarlierYears }
+import ./request_list { RequestList }
 import ./shell { Shell }
 import ./title_parts { Spines, TitleLink }
 import ./words { meters }
@@ -14,6 +16,7 @@ view OverviewScreen() at "/" in Shell {
   live current = await Server.years.current()
   live summary = await Server.overview.consortium()
   live chores = await Server.overview.chores()
+  live asked = await Server.requests.ours()
 
   <header>
     if @current is some(open) {
@@ -27,9 +30,10 @@ view OverviewScreen() at "/" in Shell {
     <GettingStarted me={@me}/>
   } else {
     <ChoreLinks chores={@chores}/>
+    if not @asked.is_empty() { <RequestList rows={@asked}/> }
     <Figures summary={@summary}/>
     <CoverageBar outcome={@summary.outcome}/>
-    <Unwanted summary={@summary}/>
+    <Unwanted summary={@summary} may_ask={@me.is_coordinator}/>
     if not @summary.earlier.is_empty() { <EarlierYears outcomes={@summary.earlier}/> }
   }
 }
@@ -84,12 +88,17 @@ view Figures(summary: Overview) {
   </dl>
 }
 
-view Unwanted(summary: Overview) {
+view Unwanted(summary: Overview, may_ask: Bool) {
   <section>
-    <hgroup>
-      <h2>"Everyone assumes someone else is keeping these"</h2>
-      <p>"Libraries wish to discard them, and not one has promised a copy."</p>
-    </hgroup>
+    <header>
+      <hgroup>
+        <h2>"Everyone assumes someone else is keeping these"</h2>
+        <p>"Libraries wish to discard them, and not one has promised a copy."</p>
+      </hgroup>
+      if may_ask {
+        <a class="button primary" href="/shortfalls">"See whom to ask"</a>
+      }
+    </header>
     if summary.unwanted.is_empty() { <p class="empty">"No title is in that position."</p> }
     <ul class="unwanted">
       for row in summary.unwanted {
