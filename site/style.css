@@ -23,6 +23,10 @@ h2 { font: 600 1.3rem/1.25 var(--font-heading) }
 .me { flex-wrap: nowrap }
 .me > a { display: flex; flex: 1; gap: .6rem; align-items: center; min-width: 0; color: inherit; text-decoration: none; line-height: 1.25 }
 
+.our-answer { display: flex; flex-wrap: wrap; gap: .75rem 2rem; align-items: center }
+.our-answer > * { margin: 0 }
+.history:empty { display: none }
+
 .answer { gap: .2rem }
 .answer svg { display: inline; width: .9em; height: .9em; vertical-align: -.1em }
 .answer .choice-keep[aria-pressed=true] { background: var(--primary); color: var(--primary-foreground) }

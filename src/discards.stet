@@ -19,6 +19,7 @@ pub data Discard {
   stage: Stage,
   minimum: Int,
   keepers: List<Text>,
+  notes: Int,
 }
 
 pub Discard is fields.Fields
@@ -42,6 +43,7 @@ export query list(user: User, db: State) -> List<Discard> {
       stage,
       minimum: held.minimum,
       keepers: keeper_names(db, held),
+      notes: access.note_count(db, viewer, id),
     })
   }
 

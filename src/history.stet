@@ -5,6 +5,7 @@ import ./account
 import ./state { Event, State }
 
 pub type Change = state.Change
+pub type Note = state.Remark
 
 // `library` is none for what a coordinator did to the list.
 pub data Entry { key id: Text, at: Moment, person: Text, library: Text?, change: Change }
@@ -24,4 +25,10 @@ export query of_title(user: User, db: State, id: Text) -> List<Entry> {
     library: event.library_id.map(library_id => db.library_name(library_id)),
     change: event.change,
   })
+}
+
+export mutation add_note(user: User, edit db: State, edit tx: Tx, id: Text, note: Note) {
+  viewer = access.viewer(db, user)
+  _ = access.title(db, viewer, id)
+  record(edit db, edit tx, id, viewer.library_id, :noted(note))
 }

@@ -27,3 +27,21 @@ test "a title's history has each change once, and whom a discard relied on"
     expect tab.texts(css(".history small"))[0].starts_with("cedar · Mar 1, 2027")
   })
 }
+
+test "a note reaches the other libraries, and one that's about to discard is told of it"
+    with scenarios, test_tabs {
+  play(() => {
+    office = open_office()
+    ((alder, birch, _), mind) = (three_libraries(office), add_title(office, "Mind", 1))
+    alder.answer(mind, :keep)
+    birch.answer(mind, :wish_to_discard)
+    writer = alder.client.open_tab("/titles/{mind}")
+    writer.type(css("textarea"), "Volume 3 is missing.")
+    writer.click("Add note")
+
+    reader = birch.client.open_tab("/discards")
+    expect reader.is_visible("Kept by Alder. This title has 1 note to read")
+    reader.click("Mind")
+    expect reader.texts(css(".notes li span")) == ["Alder: Volume 3 is missing."]
+  })
+}

@@ -49,8 +49,17 @@ pub type Change =
   | listed(title: Text, minimum: Int)
   | answered(choice: Choice, year: Int)
   | discarded(keepers: List<Text>)
+  | noted(text: Remark)
 
 pub data Event { at: Moment, user_id: Text, library_id: Text?, change: Change }
+
+pub data EventIndexes { notes: store.Index<Text> }
+
+pub EventIndexes is store.Indexes<(Text, Text), Event> {
+  fn add_keys(edit self, key: (Text, Text), event: Event) {
+    if event.change is :noted(_) { @notes.add(key.0) }
+  }
+}
 
 // The coordinator's request that a library keep a title. `declined` is the library's reason.
 pub data Request { year: Int, declined: Remark? = none }
@@ -64,9 +73,10 @@ pub type State {
   pub placements: store.Table<Text, Text> = store.Table(),
 
   pub journals: store.Table<Text, Journal, store.InMemory, JournalIndexes> = store.Table(),
-  pub history: store.Table<(Text, Text), Event> = store.Table(),  // by journal and id
-  pub questionnaire: Questionnaire? = none,                       // the one that's open
-  pub outcomes: store.Table<Int, Outcome> = store.Table(),        // by year
+  // by journal and id
+  pub history: store.Table<(Text, Text), Event, store.InMemory, EventIndexes> = store.Table(),
+  pub questionnaire: Questionnaire? = none,                 // the one that's open
+  pub outcomes: store.Table<Int, Outcome> = store.Table(),  // by year
 
   // By library and journal. Each is private to that library, whose reason may be a closure or a
   // cut.
@@ -176,6 +186,10 @@ pub State is saved_state.Stored {
     is_fixed =
       history.all_changes(before.history, (key, was, _) => was is none or not journals.has(key.0))
     tx.guard_rule("a title's history is never rewritten", is_fixed)
+
+    is_signed =
+      history.all_new_values(before.history, event => event.user_id, id => id == tx.user_id)
+    tx.guard_rule("nothing enters a history in someone else's name", is_signed)
 
     only_replies = requests.all_changes(before.requests, (key, was, now) => {
       own_library == key.0 and was is not none and now is not none

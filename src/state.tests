@@ -32,21 +32,20 @@ fn consortium() -> State {
   force(edit db, "Isis", "birch", :answered(:keep, 2026))
   force(edit db, "Isis", "cedar", wish)
   db.requests.put(("cedar", "Isis"), Private("cedar", Request { year: 2027 }))
+  record(edit db, "Mind", "office")
   db
 }
 
 fn force(edit db: State, title: Str, library: Str, holding: Holding) {
   _ = db.journals.update(title, row => { row.holdings.by_library[library] = holding })
-  record(edit db, title)
 }
 
 fn force_minimum(edit db: State, title: Str, minimum: holdings.Copies) {
   _ = db.journals.update(title, row => { row.holdings.minimum = minimum })
-  record(edit db, title)
 }
 
-fn record(edit db: State, title: Str) {
-  event = Event { at: Moment.epoch(), user_id: "", library_id: none, change: :listed(title, 2) }
+fn record(edit db: State, title: Str, user_id: Str) {
+  event = Event { at: Moment.epoch(), user_id, library_id: none, change: :noted("A note") }
   db.history.insert((title, "{db.history.size()}"), event)
 }
 
@@ -55,11 +54,15 @@ fn force_year(edit db: State, year: Int) {
 }
 
 // Returns the name of the rule that this edit breaks. The user "office" is a coordinator.
-fn broken_by(user_id: Str, make_edit: fn(edit State)) -> Text? {
+fn broken_by(user_id: Str, is_recorded: Bool = true, make_edit: fn(edit State)) -> Text? {
   role: Role = if user_id == "office" { :coordinator } else { :librarian }
   before = consortium()
   var after = copy before, tx = saved_state.fake_tx(user_id, Moment.epoch(), role.rank())
   make_edit(edit after)
+  if is_recorded {
+    for title in after.journals.all().keys() { record(edit after, title, user_id) }
+  }
+
   saved_state.run_rules(before, after, edit tx)
   tx.broken_rule.map(rule => "{rule.text()}")
 }
@@ -119,10 +122,12 @@ test "a minimum isn't lowered below what a discard relied on" {
 }
 
 test "a title's history is complete, and never rewritten" {
-  unrecorded = broken_by("office", db => _ = db.journals.update("Isis", row => { row.length = 2 }))
+  unrecorded = broken_by("office", is_recorded: false, db => force_minimum(edit db, "Isis", 3))
   expect unrecorded == "each change to a title is in its history"
   expect broken_by("office", db => db.history.remove(("Mind", "0")))
     == "a title's history is never rewritten"
+  expect broken_by("birch", db => record(edit db, "Mind", "alder"))
+    == "nothing enters a history in someone else's name"
 }
 
 test "only a coordinator asks, and only that library replies" {

@@ -73,7 +73,7 @@ view DiscardsScreen(edit stage: Stage = :cleared) at "/discards" in Shell {
             "question.title" => <TitleLink
               id={row.question.journal_id}
               title={row.question.title}
-              detail={kept_by(row)}
+              detail={kept_by(row) + note_warning(row)}
             />
             "length" => "{meters(row.length)}"
             "promises" => <Spines promised={row.keepers.size} minimum={row.minimum}/>
@@ -90,6 +90,15 @@ fn kept_by(discard: Discard) -> Text {
   "Kept by {locale.list(discard.keepers)}"
 }
 
+// A note may say that a promised set is incomplete.
+fn note_warning(discard: Discard) -> Text {
+  if discard.notes == 0 {
+    ""
+  } else {
+    ". This title has {discard.notes.with_noun("note", "notes")} to read"
+  }
+}
+
 view ConfirmButton(discard: Discard) {
   live decision = calls.deciding_on(discard.question)
 
@@ -97,7 +106,7 @@ view ConfirmButton(discard: Discard) {
     title = copy discard.question.title
     is_sure = await dialog.confirm(
       "Discard your set of {title}?",
-      detail: "{kept_by(discard)}. The others will be held to their promises, and this can't be undone.",
+      detail: "{kept_by(discard)}{note_warning(discard)}. Your discard will rely on those promises, and this can't be undone.",
       accept: "Discard our set",
       is_destructive: true,
     )

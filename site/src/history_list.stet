@@ -1,4 +1,4 @@
-// A title's history.
+// A title's history, and the notes in it.
 import locale
 import ../../src/history { Entry }
 
@@ -22,13 +22,31 @@ pub view HistoryList(entries: [Entry]) {
   }
 }
 
+pub view NoteForm(id: Str) {
+  <form
+    key={id}
+    on.submit={
+      await Server.history.add_note(id, form)
+      form.reset()
+    }
+  >
+    <label>
+      "A note for every library"
+      <textarea name="note" placeholder="Our set lacks volumes 12 to 14." required></textarea>
+      <small>"It stays on the record, and can't be edited."</small>
+    </label>
+    <button>"Add note"</button>
+  </form>
+}
+
 fn sentence(entry: Entry) -> Text {
-  library = entry.library else ""
+  library = entry.library else "The coordinator"
   match entry.change {
     :listed(title, minimum) => "Listed as “{title}”, needing {minimum.with_noun("copy", "copies")}."
     :answered(:keep, year) => "{library} promised to keep it in {year}."
     :answered(:wish_to_discard, year) => "{library} wished to discard it in {year}."
     :answered(:not_held, year) => "{library} didn't hold it in {year}."
     :discarded(keepers) => "{library} discarded its set, relying on {locale.list(keepers)}."
+    :noted(text) => "{library}: {text}"
   }
 }

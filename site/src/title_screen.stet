@@ -5,7 +5,7 @@ import ../../src/catalog
 import ../../src/coverage { Coverage }
 import ../../src/history
 import ../../src/titles
-import ./history_list { HistoryList }
+import ./history_list { HistoryList, NoteForm }
 import ./questionnaire_screen { AnswerButtons }
 import ./shelf { Shelf }
 import ./shell { Shell }
@@ -37,11 +37,19 @@ view TitleScreen(id: Text) at "/titles/{id}" in Shell {
     {verdict(@standing.coverage)}
   </p>
   <Shelf stances={@standing.stances}/>
+  if @ours is some(row) {
+    <div class="card our-answer"><h2>"Our answer"</h2><AnswerButtons row={row}/></div>
+  }
   <div class="columns">
-    if @ours is some(row) {
-      <section><h2>"Our answer"</h2><AnswerButtons row={row}/></section>
-    }
-    <section><h2>"History"</h2><HistoryList entries={@entries}/></section>
+    <section class="notes">
+      <h2>"Notes"</h2>
+      <HistoryList entries={@entries.filter(entry => entry.change is :noted(_))}/>
+      <NoteForm id={id}/>
+    </section>
+    <section>
+      <h2>"History"</h2>
+      <HistoryList entries={@entries.filter(entry => entry.change is not :noted(_))}/>
+    </section>
   </div>
 }
 
