@@ -4,8 +4,10 @@ import fields
 import unicode
 import server/backend { Staff, Tx, User }
 import ./access { NamedLibrary }
+import ./letters
 import ./state { State }
 import ./tallies { Tally }
+import ./years
 
 pub type LibraryName = state.LibraryName
 
@@ -41,6 +43,18 @@ export mutation rename(_: Staff, edit db: State, id: Text, name: Edit<LibraryNam
   check_name_is_free(db, id, saved.name)
   db.libraries.put(id, saved)
   saved.name
+}
+
+export mutation remind(staff: Staff, edit db: State, edit tx: Tx, id: Text) {
+  viewer = access.viewer(db, User.of_staff(staff))
+  name = access.library(db, viewer, id).name
+  if tallies.of_library(access.titles(db, viewer), id, db.year()).unanswered == 0 {
+    fail calls.invalid("{name} has nothing to answer.")
+  }
+
+  _ = years.check_is_open(db, db.year())
+  if db.placed_at(id).is_empty() { fail calls.invalid("{name} has no librarian to remind.") }
+  letters.write_to(db, edit tx, id, :questionnaire)
 }
 
 // This is for one that was listed by mistake.

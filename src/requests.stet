@@ -6,6 +6,7 @@ import ./access
 import ./answers { Question }
 import ./coverage
 import ./holdings { Holdings }
+import ./letters
 import ./state { Request, State }
 import ./years
 
@@ -20,9 +21,11 @@ pub fn is_worth_asking(held: Holdings, library_id: Str, year: Int) -> Bool {
     and not held.can_spare(library_id, year)
 }
 
-export mutation ask(staff: Staff, edit db: State, year: Int, asks: List<Ask>) {
+export mutation ask(staff: Staff, edit db: State, edit tx: Tx, year: Int, asks: List<Ask>) {
   viewer = access.viewer(db, User.of_staff(staff))
   _ = years.check_is_open(db, year)
+
+  var asked = Set<Text>()
   for Ask { journal_id, library_id } in asks {
     saved = access.title(db, viewer, journal_id)
     name = access.library(db, viewer, library_id).name
@@ -36,7 +39,10 @@ export mutation ask(staff: Staff, edit db: State, year: Int, asks: List<Ask>) {
     }
 
     db.requests.put((library_id, journal_id), Private(library_id, Request { year }))
+    asked.add(library_id)
   }
+
+  for library_id in asked { letters.write_to(db, edit tx, library_id, :request) }
 }
 
 export mutation cancel(staff: Staff, edit db: State, year: Int, asked: Ask) {

@@ -7,6 +7,7 @@ import ./answers
 import ./catalog
 import ./discards
 import ./history
+import ./letters
 import ./libraries
 import ./overview
 import ./people
@@ -42,6 +43,7 @@ pub fn add(edit router: backend.Router) {
   backend.add_sign_out(edit router, database)
   router.background(() => account_mail.send_codes(database))
   router.background(() => account_mail.send_links(database))
+  router.background(() => letters.send_all())
 }
 
 // Says who sent each request.

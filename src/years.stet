@@ -1,8 +1,9 @@
 // The yearly questionnaire. Opening one closes the one before it.
 import calls { Edit }
 import time
-import server/backend { Now, Staff, User }
+import server/backend { Now, Staff, Tx, User }
 import ./access
+import ./letters
 import ./overview
 import ./state { State }
 
@@ -14,7 +15,14 @@ export query current(user: User, db: State) -> Questionnaire? {
 }
 
 // No answer is touched. Each has its year, and so stops counting by itself.
-export mutation open(staff: Staff, edit db: State, now: Now, year: Int, due: time.Date) {
+export mutation open(
+  staff: Staff,
+  edit db: State,
+  edit tx: Tx,
+  now: Now,
+  year: Int,
+  due: time.Date,
+) {
   if year <= db.year() {
     fail calls.invalid("The {db.year()} questionnaire has already been opened.", field: "year")
   }
@@ -32,6 +40,9 @@ export mutation open(staff: Staff, edit db: State, now: Now, year: Int, due: tim
   }
 
   db.questionnaire = state.Questionnaire { year, due }
+  for library_id in db.libraries.all().keys() {
+    letters.write_to(db, edit tx, library_id, :questionnaire)
+  }
 }
 
 export mutation set_due(

@@ -2,7 +2,7 @@
 import extra/data_table { DataTable }
 import ../../src/account
 import ../../src/libraries { LibraryRow }
-import ./library_forms { LibraryMenu, NewLibraryForm }
+import ./library_forms { LibraryMenu, NewLibraryForm, RemindButton }
 import ./shell { Shell }
 import ./words { meters }
 
@@ -25,7 +25,7 @@ view LibrariesScreen() at "/libraries" in Shell {
           <b class="library-name">{row.name}</b>
           if not row.has_librarian { <small>"Nobody has been placed here yet"</small> }
         </div>
-        "tally.unanswered" => <Progress row={row}/>
+        "tally.unanswered" => <Progress row={row} may_remind={@me.is_coordinator}/>
         "tally.committed" => <Load row={row} percent={row.tally.committed.units * 100 / @heaviest}/>
         "tally.freed" => <span class="freed">{meters(row.tally.freed)}</span>
         else => <LibraryMenu library={row}/>
@@ -45,10 +45,11 @@ fn columns_for(is_coordinator: Bool) -> List<data_table.Column> {
   columns
 }
 
-view Progress(row: LibraryRow) {
+view Progress(row: LibraryRow, may_remind: Bool) {
   if row.tally.unanswered == 0 {
     <span class="badge success">"Nothing to answer"</span>
   } else {
+    if may_remind and row.has_librarian { <RemindButton library={row}/> }
     <span class="badge warning">"{row.tally.unanswered} to answer"</span>
   }
 }

@@ -3,6 +3,7 @@ import calls
 import editing { Draft }
 import icons { Icon }
 import widgets/menus
+import widgets/toasts
 import ../../src/access { NamedLibrary }
 import ../../src/libraries { LibraryRow }
 import ./layout { DialogButtons, Field, FormDialog }
@@ -18,6 +19,19 @@ pub view NewLibraryForm() {
     <div><input name="name" aria-label="New library" placeholder="Library's name" required/></div>
     <button class="primary">"Add library"</button>
   </form>
+}
+
+pub view RemindButton(library: LibraryRow) {
+  <button
+    class="small ghost"
+    aria-label="Remind {library.name}"
+    on.click={
+      await Server.libraries.remind(library.id)
+      toasts.show("{library.name} will get an email shortly.", kind: :success)
+    }
+  >
+    <Icon name={icons.mail}/>"Remind"
+  </button>
 }
 
 pub view LibraryMenu(library: LibraryRow) {

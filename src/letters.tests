@@ -1,0 +1,55 @@
+import test_tabs
+import server/scenarios { Checkpoint, checkpoint, kill, last_as_reply, start, wait }
+import ./main { play }
+import ./people
+import ./requests { ask_to_keep }
+import ./scenes { add_title, open_2028, open_office, three_libraries }
+import ./libraries
+
+with scenarios
+
+// Waits for the letters to go, and returns how many each of the three libraries got.
+fn letter_counts(since: Checkpoint) -> List<Int> {
+  wait(11m)
+  ["alder", "birch", "cedar"].map(name => Int(since.outgoing_calls("MAIL {name}@example.com").size))
+}
+
+test "a run of requests brings one letter to that library, even after a restart" {
+  play(() => {
+    office = open_office()
+    (alder, _, _) = three_libraries(office)
+    since = checkpoint()
+    for title in ["Isis", "Mind"] { ask_to_keep(office, alder, add_title(office, title, 1)) }
+    kill()
+    start([])
+    expect letter_counts(since) == [1, 0, 0]
+    expect last_as_reply(since.outgoing_calls("MAIL alder")).contains("has asked Alder to keep")
+  })
+}
+
+test "a new year is announced to every librarian who is still there" {
+  play(() => {
+    office = open_office()
+    (_, birch, cedar) = three_libraries(office)
+    since = checkpoint()
+    open_2028(office)
+    office.send(Server.people.set_disabled(birch.user_id, true))
+    office.send(Server.people.place(cedar.user_id, none))
+    expect letter_counts(since) == [1, 0, 0]
+  })
+}
+
+test "the coordinator reminds a library that hasn't finished" with test_tabs {
+  play(() => {
+    office = open_office()
+    (alder, _, _) = three_libraries(office)
+    alder.answer(add_title(office, "Mind", 1), :keep)
+    (tab, since) = (office.open_tab("/libraries"), checkpoint())
+    expect not tab.is_visible("Remind Alder")
+    expect office.send(Server.libraries.remind(alder.library_id)) fails e
+      and e.message == "Alder has nothing to answer."
+    tab.click("Remind Birch")
+    tab.close()
+    expect letter_counts(since) == [0, 1, 0]
+  })
+}
