@@ -2,10 +2,13 @@ import server/access_test { Customer }
 import server/scenarios { anonymous }
 import server/two_worlds
 import ./account { joined, signed_in }
+import ./journal { Issn }
 import ./main { play }
 import ./people { invited }
 import ./requests { ask_to_keep, declining }
 import ./scenes { add_library, add_title, open_office }
+import ./catalog
+import ./spreadsheets
 
 // This finds each export by itself, and fails if someone can use one that isn't listed for them
 // below. The libraries all work on one list, so it doesn't try to keep their data apart.
@@ -19,9 +22,9 @@ const for_librarians = """
   /_calls/answers/list /_calls/answers/give /_calls/discards/* /_calls/requests/decline
   """
 const for_members = """
-  /_calls/answers/one /_calls/catalog/listing /_calls/libraries/list /_calls/libraries/names
-  /_calls/titles/* /_calls/overview/*
-  /_calls/history/* /_calls/requests/ours /_calls/years/current
+  /_calls/answers/one /_calls/catalog/listing /_calls/history/* /_calls/libraries/list
+  /_calls/libraries/names /_calls/overview/* /_calls/requests/ours /_calls/spreadsheets/register
+  /_calls/titles/* /_calls/years/current
   """
 
 fn play_in_2027(scene: fn()) {
@@ -48,6 +51,15 @@ fn set_up_library(name: Str) -> Customer {
     ask_to_keep(office, librarian, id)
     if title.starts_with("Annals") { librarian.client.send(declining(librarian, id, "No room")) }
   }
+
+  number: Issn = if name == access_test.names[0] { "0028-0836" } else { "0036-8075" }
+  _ = office.send(Server.catalog.add(catalog.Details {
+    title: "{name} Weekly",
+    issn: number,
+    length: 1,
+  }))
+
+  _ = office.send(Server.spreadsheets.import_titles("Title,Meters,Copies\n{name} Review,1,1"))
 
   (signed_out, _) = invited("old-{name}", library_id: librarian.library_id)
   expect signed_out.post("/_calls/sign_out", "").status() == 204

@@ -26,8 +26,12 @@ export query listing(user: User, db: State, id: Text) -> Listing {
 }
 
 export mutation add(_: Staff, edit db: State, edit tx: Tx, details: Details) -> Text {
+  insert(edit db, edit tx, details)
+}
+
+pub fn insert(edit db: State, edit tx: Tx, details: Details) -> Text {
   id = tx.new_id()
-  check_is_unlisted(db, id, details)
+  if clash(db, id, details) is some(refusal) { fail refusal }
   added = details.journal(Holdings { minimum: details.minimum })
   db.journals.insert(id, added)
   history.record(edit db, edit tx, id, none, :listed(added.title, details.minimum))
@@ -43,7 +47,7 @@ export mutation update(
 ) -> Details {
   saved = access.title_to_change(db, id)
   details = change.over(details_of(saved))
-  check_is_unlisted(db, id, details)
+  if clash(db, id, details) is some(refusal) { fail refusal }
 
   var held = copy saved.holdings
   held.set_minimum(details.minimum) catch _ {
@@ -84,17 +88,19 @@ fn Details.journal(self, take held: Holdings) -> Journal {
 
 fn Details.usual_issn(self) -> Issn? { Issn.of(try issn.normalize(try @issn)) }
 
-fn check_is_unlisted(db: State, id: Str, details: Details) {
+pub fn is_listed(db: State, details: Details) -> Bool { clash(db, "", details) is not none }
+
+// Says why these details can't be saved under `id`, if another journal has their title or ISSN.
+fn clash(db: State, id: Str, details: Details) -> calls.CallError? {
   same_title = db.journals.find(it => it.title, unicode.name_key(details.title))
   if same_title is some((other_id, _)) and other_id != id {
-    fail calls.invalid(
+    return calls.invalid(
       "That title is already listed. If this is another journal, add its place or years.",
       field: "title",
     )
   }
 
-  number = details.usual_issn() else return
-  if db.journals.find(it => it.issn, number) is some((other_id, other)) and other_id != id {
-    fail calls.invalid("“{other.title}” already has that ISSN.", field: "issn")
-  }
+  (other_id, other) = try db.journals.find(it => it.issn, try details.usual_issn())
+  if other_id == id { return none }
+  calls.invalid("“{other.title}” already has that ISSN.", field: "issn")
 }

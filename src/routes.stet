@@ -14,6 +14,7 @@ import ./people
 import ./requests
 import ./reset
 import ./shortfalls
+import ./spreadsheets
 import ./state { database }
 import ./titles
 import ./years
@@ -38,6 +39,7 @@ pub fn add(edit router: backend.Router) {
   requests.add_routes(edit router)
   reset.add_routes(edit router)
   shortfalls.add_routes(edit router)
+  spreadsheets.add_routes(edit router)
   titles.add_routes(edit router)
   years.add_routes(edit router)
   backend.add_sign_out(edit router, database)

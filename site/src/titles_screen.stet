@@ -2,6 +2,7 @@
 import extra/data_table { DataTable, Query }
 import ../../src/account
 import ../../src/titles
+import ./sheet_buttons { DownloadButton, ImportButton }
 import ./shell { Shell }
 import ./title_forms { NewTitleDialog }
 import ./title_parts { CoverageCell, TitleLink }
@@ -46,7 +47,9 @@ view TitlesScreen(
     <hgroup>
       <h1>"Titles"</h1><p>"The journals that we share, and the copies promised of each."</p>
     </hgroup>
+    <DownloadButton/>
     if @me.is_coordinator {
+      <ImportButton/>
       <button class="primary" on.click={@is_adding = true}>"Add a title"</button>
     }
   </header>

@@ -1,0 +1,80 @@
+// Importing titles from a spreadsheet, and downloading the answers as one.
+import calls
+import icons { Icon }
+import uploads
+import ../../src/spreadsheets { Imported }
+import ./layout { FormDialog }
+
+const most_bytes = 1_000_000
+
+pub view DownloadButton() {
+  fn download() {
+    sheet = await Server.spreadsheets.register()
+
+    // Excel needs the byte-order mark to read accents.
+    Files.download(Files.from_bytes("last-copy.csv", "text/csv", "\u{feff}{sheet}"))
+  }
+
+  <button class="ghost" on.click={await download()}><Icon name={icons.download}/>"Download"</button>
+}
+
+pub view ImportButton() {
+  var is_open = false
+
+  <button class="ghost" on.click={@is_open = true}><Icon name={icons.upload}/>"Import"</button>
+  if @is_open { <ImportDialog on.close={@is_open = false}/> }
+}
+
+view ImportDialog(on.close) {
+  var imported: Imported? = none
+  var problem = ""
+
+  action load(files: List<File>) {
+    skip if running
+
+    (@imported, @problem) = (none, "")
+    file = files.first() else return
+    @imported = await send(file) catch refusal {
+      @problem = refusal.message
+      return
+    }
+  }
+
+  <FormDialog heading="Import titles" on.close={on.close()}>
+    <div class="stack">
+      <p>"Save your spreadsheet as CSV, with these headings. The ISSN may be left out."</p>
+      <pre>"Title,ISSN,Meters,Copies\nNature,0028-0836,38.5,3"</pre>
+      <uploads.DropZone class="empty" aria-busy={load.running} on.files={load(value)}>
+        <uploads.FileButton accept=".csv,.tsv,.txt" multiple={false} on.files={load(value)}>
+          "Choose a file"
+        </uploads.FileButton>
+        <small>"or drop it here"</small>
+      </uploads.DropZone>
+      if not @problem.is_empty() { <p class="alert danger" role="alert">{@problem}</p> }
+      if @imported is some(outcome) { <ImportReport imported={outcome}/> }
+      <footer><button on.click={on.close()}>"Close"</button></footer>
+    </div>
+  </FormDialog>
+}
+
+fn send(file: File) -> Imported {
+  if Files.size(file) > most_bytes {
+    fail calls.invalid("That file is over 1 MB. Split it in parts.")
+  }
+
+  sheet = await Files.read_text(file)
+    else fail calls.invalid("That file can't be read. Save it as CSV in UTF-8.")
+  await Server.spreadsheets.import_titles(sheet)
+}
+
+view ImportReport(imported: Imported) {
+  <p class="alert success" role="status">"Added {imported.added.with_noun("title", "titles")}."</p>
+  if not imported.skipped.is_empty() {
+    <details>
+      <summary>"Skipped {imported.skipped.size} whose name or ISSN was already listed"</summary>
+      <ul>
+        for i, title in imported.skipped key i { <li>{title}</li> }
+      </ul>
+    </details>
+  }
+}

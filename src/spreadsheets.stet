@@ -1,0 +1,97 @@
+// Lists titles from a spreadsheet, and writes everyone's answers to one.
+import calls
+import csv
+import extra/text_order
+import server/backend { Staff, Tx, User }
+import ./access
+import ./catalog { Details }
+import ./coverage
+import ./holdings { Copies }
+import ./journal { Issn, SetLength, Title }
+import ./state { State }
+
+data Line { title: Title, issn: Issn?, meters: SetLength, copies: Copies }
+
+Line is csv.Csv
+
+// `skipped` has the titles that were already listed, by name or by ISSN.
+pub data Imported { added: Int = 0, skipped: List<Text> = [] }
+
+// If any line is wrong, nothing is listed.
+export mutation import_titles(_: Staff, edit db: State, edit tx: Tx, sheet: Text) -> Imported {
+  lines = read_lines(sheet) catch problem {
+    reason: Text = match problem {
+      csv.RecordError(cell) => "line {cell.line}, under “{cell.column}”: {cell.message}"
+      csv.ParseError(row) => "line {row.line}: {row.kind.message()}"
+    }
+
+    fail calls.invalid("Nothing was imported. See {reason}")
+  }
+
+  if lines.is_empty() { fail calls.invalid("That file has no titles in it.") }
+
+  var imported = Imported {}
+  for Line { title, issn, meters, copies } in lines {
+    details = Details { title, issn, length: meters, minimum: copies }
+    if catalog.is_listed(db, details) {
+      imported.skipped.push(title)
+    } else {
+      _ = catalog.insert(edit db, edit tx, details)
+      imported.added += 1
+    }
+  }
+
+  imported
+}
+
+fn read_lines(sheet: Str) -> List<Line> {
+  separator = csv.guess_separator(sheet)
+  repaired = csv.repair(sheet, separator)
+  var reader = csv.named_reader(repaired, separator)
+  reader.rename_columns(name => name.trim().lower_ascii())
+
+  var lines = List<Line>()
+  while reader.next() {
+    if reader.row.all(cell => cell.is_blank()) { continue }
+
+    // A spreadsheet separates its cells with semicolons where people write a decimal comma.
+    has_decimal_comma = separator == ';' and (reader.get("meters") else "").has(',')
+    lines.push(reader.decode<Line>(csv.RecordOptions {
+      allow_missing: ["issn"],
+      trim_cells: true,
+      unescape_formulas: true,
+      decimal_mark: if has_decimal_comma { :comma } else { :point },
+    }))
+  }
+
+  lines
+}
+
+// Gives a CSV file with a row for each title, and a column for each library.
+export query register(user: User, db: State) -> Text {
+  viewer = access.viewer(db, user)
+  (libraries, library_ids) = (access.libraries(db, viewer), access.library_ids(db, viewer))
+  var titles = access.titles(db, viewer)
+  text_order.sort_by(edit titles, ((_, saved)) => saved.title)
+
+  var sheet = csv.Writer.for_people(',')
+  for heading in ["Title", "ISSN", "Meters", "Copies", "Promised"] { sheet.write_cell(heading) }
+  for library in libraries { sheet.write_cell(library.name) }
+  sheet.end_row()
+
+  for (_, saved) in titles {
+    held = saved.holdings
+    sheet.write_cell(saved.title)
+    sheet.write_cell(saved.issn else "")
+    sheet.write_cell("{saved.length}")
+    sheet.write_cell("{held.minimum}")
+    sheet.write_cell("{coverage.measure(held, library_ids, db.year()).promised}")
+    for library in libraries {
+      sheet.write_cell(coverage.position(held, library.id, db.year()).name.replace("_", " "))
+    }
+
+    sheet.end_row()
+  }
+
+  sheet.take_text()
+}

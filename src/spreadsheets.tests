@@ -1,0 +1,58 @@
+import test_tabs { css }
+import server/scenarios
+import ./main { play }
+import ./scenes { add_title, open_office, three_libraries }
+import ./titles
+
+with scenarios
+
+test "a sheet may have semicolons, decimal commas, blank rows and other columns" {
+  expect read_lines("Copies; TITLE ;Shelfmark;Meters\n2; Mind ;B1;5,2\n;;;\n")
+    == [Line { title: "Mind", issn: none, meters: 5.2, copies: 2 }]
+}
+
+test "one wrong line stops an import, and is named" {
+  play(() => {
+    office = open_office()
+    wrong = each("Isis,,1,0", "Isis,,-1,2", "Isis,0021-1754,1,2", ",,1,2", "Isis,,long,2", "Isis")
+    sheet = "Title,ISSN,Meters,Copies\nMind,,5.2,2\n{wrong}\n"
+    expect office.send(Server.spreadsheets.import_titles(sheet)) fails e
+      and e.message.contains("line 3")
+    expect office.send(Server.titles.list()).is_empty()
+  })
+}
+
+test "the coordinator imports a file, and is told what was already listed" with test_tabs {
+  play(() => {
+    office = open_office()
+    _ = add_title(office, "Mind", 1)
+    tab = office.open_tab("/titles")
+    sheet = "Title,ISSN,Meters,Copies\nMIND,,1,2\nNature,00280836,38.5,3\nNatur,0028-0836,1,1\n"
+    tab.add_file("titles.csv", "text/csv", sheet)
+    tab.click("Import")
+    tab.drop_files(css(".drop-zone"), ["titles.csv"])
+    expect tab.is_visible("Added 1 title.") and tab.has_text(css("summary"), "Skipped 2")
+    tab.click("Close")
+    expect tab.texts(css(".tally")) == ["0 of 1", "0 of 3"]
+  })
+}
+
+test "a librarian downloads every library's answers" with test_tabs {
+  play(() => {
+    office = open_office()
+    ((alder, birch, _), mind) = (three_libraries(office), add_title(office, "Mind", 1, length: 5.2))
+    alder.answer(add_title(office, "=Isis", 2), :not_held)
+    alder.answer(mind, :keep)
+    birch.discard(mind)
+
+    tab = alder.client.open_tab("/titles")
+    tab.click("Download")
+    file = copy tab.downloads()[0]
+    expect file.body.starts_with("\u{feff}")
+    expect csv.rows(file.text(), ',').map(row => row.join(",")) == [
+      "Title,ISSN,Meters,Copies,Promised,Alder,Birch,Cedar",
+      "'=Isis,,1.00,2,0,not held,silent,silent",
+      "Mind,,5.20,1,1,promised,discarded,silent",
+    ]
+  })
+}
