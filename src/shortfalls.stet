@@ -23,6 +23,7 @@ pub data Prospect {
   key library_id: Text,
   library: Text,
   committed: Meters,
+  is_bound: Bool,
   approach: Approach,
   reason: Text?,
   planned: Meters = 0,
@@ -73,6 +74,7 @@ fn find_all(db: State, viewer: Viewer) -> List<Shortfall> {
         library_id: library.id,
         library: library.name,
         committed,
+        is_bound: saved.holdings.is_bound(library.id, year),
         approach,
         reason: request?.declined,
       }
@@ -96,19 +98,31 @@ fn approach_to(held: Holdings, library_id: Str, year: Int, request: Request?) ->
 }
 
 fn add_suggestions(edit rows: List<Shortfall>) {
-  suggested = suggestions.plan(rows.map(row => row.need()), planned_loads(rows))
+  // A library that's bound by an earlier promise can renew it at no cost, so it's asked first.
   for edit row in rows {
-    chosen = suggested[row.id]
-    if row.need().missing == 0 { row.next_step = :wait }
-    if not chosen.is_empty() { row.next_step = :ask }
-    for edit prospect in row.prospects {
-      if chosen.has(prospect.library_id) { prospect.approach = :suggested }
-    }
+    bound =
+      row.prospects.filter(it => it.is_bound and it.approach is :holder).map(it => it.library_id)
+    row.suggest(bound[..min(bound.size, row.need().missing)])
   }
+
+  suggested = suggestions.plan(rows.map(row => row.need()), planned_loads(rows))
+  for edit row in rows { row.suggest(suggested[row.id]) }
 
   loads = planned_loads(rows)
   for edit row in rows {
     for edit prospect in row.prospects { prospect.planned = loads[prospect.library_id] }
+  }
+}
+
+fn Shortfall.suggest(edit self, library_ids: [Text]) {
+  for edit prospect in @prospects {
+    if library_ids.has(prospect.library_id) { prospect.approach = :suggested }
+  }
+
+  if @prospects.any(it => it.approach is :suggested) {
+    @next_step = :ask
+  } else if @need().missing == 0 {
+    @next_step = :wait
   }
 }
 
@@ -118,7 +132,7 @@ fn planned_loads(rows: [Shortfall]) -> Map<Text, Meters> {
   for row in rows {
     for prospect in row.prospects {
       edit load = loads.get_or_insert(prospect.library_id, prospect.committed)
-      if prospect.approach is :asked | :suggested { load += row.length }
+      if prospect.approach is :asked | :suggested and not prospect.is_bound { load += row.length }
     }
   }
 
@@ -126,11 +140,11 @@ fn planned_loads(rows: [Shortfall]) -> Map<Text, Meters> {
 }
 
 fn Shortfall.need(self) -> Need {
-  awaited = @prospects.count(it => it.approach is :asked)
+  hoped_for = @prospects.count(it => it.approach is :asked | :suggested)
   Need {
     journal_id: @id,
     length: @length,
-    missing: max(0, @coverage.minimum - @coverage.promised - awaited),
+    missing: max(0, @coverage.minimum - @coverage.promised - hoped_for),
     holders: @prospects.filter(it => it.approach is :holder).map(it => it.library_id),
   }
 }

@@ -91,3 +91,19 @@ test "in a new year, last year's holders are suggested and last year's refusal i
       and suggested_for(office, "Nature") == ["Alder"]
   })
 }
+
+test "a library that's bound to keep a title anyway is asked before a lighter one" {
+  play(() => {
+    office = open_office()
+    ((alder, birch, cedar), mind) =
+      (three_libraries(office), add_title(office, "Mind", 1, length: 6))
+    alder.answer(mind, :keep)
+    birch.answer(mind, :wish_to_discard)
+    cedar.discard(mind)
+    open_2028(office)
+
+    prospects = copy office.send(Server.shortfalls.list(Query {})).page.rows[0].prospects
+    expect prospects.map(it => "{it.library} {it.approach.name} {it.planned}")
+      == ["Birch holder 0.00", "Alder suggested 6.00"]
+  })
+}
