@@ -32,10 +32,14 @@ h2 { font: 600 1.3rem/1.25 var(--font-heading) }
 .answer .choice-keep[aria-pressed=true] { background: var(--primary); color: var(--primary-foreground) }
 .answer .choice-wish_to_discard[aria-pressed=true] { background: var(--gilt); color: #33260a }
 
+/* On a phone, a row becomes a card, and these cells need its whole width. */
+tr > td:has(.prospects, .answer, .load) { grid-column: 1 / -1; flex-basis: 100% }
+
 .bulk-bar { position: fixed; inset: auto 1rem 4.5rem; z-index: 5; display: flex; flex-wrap: wrap; gap: .5rem; align-items: center; width: fit-content; margin-inline: auto; padding: .6rem 1rem; border: 1px solid var(--primary); border-radius: 10px; background: var(--card); box-shadow: 0 8px 30px #0003 }
 
 .form-dialog { width: 32rem; text-align: start; white-space: normal }
 .requests { margin-block-end: 1rem; border-color: var(--gilt) }
+.requests li { align-items: center }
 .verdict { max-width: none; margin-block-end: .75rem }
 .short-form { max-width: 28rem }
 

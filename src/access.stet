@@ -20,18 +20,18 @@ pub fn viewer(db: State, user: User) -> Viewer {
 
   library_id = db.placements.get(user.id)
   is_coordinator = user.role >= Role.coordinator.rank()
-  if library_id is none and not is_coordinator { fail not_placed() }
+  if library_id is none and not is_coordinator {
+    fail calls.forbidden("The coordinator hasn't placed you at a library yet.")
+      .with_code("not_placed")
+  }
 
   Viewer { library_id, is_coordinator }
 }
 
 // Returns the id of the one library that this user may answer for.
 pub fn own_library(db: State, user_id: Str) -> Text {
-  db.placements.get(user_id) else fail not_placed()
-}
-
-fn not_placed() -> calls.CallError {
-  calls.forbidden("The coordinator hasn't placed you at a library yet.").with_code("not_placed")
+  db.placements.get(user_id)
+    else fail calls.forbidden("That's only for someone who has been placed at a library.")
 }
 
 pub data NamedLibrary { key id: Text, name: LibraryName }

@@ -1,4 +1,4 @@
-import test_tabs { becomes_true, css }
+import test_tabs { css }
 import server/scenarios { TestClient, anonymous, checkpoint, wait }
 import ./account { joined, mailed_code, signed_in }
 import ./main { play }
@@ -55,7 +55,8 @@ test "a newcomer sees nothing until they're placed at a library" with scenarios,
     expect ann.send(Server.people.place(id_of(admin, "ann"), alder)) fails e
       and e.kind is :forbidden
 
-    office = admin.open_tab("/people")
+    office = admin.open_tab("/")
+    office.click("1 person is waiting to be placed at a library")
     expect office.is_visible("Waiting to be placed")
     office.click("Change ann@example.com")
     office.click("Place at")

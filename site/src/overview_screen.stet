@@ -2,9 +2,11 @@
 import icons { Icon }
 import ../../src/account { Me }
 import ../../src/overview { Chores, Overview }
+import ../../src/people
 import ../../src/requests
 import ../../src/years
 import ./outcomes { CoverageBar, EarlierYears }
+import ./people_screen { is_waiting }
 import ./request_list { RequestList }
 import ./shell { Shell }
 import ./title_parts { Spines, TitleLink }
@@ -26,6 +28,7 @@ view OverviewScreen() at "/" in Shell {
     }
     if @me.is_coordinator { <YearButtons current={@current}/> }
   </header>
+  if @me.is_coordinator { <Newcomers/> }
   if @current is none {
     <GettingStarted me={@me}/>
   } else {
@@ -35,6 +38,19 @@ view OverviewScreen() at "/" in Shell {
     <CoverageBar outcome={@summary.outcome}/>
     <Unwanted summary={@summary} may_ask={@me.is_coordinator}/>
     if not @summary.earlier.is_empty() { <EarlierYears outcomes={@summary.earlier}/> }
+  }
+}
+
+view Newcomers() {
+  live everyone = Server.people.list()
+  live waiting = (@everyone else []).count(person => is_waiting(person))
+
+  if @waiting > 0 {
+    <p class="alert warning">
+      <a href="/people">
+        "{@waiting.with_noun("person is", "people are")} waiting to be placed at a library"
+      </a>
+    </p>
   }
 }
 

@@ -50,10 +50,14 @@ table role_label(role: Role) -> Str {
   :coordinator => "Coordinator"
 }
 
+pub fn is_waiting(person: Person) -> Bool {
+  person.library is none and person.role is :librarian and not person.is_disabled
+}
+
 view LibraryCell(person: Person) {
   if person.library is some(name) {
     {name}
-  } else if person.role is :librarian and not person.is_disabled {
+  } else if is_waiting(person) {
     <span class="badge warning">"Waiting to be placed"</span>
   } else {
     <span class="muted">"None"</span>

@@ -38,7 +38,13 @@ view TitleScreen(id: Text) at "/titles/{id}" in Shell {
   </p>
   <Shelf stances={@standing.stances}/>
   if @ours is some(row) {
-    <div class="card our-answer"><h2>"Our answer"</h2><AnswerButtons row={row}/></div>
+    <div class="card our-answer">
+      <h2>"Our answer"</h2>
+      <AnswerButtons row={row}/>
+      if row.position is :wishes_to_discard and row.coverage.status is :covered {
+        <a href="/discards">"Confirm it in Our discards"</a>
+      }
+    </div>
   }
   <div class="columns">
     <section class="notes">
