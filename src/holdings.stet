@@ -1,5 +1,6 @@
 // What each library has said about one title, and what it may say next. These are plain values,
 // with no idea of who is signed in.
+import ./safeguards { backs_its_discards }
 
 pub type Copies = Int where 1 <= it <= 99, "Enter a number of copies from 1 to 99."
 
@@ -51,6 +52,7 @@ pub fn Holdings.answer(edit self, library: Str, choice: Choice, year: Int) {
     == (is_gone or (is_withdrawal and is_relied_on and others(was, library, year) < was.minimum))
   claim if succeeds { changes_only(was, self, library, :answered(choice, year)) }
   claim if fails { identical(self, was) }
+  claim if backs_its_discards(was) { backs_its_discards(self) }
 
   if @by_library.get(library) is some(:discarded(_, _)) { fail Refusal.already_discarded }
   if choice != :keep and @is_bound(library, year) { fail Refusal.promise_is_needed }
@@ -66,6 +68,7 @@ pub fn Holdings.discard(edit self, library: Str, year: Int) {
   }
 
   claim if fails { identical(self, was) }
+  claim if backs_its_discards(was) { backs_its_discards(self) }
 
   // Nobody throws out the last copy.
   claim if succeeds {

@@ -60,7 +60,7 @@ test "no run of answers, discards and new years gets past a safeguard" (steps: L
     }
 
     expect safeguards.discards_are_cleared(was, title, year)
-    expect safeguards.withdrawals_leave_enough(was, title, year)
+    expect safeguards.leaves_enough(was, title, year)
     expect safeguards.discards_are_final(was, title) and safeguards.backs_its_discards(title)
     if step is :answer(member, _) | :discard(member) {
       expect safeguards.speaks_for_itself(was, title, member.name, year)

@@ -21,7 +21,8 @@ pub fn discards_are_cleared(was: Holdings, now: Holdings, year: Int) -> Bool {
   })
 }
 
-pub fn withdrawals_leave_enough(was: Holdings, now: Holdings, year: Int) -> Bool {
+// Once there's a discard, a withdrawal has to leave the title covered.
+pub fn leaves_enough(was: Holdings, now: Holdings, year: Int) -> Bool {
   is_relied_on = now.by_library.any((_, holding) => holding is :discarded(_, _))
   is_withdrawn = was.by_library.any((id, holding) => {
     holding is :answered(:keep, _) and now.by_library.get(id) is not some(:answered(:keep, _))

@@ -32,6 +32,14 @@ export mutation import_titles(_: Staff, edit db: State, edit tx: Tx, sheet: Text
 
   var imported = Imported {}
   for Line { title, issn, meters, copies } in lines {
+    // An import only adds titles, and they have no answers.
+    invariant every id: Text {
+      identical(db.journals.row(id), (old db).journals.row(id))
+        or ((old db).journals.row(id) is none
+          and db.journals.row(id) is some(added)
+          and added.holdings.by_library.size == 0)
+    }
+
     details = Details { title, issn, length: meters, minimum: copies }
     if catalog.is_listed(db, details) {
       imported.skipped.push(title)

@@ -7,7 +7,8 @@ import server/members
 import server/private_rows { Private }
 import server/saved_state
 import server/store
-import ./holdings { Choice, Holdings }
+import ./changes { all_holdings }
+import ./holdings { Choice }
 import ./journal { Journal, JournalIndexes, Meters }
 import ./roles { Role }
 import ./safeguards
@@ -73,13 +74,15 @@ pub type State {
   pub placements: store.Table<Text, Text> = store.Table(),
 
   pub journals: store.Table<Text, Journal, store.InMemory, JournalIndexes> = store.Table(),
-  // by journal and id
-  pub history: store.Table<(Text, Text), Event, store.InMemory, EventIndexes> = store.Table(),
-  pub questionnaire: Questionnaire? = none,                 // the one that's open
-  pub outcomes: store.Table<Int, Outcome> = store.Table(),  // by year
 
-  // By library and journal. Each is private to that library, whose reason may be a closure or a
-  // cut.
+  // By journal and id.
+  pub history: store.Table<(Text, Text), Event, store.InMemory, EventIndexes> = store.Table(),
+
+  // The one that's open, and how each earlier year ended.
+  pub questionnaire: Questionnaire? = none,
+  pub outcomes: store.Table<Int, Outcome> = store.Table(),
+
+  // By library and journal. Each is private, since a reason for declining may be a coming closure.
   pub requests: store.Table<(Text, Text), Private<Request>> = store.Table(),
 }
 
@@ -118,113 +121,81 @@ pub State is saved_state.Stored {
   // This runs after every change. If a rule is broken, nothing is saved. Each `proved require` has
   // the prover show that no mutation can break that rule, including any that's added later.
   fn rules(before: State, after: State, edit tx: saved_state.Tx) {
-    State { names, libraries, placements, journals, history, questionnaire, outcomes, requests } =
-      after
     is_coordinator = tx.role >= Role.coordinator.rank()
+    (own_library, year) = (before.placements.get(tx.user_id), after.year())
 
-    only_own_name = names.all_changes(before.names, (member_id, _, _) => member_id == tx.user_id)
-    tx.guard_rule("only a coordinator sets someone else's name", only_own_name or is_coordinator)
+    own_answers = tx.keeps_rule(
+      "only a library answers for itself, and for this year",
+      changes.only_answers_for(before, after, own_library, year),
+    )
+    proved require own_answers
 
-    same_members = libraries.all_changes(before.libraries, (_, _, _) => false)
-      and placements.all_changes(before.placements, (_, _, _) => false)
-    kept_members = tx.keeps_rule(
+    cleared = tx.keeps_rule(
+      "a discard needs enough promises from this year",
+      all_holdings(before, after, (was, now) => safeguards.discards_are_cleared(was, now, year)),
+    )
+    proved require cleared
+
+    enough_left = tx.keeps_rule(
+      "after a discard, no withdrawal goes below the minimum",
+      all_holdings(before, after, (was, now) => safeguards.leaves_enough(was, now, year)),
+    )
+    proved require enough_left
+
+    final = tx.keeps_rule(
+      "a discard is final",
+      all_holdings(before, after, (was, now) => safeguards.discards_are_final(was, now)),
+    )
+    proved require final
+
+    in_order = tx.keeps_rule("an earlier year is never reopened", year >= before.year())
+    proved require in_order
+
+    membership = tx.keeps_rule(
       "only a coordinator lists libraries and places people",
-      same_members or is_coordinator,
+      is_coordinator or changes.keeps_members(before, after),
     )
-    proved require kept_members
+    proved require membership
 
-    same_terms = questionnaire == before.questionnaire
-      and outcomes.all_changes(before.outcomes, (_, _, _) => false)
-      and journals.all_changes(before.journals, (_, was, now) => has_same_terms(was, now))
-    kept_terms = tx.keeps_rule(
+    terms = tx.keeps_rule(
       "only a coordinator lists titles, sets minimums and opens a year",
-      same_terms or is_coordinator,
+      is_coordinator or changes.keeps_terms(before, after),
     )
-    proved require kept_terms
+    proved require terms
 
-    year = after.year()
-    kept_order = tx.keeps_rule("an earlier year is never reopened", year >= before.year())
-    proved require kept_order
-
-    own_library = before.placements.get(tx.user_id)
-    own_answers = journals.all_changes(before.journals, (_, was, now) => {
-      listed = now else return true  // Removing a title takes its answers with it.
-      safeguards.speaks_for_itself(holdings_of(was), listed.holdings, own_library, year)
-    })
-
-    kept_own_answers =
-      tx.keeps_rule("only a library answers for itself, and for this year", own_answers)
-    proved require kept_own_answers
-
-    cleared =
-      all_holdings(before, after, (was, now) => safeguards.discards_are_cleared(was, now, year))
-    kept_cleared = tx.keeps_rule("a discard needs enough promises from this year", cleared)
-    proved require kept_cleared
-
-    enough_left =
-      all_holdings(before, after, (was, now) => safeguards.withdrawals_leave_enough(was, now, year))
-    kept_enough_left =
-      tx.keeps_rule("after a discard, no withdrawal goes below the minimum", enough_left)
-    proved require kept_enough_left
-
-    final = all_holdings(before, after, (was, now) => safeguards.discards_are_final(was, now))
-    kept_final = tx.keeps_rule("a discard is final", final)
-    proved require kept_final
-
-    stays_listed = libraries.all_changes(
-      before.libraries,
-      (id, _, now) => now is not none or not after.has_answers_from(id),
-    )
-    tx.guard_rule("a library that has answered stays listed", stays_listed)
-
-    is_recorded = journals.all_changes(before.journals, (id, _, now) => {
-      now is none or history.count_under(id) > before.history.count_under(id)
-    })
-
-    tx.guard_rule("each change to a title is in its history", is_recorded)
-
-    is_fixed =
-      history.all_changes(before.history, (key, was, _) => was is none or not journals.has(key.0))
-    tx.guard_rule("a title's history is never rewritten", is_fixed)
-
-    is_signed =
-      history.all_new_values(before.history, event => event.user_id, id => id == tx.user_id)
-    tx.guard_rule("nothing enters a history in someone else's name", is_signed)
-
-    only_replies = requests.all_changes(before.requests, (key, was, now) => {
-      own_library == key.0 and was is not none and now is not none
-    })
-
-    tx.guard_rule(
-      "only a coordinator asks, and only that library replies",
-      only_replies or is_coordinator,
-    )
+    guard_records(before, after, edit tx)
   }
 
   // A new release also runs this on all the rows that it starts with, as if each were being added.
   fn invariants(before: State, after: State, edit checks: saved_state.Checks) {
-    backed = all_holdings(before, after, (was, now) => {
+    stays_backed = all_holdings(before, after, (was, now) => {
       safeguards.backs_its_discards(now) or not safeguards.backs_its_discards(was)
     })
 
-    kept_backed = checks.keeps_rule("a discard keeps as many promises as it relied on", backed)
-    proved require kept_backed
+    backed = checks.keeps_rule("a discard keeps as many promises as it relied on", stays_backed)
+    proved require backed
   }
 }
 
-fn has_same_terms(old_journal: Journal?, new_journal: Journal?) -> Bool {
-  (some(was), some(now)) = (old_journal, new_journal) else return false
-  (was.title, was.issn, was.length, was.holdings.minimum)
-    == (now.title, now.issn, now.length, now.holdings.minimum)
-}
-
-// Tests each journal that has changed.
-fn all_holdings(before: State, after: State, rule: fn(Holdings, Holdings) -> Bool) -> Bool {
-  after.journals.all_changes(
-    before.journals,
-    (_, was, now) => rule(holdings_of(was), holdings_of(now)),
+// These rules are checked on every change, but aren't proved.
+fn guard_records(before: State, after: State, edit tx: saved_state.Tx) {
+  is_coordinator = tx.role >= Role.coordinator.rank()
+  tx.guard_rule(
+    "only a coordinator sets someone else's name",
+    is_coordinator or after.names.all_changes(before.names, (id, _, _) => id == tx.user_id),
+  )
+  tx.guard_rule(
+    "only a coordinator asks, and only that library replies",
+    is_coordinator or changes.only_replies_for(before, after, before.placements.get(tx.user_id)),
+  )
+  tx.guard_rule(
+    "a library that has answered stays listed",
+    changes.removes_only_unheard_libraries(before, after),
+  )
+  tx.guard_rule("each change to a title is in its history", changes.is_recorded(before, after))
+  tx.guard_rule("a title's history is never rewritten", changes.keeps_history(before, after))
+  tx.guard_rule(
+    "nothing enters a history in someone else's name",
+    changes.is_signed_by(before, after, tx.user_id),
   )
 }
-
-// A journal that isn't listed yet, or any longer, has no answers.
-fn holdings_of(row: Journal?) -> Holdings { row?.holdings else Holdings { minimum: 1 } }

@@ -1,6 +1,6 @@
 // These tests break each rule on purpose. The mutations never do, so nothing else would notice if a
 // rule were weakened or removed.
-import ./holdings { Holding }
+import ./holdings { Holding, Holdings }
 
 const promise = Holding.answered(:keep, 2027)
 const wish = Holding.answered(:wish_to_discard, 2027)
