@@ -1,3 +1,4 @@
+import calls { Edit }
 import server/access_test { Customer }
 import server/scenarios { anonymous }
 import server/two_worlds
@@ -53,12 +54,9 @@ fn set_up_library(name: Str) -> Customer {
   }
 
   number: Issn = if name == access_test.names[0] { "0028-0836" } else { "0036-8075" }
-  _ = office.send(Server.catalog.add(catalog.Details {
-    title: "{name} Weekly",
-    issn: number,
-    length: 1,
-  }))
-
+  weekly = catalog.Details { title: "{name} Weekly", issn: number, length: 1 }
+  longer = Edit.of(weekly, catalog.Details { ..weekly, length: 2 })
+  _ = office.send(Server.catalog.update(office.send(Server.catalog.add(weekly)), longer))
   _ = office.send(Server.spreadsheets.import_titles("Title,Meters,Copies\n{name} Review,1,1"))
 
   (signed_out, _) = invited("old-{name}", library_id: librarian.library_id)

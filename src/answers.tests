@@ -103,3 +103,36 @@ test "a new year's questionnaire is blank, and shows which old promises still bi
     expect tab.texts(css(".tally")) == ["0 of 1", "1 of 1"]
   })
 }
+
+test "a selection can't overwrite what a colleague answered after it was ticked" with test_tabs {
+  play(() => {
+    office = open_office()
+    (alder, mind) = (add_library(office, "Alder"), add_title(office, "Mind", 1))
+    tab = invited("ann", library_id: alder.library_id).0.open_tab("/questionnaire")
+    tab.click("Select Mind")
+    alder.answer(mind, :keep)
+    scenarios.wait(3s)
+    tab.click(css(".bulk-bar button", text: "Don't hold"))
+    expect tab.has_text(css("body"), "changed since") and alder.row(mind).position is :promised
+    expect not tab.is_checked("Select Mind")
+  })
+}
+
+test "a librarian renews all of last year's promises by filtering on them" with test_tabs {
+  play(() => {
+    office = open_office()
+    alder = add_library(office, "Alder")
+    ids = ["Isis", "Mind", "Nature"].map(title => add_title(office, title, 1))
+    alder.answer(ids[0], :keep)
+    alder.answer(ids[1], :not_held)
+    open_2028(office)
+
+    tab = alder.client.open_tab("/questionnaire")
+    tab.click("Filter by Earlier answer")
+    tab.click("Keep")
+    tab.press("escape")
+    tab.click(css("thead input"))
+    tab.click(css(".bulk-bar button", text: "Keep"))
+    expect ids.map(id => alder.row(id).position) == [:promised, :silent, :silent]
+  })
+}

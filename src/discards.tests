@@ -5,10 +5,22 @@ import server/scenarios { kill, start, wait }
 import ./catalog { Details }
 import ./holdings { Choice }
 import ./main { play }
-import ./scenes { add_library, add_title, figures, open_2028, open_office, three_libraries }
+import ./scenes {
+  Librarian, add_library, add_title, figures, open_2028, open_office, three_libraries,
+}
 import ./years
 
 with scenarios
+
+// Returns Alder, Birch and the id of a title that Birch may discard on Alder's promise alone.
+fn ready_to_discard() -> (Librarian, Librarian, Text) {
+  office = open_office()
+  (alder, birch) = (add_library(office, "Alder"), add_library(office, "Birch"))
+  mind = add_title(office, "Mind", 1)
+  alder.answer(mind, :keep)
+  birch.answer(mind, :wish_to_discard)
+  (alder, birch, mind)
+}
 
 test "silence clears no discard, even after the due date" {
   play(() => {
@@ -101,12 +113,7 @@ test "of two libraries that withdraw at once, only the one that can be spared do
 
 test "when a discard races the withdrawal of the promise that it needs, just one happens" {
   play(() => {
-    office = open_office()
-    (alder, birch) = (add_library(office, "Alder"), add_library(office, "Birch"))
-    mind = add_title(office, "Mind", 1)
-    alder.answer(mind, :keep)
-    birch.answer(mind, :wish_to_discard)
-
+    (alder, birch, mind) = ready_to_discard()
     race = [
       (alder.client, alder.answering(mind, :not_held)),
       (birch.client, birch.discarding(mind)),
@@ -119,12 +126,7 @@ test "when a discard races the withdrawal of the promise that it needs, just one
 
 test "a discard is confirmed once, even if the server crashes or its disk fails" {
   play(() => {
-    office = open_office()
-    (alder, birch) = (add_library(office, "Alder"), add_library(office, "Birch"))
-    mind = add_title(office, "Mind", 1)
-    alder.answer(mind, :keep)
-    birch.answer(mind, :wish_to_discard)
-
+    (alder, birch, mind) = ready_to_discard()
     (same_call, discarding) =
       (birch.client.with_header("idempotency-key", "k1"), birch.discarding(mind))
     _ = simulate(() => same_call.post_call(discarding))
@@ -165,12 +167,7 @@ test "a librarian sees which sets may go, and confirms one" with test_tabs {
 
 test "a librarian is told if a promise is withdrawn just as they confirm" with test_tabs {
   play(() => {
-    office = open_office()
-    (alder, birch) = (add_library(office, "Alder"), add_library(office, "Birch"))
-    mind = add_title(office, "Mind", 1)
-    alder.answer(mind, :keep)
-    birch.answer(mind, :wish_to_discard)
-
+    (alder, birch, mind) = ready_to_discard()
     tab = birch.client.open_tab("/discards")
     tab.click("Confirm discard of Mind")
     tab.set_network(:late_request(2s))
@@ -179,5 +176,16 @@ test "a librarian is told if a promise is withdrawn just as they confirm" with t
     wait(5s)
     expect tab.has_text(css("body"), "so hold on to your set")
     expect birch.row(mind).position is :wishes_to_discard
+  })
+}
+
+test "the question goes away if a promise is withdrawn while it's being asked" with test_tabs {
+  play(() => {
+    (alder, birch, mind) = ready_to_discard()
+    tab = birch.client.open_tab("/discards")
+    tab.click("Confirm discard of Mind")
+    alder.answer(mind, :not_held)
+    wait(3s)
+    expect not tab.is_visible("Discard our set") and tab.is_visible("Waiting (1)")
   })
 }

@@ -2,7 +2,7 @@ import test_tabs { css, in_row }
 import server/scenarios
 import ./account { joined, signed_in }
 import ./main { play }
-import ./scenes { add_title, open_office, three_libraries }
+import ./scenes { add_title, open_2028, open_office, three_libraries }
 
 test "the coordinator lists libraries, each just once" with scenarios, test_tabs {
   play(() => {
@@ -65,5 +65,18 @@ test "any library can be renamed, but only an unused one removed" with scenarios
     tab.type("Its name", "Elm")
     tab.click("Save")
     expect tab.texts(css(".library-name")) == ["Birch", "Cedar", "Elm"]
+  })
+}
+
+test "a promise that's held over is a commitment, but not an answer" with scenarios, test_tabs {
+  play(() => {
+    office = open_office()
+    ((alder, birch, _), mind) = (three_libraries(office), add_title(office, "Mind", 1, length: 6))
+    alder.answer(mind, :keep)
+    birch.discard(mind)
+    open_2028(office)
+    tab = office.open_tab("/libraries")
+    expect tab.texts(css("td .badge")) == ["1 to answer", "Nothing to answer", "1 to answer"]
+    expect tab.texts(css(".load"))[0] == "6.00 m in 1 title"
   })
 }

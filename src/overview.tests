@@ -47,3 +47,18 @@ test "a new year starts from nothing, and remembers how the last one ended" {
       == ["2027 2 covered, 1 short, 3 with no keeper, 5.00 m freed"]
   })
 }
+
+test "a long list of unwanted titles is cut short, and says by how many" {
+  play(() => {
+    office = open_office()
+    (alder, _, _) = three_libraries(office)
+    for n in 1..=8 {
+      alder.answer(add_title(office, "Series {n}", 1), :wish_to_discard)
+    }
+
+    tab = office.open_tab("/")
+    expect tab.count(css(".unwanted li")) == 6 and tab.has_text(css("main"), "And 2 more.")
+    tab.click("See every title with no keeper")
+    expect tab.count(css(".journal")) == 8
+  })
+}

@@ -58,6 +58,8 @@ test "a library isn't asked for a set that it lacks, or asked again once it has 
 
     ask_to_keep(office, alder, mind)
     alder.client.send(declining(alder, mind, "No room"))
+    canceling = Server.requests.cancel(2027, Ask { journal_id: mind, library_id: alder.library_id })
+    expect office.send(canceling) fails e and e.message == "That library has already declined."
     ask_to_keep(office, alder, mind)
     expect asked_of(alder).is_empty()
 

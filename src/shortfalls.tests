@@ -1,4 +1,4 @@
-import test_tabs { becomes_true, css, wait }
+import test_tabs { becomes_true, css, in_row, wait }
 import server/scenarios { TestClient }
 import ./main { play }
 import ./requests { ask_to_keep, asked_of, declining }
@@ -105,5 +105,22 @@ test "a library that's bound to keep a title anyway is asked before a lighter on
     prospects = copy office.send(Server.shortfalls.list(Query {})).page.rows[0].prospects
     expect prospects.map(it => "{it.library} {it.approach.name} {it.planned}")
       == ["Birch holder 0.00", "Alder suggested 6.00"]
+  })
+}
+
+test "titles with no keeper come first, and each gets just the suggestions that it lacks"
+    with test_tabs {
+  play(() => {
+    office = open_office()
+    (alder, birch, cedar) = three_libraries(office)
+    (isis, mind) = (add_title(office, "Isis", 2), add_title(office, "Mind", 2))
+    for library in [copy alder, birch, cedar] {
+      for id in [isis, mind] { library.answer(id, :wish_to_discard) }
+    }
+
+    alder.answer(isis, :keep)
+    tab = office.open_tab("/shortfalls")
+    expect tab.texts(css(".journal")) == ["Mind", "Isis"]
+    expect ["Mind", "Isis"].map(title => tab.count(in_row(title, css(".prospect")))) == [2, 1]
   })
 }

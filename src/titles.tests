@@ -43,6 +43,8 @@ test "a title's screen shows each library's set, and what's still needed" {
 
     birch.answer(mind, :not_held)
     expect becomes_true(3s, () => tab.has_text(css(".verdict"), "At most 1 set is left"))
+    birch.answer(mind, :wish_to_discard)
+    expect becomes_true(3s, () => tab.is_visible("It needs 1 more promise before any set can go."))
     birch.answer(mind, :keep)
     expect becomes_true(3s, () => tab.has_text(css(".verdict"), "Enough copies are promised."))
   })
