@@ -1,5 +1,14 @@
 .prospects { display: grid; gap: .4rem; justify-items: start; padding-block: .3rem }
-.prospect { display: flex; gap: 1rem; justify-content: space-between; align-items: center; width: 100%; padding-inline-start: .6rem; border-inline-start: 3px solid var(--border); overflow-wrap: anywhere }
+.prospect {
+  display: flex;
+  gap: 1rem;
+  justify-content: space-between;
+  align-items: center;
+  width: 100%;
+  padding-inline-start: .6rem;
+  border-inline-start: 3px solid var(--border);
+  overflow-wrap: anywhere;
+}
 .prospect button { flex: none }
 .prospect-suggested { border-color: var(--buckram) }
 .prospect-asked { border-color: var(--gilt) }

@@ -5,8 +5,8 @@ import ../../src/catalog
 import ../../src/coverage { Coverage }
 import ../../src/history
 import ../../src/titles
+import ./answer_buttons { AnswerButtons }
 import ./history_list { HistoryList, NoteForm }
-import ./questionnaire_screen { AnswerButtons }
 import ./shelf { Shelf }
 import ./shell { Shell }
 import ./title_forms { TitleButtons }
