@@ -8,7 +8,7 @@
   someone has discarded that title. There's no date on which that ends.
 - **What if a promised set is lost, as in a flood?** The brief allows no withdrawal below the
   minimum, so for now the library can't say "Don't hold" until another has promised in its place.
-  It should tell the coordinator, who can raise the minimum to hold up further discards.
+  It can leave a note, and the coordinator can raise the minimum to hold up further discards.
 - **What if a library leaves the consortium?** For now, one that has ever answered stays listed. It
   can answer "Don't hold" wherever no discard relies on it.
 - **Are all sets of a title alike?** For now each is taken to be complete, and of the one shelf
@@ -34,9 +34,34 @@ Who may see and do what:
 - **A visitor** can sign in or create an account, and sees nothing else.
 - **A newcomer** sees nothing of the consortium until a coordinator places them at a library.
 - **A librarian** sees the titles, every library's answers and commitments, and each title's
-  history. They answer, discard, decline requests and write notes for their own library alone.
+  history and notes. They answer, discard, decline and write notes for their own library alone.
 - **A coordinator** sees all that too. Only coordinators list titles and libraries, set minimums,
   open a year, manage people, see whom to ask, and ask. A coordinator answers for a library only if
-  they've been placed at it.
-- A library's notes, the requests made of it and its reasons for declining are seen only by that
-  library and the coordinators.
+  they're placed at it. They may place themselves, and the history names them.
+- The requests made of a library, and its reasons for declining, are seen only by that library and
+  the coordinators. Only coordinators see people's email addresses.
+
+## Other rules
+
+- "This year" is the open questionnaire, which stays open until the coordinator opens the next. That
+  can be for this calendar year or the one after.
+- The due date is a request, so late answers and discards still count. It can't be set before today,
+  in UTC.
+- Until someone has discarded a title, any promise of it can be withdrawn.
+- A library has to wish to discard a title, this year, before it can confirm the discard.
+- A title has "no keeper" if nobody has promised this year and nobody is bound by an earlier promise.
+- A minimum can be raised above what's promised, and lowered again as far as its discards allow.
+- A library's commitment is the length of this year's promises, and of earlier ones that still bind.
+- A library is only suggested if its latest answer says that it has the set. One that's already bound
+  comes first, and then the lightest, counting its open requests and the other suggestions. One that
+  has never answered about the title can be asked by hand.
+- A request isn't a promise. It lapses while the title is covered or the library lacks it, and at the
+  year's end. A library that declines isn't asked again that year, but may still promise.
+- Librarians are emailed when a year opens, a request is made or the coordinator reminds them. Each
+  letter waits ten minutes, and stands for all of its kind in that time.
+- An answer to several titles is saved for all or for none. It skips those already discarded.
+- No two titles share a name or an ISSN, and no two libraries a name, ignoring case.
+- An import skips titles that are already listed, and adds nothing if any line is wrong. The page
+  takes a UTF-8 file of up to 1 MB.
+- Removing a title removes its answers, requests, notes and history. A library can be removed only if
+  it has no answers and no people.
