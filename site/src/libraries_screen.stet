@@ -18,7 +18,7 @@ view LibrariesScreen() at "/libraries" in Shell {
     <hgroup><h1>"Libraries"</h1><p>"Who has answered, and who carries the load."</p></hgroup>
     if @me.is_coordinator { <NewLibraryForm/> }
   </header>
-  <DataTable table={@table} label="Libraries" empty="No libraries are listed yet.">
+  <DataTable table={@table} class="in-pane" label="Libraries" empty="No libraries are listed yet.">
     view cell(row, field) {
       match field {
         "name" => <div class="two-lines">

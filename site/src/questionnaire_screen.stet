@@ -87,7 +87,12 @@ view Questions(rows: List<Row>) {
     toasts.show("Answered for {questions.size.with_noun("title", "titles")}.", kind: :success)
   }
 
-  <DataTable table={@table} label="Questionnaire" empty="The coordinator hasn't listed any titles.">
+  <DataTable
+    table={@table}
+    class="in-pane"
+    label="Questionnaire"
+    empty="The coordinator hasn't listed any titles."
+  >
     view buttons() {
       if not @table.selected.is_empty() {
         <div class="bulk-bar" role="group" aria-label="Answer for the selected titles">
