@@ -31,6 +31,6 @@
 .gap { border: 1px dashed var(--muted-foreground); border-bottom: 0 }
 
 /* Beside the side bar, a small window has no room for the badge on the same line. */
-@media (700px < width < 1200px) {
+@media (1060px < width < 1200px) {
   .copies:has(> .badge) { flex-direction: column; gap: .25rem; align-items: start }
 }
