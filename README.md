@@ -16,14 +16,14 @@ Proved for every change that the server can save, and checked again as each is s
 - An answer is saved only by someone who is placed at that library, and only for the open year.
 - Once a title has a discard, no withdrawal leaves fewer than its minimum of this year's promises. The store saves changes one at a time, so that covers two libraries acting together.
 - Neither a title's standing promises nor its minimum falls below what a discard relied on.
-- A discard is never undone, and its title is never removed.
+- A discard is never undone, and its title is never removed. A coordinator can still edit the title's name, which its history shows.
 - Only a coordinator changes the titles, the minimums, the libraries, who is placed where, or the year, which never goes back.
 
 Proved of one function each:
 
 - The functions that decide an answer or a discard refuse exactly when the rules say so. That an accepted one is then saved is only tested.
 - A title is counted as covered exactly when this year's promises reach its minimum.
-- Among the candidates for a title, none is chosen while a lighter one is passed over. Finding the candidates and adding up their loads is only tested.
+- When libraries are picked by load, none is picked while a lighter one is passed over. Finding the candidates, adding up their loads and first suggesting those that are already bound are only tested.
 - A saved request is only opened for a coordinator or the library that it's filed under. That nothing else gives it away is only tested.
 
 Checked on every change, but not proved: a title's history is added to at each change, signed by whoever made it, and never rewritten.
