@@ -1,5 +1,6 @@
 // Where each library stands on a title this year, and whether that's enough.
-import ./holdings { Choice, Holdings }
+import ./holdings { Choice, Holdings, promise_binds }
+import ./safeguards { backs_its_discards }
 
 // A library is `held_over` if it hasn't answered this year, but a discard still relies on its
 // earlier promise.
@@ -21,7 +22,7 @@ pub data Coverage {
 pub data EarlierAnswer { choice: Choice, year: Int }
 
 pub fn position(holdings: Holdings, library: Str, year: Int) -> Position {
-  claim (result is :promised) == (holdings.by_library.get(library) == some(:answered(:keep, year)))
+  claim is_true_position(result, holdings, library, year)
 
   match holdings.by_library.get(library) {
     some(:discarded(_, _)) => :discarded
@@ -46,13 +47,19 @@ pub fn earlier_answer(holdings: Holdings, library: Str, year: Int) -> EarlierAns
 }
 
 pub fn measure(holdings: Holdings, libraries: [Text], year: Int) -> Coverage {
-  // However many libraries are silent, a title is only called covered on this year's promises.
-  claim (result.status is :covered)
-    == (holdings.by_library.values().count(it => it == :answered(:keep, year)) >= holdings.minimum)
+  claim is_true_coverage(result, holdings, year)
+
+  // Whatever has been discarded, somebody is still shown as keeping that title.
+  claim if backs_its_discards(holdings) and result.status is :no_keeper {
+    every _, holding in holdings.by_library { holding is not :discarded(_, _) }
+  }
 
   positions = libraries.map(library => position(holdings, library, year))
   promised = holdings.by_library.count((_, holding) => holding == :answered(:keep, year))
-  held_over = positions.count(it => it is :held_over)
+
+  // Earlier promises bind all together or not at all.
+  earlier = holdings.by_library.count((_, it) => it is :answered(:keep, given) and given != year)
+  held_over = if promised < holdings.minimum and holdings.has_discard() { earlier } else { 0 }
   Coverage {
     status: status_of(is_enough: promised >= holdings.minimum, is_kept: promised + held_over > 0),
     minimum: holdings.minimum,
@@ -67,4 +74,38 @@ table status_of(is_enough: Bool, is_kept: Bool) -> Status {
   true  | _     => :covered
   false | true  => :short
   false | false => :no_keeper
+}
+
+// ## What each position and status has to mean
+
+pub spec fn is_true_position(shown: Position, holdings: Holdings, library: Str, year: Int) -> Bool {
+  said = holdings.by_library.get(library)
+  (shown is :promised) == (said == some(:answered(:keep, year)))
+    and (shown is :wishes_to_discard) == (said == some(:answered(:wish_to_discard, year)))
+    and (shown is :not_held) == (said == some(:answered(:not_held, year)))
+    and (shown is :discarded) == (said is some(:discarded(_, _)))
+    and (shown is :held_over) == (shown is not :promised and promise_binds(holdings, library, year))
+}
+
+// However many libraries are silent, a title is only called covered on this year's promises.
+pub spec fn is_true_coverage(shown: Coverage, holdings: Holdings, year: Int) -> Bool {
+  shown.minimum == holdings.minimum
+    and shown.promised == promises(holdings, year)
+    and shown.promised + shown.held_over
+      == holdings.by_library.count((library, _) => is_keeper(holdings, library, year))
+    and (shown.status is :covered) == (promises(holdings, year) >= holdings.minimum)
+    and (shown.status is :no_keeper) == (not has_keeper(holdings, year))
+}
+
+pub spec fn promises(holdings: Holdings, year: Int) -> Int {
+  holdings.by_library.values().count(it => it == :answered(:keep, year))
+}
+
+pub spec fn has_keeper(holdings: Holdings, year: Int) -> Bool {
+  any library, _ in holdings.by_library { is_keeper(holdings, library, year) }
+}
+
+pub spec fn is_keeper(holdings: Holdings, library: Str, year: Int) -> Bool {
+  holdings.by_library.get(library) == some(:answered(:keep, year))
+    or promise_binds(holdings, library, year)
 }

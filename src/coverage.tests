@@ -27,3 +27,11 @@ test "in a new year, a promise lapses unless a discard relies on it" {
   expect measure(title, everyone, 2028)
     == Coverage { status: :short, minimum: 1, promised: 0, held_over: 1, wishing: 0, silent: 2 }
 }
+
+test "a bound library is a keeper, whichever libraries are listed" {
+  var title = Holdings { minimum: 1 }
+  title.answer("elm", :keep, 2027)
+  title.answer("birch", :wish_to_discard, 2027)
+  title.discard("birch", 2027)
+  expect measure(title, everyone, each(2028, 9999)).status is :short
+}

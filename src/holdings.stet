@@ -33,11 +33,15 @@ pub fn Holdings.can_spare(self, library: Str, year: Int) -> Bool {
 
 // Whether this library has only to confirm its discard.
 pub fn Holdings.is_cleared(self, library: Str, year: Int) -> Bool {
+  claim result == may_discard(self, library, year)
+
   @choice_in(library, year) == :wish_to_discard and @can_spare(library, year)
 }
 
 // Whether a discard relies on this library's promise, which may be from an earlier year.
 pub fn Holdings.is_bound(self, library: Str, year: Int) -> Bool {
+  claim result == promise_binds(self, library, year)
+
   @by_library.get(library) is some(:answered(:keep, _))
     and @has_discard()
     and not @can_spare(library, year)
@@ -46,10 +50,7 @@ pub fn Holdings.is_bound(self, library: Str, year: Int) -> Bool {
 pub fn Holdings.answer(edit self, library: Str, choice: Choice, year: Int) {
   spec was = old self
   spec is_gone = was.by_library.get(library) is some(:discarded(_, _))
-  spec is_withdrawal = was.by_library.get(library) is some(:answered(:keep, _)) and choice != :keep
-  spec is_relied_on = any _, holding in was.by_library { holding is :discarded(_, _) }
-  claim fails
-    == (is_gone or (is_withdrawal and is_relied_on and others(was, library, year) < was.minimum))
+  claim fails == (is_gone or (choice != :keep and promise_binds(was, library, year)))
   claim if succeeds { changes_only(was, self, library, :answered(choice, year)) }
   claim if fails { identical(self, was) }
   claim if backs_its_discards(was) { backs_its_discards(self) }
@@ -61,8 +62,7 @@ pub fn Holdings.answer(edit self, library: Str, choice: Choice, year: Int) {
 
 pub fn Holdings.discard(edit self, library: Str, year: Int) {
   spec was = old self
-  spec is_wished = was.by_library.get(library) == some(:answered(:wish_to_discard, year))
-  claim succeeds == (is_wished and others(was, library, year) >= was.minimum)
+  claim succeeds == may_discard(was, library, year)
   claim if succeeds {
     changes_only(was, self, library, :discarded(was.minimum, year))
   }
@@ -82,11 +82,30 @@ pub fn Holdings.discard(edit self, library: Str, year: Int) {
 }
 
 pub fn Holdings.set_minimum(edit self, minimum: Copies) {
+  spec was = old self
+  claim fails
+    == any _, holding in was.by_library { holding is :discarded(needed, _) and minimum < needed }
+  claim identical(self, if fails { was } else { Holdings { ..was, minimum } })
+  claim if backs_its_discards(was) { backs_its_discards(self) }
+
   if @by_library.any((_, holding) => holding is :discarded(relied_on, _) and relied_on > minimum) {
     fail Refusal.promise_is_needed
   }
 
   @minimum = minimum
+}
+
+// ## The words that claims are written in
+
+pub spec fn may_discard(holdings: Holdings, library: Str, year: Int) -> Bool {
+  holdings.by_library.get(library) == some(:answered(:wish_to_discard, year))
+    and others(holdings, library, year) >= holdings.minimum
+}
+
+pub spec fn promise_binds(holdings: Holdings, library: Str, year: Int) -> Bool {
+  holdings.by_library.get(library) is some(:answered(:keep, _))
+    and others(holdings, library, year) < holdings.minimum
+    and any _, holding in holdings.by_library { holding is :discarded(_, _) }
 }
 
 // How many other libraries have promised in that year.
