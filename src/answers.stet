@@ -38,6 +38,8 @@ pub fn question_for(journal_id: Str, saved: Journal, library_id: Str, year: Int)
 }
 
 pub fn row_for(id: Str, saved: Journal, library_id: Str, library_ids: [Text], year: Int) -> Row {
+  claim is_true_row(result, id, saved, library_id, year)
+
   Row {
     question: question_for(id, saved, library_id, year),
     issn: saved.issn,
@@ -49,7 +51,24 @@ pub fn row_for(id: Str, saved: Journal, library_id: Str, library_ids: [Text], ye
   }
 }
 
+// The lock is shown exactly when `Holdings.answer` would refuse a withdrawal.
+spec fn is_true_row(row: Row, id: Str, saved: Journal, library_id: Str, year: Int) -> Bool {
+  row.question.journal_id == id
+    and row.question.title == saved.title
+    and row.is_bound == holdings.promise_binds(saved.holdings, library_id, year)
+    and coverage.is_true_position(row.position, saved.holdings, library_id, year)
+    and coverage.is_true_coverage(row.coverage, saved.holdings, year)
+}
+
 export query list(user: User, db: State) -> List<Row> {
+  claim if succeeds {
+    db.placements.row(user.id) is some(own)
+      and result.size == db.journals.entries().size
+      and every i, (id, saved) in db.journals.entries() {
+        is_true_row(result[i], id, saved, own, db.year())
+      }
+  }
+
   viewer = access.viewer(db, user)
   (library_id, library_ids) = (access.own_library(db, user.id), access.library_ids(db, viewer))
   access.titles(db, viewer)
@@ -58,6 +77,12 @@ export query list(user: User, db: State) -> List<Row> {
 
 // Gives none if the user has no library, or no questionnaire is open.
 export query one(user: User, db: State, id: Text) -> Row? {
+  claim if succeeds and result is some(row) {
+    db.placements.row(user.id) is some(own)
+      and db.journals.row(id) is some(saved)
+      and is_true_row(row, id, saved, own, db.year())
+  }
+
   viewer = access.viewer(db, user)
   (library_id, open) = (try viewer.library_id, try db.questionnaire)
   row_for(id, access.title(db, viewer, id), library_id, access.library_ids(db, viewer), open.year)

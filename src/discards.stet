@@ -24,7 +24,28 @@ pub data Discard {
 
 pub Discard is fields.Fields
 
+spec fn is_ready(db: State, user_id: Str, journal_id: Str) -> Bool {
+  db.placements.row(user_id) is some(own)
+    and db.journals.row(journal_id) is some(saved)
+    and holdings.may_discard(saved.holdings, own, db.year())
+}
+
 export query list(user: User, db: State) -> List<Discard> {
+  // A title is shown as ready exactly when its discard would be accepted.
+  claim if succeeds {
+    every row in result {
+      (row.stage is :cleared) == is_ready(db, user.id, row.question.journal_id)
+    }
+  }
+
+  claim if succeeds {
+    every (id, _) in db.journals.entries() {
+      if is_ready(db, user.id, id) {
+        any row in result { row.question.journal_id == id }
+      }
+    }
+  }
+
   viewer = access.viewer(db, user)
   (library_id, year) = (access.own_library(db, user.id), db.year())
 

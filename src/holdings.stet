@@ -53,7 +53,7 @@ pub fn Holdings.answer(edit self, library: Str, choice: Choice, year: Int) {
   claim fails == (is_gone or (choice != :keep and promise_binds(was, library, year)))
   claim if succeeds { changes_only(was, self, library, :answered(choice, year)) }
   claim if fails { identical(self, was) }
-  claim if backs_its_discards(was) { backs_its_discards(self) }
+  claim safeguards.all_pass(was, self, library, year)
 
   if @by_library.get(library) is some(:discarded(_, _)) { fail Refusal.already_discarded }
   if choice != :keep and @is_bound(library, year) { fail Refusal.promise_is_needed }
@@ -68,7 +68,7 @@ pub fn Holdings.discard(edit self, library: Str, year: Int) {
   }
 
   claim if fails { identical(self, was) }
-  claim if backs_its_discards(was) { backs_its_discards(self) }
+  claim safeguards.all_pass(was, self, library, year)
 
   // Nobody throws out the last copy.
   claim if succeeds {

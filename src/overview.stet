@@ -2,6 +2,7 @@
 import server/backend { User }
 import ./access { Viewer }
 import ./coverage
+import ./journal { Journal }
 import ./state { State }
 import ./tallies
 import ./titles { TitleRow }
@@ -23,6 +24,16 @@ pub data Chores { unanswered: Int = 0, cleared: Int = 0 }
 const most_unwanted = 6
 
 export query consortium(user: User, db: State) -> Overview {
+  claim if succeeds {
+    counts_every_title(result.outcome, db.journals.entries(), db.year())
+  }
+
+  claim if succeeds {
+    every row in result.unwanted {
+      titles.is_true_row(row, db) and row.coverage.status is :no_keeper
+    }
+  }
+
   viewer = access.viewer(db, user)
   (saved, library_ids) = (access.titles(db, viewer), access.library_ids(db, viewer))
   unwanted = titles.rows(db, viewer)
@@ -39,10 +50,22 @@ export query consortium(user: User, db: State) -> Overview {
   }
 }
 
+spec fn counts_every_title(outcome: Outcome, listed: [(Text, Journal)], year: Int) -> Bool {
+  outcome.covered + outcome.short + outcome.no_keeper == listed.size
+    and outcome.no_keeper == listed.count(((_, it)) => not coverage.has_keeper(it.holdings, year))
+    and outcome.covered
+      == listed.count(((_, it)) => coverage.promises(it.holdings, year) >= it.holdings.minimum)
+}
+
 pub fn outcome_so_far(db: State, viewer: Viewer) -> Outcome {
+  claim counts_every_title(result, db.journals.entries(), db.year())
+
   (library_ids, year) = (access.library_ids(db, viewer), db.year())
   var outcome = Outcome { year }
-  for (_, saved) in access.titles(db, viewer) {
+  listed = access.titles(db, viewer)
+  for done, (_, saved) in listed {
+    invariant counts_every_title(outcome, listed[..done], year)
+
     match coverage.measure(saved.holdings, library_ids, year).status {
       :covered => outcome.covered += 1
       :short => outcome.short += 1

@@ -3,6 +3,15 @@
 // there can't be repeated here.
 import ./holdings { Holdings }
 
+// Claiming this of each step that a library can take keeps the proof of `State.rules` short.
+pub spec fn all_pass(was: Holdings, now: Holdings, library: Text, year: Int) -> Bool {
+  speaks_for_itself(was, now, library, year)
+    and discards_are_cleared(was, now, year)
+    and leaves_enough(was, now, year)
+    and discards_are_final(was, now)
+    and (backs_its_discards(now) or not backs_its_discards(was))
+}
+
 // Only `library`'s entry has changed, and it's dated `year`.
 pub fn speaks_for_itself(was: Holdings, now: Holdings, library: Text?, year: Int) -> Bool {
   was.by_library.all((id, _) => now.by_library.has(id)) and now.by_library.all((id, holding) => {

@@ -6,6 +6,8 @@ import ./journal { Journal, Meters }
 pub data Tally { unanswered: Int = 0, kept: Int = 0, committed: Meters = 0, freed: Meters = 0 }
 
 pub fn of_library(titles: [(Text, Journal)], library_id: Str, year: Int) -> Tally {
+  claim result.committed.units == commitment(titles, library_id, year)
+
   var tally = Tally {}
   for (_, saved) in titles {
     position = coverage.position(saved.holdings, library_id, year)
@@ -18,4 +20,11 @@ pub fn of_library(titles: [(Text, Journal)], library_id: Str, year: Int) -> Tall
   }
 
   tally
+}
+
+// The length of this year's promises and of earlier ones that still bind, in centimeters.
+pub spec fn commitment(titles: [(Text, Journal)], library_id: Str, year: Int) -> Int {
+  titles.sum(((_, saved)) => {
+    if coverage.is_keeper(saved.holdings, library_id, year) { saved.length.units } else { 0 }
+  })
 }

@@ -13,9 +13,27 @@ pub TitleRow is fields.Fields
 pub data Stance { key library_id: Text, library: Text, position: Position }
 pub data Standing { coverage: Coverage, stances: List<Stance>, has_discard: Bool }
 
-export query list(user: User, db: State) -> List<TitleRow> { rows(db, access.viewer(db, user)) }
+pub spec fn is_true_row(row: TitleRow, db: State) -> Bool {
+  db.journals.row(row.id) is some(saved)
+    and row.title == saved.title
+    and coverage.is_true_coverage(row.coverage, saved.holdings, db.year())
+}
+
+spec fn shows_every_title(shown: [TitleRow], db: State) -> Bool {
+  shown.size == db.journals.entries().size and every i, row in shown {
+    row.id == db.journals.entries()[i].0 and is_true_row(row, db)
+  }
+}
+
+export query list(user: User, db: State) -> List<TitleRow> {
+  claim if succeeds { shows_every_title(result, db) }
+
+  rows(db, access.viewer(db, user))
+}
 
 pub fn rows(db: State, viewer: Viewer) -> List<TitleRow> {
+  claim shows_every_title(result, db)
+
   library_ids = access.library_ids(db, viewer)
   access.titles(db, viewer).map(((id, saved)) => TitleRow {
     id,
