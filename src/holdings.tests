@@ -59,6 +59,7 @@ test "no run of answers, discards and new years gets past a safeguard" (steps: L
       :next_year => year += 1
     }
 
+    expect safeguards.discards_were_wished(was, title, year)
     expect safeguards.discards_are_cleared(was, title, year)
     expect safeguards.leaves_enough(was, title, year)
     expect safeguards.discards_are_final(was, title) and safeguards.backs_its_discards(title)

@@ -6,6 +6,7 @@ import ./holdings { Holdings }
 // Claiming this of each step that a library can take keeps the proof of `State.rules` short.
 pub spec fn all_pass(was: Holdings, now: Holdings, library: Text, year: Int) -> Bool {
   speaks_for_itself(was, now, library, year)
+    and discards_were_wished(was, now, year)
     and discards_are_cleared(was, now, year)
     and leaves_enough(was, now, year)
     and discards_are_final(was, now)
@@ -20,6 +21,14 @@ pub fn speaks_for_itself(was: Holdings, now: Holdings, library: Text?, year: Int
     }
 
     was.by_library.get(id) == holding or (library == id and given == year)
+  })
+}
+
+pub fn discards_were_wished(was: Holdings, now: Holdings, year: Int) -> Bool {
+  now.by_library.all((id, holding) => {
+    holding is not :discarded(_, _)
+      or was.by_library.get(id) == holding
+      or was.by_library.get(id) == some(:answered(:wish_to_discard, year))
   })
 }
 

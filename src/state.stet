@@ -130,6 +130,12 @@ pub State is saved_state.Stored {
     )
     proved require own_answers
 
+    wished = tx.keeps_rule(
+      "a discard follows this year's wish to discard",
+      all_holdings(before, after, (was, now) => safeguards.discards_were_wished(was, now, year)),
+    )
+    proved require wished
+
     cleared = tx.keeps_rule(
       "a discard needs enough promises from this year",
       all_holdings(before, after, (was, now) => safeguards.discards_are_cleared(was, now, year)),

@@ -6,12 +6,12 @@ const promise = Holding.answered(:keep, 2027)
 const wish = Holding.answered(:wish_to_discard, 2027)
 
 // Each title needs two copies. Cedar has discarded Mind, relying on Alder and Birch. It would like
-// to discard Isis too, but Birch's promise of that is last year's. Each library has a user with its
-// id.
+// to discard Isis too, but Birch's promise of that is last year's. Dogwood would like to discard
+// Mind, as Fir said last year, and Gum has never answered. Each library has a user with its id.
 fn consortium() -> State {
   due = time.Date.of(2027, 6, 1) else panic("that's a date")
   var db = State { questionnaire: Questionnaire { year: 2027, due } }
-  for id in ["alder", "birch", "cedar", "dogwood"] {
+  for id in ["alder", "birch", "cedar", "dogwood", "fir", "gum"] {
     db.libraries.put(id, Library { name: id })
     db.placements.put(id, id)
   }
@@ -29,6 +29,8 @@ fn consortium() -> State {
 
   force(edit db, "Mind", "birch", promise)
   force(edit db, "Mind", "cedar", :discarded(2, 2027))
+  force(edit db, "Mind", "dogwood", wish)
+  force(edit db, "Mind", "fir", :answered(:wish_to_discard, 2026))
   force(edit db, "Isis", "birch", :answered(:keep, 2026))
   force(edit db, "Isis", "cedar", wish)
   db.requests.put(("cedar", "Isis"), Private("cedar", Request { year: 2027 }))
@@ -96,6 +98,12 @@ test "only a library answers for itself, and for this year" {
   expect broken_by("birch", db => force(edit db, "Isis", "birch", :answered(:keep, 2028))) == rule
 }
 
+test "a discard follows this year's wish to discard" {
+  library = each("fir", "gum")
+  expect broken_by(library, db => force(edit db, "Mind", library, :discarded(2, 2027)))
+    == "a discard follows this year's wish to discard"
+}
+
 test "a discard needs enough promises from this year" {
   expect broken_by("dogwood", db => force(edit db, "Mind", "dogwood", :discarded(2, 2027))) is none
   expect broken_by("dogwood", db => force(edit db, "Mind", "dogwood", :discarded(1, 2027)))
@@ -139,6 +147,6 @@ test "only a coordinator asks, and only that library replies" {
 }
 
 test "a library that has answered stays listed" {
-  expect broken_by("office", db => db.libraries.remove("dogwood")) is none
+  expect broken_by("office", db => db.libraries.remove("gum")) is none
   expect broken_by("office", db => db.libraries.remove("alder")) is not none
 }
