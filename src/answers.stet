@@ -90,6 +90,29 @@ export query one(user: User, db: State, id: Text) -> Row? {
 
 // Gives one answer to each of these questions. If any is refused, none is saved.
 export mutation give(edit db: State, edit tx: Tx, seen: Seen<List<Question>>, choice: Choice) {
+  spec own = (old db).placements.row((old tx).user_id) else ""
+  spec asked = seen.value.map(question => question.journal_id)
+
+  spec is_up_to_date = every question in seen.value {
+    (old db).journals.row(question.journal_id) is some(row)
+      and question == question_for(question.journal_id, row, own, (old db).year())
+  }
+
+  claim succeeds
+    == ((old db).placements.row((old tx).user_id) is not none
+      and (old db).questionnaire is not none
+      and is_up_to_date
+      and every id in asked { may_answer(old db, id, own, choice) })
+
+  // The answer is saved for each of those titles, and for no other.
+  claim if succeeds {
+    every id in asked { has_answer(db, id, own, choice) }
+  }
+
+  claim every id: Text {
+    asked.has(id) or identical(db.journals.row(id), (old db).journals.row(id))
+  }
+
   (library_id, year) = (access.own_library(db, tx.user_id), db.year())
   _ = years.check_is_open(db, year)
 
@@ -97,7 +120,15 @@ export mutation give(edit db: State, edit tx: Tx, seen: Seen<List<Question>>, ch
   seen.check_unchanged(
     ids.map(id => question_for(id, access.title_to_change(db, id), library_id, year))
   )
-  for id in ids {
+  for done, id in ids {
+    invariant every earlier in ids[..done] {
+      may_answer(old db, earlier, own, choice) and has_answer(db, earlier, own, choice)
+    }
+
+    invariant every other: Text {
+      ids[..done].has(other) or identical(db.journals.row(other), (old db).journals.row(other))
+    }
+
     var saved = access.title_to_change(db, id)
     if saved.holdings.choice_in(library_id, year) == choice { continue }
     saved.holdings.answer(library_id, choice, year) catch refusal {
@@ -107,6 +138,17 @@ export mutation give(edit db: State, edit tx: Tx, seen: Seen<List<Question>>, ch
     db.journals.put(id, saved)
     history.record(edit db, edit tx, id, library_id, :answered(choice, year))
   }
+}
+
+spec fn may_answer(db: State, journal_id: Str, library_id: Str, choice: Choice) -> Bool {
+  db.journals.row(journal_id) is some(saved)
+    and saved.holdings.by_library.get(library_id) is not some(:discarded(_, _))
+    and (choice == :keep or not holdings.promise_binds(saved.holdings, library_id, db.year()))
+}
+
+spec fn has_answer(db: State, journal_id: Str, library_id: Str, choice: Choice) -> Bool {
+  db.journals.row(journal_id) is some(saved)
+    and saved.holdings.by_library.get(library_id) == some(:answered(choice, db.year()))
 }
 
 pub table explain(refusal: Refusal) -> Str {

@@ -45,6 +45,15 @@ export mutation update(
   id: Text,
   change: Edit<Details>,
 ) -> Details {
+  // The minimum that was asked for is saved, and no library's answer is touched.
+  claim db.journals.differs_only_at((old db).journals, id)
+  claim if succeeds {
+    (old db).journals.row(id) is some(was)
+      and db.journals.row(id) is some(now)
+      and now.holdings.minimum == change.over(details_of(was)).minimum
+      and now.holdings.by_library == was.holdings.by_library
+  }
+
   saved = access.title_to_change(db, id)
   details = change.over(details_of(saved))
   if clash(db, id, details) is some(refusal) { fail refusal }

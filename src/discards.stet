@@ -74,6 +74,19 @@ export query list(user: User, db: State) -> List<Discard> {
 // The promises are counted here, whatever the page showed. Changes take effect one at a time, so
 // none can be withdrawn between the count and the save.
 export mutation confirm(edit db: State, edit tx: Tx, seen: Seen<Question>) {
+  spec was = old db
+  spec user_id = (old tx).user_id
+  spec asked = seen.value.journal_id
+  spec own = was.placements.row(user_id) else ""
+  spec is_up_to_date = was.journals.row(asked) is some(row)
+    and seen.value == answers.question_for(asked, row, own, was.year())
+  claim succeeds == (is_up_to_date and is_ready(was, user_id, asked))
+  claim db.journals.differs_only_at(was.journals, asked)
+  claim if succeeds {
+    db.journals.row(asked) is some(row)
+      and row.holdings.by_library.get(own) is some(:discarded(_, _))
+  }
+
   (library_id, year) = (access.own_library(db, tx.user_id), db.year())
   id = seen.value.journal_id
   var saved = access.title_to_change(db, id)

@@ -113,7 +113,7 @@ spec fn others(holdings: Holdings, library: Str, year: Int) -> Int {
   holdings.by_library.count((id, holding) => id != library and holding == :answered(:keep, year))
 }
 
-spec fn changes_only(was: Holdings, now: Holdings, library: Str, holding: Holding) -> Bool {
+pub spec fn changes_only(was: Holdings, now: Holdings, library: Str, holding: Holding) -> Bool {
   now.minimum == was.minimum and now.by_library.get(library) == holding and every id: Text {
     id == library or now.by_library.get(id) == was.by_library.get(id)
   }
