@@ -11,10 +11,13 @@ import ./state { State }
 import ./years
 
 // What a librarian was looking at when they decided. The page sends it back, so that a screen
-// that's out of date can't overwrite a colleague's answer, or make a promise for another year.
+// that's out of date can't overwrite a colleague's answer, or make a promise for another year or
+// on other terms.
 pub data Question {
   key journal_id: Text,
   title: Text,
+  issn: Text?,
+  length: Meters,
   library_id: Text,
   year: Int,
   choice: Choice?,
@@ -22,8 +25,6 @@ pub data Question {
 
 pub data Row {
   question: Question,
-  issn: Text?,
-  length: Meters,
   position: Position,
   earlier: EarlierAnswer?,
   is_bound: Bool,
@@ -34,7 +35,15 @@ pub Row is fields.Fields
 
 pub fn question_for(journal_id: Str, saved: Journal, library_id: Str, year: Int) -> Question {
   choice = saved.holdings.choice_in(library_id, year)
-  Question { journal_id, title: saved.title, library_id, year, choice }
+  Question {
+    journal_id,
+    title: saved.title,
+    issn: saved.issn,
+    length: saved.length,
+    library_id,
+    year,
+    choice,
+  }
 }
 
 pub fn row_for(id: Str, saved: Journal, library_id: Str, library_ids: [Text], year: Int) -> Row {
@@ -42,8 +51,6 @@ pub fn row_for(id: Str, saved: Journal, library_id: Str, library_ids: [Text], ye
 
   Row {
     question: question_for(id, saved, library_id, year),
-    issn: saved.issn,
-    length: saved.length,
     position: coverage.position(saved.holdings, library_id, year),
     earlier: coverage.earlier_answer(saved.holdings, library_id, year),
     is_bound: saved.holdings.is_bound(library_id, year),
@@ -55,6 +62,8 @@ pub fn row_for(id: Str, saved: Journal, library_id: Str, library_ids: [Text], ye
 spec fn is_true_row(row: Row, id: Str, saved: Journal, library_id: Str, year: Int) -> Bool {
   row.question.journal_id == id
     and row.question.title == saved.title
+    and row.question.issn == saved.issn
+    and row.question.length == saved.length
     and row.is_bound == holdings.promise_binds(saved.holdings, library_id, year)
     and coverage.is_true_position(row.position, saved.holdings, library_id, year)
     and coverage.is_true_coverage(row.coverage, saved.holdings, year)

@@ -7,20 +7,12 @@ import ./answers { Question }
 import ./coverage
 import ./history
 import ./holdings { Holdings }
-import ./journal { Meters }
 import ./state { State }
 
 pub type Stage = cleared | waiting | discarded
 
 // `keepers` names the libraries that have promised this year.
-pub data Discard {
-  question: Question,
-  length: Meters,
-  stage: Stage,
-  minimum: Int,
-  keepers: List<Text>,
-  notes: Int,
-}
+pub data Discard { question: Question, stage: Stage, minimum: Int, keepers: List<Text>, notes: Int }
 
 pub Discard is fields.Fields
 
@@ -60,7 +52,6 @@ export query list(user: User, db: State) -> List<Discard> {
 
     discards.push(Discard {
       question: answers.question_for(id, saved, library_id, year),
-      length: saved.length,
       stage,
       minimum: held.minimum,
       keepers: keeper_names(db, held),

@@ -79,6 +79,29 @@ test "the coordinator can't remove a discarded title, or lower what the discard 
   })
 }
 
+test "nobody promises or discards a title whose name, ISSN or length has changed since they saw it" {
+  play(() => {
+    office = open_office()
+    ((alder, birch, cedar), mind) = (three_libraries(office), add_title(office, "Mind", 1))
+    alder.answer(mind, :keep)
+    birch.answer(mind, :wish_to_discard)
+    (late_discard, late_promise) = (birch.discarding(mind), cedar.answering(mind, :keep))
+
+    seen = copy office.send(Server.catalog.listing(mind)).details
+    edited = each(
+      Details { ..seen, title: "Nature" },
+      Details { ..seen, issn: "0028-0836" },
+      Details { ..seen, length: 80 },
+    )
+    _ = office.send(Server.catalog.update(mind, Edit.of(seen, edited)))
+    expect birch.client.send(late_discard) fails e and e.code == "changed_elsewhere"
+    expect cedar.client.send(late_promise) fails e and e.code == "changed_elsewhere"
+
+    cedar.answer(mind, :keep)
+    birch.discard(mind)
+  })
+}
+
 test "if one answer of several would withdraw a needed promise, none is saved" {
   play(() => {
     office = open_office()

@@ -27,7 +27,7 @@ view DiscardsScreen(edit stage: Stage = :cleared) at "/discards" in Shell {
   live shown = @all.filter(row => row.stage == @stage)
   live columns = [
     data_table.column("question.title", "Title", cell_class: "wrap"),
-    data_table.column("length", "Length"),
+    data_table.column("question.length", "Length"),
     data_table.column("promises", "Promises", has_data: false),
     data_table.actions_column("Confirm", width: 150),
   ]
@@ -49,7 +49,9 @@ view DiscardsScreen(edit stage: Stage = :cleared) at "/discards" in Shell {
     for each_stage in Stage.all key each_stage {
       <div>
         <dt>{stage_label(each_stage)}</dt>
-        <dd>{meters(@all.filter(row => row.stage == each_stage).sum(row => row.length))}</dd>
+        <dd>
+          {meters(@all.filter(row => row.stage == each_stage).sum(row => row.question.length))}
+        </dd>
       </div>
     }
   </dl>
@@ -75,7 +77,7 @@ view DiscardsScreen(edit stage: Stage = :cleared) at "/discards" in Shell {
               title={row.question.title}
               detail={kept_by(row) + note_warning(row)}
             />
-            "length" => "{meters(row.length)}"
+            "question.length" => "{meters(row.question.length)}"
             "promises" => <Spines promised={row.keepers.size} minimum={row.minimum}/>
             else => if row.stage is :cleared { <ConfirmButton discard={row}/> }
           }

@@ -42,12 +42,12 @@ view Totals(rows: [Row]) {
     </div>
     <div>
       <dt>"Committed to keep"</dt>
-      <dd>{meters(@kept.sum(row => row.length))}</dd>
+      <dd>{meters(@kept.sum(row => row.question.length))}</dd>
       <dd>{@kept.size.with_noun("title", "titles")}</dd>
     </div>
     <div>
       <dt>"Hoping to discard"</dt>
-      <dd>{meters(@unwanted.sum(row => row.length))}</dd>
+      <dd>{meters(@unwanted.sum(row => row.question.length))}</dd>
       <dd>{@unwanted.size.with_noun("title", "titles")}</dd>
     </div>
   </dl>
@@ -58,8 +58,8 @@ view Questions(rows: List<Row>) {
     Position.all.map(it => FilterOption { value: it.name, label: position_label(it) })
   live choices = Choice.all.map(it => FilterOption { value: it.name, label: choice_label(it) })
   live columns = [
-    data_table.column("question.title", "Title", cell_class: "wrap", also_shows: ["issn"]),
-    data_table.column("length", "Length"),
+    data_table.column("question.title", "Title", cell_class: "wrap", also_shows: ["question.issn"]),
+    data_table.column("question.length", "Length"),
     data_table.column("coverage.status", "Promises", options: status_options()),
     data_table.column("earlier.choice", "Earlier answer", options: @choices, hidden: true),
     data_table.column("position", "Our answer", options: @positions),
@@ -110,9 +110,9 @@ view Questions(rows: List<Row>) {
         "question.title" => <TitleLink
           id={row.question.journal_id}
           title={row.question.title}
-          detail={row.issn else ""}
+          detail={row.question.issn else ""}
         />
-        "length" => "{meters(row.length)}"
+        "question.length" => "{meters(row.question.length)}"
         "coverage.status" => <CoverageCell coverage={row.coverage}/>
         "position" => <AnswerButtons row={row}/>
         else => "{@table.cell_text(row, field)}"

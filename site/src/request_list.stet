@@ -11,7 +11,7 @@ pub view RequestList(rows: [Row]) {
   <div class="card requests">
     <h2>"Could you keep {if rows.size == 1 { "this title" } else { "these titles" }}?"</h2>
     <p class="muted">
-      "The coordinator is asking for {meters(rows.sum(row => row.length))} of your shelves, because too few copies are promised."
+      "The coordinator is asking for {meters(rows.sum(row => row.question.length))} of your shelves, because too few copies are promised."
     </p>
     <ul class="list">
       for row in rows key row.question.journal_id { <RequestRow row={row}/> }
@@ -33,7 +33,7 @@ view RequestRow(row: Row) {
   }
 
   <li>
-    <TitleLink id={row.question.journal_id} title={@title} detail={meters(row.length)}/>
+    <TitleLink id={row.question.journal_id} title={@title} detail={meters(row.question.length)}/>
     <CoverageCell coverage={row.coverage}/>
     <span class="row">
       <button aria-label="Promise to keep {@title}" on.click={await agree()}>
