@@ -34,7 +34,7 @@ pub fn insert(edit db: State, edit tx: Tx, details: Details) -> Text {
   if clash(db, id, details) is some(refusal) { fail refusal }
   added = details.journal(Holdings { minimum: details.minimum })
   db.journals.insert(id, added)
-  history.record(edit db, edit tx, id, none, :listed(added.title, details.minimum))
+  history.record(edit db, edit tx, id, none, :set_terms(none, added.terms()))
   id
 }
 
@@ -69,7 +69,7 @@ export mutation update(
   edited = details.journal(held)
   if edited != saved {
     db.journals.put(id, edited)
-    history.record(edit db, edit tx, id, none, :listed(edited.title, details.minimum))
+    history.record(edit db, edit tx, id, none, :set_terms(saved.terms(), edited.terms()))
   }
 
   details_of(edited)

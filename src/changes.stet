@@ -19,8 +19,7 @@ pub fn keeps_terms(before: State, after: State) -> Bool {
 
 fn has_same_terms(old_journal: Journal?, new_journal: Journal?) -> Bool {
   (some(was), some(now)) = (old_journal, new_journal) else return false
-  (was.title, was.issn, was.length, was.holdings.minimum)
-    == (now.title, now.issn, now.length, now.holdings.minimum)
+  was.terms() == now.terms()
 }
 
 pub fn removes_only_unheard_libraries(before: State, after: State) -> Bool {

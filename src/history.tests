@@ -1,5 +1,7 @@
+import calls { Edit }
 import test_tabs { css }
 import server/scenarios
+import ./catalog { Details }
 import ./main { play }
 import ./scenes { add_title, open_2028, open_office, three_libraries }
 
@@ -22,9 +24,36 @@ test "a title's history has each change once, and whom a discard relied on"
       "Birch wished to discard it in 2028.",
       "Alder promised to keep it in 2028.",
       "Cedar promised to keep it in 2027.",
-      "Listed as “Mind”, needing 1 copy.",
+      "Listed as “Mind”, no ISSN, 1.00 m a set, needing 1 copy.",
     ]
     expect tab.texts(css(".history small"))[0].starts_with("cedar · Mar 1, 2027")
+  })
+}
+
+test "the history shows the name, ISSN and length that a promise was made under"
+    with scenarios, test_tabs {
+  play(() => {
+    office = open_office()
+    (alder, birch, _) = three_libraries(office)
+    first = Details { title: "Nature", issn: "0028-0836", length: 12.5, minimum: 1 }
+    id = office.send(Server.catalog.add(first))
+    alder.answer(id, :keep)
+    birch.discard(id)
+
+    second = Details { ..first, issn: "0036-8075" }
+    third = Details { title: "Science", length: 3, minimum: 1 }
+    for change in [Edit.of(first, second), Edit.of(second, second), Edit.of(second, third)] {
+      _ = office.send(Server.catalog.update(id, change))
+    }
+
+    expect alder.client.open_tab("/titles/{id}").texts(css(".history span")) == [
+      "Changed from “Nature” to “Science”, from ISSN 0036-8075 to no ISSN, and from 12.50 m a set to 3.00 m a set.",
+      "Changed from ISSN 0028-0836 to ISSN 0036-8075.",
+      "Birch discarded its set, relying on Alder.",
+      "Birch wished to discard it in 2027.",
+      "Alder promised to keep it in 2027.",
+      "Listed as “Nature”, ISSN 0028-0836, 12.50 m a set, needing 1 copy.",
+    ]
   })
 }
 

@@ -1,4 +1,5 @@
 // A journal that the consortium shares, as it's saved.
+import json { Json }
 import unicode
 import server/store
 import ../share/issn
@@ -16,6 +17,16 @@ pub type SetLength = Meters where 0.01 <= it <= 1_000, "Enter a length from 0.01
 
 // Every library's answer is in this one row, so a rule about a title only has to look at that.
 pub data Journal { title: Title, issn: Issn?, length: SetLength, holdings: Holdings }
+
+// What the coordinator says of a journal, and so what a promise is filed under.
+pub data Terms { title: Text, issn: Text?, length: Meters, minimum: Int }
+
+pub Terms is Json  // The page is sent all of it.
+
+pub fn Journal.terms(self) -> Terms {
+  Journal { title, issn, length, holdings: held } = self  // A new field has to be listed here.
+  Terms { title, issn, length, minimum: held.minimum }
+}
 
 // A journal that was listed twice would have its promises split between two rows.
 pub data JournalIndexes { title: store.Index<Text>, issn: store.Index<Text> }

@@ -9,7 +9,7 @@ import server/saved_state
 import server/store
 import ./changes { all_holdings }
 import ./holdings { Choice }
-import ./journal { Journal, JournalIndexes, Meters }
+import ./journal { Journal, JournalIndexes, Meters, Terms }
 import ./roles { Role }
 import ./safeguards
 
@@ -45,12 +45,14 @@ pub data Outcome {
 
 pub Outcome is Json  // The page is sent all of it.
 
-// `keepers` has the names of the libraries that a discard relied on, as they were then.
+// `keepers` has the names of the libraries that a discard relied on, as they were then. Only
+// earlier releases saved `listed`, which `set_terms` has replaced.
 pub type Change =
   | listed(title: Text, minimum: Int)
   | answered(choice: Choice, year: Int)
   | discarded(keepers: List<Text>)
   | noted(text: Remark)
+  | set_terms(was: Terms?, now: Terms)
 
 pub data Event { at: Moment, user_id: Text, library_id: Text?, change: Change }
 

@@ -1,6 +1,8 @@
 // A title's history, and the notes in it.
 import locale
 import ../../src/history { Entry }
+import ../../src/journal { Terms }
+import ./words { meters }
 
 const shown_at_first = 8
 
@@ -42,11 +44,30 @@ pub view NoteForm(id: Str) {
 fn sentence(entry: Entry) -> Text {
   library = entry.library else "The coordinator"
   match entry.change {
-    :listed(title, minimum) => "Listed as “{title}”, needing {minimum.with_noun("copy", "copies")}."
+    :listed(title, minimum) => "Listed as “{title}”, needing {copies(minimum)}."
+    :set_terms(none, now) => "Listed as {phrases(now).join(", ")}."
+    :set_terms(some(was), now) => "Changed {locale.list(differences(was, now))}."
     :answered(:keep, year) => "{library} promised to keep it in {year}."
     :answered(:wish_to_discard, year) => "{library} wished to discard it in {year}."
     :answered(:not_held, year) => "{library} didn't hold it in {year}."
     :discarded(keepers) => "{library} discarded its set, relying on {locale.list(keepers)}."
     :noted(text) => "{library}: {text}"
   }
+}
+
+fn copies(count: Int) -> Text { count.with_noun("copy", "copies") }
+
+fn phrases(terms: Terms) -> List<Text> {
+  issn: Text = if terms.issn is some(number) { "ISSN {number}" } else { "no ISSN" }
+  ["“{terms.title}”", issn, "{meters(terms.length)} a set", "needing {copies(terms.minimum)}"]
+}
+
+fn differences(was: Terms, now: Terms) -> List<Text> {
+  (before, after) = (phrases(was), phrases(now))
+  var found = List<Text>()
+  for i, phrase in before {
+    if phrase != after[i] { found.push("from {phrase} to {after[i]}") }
+  }
+
+  found
 }
