@@ -68,6 +68,15 @@ pub fn keeps_history(before: State, after: State) -> Bool {
   })
 }
 
-pub fn is_signed_by(before: State, after: State, user_id: Str) -> Bool {
-  after.history.all_new_values(before.history, event => event.user_id, id => id == user_id)
+pub fn is_signed_by(before: State, after: State, user_id: Str, time: Moment) -> Bool {
+  after.history.all_changes(before.history, (_, _, now) => {
+    event = now else return true
+    library_id = if event.change is :set_terms(_, _) {
+      none
+    } else {
+      before.placements.get(user_id)
+    }
+
+    event.user_id == user_id and event.library_id == library_id and event.at == time
+  })
 }

@@ -40,6 +40,11 @@ export mutation import_titles(_: Staff, edit db: State, edit tx: Tx, sheet: Text
           and added.holdings.by_library.size == 0)
     }
 
+    // It leaves the entries that are already in the history alone.
+    invariant every key: (Text, Text) {
+      (old db).history.row(key) is none or identical(db.history.row(key), (old db).history.row(key))
+    }
+
     details = Details { title, issn, length: meters, minimum: copies }
     if catalog.is_listed(db, details) {
       imported.skipped.push(title)

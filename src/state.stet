@@ -171,6 +171,16 @@ pub State is saved_state.Stored {
     )
     proved require terms
 
+    unaltered =
+      tx.keeps_rule("a title's history is never rewritten", changes.keeps_history(before, after))
+    proved require unaltered
+
+    signed = tx.keeps_rule(
+      "nothing enters a history in someone else's name, or at another time",
+      changes.is_signed_by(before, after, tx.user_id, tx.now),
+    )
+    proved require signed
+
     guard_records(before, after, edit tx)
   }
 
@@ -201,9 +211,4 @@ fn guard_records(before: State, after: State, edit tx: saved_state.Tx) {
     changes.removes_only_unheard_libraries(before, after),
   )
   tx.guard_rule("each change to a title is in its history", changes.is_recorded(before, after))
-  tx.guard_rule("a title's history is never rewritten", changes.keeps_history(before, after))
-  tx.guard_rule(
-    "nothing enters a history in someone else's name",
-    changes.is_signed_by(before, after, tx.user_id),
-  )
 }

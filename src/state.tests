@@ -47,7 +47,8 @@ fn force_minimum(edit db: State, title: Str, minimum: holdings.Copies) {
 }
 
 fn record(edit db: State, title: Str, user_id: Str) {
-  event = Event { at: Moment.epoch(), user_id, library_id: none, change: :noted("A note") }
+  library_id = db.placements.get(user_id)
+  event = Event { at: Moment.epoch(), user_id, library_id, change: :noted("A note") }
   db.history.insert((title, "{db.history.size()}"), event)
 }
 
@@ -129,13 +130,36 @@ test "a minimum isn't lowered below what a discard relied on" {
     == "a discard keeps as many promises as it relied on"
 }
 
-test "a title's history is complete, and never rewritten" {
+test "a title's history is complete" {
   unrecorded = broken_by("office", is_recorded: false, db => force_minimum(edit db, "Isis", 3))
   expect unrecorded == "each change to a title is in its history"
-  expect broken_by("office", db => db.history.remove(("Mind", "0")))
-    == "a title's history is never rewritten"
-  expect broken_by("birch", db => record(edit db, "Mind", "alder"))
-    == "nothing enters a history in someone else's name"
+}
+
+test "a title's history is never rewritten" {
+  rule = "a title's history is never rewritten"
+  expect broken_by("office", db => db.history.remove(("Mind", "0"))) == rule
+  expect broken_by("office", db => {
+    _ = db.history.update(("Mind", "0"), event => { event.change = :noted("Another note") })
+  }) == rule
+}
+
+test "nothing enters a history in someone else's name, or at another time" {
+  honest = Event {
+    at: Moment.epoch(),
+    user_id: "birch",
+    library_id: "birch",
+    change: :noted("Hello"),
+  }
+
+  forged = each(
+    Event { ..honest, user_id: "alder" },
+    Event { ..honest, library_id: "alder" },
+    Event { ..honest, library_id: none },
+    Event { ..honest, at: Moment.epoch() + 1s },
+  )
+  expect broken_by("birch", db => db.history.insert(("Mind", "new"), honest)) is none
+  expect broken_by("birch", db => db.history.insert(("Mind", "new"), forged))
+    == "nothing enters a history in someone else's name, or at another time"
 }
 
 test "only a coordinator asks, and only that library replies" {
