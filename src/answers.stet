@@ -3,6 +3,7 @@ import calls { Seen }
 import fields
 import server/backend { Tx, User }
 import ./access
+import ./changes
 import ./coverage { Coverage, EarlierAnswer, Position }
 import ./history
 import ./holdings { Choice, Refusal }
@@ -58,17 +59,6 @@ pub fn row_for(id: Str, saved: Journal, library_id: Str, library_ids: [Text], ye
   }
 }
 
-// The lock is shown exactly when `Holdings.answer` would refuse a withdrawal.
-spec fn is_true_row(row: Row, id: Str, saved: Journal, library_id: Str, year: Int) -> Bool {
-  row.question.journal_id == id
-    and row.question.title == saved.title
-    and row.question.issn == saved.issn
-    and row.question.length == saved.length
-    and row.is_bound == holdings.promise_binds(saved.holdings, library_id, year)
-    and coverage.is_true_position(row.position, saved.holdings, library_id, year)
-    and coverage.is_true_coverage(row.coverage, saved.holdings, year)
-}
-
 export query list(user: User, db: State) -> List<Row> {
   claim if succeeds {
     db.placements.row(user.id) is some(own)
@@ -99,19 +89,11 @@ export query one(user: User, db: State, id: Text) -> Row? {
 
 // Gives one answer to each of these questions. If any is refused, none is saved.
 export mutation give(edit db: State, edit tx: Tx, seen: Seen<List<Question>>, choice: Choice) {
-  spec own = (old db).placements.row((old tx).user_id) else ""
+  spec user_id = (old tx).user_id
+  spec own = (old db).placements.row(user_id) else ""
   spec asked = seen.value.map(question => question.journal_id)
-
-  spec is_up_to_date = every question in seen.value {
-    (old db).journals.row(question.journal_id) is some(row)
-      and question == question_for(question.journal_id, row, own, (old db).year())
-  }
-
-  claim succeeds
-    == ((old db).placements.row((old tx).user_id) is not none
-      and (old db).questionnaire is not none
-      and is_up_to_date
-      and every id in asked { may_answer(old db, id, own, choice) })
+  spec is_allowed = every id in asked { may_answer(old db, id, own, choice) }
+  claim succeeds == (are_put_to(old db, user_id, seen.value) and is_allowed)
 
   // The answer is saved for each of those titles, and for no other.
   claim if succeeds {
@@ -138,6 +120,9 @@ export mutation give(edit db: State, edit tx: Tx, seen: Seen<List<Question>>, ch
       ids[..done].has(other) or identical(db.journals.row(other), (old db).journals.row(other))
     }
 
+    invariant every key: (Text, Text) { is_old_or_true(old db, db, key, own, choice) }
+    invariant every other: Text { is_untouched_or_recorded(old db, db, other, own, choice) }
+
     var saved = access.title_to_change(db, id)
     if saved.holdings.choice_in(library_id, year) == choice { continue }
     saved.holdings.answer(library_id, choice, year) catch refusal {
@@ -147,6 +132,36 @@ export mutation give(edit db: State, edit tx: Tx, seen: Seen<List<Question>>, ch
     db.journals.put(id, saved)
     history.record(edit db, edit tx, id, library_id, :answered(choice, year))
   }
+}
+
+pub table explain(refusal: Refusal) -> Str {
+  :already_discarded => "your library has already discarded its set."
+  :promise_is_needed => "a discard relies on your promise, until another library takes your place."
+  :not_wished        => "your library hasn't said this year that it wishes to discard its set."
+  :too_few_promises  => "too few other libraries are promising to keep it, so hold on to your set."
+}
+
+// ## The words that claims are written in
+
+// The lock is shown exactly when `Holdings.answer` would refuse a withdrawal.
+spec fn is_true_row(row: Row, id: Str, saved: Journal, library_id: Str, year: Int) -> Bool {
+  row.question.journal_id == id
+    and row.question.title == saved.title
+    and row.question.issn == saved.issn
+    and row.question.length == saved.length
+    and row.is_bound == holdings.promise_binds(saved.holdings, library_id, year)
+    and coverage.is_true_position(row.position, saved.holdings, library_id, year)
+    and coverage.is_true_coverage(row.coverage, saved.holdings, year)
+}
+
+// These are the very questions that this user's library is being asked now.
+spec fn are_put_to(db: State, user_id: Str, questions: [Question]) -> Bool {
+  db.questionnaire is some(open)
+    and db.placements.row(user_id) is some(own)
+    and every question in questions {
+      db.journals.row(question.journal_id) is some(saved)
+        and question == question_for(question.journal_id, saved, own, open.year)
+    }
 }
 
 spec fn may_answer(db: State, journal_id: Str, library_id: Str, choice: Choice) -> Bool {
@@ -160,9 +175,40 @@ spec fn has_answer(db: State, journal_id: Str, library_id: Str, choice: Choice) 
     and saved.holdings.by_library.get(library_id) == some(:answered(choice, db.year()))
 }
 
-pub table explain(refusal: Refusal) -> Str {
-  :already_discarded => "your library has already discarded its set."
-  :promise_is_needed => "a discard relies on your promise, until another library takes your place."
-  :not_wished        => "your library hasn't said this year that it wishes to discard its set."
-  :too_few_promises  => "too few other libraries are promising to keep it, so hold on to your set."
+// The history's entry under this key is as it was, or else tells of an answer that's really new.
+spec fn is_old_or_true(
+  was: State,
+  now: State,
+  key: (Text, Text),
+  own: Text,
+  choice: Choice,
+) -> Bool {
+  if was.history.row(key) is none and now.history.row(key) is some(event) {
+    event.library_id == own
+      and event.change == :answered(choice, now.year())
+      and has_answer(now, key.0, own, choice)
+      and not has_answer(was, key.0, own, choice)
+  } else {
+    identical(now.history.row(key), was.history.row(key))
+  }
+}
+
+spec fn is_untouched_or_recorded(
+  was: State,
+  now: State,
+  id: Text,
+  own: Text,
+  choice: Choice,
+) -> Bool {
+  identical(now.journals.row(id), was.journals.row(id))
+    or (changes.gains_entry(was.history, now.history, id, own)
+      and was.journals.row(id) is some(before)
+      and now.journals.row(id) is some(after)
+      and after.terms() == before.terms()
+      and holdings.changes_only(
+        before.holdings,
+        after.holdings,
+        own,
+        :answered(choice, now.year()),
+      ))
 }

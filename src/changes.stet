@@ -1,8 +1,9 @@
 // The questions that `State.rules` asks about a change, given the State before and after it.
-import ./holdings { Holdings }
+import server/store
+import ./holdings { Holding, Holdings }
 import ./journal { Journal }
 import ./safeguards
-import ./state { State }
+import ./state { Event, State }
 
 // ## What's the coordinator's to change
 
@@ -56,10 +57,82 @@ fn holdings_of(row: Journal?) -> Holdings { row?.holdings else Holdings { minimu
 
 // ## History
 
+// New terms have an entry, and so does each library whose holding has changed.
 pub fn is_recorded(before: State, after: State) -> Bool {
-  after.journals.all_changes(before.journals, (id, _, now) => {
-    now is none or after.history.count_under(id) > before.history.count_under(id)
+  after.journals.all_changes(before.journals, (id, was, now) => {
+    listed = now else return true
+    earlier = holdings_of(was)
+    (has_same_terms(was, now) or has_new_entry(before, after, id, none))
+      and listed.holdings.by_library.all((library_id, holding) => {
+        earlier.by_library.get(library_id) == holding
+          or has_new_entry(before, after, id, library_id)
+      })
   })
+}
+
+fn has_new_entry(before: State, after: State, journal_id: Text, library_id: Text?) -> Bool {
+  claim result == gains_entry(before.history, after.history, journal_id, library_id)
+
+  // The newest come first, so this seldom reads more than one.
+  for row in after.history.all().under(journal_id).reversed() {
+    if is_deed_of(row.value(), library_id) and not before.history.has(row.key()) { return true }
+  }
+
+  false
+}
+
+pub type History = store.Table<(Text, Text), Event, store.InMemory, state.EventIndexes>
+
+pub spec fn gains_entry(was: History, now: History, journal_id: Text, library_id: Text?) -> Bool {
+  any key: (Text, Text) {
+    key.0 == journal_id
+      and was.row(key) is none
+      and now.row(key) is some(event)
+      and is_deed_of(event, library_id)
+  }
+}
+
+fn is_deed_of(event: Event, library_id: Text?) -> Bool {
+  event.library_id == library_id and event.change is not :noted(_)
+}
+
+// Each new entry describes something that this very change did.
+pub fn is_truthful(before: State, after: State) -> Bool {
+  after.history.all_changes(before.history, (key, _, now) => {
+    event = now else return true
+    listed = after.journals.get(key.0) else return false
+    describes(event, before.journals.get(key.0), listed, after)
+  })
+}
+
+fn describes(event: Event, was: Journal?, now: Journal, after: State) -> Bool {
+  said = new_holding(was, now, event.library_id)
+  match event.change {
+    :set_terms(old_terms, new_terms) => old_terms == was?.terms() and new_terms == now.terms()
+    :answered(choice, year) => said == some(:answered(choice, year))
+    :discarded(keepers) => said is some(:discarded(_, _))
+      and keepers == promisers(after.libraries, now.holdings, after.year())
+    :noted(_) => true
+    :listed(_, _) => false
+  }
+}
+
+// Returns none unless the library's holding has changed.
+fn new_holding(was: Journal?, now: Journal, library_id: Text?) -> Holding? {
+  id = try library_id
+  holding = try now.holdings.by_library.get(id)
+  if was is some(earlier) and earlier.holdings.by_library.get(id) == holding { return none }
+  holding
+}
+
+pub type Libraries = store.Table<Text, state.Library, store.InMemory, state.LibraryIndexes>
+
+// The names of the libraries that have promised in that year.
+pub fn promisers(libraries: Libraries, held: Holdings, year: Int) -> List<Text> {
+  held.by_library.keys()
+    .filter(id => held.by_library.get(id) == some(:answered(:keep, year)))
+    .map(id => libraries.get(id)?.name else "")
+    .sorted()
 }
 
 pub fn keeps_history(before: State, after: State) -> Bool {

@@ -4,6 +4,7 @@ import fields
 import server/backend { Tx, User }
 import ./access
 import ./answers { Question }
+import ./changes
 import ./coverage
 import ./history
 import ./holdings { Holdings }
@@ -92,6 +93,8 @@ export mutation confirm(edit db: State, edit tx: Tx, seen: Seen<Question>) {
 }
 
 fn keeper_names(db: State, held: Holdings) -> List<Text> {
+  claim result == changes.promisers(db.libraries, held, db.year())
+
   ids = held.by_library.keys().filter(id => held.choice_in(id, db.year()) == :keep)
   ids.map(id => db.library_name(id)).sorted()
 }

@@ -24,6 +24,9 @@ pub data Terms { title: Text, issn: Text?, length: Meters, minimum: Int }
 pub Terms is Json  // The page is sent all of it.
 
 pub fn Journal.terms(self) -> Terms {
+  claim result.title == @title and result.issn == @issn and result.length == @length
+  claim result.minimum == @holdings.minimum
+
   Journal { title, issn, length, holdings: held } = self  // A new field has to be listed here.
   Terms { title, issn, length, minimum: held.minimum }
 }

@@ -5,6 +5,7 @@ import extra/text_order
 import server/backend { Staff, Tx, User }
 import ./access
 import ./catalog { Details }
+import ./changes
 import ./coverage
 import ./holdings { Copies }
 import ./journal { Issn, SetLength, Title }
@@ -32,17 +33,24 @@ export mutation import_titles(_: Staff, edit db: State, edit tx: Tx, sheet: Text
 
   var imported = Imported {}
   for Line { title, issn, meters, copies } in lines {
-    // An import only adds titles, and they have no answers.
+    // An import only adds titles, each with an entry in the history and no answers.
     invariant every id: Text {
       identical(db.journals.row(id), (old db).journals.row(id))
         or ((old db).journals.row(id) is none
           and db.journals.row(id) is some(added)
-          and added.holdings.by_library.size == 0)
+          and added.holdings.by_library.size == 0
+          and changes.gains_entry((old db).history, db.history, id, none))
     }
 
-    // It leaves the entries that are already in the history alone.
+    // It only adds to the history, and each new entry lists one of those titles.
     invariant every key: (Text, Text) {
-      (old db).history.row(key) is none or identical(db.history.row(key), (old db).history.row(key))
+      if (old db).history.row(key) is none and db.history.row(key) is some(event) {
+        (old db).journals.row(key.0) is none
+          and db.journals.row(key.0) is some(added)
+          and event.change == :set_terms(none, added.terms())
+      } else {
+        identical(db.history.row(key), (old db).history.row(key))
+      }
     }
 
     details = Details { title, issn, length: meters, minimum: copies }

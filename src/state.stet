@@ -181,6 +181,14 @@ pub State is saved_state.Stored {
     )
     proved require signed
 
+    truthful =
+      tx.keeps_rule("an entry says what was really done", changes.is_truthful(before, after))
+    proved require truthful
+
+    recorded =
+      tx.keeps_rule("each change to a title is in its history", changes.is_recorded(before, after))
+    proved require recorded
+
     guard_records(before, after, edit tx)
   }
 
@@ -210,5 +218,4 @@ fn guard_records(before: State, after: State, edit tx: saved_state.Tx) {
     "a library that has answered stays listed",
     changes.removes_only_unheard_libraries(before, after),
   )
-  tx.guard_rule("each change to a title is in its history", changes.is_recorded(before, after))
 }

@@ -34,7 +34,7 @@ fn consortium() -> State {
   force(edit db, "Isis", "birch", :answered(:keep, 2026))
   force(edit db, "Isis", "cedar", wish)
   db.requests.put(("cedar", "Isis"), Private("cedar", Request { year: 2027 }))
-  record(edit db, "Mind", "office")
+  record(edit db, "Mind", "office", :noted("A note"))
   db
 }
 
@@ -46,10 +46,26 @@ fn force_minimum(edit db: State, title: Str, minimum: holdings.Copies) {
   _ = db.journals.update(title, row => { row.holdings.minimum = minimum })
 }
 
-fn record(edit db: State, title: Str, user_id: Str) {
-  library_id = db.placements.get(user_id)
-  event = Event { at: Moment.epoch(), user_id, library_id, change: :noted("A note") }
+fn record(edit db: State, title: Str, user_id: Str, change: Change) {
+  event = Event { at: Moment.epoch(), user_id, library_id: db.placements.get(user_id), change }
   db.history.insert((title, "{db.history.size()}"), event)
+}
+
+// Adds the entries that an honest mutation would. Only Mind has keepers for a discard to rely on.
+fn record_changes(before: State, edit after: State, user_id: Str) {
+  for (title, now) in after.journals.all().to_list() {
+    was = before.journals.get(title) else continue
+    if was.terms() != now.terms() {
+      record(edit after, title, user_id, :set_terms(was.terms(), now.terms()))
+    }
+
+    holding = now.holdings.by_library.get(user_id) else continue
+    if was.holdings.by_library.get(user_id) == holding { continue }
+    record(edit after, title, user_id, match holding {
+      :answered(choice, year) => :answered(choice, year)
+      :discarded(_, _) => :discarded(["alder", "birch"])
+    })
+  }
 }
 
 fn force_year(edit db: State, year: Int) {
@@ -62,10 +78,7 @@ fn broken_by(user_id: Str, is_recorded: Bool = true, make_edit: fn(edit State)) 
   before = consortium()
   var after = copy before, tx = saved_state.fake_tx(user_id, Moment.epoch(), role.rank())
   make_edit(edit after)
-  if is_recorded {
-    for title in after.journals.all().keys() { record(edit after, title, user_id) }
-  }
-
+  if is_recorded { record_changes(before, edit after, user_id) }
   saved_state.run_rules(before, after, edit tx)
   tx.broken_rule.map(rule => "{rule.text()}")
 }
@@ -82,6 +95,12 @@ test "only a coordinator changes the libraries, the people, the titles or the ye
     broken_by(user, db => db.placements.put("alder", "birch")),
     broken_by(user, db => db.journals.remove("Isis")),
     broken_by(user, db => force_minimum(edit db, "Isis", 1)),
+    broken_by(user, db => {
+      _ = db.journals.update("Isis", row => { row.issn = "0021-1753" })
+    }),
+    broken_by(user, db => {
+      _ = db.journals.update("Isis", row => { row.length = 2 })
+    }),
     broken_by(user, db => force_year(edit db, 2028)),
   ]
   expect broken.all(rule => (rule is none) == (user == "office"))
@@ -133,6 +152,55 @@ test "a minimum isn't lowered below what a discard relied on" {
 test "a title's history is complete" {
   unrecorded = broken_by("office", is_recorded: false, db => force_minimum(edit db, "Isis", 3))
   expect unrecorded == "each change to a title is in its history"
+}
+
+test "an answer needs an entry of its own, and a note won't do" {
+  broken = broken_by("birch", is_recorded: false, db => {
+    force(edit db, "Isis", "birch", promise)
+    record(edit db, each("Isis", "Mind"), "birch", :noted("We'll keep it"))
+  })
+
+  expect broken == "each change to a title is in its history"
+}
+
+// Dogwood gives Mind this holding, and writes that entry about it.
+fn broken_by_entry(holding: Holding, change: Change) -> Text? {
+  broken_by("dogwood", is_recorded: false, db => {
+    force(edit db, "Mind", "dogwood", holding)
+    record(edit db, "Mind", "dogwood", change)
+  })
+}
+
+const untrue = "an entry says what was really done"
+
+test "an entry has the answer, the year and the keepers that were saved" {
+  discard = Holding.discarded(2, 2027)
+  expect broken_by_entry(promise, :answered(:keep, 2027)) is none
+  expect broken_by_entry(promise, :answered(:not_held, 2027)) == untrue
+  expect broken_by_entry(promise, :answered(:keep, 2026)) == untrue
+  expect broken_by_entry(promise, :discarded(["alder", "birch", "dogwood"])) == untrue
+  expect broken_by_entry(wish, :answered(:wish_to_discard, 2027)) == untrue
+
+  expect broken_by_entry(discard, :discarded(["alder", "birch"])) is none
+  expect broken_by_entry(discard, :discarded(["alder"])) == untrue
+  expect broken_by_entry(discard, :discarded(["alder", "fir"])) == untrue
+}
+
+test "an entry has the title's terms as they were, and as they are" {
+  was = Terms { title: "Isis", issn: none, length: 1, minimum: 2 }
+  now = Terms { ..was, minimum: 3 }
+  wrong: Change = each(
+    Change.set_terms(was, Terms { ..now, issn: "0021-1753" }),
+    Change.set_terms(Terms { ..was, length: 2 }, now),
+    Change.set_terms(none, now),
+    Change.listed("Isis", 3),
+  )
+  broken = broken_by("office", is_recorded: false, db => {
+    force_minimum(edit db, "Isis", 3)
+    record(edit db, "Isis", "office", wrong)
+  })
+
+  expect broken == untrue
 }
 
 test "a title's history is never rewritten" {
