@@ -2,7 +2,7 @@
 // themselves. An export that's only for coordinators takes `Staff`.
 import calls
 import extra/text_order
-import server/backend { User }
+import server/backend { Staff, User }
 import server/private_rows { Private }
 import ./journal { Journal }
 import ./roles { Role }
@@ -28,6 +28,13 @@ pub fn viewer(db: State, user: User) -> Viewer {
   Viewer { library_id, is_coordinator }
 }
 
+// A query's proof doesn't know that only a coordinator is `Staff`, so this tests it again.
+pub fn coordinator(db: State, staff: Staff) -> Viewer {
+  found = viewer(db, User.of_staff(staff))
+  if not found.is_coordinator { fail calls.forbidden("That's only for a coordinator.") }
+  found
+}
+
 // Returns the id of the one library that this user may answer for.
 pub fn own_library(db: State, user_id: Str) -> Text {
   db.placements.get(user_id)
@@ -38,7 +45,14 @@ pub data NamedLibrary { key id: Text, name: LibraryName }
 
 // Returns them in alphabetical order.
 pub fn libraries(db: State, _viewer: Viewer) -> List<NamedLibrary> {
-  var named = db.libraries.all().map(row => NamedLibrary { id: row.key(), name: row.value().name })
+  claim result.all_distinct(it => it.id)
+  claim every it in result { db.libraries.row(it.id)?.name == it.name }
+  claim every id: Text {
+    db.libraries.row(id) is none or any it in result { it.id == id }
+  }
+
+  var named =
+    db.libraries.all().to_list().map(((id, saved)) => NamedLibrary { id, name: saved.name })
   text_order.sort_by(edit named, it => it.name)
   named
 }
@@ -79,7 +93,16 @@ pub fn outcomes(db: State, _viewer: Viewer) -> List<Outcome> {
 
 // Returns none unless the request is this year's, and the viewer may see it.
 pub fn request(db: State, viewer: Viewer, library_id: Str, journal_id: Str) -> Request? {
+  claim if viewer.is_coordinator { result == request_on_file(db, library_id, journal_id) }
+
   found = try read_request(viewer, try db.requests.get((library_id, journal_id)))
+  if found.year == db.year() { found } else { none }
+}
+
+// This year's request, whoever may see it. Only a claim can call this.
+pub spec fn request_on_file(db: State, library_id: Str, journal_id: Str) -> Request? {
+  stored = try db.requests.row((library_id, journal_id))
+  found = try stored.read(private_rows.read_as(stored.owner))
   if found.year == db.year() { found } else { none }
 }
 

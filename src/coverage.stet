@@ -12,8 +12,8 @@ pub type Status = no_keeper | short | covered
 // How many libraries take each position that could leave a copy on a shelf.
 pub data Coverage {
   status: Status,
-  minimum: Int,
-  promised: Int,
+  minimum: Size,
+  promised: Size,
   held_over: Int,
   wishing: Int,
   silent: Int,

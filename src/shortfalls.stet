@@ -3,11 +3,12 @@ import fields
 import text_search
 import extra/data_table { Query, ServerPage }
 import extra/text_order
-import server/backend { Staff, User }
+import server/backend { Staff }
 import ./access { Viewer }
+import ./advice { lacking, tally }
 import ./coverage { Coverage }
 import ./holdings { Holdings }
-import ./journal { Meters }
+import ./journal { Journal, Meters, SetLength }
 import ./requests
 import ./state { Request, State }
 import ./suggestions { Need }
@@ -34,7 +35,7 @@ pub type NextStep = ask | wait | look_further
 pub data Shortfall {
   key id: Text,
   title: Text,
-  length: Meters,
+  length: SetLength,
   coverage: Coverage,
   prospects: List<Prospect>,
   next_step: NextStep = :look_further,
@@ -45,42 +46,137 @@ pub Shortfall is fields.Fields
 pub data Shortfalls { year: Int, page: ServerPage<Shortfall> }
 
 export query list(staff: Staff, db: State, query: Query) -> Shortfalls {
-  var rows = find_all(db, access.viewer(db, User.of_staff(staff)))
-  add_suggestions(edit rows)
+  claim if succeeds {
+    every row in result.page.rows {
+      advice.is_true_row(row, db) and advice.has_enough(row) and advice.puts_bound_first(row)
+    }
+  }
+
+  rows = advise(db, access.coordinator(db, staff))
+  Shortfalls { year: db.year(), page: query.page_of(matching(rows, query)) }
+}
+
+// Puts the worst first.
+fn matching(take rows: List<Shortfall>, query: Query) -> List<Shortfall> {
+  claim every row in result {
+    any found in old rows { identical(found, row) }
+  }
 
   (words, steps) = (query.search_words(), query.filter_values("next_step"))
   rows.retain(row => words.all(word => text_search.contains(row.title, word)))
   rows.retain(row => steps.is_empty() or steps.has(row.next_step.name))
   text_order.sort_by(edit rows, row => row.title)
   rows.sort_by(row => Int(row.coverage.status))
-  Shortfalls { year: db.year(), page: query.page_of(rows) }
+  rows
 }
 
-fn find_all(db: State, viewer: Viewer) -> List<Shortfall> {
-  (titles, library_ids, year) =
-    (access.titles(db, viewer), access.library_ids(db, viewer), db.year())
-  lightest_first = access.libraries(db, viewer)
-    .map(library => (library, tallies.of_library(titles, library.id, year).committed))
-    .sorted_by(((_, committed)) => committed.units)
+fn advise(db: State, viewer: Viewer) -> List<Shortfall> {
+  proved require viewer.is_coordinator
+  claim advice.lists_each_shortfall(result, db)
+  claim every row in result {
+    advice.is_true_row(row, db) and advice.has_enough(row) and advice.puts_bound_first(row)
+  }
 
-  titles.filter_map(((id, saved)) => {
-    measured = coverage.measure(saved.holdings, library_ids, year)
-    if measured.status is :covered { return none }
+  titles = access.titles(db, viewer)
+  members = by_commitment(db, viewer, titles)
+  var rows = find_all(db, viewer, titles, members)
+  spec found = rows
+  add_suggestions(edit rows, Map.of(members, member => (member.id, member.committed)))
+  prove every i, row in rows { advice.is_true_row(row, db) } by { stays_true(found[i], row, db) }
+  rows
+}
 
-    prospects = lightest_first.filter_map(((library, committed)) => {
-      request = access.request(db, viewer, library.id, id)
-      approach = try approach_to(saved.holdings, library.id, year, request)
-      Prospect {
-        library_id: library.id,
-        library: library.name,
-        committed,
-        is_bound: saved.holdings.is_bound(library.id, year),
-        approach,
-        reason: request?.declined,
-      }
+data Member { id: Text, name: Text, committed: Meters }
+
+// Returns the lightest first.
+fn by_commitment(db: State, viewer: Viewer, titles: [(Text, Journal)]) -> List<Member> {
+  proved require identical(titles, db.journals.entries())
+  claim are_true_members(result, db)
+
+  access.libraries(db, viewer)
+    .map(it => Member {
+      id: it.id,
+      name: it.name,
+      committed: tallies.of_library(titles, it.id, db.year()).committed,
     })
+    .sorted_by(member => member.committed.units)
+}
 
-    Shortfall { id, title: saved.title, length: saved.length, coverage: measured, prospects }
+spec fn are_true_members(members: [Member], db: State) -> Bool {
+  members.all_distinct(it => it.id)
+    and (every id: Text {
+      db.libraries.row(id) is none or any it in members { it.id == id }
+    })
+    and every it in members {
+      db.libraries.row(it.id)?.name == it.name
+        and it.committed.units == tallies.commitment(db.journals.entries(), it.id, db.year())
+    }
+}
+
+fn find_all(
+  db: State,
+  viewer: Viewer,
+  titles: [(Text, Journal)],
+  members: [Member],
+) -> List<Shortfall> {
+  proved require viewer.is_coordinator and are_true_members(members, db)
+  proved require identical(titles, db.journals.entries())
+  claim advice.lists_each_shortfall(result, db)
+  claim every row in result { advice.is_true_row(row, db) and is_fresh(row) }
+
+  library_ids = access.library_ids(db, viewer)
+  var rows = List<Shortfall>()
+  for done, (id, saved) in titles {
+    invariant every row in rows { advice.is_true_row(row, db) and is_fresh(row) }
+    invariant rows.all_distinct(row => row.id)
+    invariant every row in rows {
+      every i in done..titles.size { titles[i].0 != row.id }
+    }
+
+    invariant every (earlier, title) in titles[..done] {
+      coverage.promises(title.holdings, db.year()) >= title.holdings.minimum
+        or any row in rows { row.id == earlier }
+    }
+
+    measured = coverage.measure(saved.holdings, library_ids, db.year())
+    if measured.status is :covered { continue }
+
+    prospects = prospects_for(db, viewer, id, saved.holdings, members)
+    rows.push(Shortfall {
+      id,
+      title: saved.title,
+      length: saved.length,
+      coverage: measured,
+      prospects,
+    })
+  }
+
+  rows
+}
+
+fn prospects_for(
+  db: State,
+  viewer: Viewer,
+  id: Text,
+  held: Holdings,
+  members: [Member],
+) -> List<Prospect> {
+  proved require viewer.is_coordinator and are_true_members(members, db)
+  proved require coverage.promises(held, db.year()) < held.minimum
+  claim advice.are_true_prospects(result, db, id, held)
+  claim every it in result { it.approach is not :suggested }
+
+  members.filter_map(member => {
+    request = access.request(db, viewer, member.id, id)
+    approach = try approach_to(held, member.id, db.year(), request)
+    Prospect {
+      library_id: member.id,
+      library: member.name,
+      committed: member.committed,
+      is_bound: held.is_bound(member.id, db.year()),
+      approach,
+      reason: request?.declined,
+    }
   })
 }
 
@@ -97,24 +193,55 @@ fn approach_to(held: Holdings, library_id: Str, year: Int, request: Request?) ->
   }
 }
 
-fn add_suggestions(edit rows: List<Shortfall>) {
-  // A library that's bound by an earlier promise can renew it at no cost, so it's asked first.
-  for edit row in rows {
-    bound =
-      row.prospects.filter(it => it.is_bound and it.approach is :holder).map(it => it.library_id)
-    row.suggest(bound[..min(bound.size, row.need().missing)])
+fn add_suggestions(edit rows: List<Shortfall>, commitments: Map<Text, Meters>) {
+  proved require rows.all_distinct(row => row.id) and every row in rows { is_fresh(row) }
+  claim rows.size == (old rows).size
+  claim every i, row in rows {
+    keeps_facts((old rows)[i], row) and advice.has_enough(row) and advice.puts_bound_first(row)
   }
 
-  suggested = suggestions.plan(rows.map(row => row.need()), planned_loads(rows))
-  for edit row in rows { row.suggest(suggested[row.id]) }
+  for edit row in rows { row.suggest_renewals() }
 
-  loads = planned_loads(rows)
-  for edit row in rows {
-    for edit prospect in row.prospects { prospect.planned = loads[prospect.library_id] }
-  }
+  suggested = suggestions.plan(rows.map(row => row.need()), planned_loads(rows, commitments))
+  for edit row in rows { row.suggest_the_rest(suggested[row.id]) }
+
+  loads = planned_loads(rows, commitments)
+  for edit row in rows { row.show_loads(loads) }
+}
+
+// A library that's bound by an earlier promise can renew it at no cost, so it's asked first.
+fn Shortfall.suggest_renewals(edit self) {
+  proved require is_fresh(self)
+  claim keeps_facts(old self, self) and is_renewed(self)
+
+  bound = @prospects.filter(it => it.is_bound and it.approach is :holder).map(it => it.library_id)
+  @suggest(bound[..min(bound.size, @need().missing)])
+}
+
+fn Shortfall.suggest_the_rest(edit self, library_ids: [Text]) {
+  proved require is_renewed(self) and suggestions.meets(@need(), library_ids)
+  claim keeps_facts(old self, self) and advice.has_enough(self) and advice.puts_bound_first(self)
+
+  @suggest(library_ids)
 }
 
 fn Shortfall.suggest(edit self, library_ids: [Text]) {
+  proved require is_distinct(self) and library_ids.all_distinct(id => id)
+  proved require every id in library_ids {
+    any it in @prospects { it.library_id == id and it.approach is :holder }
+  }
+
+  claim keeps_facts(old self, self)
+  claim every i, was in old @prospects {
+    @prospects[i].approach
+      == if library_ids.has(was.library_id) { :suggested } else { was.approach }
+  }
+
+  claim tally(self, :suggested) == tally(old self, :suggested) + library_ids.size
+  claim tally(self, :holder) == tally(old self, :holder) - library_ids.size
+  claim tally(self, :asked) == tally(old self, :asked)
+
+  proof each_is_found_once(@prospects, library_ids)
   for edit prospect in @prospects {
     if library_ids.has(prospect.library_id) { prospect.approach = :suggested }
   }
@@ -126,13 +253,24 @@ fn Shortfall.suggest(edit self, library_ids: [Text]) {
   }
 }
 
+fn Shortfall.show_loads(edit self, loads: Map<Text, Meters>) {
+  claim keeps_facts(old self, self)
+  claim advice.has_enough(self) == advice.has_enough(old self)
+  claim every i, it in @prospects {
+    it.approach == (old @prospects)[i].approach
+      and it.planned.units == suggestions.load_of(loads, it.library_id)
+  }
+
+  for edit prospect in @prospects { prospect.planned = loads[prospect.library_id] }
+}
+
 // Returns what each library would have committed if it granted all that these rows ask or suggest.
-fn planned_loads(rows: [Shortfall]) -> Map<Text, Meters> {
-  var loads = Map<Text, Meters>()
+fn planned_loads(rows: [Shortfall], take loads: Map<Text, Meters>) -> Map<Text, Meters> {
   for row in rows {
     for prospect in row.prospects {
-      edit load = loads.get_or_insert(prospect.library_id, prospect.committed)
-      if prospect.approach is :asked | :suggested and not prospect.is_bound { load += row.length }
+      if prospect.approach is :asked | :suggested and not prospect.is_bound {
+        loads[prospect.library_id] += row.length
+      }
     }
   }
 
@@ -140,11 +278,71 @@ fn planned_loads(rows: [Shortfall]) -> Map<Text, Meters> {
 }
 
 fn Shortfall.need(self) -> Need {
+  claim result.journal_id == @id and result.length == @length
+  claim result.missing == max(0, lacking(self) - tally(self, :suggested))
+  claim result.holders.size == tally(self, :holder)
+  claim if is_distinct(self) { result.holders.all_distinct(id => id) }
+  claim every id in result.holders {
+    any it in @prospects { it.library_id == id and it.approach is :holder }
+  }
+
+  claim every it in @prospects {
+    if it.approach is :holder { result.holders.has(it.library_id) }
+  }
+
   hoped_for = @prospects.count(it => it.approach is :asked | :suggested)
   Need {
     journal_id: @id,
     length: @length,
     missing: max(0, @coverage.minimum - @coverage.promised - hoped_for),
     holders: @prospects.filter(it => it.approach is :holder).map(it => it.library_id),
+  }
+}
+
+spec fn is_distinct(row: Shortfall) -> Bool { row.prospects.all_distinct(it => it.library_id) }
+
+spec fn is_fresh(row: Shortfall) -> Bool {
+  is_distinct(row) and every it in row.prospects { it.approach is not :suggested }
+}
+
+// A bound holder is only left over if the title needs no more suggestions.
+spec fn is_renewed(row: Shortfall) -> Bool {
+  is_distinct(row) and tally(row, :suggested) <= lacking(row) and every it in row.prospects {
+    match it.approach {
+      :suggested => it.is_bound
+      :holder => not it.is_bound or tally(row, :suggested) == lacking(row)
+      else => true
+    }
+  }
+}
+
+// Nothing has changed, except that some holders are suggested, and what follows from that.
+spec fn keeps_facts(was: Shortfall, now: Shortfall) -> Bool {
+  (now.id, now.title, now.length, now.coverage) == (was.id, was.title, was.length, was.coverage)
+    and now.prospects.size == was.prospects.size
+    and every i, before in was.prospects {
+      now.prospects.get(i) is some(after)
+        and after == Prospect { ..before, approach: after.approach, planned: after.planned }
+        and (after.approach == before.approach
+          or (before.approach is :holder and after.approach is :suggested))
+    }
+}
+
+proof fn stays_true(was: Shortfall, now: Shortfall, db: State) {
+  require keeps_facts(was, now) and advice.is_true_row(was, db)
+  claim advice.is_true_row(now, db)
+}
+
+proof fn each_is_found_once(prospects: [Prospect], ids: [Text]) {
+  require prospects.all_distinct(it => it.library_id) and ids.all_distinct(id => id)
+  require every id in ids {
+    any it in prospects { it.library_id == id }
+  }
+
+  claim prospects.count(it => ids.has(it.library_id)) == ids.size
+
+  if ids.size > 0 and prospects.find_where(it => it.library_id == ids[0]) is some(at) {
+    each_is_found_once(prospects, ids[1..])
+    count_differs_at(prospects, at, it => ids.has(it.library_id), it => ids[1..].has(it.library_id))
   }
 }

@@ -6,7 +6,7 @@ fn loads(alder: Meters, birch: Meters, cedar: Meters) -> Map<Text, Meters> {
   by_library
 }
 
-fn need(journal_id: Str, length: Meters, missing: Size = 1) -> Need {
+fn need(journal_id: Str, length: SetLength, missing: Size = 1) -> Need {
   Need { journal_id, length, missing, holders: ["alder", "birch", "cedar"] }
 }
 
