@@ -6,6 +6,10 @@ import ./shortfalls { Approach, Prospect, Shortfall }
 import ./state { State }
 import ./tallies
 
+pub spec fn is_sound(row: Shortfall, db: State) -> Bool {
+  is_true_row(row, db) and has_enough(row) and puts_bound_first(row) and spares_the_heavy(row)
+}
+
 pub spec fn lists_each_shortfall(rows: [Shortfall], db: State) -> Bool {
   rows.all_distinct(row => row.id) and every (id, saved) in db.journals.entries() {
     coverage.promises(saved.holdings, db.year()) >= saved.holdings.minimum
@@ -84,6 +88,43 @@ pub spec fn puts_bound_first(row: Shortfall) -> Bool {
     every other in row.prospects {
       if chosen.approach is :suggested and other.approach is :holder and other.is_bound {
         chosen.is_bound
+      }
+    }
+  }
+}
+
+// What a library would take on if it granted all that these rows ask or suggest, in centimeters.
+pub spec fn extra_load(rows: [Shortfall], library_id: Text) -> Int {
+  rows.sum(row => share(row, library_id))
+}
+
+pub spec fn share(row: Shortfall, library_id: Text) -> Int {
+  if any it in row.prospects { it.library_id == library_id and is_burdened(it) } {
+    row.length.units
+  } else {
+    0
+  }
+}
+
+pub spec fn is_burdened(prospect: Prospect) -> Bool {
+  prospect.approach is :asked | :suggested and not prospect.is_bound
+}
+
+pub spec fn shows_planned_loads(rows: [Shortfall]) -> Bool {
+  every row in rows {
+    every it in row.prospects {
+      it.planned.units == it.committed.units + extra_load(rows, it.library_id)
+    }
+  }
+}
+
+// No library is asked for more shelf if it already keeps more than another holder would, even once
+// that one had granted everything.
+pub spec fn spares_the_heavy(row: Shortfall) -> Bool {
+  every chosen in row.prospects {
+    every other in row.prospects {
+      if chosen.approach is :suggested and not chosen.is_bound and other.approach is :holder {
+        chosen.committed <= other.planned
       }
     }
   }

@@ -5,14 +5,16 @@ import extra/data_table { Query, ServerPage }
 import extra/text_order
 import server/backend { Staff }
 import ./access { Viewer }
-import ./advice { lacking, tally }
+import ./advice { extra_load, lacking, share, tally }
 import ./coverage { Coverage }
 import ./holdings { Holdings }
 import ./journal { Journal, Meters, SetLength }
 import ./requests
 import ./state { Request, State }
-import ./suggestions { Need }
+import ./suggestions { Need, load_of }
 import ./tallies
+
+part shortfalls_proof
 
 // A `holder` has said, this year or before, that it has a set. An `unheard` library has never
 // answered about the title, so it can be asked but isn't suggested.
@@ -47,9 +49,7 @@ pub data Shortfalls { year: Int, page: ServerPage<Shortfall> }
 
 export query list(staff: Staff, db: State, query: Query) -> Shortfalls {
   claim if succeeds {
-    every row in result.page.rows {
-      advice.is_true_row(row, db) and advice.has_enough(row) and advice.puts_bound_first(row)
-    }
+    every row in result.page.rows { advice.is_sound(row, db) }
   }
 
   rows = advise(db, access.coordinator(db, staff))
@@ -72,10 +72,8 @@ fn matching(take rows: List<Shortfall>, query: Query) -> List<Shortfall> {
 
 fn advise(db: State, viewer: Viewer) -> List<Shortfall> {
   proved require viewer.is_coordinator
-  claim advice.lists_each_shortfall(result, db)
-  claim every row in result {
-    advice.is_true_row(row, db) and advice.has_enough(row) and advice.puts_bound_first(row)
-  }
+  claim advice.lists_each_shortfall(result, db) and advice.shows_planned_loads(result)
+  claim every row in result { advice.is_sound(row, db) }
 
   titles = access.titles(db, viewer)
   members = by_commitment(db, viewer, titles)
@@ -195,18 +193,47 @@ fn approach_to(held: Holdings, library_id: Str, year: Int, request: Request?) ->
 
 fn add_suggestions(edit rows: List<Shortfall>, commitments: Map<Text, Meters>) {
   proved require rows.all_distinct(row => row.id) and every row in rows { is_fresh(row) }
+  proved require every row in rows {
+    every it in row.prospects { it.committed.units == load_of(commitments, it.library_id) }
+  }
+
   claim rows.size == (old rows).size
+  claim advice.shows_planned_loads(rows)
+  claim every row in rows { advice.spares_the_heavy(row) }
   claim every i, row in rows {
     keeps_facts((old rows)[i], row) and advice.has_enough(row) and advice.puts_bound_first(row)
   }
 
   for edit row in rows { row.suggest_renewals() }
 
-  suggested = suggestions.plan(rows.map(row => row.need()), planned_loads(rows, commitments))
+  spec renewed = rows
+  needs = rows.map(row => row.need())
+  suggested = suggestions.plan(needs, planned_loads(rows, commitments))
   for edit row in rows { row.suggest_the_rest(suggested[row.id]) }
 
+  spec advised = rows
   loads = planned_loads(rows, commitments)
+  prove every id: Text {
+    extra_load(advised, id) == extra_load(renewed, id) + suggestions.added(needs, suggested, id)
+  } by {
+    extra_load_grows(renewed, advised, needs, suggested, id)
+  }
+
+  prove every id: Text { extra_load(renewed, id) >= 0 }
+  prove every row in advised {
+    every chosen in row.prospects {
+      every other in row.prospects {
+        if chosen.approach is :suggested and not chosen.is_bound and other.approach is :holder {
+          load_of(commitments, chosen.library_id) <= load_of(loads, other.library_id)
+        }
+      }
+    }
+  }
+
   for edit row in rows { row.show_loads(loads) }
+  prove every id: Text { extra_load(rows, id) == extra_load(advised, id) } by {
+    extra_load_stays(advised, rows, id)
+  }
 }
 
 // A library that's bound by an earlier promise can renew it at no cost, so it's asked first.
@@ -221,6 +248,17 @@ fn Shortfall.suggest_renewals(edit self) {
 fn Shortfall.suggest_the_rest(edit self, library_ids: [Text]) {
   proved require is_renewed(self) and suggestions.meets(@need(), library_ids)
   claim keeps_facts(old self, self) and advice.has_enough(self) and advice.puts_bound_first(self)
+  claim every id: Text {
+    share(self, id) == share(old self, id) + if library_ids.has(id) { @length.units } else { 0 }
+  }
+
+  claim every it in @prospects {
+    match it.approach {
+      :suggested => it.is_bound or library_ids.has(it.library_id)
+      :holder => (old self).need().holders.has(it.library_id) and not library_ids.has(it.library_id)
+      else => true
+    }
+  }
 
   @suggest(library_ids)
 }
@@ -256,9 +294,10 @@ fn Shortfall.suggest(edit self, library_ids: [Text]) {
 fn Shortfall.show_loads(edit self, loads: Map<Text, Meters>) {
   claim keeps_facts(old self, self)
   claim advice.has_enough(self) == advice.has_enough(old self)
+  claim every id: Text { share(self, id) == share(old self, id) }
   claim every i, it in @prospects {
     it.approach == (old @prospects)[i].approach
-      and it.planned.units == suggestions.load_of(loads, it.library_id)
+      and it.planned.units == load_of(loads, it.library_id)
   }
 
   for edit prospect in @prospects { prospect.planned = loads[prospect.library_id] }
@@ -266,15 +305,43 @@ fn Shortfall.show_loads(edit self, loads: Map<Text, Meters>) {
 
 // Returns what each library would have committed if it granted all that these rows ask or suggest.
 fn planned_loads(rows: [Shortfall], take loads: Map<Text, Meters>) -> Map<Text, Meters> {
-  for row in rows {
-    for prospect in row.prospects {
-      if prospect.approach is :asked | :suggested and not prospect.is_bound {
-        loads[prospect.library_id] += row.length
-      }
+  proved require every row in rows { is_distinct(row) }
+  claim every id: Text {
+    load_of(result, id) == load_of(old loads, id) + extra_load(rows, id)
+  }
+
+  for done, row in rows {
+    invariant every id: Text {
+      load_of(loads, id) == load_of(old loads, id) + extra_load(rows[..done], id)
     }
+
+    row.add_to(edit loads)
   }
 
   loads
+}
+
+fn Shortfall.add_to(self, edit loads: Map<Text, Meters>) {
+  proved require is_distinct(self)
+  claim every id: Text {
+    load_of(loads, id) == load_of(old loads, id) + share(self, id)
+  }
+
+  for done, prospect in @prospects {
+    invariant every id: Text {
+      load_of(loads, id)
+        == load_of(old loads, id)
+          + if any it in @prospects[..done] { it.library_id == id and advice.is_burdened(it) } {
+            @length.units
+          } else {
+            0
+          }
+    }
+
+    if prospect.approach is :asked | :suggested and not prospect.is_bound {
+      loads[prospect.library_id] += @length
+    }
+  }
 }
 
 fn Shortfall.need(self) -> Need {
@@ -296,53 +363,5 @@ fn Shortfall.need(self) -> Need {
     length: @length,
     missing: max(0, @coverage.minimum - @coverage.promised - hoped_for),
     holders: @prospects.filter(it => it.approach is :holder).map(it => it.library_id),
-  }
-}
-
-spec fn is_distinct(row: Shortfall) -> Bool { row.prospects.all_distinct(it => it.library_id) }
-
-spec fn is_fresh(row: Shortfall) -> Bool {
-  is_distinct(row) and every it in row.prospects { it.approach is not :suggested }
-}
-
-// A bound holder is only left over if the title needs no more suggestions.
-spec fn is_renewed(row: Shortfall) -> Bool {
-  is_distinct(row) and tally(row, :suggested) <= lacking(row) and every it in row.prospects {
-    match it.approach {
-      :suggested => it.is_bound
-      :holder => not it.is_bound or tally(row, :suggested) == lacking(row)
-      else => true
-    }
-  }
-}
-
-// Nothing has changed, except that some holders are suggested, and what follows from that.
-spec fn keeps_facts(was: Shortfall, now: Shortfall) -> Bool {
-  (now.id, now.title, now.length, now.coverage) == (was.id, was.title, was.length, was.coverage)
-    and now.prospects.size == was.prospects.size
-    and every i, before in was.prospects {
-      now.prospects.get(i) is some(after)
-        and after == Prospect { ..before, approach: after.approach, planned: after.planned }
-        and (after.approach == before.approach
-          or (before.approach is :holder and after.approach is :suggested))
-    }
-}
-
-proof fn stays_true(was: Shortfall, now: Shortfall, db: State) {
-  require keeps_facts(was, now) and advice.is_true_row(was, db)
-  claim advice.is_true_row(now, db)
-}
-
-proof fn each_is_found_once(prospects: [Prospect], ids: [Text]) {
-  require prospects.all_distinct(it => it.library_id) and ids.all_distinct(id => id)
-  require every id in ids {
-    any it in prospects { it.library_id == id }
-  }
-
-  claim prospects.count(it => ids.has(it.library_id)) == ids.size
-
-  if ids.size > 0 and prospects.find_where(it => it.library_id == ids[0]) is some(at) {
-    each_is_found_once(prospects, ids[1..])
-    count_differs_at(prospects, at, it => ids.has(it.library_id), it => ids[1..].has(it.library_id))
   }
 }

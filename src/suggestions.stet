@@ -19,6 +19,16 @@ pub fn plan(needs: [Need], take loads: Map<Text, Meters>) -> Map<Text, List<Text
   // When a title's turn comes, it goes to the lightest holders, counting all the earlier turns.
   claim every turn in 0..needs.size { is_fair_turn(in_turn(needs), turn, old loads, result) }
 
+  // So no library is chosen if it starts out heavier than another holder ends up.
+  claim every need in needs {
+    result.get(need.journal_id) is some(chosen) and every id in chosen {
+      every other in need.holders {
+        chosen.has(other)
+          or load_of(old loads, id) <= load_of(old loads, other) + added(needs, result, other)
+      }
+    }
+  }
+
   ordered = in_turn(needs)
   var suggested = Map<Text, List<Text>>()
   for done, need in ordered {
@@ -31,6 +41,15 @@ pub fn plan(needs: [Need], take loads: Map<Text, Meters>) -> Map<Text, List<Text
     }
 
     invariant every turn in 0..done { is_fair_turn(ordered, turn, old loads, suggested) }
+
+    invariant every id: Text { load_of(loads, id) >= load_of(old loads, id) }
+    invariant every earlier in ordered[..done] {
+      suggested.get(earlier.journal_id) is some(chosen) and every id in chosen {
+        every other in earlier.holders {
+          chosen.has(other) or load_of(old loads, id) <= load_of(loads, other)
+        }
+      }
+    }
 
     spec so_far = suggested
     suggested[need.journal_id] = assign(need, edit loads)
