@@ -23,6 +23,12 @@ spec fn is_ready(db: State, user_id: Str, journal_id: Str) -> Bool {
     and holdings.may_discard(saved.holdings, own, db.year())
 }
 
+spec fn is_confirmed(db: State, user_id: Str, journal_id: Str) -> Bool {
+  db.placements.row(user_id) is some(own)
+    and db.journals.row(journal_id) is some(saved)
+    and saved.holdings.by_library.get(own) is some(:discarded(_, _))
+}
+
 export query list(user: User, db: State) -> List<Discard> {
   // A title is shown as ready exactly when its discard would be accepted.
   claim if succeeds {
@@ -36,6 +42,13 @@ export query list(user: User, db: State) -> List<Discard> {
       if is_ready(db, user.id, id) {
         any row in result { row.question.journal_id == id }
       }
+    }
+  }
+
+  // "Discarded" lets a set leave the shelf too, so that's only shown once it has been confirmed.
+  claim if succeeds {
+    every row in result {
+      (row.stage is :discarded) == is_confirmed(db, user.id, row.question.journal_id)
     }
   }
 
@@ -74,10 +87,7 @@ export mutation confirm(edit db: State, edit tx: Tx, seen: Seen<Question>) {
     and seen.value == answers.question_for(asked, row, own, was.year())
   claim succeeds == (is_up_to_date and is_ready(was, user_id, asked))
   claim db.journals.differs_only_at(was.journals, asked)
-  claim if succeeds {
-    db.journals.row(asked) is some(row)
-      and row.holdings.by_library.get(own) is some(:discarded(_, _))
-  }
+  claim if succeeds { is_confirmed(db, user_id, asked) }
 
   (library_id, year) = (access.own_library(db, tx.user_id), db.year())
   id = seen.value.journal_id

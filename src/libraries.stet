@@ -16,6 +16,12 @@ pub data LibraryRow { key id: Text, name: LibraryName, has_librarian: Bool, tall
 pub LibraryRow is fields.Fields
 
 export query list(user: User, db: State) -> List<LibraryRow> {
+  claim if succeeds {
+    every row in result {
+      row.tally.committed.units == tallies.commitment(db.journals.entries(), row.id, db.year())
+    }
+  }
+
   viewer = access.viewer(db, user)
   titles = access.titles(db, viewer)
   access.libraries(db, viewer).map(library => LibraryRow {

@@ -2,6 +2,7 @@
 import server/backend { User }
 import ./access { Viewer }
 import ./coverage
+import ./holdings
 import ./journal { Journal }
 import ./state { State }
 import ./tallies
@@ -81,6 +82,11 @@ pub fn outcome_so_far(db: State, viewer: Viewer) -> Outcome {
 }
 
 export query chores(user: User, db: State) -> Chores {
+  claim if succeeds and db.placements.row(user.id) is some(own) {
+    result.cleared
+      == db.journals.entries().count(((_, it)) => holdings.may_discard(it.holdings, own, db.year()))
+  }
+
   viewer = access.viewer(db, user)
   library_id = viewer.library_id else return Chores {}
   (saved, year) = (access.titles(db, viewer), db.year())

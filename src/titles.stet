@@ -46,6 +46,14 @@ pub fn rows(db: State, viewer: Viewer) -> List<TitleRow> {
 
 // The keepers come first.
 export query standing(user: User, db: State, id: Text) -> Standing {
+  claim if succeeds {
+    db.journals.row(id) is some(saved)
+      and coverage.is_true_coverage(result.coverage, saved.holdings, db.year())
+      and every it in result.stances {
+        coverage.is_true_position(it.position, saved.holdings, it.library_id, db.year())
+      }
+  }
+
   viewer = access.viewer(db, user)
   held = access.title(db, viewer, id).holdings
   stances = access.libraries(db, viewer).map(library => Stance {
