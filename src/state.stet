@@ -189,7 +189,23 @@ pub State is saved_state.Stored {
       tx.keeps_rule("each change to a title is in its history", changes.is_recorded(before, after))
     proved require recorded
 
-    guard_records(before, after, edit tx)
+    own_name = tx.keeps_rule(
+      "only a coordinator sets someone else's name",
+      is_coordinator or after.names.all_changes(before.names, (id, _, _) => id == tx.user_id),
+    )
+    proved require own_name
+
+    own_replies = tx.keeps_rule(
+      "only a coordinator asks, and only that library replies",
+      is_coordinator or changes.only_replies_for(before, after, own_library),
+    )
+    proved require own_replies
+
+    still_listed = tx.keeps_rule(
+      "a library that has answered stays listed",
+      changes.removes_only_unheard_libraries(before, after),
+    )
+    proved require still_listed
   }
 
   // A new release also runs this on all the rows that it starts with, as if each were being added.
@@ -201,21 +217,4 @@ pub State is saved_state.Stored {
     backed = checks.keeps_rule("a discard keeps as many promises as it relied on", stays_backed)
     proved require backed
   }
-}
-
-// These rules are checked on every change, but aren't proved.
-fn guard_records(before: State, after: State, edit tx: saved_state.Tx) {
-  is_coordinator = tx.role >= Role.coordinator.rank()
-  tx.guard_rule(
-    "only a coordinator sets someone else's name",
-    is_coordinator or after.names.all_changes(before.names, (id, _, _) => id == tx.user_id),
-  )
-  tx.guard_rule(
-    "only a coordinator asks, and only that library replies",
-    is_coordinator or changes.only_replies_for(before, after, before.placements.get(tx.user_id)),
-  )
-  tx.guard_rule(
-    "a library that has answered stays listed",
-    changes.removes_only_unheard_libraries(before, after),
-  )
 }
