@@ -22,7 +22,9 @@ export query of_title(user: User, db: State, id: Text) -> List<Entry> {
     id: key.1,
     at: event.at,
     person: account.name_of(db, event.user_id),
-    library: event.library_id.map(library_id => db.library_name(library_id)),
+    library: event.library_id.map(
+      library_id => db.libraries.get(library_id)?.name else "A former library"
+    ),
     change: event.change,
   })
 }

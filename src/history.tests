@@ -4,6 +4,8 @@ import server/scenarios
 import ./catalog { Details }
 import ./main { play }
 import ./scenes { add_title, open_2028, open_office, three_libraries }
+import ./people
+import ./libraries
 
 test "a title's history has each change once, and whom a discard relied on"
     with scenarios, test_tabs {
@@ -72,5 +74,17 @@ test "a note reaches the other libraries, and one that's about to discard is tol
     expect reader.is_visible("Kept by Alder. This title has 1 note to read")
     reader.click("Mind")
     expect reader.texts(css(".notes li span")) == ["Alder: Volume 3 is missing."]
+  })
+}
+
+test "a note still reads as a library's after that library is removed" with scenarios, test_tabs {
+  play(() => {
+    office = open_office()
+    ((alder, birch, _), mind) = (three_libraries(office), add_title(office, "Mind", 1))
+    alder.client.send(Server.history.add_note(mind, "Volume 3 is missing."))
+    office.send(Server.people.place(alder.user_id, none))
+    office.send(Server.libraries.remove(calls.Seen.of(office.send(Server.libraries.names())[0])))
+    expect birch.client.open_tab("/titles/{mind}").texts(css(".notes li span"))
+      == ["A former library: Volume 3 is missing."]
   })
 }
