@@ -106,14 +106,14 @@ pub spec fn request_on_file(db: State, library_id: Str, journal_id: Str) -> Requ
   if found.year == db.year() { found } else { none }
 }
 
-// Returns each that `request` would, by journal id.
-pub fn requests_to(db: State, viewer: Viewer, library_id: Str) -> Map<Text, Request> {
-  var found = Map<Text, Request>()
-  for (_, journal_id) in db.requests.keys_in(:under(library_id)) {
-    found[journal_id] = request(db, viewer, library_id, journal_id) else continue
-  }
-
-  found
+// Returns the ids of the titles that a library has been asked for and hasn't declined. This looks
+// each one up, since a proof can't tell that a walk of the requests ignores other libraries' rows.
+pub fn requests_to(db: State, viewer: Viewer, library_id: Str) -> List<Text> {
+  db.journals.all()
+    .keys()
+    .map(id => (Text(id), request(db, viewer, library_id, id)))
+    .filter(((_, found)) => found is some(made) and made.declined is none)
+    .map(((id, _)) => Text(id))
 }
 
 pub fn read_request(viewer: Viewer, stored: Private<Request>) -> Request? {

@@ -81,11 +81,16 @@ test "only coordinators can tell what someone's email address is" with scenarios
   set_time_limit(5m)
   two_worlds.run(play, worlds => {
     office = open_office()
+    outsiders = [add_library(office, "Birch").client, anonymous()]
     _ = worlds.secretly_either(
       owner: office,
-      outsiders: [add_library(office, "Birch").client, anonymous()],
+      outsiders: outsiders,
       () => office.post_call(Server.people.invite("Ann", "ann@example.com", :librarian, none)),
       () => office.post_call(Server.people.invite("Ann", "amy@example.com", :librarian, none)),
     )
+
+    importing = Server.spreadsheets.import_titles("Title,Meters,Copies\nMind,1,1")
+    for outsider in outsiders { expect outsider.send(importing) fails _ }
+    expect office.send(importing).added == 1
   })
 }

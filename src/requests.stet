@@ -57,17 +57,11 @@ export mutation cancel(staff: Staff, edit db: State, year: Int, asked: Ask) {
 export query ours(user: User, db: State) -> List<answers.Row> {
   viewer = access.viewer(db, user)
   library_id = viewer.library_id else return []
-  library_ids = access.library_ids(db, viewer)
-
-  var rows = List<answers.Row>()
-  for journal_id, request in access.requests_to(db, viewer, library_id) {
-    saved = access.title(db, viewer, journal_id)
-    if request.declined is none and is_worth_asking(saved.holdings, library_id, db.year()) {
-      rows.push(answers.row_for(journal_id, saved, library_id, library_ids, db.year()))
-    }
-  }
-
-  rows
+  (library_ids, year) = (access.library_ids(db, viewer), db.year())
+  access.requests_to(db, viewer, library_id)
+    .map(id => (Text(id), access.title(db, viewer, id)))
+    .filter(((_, saved)) => is_worth_asking(saved.holdings, library_id, year))
+    .map(((id, saved)) => answers.row_for(id, saved, library_id, library_ids, year))
 }
 
 export mutation decline(
