@@ -108,6 +108,20 @@ test "a library that's bound to keep a title anyway is asked before a lighter on
   })
 }
 
+test "of two libraries that are bound, the lighter is asked to renew" {
+  play(() => {
+    office = open_office()
+    ((alder, birch, cedar), mind) = (three_libraries(office), add_title(office, "Mind", 1))
+    alder.answer(mind, :keep)
+    birch.answer(mind, :keep)
+    cedar.discard(mind)
+    open_2028(office)
+    expect suggested_for(office, "Mind") == ["Alder"]
+    alder.answer(add_title(office, "Isis", 1), :keep)
+    expect suggested_for(office, "Mind") == ["Birch"]
+  })
+}
+
 test "titles with no keeper come first, and each gets just the suggestions that it lacks"
     with test_tabs {
   play(() => {

@@ -1,0 +1,210 @@
+// Plays random years on the real server and on a plain model of NOTES.md, and compares them after
+// each step. The model calls none of the server's code.
+import calls { Edit }
+import random
+import extra/data_table { Query }
+import server/scenarios { TestClient }
+import ./catalog { Details }
+import ./coverage { Coverage, Position }
+import ./holdings { Choice, Copies }
+import ./journal { Meters, SetLength }
+import ./main { play }
+import ./requests { Ask, asked_of, declining }
+import ./scenes { Librarian, add_library, add_title, open_2028, open_office }
+import ./shortfalls { NextStep }
+import ./tallies { Tally }
+import ./titles
+import ./history
+import ./overview
+import ./libraries
+
+type Asking = unasked | asked | declined
+
+// One library's set of one title. `relied_on` is 0 until it's discarded.
+data ModelSet {
+  choice: Choice? = none,
+  year: Int = 0,
+  relied_on: Int = 0,
+  asking: Asking = :unasked,
+}
+
+data ModelTitle {
+  id: Text,
+  name: Text,
+  length: Meters,
+  minimum: Copies,
+  sets: List<ModelSet>,
+  entries: Int = 1,
+}
+
+type Step = answer(Choice) | confirm | set_minimum(Copies) | ask | decline | cancel
+
+const steps: List<Step> = [
+  :answer(:keep), :answer(:keep), :answer(:wish_to_discard), :answer(:wish_to_discard),
+  :answer(:not_held), :confirm, :confirm, :set_minimum(1), :set_minimum(2), :ask, :ask, :decline,
+  :cancel,
+]
+
+fn ModelTitle.promised(self, year: Int) -> Size {
+  @sets.count(it => it.choice == :keep and it.year == year)
+}
+
+fn ModelTitle.is_short(self, year: Int) -> Bool { @promised(year) < @minimum }
+
+fn ModelTitle.is_bound(self, set: ModelSet, year: Int) -> Bool {
+  set.choice == :keep
+    and @sets.any(it => it.relied_on > 0)
+    and @promised(year) - Int(set.year == year) < @minimum
+}
+
+fn ModelTitle.position(self, set: ModelSet, year: Int) -> Position {
+  if set.relied_on > 0 { return :discarded }
+  if set.year != year {
+    return if @is_bound(set, year) { :held_over } else { :silent }
+  }
+
+  match set.choice {
+    some(:keep) => :promised
+    some(:wish_to_discard) => :wishes_to_discard
+    else => :not_held
+  }
+}
+
+fn ModelTitle.could_help(self, set: ModelSet, year: Int) -> Bool {
+  @is_short(year) and @position(set, year) is :silent | :held_over | :wishes_to_discard
+}
+
+// Returns whether the step is accepted.
+fn ModelTitle.apply(edit self, step: Step, library: Int, year: Int) -> Bool {
+  var set = copy @sets[library]
+  match step {
+    :answer(choice) => {
+      if set.relied_on > 0 or (choice != :keep and @is_bound(set, year)) { return false }
+      if set.choice != choice or set.year != year { @entries += 1 }
+      set = ModelSet { ..set, choice, year }
+    }
+    :confirm => {
+      if @position(set, year) is not :wishes_to_discard or @is_short(year) { return false }
+      set.relied_on = @minimum
+      @entries += 1
+    }
+    :set_minimum(minimum) => {
+      if @sets.any(it => it.relied_on > minimum) { return false }
+      if minimum != @minimum { @entries += 1 }
+      @minimum = minimum
+    }
+    :ask => if set.asking is :unasked {
+      if not @could_help(set, year) { return false }
+      set.asking = :asked
+    }
+    :decline => if set.asking is :asked { set.asking = :declined } else { return false }
+    :cancel => if set.asking is :declined { return false } else { set.asking = :unasked }
+  }
+
+  @sets[library] = set
+  true
+}
+
+fn ModelTitle.coverage(self, year: Int) -> Coverage {
+  positions = @sets.map(set => @position(set, year))
+  is_kept = positions.any(it => it is :promised | :held_over)
+  Coverage {
+    status: if not @is_short(year) { :covered } else if is_kept { :short } else { :no_keeper },
+    minimum: @minimum,
+    promised: @promised(year),
+    held_over: positions.count(it => it is :held_over),
+    wishing: positions.count(it => it is :wishes_to_discard),
+    silent: positions.count(it => it is :silent),
+  }
+}
+
+fn ModelTitle.next_step(self, year: Int) -> NextStep? {
+  if not @is_short(year) { return none }
+  helpers = @sets.filter(set => @could_help(set, year))
+  if @promised(year) + helpers.count(it => it.asking is :asked) >= @minimum { return :wait }
+  has_holder =
+    helpers.any(it => it.asking is :unasked and it.choice is some(:keep | :wish_to_discard))
+  if has_holder { :ask } else { :look_further }
+}
+
+fn send(step: Step, office: TestClient, library: Librarian, id: Str, year: Int) {
+  ask = Ask { journal_id: id, library_id: library.library_id }
+  match step {
+    :answer(choice) => library.answer(id, choice)
+    :confirm => library.client.send(library.discarding(id))
+    :set_minimum(minimum) => {
+      seen = copy office.send(Server.catalog.listing(id)).details
+      _ = office.send(Server.catalog.update(id, Edit.of(seen, Details { ..seen, minimum })))
+    }
+    :ask => office.send(Server.requests.ask(year, [ask]))
+    :decline => library.client.send(declining(library, id, "No room"))
+    :cancel => office.send(Server.requests.cancel(year, ask))
+  }
+}
+
+fn compare_title(office: TestClient, title: ModelTitle, year: Int) {
+  expect office.send(Server.titles.standing(title.id)).coverage == title.coverage(year)
+  expect office.send(Server.history.of_title(title.id)).size == title.entries
+
+  shortfalls = copy office.send(Server.shortfalls.list(Query {})).page.rows
+  expect shortfalls.first_where(row => row.id == title.id)?.next_step == title.next_step(year)
+
+  is_unwanted = title.coverage(year).status is :no_keeper and title.coverage(year).wishing > 0
+  expect office.send(Server.overview.consortium()).unwanted.any(row => row.id == title.id)
+    == is_unwanted
+}
+
+fn compare_library(librarian: Librarian, library: Int, titles: [ModelTitle], year: Int) {
+  var tally = Tally {}, asked = List<Text>()
+  for title in titles {
+    set = title.sets[library]
+    (row, position) = (librarian.row(title.id), title.position(set, year))
+    expect (row.position, row.is_bound) == (position, title.is_bound(set, year))
+
+    if set.asking is :asked and title.could_help(set, year) { asked.push(title.name) }
+    if position is :silent | :held_over { tally.unanswered += 1 }
+    if position is :discarded { tally.freed += title.length }
+    if position is :promised | :held_over {
+      tally.kept += 1
+      tally.committed += title.length
+    }
+  }
+
+  expect asked_of(librarian) == asked
+  expect librarian.client.send(Server.libraries.list())[library].tally == tally
+}
+
+fn list_title(office: TestClient, name: Str, length: SetLength) -> ModelTitle {
+  id = add_title(office, name, 1, length: length)
+  ModelTitle { id, name, length, minimum: 1, sets: List.filled(4, ModelSet {}) }
+}
+
+test "the server agrees with a plain model through two years" (seed: u64) with scenarios {
+  set_time_limit(5m)
+  play(() => {
+    office = open_office()
+    librarians = ["Alder", "Birch", "Cedar", "Dogwood"].map(name => add_library(office, name))
+    var titles = [list_title(office, "Isis", 2), list_title(office, "Mind", 3.5)]
+    var dice = random.new(seed)
+    for year in [2027, 2028] {
+      for _ in 0..40 {
+        (step, library, at) = (steps[dice.below(steps.size)], dice.below(4), dice.below(2))
+        if titles[at].apply(step, library, year) {
+          send(step, office, librarians[library], titles[at].id, year)
+        } else {
+          expect send(step, office, librarians[library], titles[at].id, year) fails e
+            and e.kind is :invalid
+        }
+
+        onlooker = dice.below(4)
+        compare_title(office, titles[at], year)
+        compare_library(librarians[onlooker], onlooker, titles, year)
+      }
+
+      if year == 2027 { open_2028(office) }
+      for edit title in titles {
+        for edit set in title.sets { set.asking = :unasked }
+      }
+    }
+  })
+}
