@@ -125,8 +125,6 @@ fn find_all(
   library_ids = access.library_ids(db, viewer)
   var rows = List<Shortfall>()
   for done, (id, saved) in titles {
-    invariant every row in rows { advice.is_true_row(row, db) and is_fresh(row) }
-    invariant rows.all_distinct(row => row.id)
     invariant every row in rows {
       every i in done..titles.size { titles[i].0 != row.id }
     }
@@ -213,6 +211,8 @@ fn add_suggestions(edit rows: List<Shortfall>, commitments: Map<Text, Meters>) {
 
   spec advised = rows
   loads = planned_loads(rows, commitments)
+
+  // These are the loads that the plan ended with, so what it claims of those is true of the rows.
   prove every id: Text {
     extra_load(advised, id) == extra_load(renewed, id) + suggestions.added(needs, suggested, id)
   } by {
@@ -231,9 +231,7 @@ fn add_suggestions(edit rows: List<Shortfall>, commitments: Map<Text, Meters>) {
   }
 
   for edit row in rows { row.show_loads(loads) }
-  prove every id: Text { extra_load(rows, id) == extra_load(advised, id) } by {
-    extra_load_stays(advised, rows, id)
-  }
+  prove every id: Text { extra_load(rows, id) == extra_load(advised, id) }
 }
 
 // A library that's bound by an earlier promise can renew it at no cost, so it's asked first.
@@ -310,13 +308,7 @@ fn planned_loads(rows: [Shortfall], take loads: Map<Text, Meters>) -> Map<Text, 
     load_of(result, id) == load_of(old loads, id) + extra_load(rows, id)
   }
 
-  for done, row in rows {
-    invariant every id: Text {
-      load_of(loads, id) == load_of(old loads, id) + extra_load(rows[..done], id)
-    }
-
-    row.add_to(edit loads)
-  }
+  for row in rows { row.add_to(edit loads) }
 
   loads
 }

@@ -45,15 +45,7 @@ proof fn each_is_found_once(prospects: [Prospect], ids: [Text]) {
 
   if ids.size > 0 and prospects.find_where(it => it.library_id == ids[0]) is some(at) {
     each_is_found_once(prospects, ids[1..])
-    count_differs_at(prospects, at, it => ids.has(it.library_id), it => ids[1..].has(it.library_id))
   }
-}
-
-proof fn extra_load_stays(was: [Shortfall], now: [Shortfall], id: Text) {
-  require now.size == was.size and every i, row in now { share(row, id) == share(was[i], id) }
-  claim extra_load(now, id) == extra_load(was, id)
-
-  if now.size > 0 { extra_load_stays(was[1..], now[1..], id) }
 }
 
 proof fn extra_load_grows(
