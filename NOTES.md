@@ -13,11 +13,15 @@
   can answer "Don't hold" wherever no discard relies on it.
 - **Are all sets of a title alike?** For now each is taken to be complete, and of the one shelf
   length that the coordinator gives.
+- **May a title's name or ISSN change once it has promises?** That could turn promises of one journal
+  into promises of another, but forbidding it would make a slip permanent after a discard. For now a
+  coordinator may change them, and the length. The promises stand and nobody is mailed, but the
+  history shows each value before and after.
 
 ## Rules that must always hold
 
 1. A discard is cleared only when enough other libraries have promised this year to keep the title.
-   Enough is the title's minimum.
+   Enough is the title's minimum. Its own library has to have wished, this year, to discard it.
 2. Silence is never a promise. Only a library's own librarians answer for it, and an answer counts
    only for the year in which it was given.
 3. Once someone has discarded a title, no library takes back its promise unless enough others have
@@ -27,7 +31,8 @@
    minimum is never lowered below that.
 5. A confirmed discard is final. That library never again counts as keeping the title, and the title
    can't be removed from the list.
-6. A title's history is never rewritten.
+6. A title's history is never rewritten. It has a true entry for each answer, each discard, and each
+   change to the title's name, ISSN, length or minimum.
 
 Who may see and do what:
 
@@ -48,7 +53,8 @@ Who may see and do what:
 - The due date is a request, so late answers and discards still count. It can't be set before today,
   in UTC.
 - Until someone has discarded a title, any promise of it can be withdrawn.
-- A library has to wish to discard a title, this year, before it can confirm the discard.
+- An answer, a discard or a reply to a request is refused if the title's name, ISSN or length, the
+  year, or the library's answer has changed since it was shown.
 - A title has "no keeper" if nobody has promised this year and nobody is bound by an earlier promise.
 - A minimum can be raised above what's promised, and lowered again as far as its discards allow.
 - A library's commitment is the length of this year's promises, and of earlier ones that still bind.
@@ -64,4 +70,4 @@ Who may see and do what:
 - An import skips titles that are already listed, and adds nothing if any line is wrong. The page
   takes a UTF-8 file of up to 1 MB.
 - Removing a title removes its answers, requests, notes and history. A library can be removed only if
-  it has no answers and no people.
+  it has no answers and no people. Its notes stay, as those of "A former library".

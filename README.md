@@ -10,32 +10,47 @@ That needs Node 22.15 or later. Open http://127.0.0.1:8081 and sign in as that c
 
 ## What's proved, and what's tested
 
-Proved for every change that the server can save, and checked again as each is saved (src/state.stet):
+**Proved for every change that the server can save,** and checked again as each is saved (src/state.stet):
 
-- A discard is saved only if at least the title's minimum of other libraries have promised in the open year.
+- A discard is saved only if its library has wished to discard in the open year, and at least the title's minimum of other libraries have promised in that year.
 - An answer is saved only by someone who is placed at that library, and only for the open year.
 - Once a title has a discard, no withdrawal leaves fewer than its minimum of this year's promises. The store saves changes one at a time, so that covers two libraries acting together.
 - Neither a title's standing promises nor its minimum falls below what a discard relied on.
-- A discard is never undone, and its title is never removed. A coordinator can still edit the title's name, which its history shows.
-- Only a coordinator changes the titles, the minimums, the libraries, who is placed where, or the year, which never goes back.
+- A discard is never undone, and its title is never removed. Nor is a library that has answers. A coordinator can still edit the title's name, ISSN and length.
+- Each answer, discard and edit of a title gets an entry in its history. The entry has the true person, library and time, and the answer that was saved, the keepers that were relied on, or the name, ISSN, length and minimum before and after.
+- No entry is changed, or removed while its title is listed.
+- Only a coordinator changes the titles, the minimums, the libraries, who is placed where, someone else's name, or the year, which never goes back. Only a coordinator makes or cancels a request, and no library edits another's.
 
-Proved of one function each:
+**Proved of what's accepted:**
 
-- The functions that decide an answer or a discard refuse exactly when the rules say so. That an accepted one is then saved is only tested.
-- A title is counted as covered exactly when this year's promises reach its minimum.
-- When libraries are picked by load, none is picked while a lighter one is passed over. Finding the candidates, adding up their loads and first suggesting those that are already bound are only tested.
-- A saved request is only opened for a coordinator or the library that it's filed under. That nothing else gives it away is only tested.
+- An answer or a discard from an up-to-date screen is refused only when the rules say so, and is otherwise saved. What makes a screen out of date is only tested.
+- The check on a new minimum refuses it exactly when a discard relied on more. An accepted minimum is saved, and changes no answer. The form's other refusals are only tested.
 
-Checked on every change, but not proved: a title's history is added to at each change, signed by whoever made it, and never rewritten.
+**Proved of what the screens are sent:**
 
-Everything else is only tested. That includes every screen and its figures, what each kind of person may read, mail, spreadsheets, out-of-date screens, lost replies and crashes. test/large_consortium.py, which needs Python, runs the built server with 5,000 titles and 30 libraries, though with only one caller.
+- A discard is "Ready" exactly when confirming it would be accepted, and "Discarded" only once it's confirmed.
+- The questionnaire and a title's screen lock a promise exactly when withdrawing it would be refused. They show a library as held over exactly when its earlier promise binds.
+- Every title is in the list of titles, and in the overview's counts. It's covered exactly when this year's promises reach its minimum, and has no keeper exactly when nobody has promised this year or is bound. Those that the overview names have no keeper, but which of them it names is only tested.
+- A library's commitment, under Libraries and Whom to ask, is the length of this year's promises and of earlier ones that still bind.
+- A suggested library last said that it has the set, and this year hasn't promised it, been asked or declined. None is suggested twice for a title. A title gets as many suggestions as its promises and open requests leave it lacking, or else all such libraries.
+- A holder that's already bound isn't passed over for a free one. A free one isn't suggested if it already keeps more than a passed-over holder would after agreeing to everything. The order among bound holders is only tested.
+- None of a librarian's queries depends on what another library was asked, or on its reply (src/privacy.stet). That no mutation gives it away is only tested.
+
+**Proved one step before the screen:**
+
+- Each title that falls short has a row of advice, and a library's load "if it agrees to all" adds up its requests and suggestions in all those rows. Searching, sorting and paging them are only tested.
+- The planner takes the titles in turn, and gives each to the holders that are then lightest. The order of the turns is only tested, and the result isn't claimed to be the most even one.
+
+The proofs take Stet's store and sign-in on trust. They don't rule out a panic, which ends that request and saves nothing. They say nothing of history that an earlier release saved, whose entries have no ISSN or length.
+
+Everything else is only tested. That includes how the page draws what it's sent, the other figures, what each kind of person may read, mail, spreadsheets, lost replies and crashes. src/model.tests compares the server with a plain model through two years of random steps. test/large_consortium.py, which needs Python, runs the built server with 5,000 titles and 30 libraries, though with only one caller.
 
     stet prove --thorough
     stet test --thorough --scripts
 
 ## Reading the code
 
-src/ is the server. Start with holdings.stet, which decides, and safeguards.stet, which states the same rules separately for state.stet to enforce. access.stet says who may see what, and suggestions.stet chooses whom to ask. site/src/ is the page, with a file for each screen. After changing a saved type, run `stet accept`.
+src/ is the server. Start with holdings.stet, which decides, and safeguards.stet, which states the same rules separately for state.stet to enforce. access.stet says who may see what. shortfalls.stet and suggestions.stet choose whom to ask, and advice.stet says what their choice has to meet. site/src/ is the page, with a file for each screen. After changing a saved type, run `stet accept`.
 
 The page uses Stet's look, data tables, dialogs, menus, tabs, toasts, tooltips, icons and drop zone. It leaves out the combobox, since a consortium's libraries fit in a menu; shortcuts and panes, since each screen is one list; and relative times, since a history is read years later.
 
