@@ -41,7 +41,7 @@ That needs Node 22.15 or later. Open http://127.0.0.1:8081 and sign in as that c
 - Each title that falls short has a row of advice, and a library's load "if it agrees to all" adds up its requests and suggestions in all those rows. Searching, sorting and paging them are only tested.
 - The planner takes the titles in turn, and gives each to the holders that are then lightest. The order of the turns is only tested, and the result isn't claimed to be the most even one.
 
-The proofs take Stet's store and sign-in on trust. They don't rule out a panic, which ends that request and saves nothing. They say nothing of history that an earlier release saved, whose entries have no ISSN or length.
+The proofs take Stet's store and sign-in on trust. They don't rule out a panic, which ends that request and saves nothing. Nor do they vouch for the entries that an earlier release saved, which have no ISSN or length.
 
 Everything else is only tested. That includes how the page draws what it's sent, the other figures, what each kind of person may read, mail, spreadsheets, lost replies and crashes. src/model.tests compares the server with a plain model through two years of random steps. test/large_consortium.py, which needs Python, runs the built server with 5,000 titles and 30 libraries, though with only one caller.
 
