@@ -44,6 +44,20 @@ test "a year is opened just once, and not far ahead" {
   })
 }
 
+test "two coordinators who open the same year don't open the next one too" with test_tabs {
+  play(() => {
+    office = signed_in("admin")
+    tab = office.open_tab("/")
+    tab.click("Open the questionnaire")
+    tab.type("Answers are due", "2027-04-30")
+    office.send(Server.years.open(2027, day("2027-04-30")))
+    scenarios.wait(3s)
+    tab.click("Open it")
+    expect office.send(Server.years.current())?.year == 2027
+    expect tab.is_visible("The 2027 questionnaire has already been opened.")
+  })
+}
+
 test "answers are only late once the due date is over" with test_tabs {
   play(() => {
     office = signed_in("admin")
