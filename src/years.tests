@@ -58,6 +58,31 @@ test "two coordinators who open the same year don't open the next one too" with 
   })
 }
 
+test "the dialog opens the year that it offered or none, whatever is opened meanwhile"
+    with test_tabs {
+  set_time_limit(2m)
+  play(() => {
+    if each(false, true) {
+      signed_in("admin").send(Server.years.open(2027, day("2027-04-30")))
+    }
+
+    scenarios.wait(each(0, 1) * 365 * 24h)
+    (office, due) = (signed_in("admin"), day("2029-04-30"))
+    tab = office.open_tab("/")
+    is_first = tab.is_visible("Open the questionnaire")
+    tab.click(if is_first { "Open the questionnaire" } else { "Open next year" })
+    offered = tab.value("Year").to_int() else panic("it offered no year")
+    tab.type("Answers are due", "{due}")
+
+    // A colleague's attempt may be refused, which is one of the cases.
+    _ = office.post_call(Server.years.open(offered + each(-1, 0, 1), due))
+    opened_meanwhile = office.send(Server.years.current())?.year else 0
+    scenarios.wait(3s)
+    tab.click("Open it")
+    expect office.send(Server.years.current())?.year == max(offered, opened_meanwhile)
+  })
+}
+
 test "answers are only late once the due date is over" with test_tabs {
   play(() => {
     office = signed_in("admin")
