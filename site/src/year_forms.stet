@@ -34,7 +34,9 @@ pub view YearButtons(current: Questionnaire?) {
 }
 
 view OpenDialog(closing: Int?, on.close) {
-  var this_year = Int(time.date(Clock.now()).year)
+  // This mustn't follow `closing`. If a colleague opens this year first, it would turn into the
+  // next, and close theirs for good.
+  var offered = max(Int(time.date(Clock.now()).year), (closing else 0) + 1)
 
   <FormDialog heading="Open a questionnaire" on.close={on.close()}>
     // allow(unchecked-edit): The year is only a suggestion, and the server refuses an open one.
@@ -49,13 +51,7 @@ view OpenDialog(closing: Int?, on.close) {
           "This closes {year} for good. Every library has to answer again, and no discard is cleared until enough promises are renewed. Promises that a discard relies on stay binding."
         </p>
       }
-      <Field
-        label="Year"
-        name="year"
-        inputmode="numeric"
-        value="{max(@this_year, (closing else 0) + 1)}"
-        required
-      />
+      <Field label="Year" name="year" inputmode="numeric" value="{@offered}" required/>
       <Field label="Answers are due" name="due" type="date" required/>
       <DialogButtons accept="Open it" on.cancel={on.close()}/>
     </form>
