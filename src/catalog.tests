@@ -1,6 +1,8 @@
+import test_tabs
 import server/scenarios
 import ./account { joined, signed_in }
 import ./main { play }
+import ./scenes { add_library, add_title, open_office }
 
 with scenarios
 
@@ -39,5 +41,22 @@ test "a title isn't edited or removed from a screen that's out of date" {
 
     office.send(Server.catalog.remove(Seen.of(office.send(Server.catalog.listing(seen.id)))))
     expect office.send(Server.catalog.listing(seen.id)) fails e and e.kind is :not_found
+  })
+}
+
+test "a promise that arrives while the question is up isn't removed unseen" with test_tabs {
+  play(() => {
+    office = open_office()
+    (alder, mind) = (add_library(office, "Alder"), add_title(office, "Mind", 1))
+    tab = office.open_tab("/titles/{mind}")
+    tab.click("Remove")
+    alder.answer(mind, :keep)
+    scenarios.wait(3s)
+    tab.click("Remove it")
+    expect office.send(Server.catalog.listing(mind)) succeeds
+
+    tab.click("Remove")
+    tab.click("Remove it")
+    expect office.send(Server.catalog.listing(mind)) fails e and e.kind is :not_found
   })
 }

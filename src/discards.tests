@@ -3,6 +3,7 @@ import tasks
 import test_tabs { css }
 import server/scenarios { kill, start, wait }
 import ./catalog { Details }
+import ./history
 import ./holdings { Choice }
 import ./main { play }
 import ./scenes {
@@ -210,5 +211,23 @@ test "the question goes away if a promise is withdrawn while it's being asked" w
     alder.answer(mind, :not_held)
     wait(3s)
     expect not tab.is_visible("Discard our set") and tab.is_visible("Waiting (1)")
+  })
+}
+
+test "a note that arrives while the question is up stops the discard until it's shown"
+    with test_tabs {
+  play(() => {
+    (alder, birch, mind) = ready_to_discard()
+    tab = birch.client.open_tab("/discards")
+    tab.click("Confirm discard of Mind")
+    alder.client.send(Server.history.add_note(mind, "Our set was lost in a flood."))
+    wait(3s)
+    tab.click("Discard our set")
+    expect birch.row(mind).position is :wishes_to_discard
+
+    tab.click("Confirm discard of Mind")
+    expect tab.has_text(css("dialog"), "This title has 1 note to read")
+    tab.click("Discard our set")
+    expect birch.row(mind).position is :discarded
   })
 }
