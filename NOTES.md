@@ -54,7 +54,8 @@ Who may see and do what:
   in UTC.
 - Until someone has discarded a title, any promise of it can be withdrawn.
 - An answer, a discard or a reply to a request is refused if the title's name, ISSN or length, the
-  year, or the library's answer has changed since it was shown.
+  year, or the library's answer has changed since it was shown. So is a discard if the title's
+  keepers, minimum or notes have, and a title's removal if it has any new answer, note or edit.
 - A title has "no keeper" if nobody has promised this year and nobody is bound by an earlier promise.
 - A minimum can be raised above what's promised, and lowered again as far as its discards allow.
 - A library's commitment is the length of this year's promises, and of earlier ones that still bind.

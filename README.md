@@ -23,7 +23,7 @@ That needs Node 22.15 or later. Open http://127.0.0.1:8081 and sign in as that c
 
 **Proved of what's accepted:**
 
-- An answer or a discard from an up-to-date screen is refused only when the rules say so, and is otherwise saved. What makes a screen out of date is only tested.
+- An answer or a discard from an up-to-date screen is refused only when the rules say so, and is otherwise saved. A discard is refused unless its screen had the true keepers, minimum and number of notes. What else makes a screen out of date is only tested.
 - The check on a new minimum refuses it exactly when a discard relied on more. An accepted minimum is saved, and changes no answer. The form's other refusals are only tested.
 
 **Proved of what the screens are sent:**

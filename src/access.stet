@@ -82,10 +82,6 @@ pub fn events(db: State, _viewer: Viewer, journal_id: Str) -> List<((Text, Text)
   db.history.all().under(journal_id).reversed().to_list()
 }
 
-pub fn note_count(db: State, _viewer: Viewer, journal_id: Str) -> Int {
-  db.history.count_by(it => it.notes, journal_id)
-}
-
 // Returns the latest first.
 pub fn outcomes(db: State, _viewer: Viewer) -> List<Outcome> {
   db.outcomes.all().reversed().values()

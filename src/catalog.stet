@@ -10,7 +10,9 @@ import ./journal { Issn, Journal, SetLength, Title }
 import ./state { State }
 
 pub data Details { title: Title, issn: Issn? = none, length: SetLength, minimum: Copies = 2 }
-pub data Listing { key id: Text, details: Details }
+
+// `entries` counts the title's history, so that a removal can't erase an answer or a note unseen.
+pub data Listing { key id: Text, details: Details, entries: Int }
 
 pub fn details_of(saved: Journal) -> Details {
   Details {
@@ -22,7 +24,11 @@ pub fn details_of(saved: Journal) -> Details {
 }
 
 export query listing(user: User, db: State, id: Text) -> Listing {
-  Listing { id, details: details_of(access.title(db, access.viewer(db, user), id)) }
+  listing_of(db, id, access.title(db, access.viewer(db, user), id))
+}
+
+fn listing_of(db: State, id: Str, saved: Journal) -> Listing {
+  Listing { id, details: details_of(saved), entries: db.history.all().under(id).count() }
 }
 
 export mutation add(_: Staff, edit db: State, edit tx: Tx, details: Details) -> Text {
@@ -78,7 +84,7 @@ export mutation update(
 export mutation remove(_: Staff, edit db: State, seen: Seen<Listing>) {
   id = seen.value.id
   saved = db.journals.get(id) else return
-  seen.check_unchanged(Listing { id, details: details_of(saved) })
+  seen.check_unchanged(listing_of(db, id, saved))
   if saved.holdings.has_discard() {
     fail calls.invalid(
       "A library has discarded this title, so its promises have to stay on record."

@@ -8,11 +8,13 @@ import ./changes
 import ./coverage
 import ./history
 import ./holdings { Holdings }
+import ./journal { Journal }
 import ./state { State }
 
 pub type Stage = cleared | waiting | discarded
 
-// `keepers` names the libraries that have promised this year.
+// `keepers` names the libraries that have promised this year. The page sends all of this back with
+// a confirmation, since a note or a change of keeper could be a reason to hold on to the set.
 pub data Discard { question: Question, stage: Stage, minimum: Int, keepers: List<Text>, notes: Int }
 
 pub Discard is fields.Fields
@@ -64,39 +66,50 @@ export query list(user: User, db: State) -> List<Discard> {
       else => continue
     }
 
-    discards.push(Discard {
-      question: answers.question_for(id, saved, library_id, year),
-      stage,
-      minimum: held.minimum,
-      keepers: keeper_names(db, held),
-      notes: access.note_count(db, viewer, id),
-    })
+    discards.push(row_for(db, id, saved, library_id, stage))
   }
 
   discards
 }
 
+fn row_for(db: State, id: Str, saved: Journal, library_id: Str, stage: Stage) -> Discard {
+  Discard {
+    question: answers.question_for(id, saved, library_id, db.year()),
+    stage,
+    minimum: saved.holdings.minimum,
+    keepers: keeper_names(db, saved.holdings),
+    notes: db.note_count(id),
+  }
+}
+
 // The promises are counted here, whatever the page showed. Changes take effect one at a time, so
 // none can be withdrawn between the count and the save.
-export mutation confirm(edit db: State, edit tx: Tx, seen: Seen<Question>) {
+export mutation confirm(edit db: State, edit tx: Tx, seen: Seen<Discard>) {
   spec was = old db
   spec user_id = (old tx).user_id
-  spec asked = seen.value.journal_id
+  spec shown = seen.value
+  spec asked = shown.question.journal_id
   spec own = was.placements.row(user_id) else ""
   spec is_up_to_date = was.journals.row(asked) is some(row)
-    and seen.value == answers.question_for(asked, row, own, was.year())
+    and shown.question == answers.question_for(asked, row, own, was.year())
+    and shown.stage is :cleared
+    and shown.minimum == row.holdings.minimum
+    and shown.keepers == changes.promisers(was.libraries, row.holdings, was.year())
+    and shown.notes == was.note_count(asked)
   claim succeeds == (is_up_to_date and is_ready(was, user_id, asked))
   claim db.journals.differs_only_at(was.journals, asked)
   claim if succeeds { is_confirmed(db, user_id, asked) }
 
   (library_id, year) = (access.own_library(db, tx.user_id), db.year())
-  id = seen.value.journal_id
+  id = seen.value.question.journal_id
   var saved = access.title_to_change(db, id)
-  seen.check_unchanged(answers.question_for(id, saved, library_id, year))
+  current = row_for(db, id, saved, library_id, :cleared)
   saved.holdings.discard(library_id, year) catch refusal {
     fail calls.invalid("“{saved.title}” wasn't cleared: {answers.explain(refusal)}")
   }
 
+  // This comes second, so that a librarian who has to keep their set is told why.
+  seen.check_unchanged(current)
   db.journals.put(id, saved)
   keepers = keeper_names(db, saved.holdings)
   history.record(edit db, edit tx, id, library_id, :discarded(keepers))

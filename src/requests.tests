@@ -73,7 +73,7 @@ test "no other library can tell that one was asked, or that it declined" {
   set_time_limit(5m)
   two_worlds.run(play, worlds => {
     office = open_office()
-    ((alder, birch, _), mind) = (three_libraries(office), add_title(office, "Mind", 1))
+    ((alder, birch, cedar), mind) = (three_libraries(office), add_title(office, "Mind", 1))
     isis = add_title(office, "Isis", 1)
     ask_to_keep(office, birch, mind)
     _ = worlds.secretly(owner: alder.client, outsiders: [birch.client, anonymous()], () => {
@@ -83,6 +83,9 @@ test "no other library can tell that one was asked, or that it declined" {
 
     birch.client.send(declining(birch, mind, "No room"))
     expect birch.discard(mind) fails _
+    nature = add_title(office, "Nature", 1)
+    cedar.answer(nature, :keep)
+    birch.discard(nature)
   })
 }
 

@@ -5,12 +5,12 @@ import server/scenarios { TestClient }
 import ./account { signed_in }
 import ./answers { Question }
 import ./catalog { Details }
+import ./discards { Discard }
 import ./holdings { Choice, Copies }
 import ./journal { SetLength }
 import ./libraries
 import ./people { invited }
 import ./years { day }
-import ./discards
 
 pub data Librarian { client: TestClient, user_id: Text, library_id: Text }
 
@@ -50,8 +50,11 @@ pub fn Librarian.answering(self, id: Str, choice: Choice) -> ExportCall<()> {
 
 pub fn Librarian.answer(self, id: Str, choice: Choice) { @client.send(@answering(id, choice)) }
 
+// If the title isn't among the library's discards, this makes up a row, as a script could.
 pub fn Librarian.discarding(self, id: Str) -> ExportCall<()> {
-  Server.discards.confirm(Seen.of(@row(id).question))
+  shown = @client.send(Server.discards.list()).first_where(row => row.question.journal_id == id)
+    else Discard { question: @row(id).question, stage: :cleared, minimum: 1, keepers: [], notes: 0 }
+  Server.discards.confirm(Seen.of(shown))
 }
 
 // Wishes to discard the title, and then confirms it.

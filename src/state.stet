@@ -95,6 +95,10 @@ pub fn State.year(self) -> Int { @questionnaire?.year else 0 }
 
 pub fn State.library_name(self, id: Str) -> Text { @libraries.get(id)?.name else "" }
 
+pub fn State.note_count(self, journal_id: Str) -> Int {
+  @history.count_by(it => it.notes, journal_id)
+}
+
 // Returns the user ids of a library's librarians.
 pub fn State.placed_at(self, library_id: Str) -> List<Text> {
   @placements.all().keys().filter(user_id => @placements.get(user_id) == library_id)

@@ -102,7 +102,7 @@ fn note_warning(discard: Discard) -> Text {
 }
 
 view ConfirmButton(discard: Discard) {
-  live decision = calls.deciding_on(discard.question)
+  live decision = calls.deciding_on(discard)
 
   fn confirm() {
     title = copy discard.question.title
