@@ -22,6 +22,15 @@ test "one wrong line stops an import, and is named" {
   })
 }
 
+test "a title isn't listed again for a doubled or no-break space" {
+  play(() => {
+    office = open_office()
+    _ = add_title(office, "New Phytologist", 3)
+    sheet = "Title,Meters,Copies\nNew  Phytologist,1,1\nNew\u{a0}Phytologist,1,1\n"
+    expect office.send(Server.spreadsheets.import_titles(sheet)).added == 0
+  })
+}
+
 test "the coordinator imports a file, and is told what was already listed" with test_tabs {
   play(() => {
     office = open_office()
