@@ -67,7 +67,8 @@ Who may see and do what:
 - Librarians are emailed when a year opens, a request is made or the coordinator reminds them. Each
   letter waits ten minutes, and stands for all of its kind in that time.
 - An answer to several titles is saved for all or for none. It skips those already discarded.
-- No two titles share a name or an ISSN, and no two libraries a name, ignoring case.
+- No two titles share a name or an ISSN, and no two libraries a name, ignoring case, spacing and
+  invisible marks. If an earlier release listed two that read alike, an edit has to rename one.
 - An import skips titles that are already listed, and adds nothing if any line is wrong. The page
   takes a UTF-8 file of up to 1 MB.
 - Removing a title removes its answers, requests, notes and history. A library can be removed only if

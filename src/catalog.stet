@@ -7,6 +7,7 @@ import ./access
 import ./history
 import ./holdings { Copies, Holdings }
 import ./journal { Issn, Journal, SetLength, Title }
+import ./naming
 import ./state { State }
 
 pub data Details { title: Title, issn: Issn? = none, length: SetLength, minimum: Copies = 2 }
@@ -107,8 +108,8 @@ pub fn is_listed(db: State, details: Details) -> Bool { clash(db, "", details) i
 
 // Says why these details can't be saved under `id`, if another journal has their title or ISSN.
 fn clash(db: State, id: Str, details: Details) -> calls.CallError? {
-  same_title = db.journals.find(it => it.title, unicode.name_key(details.title))
-  if same_title is some((other_id, _)) and other_id != id {
+  namesakes = db.journals.all_with_key(it => it.reads_as, naming.key(details.title)).keys()
+  if namesakes.any(other_id => other_id != id) {
     return calls.invalid(
       "That title is already listed. If this is another journal, add its place or years.",
       field: "title",

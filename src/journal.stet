@@ -4,6 +4,7 @@ import unicode
 import server/store
 import ../share/issn
 import ./holdings { Holdings }
+import ./naming
 
 pub type Title = Text
   where not it.is_blank() and it.char_count() <= 300, "Enter a title of up to 300 characters."
@@ -31,12 +32,18 @@ pub fn Journal.terms(self) -> Terms {
   Terms { title, issn, length, minimum: held.minimum }
 }
 
-// A journal that was listed twice would have its promises split between two rows.
-pub data JournalIndexes { title: store.Index<Text>, issn: store.Index<Text> }
+// A journal that was listed twice would have its promises split between two rows. `reads_as` isn't
+// unique, since the server wouldn't start if an earlier release had listed two that read alike.
+pub data JournalIndexes {
+  title: store.Index<Text>,
+  reads_as: store.Index<Text>,
+  issn: store.Index<Text>,
+}
 
 pub JournalIndexes is store.Indexes<Text, Journal> {
   fn add_keys(edit self, _id: Text, journal: Journal) {
     @title.add_unique(unicode.name_key(journal.title))
+    @reads_as.add(naming.key(journal.title))
     if journal.issn is some(number) { @issn.add_unique(number) }
   }
 }

@@ -1,10 +1,10 @@
 // The consortium's libraries.
 import calls { Edit, Seen }
 import fields
-import unicode
 import server/backend { Staff, Tx, User }
 import ./access { NamedLibrary }
 import ./letters
+import ./naming
 import ./state { State }
 import ./tallies { Tally }
 import ./years
@@ -81,8 +81,8 @@ export mutation remove(_: Staff, edit db: State, seen: Seen<NamedLibrary>) {
 }
 
 fn check_name_is_free(db: State, id: Str, name: Str) {
-  (other_id, _) = db.libraries.find(it => it.name, unicode.name_key(name)) else return
-  if other_id != id {
+  (listed, wanted) = (db.libraries.all().to_list(), naming.key(name))
+  if listed.any(((other_id, other)) => other_id != id and naming.key(other.name) == wanted) {
     fail calls.invalid("That library is already listed.", field: "name")
   }
 }
