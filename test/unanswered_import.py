@@ -1,0 +1,16 @@
+#!/usr/bin/env python3
+"""Runs the built server with the largest sheet that the page imports, and 40 silent libraries."""
+from built_server import call, open_this_year, running, timed
+
+TITLES, LIBRARIES = 20_000, 40
+
+with running():
+    open_this_year()
+    sheet = "Title,Meters,Copies\n"
+    sheet += "".join(f"The International Journal of Subject {n},12.5,3\n" for n in range(TITLES))
+    assert 980_000 < len(sheet) <= 1_000_000
+    assert timed("spreadsheets/import_titles", sheet=sheet)["added"] == TITLES
+    for n in range(LIBRARIES):
+        call("libraries/add", name=f"The Library of University {n}")
+
+    assert timed("shortfalls/list", query={})["page"]["total"] == TITLES
