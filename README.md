@@ -43,7 +43,7 @@ That needs Node 22.15 or later. Open http://127.0.0.1:8081 and sign in as that c
 
 The proofs take Stet's store and sign-in on trust. They don't rule out a panic, which ends that request and saves nothing. Nor do they vouch for the entries that an earlier release saved, which have no ISSN or length.
 
-Everything else is only tested. That includes how the page draws what it's sent, the other figures, what each kind of person may read, mail, spreadsheets, lost replies and crashes. src/model.tests compares the server with a plain model through two years of random steps. test/large_consortium.py, which needs Python, runs the built server with 5,000 titles and 30 libraries, though with only one caller.
+Everything else is only tested. That includes how the page draws what it's sent, the other figures, what each kind of person may read, mail, spreadsheets, lost replies and crashes. src/model.tests compares the server with a plain model through two years of random steps. The Python scripts in test/ and slow/ run the built server at large sizes, though with only one caller. The gate leaves out slow/largest_consortium.py, which says how to run it.
 
     stet prove --thorough
     stet test --thorough --scripts
@@ -61,5 +61,6 @@ For a hosting service, run `stet release --verify --target x86_64-linux-gnu` and
 - HOST=0.0.0.0 serves other machines, and PORT is 8080 by default. HOSTS lists the names that people call it by, separated by commas, such as notes.example.com or a router's nas.lan or nas.fritz.box. The server refuses any other, apart from an address or a local name such as localhost.
 - STET_BEHIND_PROXY=https says that a proxy in front of it handles TLS. With no proxy, as on a local network, set it to `none`. Passwords and cookies then travel unencrypted.
 - DATA is the folder that it saves in, which has to be on a disk that lasts. After the first start, set DATA_THERE=1, so that it won't start empty if that disk is missing. Back it up with `out/backup --from FOLDER --to NEW_FOLDER`, and never with cp.
+- It has been tried with up to 20,000 titles and 50 libraries, all answering, where one caller takes it to 1 GB of memory. Give it 4 GB at that size. Well beyond it, screens outgrow the `memory` in src/routes.stet and are refused.
 - ADMIN_EMAIL and ADMIN_PASSWORD add a coordinator. Use an address that's yours, since its mail can reset the password. If no coordinator can sign in, a new address adds another. Coordinators can demote or disable each other.
 - SMTP is the mail relay's HOST:PORT, and SMTP_LOGIN is user:password@HOST if it needs a login. MAIL_FROM is the sender's address, and SITE_URL is where a mail's links lead.

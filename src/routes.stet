@@ -23,6 +23,9 @@ import ./years
 pub fn config() -> http.Config {
   http.Config {
     logged_params: ["id"],  // The log shows each mutation's id, so it mustn't be a secret.
+
+    // Several queries read every library's answer to every title, and outgrow the usual 256 MiB.
+    memory: 1 << 30,
   }
 }
 
