@@ -53,3 +53,15 @@ test "the coordinator reminds a library that hasn't finished" with test_tabs {
     expect letter_counts(since) == [0, 1, 0]
   })
 }
+
+test "the coordinator is told if a library's only librarian is disabled" with test_tabs {
+  play(() => {
+    office = open_office()
+    ((alder, _, _), _) = (three_libraries(office), add_title(office, "Mind", 1))
+    office.send(Server.people.set_disabled(alder.user_id, true))
+    tab = office.open_tab("/libraries")
+    tab.click("Remind Alder")
+    expect not tab.is_visible("Alder will get an email shortly.")
+    expect tab.has_text(test_tabs.css("body"), "Alder has no librarian to remind.")
+  })
+}
