@@ -1,9 +1,9 @@
-import test_tabs
-import server/scenarios { Checkpoint, checkpoint, kill, last_as_reply, start, wait }
+import test_tabs { css }
+import server/scenarios { Checkpoint, TestClient, checkpoint, kill, last_as_reply, start, wait }
 import ./main { play }
-import ./people
+import ./people { invited }
 import ./requests { ask_to_keep }
-import ./scenes { add_title, open_2028, open_office, three_libraries }
+import ./scenes { add_library, add_title, open_2028, open_office, three_libraries }
 import ./libraries
 
 with scenarios
@@ -62,6 +62,34 @@ test "the coordinator is told if a library's only librarian is disabled" with te
     tab = office.open_tab("/libraries")
     tab.click("Remind Alder")
     expect not tab.is_visible("Alder will get an email shortly.")
-    expect tab.has_text(test_tabs.css("body"), "Alder has no librarian to remind.")
+    expect tab.has_text(css("body"), "Alder has no librarian to remind.")
+  })
+}
+
+type Fate = stays | disabled | enabled_again | moved | unplaced
+
+fn meet(office: TestClient, user_id: Str, fate: Fate, elsewhere: Text) {
+  if fate is :disabled | :enabled_again { office.send(Server.people.set_disabled(user_id, true)) }
+  match fate {
+    :enabled_again => office.send(Server.people.set_disabled(user_id, false))
+    :moved => office.send(Server.people.place(user_id, elsewhere))
+    :unplaced => office.send(Server.people.place(user_id, none))
+    :stays | :disabled => {}
+  }
+}
+
+test "a reminder is accepted exactly when someone then gets it" {
+  set_time_limit(2m)
+  play(() => {
+    office = open_office()
+    (alder, _) = (add_library(office, "Alder"), add_title(office, "Mind", 1))
+    (_, colleague_id) = invited("ann", library_id: alder.library_id)
+    elsewhere = office.send(Server.libraries.add("Birch"))
+    for id in [alder.user_id, colleague_id] { meet(office, id, each(Fate.all), elsewhere) }
+
+    since = checkpoint()
+    reply = office.post_call(Server.libraries.remind(alder.library_id))
+    wait(11m)
+    expect (reply.status() == 200) == (not since.outgoing_calls("MAIL").is_empty())
   })
 }
