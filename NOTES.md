@@ -65,7 +65,8 @@ Who may see and do what:
 - A request isn't a promise. It lapses while the title is covered or the library lacks it, and at the
   year's end. A library that declines isn't asked again that year, but may still promise.
 - Librarians are emailed when a year opens, a request is made or the coordinator reminds them. Each
-  letter waits ten minutes, and stands for all of its kind in that time.
+  letter waits ten minutes, and stands for all of its kind in that time. Nobody who is disabled gets
+  one, and a reminder is refused if it would reach nobody.
 - An answer to several titles is saved for all or for none. It skips those already discarded.
 - No two titles share a name or an ISSN, and no two libraries a name, ignoring case, spacing and
   invisible marks. If an earlier release listed two that read alike, an edit has to rename one.

@@ -25,6 +25,11 @@ Letters is jobs.Queue {
 // A letter waits this long, so that a run of requests is announced just once.
 const delay = 10m
 
+// Whether a letter to this library would reach anyone. Someone who is disabled stays placed.
+pub fn has_reader(db: State, tx: Tx, library_id: Str) -> Bool {
+  db.placed_at(library_id).any(user_id => tx.members.get(user_id)?.disabled == false)
+}
+
 // Sends a letter to each of a library's librarians.
 pub fn write_to(db: State, edit tx: Tx, library_id: Str, topic: Topic) {
   for user_id in db.placed_at(library_id) {

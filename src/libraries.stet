@@ -59,7 +59,7 @@ export mutation remind(staff: Staff, edit db: State, edit tx: Tx, id: Text) {
   }
 
   _ = years.check_is_open(db, db.year())
-  if db.placed_at(id).is_empty() { fail calls.invalid("{name} has no librarian to remind.") }
+  if not letters.has_reader(db, tx, id) { fail calls.invalid("{name} has no librarian to remind.") }
   letters.write_to(db, edit tx, id, :questionnaire)
 }
 
