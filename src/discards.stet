@@ -31,7 +31,22 @@ spec fn is_confirmed(db: State, user_id: Str, journal_id: Str) -> Bool {
     and saved.holdings.by_library.get(own) is some(:discarded(_, _))
 }
 
+// The row has the title's terms, keepers and notes as they are now.
+spec fn is_up_to_date(shown: Discard, db: State, user_id: Str) -> Bool {
+  id = shown.question.journal_id
+  db.placements.row(user_id) is some(own)
+    and db.journals.row(id) is some(saved)
+    and shown.question == answers.question_for(id, saved, own, db.year())
+    and shown.minimum == saved.holdings.minimum
+    and shown.keepers == changes.promisers(db.libraries, saved.holdings, db.year())
+    and shown.notes == db.note_count(id)
+}
+
 export query list(user: User, db: State) -> List<Discard> {
+  claim if succeeds {
+    every row in result { is_up_to_date(row, db, user.id) }
+  }
+
   // A title is shown as ready exactly when its discard would be accepted.
   claim if succeeds {
     every row in result {
@@ -89,14 +104,10 @@ export mutation confirm(edit db: State, edit tx: Tx, seen: Seen<Discard>) {
   spec user_id = (old tx).user_id
   spec shown = seen.value
   spec asked = shown.question.journal_id
-  spec own = was.placements.row(user_id) else ""
-  spec is_up_to_date = was.journals.row(asked) is some(row)
-    and shown.question == answers.question_for(asked, row, own, was.year())
-    and shown.stage is :cleared
-    and shown.minimum == row.holdings.minimum
-    and shown.keepers == changes.promisers(was.libraries, row.holdings, was.year())
-    and shown.notes == was.note_count(asked)
-  claim succeeds == (is_up_to_date and is_ready(was, user_id, asked))
+  claim succeeds
+    == (is_up_to_date(shown, was, user_id)
+      and shown.stage is :cleared
+      and is_ready(was, user_id, asked))
   claim db.journals.differs_only_at(was.journals, asked)
   claim if succeeds { is_confirmed(db, user_id, asked) }
 
