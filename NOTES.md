@@ -2,21 +2,38 @@
 
 ## Open questions
 
+The first four can each lose the last copy with no rule broken, so settle them before a release.
+
+- **May a library take back a mistaken promise?** Once a title has a discard, a new promise can be
+  locked as soon as it's made, though no discard relied on it. Say Alder is bound from 2027, and in
+  2028 Cedar presses Keep for a set that it lacks. Cedar can't undo that, and Alder may now discard.
+  Instead, a promise could stay free until a discard or a withdrawal has relied on it.
+- **What if a promised set is lost, as in a flood?** The brief allows no withdrawal below the
+  minimum, so for now the library can't say "Don't hold" until another has promised in its place.
+  Its promise goes on clearing other discards. It can leave a note, and the coordinator, who isn't
+  told, can raise the minimum. Instead, it could report the loss, and stop counting.
+- **What if a library leaves the consortium?** For now, one that has ever answered stays listed. It
+  can answer "Don't hold" wherever no discard relies on it. If it just goes, its promises still clear
+  discards that year, and it's still suggested, often first since it keeps so little. Instead, the
+  coordinator could mark it as gone.
+- **May a title's name or ISSN change once it has promises?** For now a coordinator may change them,
+  and the length, since forbidding it would make a slip permanent. The promises stand and nobody is
+  mailed, though the history shows each value before and after. So a promise of Mind can clear a
+  discard of Nature, and Mind can be listed afresh with nobody bound. Instead, the keepers could have
+  to promise again before the next discard.
 - **Does a promise outlive its year?** The brief says both that the questionnaire is yearly and that
   a discard keeps relying on promises. For now, only this year's promises clear a discard or free
   another library to withdraw. An older promise counts for neither, but still binds its library if
-  someone has discarded that title. There's no date on which that ends.
-- **What if a promised set is lost, as in a flood?** The brief allows no withdrawal below the
-  minimum, so for now the library can't say "Don't hold" until another has promised in its place.
-  It can leave a note, and the coordinator can raise the minimum to hold up further discards.
-- **What if a library leaves the consortium?** For now, one that has ever answered stays listed. It
-  can answer "Don't hold" wherever no discard relies on it.
+  someone has discarded that title, even in a later year and on others' promises. There's no date on
+  which that ends. Instead, only the promises that were relied on could bind.
 - **Are all sets of a title alike?** For now each is taken to be complete, and of the one shelf
   length that the coordinator gives.
-- **May a title's name or ISSN change once it has promises?** That could turn promises of one journal
-  into promises of another, but forbidding it would make a slip permanent after a discard. For now a
-  coordinator may change them, and the length. The promises stand and nobody is mailed, but the
-  history shows each value before and after.
+- **Should a library's new name show in old history?** For now it does, and the renaming isn't
+  recorded, but a discard's keepers keep their old names. So one history can say that Oak promised,
+  and that a discard relied on Alder. Instead, each entry could keep the name of its day.
+- **Is a request over once it's granted?** For now it comes back if the library withdraws that
+  promise. The coordinator then sees "Asked, and hasn't replied", and nobody is suggested in its
+  place until it declines or they stop asking. Instead, a withdrawal could count as declining.
 
 ## Rules that must always hold
 

@@ -18,17 +18,17 @@ That needs Node 22.15 or later. Open http://127.0.0.1:8081 and sign in as that c
 - Neither a title's standing promises nor its minimum falls below what a discard relied on.
 - A discard is never undone, and its title is never removed. Nor is a library that has answers. A coordinator can still edit the title's name, ISSN and length.
 - Each answer, discard and edit of a title gets an entry in its history. The entry has the true person, library and time, and the answer that was saved, the keepers that were relied on, or the name, ISSN, length and minimum before and after.
-- No entry is changed, or removed while its title is listed.
+- No entry is changed, or removed while its title is listed. But the screen shows an entry under its library's present name, and renaming a library isn't recorded.
 - Only a coordinator changes the titles, the minimums, the libraries, who is placed where, someone else's name, or the year, which never goes back. Only a coordinator makes or cancels a request, and no library edits another's.
 
 **Proved of what's accepted:**
 
-- An answer or a discard from an up-to-date screen is refused only when the rules say so, and is otherwise saved. A discard is refused unless its screen had the true keepers, minimum and number of notes. What else makes a screen out of date is only tested.
+- An answer or a discard from an up-to-date screen is refused only when the rules say so, and is otherwise saved. A discard is refused if its screen had the wrong keepers or minimum. What else makes a screen out of date, such as a new note, is only tested.
 - The check on a new minimum refuses it exactly when a discard relied on more. An accepted minimum is saved, and changes no answer. The form's other refusals are only tested.
 
 **Proved of what the screens are sent:**
 
-- A discard is "Ready" exactly when confirming it would be accepted, and "Discarded" only once it's confirmed.
+- A discard is "Ready" exactly when confirming it would be accepted, and "Discarded" only once it's confirmed. Its keepers are the libraries that have promised this year.
 - The questionnaire and a title's screen lock a promise exactly when withdrawing it would be refused. They show a library as held over exactly when its earlier promise binds.
 - Every title is in the list of titles, and in the overview's counts. It's covered exactly when this year's promises reach its minimum, and has no keeper exactly when nobody has promised this year or is bound. Those that the overview names have no keeper, but which of them it names is only tested.
 - A library's commitment, under Libraries and Whom to ask, is the length of this year's promises and of earlier ones that still bind.
@@ -40,6 +40,8 @@ That needs Node 22.15 or later. Open http://127.0.0.1:8081 and sign in as that c
 
 - Each title that falls short has a row of advice, and a library's load "if it agrees to all" adds up its requests and suggestions in all those rows. Searching, sorting and paging them are only tested.
 - The planner takes the titles in turn, and gives each to the holders that are then lightest. The order of the turns is only tested, and the result isn't claimed to be the most even one.
+
+The proofs are about promises, and not shelves. A promise still counts if it was a slip, its set is lost or its library has left, and NOTES.md asks what to do about each.
 
 The proofs take Stet's store and sign-in on trust. They don't rule out a panic, which ends that request and saves nothing. Nor do they vouch for the entries that an earlier release saved, which have no ISSN or length.
 
