@@ -2,61 +2,43 @@
 
 ## Open questions
 
-The first four can each lose the last copy with no rule broken, so settle them before a release.
-
-- **May a library take back a mistaken promise?** Once a title has a discard, a new promise can be
-  locked as soon as it's made, though no discard relied on it. Say Alder is bound from 2027, and in
-  2028 Cedar presses Keep for a set that it lacks. Cedar can't undo that, and Alder may now discard.
-  Instead, a promise could stay free until a discard or a withdrawal has relied on it.
-- **What if a promised set is lost, as in a flood?** The brief allows no withdrawal below the
-  minimum, so for now the library can't say "Don't hold" until another has promised in its place.
-  Its promise goes on clearing other discards. It can leave a note, and the coordinator, who isn't
-  told, can raise the minimum. Instead, it could report the loss, and stop counting.
-- **What if a library leaves the consortium?** For now, one that has ever answered stays listed. It
-  can answer "Don't hold" wherever no discard relies on it. If it just goes, its promises still clear
-  discards that year, and it's still suggested, often first since it keeps so little. Instead, the
-  coordinator could mark it as gone.
-- **May a title's name or ISSN change once it has promises?** For now a coordinator may change them,
-  and the length, since forbidding it would make a slip permanent. The promises stand and nobody is
-  mailed, though the history shows each value before and after. So a promise of Mind can clear a
-  discard of Nature, and Mind can be listed afresh with nobody bound. Instead, the keepers could have
-  to promise again before the next discard.
-- **Does a promise outlive its year?** The brief says both that the questionnaire is yearly and that
-  a discard keeps relying on promises. For now, only this year's promises clear a discard or free
-  another library to withdraw. An older promise counts for neither, but still binds its library if
-  someone has discarded that title, even in a later year and on others' promises. There's no date on
-  which that ends. Instead, only the promises that were relied on could bind.
-- **Are all sets of a title alike?** For now each is taken to be complete, and of the one shelf
-  length that the coordinator gives.
-- **Should a library's new name show in old history?** For now it does, and the renaming isn't
-  recorded, but a discard's keepers keep their old names. So one history can say that Oak promised,
-  and that a discard relied on Alder. Instead, each entry could keep the name of its day.
-- **Is a request over once it's granted?** For now it comes back if the library withdraws that
-  promise. The coordinator then sees "Asked, and hasn't replied", and nobody is suggested in its
-  place until it declines or they stop asking. Instead, a withdrawal could count as declining.
+- **Can a set be reported missing if it was only promised in an earlier year?** For now it can,
+  whether or not that promise binds today, since it could bind tomorrow.
+- **Should "Don't hold" be open to a library whose set is missing for good?** For now only "Found it"
+  ends a report, so a set that was never held reads "missing" from then on.
+- **May the librarians of a library that has left still look in?** For now they read all that they
+  did, can write notes and get their account's own mail, until a coordinator unplaces or disables them.
 
 ## Rules that must always hold
 
-1. A discard is cleared only when enough other libraries have promised this year to keep the title.
-   Enough is the title's minimum. Its own library has to have wished, this year, to discard it.
-2. Silence is never a promise. Only a library's own librarians answer for it, and an answer counts
-   only for the year in which it was given.
-3. Once someone has discarded a title, no library takes back its promise unless enough others have
-   promised this year, even when two act at the same moment. Answering "Don't hold" is taking it
-   back too.
+A promise *counts* if it was made this year, since the title was last renamed, by a library that
+hasn't left and whose set isn't missing. It *stands* until it's withdrawn, whether or not it counts.
+
+1. A discard is cleared only when enough other libraries' promises count. Enough is the title's
+   minimum. Its own library has to have wished to discard it, this year and since it was last renamed.
+2. Silence is never a promise. Only a library's own librarians answer for it or report its sets, and
+   an answer counts only for the year in which it was given.
+3. Once someone has discarded a title, no library takes back its promise unless enough others'
+   promises count, even when two act at the same moment. Answering "Don't hold" is taking it back
+   too. Reporting the set missing isn't, and nor is leaving.
 4. A title always has at least as many standing promises as any of its discards relied on, and its
    minimum is never lowered below that.
 5. A confirmed discard is final. That library never again counts as keeping the title, and the title
    can't be removed from the list.
-6. A title's history is never rewritten. It has a true entry for each answer, each discard, and each
-   change to the title's name, ISSN, length or minimum.
+6. A title's history is never rewritten. It has a true entry for each answer, each discard, each
+   report of a missing set and its finding, and each change to the title's name, ISSN, length or
+   minimum.
+7. No report, departure or renaming frees a bound library to discard.
+8. Only a coordinator marks a library as having left, or undoes that. Meanwhile it can't answer,
+   discard or report.
 
 Who may see and do what:
 
 - **A visitor** can sign in or create an account, and sees nothing else.
 - **A newcomer** sees nothing of the consortium until a coordinator places them at a library.
 - **A librarian** sees the titles, every library's answers and commitments, and each title's
-  history and notes. They answer, discard, decline and write notes for their own library alone.
+  history and notes. They answer, discard, report, decline and write notes for their own library
+  alone.
 - **A coordinator** sees all that too. Only coordinators list titles and libraries, set minimums,
   open a year, manage people, see whom to ask, and ask. A coordinator answers for a library only if
   they're placed at it. They may place themselves, and the history names them.
@@ -70,24 +52,57 @@ Who may see and do what:
 - The due date is a request, so late answers and discards still count. It can't be set before today,
   in UTC.
 - Until someone has discarded a title, any promise of it can be withdrawn.
-- An answer, a discard or a reply to a request is refused if the title's name, ISSN or length, the
-  year, or the library's answer has changed since it was shown. So is a discard if the title's
-  keepers, minimum or notes have, and a title's removal if it has any new answer, note or edit.
-- A title has "no keeper" if nobody has promised this year and nobody is bound by an earlier promise.
+- Any promise of a discarded title can bind, with no end date, even one that no discard relied on.
+- All sets of a title are taken to be complete, and of one length.
+- Old history shows a library's present name, but a discard's keepers keep the names that they had.
+- An answer, a report, a discard or a reply to a request is refused if the title's name, ISSN or
+  length, the year, or the library's answer has changed since it was shown. So is a discard if the
+  title's keepers, minimum or notes have, and a title's removal if it has any new answer, note or edit.
+- A title has "no keeper" if no promise counts and nobody is bound by an earlier one. A missing set or
+  a library that has left is in no coverage or commitment, so even a discarded title can have none.
 - A minimum can be raised above what's promised, and lowered again as far as its discards allow.
 - A library's commitment is the length of this year's promises, and of earlier ones that still bind.
 - A library is only suggested if its latest answer says that it has the set. One that's already bound
   comes first, and then the lightest, counting its open requests and the other suggestions. One that
   has never answered about the title can be asked by hand.
-- A request isn't a promise. It lapses while the title is covered or the library lacks it, and at the
-  year's end. A library that declines isn't asked again that year, but may still promise.
+- A request isn't a promise. It lapses while the title is covered, the library lacks it or has left,
+  or its set is missing, and at the year's end. A library that declines isn't asked again that year,
+  but may still promise.
 - Librarians are emailed when a year opens, a request is made or the coordinator reminds them. Each
   letter waits ten minutes, and stands for all of its kind in that time. Nobody who is disabled gets
   one, and a reminder is refused if it would reach nobody.
-- An answer to several titles is saved for all or for none. It skips those already discarded.
+- An answer to several titles is saved for all or for none. It skips those discarded or missing.
 - No two titles share a name or an ISSN, and no two libraries a name, ignoring case, spacing and
   invisible marks. If an earlier release listed two that read alike, an edit has to rename one.
 - An import skips titles that are already listed, and adds nothing if any line is wrong. The page
   takes a UTF-8 file of up to 1 MB.
 - Removing a title removes its answers, requests, notes and history. A library can be removed only if
   it has no answers and no people. Its notes stay, as those of "A former library".
+
+Missing sets:
+
+- A librarian can report a set that their library has promised, with a reason, even while it's bound.
+  Everyone in the consortium can read the reason in the history.
+- The report lasts across years. Meanwhile the title needs and takes no answer from that library,
+  which isn't suggested or asked for it. "Found it" ends the report, and is a promise for this year.
+- Every coordinator is emailed. One letter stands for a library's reports of ten minutes, and names
+  the sets that it's then missing.
+
+Libraries that leave:
+
+- The coordinator is first told how many covered titles would fall short, and is asked again if that
+  number has changed. The list of libraries shows who marked it, and when.
+- It gets no letters, even those that were already waiting. It isn't suggested or asked, can't decline,
+  and isn't counted as silent or in "Libraries finished".
+- Screens and the download say "left" for each of its sets, even a missing one, unless it's discarded.
+- Undoing the mark brings back its answers, reports and requests, as they would be had it stayed.
+
+Renamed titles:
+
+- Any change to a name or an ISSN is a renaming, unless it's only of case, spacing or invisible marks.
+  So is adding or dropping an ISSN. The form warns of it. Edits that an earlier release saved aren't.
+- This year's answers then count as an earlier year's, even if the name is changed back. Their
+  libraries are emailed and have to answer again, unless they've left or their set is missing.
+- Requests and refusals outlast a renaming. One that was granted is open again until it's answered.
+- A confirmed discard shows the name and ISSN that it was confirmed under, on every screen and in the
+  download.
