@@ -50,6 +50,21 @@ test "the holder with the least shelf is suggested, and then the next if it decl
   })
 }
 
+test "a library that withdraws the promise that it was asked for has declined" with test_tabs {
+  play(() => {
+    office = open_office()
+    ((alder, birch, _), mind) = (three_libraries(office), add_title(office, "Mind", 1, length: 2))
+    for library in [copy alder, birch] { library.answer(mind, :wish_to_discard) }
+    ask_to_keep(office, alder, mind)
+    alder.answer(mind, :keep)
+    alder.answer(mind, :wish_to_discard)
+    expect office.open_tab("/shortfalls").texts(css(".prospect")) == [
+      "Alder Declined: Withdrew its promise",
+      "Birch Keeps 0.00 m, or 2.00 m if it agrees to all Ask",
+    ]
+  })
+}
+
 test "the coordinator can ask a library that isn't suggested, and stop asking" with test_tabs {
   play(() => {
     office = open_office()
