@@ -81,6 +81,8 @@ fn ModelTitle.apply(edit self, step: Step, library: Int, year: Int) -> Bool {
     :answer(choice) => {
       if set.relied_on > 0 or (choice != :keep and @is_bound(set, year)) { return false }
       if set.choice != choice or set.year != year { @entries += 1 }
+      is_withdrawal = choice != :keep and @position(set, year) is :promised
+      if is_withdrawal and set.asking is :asked { set.asking = :declined }
       set = ModelSet { ..set, choice, year }
     }
     :confirm => {

@@ -2,6 +2,7 @@ import test_tabs { css }
 import server/scenarios { TestClient, anonymous }
 import server/two_worlds
 import ./catalog
+import ./holdings { Choice }
 import ./main { play }
 import ./scenes { Librarian, add_title, open_2028, open_office, three_libraries }
 
@@ -43,6 +44,25 @@ test "a request isn't a promise, and stays until it's settled or no longer neede
     }
 
     expect asked_of(alder).is_empty()
+  })
+}
+
+test "a request that was ever granted isn't awaited again, whatever is answered next" {
+  set_time_limit(2m)
+  play(() => {
+    office = open_office()
+    ((alder, _, _), ids) =
+      (three_libraries(office), ["Isis", "Mind"].map(title => add_title(office, title, 1)))
+    for id in ids { ask_to_keep(office, alder, id) }
+
+    var was_granted = false
+    for _ in 0..3 {
+      choice = each(Choice.all)
+      questions = ids.map(id => alder.row(id).question)
+      alder.client.send(Server.answers.give(Seen.of(questions), choice))
+      was_granted = was_granted or choice is :keep
+      expect asked_of(alder).size == if was_granted or choice is :not_held { 0 } else { 2 }
+    }
   })
 }
 
