@@ -67,7 +67,7 @@ Who may see and do what:
   has never answered about the title can be asked by hand.
 - A request isn't a promise. It lapses while the title is covered, the library lacks it or has left,
   or its set is missing, and at the year's end. A library that declines isn't asked again that year,
-  but may still promise.
+  but may still promise. Withdrawing a promise that granted a request is declining it.
 - Librarians are emailed when a year opens, a request is made or the coordinator reminds them. Each
   letter waits ten minutes, and stands for all of its kind in that time. Nobody who is disabled gets
   one, and a reminder is refused if it would reach nobody.

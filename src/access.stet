@@ -35,6 +35,11 @@ pub fn coordinator(db: State, staff: Staff) -> Viewer {
   found
 }
 
+// Sees only what the user's own library may. This is for a change or a letter, which has no `User`.
+pub fn librarian(db: State, user_id: Str) -> Viewer {
+  Viewer { library_id: db.placements.get(user_id), is_coordinator: false }
+}
+
 // Returns the id of the one library that this user may answer for.
 pub fn own_library(db: State, user_id: Str) -> Text {
   db.placements.get(user_id)

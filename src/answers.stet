@@ -8,6 +8,7 @@ import ./coverage { Coverage, EarlierAnswer, Position }
 import ./history
 import ./holdings { Choice, Refusal }
 import ./journal { Journal, Meters }
+import ./requests
 import ./state { State }
 import ./years
 
@@ -124,13 +125,17 @@ export mutation give(edit db: State, edit tx: Tx, seen: Seen<List<Question>>, ch
     invariant every other: Text { is_untouched_or_recorded(old db, db, other, own, choice) }
 
     var saved = access.title_to_change(db, id)
-    if saved.holdings.choice_in(library_id, year) == choice { continue }
+    replaced = saved.holdings.choice_in(library_id, year)
+    if replaced == choice { continue }
     saved.holdings.answer(library_id, choice, year) catch refusal {
       fail calls.invalid("“{saved.title}”: {explain(refusal)} Nothing was saved.")
     }
 
     db.journals.put(id, saved)
     history.record(edit db, edit tx, id, library_id, :answered(choice, year))
+    if replaced == :keep {
+      requests.note_withdrawal(edit db, tx.user_id, library_id, id)
+    }
   }
 }
 

@@ -85,3 +85,11 @@ export mutation decline(
 
   db.requests.put((library_id, id), Private(library_id, Request { ..request, declined: reason }))
 }
+
+// A library isn't asked while it's promising, so any request that's on file was granted.
+pub fn note_withdrawal(edit db: State, user_id: Str, library_id: Str, id: Str) {
+  request = access.request(db, access.librarian(db, user_id), library_id, id) else return
+  if request.declined is not none { return }
+  declined = Request { ..request, declined: "Withdrew its promise" }
+  db.requests.put((library_id, id), Private(library_id, declined))
+}
