@@ -2,7 +2,7 @@ import test_tabs { css }
 import server/scenarios { Checkpoint, TestClient, checkpoint, kill, last_as_reply, start, wait }
 import ./main { play }
 import ./people { invited }
-import ./requests { ask_to_keep }
+import ./requests { Ask, ask_to_keep }
 import ./scenes { add_library, add_title, open_2028, open_office, three_libraries }
 import ./libraries
 
@@ -24,6 +24,23 @@ test "a run of requests brings one letter to that library, even after a restart"
     start([])
     expect letter_counts(since) == [1, 0, 0]
     expect last_as_reply(since.outgoing_calls("MAIL alder")).contains("has asked Alder to keep")
+  })
+}
+
+fn stop_asking(office: TestClient, library_id: Str, journal_id: Str) {
+  office.send(Server.requests.cancel(2027, Ask { journal_id, library_id }))
+}
+
+test "a request that's canceled brings no letter, unless another is still open" {
+  play(() => {
+    office = open_office()
+    ((_, birch, _), mind) = (three_libraries(office), add_title(office, "Mind", 1))
+    (since, has_another) = (checkpoint(), each(false, true))
+    ask_to_keep(office, birch, mind)
+    if has_another { ask_to_keep(office, birch, add_title(office, "Isis", 1)) }
+    wait(1m)
+    stop_asking(office, birch.library_id, mind)
+    expect letter_counts(since) == [0, Int(has_another), 0]
   })
 }
 
