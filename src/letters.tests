@@ -2,7 +2,7 @@ import test_tabs { css }
 import server/scenarios { Checkpoint, TestClient, checkpoint, kill, last_as_reply, start, wait }
 import ./main { play }
 import ./people { invited }
-import ./requests { Ask, ask_to_keep }
+import ./requests { Ending, ask_to_keep, end_request }
 import ./scenes { add_library, add_title, open_2028, open_office, three_libraries }
 import ./libraries
 
@@ -27,20 +27,53 @@ test "a run of requests brings one letter to that library, even after a restart"
   })
 }
 
-fn stop_asking(office: TestClient, library_id: Str, journal_id: Str) {
-  office.send(Server.requests.cancel(2027, Ask { journal_id, library_id }))
-}
-
 test "a request that's canceled brings no letter, unless another is still open" {
   play(() => {
     office = open_office()
-    ((_, birch, _), mind) = (three_libraries(office), add_title(office, "Mind", 1))
+    ((alder, birch, _), mind) = (three_libraries(office), add_title(office, "Mind", 1))
     (since, has_another) = (checkpoint(), each(false, true))
     ask_to_keep(office, birch, mind)
     if has_another { ask_to_keep(office, birch, add_title(office, "Isis", 1)) }
     wait(1m)
-    stop_asking(office, birch.library_id, mind)
+    end_request(office, birch, alder, mind, :canceled)
     expect letter_counts(since) == [0, Int(has_another), 0]
+  })
+}
+
+fn request_letters(since: Checkpoint) -> Int {
+  wait(11m)
+  since.outgoing_calls("MAIL").count(letter => letter.contains("has asked Alder"))
+}
+
+test "a request's letter goes exactly when the library then has a request to reply to" {
+  set_time_limit(2m)
+  play(() => {
+    office = open_office()
+    (alder, birch, _) = three_libraries(office)
+    (since, ids) = (checkpoint(), ["Isis", "Mind"].map(title => add_title(office, title, 1)))
+    for id in ids { ask_to_keep(office, alder, id) }
+
+    (ending, ended) = (each(Ending.all), each(1, 2))
+    if ending is :year_closed and ended == 2 { return }
+    for id in ids[..ended] { end_request(office, alder, birch, id, ending) }
+    has_request = not requests.asked_of(alder).is_empty()
+    expect request_letters(since) == Int(has_request)
+  })
+}
+
+test "a request is announced even if it's made just as an earlier letter is dropped" {
+  set_time_limit(2m)
+  play(() => {
+    office = open_office()
+    ((alder, birch, _), mind) = (three_libraries(office), add_title(office, "Mind", 1))
+    since = checkpoint()
+    ask_to_keep(office, alder, mind)
+    end_request(office, alder, birch, mind, :canceled)
+    wait(10m + 500ms * each(-4..=4))
+    scenarios.set_disk_fault(:slow(1s))
+    ask_to_keep(office, alder, mind)
+    scenarios.set_disk_fault(:ok)
+    expect request_letters(since) > 0
   })
 }
 

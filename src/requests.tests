@@ -20,7 +20,24 @@ pub fn asked_of(library: Librarian) -> List<Text> {
   library.client.send(Server.requests.ours()).map(row => row.question.title)
 }
 
-type Ending = agreed | declined | canceled | covered | removed | year_closed
+pub type Ending = agreed | declined | lacked | withdrawn | canceled | covered | removed | year_closed
+
+// Ends the request that's been made of `asked`.
+pub fn end_request(office: TestClient, asked: Librarian, other: Librarian, id: Str, how: Ending) {
+  match how {
+    :agreed => asked.answer(id, :keep)
+    :declined => asked.client.send(declining(asked, id, "No room"))
+    :lacked => asked.answer(id, :not_held)
+    :withdrawn => for choice in [Choice.keep, :wish_to_discard] { asked.answer(id, choice) }
+    :canceled => office.send(Server.requests.cancel(2027, Ask {
+      journal_id: id,
+      library_id: asked.library_id,
+    }))
+    :covered => other.answer(id, :keep)
+    :removed => office.send(Server.catalog.remove(Seen.of(office.send(Server.catalog.listing(id)))))
+    :year_closed => open_2028(office)
+  }
+}
 
 test "a request isn't a promise, and stays until it's settled or no longer needed" {
   play(() => {
@@ -30,19 +47,7 @@ test "a request isn't a promise, and stays until it's settled or no longer neede
     expect asked_of(alder) == ["Mind"] and asked_of(birch).is_empty()
     expect cedar.discard(mind) fails e and e.message.contains("too few")
 
-    match each(Ending.all) {
-      :agreed => alder.answer(mind, :keep)
-      :declined => alder.client.send(declining(alder, mind, "No room"))
-      :canceled => office.send(Server.requests.cancel(2027, Ask {
-        journal_id: mind,
-        library_id: alder.library_id,
-      }))
-      :covered => birch.answer(mind, :keep)
-      :removed =>
-        office.send(Server.catalog.remove(Seen.of(office.send(Server.catalog.listing(mind)))))
-      :year_closed => open_2028(office)
-    }
-
+    end_request(office, alder, birch, mind, each(Ending.all))
     expect asked_of(alder).is_empty()
   })
 }
