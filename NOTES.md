@@ -70,7 +70,8 @@ Who may see and do what:
   but may still promise. Withdrawing a promise that granted a request is declining it.
 - Librarians are emailed when a year opens, a request is made or the coordinator reminds them. Each
   letter waits ten minutes, and stands for all of its kind in that time. Nobody who is disabled gets
-  one, and a reminder is refused if it would reach nobody.
+  one, and a reminder is refused if it would reach nobody. A request's letter only goes if the
+  library then has an open request.
 - An answer to several titles is saved for all or for none. It skips those discarded or missing.
 - No two titles share a name or an ISSN, and no two libraries a name, ignoring case, spacing and
   invisible marks. If an earlier release listed two that read alike, an edit has to rename one.

@@ -5,8 +5,10 @@ import smtp
 import server/backend { Tx }
 import server/jobs
 import server/mail
+import ./access
 import ./account_mail
 import ./mail_settings { Mailer }
+import ./requests
 import ./state { database, State }
 
 pub type Topic = questionnaire | request
@@ -33,12 +35,14 @@ pub fn has_reader(db: State, tx: Tx, library_id: Str) -> Bool {
 // Sends a letter to each of a library's librarians.
 pub fn write_to(db: State, edit tx: Tx, library_id: Str, topic: Topic) {
   for user_id in db.placed_at(library_id) {
-    owner: Text = "{user_id}/{library_id}/{topic.name}"
-    if Letters {}.count_for(tx, owner) == 0 {
-      Letters {}.add(edit tx, owner, Letter { user_id, library_id, topic })
+    letter = Letter { user_id, library_id, topic }
+    if Letters {}.count_for(tx, letter.owner()) == 0 {
+      Letters {}.add(edit tx, letter.owner(), letter)
     }
   }
 }
+
+fn Letter.owner(self) -> Text { "{@user_id}/{@library_id}/{@topic.name}" }
 
 // Runs until the server stops.
 pub fn send_all() {
@@ -51,17 +55,17 @@ fn send(mailer: Mailer, site_url: Href, job: jobs.Job<Letter>) {
   if time_left > 0s { fail jobs.again_in(time_left) }
 
   Letter { user_id, library_id, topic } = job.value
+  text = body(database.state(), job.value) else return
   member = database.members().get(user_id) else return
   if member.disabled or database.state().placements.get(user_id) != library_id { return }
 
   address =
     smtp.Address.parse_international(member.name) else fail jobs.give_up(error.other("bad address"))
-  library = database.state().library_name(library_id)
   message = smtp.Mail {
     sender: smtp.Mailbox { name: "Who Keeps the Last Copy", address: mailer.sender },
     to: [smtp.Mailbox { name: "", address }],
     subject: subject(topic),
-    text: "{body(topic, library)}\n\n{site_url}\n",
+    text: "{text}\n\n{site_url}\n",
   }
 
   with mail.Transport = mailer.relay { jobs.require_sent(mail.try_send("", message)) }
@@ -72,9 +76,15 @@ table subject(topic: Topic) -> Str {
   :request       => "Could you keep a journal for the consortium?"
 }
 
-fn body(topic: Topic, library: Str) -> Text {
-  match topic {
+// Returns none if there's no longer anything to say.
+fn body(db: State, letter: Letter) -> Text? {
+  library = db.library_name(letter.library_id)
+  match letter.topic {
     :questionnaire => "This year's questionnaire is waiting for answers from {library}."
-    :request => "The coordinator has asked {library} to keep one or more titles that fall short."
+    :request => {
+      reader = access.librarian(db, letter.user_id)
+      if requests.open_to(db, reader, letter.library_id).is_empty() { return none }
+      "The coordinator has asked {library} to keep one or more titles that fall short."
+    }
   }
 }

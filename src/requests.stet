@@ -2,10 +2,11 @@
 import calls { Seen }
 import server/backend { Staff, Tx, User }
 import server/private_rows { Private }
-import ./access
+import ./access { Viewer }
 import ./answers { Question }
 import ./coverage
 import ./holdings { Holdings }
+import ./journal { Journal }
 import ./letters
 import ./state { Request, State }
 import ./years
@@ -58,10 +59,15 @@ export query ours(user: User, db: State) -> List<answers.Row> {
   viewer = access.viewer(db, user)
   library_id = viewer.library_id else return []
   (library_ids, year) = (access.library_ids(db, viewer), db.year())
-  access.requests_to(db, viewer, library_id)
-    .map(id => (Text(id), access.title(db, viewer, id)))
-    .filter(((_, saved)) => is_worth_asking(saved.holdings, library_id, year))
+  open_to(db, viewer, library_id)
     .map(((id, saved)) => answers.row_for(id, saved, library_id, library_ids, year))
+}
+
+// Returns the titles whose requests are still open, each with its id.
+pub fn open_to(db: State, viewer: Viewer, library_id: Str) -> List<(Text, Journal)> {
+  access.requests_to(db, viewer, library_id)
+    .map(id => (Text(id), access.title(db, viewer, id) catch _ { panic("that title is listed") }))
+    .filter(((_, saved)) => is_worth_asking(saved.holdings, library_id, db.year()))
 }
 
 export mutation decline(

@@ -20,7 +20,15 @@ pub fn asked_of(library: Librarian) -> List<Text> {
   library.client.send(Server.requests.ours()).map(row => row.question.title)
 }
 
-pub type Ending = agreed | declined | lacked | withdrawn | canceled | covered | removed | year_closed
+pub type Ending =
+  | agreed
+  | declined
+  | lacked
+  | withdrawn
+  | canceled
+  | covered
+  | removed
+  | year_closed
 
 // Ends the request that's been made of `asked`.
 pub fn end_request(office: TestClient, asked: Librarian, other: Librarian, id: Str, how: Ending) {
