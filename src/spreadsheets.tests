@@ -31,6 +31,28 @@ test "a title isn't listed again for a doubled or no-break space" {
   })
 }
 
+const headings = "Title,ISSN,Meters,Copies"
+
+test "a second journal of the same name is a wrong line, unless it has no ISSN" {
+  play(() => {
+    (office, first) = (open_office(), "{headings}\nBulletin,0007-4977,1,1")
+    expect office.send(Server.spreadsheets.import_titles("{first}\nBulletin,0036-8075,2,2")) fails e
+      and e.message.contains("line 3")
+      and e.message.contains("add its place or years")
+    expect office.send(Server.titles.list()).is_empty()
+    expect office.send(Server.spreadsheets.import_titles("{first}\nBulletin,,2,2"))
+      == Imported { added: 1, skipped: ["Bulletin"] }
+  })
+}
+
+test "0000-0000 is no ISSN, so two titles can have it" {
+  play(() => {
+    (office, sheet) = (open_office(), "{headings}\nAnnals,0000-0000,1,1\nGazette,0000-0000,2,2")
+    expect office.send(Server.spreadsheets.import_titles(sheet)) == Imported { added: 2 }
+    expect office.send(Server.titles.list()).map(row => row.issn) == [none, none]
+  })
+}
+
 test "the coordinator imports a file, and is told what was already listed" with test_tabs {
   play(() => {
     office = open_office()
