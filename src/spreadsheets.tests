@@ -1,5 +1,6 @@
 import test_tabs { css }
 import server/scenarios
+import ./catalog
 import ./main { play }
 import ./scenes { add_title, open_office, three_libraries }
 import ./titles
@@ -50,6 +51,41 @@ test "0000-0000 is no ISSN, so two titles can have it" {
     (office, sheet) = (open_office(), "{headings}\nAnnals,0000-0000,1,1\nGazette,0000-0000,2,2")
     expect office.send(Server.spreadsheets.import_titles(sheet)) == Imported { added: 2 }
     expect office.send(Server.titles.list()).map(row => row.issn) == [none, none]
+  })
+}
+
+table Number | typed: Str  | means: Str {
+  blank      | ""          | ""
+  zeros      | "00000000"  | ""
+  first      | "0007-4977" | "0007-4977"
+  again      | "00074977"  | "0007-4977"
+  second     | "0036-8075" | "0036-8075"
+}
+
+test "a line is skipped only if nothing shows that it's another journal" {
+  set_time_limit(3m)
+  play(() => {
+    office = open_office()
+    (listed, given, name) = (each(Number.all), each(Number.all), each("BULLETIN", "Gazette"))
+    var sheet: Text = "{headings}\n"
+    if each(true, false) {
+      sheet.add("Bulletin,{listed.typed},1,1")
+    } else {
+      details = Details { title: "Bulletin", issn: Issn.of(listed.typed), length: 1 }
+      _ = office.send(Server.catalog.add(details))
+    }
+
+    importing = Server.spreadsheets.import_titles("{sheet}\n\n{name},{given.typed},2,2")
+    are_numbered = listed.means != "" and given.means != ""
+    if name == "BULLETIN" and are_numbered and listed.means != given.means {
+      expect office.send(importing) fails e and e.message.contains("line 4")
+      return
+    }
+
+    is_same = name == "BULLETIN" or (are_numbered and listed.means == given.means)
+    expect office.send(importing).skipped.size == Int(is_same)
+    expect office.send(Server.titles.list()).map(row => row.issn else "").join("|")
+      == if is_same { listed.means } else { "{listed.means}|{given.means}" }
   })
 }
 
