@@ -75,8 +75,10 @@ Who may see and do what:
 - An answer to several titles is saved for all or for none. It skips those discarded or missing.
 - No two titles share a name or an ISSN, and no two libraries a name, ignoring case, spacing and
   invisible marks. If an earlier release listed two that read alike, an edit has to rename one.
-- An import skips titles that are already listed, and adds nothing if any line is wrong. The page
-  takes a UTF-8 file of up to 1 MB.
+- An import skips titles that are already listed, and adds nothing if any line is wrong. A line is
+  wrong if its name is listed, or comes earlier in the sheet, with a different ISSN. The page takes a
+  UTF-8 file of up to 1 MB.
+- 0000-0000 means no ISSN, in a sheet or the form. If an earlier release saved it, an edit drops it.
 - Removing a title removes its answers, requests, notes and history. A library can be removed only if
   it has no answers and no people. Its notes stay, as those of "A former library".
 

@@ -14,6 +14,13 @@ pub fn normalize(typed: Str) -> Text? {
   if total % 11 == 0 { "{digits[..4]}-{digits[4..]}" } else { none }
 }
 
+// Returns none for the zeros that catalogs give a journal with no ISSN, which earlier releases
+// saved.
+pub fn identifying(typed: Text?) -> Text? {
+  number = try normalize(try typed)
+  if number == "0000-0000" { none } else { number }
+}
+
 expect normalize(each("0028-0836", " 00280836 ")) == "0028-0836"
 expect normalize("0003-066x") == "0003-066X"
 expect normalize(each("0028-0837", "0082-0836", "X028-0836", "0028-083", "éééé", "")) is none

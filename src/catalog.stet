@@ -102,18 +102,26 @@ fn Details.journal(self, take held: Holdings) -> Journal {
   Journal { title, issn: @usual_issn(), length: @length, holdings: held }
 }
 
-fn Details.usual_issn(self) -> Issn? { Issn.of(try issn.normalize(try @issn)) }
+fn Details.usual_issn(self) -> Issn? { Issn.of(try issn.identifying(@issn)) }
 
 pub fn is_listed(db: State, details: Details) -> Bool { clash(db, "", details) is not none }
+
+// Whether the title is listed, but its ISSN shows that this is another journal.
+pub fn is_namesake(db: State, details: Details) -> Bool {
+  number = issn.identifying(details.issn) else return false
+  listed = db.journals.all_with_key(it => it.reads_as, naming.key(details.title)).values()
+  numbers = listed.filter_map(other => issn.identifying(other.issn))
+  not numbers.is_empty() and not numbers.has(number)
+}
+
+pub const name_is_taken =
+  "That title is already listed. If this is another journal, add its place or years."
 
 // Says why these details can't be saved under `id`, if another journal has their title or ISSN.
 fn clash(db: State, id: Str, details: Details) -> calls.CallError? {
   namesakes = db.journals.all_with_key(it => it.reads_as, naming.key(details.title)).keys()
   if namesakes.any(other_id => other_id != id) {
-    return calls.invalid(
-      "That title is already listed. If this is another journal, add its place or years.",
-      field: "title",
-    )
+    return calls.invalid(name_is_taken, field: "title")
   }
 
   (other_id, other) = try db.journals.find(it => it.issn, try details.usual_issn())

@@ -32,7 +32,7 @@ export mutation import_titles(_: Staff, edit db: State, edit tx: Tx, sheet: Text
   if lines.is_empty() { fail calls.invalid("That file has no titles in it.") }
 
   var imported = Imported {}
-  for Line { title, issn, meters, copies } in lines {
+  for (number, Line { title, issn, meters, copies }) in lines {
     // An import only adds titles, each with an entry in the history and no answers.
     invariant every id: Text {
       identical(db.journals.row(id), (old db).journals.row(id))
@@ -55,6 +55,10 @@ export mutation import_titles(_: Staff, edit db: State, edit tx: Tx, sheet: Text
 
     details = Details { title, issn, length: meters, minimum: copies }
     if catalog.is_listed(db, details) {
+      if catalog.is_namesake(db, details) {
+        fail calls.invalid("Nothing was imported. See line {number}: {catalog.name_is_taken}")
+      }
+
       imported.skipped.push(title)
     } else {
       _ = catalog.insert(edit db, edit tx, details)
@@ -65,24 +69,27 @@ export mutation import_titles(_: Staff, edit db: State, edit tx: Tx, sheet: Text
   imported
 }
 
-fn read_lines(sheet: Str) -> List<Line> {
+// Returns each with its number.
+fn read_lines(sheet: Str) -> List<(Int, Line)> {
   separator = csv.guess_separator(sheet)
   repaired = csv.repair(sheet, separator)
   var reader = csv.named_reader(repaired, separator)
   reader.rename_columns(name => name.trim().lower_ascii())
 
-  var lines = List<Line>()
+  var lines = List<(Int, Line)>()
   while reader.next() {
     if reader.row.all(cell => cell.is_blank()) { continue }
 
     // A spreadsheet separates its cells with semicolons where people write a decimal comma.
     has_decimal_comma = separator == ';' and (reader.get("meters") else "").has(',')
-    lines.push(reader.decode<Line>(csv.RecordOptions {
+    line = reader.decode<Line>(csv.RecordOptions {
       allow_missing: ["issn"],
       trim_cells: true,
       unescape_formulas: true,
       decimal_mark: if has_decimal_comma { :comma } else { :point },
-    }))
+    })
+
+    lines.push((reader.line, line))
   }
 
   lines

@@ -9,7 +9,7 @@ with scenarios
 
 test "a sheet may have semicolons, decimal commas, blank rows and other columns" {
   expect read_lines("Copies; TITLE ;Shelfmark;Meters\n2; Mind ;B1;5,2\n;;;\n")
-    == [Line { title: "Mind", issn: none, meters: 5.2, copies: 2 }]
+    == [(2, Line { title: "Mind", issn: none, meters: 5.2, copies: 2 })]
 }
 
 test "one wrong line stops an import, and is named" {
