@@ -33,7 +33,7 @@ h2 { font: 600 1.3rem/1.25 var(--font-heading) }
 }
 
 .our-answer { display: flex; flex-wrap: wrap; gap: .75rem 2rem; align-items: center }
-.our-answer > * { margin: 0 }
+.our-answer > :not(dialog) { margin: 0 }
 .history:empty { display: none }
 
 .answer { gap: .2rem }

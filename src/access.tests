@@ -21,6 +21,7 @@ test "each kind of person is refused whatever isn't meant for them" with scenari
 const for_anyone = "/_calls/account/* /_calls/reset/* /_calls/session /_calls/sign_out"
 const for_librarians = """
   /_calls/answers/list /_calls/answers/give /_calls/discards/* /_calls/requests/decline
+  /_calls/missing_sets/*
   """
 const for_members = """
   /_calls/answers/one /_calls/catalog/listing /_calls/history/* /_calls/libraries/list
@@ -51,6 +52,13 @@ fn set_up_library(name: Str) -> Customer {
     id = add_title(office, title, 1)
     ask_to_keep(office, librarian, id)
     if title.starts_with("Annals") { librarian.client.send(declining(librarian, id, "No room")) }
+  }
+
+  for title in ["Lost {name}", "Found {name}"] {
+    id = add_title(office, title, 1)
+    librarian.answer(id, :keep)
+    librarian.report(id)
+    if title.starts_with("Found") { librarian.find(id) }
   }
 
   number: Issn = if name == access_test.names[0] { "0028-0836" } else { "0036-8075" }

@@ -57,12 +57,12 @@ pub spec fn may_be_suggested(db: State, id: Text, held: Holdings, library_id: Te
   }
 }
 
-// It's been asked this year, and hasn't declined, promised or said that it has no set.
+// It's been asked this year, and hasn't declined, promised, or said that its set is gone.
 pub spec fn is_awaited(db: State, id: Text, held: Holdings, library_id: Text) -> Bool {
   access.request_on_file(db, library_id, id) is some(request)
     and request.declined is none
     and match held.by_library.get(library_id) {
-      some(:discarded(_, _)) => false
+      some(:discarded(_, _) | :missing) => false
       some(:answered(:keep | :not_held, year)) => year != db.year()
       else => true
     }

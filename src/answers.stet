@@ -144,6 +144,9 @@ pub table explain(refusal: Refusal) -> Str {
   :promise_is_needed => "a discard relies on your promise, until another library takes your place."
   :not_wished        => "your library hasn't said this year that it wishes to discard its set."
   :too_few_promises  => "too few other libraries are promising to keep it, so hold on to your set."
+  :set_is_missing    => "your library has reported its set missing."
+  :not_promised      => "your library hasn't promised to keep it."
+  :not_missing       => "your library's set isn't reported missing."
 }
 
 // ## The words that claims are written in
@@ -171,7 +174,7 @@ spec fn are_put_to(db: State, user_id: Str, questions: [Question]) -> Bool {
 
 spec fn may_answer(db: State, journal_id: Str, library_id: Str, choice: Choice) -> Bool {
   db.journals.row(journal_id) is some(saved)
-    and saved.holdings.by_library.get(library_id) is not some(:discarded(_, _))
+    and saved.holdings.by_library.get(library_id) is not some(:discarded(_, _) | :missing)
     and (choice == :keep or not holdings.promise_binds(saved.holdings, library_id, db.year()))
 }
 

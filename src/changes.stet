@@ -107,9 +107,13 @@ pub fn is_truthful(before: State, after: State) -> Bool {
 
 fn describes(event: Event, was: Journal?, now: Journal, after: State) -> Bool {
   said = new_holding(was, now, event.library_id)
+  was_missing =
+    event.library_id is some(id) and holdings_of(was).by_library.get(id) is some(:missing)
   match event.change {
     :set_terms(old_terms, new_terms) => old_terms == was?.terms() and new_terms == now.terms()
-    :answered(choice, year) => said == some(:answered(choice, year))
+    :answered(choice, year) => said == some(:answered(choice, year)) and not was_missing
+    :reported_missing(_) => said is some(:missing)
+    :found(year) => said == some(:answered(:keep, year)) and was_missing
     :discarded(keepers) => said is some(:discarded(_, _))
       and keepers == promisers(after.libraries, now.holdings, after.year())
     :noted(_) => true

@@ -4,7 +4,14 @@ import ./safeguards { backs_its_discards }
 
 // A library is `held_over` if it hasn't answered this year, but a discard still relies on its
 // earlier promise.
-pub type Position = promised | held_over | wishes_to_discard | silent | not_held | discarded
+pub type Position =
+  | promised
+  | held_over
+  | wishes_to_discard
+  | silent
+  | missing
+  | not_held
+  | discarded
 
 // The worst comes first.
 pub type Status = no_keeper | short | covered
@@ -26,6 +33,7 @@ pub fn position(holdings: Holdings, library: Str, year: Int) -> Position {
 
   match holdings.by_library.get(library) {
     some(:discarded(_, _)) => :discarded
+    some(:missing) => :missing
     some(:answered(choice, given)) if given == year => position_after(choice)
     else => if holdings.is_bound(library, year) { :held_over } else { :silent }
   }
@@ -49,9 +57,9 @@ pub fn earlier_answer(holdings: Holdings, library: Str, year: Int) -> EarlierAns
 pub fn measure(holdings: Holdings, libraries: [Text], year: Int) -> Coverage {
   claim is_true_coverage(result, holdings, year)
 
-  // Whatever has been discarded, somebody is still shown as keeping that title.
-  claim if backs_its_discards(holdings) and result.status is :no_keeper {
-    every _, holding in holdings.by_library { holding is not :discarded(_, _) }
+  // Whatever has been discarded, somebody is still shown as keeping that title, or as missing it.
+  claim if backs_its_discards(holdings) and result.status is :no_keeper and holdings.has_discard() {
+    any _, holding in holdings.by_library { holding is :missing }
   }
 
   positions = libraries.map(library => position(holdings, library, year))
@@ -84,6 +92,7 @@ pub spec fn is_true_position(shown: Position, holdings: Holdings, library: Str, 
     and (shown is :wishes_to_discard) == (said == some(:answered(:wish_to_discard, year)))
     and (shown is :not_held) == (said == some(:answered(:not_held, year)))
     and (shown is :discarded) == (said is some(:discarded(_, _)))
+    and (shown is :missing) == (said is some(:missing))
     and (shown is :held_over) == (shown is not :promised and promise_binds(holdings, library, year))
 }
 

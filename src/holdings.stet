@@ -6,13 +6,24 @@ pub type Copies = Int where 1 <= it <= 99, "Enter a number of copies from 1 to 9
 
 pub type Choice = keep | wish_to_discard | not_held
 
-// `relied_on` is the title's minimum when the discard was cleared.
-pub type Holding = answered(choice: Choice, year: Int) | discarded(relied_on: Copies, year: Int)
+// `relied_on` is the title's minimum when the discard was cleared. A `missing` set was promised,
+// and that promise stands, but counts for nothing until the set is found.
+pub type Holding =
+  | answered(choice: Choice, year: Int)
+  | discarded(relied_on: Copies, year: Int)
+  | missing
 
 // A library that has never answered has no entry.
 pub data Holdings { minimum: Copies, by_library: Map<Text, Holding> = Map() }
 
-pub type Refusal = already_discarded | promise_is_needed | not_wished | too_few_promises
+pub type Refusal =
+  | already_discarded
+  | promise_is_needed
+  | not_wished
+  | too_few_promises
+  | set_is_missing
+  | not_promised
+  | not_missing
 
 pub fn Holdings.has_discard(self) -> Bool {
   @by_library.any((_, holding) => holding is :discarded(_, _))
@@ -49,15 +60,39 @@ pub fn Holdings.is_bound(self, library: Str, year: Int) -> Bool {
 
 pub fn Holdings.answer(edit self, library: Str, choice: Choice, year: Int) {
   spec was = old self
-  spec is_gone = was.by_library.get(library) is some(:discarded(_, _))
+  spec is_gone = was.by_library.get(library) is some(:discarded(_, _) | :missing)
   claim fails == (is_gone or (choice != :keep and promise_binds(was, library, year)))
   claim if succeeds { changes_only(was, self, library, :answered(choice, year)) }
   claim if fails { identical(self, was) }
   claim safeguards.all_pass(was, self, library, year)
 
   if @by_library.get(library) is some(:discarded(_, _)) { fail Refusal.already_discarded }
+  if @by_library.get(library) is some(:missing) { fail Refusal.set_is_missing }
   if choice != :keep and @is_bound(library, year) { fail Refusal.promise_is_needed }
   @by_library[library] = :answered(choice, year)
+}
+
+// This is never refused for want of other promises, since the set is gone either way.
+pub fn Holdings.report_missing(edit self, library: Str) {
+  spec was = old self
+  claim succeeds == (was.by_library.get(library) is some(:answered(:keep, _)))
+  claim if succeeds { changes_only(was, self, library, :missing) } else { identical(self, was) }
+  claim every year: Int { safeguards.all_pass(was, self, library, year) }
+
+  if @by_library.get(library) is some(:missing) { fail Refusal.set_is_missing }
+  if @by_library.get(library) is not some(:answered(:keep, _)) { fail Refusal.not_promised }
+  @by_library[library] = :missing
+}
+
+pub fn Holdings.mark_found(edit self, library: Str, year: Int) {
+  spec was = old self
+  claim succeeds == (was.by_library.get(library) is some(:missing))
+  claim if succeeds { changes_only(was, self, library, :answered(:keep, year)) }
+  claim if fails { identical(self, was) }
+  claim safeguards.all_pass(was, self, library, year)
+
+  if @by_library.get(library) is not some(:missing) { fail Refusal.not_missing }
+  @by_library[library] = :answered(:keep, year)
 }
 
 pub fn Holdings.discard(edit self, library: Str, year: Int) {

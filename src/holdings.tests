@@ -47,23 +47,28 @@ test "last year's promise still binds, but doesn't release anyone else" {
 }
 
 type Member = alder | birch | cedar | dogwood
-type Step = answer(Member, Choice) | discard(Member) | next_year
+type Step = answer(Member, Choice) | discard(Member) | report(Member) | find(Member) | next_year
 
-test "no run of answers, discards and new years gets past a safeguard" (steps: List<Step>) {
+test "no run of answers, discards, reports and new years gets past a safeguard" (
+  steps: List<Step>,
+) {
   var title = just_covered(), year = 2027
   for step in steps {
     was = copy title
     match step {
       :answer(member, choice) => title.answer(member.name, choice, year) catch _ {}
       :discard(member) => title.discard(member.name, year) catch _ {}
+      :report(member) => title.report_missing(member.name) catch _ {}
+      :find(member) => title.mark_found(member.name, year) catch _ {}
       :next_year => year += 1
     }
 
     expect safeguards.discards_were_wished(was, title, year)
     expect safeguards.discards_are_cleared(was, title, year)
     expect safeguards.leaves_enough(was, title, year)
+    expect safeguards.reports_hold_promises(was, title, year)
     expect safeguards.discards_are_final(was, title) and safeguards.backs_its_discards(title)
-    if step is :answer(member, _) | :discard(member) {
+    if step is :answer(member, _) | :discard(member) | :report(member) | :find(member) {
       expect safeguards.speaks_for_itself(was, title, member.name, year)
     }
   }

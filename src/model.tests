@@ -25,6 +25,7 @@ data ModelSet {
   choice: Choice? = none,
   year: Int = 0,
   relied_on: Int = 0,
+  is_missing: Bool = false,
   asking: Asking = :unasked,
 }
 
@@ -37,28 +38,30 @@ data ModelTitle {
   entries: Int = 1,
 }
 
-type Step = answer(Choice) | confirm | set_minimum(Copies) | ask | decline | cancel
+type Step = answer(Choice) | confirm | set_minimum(Copies) | ask | decline | cancel | report | find
 
 const steps: List<Step> = [
   :answer(:keep), :answer(:keep), :answer(:wish_to_discard), :answer(:wish_to_discard),
   :answer(:not_held), :confirm, :confirm, :set_minimum(1), :set_minimum(2), :ask, :ask, :decline,
-  :cancel,
+  :cancel, :report, :find,
 ]
 
 fn ModelTitle.promised(self, year: Int) -> Size {
-  @sets.count(it => it.choice == :keep and it.year == year)
+  @sets.count(it => it.choice == :keep and it.year == year and not it.is_missing)
 }
 
 fn ModelTitle.is_short(self, year: Int) -> Bool { @promised(year) < @minimum }
 
 fn ModelTitle.is_bound(self, set: ModelSet, year: Int) -> Bool {
   set.choice == :keep
+    and not set.is_missing
     and @sets.any(it => it.relied_on > 0)
     and @promised(year) - Int(set.year == year) < @minimum
 }
 
 fn ModelTitle.position(self, set: ModelSet, year: Int) -> Position {
   if set.relied_on > 0 { return :discarded }
+  if set.is_missing { return :missing }
   if set.year != year {
     return if @is_bound(set, year) { :held_over } else { :silent }
   }
@@ -79,7 +82,10 @@ fn ModelTitle.apply(edit self, step: Step, library: Int, year: Int) -> Bool {
   var set = copy @sets[library]
   match step {
     :answer(choice) => {
-      if set.relied_on > 0 or (choice != :keep and @is_bound(set, year)) { return false }
+      if set.relied_on > 0 or set.is_missing or (choice != :keep and @is_bound(set, year)) {
+        return false
+      }
+
       if set.choice != choice or set.year != year { @entries += 1 }
       is_withdrawal = choice != :keep and @position(set, year) is :promised
       if is_withdrawal and set.asking is :asked { set.asking = :declined }
@@ -88,6 +94,16 @@ fn ModelTitle.apply(edit self, step: Step, library: Int, year: Int) -> Bool {
     :confirm => {
       if @position(set, year) is not :wishes_to_discard or @is_short(year) { return false }
       set.relied_on = @minimum
+      @entries += 1
+    }
+    :report => {
+      if set.choice != :keep or set.is_missing { return false }
+      set.is_missing = true
+      @entries += 1
+    }
+    :find => {
+      if not set.is_missing { return false }
+      set = ModelSet { ..set, year, is_missing: false }
       @entries += 1
     }
     :set_minimum(minimum) => {
@@ -138,6 +154,8 @@ fn send(step: Step, office: TestClient, library: Librarian, id: Str, year: Int) 
       seen = copy office.send(Server.catalog.listing(id)).details
       _ = office.send(Server.catalog.update(id, Edit.of(seen, Details { ..seen, minimum })))
     }
+    :report => library.report(id)
+    :find => library.find(id)
     :ask => office.send(Server.requests.ask(year, [ask]))
     :decline => library.client.send(declining(library, id, "No room"))
     :cancel => office.send(Server.requests.cancel(year, ask))

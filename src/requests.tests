@@ -116,6 +116,10 @@ test "no other library can tell that one was asked, or that it declined" {
 
     birch.client.send(declining(birch, mind, "No room"))
     expect birch.discard(mind) fails _
+    birch.answer(isis, :keep)
+    birch.report(isis)
+    birch.find(isis)
+    birch.answer(isis, :not_held)  // While Isis is covered, Alder's request has lapsed.
     nature = add_title(office, "Nature", 1)
     cedar.answer(nature, :keep)
     birch.discard(nature)

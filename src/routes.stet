@@ -9,6 +9,7 @@ import ./discards
 import ./history
 import ./letters
 import ./libraries
+import ./missing_sets
 import ./overview
 import ./people
 import ./requests
@@ -37,6 +38,7 @@ pub fn add(edit router: backend.Router) {
   discards.add_routes(edit router)
   history.add_routes(edit router)
   libraries.add_routes(edit router)
+  missing_sets.add_routes(edit router)
   overview.add_routes(edit router)
   people.add_routes(edit router)
   requests.add_routes(edit router)

@@ -1,7 +1,7 @@
 // The brief's rules, as tests of one title's holdings before and after a change. `State.rules` runs
 // them on whatever is about to be saved. They call nothing in holdings.stet, so that a mistake
 // there can't be repeated here.
-import ./holdings { Holdings }
+import ./holdings { Holding, Holdings }
 
 // Claiming this of each step that a library can take keeps the proof of `State.rules` short.
 pub spec fn all_pass(was: Holdings, now: Holdings, library: Text, year: Int) -> Bool {
@@ -9,6 +9,7 @@ pub spec fn all_pass(was: Holdings, now: Holdings, library: Text, year: Int) -> 
     and discards_were_wished(was, now, year)
     and discards_are_cleared(was, now, year)
     and leaves_enough(was, now, year)
+    and reports_hold_promises(was, now, year)
     and discards_are_final(was, now)
     and (backs_its_discards(now) or not backs_its_discards(was))
 }
@@ -16,11 +17,12 @@ pub spec fn all_pass(was: Holdings, now: Holdings, library: Text, year: Int) -> 
 // Only `library`'s entry has changed, and it's dated `year`.
 pub fn speaks_for_itself(was: Holdings, now: Holdings, library: Text?, year: Int) -> Bool {
   was.by_library.all((id, _) => now.by_library.has(id)) and now.by_library.all((id, holding) => {
-    given = match holding {
-      :answered(_, dated) | :discarded(_, dated) => dated
+    is_timely = match holding {
+      :answered(_, dated) | :discarded(_, dated) => dated == year
+      :missing => true
     }
 
-    was.by_library.get(id) == holding or (library == id and given == year)
+    was.by_library.get(id) == holding or (library == id and is_timely)
   })
 }
 
@@ -42,11 +44,19 @@ pub fn discards_are_cleared(was: Holdings, now: Holdings, year: Int) -> Bool {
 // Once there's a discard, a withdrawal has to leave the title covered.
 pub fn leaves_enough(was: Holdings, now: Holdings, year: Int) -> Bool {
   is_relied_on = now.by_library.any((_, holding) => holding is :discarded(_, _))
-  is_withdrawn = was.by_library.any((id, holding) => {
-    holding is :answered(:keep, _) and now.by_library.get(id) is not some(:answered(:keep, _))
-  })
+  is_withdrawn =
+    was.by_library.any((id, holding) => stands(holding) and not stands(now.by_library.get(id)))
 
   not (is_relied_on and is_withdrawn) or is_covered(now, year)
+}
+
+// A report is of a promised set and only ends in a promise, so it's no way out of one.
+pub fn reports_hold_promises(was: Holdings, now: Holdings, year: Int) -> Bool {
+  now.by_library.all((id, holding) => {
+    earlier = was.by_library.get(id)
+    if holding is :missing { return stands(earlier) }
+    earlier is not some(:missing) or holding == :answered(:keep, year)
+  })
 }
 
 pub fn discards_are_final(was: Holdings, now: Holdings) -> Bool {
@@ -57,12 +67,15 @@ pub fn discards_are_final(was: Holdings, now: Holdings) -> Bool {
 
 // Neither the standing promises nor the minimum is below what any discard relied on.
 pub fn backs_its_discards(holdings: Holdings) -> Bool {
-  standing = holdings.by_library.count((_, holding) => holding is :answered(:keep, _))
+  standing = holdings.by_library.count((_, holding) => stands(holding))
   holdings.by_library.all((_, holding) => {
     :discarded(relied_on, _) = holding else return true
     relied_on <= standing and relied_on <= holdings.minimum
   })
 }
+
+// A promise stands until it's withdrawn, whether or not it counts.
+fn stands(holding: Holding?) -> Bool { holding is some(:answered(:keep, _) | :missing) }
 
 fn is_covered(holdings: Holdings, year: Int) -> Bool {
   holdings.by_library.count((_, holding) => holding == :answered(:keep, year)) >= holdings.minimum

@@ -9,6 +9,7 @@ import ./discards { Discard }
 import ./holdings { Choice, Copies }
 import ./journal { SetLength }
 import ./libraries
+import ./missing_sets
 import ./people { invited }
 import ./years { day }
 
@@ -61,6 +62,42 @@ pub fn Librarian.discarding(self, id: Str) -> ExportCall<()> {
 pub fn Librarian.discard(self, id: Str) {
   @answer(id, :wish_to_discard)
   @client.send(@discarding(id))
+}
+
+pub fn Librarian.reporting(self, id: Str, reason: missing_sets.Reason = "Flood") -> ExportCall<()> {
+  Server.missing_sets.report(Seen.of(@row(id).question), reason)
+}
+
+pub fn Librarian.report(self, id: Str) { @client.send(@reporting(id)) }
+
+pub fn Librarian.find(self, id: Str) {
+  @client.send(Server.missing_sets.mark_found(Seen.of(@row(id).question)))
+}
+
+pub data Start {
+  office: TestClient,
+  alder: Librarian,
+  birch: Librarian,
+  cedar: Librarian,
+  mind: Text,
+}
+
+// Mind is 2 m long and needs one copy. Alder has promised it, and Birch has discarded it.
+pub fn usual_start() -> Start {
+  office = open_office()
+  ((alder, birch, cedar), mind) = (three_libraries(office), add_title(office, "Mind", 1, length: 2))
+  alder.answer(mind, :keep)
+  birch.discard(mind)
+  Start { office, alder, birch, cedar, mind }
+}
+
+pub fn Librarian.stages(self) -> List<discards.Stage> {
+  @client.send(Server.discards.list()).map(row => row.stage)
+}
+
+pub fn Librarian.committed(self) -> journal.Meters {
+  rows = @client.send(Server.libraries.list())
+  rows.first_where(row => row.id == @library_id)?.tally.committed else panic("it isn't listed")
 }
 
 // Returns the large figures at the top of a screen.

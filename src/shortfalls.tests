@@ -21,7 +21,7 @@ fn unwanted_mind(office: TestClient) -> (Librarian, Librarian, Text) {
   (alder, birch, mind)
 }
 
-fn suggested_for(office: TestClient, title: Str) -> List<Text> {
+pub fn suggested_for(office: TestClient, title: Str) -> List<Text> {
   found = office.send(Server.shortfalls.list(Query { search: title }))
   found.page.rows[0].prospects.filter(it => it.approach is :suggested).map(it => it.library)
 }

@@ -53,6 +53,8 @@ pub type Change =
   | discarded(keepers: List<Text>)
   | noted(text: Remark)
   | set_terms(was: Terms?, now: Terms)
+  | reported_missing(reason: Remark)
+  | found(year: Int)
 
 pub data Event { at: Moment, user_id: Text, library_id: Text?, change: Change }
 
@@ -153,6 +155,12 @@ pub State is saved_state.Stored {
       all_holdings(before, after, (was, now) => safeguards.leaves_enough(was, now, year)),
     )
     proved require enough_left
+
+    still_promised = tx.keeps_rule(
+      "a missing set was promised, and is promised when it's found",
+      all_holdings(before, after, (was, now) => safeguards.reports_hold_promises(was, now, year)),
+    )
+    proved require still_promised
 
     final = tx.keeps_rule(
       "a discard is final",

@@ -7,7 +7,8 @@ const wish = Holding.answered(:wish_to_discard, 2027)
 
 // Each title needs two copies. Cedar has discarded Mind, relying on Alder and Birch. It would like
 // to discard Isis too, but Birch's promise of that is last year's. Dogwood would like to discard
-// Mind, as Fir said last year, and Gum has never answered. Each library has a user with its id.
+// Mind, as Fir said last year, and Gum has never answered. Fir's set of Isis is missing. Each
+// library has a user with its id.
 fn consortium() -> State {
   due = time.Date.of(2027, 6, 1) else panic("that's a date")
   var db = State { questionnaire: Questionnaire { year: 2027, due } }
@@ -33,6 +34,7 @@ fn consortium() -> State {
   force(edit db, "Mind", "fir", :answered(:wish_to_discard, 2026))
   force(edit db, "Isis", "birch", :answered(:keep, 2026))
   force(edit db, "Isis", "cedar", wish)
+  force(edit db, "Isis", "fir", :missing)
   db.requests.put(("cedar", "Isis"), Private("cedar", Request { year: 2027 }))
   record(edit db, "Mind", "office", :noted("A note"))
   db
@@ -64,6 +66,7 @@ fn record_changes(before: State, edit after: State, user_id: Str) {
     record(edit after, title, user_id, match holding {
       :answered(choice, year) => :answered(choice, year)
       :discarded(_, _) => :discarded(["alder", "birch"])
+      :missing => :reported_missing("Flood")
     })
   }
 }
@@ -138,6 +141,19 @@ test "after a discard, no withdrawal goes below the minimum" {
     == "after a discard, no withdrawal goes below the minimum"
 }
 
+test "only a library reports its set, which it may do while it's bound" {
+  expect broken_by("alder", db => force(edit db, "Mind", "alder", :missing)) is none
+  expect broken_by(each("birch", "office"), db => force(edit db, "Mind", "alder", :missing))
+    == "only a library answers for itself, and for this year"
+}
+
+test "a missing set was promised, and is promised when it's found" {
+  rule = "a missing set was promised, and is promised when it's found"
+  library = each("cedar", "gum")
+  expect broken_by(library, db => force(edit db, "Isis", library, :missing)) == rule
+  expect broken_by("fir", db => force(edit db, "Isis", "fir", wish)) == rule
+}
+
 test "a discard is final" {
   expect broken_by("cedar", db => force(edit db, "Mind", "cedar", promise)) == "a discard is final"
   expect broken_by("office", db => db.journals.remove("Mind")) == "a discard is final"
@@ -184,6 +200,19 @@ test "an entry has the answer, the year and the keepers that were saved" {
   expect broken_by_entry(discard, :discarded(["alder", "birch"])) is none
   expect broken_by_entry(discard, :discarded(["alder"])) == untrue
   expect broken_by_entry(discard, :discarded(["alder", "fir"])) == untrue
+}
+
+test "an entry tells a report and a finding from an answer" {
+  expect broken_by_entry(promise, each(Change.found(2027), Change.reported_missing("Flood")))
+    == untrue
+
+  entry = each(Change.found(2027), Change.found(2026), Change.answered(:keep, 2027))
+  broken = broken_by("fir", is_recorded: false, db => {
+    force(edit db, "Isis", "fir", promise)
+    record(edit db, "Isis", "fir", entry)
+  })
+
+  expect broken == if entry == :found(2027) { none } else { some(untrue) }
 }
 
 test "an entry has the title's terms as they were, and as they are" {

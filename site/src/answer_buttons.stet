@@ -1,8 +1,10 @@
-// The three answers that a library can give about one title.
+// The three answers that a library can give about one title, and its report that a set is missing.
 import calls
 import icons { Icon }
 import ../../src/answers { Question, Row }
 import ../../src/holdings { Choice }
+import ../../src/missing_sets
+import ./layout { DialogButtons, Field, FormDialog }
 import ./words { choice_label }
 
 pub view AnswerButtons(row: Row) {
@@ -12,6 +14,8 @@ pub view AnswerButtons(row: Row) {
   <div class="two-lines answer">
     if row.position is :discarded {
       <span class="badge">"Discarded"</span>
+    } else if row.position is :missing {
+      <FoundButton question={row.question}/>
     } else {
       <div class="segmented" role="group" aria-label="Our answer for {row.question.title}">
         for choice in Choice.all key choice {
@@ -40,4 +44,46 @@ pub view AnswerButtons(row: Row) {
       <small>"In {earlier.year} you said: {choice_label(earlier.choice)}"</small>
     }
   </div>
+}
+
+view FoundButton(question: Question) {
+  live decision = calls.deciding_on(question)
+
+  <span class="row">
+    <span class="badge danger">"Missing"</span>
+    <button
+      class="small"
+      aria-label="Found it: {question.title}"
+      on.click={await Server.missing_sets.mark_found(@decision.seen)}
+    >
+      "Found it"
+    </button>
+  </span>
+  <small>"“Found it” is a promise to keep it in {question.year}"</small>
+}
+
+// Draws nothing unless the library's latest answer is a promise.
+pub view ReportButton(row: Row) {
+  if row.question.choice == :keep or row.earlier?.choice == :keep {
+    <ReportForm question={row.question}/>
+  }
+}
+
+view ReportForm(question: Question) {
+  live decision = calls.deciding_on(question)
+  var is_open = false
+
+  <button class="ghost small" on.click={@is_open = true}>"Report our set missing"</button>
+  if @is_open {
+    <FormDialog heading="Report your set of {question.title} missing" on.close={@is_open = false}>
+      <form on.submit={await Server.missing_sets.report(@decision.seen, form)}>
+        <p>
+          "Do this if the set is lost, or if you never held it. Your promise stops counting at once."
+        </p>
+        <Field label="Your reason" name="reason" required/>
+        <p class="muted">"Every library can read this in the title's history."</p>
+        <DialogButtons accept="Report it" on.cancel={@is_open = false}/>
+      </form>
+    </FormDialog>
+  }
 }

@@ -51,6 +51,8 @@ fn sentence(entry: Entry) -> Text {
     :answered(:wish_to_discard, year) => "{library} wished to discard it in {year}."
     :answered(:not_held, year) => "{library} didn't hold it in {year}."
     :discarded(keepers) => "{library} discarded its set, relying on {locale.list(keepers)}."
+    :reported_missing(reason) => "{library} reported its set missing: {reason}"
+    :found(year) => "{library} found its set, and promised to keep it in {year}."
     :noted(text) => "{library}: {text}"
   }
 }

@@ -73,7 +73,8 @@ view Questions(rows: List<Row>) {
   )
 
   fn answer_selected(choice: Choice) {
-    still_held = @table.rows_when_selected().filter(row => row.position is not :discarded)
+    still_held =
+      @table.rows_when_selected().filter(row => row.position is not (:discarded | :missing))
     questions = still_held.map(row => row.question)
 
     // allow(unchecked-edit): These rows are as they were when they were ticked.

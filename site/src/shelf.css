@@ -47,7 +47,8 @@ i {
   background: none;
   opacity: .6;
 }
-.set-not_held i, .set-discarded i { display: none }
+.set-missing small { color: var(--danger) }
+.set-missing i, .set-not_held i, .set-discarded i { display: none }
 
 /* A packed carton stands where a discarded set was. */
 .set-discarded .volumes::before {

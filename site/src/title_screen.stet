@@ -5,7 +5,7 @@ import ../../src/catalog
 import ../../src/coverage { Coverage }
 import ../../src/history
 import ../../src/titles
-import ./answer_buttons { AnswerButtons }
+import ./answer_buttons { AnswerButtons, ReportButton }
 import ./history_list { HistoryList, NoteForm }
 import ./shelf { Shelf }
 import ./shell { Shell }
@@ -44,6 +44,7 @@ view TitleScreen(id: Text) at "/titles/{id}" in Shell {
       if row.position is :wishes_to_discard and row.coverage.status is :covered {
         <a href="/discards">"Confirm it in Our discards"</a>
       }
+      <ReportButton row={row}/>
     </div>
   }
   <div class="columns">

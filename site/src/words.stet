@@ -18,6 +18,7 @@ pub table position_label(position: Position) -> Str {
   :held_over         => "Bound by an earlier promise"
   :wishes_to_discard => "Wishes to discard"
   :silent            => "No answer yet"
+  :missing           => "Reported missing"
   :not_held          => "Doesn't hold it"
   :discarded         => "Discarded"
 }

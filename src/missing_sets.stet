@@ -1,0 +1,34 @@
+// A library reports that a set which it promised isn't on its shelves, or that it has turned up.
+import calls { Seen }
+import server/backend { Tx }
+import ./access
+import ./answers { Question }
+import ./history
+import ./state { State }
+
+pub type Reason = state.Remark
+
+export mutation report(edit db: State, edit tx: Tx, seen: Seen<Question>, reason: Reason) {
+  (library_id, id) = (access.own_library(db, tx.user_id), seen.value.journal_id)
+  var saved = access.title_to_change(db, id)
+  seen.check_unchanged(answers.question_for(id, saved, library_id, db.year()))
+  saved.holdings.report_missing(library_id) catch refusal {
+    fail calls.invalid("“{saved.title}”: {answers.explain(refusal)}")
+  }
+
+  db.journals.put(id, saved)
+  history.record(edit db, edit tx, id, library_id, :reported_missing(reason))
+}
+
+// This is a promise for the open year.
+export mutation mark_found(edit db: State, edit tx: Tx, seen: Seen<Question>) {
+  (library_id, id) = (access.own_library(db, tx.user_id), seen.value.journal_id)
+  var saved = access.title_to_change(db, id)
+  seen.check_unchanged(answers.question_for(id, saved, library_id, db.year()))
+  saved.holdings.mark_found(library_id, db.year()) catch refusal {
+    fail calls.invalid("“{saved.title}”: {answers.explain(refusal)}")
+  }
+
+  db.journals.put(id, saved)
+  history.record(edit db, edit tx, id, library_id, :found(db.year()))
+}
