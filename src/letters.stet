@@ -1,17 +1,21 @@
-// Mail to librarians, who otherwise have little reason to look in more than once a year.
+// Mail to librarians, who otherwise have little reason to look in more than once a year, and to
+// coordinators when a set goes missing.
 import error
 import json { Json }
 import smtp
 import server/backend { Tx }
 import server/jobs
 import server/mail
+import server/members { Member }
 import ./access
 import ./account_mail
+import ./journal { Journal }
 import ./mail_settings { Mailer }
 import ./requests
+import ./roles
 import ./state { database, State }
 
-pub type Topic = questionnaire | request
+pub type Topic = questionnaire | request | missing
 
 data Letter { user_id: Text, library_id: Text, topic: Topic }
 
@@ -34,11 +38,21 @@ pub fn has_reader(db: State, tx: Tx, library_id: Str) -> Bool {
 
 // Sends a letter to each of a library's librarians.
 pub fn write_to(db: State, edit tx: Tx, library_id: Str, topic: Topic) {
-  for user_id in db.placed_at(library_id) {
-    letter = Letter { user_id, library_id, topic }
-    if Letters {}.count_for(tx, letter.owner()) == 0 {
-      Letters {}.add(edit tx, letter.owner(), letter)
-    }
+  for user_id in db.placed_at(library_id) { add(edit tx, Letter { user_id, library_id, topic }) }
+}
+
+// Tells each coordinator which of a library's sets are missing.
+pub fn tell_coordinators(edit tx: Tx, library_id: Str) {
+  for member in tx.members.list().items.filter(it => is_coordinator(it)) {
+    add(edit tx, Letter { user_id: member.id, library_id, topic: :missing })
+  }
+}
+
+fn is_coordinator(member: Member) -> Bool { roles.with_rank(member.role) is :coordinator }
+
+fn add(edit tx: Tx, letter: Letter) {
+  if Letters {}.count_for(tx, letter.owner()) == 0 {
+    Letters {}.add(edit tx, letter.owner(), letter)
   }
 }
 
@@ -47,44 +61,75 @@ fn Letter.owner(self) -> Text { "{@user_id}/{@library_id}/{@topic.name}" }
 // Runs until the server stops.
 pub fn send_all() {
   (mailer, site_url) = account_mail.read_settings() catch _ { return }
-  Letters {}.run_calls(database, :one_peer, job => send(mailer, site_url, job))
+  Letters {}.run(database, :one_peer, job => send(mailer, site_url, job), follow_up)
 }
 
-fn send(mailer: Mailer, site_url: Href, job: jobs.Job<Letter>) {
+// Returns the titles that it has dealt with, whether or not a letter went.
+fn send(mailer: Mailer, site_url: Href, job: jobs.Job<Letter>) -> List<Text> {
   time_left = job.added_at + delay - Clock.now()
   if time_left > 0s { fail jobs.again_in(time_left) }
 
-  Letter { user_id, library_id, topic } = job.value
-  text = body(database.state(), job.value) else return
-  member = database.members().get(user_id) else return
-  if member.disabled or database.state().placements.get(user_id) != library_id { return }
+  (letter, titles) = (job.value, titles_for(database.state(), job.value))
+  member = database.members().get(letter.user_id) else return titles
+  if not should_go(database.state(), letter, member, titles) { return titles }
 
   address =
     smtp.Address.parse_international(member.name) else fail jobs.give_up(error.other("bad address"))
+  library = database.state().library_name(letter.library_id)
   message = smtp.Mail {
     sender: smtp.Mailbox { name: "Who Keeps the Last Copy", address: mailer.sender },
     to: [smtp.Mailbox { name: "", address }],
-    subject: subject(topic),
-    text: "{text}\n\n{site_url}\n",
+    subject: subject(letter.topic),
+    text: "{body(letter.topic, library, titles)}\n\n{site_url}\n",
   }
 
   with mail.Transport = mailer.relay { jobs.require_sent(mail.try_send("", message)) }
+  titles
+}
+
+// No letter is added while one is on its way, so what happened meanwhile needs another.
+fn follow_up(edit db: State, edit tx: Tx, letter: Letter, told: List<Text>) {
+  known = Set.of(told)
+  if titles_for(db, letter).any(title => not known.has(title)) {
+    Letters {}.add(edit tx, letter.owner(), letter)
+  }
+}
+
+// Returns the titles that a letter would now be about.
+fn titles_for(db: State, letter: Letter) -> List<Text> {
+  Letter { user_id, library_id, topic } = letter
+  about: List<Journal> = match topic {
+    :questionnaire => []
+    :request => requests.open_to(db, access.librarian(db, user_id), library_id).map(it => it.1)
+    :missing => db.journals.all()
+      .values()
+      .filter(it => it.holdings.by_library.get(library_id) is some(:missing))
+  }
+
+  about.map(it => Text(it.title))
+}
+
+fn should_go(db: State, letter: Letter, member: Member, titles: [Text]) -> Bool {
+  if member.disabled or (letter.topic is :request and titles.is_empty()) { return false }
+  if letter.topic is :missing { return is_coordinator(member) }
+  db.placements.get(letter.user_id) == letter.library_id
 }
 
 table subject(topic: Topic) -> Str {
   :questionnaire => "Which journals will you keep this year?"
   :request       => "Could you keep a journal for the consortium?"
+  :missing       => "A promised set has been reported missing"
 }
 
-// Returns none if there's no longer anything to say.
-fn body(db: State, letter: Letter) -> Text? {
-  library = db.library_name(letter.library_id)
-  match letter.topic {
+fn body(topic: Topic, library: Str, titles: [Text]) -> Text {
+  match topic {
     :questionnaire => "This year's questionnaire is waiting for answers from {library}."
-    :request => {
-      reader = access.librarian(db, letter.user_id)
-      if requests.open_to(db, reader, letter.library_id).is_empty() { return none }
-      "The coordinator has asked {library} to keep one or more titles that fall short."
-    }
+    :request => "The coordinator has asked {library} to keep one or more titles that fall short."
+    :missing =>
+      "{library} has reported one or more promised sets missing.{listing("Still missing", titles)}"
   }
+}
+
+fn listing(heading: Str, titles: [Text]) -> Text {
+  if titles.is_empty() { "" } else { "\n\n{heading}:\n- {titles.sorted().join("\n- ")}" }
 }

@@ -3,13 +3,15 @@ import server/scenarios { Checkpoint, TestClient, checkpoint, kill, last_as_repl
 import ./main { play }
 import ./people { invited }
 import ./requests { Ending, ask_to_keep, end_request }
-import ./scenes { add_library, add_title, open_2028, open_office, three_libraries }
+import ./scenes {
+  Start, add_library, add_title, open_2028, open_office, three_libraries, usual_start,
+}
 import ./libraries
 
 with scenarios
 
 // Waits for the letters to go, and returns how many each of the three libraries got.
-fn letter_counts(since: Checkpoint) -> List<Int> {
+pub fn letter_counts(since: Checkpoint) -> List<Int> {
   wait(11m)
   ["alder", "birch", "cedar"].map(name => Int(since.outgoing_calls("MAIL {name}@example.com").size))
 }
@@ -141,5 +143,39 @@ test "a reminder is accepted exactly when someone then gets it" {
     reply = office.post_call(Server.libraries.remind(alder.library_id))
     wait(11m)
     expect (reply.status() == 200) == (not since.outgoing_calls("MAIL").is_empty())
+  })
+}
+
+test "each coordinator gets one letter that names a library's missing sets" {
+  play(() => {
+    Start { office, alder, mind, .. } = usual_start()
+    (_, (_, demoted_id)) = (invited("ann", :coordinator), invited("bo", :coordinator))
+    (isis, nature) = (add_title(office, "Isis", 1), add_title(office, "Nature", 1))
+    for id in [isis, nature] { alder.answer(id, :keep) }
+
+    since = checkpoint()
+    for id in [mind, isis] { alder.report(id) }
+    office.send(Server.people.set_role(demoted_id, :librarian))
+    expect letter_counts(since) == [0, 0, 0]
+    expect ["admin", "ann", "bo"].map(name => since.outgoing_calls("MAIL {name}@").size)
+      == [1, 1, 0]
+
+    letter = last_as_reply(since.outgoing_calls("MAIL admin"))
+    expect ["Alder has reported", "- Isis", "- Mind"].all(words => letter.contains(words))
+    expect not letter.contains("Nature")
+  })
+}
+
+test "a set that's reported while a letter is on its way gets another letter" {
+  play(() => {
+    Start { office, alder, mind, .. } = usual_start()
+    (isis, since) = (add_title(office, "Isis", 1), checkpoint())
+    alder.answer(isis, :keep)
+    scenarios.set_peer("smtp", :slow(20s))
+    alder.report(mind)
+    wait(10m + 10s)
+    alder.report(isis)
+    wait(30m)
+    expect since.outgoing_calls("MAIL admin").map(it => it.contains("- Isis")) == [false, true]
   })
 }

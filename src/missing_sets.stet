@@ -4,6 +4,7 @@ import server/backend { Tx }
 import ./access
 import ./answers { Question }
 import ./history
+import ./letters
 import ./state { State }
 
 pub type Reason = state.Remark
@@ -18,6 +19,7 @@ export mutation report(edit db: State, edit tx: Tx, seen: Seen<Question>, reason
 
   db.journals.put(id, saved)
   history.record(edit db, edit tx, id, library_id, :reported_missing(reason))
+  letters.tell_coordinators(edit tx, library_id)
 }
 
 // This is a promise for the open year.

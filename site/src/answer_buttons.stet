@@ -81,7 +81,9 @@ view ReportForm(question: Question) {
           "Do this if the set is lost, or if you never held it. Your promise stops counting at once."
         </p>
         <Field label="Your reason" name="reason" required/>
-        <p class="muted">"Every library can read this in the title's history."</p>
+        <p class="muted">
+          "The coordinators are emailed, and every library can read this in the title's history."
+        </p>
         <DialogButtons accept="Report it" on.cancel={@is_open = false}/>
       </form>
     </FormDialog>
