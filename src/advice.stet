@@ -12,7 +12,7 @@ pub spec fn is_sound(row: Shortfall, db: State) -> Bool {
 
 pub spec fn lists_each_shortfall(rows: [Shortfall], db: State) -> Bool {
   rows.all_distinct(row => row.id) and every (id, saved) in db.journals.entries() {
-    coverage.promises(saved.holdings, db.year()) >= saved.holdings.minimum
+    coverage.promises(saved.holdings, db.round()) >= saved.holdings.minimum
       or any row in rows { row.id == id }
   }
 }
@@ -23,7 +23,7 @@ pub spec fn is_true_row(row: Shortfall, db: State) -> Bool {
   db.journals.row(row.id) is some(saved)
     and row.title == saved.title
     and row.length == saved.length
-    and coverage.is_true_coverage(row.coverage, saved.holdings, db.year())
+    and coverage.is_true_coverage(row.coverage, saved.holdings, db.round())
     and row.coverage.status is not :covered
     and are_true_prospects(row.prospects, db, row.id, saved.holdings)
 }
@@ -42,25 +42,29 @@ pub spec fn are_true_prospects(prospects: [Prospect], db: State, id: Text, held:
 pub spec fn is_true_prospect(shown: Prospect, db: State, id: Text, held: Holdings) -> Bool {
   library_id = shown.library_id
   db.libraries.row(library_id)?.name == shown.library
-    and shown.committed.units == tallies.commitment(db.journals.entries(), library_id, db.year())
-    and shown.is_bound == holdings.promise_binds(held, library_id, db.year())
+    and shown.committed.units == tallies.commitment(db.journals.entries(), library_id, db.round())
+    and shown.is_bound == holdings.promise_binds(held, library_id, db.round())
     and (shown.approach is :suggested | :holder) == may_be_suggested(db, id, held, library_id)
     and (shown.approach is :asked) == is_awaited(db, id, held, library_id)
 }
 
-// Its latest answer says that it has the set. This year it hasn't promised, been asked or declined.
+// It hasn't left, and its latest answer says that it has the set. This year it hasn't
+// promised, been asked or declined.
 pub spec fn may_be_suggested(db: State, id: Text, held: Holdings, library_id: Text) -> Bool {
-  access.request_on_file(db, library_id, id) is none and match held.by_library.get(library_id) {
-    some(:answered(:wish_to_discard, _)) => true
-    some(:answered(:keep, year)) => year != db.year()
-    else => false
-  }
+  not db.round().departed.has(library_id)
+    and access.request_on_file(db, library_id, id) is none
+    and match held.by_library.get(library_id) {
+      some(:answered(:wish_to_discard, _)) => true
+      some(:answered(:keep, year)) => year != db.year()
+      else => false
+    }
 }
 
-// It's been asked this year, and hasn't declined, promised, or said that its set is gone.
+// It's been asked this year, and hasn't left, declined, promised, or said that its set is gone.
 pub spec fn is_awaited(db: State, id: Text, held: Holdings, library_id: Text) -> Bool {
   access.request_on_file(db, library_id, id) is some(request)
     and request.declined is none
+    and not db.round().departed.has(library_id)
     and match held.by_library.get(library_id) {
       some(:discarded(_, _) | :missing) => false
       some(:answered(:keep | :not_held, year)) => year != db.year()

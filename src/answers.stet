@@ -6,7 +6,7 @@ import ./access
 import ./changes
 import ./coverage { Coverage, EarlierAnswer, Position }
 import ./history
-import ./holdings { Choice, Refusal }
+import ./holdings { Choice, Refusal, Round }
 import ./journal { Journal, Meters }
 import ./requests
 import ./state { State }
@@ -48,15 +48,15 @@ pub fn question_for(journal_id: Str, saved: Journal, library_id: Str, year: Int)
   }
 }
 
-pub fn row_for(id: Str, saved: Journal, library_id: Str, library_ids: [Text], year: Int) -> Row {
-  claim is_true_row(result, id, saved, library_id, year)
+pub fn row_for(id: Str, saved: Journal, library_id: Str, library_ids: [Text], round: Round) -> Row {
+  claim is_true_row(result, id, saved, library_id, round)
 
   Row {
-    question: question_for(id, saved, library_id, year),
-    position: coverage.position(saved.holdings, library_id, year),
-    earlier: coverage.earlier_answer(saved.holdings, library_id, year),
-    is_bound: saved.holdings.is_bound(library_id, year),
-    coverage: coverage.measure(saved.holdings, library_ids, year),
+    question: question_for(id, saved, library_id, round.year),
+    position: coverage.position(saved.holdings, library_id, round),
+    earlier: coverage.earlier_answer(saved.holdings, library_id, round.year),
+    is_bound: saved.holdings.is_bound(library_id, round),
+    coverage: coverage.measure(saved.holdings, library_ids, round),
   }
 }
 
@@ -65,14 +65,14 @@ export query list(user: User, db: State) -> List<Row> {
     db.placements.row(user.id) is some(own)
       and result.size == db.journals.entries().size
       and every i, (id, saved) in db.journals.entries() {
-        is_true_row(result[i], id, saved, own, db.year())
+        is_true_row(result[i], id, saved, own, db.round())
       }
   }
 
   viewer = access.viewer(db, user)
   (library_id, library_ids) = (access.own_library(db, user.id), access.library_ids(db, viewer))
-  access.titles(db, viewer)
-    .map(((id, saved)) => row_for(id, saved, library_id, library_ids, db.year()))
+  round = db.round()
+  access.titles(db, viewer).map(((id, saved)) => row_for(id, saved, library_id, library_ids, round))
 }
 
 // Gives none if the user has no library, or no questionnaire is open.
@@ -80,12 +80,12 @@ export query one(user: User, db: State, id: Text) -> Row? {
   claim if succeeds and result is some(row) {
     db.placements.row(user.id) is some(own)
       and db.journals.row(id) is some(saved)
-      and is_true_row(row, id, saved, own, db.year())
+      and is_true_row(row, id, saved, own, db.round())
   }
 
   viewer = access.viewer(db, user)
-  (library_id, open) = (try viewer.library_id, try db.questionnaire)
-  row_for(id, access.title(db, viewer, id), library_id, access.library_ids(db, viewer), open.year)
+  (library_id, _) = (try viewer.library_id, try db.questionnaire)
+  row_for(id, access.title(db, viewer, id), library_id, access.library_ids(db, viewer), db.round())
 }
 
 // Gives one answer to each of these questions. If any is refused, none is saved.
@@ -105,7 +105,7 @@ export mutation give(edit db: State, edit tx: Tx, seen: Seen<List<Question>>, ch
     asked.has(id) or identical(db.journals.row(id), (old db).journals.row(id))
   }
 
-  (library_id, year) = (access.own_library(db, tx.user_id), db.year())
+  (library_id, year, round) = (access.own_library(db, tx.user_id), db.year(), db.round())
   _ = years.check_is_open(db, year)
 
   ids = seen.value.map(question => question.journal_id)
@@ -127,7 +127,7 @@ export mutation give(edit db: State, edit tx: Tx, seen: Seen<List<Question>>, ch
     var saved = access.title_to_change(db, id)
     replaced = saved.holdings.choice_in(library_id, year)
     if replaced == choice { continue }
-    saved.holdings.answer(library_id, choice, year) catch refusal {
+    saved.holdings.answer(library_id, choice, round) catch refusal {
       fail calls.invalid("“{saved.title}”: {explain(refusal)} Nothing was saved.")
     }
 
@@ -147,19 +147,20 @@ pub table explain(refusal: Refusal) -> Str {
   :set_is_missing    => "your library has reported its set missing."
   :not_promised      => "your library hasn't promised to keep it."
   :not_missing       => "your library's set isn't reported missing."
+  :has_left          => "your library has left the consortium."
 }
 
 // ## The words that claims are written in
 
 // The lock is shown exactly when `Holdings.answer` would refuse a withdrawal.
-spec fn is_true_row(row: Row, id: Str, saved: Journal, library_id: Str, year: Int) -> Bool {
+spec fn is_true_row(row: Row, id: Str, saved: Journal, library_id: Str, round: Round) -> Bool {
   row.question.journal_id == id
     and row.question.title == saved.title
     and row.question.issn == saved.issn
     and row.question.length == saved.length
-    and row.is_bound == holdings.promise_binds(saved.holdings, library_id, year)
-    and coverage.is_true_position(row.position, saved.holdings, library_id, year)
-    and coverage.is_true_coverage(row.coverage, saved.holdings, year)
+    and row.is_bound == holdings.promise_binds(saved.holdings, library_id, round)
+    and coverage.is_true_position(row.position, saved.holdings, library_id, round)
+    and coverage.is_true_coverage(row.coverage, saved.holdings, round)
 }
 
 // These are the very questions that this user's library is being asked now.
@@ -175,7 +176,7 @@ spec fn are_put_to(db: State, user_id: Str, questions: [Question]) -> Bool {
 spec fn may_answer(db: State, journal_id: Str, library_id: Str, choice: Choice) -> Bool {
   db.journals.row(journal_id) is some(saved)
     and saved.holdings.by_library.get(library_id) is not some(:discarded(_, _) | :missing)
-    and (choice == :keep or not holdings.promise_binds(saved.holdings, library_id, db.year()))
+    and (choice == :keep or not holdings.promise_binds(saved.holdings, library_id, db.round()))
 }
 
 spec fn has_answer(db: State, journal_id: Str, library_id: Str, choice: Choice) -> Bool {

@@ -1,6 +1,6 @@
 // The questions that `State.rules` asks about a change, given the State before and after it.
 import server/store
-import ./holdings { Holding, Holdings }
+import ./holdings { Holding, Holdings, Round }
 import ./journal { Journal }
 import ./safeguards
 import ./state { Event, State }
@@ -115,7 +115,7 @@ fn describes(event: Event, was: Journal?, now: Journal, after: State) -> Bool {
     :reported_missing(_) => said is some(:missing)
     :found(year) => said == some(:answered(:keep, year)) and was_missing
     :discarded(keepers) => said is some(:discarded(_, _))
-      and keepers == promisers(after.libraries, now.holdings, after.year())
+      and keepers == promisers(after.libraries, now.holdings, after.round())
     :noted(_) => true
     :listed(_, _) => false
   }
@@ -131,10 +131,13 @@ fn new_holding(was: Journal?, now: Journal, library_id: Text?) -> Holding? {
 
 pub type Libraries = store.Table<Text, state.Library, store.InMemory, state.LibraryIndexes>
 
-// The names of the libraries that have promised in that year.
-pub fn promisers(libraries: Libraries, held: Holdings, year: Int) -> List<Text> {
+// The names of the libraries that have promised in that year, and haven't left.
+pub fn promisers(libraries: Libraries, held: Holdings, round: Round) -> List<Text> {
   held.by_library.keys()
-    .filter(id => held.by_library.get(id) == some(:answered(:keep, year)))
+    .filter(
+      id => held.by_library.get(id) == some(:answered(:keep, round.year))
+        and not round.departed.has(id)
+    )
     .map(id => libraries.get(id)?.name else "")
     .sorted()
 }

@@ -1,9 +1,9 @@
 // Where each library stands on a title this year, and whether that's enough.
-import ./holdings { Choice, Holdings, promise_binds }
+import ./holdings { Choice, Holdings, Round, promise_binds }
 import ./safeguards { backs_its_discards }
 
 // A library is `held_over` if it hasn't answered this year, but a discard still relies on its
-// earlier promise.
+// earlier promise. One that has left is `left`, whatever it said, unless it has discarded its set.
 pub type Position =
   | promised
   | held_over
@@ -12,6 +12,7 @@ pub type Position =
   | missing
   | not_held
   | discarded
+  | left
 
 // The worst comes first.
 pub type Status = no_keeper | short | covered
@@ -28,14 +29,15 @@ pub data Coverage {
 
 pub data EarlierAnswer { choice: Choice, year: Int }
 
-pub fn position(holdings: Holdings, library: Str, year: Int) -> Position {
-  claim is_true_position(result, holdings, library, year)
+pub fn position(holdings: Holdings, library: Str, round: Round) -> Position {
+  claim is_true_position(result, holdings, library, round)
 
   match holdings.by_library.get(library) {
     some(:discarded(_, _)) => :discarded
+    _ if round.departed.has(library) => :left
     some(:missing) => :missing
-    some(:answered(choice, given)) if given == year => position_after(choice)
-    else => if holdings.is_bound(library, year) { :held_over } else { :silent }
+    some(:answered(choice, given)) if given == round.year => position_after(choice)
+    else => if holdings.is_bound(library, round) { :held_over } else { :silent }
   }
 }
 
@@ -54,19 +56,26 @@ pub fn earlier_answer(holdings: Holdings, library: Str, year: Int) -> EarlierAns
   if given == year { none } else { EarlierAnswer { choice, year: given } }
 }
 
-pub fn measure(holdings: Holdings, libraries: [Text], year: Int) -> Coverage {
-  claim is_true_coverage(result, holdings, year)
+pub fn measure(holdings: Holdings, libraries: [Text], round: Round) -> Coverage {
+  claim is_true_coverage(result, holdings, round)
 
-  // Whatever has been discarded, somebody is still shown as keeping that title, or as missing it.
+  // Whatever has been discarded, somebody is still shown as keeping that title, unless every
+  // promised set is missing or its library has left.
   claim if backs_its_discards(holdings) and result.status is :no_keeper and holdings.has_discard() {
-    any _, holding in holdings.by_library { holding is :missing }
+    (any id, holding in holdings.by_library { holding is :missing or round.departed.has(id) })
+      and every id, holding in holdings.by_library {
+        holding is not :answered(:keep, _) or round.departed.has(id)
+      }
   }
 
-  positions = libraries.map(library => position(holdings, library, year))
-  promised = holdings.by_library.count((_, holding) => holding == :answered(:keep, year))
+  positions = libraries.map(library => position(holdings, library, round))
+  promised = holdings.by_library.count((id, holding) => round.counts(id, holding))
 
   // Earlier promises bind all together or not at all.
-  earlier = holdings.by_library.count((_, it) => it is :answered(:keep, given) and given != year)
+  earlier = holdings.by_library.count((id, it) => {
+    it is :answered(:keep, given) and given != round.year and not round.departed.has(id)
+  })
+
   held_over = if promised < holdings.minimum and holdings.has_discard() { earlier } else { 0 }
   Coverage {
     status: status_of(is_enough: promised >= holdings.minimum, is_kept: promised + held_over > 0),
@@ -86,35 +95,46 @@ table status_of(is_enough: Bool, is_kept: Bool) -> Status {
 
 // ## What each position and status has to mean
 
-pub spec fn is_true_position(shown: Position, holdings: Holdings, library: Str, year: Int) -> Bool {
+pub spec fn is_true_position(
+  shown: Position,
+  holdings: Holdings,
+  library: Str,
+  round: Round,
+) -> Bool {
   said = holdings.by_library.get(library)
-  (shown is :promised) == (said == some(:answered(:keep, year)))
-    and (shown is :wishes_to_discard) == (said == some(:answered(:wish_to_discard, year)))
-    and (shown is :not_held) == (said == some(:answered(:not_held, year)))
+  if round.departed.has(library) and said is not some(:discarded(_, _)) { return shown is :left }
+  (shown is :promised) == (said == some(:answered(:keep, round.year)))
+    and (shown is :wishes_to_discard) == (said == some(:answered(:wish_to_discard, round.year)))
+    and (shown is :not_held) == (said == some(:answered(:not_held, round.year)))
     and (shown is :discarded) == (said is some(:discarded(_, _)))
+    and shown is not :left
     and (shown is :missing) == (said is some(:missing))
-    and (shown is :held_over) == (shown is not :promised and promise_binds(holdings, library, year))
+    and (shown is :held_over)
+      == (shown is not :promised and promise_binds(holdings, library, round))
 }
 
 // However many libraries are silent, a title is only called covered on this year's promises.
-pub spec fn is_true_coverage(shown: Coverage, holdings: Holdings, year: Int) -> Bool {
+pub spec fn is_true_coverage(shown: Coverage, holdings: Holdings, round: Round) -> Bool {
   shown.minimum == holdings.minimum
-    and shown.promised == promises(holdings, year)
+    and shown.promised == promises(holdings, round)
     and shown.promised + shown.held_over
-      == holdings.by_library.count((library, _) => is_keeper(holdings, library, year))
-    and (shown.status is :covered) == (promises(holdings, year) >= holdings.minimum)
-    and (shown.status is :no_keeper) == (not has_keeper(holdings, year))
+      == holdings.by_library.count((library, _) => is_keeper(holdings, library, round))
+    and (shown.status is :covered) == (promises(holdings, round) >= holdings.minimum)
+    and (shown.status is :no_keeper) == (not has_keeper(holdings, round))
 }
 
-pub spec fn promises(holdings: Holdings, year: Int) -> Int {
-  holdings.by_library.values().count(it => it == :answered(:keep, year))
+pub spec fn promises(holdings: Holdings, round: Round) -> Int {
+  holdings.by_library.count(
+    (id, it) => it == :answered(:keep, round.year) and not round.departed.has(id)
+  )
 }
 
-pub spec fn has_keeper(holdings: Holdings, year: Int) -> Bool {
-  any library, _ in holdings.by_library { is_keeper(holdings, library, year) }
+pub spec fn has_keeper(holdings: Holdings, round: Round) -> Bool {
+  any library, _ in holdings.by_library { is_keeper(holdings, library, round) }
 }
 
-pub spec fn is_keeper(holdings: Holdings, library: Str, year: Int) -> Bool {
-  holdings.by_library.get(library) == some(:answered(:keep, year))
-    or promise_binds(holdings, library, year)
+pub spec fn is_keeper(holdings: Holdings, library: Str, round: Round) -> Bool {
+  (holdings.by_library.get(library) == some(:answered(:keep, round.year))
+      and not round.departed.has(library))
+    or promise_binds(holdings, library, round)
 }

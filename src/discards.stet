@@ -7,13 +7,13 @@ import ./answers { Question }
 import ./changes
 import ./coverage
 import ./history
-import ./holdings { Holdings }
+import ./holdings { Holdings, Round }
 import ./journal { Journal }
 import ./state { State }
 
 pub type Stage = cleared | waiting | discarded
 
-// `keepers` names the libraries that have promised this year. The page sends all of this back with
+// `keepers` names the libraries whose promises count. The page sends all of this back with
 // a confirmation, since a note or a change of keeper could be a reason to hold on to the set.
 pub data Discard { question: Question, stage: Stage, minimum: Int, keepers: List<Text>, notes: Int }
 
@@ -22,7 +22,7 @@ pub Discard is fields.Fields
 spec fn is_ready(db: State, user_id: Str, journal_id: Str) -> Bool {
   db.placements.row(user_id) is some(own)
     and db.journals.row(journal_id) is some(saved)
-    and holdings.may_discard(saved.holdings, own, db.year())
+    and holdings.may_discard(saved.holdings, own, db.round())
 }
 
 spec fn is_confirmed(db: State, user_id: Str, journal_id: Str) -> Bool {
@@ -38,7 +38,7 @@ spec fn is_up_to_date(shown: Discard, db: State, user_id: Str) -> Bool {
     and db.journals.row(id) is some(saved)
     and shown.question == answers.question_for(id, saved, own, db.year())
     and shown.minimum == saved.holdings.minimum
-    and shown.keepers == changes.promisers(db.libraries, saved.holdings, db.year())
+    and shown.keepers == changes.promisers(db.libraries, saved.holdings, db.round())
     and shown.notes == db.note_count(id)
 }
 
@@ -70,29 +70,36 @@ export query list(user: User, db: State) -> List<Discard> {
   }
 
   viewer = access.viewer(db, user)
-  (library_id, year) = (access.own_library(db, user.id), db.year())
+  (library_id, round) = (access.own_library(db, user.id), db.round())
 
   var discards = List<Discard>()
   for (id, saved) in access.titles(db, viewer) {
     held = saved.holdings
-    stage: Stage = match coverage.position(held, library_id, year) {
-      :wishes_to_discard => if held.is_cleared(library_id, year) { :cleared } else { :waiting }
+    stage: Stage = match coverage.position(held, library_id, round) {
+      :wishes_to_discard => if held.is_cleared(library_id, round) { :cleared } else { :waiting }
       :discarded => :discarded
       else => continue
     }
 
-    discards.push(row_for(db, id, saved, library_id, stage))
+    discards.push(row_for(db, id, saved, library_id, round, stage))
   }
 
   discards
 }
 
-fn row_for(db: State, id: Str, saved: Journal, library_id: Str, stage: Stage) -> Discard {
+fn row_for(
+  db: State,
+  id: Str,
+  saved: Journal,
+  library_id: Str,
+  round: Round,
+  stage: Stage,
+) -> Discard {
   Discard {
-    question: answers.question_for(id, saved, library_id, db.year()),
+    question: answers.question_for(id, saved, library_id, round.year),
     stage,
     minimum: saved.holdings.minimum,
-    keepers: keeper_names(db, saved.holdings),
+    keepers: keeper_names(db, saved.holdings, round),
     notes: db.note_count(id),
   }
 }
@@ -111,24 +118,25 @@ export mutation confirm(edit db: State, edit tx: Tx, seen: Seen<Discard>) {
   claim db.journals.differs_only_at(was.journals, asked)
   claim if succeeds { is_confirmed(db, user_id, asked) }
 
-  (library_id, year) = (access.own_library(db, tx.user_id), db.year())
+  (library_id, round) = (access.own_library(db, tx.user_id), db.round())
   id = seen.value.question.journal_id
   var saved = access.title_to_change(db, id)
-  current = row_for(db, id, saved, library_id, :cleared)
-  saved.holdings.discard(library_id, year) catch refusal {
+  current = row_for(db, id, saved, library_id, round, :cleared)
+  saved.holdings.discard(library_id, round) catch refusal {
     fail calls.invalid("“{saved.title}” wasn't cleared: {answers.explain(refusal)}")
   }
 
   // This comes second, so that a librarian who has to keep their set is told why.
   seen.check_unchanged(current)
   db.journals.put(id, saved)
-  keepers = keeper_names(db, saved.holdings)
+  keepers = keeper_names(db, saved.holdings, round)
   history.record(edit db, edit tx, id, library_id, :discarded(keepers))
 }
 
-fn keeper_names(db: State, held: Holdings) -> List<Text> {
-  claim result == changes.promisers(db.libraries, held, db.year())
+fn keeper_names(db: State, held: Holdings, round: Round) -> List<Text> {
+  claim result == changes.promisers(db.libraries, held, round)
 
-  ids = held.by_library.keys().filter(id => held.choice_in(id, db.year()) == :keep)
+  ids = held.by_library.keys()
+    .filter(id => held.by_library.get(id) is some(holding) and round.counts(id, holding))
   ids.map(id => db.library_name(id)).sorted()
 }

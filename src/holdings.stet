@@ -16,6 +16,9 @@ pub type Holding =
 // A library that has never answered has no entry.
 pub data Holdings { minimum: Copies, by_library: Map<Text, Holding> = Map() }
 
+// The open year, and the ids of the libraries that have left. Both decide whose promises count.
+pub data Round { year: Int, departed: Set<Text> = Set() }
+
 pub type Refusal =
   | already_discarded
   | promise_is_needed
@@ -24,6 +27,7 @@ pub type Refusal =
   | set_is_missing
   | not_promised
   | not_missing
+  | has_left
 
 pub fn Holdings.has_discard(self) -> Bool {
   @by_library.any((_, holding) => holding is :discarded(_, _))
@@ -36,40 +40,52 @@ pub fn Holdings.choice_in(self, library: Str, year: Int) -> Choice? {
   }
 }
 
+// Whether this library's entry is a promise that others may rely on.
+pub fn Round.counts(self, library: Str, holding: Holding) -> Bool {
+  holding == :answered(:keep, @year) and not @departed.has(library)
+}
+
 // Whether the title would have its minimum without this library's set.
-pub fn Holdings.can_spare(self, library: Str, year: Int) -> Bool {
-  @by_library.count((id, holding) => id != library and holding == :answered(:keep, year))
-    >= @minimum
+pub fn Holdings.can_spare(self, library: Str, round: Round) -> Bool {
+  @by_library.count((id, holding) => id != library and round.counts(id, holding)) >= @minimum
 }
 
 // Whether this library has only to confirm its discard.
-pub fn Holdings.is_cleared(self, library: Str, year: Int) -> Bool {
-  claim result == may_discard(self, library, year)
+pub fn Holdings.is_cleared(self, library: Str, round: Round) -> Bool {
+  claim result == may_discard(self, library, round)
 
-  @choice_in(library, year) == :wish_to_discard and @can_spare(library, year)
+  @choice_in(library, round.year) == :wish_to_discard
+    and not round.departed.has(library)
+    and @can_spare(library, round)
 }
 
 // Whether a discard relies on this library's promise, which may be from an earlier year.
-pub fn Holdings.is_bound(self, library: Str, year: Int) -> Bool {
-  claim result == promise_binds(self, library, year)
+pub fn Holdings.is_bound(self, library: Str, round: Round) -> Bool {
+  claim result == promise_binds(self, library, round)
 
   @by_library.get(library) is some(:answered(:keep, _))
+    and not round.departed.has(library)
     and @has_discard()
-    and not @can_spare(library, year)
+    and not @can_spare(library, round)
 }
 
-pub fn Holdings.answer(edit self, library: Str, choice: Choice, year: Int) {
+pub fn Holdings.answer(edit self, library: Str, choice: Choice, round: Round) {
   spec was = old self
-  spec is_gone = was.by_library.get(library) is some(:discarded(_, _) | :missing)
-  claim fails == (is_gone or (choice != :keep and promise_binds(was, library, year)))
-  claim if succeeds { changes_only(was, self, library, :answered(choice, year)) }
-  claim if fails { identical(self, was) }
-  claim safeguards.all_pass(was, self, library, year)
+  spec is_gone =
+    was.by_library.get(library) is some(:discarded(_, _) | :missing) or round.departed.has(library)
+  claim fails == (is_gone or (choice != :keep and promise_binds(was, library, round)))
+  claim if succeeds {
+    changes_only(was, self, library, :answered(choice, round.year))
+  }
 
+  claim if fails { identical(self, was) }
+  claim safeguards.all_pass(was, self, library, round)
+
+  if round.departed.has(library) { fail Refusal.has_left }
   if @by_library.get(library) is some(:discarded(_, _)) { fail Refusal.already_discarded }
   if @by_library.get(library) is some(:missing) { fail Refusal.set_is_missing }
-  if choice != :keep and @is_bound(library, year) { fail Refusal.promise_is_needed }
-  @by_library[library] = :answered(choice, year)
+  if choice != :keep and @is_bound(library, round) { fail Refusal.promise_is_needed }
+  @by_library[library] = :answered(choice, round.year)
 }
 
 // This is never refused for want of other promises, since the set is gone either way.
@@ -77,43 +93,49 @@ pub fn Holdings.report_missing(edit self, library: Str) {
   spec was = old self
   claim succeeds == (was.by_library.get(library) is some(:answered(:keep, _)))
   claim if succeeds { changes_only(was, self, library, :missing) } else { identical(self, was) }
-  claim every year: Int { safeguards.all_pass(was, self, library, year) }
+  claim every round: Round { safeguards.all_pass(was, self, library, round) }
 
   if @by_library.get(library) is some(:missing) { fail Refusal.set_is_missing }
   if @by_library.get(library) is not some(:answered(:keep, _)) { fail Refusal.not_promised }
   @by_library[library] = :missing
 }
 
-pub fn Holdings.mark_found(edit self, library: Str, year: Int) {
+pub fn Holdings.mark_found(edit self, library: Str, round: Round) {
   spec was = old self
   claim succeeds == (was.by_library.get(library) is some(:missing))
-  claim if succeeds { changes_only(was, self, library, :answered(:keep, year)) }
-  claim if fails { identical(self, was) }
-  claim safeguards.all_pass(was, self, library, year)
-
-  if @by_library.get(library) is not some(:missing) { fail Refusal.not_missing }
-  @by_library[library] = :answered(:keep, year)
-}
-
-pub fn Holdings.discard(edit self, library: Str, year: Int) {
-  spec was = old self
-  claim succeeds == may_discard(was, library, year)
   claim if succeeds {
-    changes_only(was, self, library, :discarded(was.minimum, year))
+    changes_only(was, self, library, :answered(:keep, round.year))
   }
 
   claim if fails { identical(self, was) }
-  claim safeguards.all_pass(was, self, library, year)
+  claim safeguards.all_pass(was, self, library, round)
+
+  if @by_library.get(library) is not some(:missing) { fail Refusal.not_missing }
+  @by_library[library] = :answered(:keep, round.year)
+}
+
+pub fn Holdings.discard(edit self, library: Str, round: Round) {
+  spec was = old self
+  claim succeeds == may_discard(was, library, round)
+  claim if succeeds {
+    changes_only(was, self, library, :discarded(was.minimum, round.year))
+  }
+
+  claim if fails { identical(self, was) }
+  claim safeguards.all_pass(was, self, library, round)
 
   // Nobody throws out the last copy.
   claim if succeeds {
-    any id, holding in @by_library { id != library and holding == :answered(:keep, year) }
+    any id, holding in @by_library {
+      id != library and holding == :answered(:keep, round.year) and not round.departed.has(id)
+    }
   }
 
+  if round.departed.has(library) { fail Refusal.has_left }
   if @by_library.get(library) is some(:discarded(_, _)) { fail Refusal.already_discarded }
-  if @choice_in(library, year) != :wish_to_discard { fail Refusal.not_wished }
-  if not @can_spare(library, year) { fail Refusal.too_few_promises }
-  @by_library[library] = :discarded(@minimum, year)
+  if @choice_in(library, round.year) != :wish_to_discard { fail Refusal.not_wished }
+  if not @can_spare(library, round) { fail Refusal.too_few_promises }
+  @by_library[library] = :discarded(@minimum, round.year)
 }
 
 pub fn Holdings.set_minimum(edit self, minimum: Copies) {
@@ -132,20 +154,24 @@ pub fn Holdings.set_minimum(edit self, minimum: Copies) {
 
 // ## The words that claims are written in
 
-pub spec fn may_discard(holdings: Holdings, library: Str, year: Int) -> Bool {
-  holdings.by_library.get(library) == some(:answered(:wish_to_discard, year))
-    and others(holdings, library, year) >= holdings.minimum
+pub spec fn may_discard(holdings: Holdings, library: Str, round: Round) -> Bool {
+  holdings.by_library.get(library) == some(:answered(:wish_to_discard, round.year))
+    and not round.departed.has(library)
+    and others(holdings, library, round) >= holdings.minimum
 }
 
-pub spec fn promise_binds(holdings: Holdings, library: Str, year: Int) -> Bool {
+pub spec fn promise_binds(holdings: Holdings, library: Str, round: Round) -> Bool {
   holdings.by_library.get(library) is some(:answered(:keep, _))
-    and others(holdings, library, year) < holdings.minimum
+    and not round.departed.has(library)
+    and others(holdings, library, round) < holdings.minimum
     and any _, holding in holdings.by_library { holding is :discarded(_, _) }
 }
 
-// How many other libraries have promised in that year.
-spec fn others(holdings: Holdings, library: Str, year: Int) -> Int {
-  holdings.by_library.count((id, holding) => id != library and holding == :answered(:keep, year))
+// How many other libraries have promised in that year, and haven't left.
+spec fn others(holdings: Holdings, library: Str, round: Round) -> Int {
+  holdings.by_library.count((id, holding) => {
+    id != library and holding == :answered(:keep, round.year) and not round.departed.has(id)
+  })
 }
 
 pub spec fn changes_only(was: Holdings, now: Holdings, library: Str, holding: Holding) -> Bool {

@@ -18,7 +18,7 @@ pub LibraryRow is fields.Fields
 export query list(user: User, db: State) -> List<LibraryRow> {
   claim if succeeds {
     every row in result {
-      row.tally.committed.units == tallies.commitment(db.journals.entries(), row.id, db.year())
+      row.tally.committed.units == tallies.commitment(db.journals.entries(), row.id, db.round())
     }
   }
 
@@ -28,7 +28,7 @@ export query list(user: User, db: State) -> List<LibraryRow> {
     id: library.id,
     name: library.name,
     has_librarian: not db.placed_at(library.id).is_empty(),
-    tally: tallies.of_library(titles, library.id, db.year()),
+    tally: tallies.of_library(titles, library.id, db.round()),
   })
 }
 
@@ -54,7 +54,7 @@ export mutation rename(_: Staff, edit db: State, id: Text, name: Edit<LibraryNam
 export mutation remind(staff: Staff, edit db: State, edit tx: Tx, id: Text) {
   viewer = access.viewer(db, User.of_staff(staff))
   name = access.library(db, viewer, id).name
-  if tallies.of_library(access.titles(db, viewer), id, db.year()).unanswered == 0 {
+  if tallies.of_library(access.titles(db, viewer), id, db.round()).unanswered == 0 {
     fail calls.invalid("{name} has nothing to answer.")
   }
 

@@ -27,7 +27,7 @@ export mutation mark_found(edit db: State, edit tx: Tx, seen: Seen<Question>) {
   (library_id, id) = (access.own_library(db, tx.user_id), seen.value.journal_id)
   var saved = access.title_to_change(db, id)
   seen.check_unchanged(answers.question_for(id, saved, library_id, db.year()))
-  saved.holdings.mark_found(library_id, db.year()) catch refusal {
+  saved.holdings.mark_found(library_id, db.round()) catch refusal {
     fail calls.invalid("“{saved.title}”: {answers.explain(refusal)}")
   }
 

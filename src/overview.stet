@@ -2,7 +2,7 @@
 import server/backend { User }
 import ./access { Viewer }
 import ./coverage
-import ./holdings
+import ./holdings { Round }
 import ./journal { Journal }
 import ./state { State }
 import ./tallies
@@ -26,7 +26,7 @@ const most_unwanted = 6
 
 export query consortium(user: User, db: State) -> Overview {
   claim if succeeds {
-    counts_every_title(result.outcome, db.journals.entries(), db.year())
+    counts_every_title(result.outcome, db.journals.entries(), db.round())
   }
 
   claim if succeeds {
@@ -44,37 +44,37 @@ export query consortium(user: User, db: State) -> Overview {
   Overview {
     outcome: outcome_so_far(db, viewer),
     libraries: library_ids.size,
-    finished: library_ids.count(id => tallies.of_library(saved, id, db.year()).unanswered == 0),
+    finished: library_ids.count(id => tallies.of_library(saved, id, db.round()).unanswered == 0),
     unwanted: unwanted[..min(most_unwanted, unwanted.size)],
     unwanted_count: unwanted.size,
     earlier: access.outcomes(db, viewer),
   }
 }
 
-spec fn counts_every_title(outcome: Outcome, listed: [(Text, Journal)], year: Int) -> Bool {
+spec fn counts_every_title(outcome: Outcome, listed: [(Text, Journal)], round: Round) -> Bool {
   outcome.covered + outcome.short + outcome.no_keeper == listed.size
-    and outcome.no_keeper == listed.count(((_, it)) => not coverage.has_keeper(it.holdings, year))
+    and outcome.no_keeper == listed.count(((_, it)) => not coverage.has_keeper(it.holdings, round))
     and outcome.covered
-      == listed.count(((_, it)) => coverage.promises(it.holdings, year) >= it.holdings.minimum)
+      == listed.count(((_, it)) => coverage.promises(it.holdings, round) >= it.holdings.minimum)
 }
 
 pub fn outcome_so_far(db: State, viewer: Viewer) -> Outcome {
-  claim counts_every_title(result, db.journals.entries(), db.year())
+  claim counts_every_title(result, db.journals.entries(), db.round())
 
-  (library_ids, year) = (access.library_ids(db, viewer), db.year())
-  var outcome = Outcome { year }
+  (library_ids, round) = (access.library_ids(db, viewer), db.round())
+  var outcome = Outcome { year: round.year }
   listed = access.titles(db, viewer)
   for done, (_, saved) in listed {
-    invariant counts_every_title(outcome, listed[..done], year)
+    invariant counts_every_title(outcome, listed[..done], round)
 
-    match coverage.measure(saved.holdings, library_ids, year).status {
+    match coverage.measure(saved.holdings, library_ids, round).status {
       :covered => outcome.covered += 1
       :short => outcome.short += 1
       :no_keeper => outcome.no_keeper += 1
     }
 
     discards =
-      saved.holdings.by_library.count((_, it) => it is :discarded(_, when) and when == year)
+      saved.holdings.by_library.count((_, it) => it is :discarded(_, when) and when == round.year)
     outcome.freed += saved.length * discards
   }
 
@@ -83,15 +83,15 @@ pub fn outcome_so_far(db: State, viewer: Viewer) -> Outcome {
 
 export query chores(user: User, db: State) -> Chores {
   claim if succeeds and db.placements.row(user.id) is some(own) {
-    result.cleared
-      == db.journals.entries().count(((_, it)) => holdings.may_discard(it.holdings, own, db.year()))
+    result.cleared == db.journals.entries()
+      .count(((_, it)) => holdings.may_discard(it.holdings, own, db.round()))
   }
 
   viewer = access.viewer(db, user)
   library_id = viewer.library_id else return Chores {}
-  (saved, year) = (access.titles(db, viewer), db.year())
+  (saved, round) = (access.titles(db, viewer), db.round())
   Chores {
-    unanswered: tallies.of_library(saved, library_id, year).unanswered,
-    cleared: saved.count(((_, title)) => title.holdings.is_cleared(library_id, year)),
+    unanswered: tallies.of_library(saved, library_id, round).unanswered,
+    cleared: saved.count(((_, title)) => title.holdings.is_cleared(library_id, round)),
   }
 }

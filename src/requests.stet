@@ -5,7 +5,7 @@ import server/private_rows { Private }
 import ./access { Viewer }
 import ./answers { Question }
 import ./coverage
-import ./holdings { Holdings }
+import ./holdings { Holdings, Round }
 import ./journal { Journal }
 import ./letters
 import ./state { Request, State }
@@ -17,15 +17,16 @@ pub data Ask { journal_id: Text, library_id: Text }
 
 // Whether this library might still promise the title, and it would help. A request lapses by itself
 // while that isn't so.
-pub fn is_worth_asking(held: Holdings, library_id: Str, year: Int) -> Bool {
-  coverage.position(held, library_id, year) is :held_over | :wishes_to_discard | :silent
-    and not held.can_spare(library_id, year)
+pub fn is_worth_asking(held: Holdings, library_id: Str, round: Round) -> Bool {
+  coverage.position(held, library_id, round) is :held_over | :wishes_to_discard | :silent
+    and not held.can_spare(library_id, round)
 }
 
 export mutation ask(staff: Staff, edit db: State, edit tx: Tx, year: Int, asks: List<Ask>) {
   viewer = access.viewer(db, User.of_staff(staff))
   _ = years.check_is_open(db, year)
 
+  round = db.round()
   var asked = Set<Text>()
   for Ask { journal_id, library_id } in asks {
     saved = access.title(db, viewer, journal_id)
@@ -33,7 +34,7 @@ export mutation ask(staff: Staff, edit db: State, edit tx: Tx, year: Int, asks: 
 
     // Another coordinator may have got there first, and the library may even have declined.
     if access.request(db, viewer, library_id, journal_id) is not none { continue }
-    if not is_worth_asking(saved.holdings, library_id, year) {
+    if not is_worth_asking(saved.holdings, library_id, round) {
       fail calls.invalid(
         "The answers about “{saved.title}” have changed, so there's no point in asking {name}. Nobody was asked."
       )
@@ -58,16 +59,17 @@ export mutation cancel(staff: Staff, edit db: State, year: Int, asked: Ask) {
 export query ours(user: User, db: State) -> List<answers.Row> {
   viewer = access.viewer(db, user)
   library_id = viewer.library_id else return []
-  (library_ids, year) = (access.library_ids(db, viewer), db.year())
+  (library_ids, round) = (access.library_ids(db, viewer), db.round())
   open_to(db, viewer, library_id)
-    .map(((id, saved)) => answers.row_for(id, saved, library_id, library_ids, year))
+    .map(((id, saved)) => answers.row_for(id, saved, library_id, library_ids, round))
 }
 
 // Returns the titles whose requests are still open, each with its id.
 pub fn open_to(db: State, viewer: Viewer, library_id: Str) -> List<(Text, Journal)> {
+  round = db.round()
   access.requests_to(db, viewer, library_id)
     .map(id => (Text(id), access.title(db, viewer, id) catch _ { panic("that title is listed") }))
-    .filter(((_, saved)) => is_worth_asking(saved.holdings, library_id, db.year()))
+    .filter(((_, saved)) => is_worth_asking(saved.holdings, library_id, round))
 }
 
 export mutation decline(

@@ -1,15 +1,15 @@
 // The brief's rules, as tests of one title's holdings before and after a change. `State.rules` runs
 // them on whatever is about to be saved. They call nothing in holdings.stet, so that a mistake
 // there can't be repeated here.
-import ./holdings { Holding, Holdings }
+import ./holdings { Holding, Holdings, Round }
 
 // Claiming this of each step that a library can take keeps the proof of `State.rules` short.
-pub spec fn all_pass(was: Holdings, now: Holdings, library: Text, year: Int) -> Bool {
-  speaks_for_itself(was, now, library, year)
-    and discards_were_wished(was, now, year)
-    and discards_are_cleared(was, now, year)
-    and leaves_enough(was, now, year)
-    and reports_hold_promises(was, now, year)
+pub spec fn all_pass(was: Holdings, now: Holdings, library: Text, round: Round) -> Bool {
+  speaks_for_itself(was, now, library, round.year)
+    and discards_were_wished(was, now, round.year)
+    and discards_are_cleared(was, now, round)
+    and leaves_enough(was, now, round)
+    and reports_hold_promises(was, now, round.year)
     and discards_are_final(was, now)
     and (backs_its_discards(now) or not backs_its_discards(was))
 }
@@ -34,20 +34,20 @@ pub fn discards_were_wished(was: Holdings, now: Holdings, year: Int) -> Bool {
   })
 }
 
-pub fn discards_are_cleared(was: Holdings, now: Holdings, year: Int) -> Bool {
+pub fn discards_are_cleared(was: Holdings, now: Holdings, round: Round) -> Bool {
   now.by_library.all((id, holding) => {
     :discarded(relied_on, _) = holding else return true
-    was.by_library.get(id) == holding or (relied_on == now.minimum and is_covered(now, year))
+    was.by_library.get(id) == holding or (relied_on == now.minimum and is_covered(now, round))
   })
 }
 
 // Once there's a discard, a withdrawal has to leave the title covered.
-pub fn leaves_enough(was: Holdings, now: Holdings, year: Int) -> Bool {
+pub fn leaves_enough(was: Holdings, now: Holdings, round: Round) -> Bool {
   is_relied_on = now.by_library.any((_, holding) => holding is :discarded(_, _))
   is_withdrawn =
     was.by_library.any((id, holding) => stands(holding) and not stands(now.by_library.get(id)))
 
-  not (is_relied_on and is_withdrawn) or is_covered(now, year)
+  not (is_relied_on and is_withdrawn) or is_covered(now, round)
 }
 
 // A report is of a promised set and only ends in a promise, so it's no way out of one.
@@ -77,6 +77,10 @@ pub fn backs_its_discards(holdings: Holdings) -> Bool {
 // A promise stands until it's withdrawn, whether or not it counts.
 fn stands(holding: Holding?) -> Bool { holding is some(:answered(:keep, _) | :missing) }
 
-fn is_covered(holdings: Holdings, year: Int) -> Bool {
-  holdings.by_library.count((_, holding) => holding == :answered(:keep, year)) >= holdings.minimum
+fn is_covered(holdings: Holdings, round: Round) -> Bool {
+  promised = holdings.by_library.count((id, holding) => {
+    holding == :answered(:keep, round.year) and not round.departed.has(id)
+  })
+
+  promised >= holdings.minimum
 }

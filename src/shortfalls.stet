@@ -7,7 +7,7 @@ import server/backend { Staff }
 import ./access { Viewer }
 import ./advice { extra_load, lacking, share, tally }
 import ./coverage { Coverage }
-import ./holdings { Holdings }
+import ./holdings { Holdings, Round }
 import ./journal { Journal, Meters, SetLength }
 import ./requests
 import ./state { Request, State }
@@ -95,7 +95,7 @@ fn by_commitment(db: State, viewer: Viewer, titles: [(Text, Journal)]) -> List<M
     .map(it => Member {
       id: it.id,
       name: it.name,
-      committed: tallies.of_library(titles, it.id, db.year()).committed,
+      committed: tallies.of_library(titles, it.id, db.round()).committed,
     })
     .sorted_by(member => member.committed.units)
 }
@@ -107,7 +107,7 @@ spec fn are_true_members(members: [Member], db: State) -> Bool {
     })
     and every it in members {
       db.libraries.row(it.id)?.name == it.name
-        and it.committed.units == tallies.commitment(db.journals.entries(), it.id, db.year())
+        and it.committed.units == tallies.commitment(db.journals.entries(), it.id, db.round())
     }
 }
 
@@ -122,7 +122,7 @@ fn find_all(
   claim advice.lists_each_shortfall(result, db)
   claim every row in result { advice.is_true_row(row, db) and is_fresh(row) }
 
-  library_ids = access.library_ids(db, viewer)
+  (library_ids, round) = (access.library_ids(db, viewer), db.round())
   var rows = List<Shortfall>()
   for done, (id, saved) in titles {
     invariant every row in rows {
@@ -130,14 +130,14 @@ fn find_all(
     }
 
     invariant every (earlier, title) in titles[..done] {
-      coverage.promises(title.holdings, db.year()) >= title.holdings.minimum
+      coverage.promises(title.holdings, db.round()) >= title.holdings.minimum
         or any row in rows { row.id == earlier }
     }
 
-    measured = coverage.measure(saved.holdings, library_ids, db.year())
+    measured = coverage.measure(saved.holdings, library_ids, round)
     if measured.status is :covered { continue }
 
-    prospects = prospects_for(db, viewer, id, saved.holdings, members)
+    prospects = prospects_for(db, viewer, id, saved.holdings, members, round)
     rows.push(Shortfall {
       id,
       title: saved.title,
@@ -156,28 +156,30 @@ fn prospects_for(
   id: Text,
   held: Holdings,
   members: [Member],
+  round: Round,
 ) -> List<Prospect> {
+  proved require identical(round, db.round())
   proved require viewer.is_coordinator and are_true_members(members, db)
-  proved require coverage.promises(held, db.year()) < held.minimum
+  proved require coverage.promises(held, db.round()) < held.minimum
   claim advice.are_true_prospects(result, db, id, held)
   claim every it in result { it.approach is not :suggested }
 
   members.filter_map(member => {
     request = access.request(db, viewer, member.id, id)
-    approach = try approach_to(held, member.id, db.year(), request)
+    approach = try approach_to(held, member.id, round, request)
     Prospect {
       library_id: member.id,
       library: member.name,
       committed: member.committed,
-      is_bound: held.is_bound(member.id, db.year()),
+      is_bound: held.is_bound(member.id, round),
       approach,
       reason: request?.declined,
     }
   })
 }
 
-fn approach_to(held: Holdings, library_id: Str, year: Int, request: Request?) -> Approach? {
-  if not requests.is_worth_asking(held, library_id, year) { return none }
+fn approach_to(held: Holdings, library_id: Str, round: Round, request: Request?) -> Approach? {
+  if not requests.is_worth_asking(held, library_id, round) { return none }
   if request is some(made) {
     return if made.declined is none { :asked } else { :declined }
   }

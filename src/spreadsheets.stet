@@ -99,6 +99,7 @@ fn read_lines(sheet: Str) -> List<(Int, Line)> {
 export query register(user: User, db: State) -> Text {
   viewer = access.viewer(db, user)
   (libraries, library_ids) = (access.libraries(db, viewer), access.library_ids(db, viewer))
+  round = db.round()
   var titles = access.titles(db, viewer)
   text_order.sort_by(edit titles, ((_, saved)) => saved.title)
 
@@ -113,9 +114,9 @@ export query register(user: User, db: State) -> Text {
     sheet.write_cell(saved.issn else "")
     sheet.write_cell("{saved.length}")
     sheet.write_cell("{held.minimum}")
-    sheet.write_cell("{coverage.measure(held, library_ids, db.year()).promised}")
+    sheet.write_cell("{coverage.measure(held, library_ids, round).promised}")
     for library in libraries {
-      sheet.write_cell(coverage.position(held, library.id, db.year()).name.replace("_", " "))
+      sheet.write_cell(coverage.position(held, library.id, round).name.replace("_", " "))
     }
 
     sheet.end_row()

@@ -8,7 +8,7 @@ import server/private_rows { Private }
 import server/saved_state
 import server/store
 import ./changes { all_holdings }
-import ./holdings { Choice }
+import ./holdings { Choice, Round }
 import ./journal { Journal, JournalIndexes, Meters, Terms }
 import ./roles { Role }
 import ./safeguards
@@ -95,6 +95,8 @@ pub State is store.Tables
 // This is 0 until the first questionnaire opens, and no answer has that date.
 pub fn State.year(self) -> Int { @questionnaire?.year else 0 }
 
+pub fn State.round(self) -> Round { Round { year: @year() } }
+
 pub fn State.library_name(self, id: Str) -> Text { @libraries.get(id)?.name else "" }
 
 pub fn State.note_count(self, journal_id: Str) -> Int {
@@ -130,7 +132,7 @@ pub State is saved_state.Stored {
   // the prover show that no mutation can break that rule, including any that's added later.
   fn rules(before: State, after: State, edit tx: saved_state.Tx) {
     is_coordinator = tx.role >= Role.coordinator.rank()
-    (own_library, year) = (before.placements.get(tx.user_id), after.year())
+    (own_library, year, round) = (before.placements.get(tx.user_id), after.year(), after.round())
 
     own_answers = tx.keeps_rule(
       "only a library answers for itself, and for this year",
@@ -146,13 +148,13 @@ pub State is saved_state.Stored {
 
     cleared = tx.keeps_rule(
       "a discard needs enough promises from this year",
-      all_holdings(before, after, (was, now) => safeguards.discards_are_cleared(was, now, year)),
+      all_holdings(before, after, (was, now) => safeguards.discards_are_cleared(was, now, round)),
     )
     proved require cleared
 
     enough_left = tx.keeps_rule(
       "after a discard, no withdrawal goes below the minimum",
-      all_holdings(before, after, (was, now) => safeguards.leaves_enough(was, now, year)),
+      all_holdings(before, after, (was, now) => safeguards.leaves_enough(was, now, round)),
     )
     proved require enough_left
 

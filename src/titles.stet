@@ -16,7 +16,7 @@ pub data Standing { coverage: Coverage, stances: List<Stance>, has_discard: Bool
 pub spec fn is_true_row(row: TitleRow, db: State) -> Bool {
   db.journals.row(row.id) is some(saved)
     and row.title == saved.title
-    and coverage.is_true_coverage(row.coverage, saved.holdings, db.year())
+    and coverage.is_true_coverage(row.coverage, saved.holdings, db.round())
 }
 
 spec fn shows_every_title(shown: [TitleRow], db: State) -> Bool {
@@ -34,13 +34,13 @@ export query list(user: User, db: State) -> List<TitleRow> {
 pub fn rows(db: State, viewer: Viewer) -> List<TitleRow> {
   claim shows_every_title(result, db)
 
-  library_ids = access.library_ids(db, viewer)
+  (library_ids, round) = (access.library_ids(db, viewer), db.round())
   access.titles(db, viewer).map(((id, saved)) => TitleRow {
     id,
     title: saved.title,
     issn: saved.issn,
     length: saved.length,
-    coverage: coverage.measure(saved.holdings, library_ids, db.year()),
+    coverage: coverage.measure(saved.holdings, library_ids, round),
   })
 }
 
@@ -48,22 +48,22 @@ pub fn rows(db: State, viewer: Viewer) -> List<TitleRow> {
 export query standing(user: User, db: State, id: Text) -> Standing {
   claim if succeeds {
     db.journals.row(id) is some(saved)
-      and coverage.is_true_coverage(result.coverage, saved.holdings, db.year())
+      and coverage.is_true_coverage(result.coverage, saved.holdings, db.round())
       and every it in result.stances {
-        coverage.is_true_position(it.position, saved.holdings, it.library_id, db.year())
+        coverage.is_true_position(it.position, saved.holdings, it.library_id, db.round())
       }
   }
 
   viewer = access.viewer(db, user)
-  held = access.title(db, viewer, id).holdings
+  (held, round) = (access.title(db, viewer, id).holdings, db.round())
   stances = access.libraries(db, viewer).map(library => Stance {
     library_id: library.id,
     library: library.name,
-    position: coverage.position(held, library.id, db.year()),
+    position: coverage.position(held, library.id, round),
   })
 
   Standing {
-    coverage: coverage.measure(held, access.library_ids(db, viewer), db.year()),
+    coverage: coverage.measure(held, access.library_ids(db, viewer), round),
     stances: stances.sorted_by(stance => Int(stance.position)),
     has_discard: held.has_discard(),
   }

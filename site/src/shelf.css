@@ -48,7 +48,7 @@ i {
   opacity: .6;
 }
 .set-missing small { color: var(--danger) }
-.set-missing i, .set-not_held i, .set-discarded i { display: none }
+.set-missing i, .set-not_held i, .set-discarded i, .set-left i { display: none }
 
 /* A packed carton stands where a discarded set was. */
 .set-discarded .volumes::before {

@@ -21,6 +21,7 @@ pub table position_label(position: Position) -> Str {
   :missing           => "Reported missing"
   :not_held          => "Doesn't hold it"
   :discarded         => "Discarded"
+  :left              => "Has left"
 }
 
 pub table status_label(status: Status) -> Str {
