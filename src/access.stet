@@ -46,6 +46,16 @@ pub fn own_library(db: State, user_id: Str) -> Text {
     else fail calls.forbidden("That's only for someone who has been placed at a library.")
 }
 
+// The same, for answering, discarding, reporting or declining.
+pub fn active_library(db: State, user_id: Str) -> Text {
+  id = own_library(db, user_id)
+  if db.departures.has(id) {
+    fail calls.forbidden("Your library has left the consortium.")
+  }
+
+  id
+}
+
 pub data NamedLibrary { key id: Text, name: LibraryName }
 
 // Returns them in alphabetical order.
@@ -76,7 +86,7 @@ pub fn titles(db: State, _viewer: Viewer) -> List<(Text, Journal)> { db.journals
 
 pub fn title(db: State, _viewer: Viewer, id: Str) -> Journal { title_to_change(db, id) }
 
-// For a mutation that has taken `Staff` or asked for `own_library`. `State.rules` limits what it
+// For a mutation that has taken `Staff` or asked for `active_library`. `State.rules` limits what it
 // may save.
 pub fn title_to_change(db: State, id: Str) -> Journal {
   db.journals.get(id) else fail calls.not_found("That title is no longer listed.")

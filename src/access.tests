@@ -7,7 +7,7 @@ import ./journal { Issn }
 import ./main { play }
 import ./people { invited }
 import ./requests { ask_to_keep, declining }
-import ./scenes { add_library, add_title, open_office }
+import ./scenes { add_library, add_title, mark_left, open_office, undo_mark }
 import ./catalog
 import ./spreadsheets
 
@@ -60,6 +60,10 @@ fn set_up_library(name: Str) -> Customer {
     librarian.report(id)
     if title.starts_with("Found") { librarian.find(id) }
   }
+
+  mark_left(office, keeper)
+  undo_mark(office, keeper)
+  mark_left(office, add_library(office, "gone-{name}"))
 
   number: Issn = if name == access_test.names[0] { "0028-0836" } else { "0036-8075" }
   weekly = catalog.Details { title: "{name} Weekly", issn: number, length: 1 }

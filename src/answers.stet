@@ -105,7 +105,7 @@ export mutation give(edit db: State, edit tx: Tx, seen: Seen<List<Question>>, ch
     asked.has(id) or identical(db.journals.row(id), (old db).journals.row(id))
   }
 
-  (library_id, year, round) = (access.own_library(db, tx.user_id), db.year(), db.round())
+  (library_id, year, round) = (access.active_library(db, tx.user_id), db.year(), db.round())
   _ = years.check_is_open(db, year)
 
   ids = seen.value.map(question => question.journal_id)
@@ -167,6 +167,7 @@ spec fn is_true_row(row: Row, id: Str, saved: Journal, library_id: Str, round: R
 spec fn are_put_to(db: State, user_id: Str, questions: [Question]) -> Bool {
   db.questionnaire is some(open)
     and db.placements.row(user_id) is some(own)
+    and db.departures.row(own) is none
     and every question in questions {
       db.journals.row(question.journal_id) is some(saved)
         and question == question_for(question.journal_id, saved, own, open.year)

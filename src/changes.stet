@@ -9,7 +9,15 @@ import ./state { Event, State }
 
 pub fn keeps_members(before: State, after: State) -> Bool {
   after.libraries.all_changes(before.libraries, (_, _, _) => false)
+    and after.departures.all_changes(before.departures, (_, _, _) => false)
     and after.placements.all_changes(before.placements, (_, _, _) => false)
+}
+
+pub fn signs_departures(before: State, after: State, user_id: Str, time: Moment) -> Bool {
+  after.departures.all_changes(before.departures, (_, was, now) => {
+    mark = now else return true
+    was is none and mark.user_id == user_id and mark.at == time
+  })
 }
 
 pub fn keeps_terms(before: State, after: State) -> Bool {
@@ -43,6 +51,12 @@ pub fn only_answers_for(before: State, after: State, library_id: Text?, year: In
     listed = now else return true  // Removing a title takes its answers with it.
     safeguards.speaks_for_itself(holdings_of(was), listed.holdings, library_id, year)
   })
+}
+
+// `only_answers_for` covers every library but this one.
+pub fn leaves_departed_alone(before: State, after: State, library_id: Text?) -> Bool {
+  id = library_id else return true
+  not before.departures.has(id) or only_answers_for(before, after, none, after.year())
 }
 
 // Tests each journal that has changed.

@@ -118,7 +118,7 @@ export mutation confirm(edit db: State, edit tx: Tx, seen: Seen<Discard>) {
   claim db.journals.differs_only_at(was.journals, asked)
   claim if succeeds { is_confirmed(db, user_id, asked) }
 
-  (library_id, round) = (access.own_library(db, tx.user_id), db.round())
+  (library_id, round) = (access.active_library(db, tx.user_id), db.round())
   id = seen.value.question.journal_id
   var saved = access.title_to_change(db, id)
   current = row_for(db, id, saved, library_id, round, :cleared)

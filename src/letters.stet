@@ -113,6 +113,7 @@ fn should_go(db: State, letter: Letter, member: Member, titles: [Text]) -> Bool 
   if member.disabled or (letter.topic is :request and titles.is_empty()) { return false }
   if letter.topic is :missing { return is_coordinator(member) }
   db.placements.get(letter.user_id) == letter.library_id
+    and not db.departures.has(letter.library_id)
 }
 
 table subject(topic: Topic) -> Str {

@@ -3,6 +3,7 @@ import calls { Edit, Seen }
 import fields
 import server/backend { Staff, Tx, User }
 import ./access { NamedLibrary }
+import ./departures { Mark }
 import ./letters
 import ./naming
 import ./state { State }
@@ -11,7 +12,13 @@ import ./years
 
 pub type LibraryName = state.LibraryName
 
-pub data LibraryRow { key id: Text, name: LibraryName, has_librarian: Bool, tally: Tally }
+pub data LibraryRow {
+  key id: Text,
+  name: LibraryName,
+  has_librarian: Bool,
+  tally: Tally,
+  left: Mark?,
+}
 
 pub LibraryRow is fields.Fields
 
@@ -29,6 +36,7 @@ export query list(user: User, db: State) -> List<LibraryRow> {
     name: library.name,
     has_librarian: not db.placed_at(library.id).is_empty(),
     tally: tallies.of_library(titles, library.id, db.round()),
+    left: departures.mark_of(db, viewer, library.id),
   })
 }
 
@@ -77,6 +85,7 @@ export mutation remove(_: Staff, edit db: State, seen: Seen<NamedLibrary>) {
   }
 
   db.libraries.remove(id)
+  db.departures.remove(id)
   _ = db.requests.remove_range(:under(id))
 }
 

@@ -10,7 +10,7 @@ import ./state { State }
 pub type Reason = state.Remark
 
 export mutation report(edit db: State, edit tx: Tx, seen: Seen<Question>, reason: Reason) {
-  (library_id, id) = (access.own_library(db, tx.user_id), seen.value.journal_id)
+  (library_id, id) = (access.active_library(db, tx.user_id), seen.value.journal_id)
   var saved = access.title_to_change(db, id)
   seen.check_unchanged(answers.question_for(id, saved, library_id, db.year()))
   saved.holdings.report_missing(library_id) catch refusal {
@@ -24,7 +24,7 @@ export mutation report(edit db: State, edit tx: Tx, seen: Seen<Question>, reason
 
 // This is a promise for the open year.
 export mutation mark_found(edit db: State, edit tx: Tx, seen: Seen<Question>) {
-  (library_id, id) = (access.own_library(db, tx.user_id), seen.value.journal_id)
+  (library_id, id) = (access.active_library(db, tx.user_id), seen.value.journal_id)
   var saved = access.title_to_change(db, id)
   seen.check_unchanged(answers.question_for(id, saved, library_id, db.year()))
   saved.holdings.mark_found(library_id, db.round()) catch refusal {

@@ -10,7 +10,7 @@ import ./holdings { Choice, Copies }
 import ./journal { Meters, SetLength }
 import ./main { play }
 import ./requests { Ask, asked_of, declining }
-import ./scenes { Librarian, add_library, add_title, open_2028, open_office }
+import ./scenes { Librarian, add_library, add_title, mark_left, open_2028, open_office, undo_mark }
 import ./shortfalls { NextStep }
 import ./tallies { Tally }
 import ./titles
@@ -26,6 +26,7 @@ data ModelSet {
   year: Int = 0,
   relied_on: Int = 0,
   is_missing: Bool = false,
+  has_left: Bool = false,
   asking: Asking = :unasked,
 }
 
@@ -46,8 +47,12 @@ const steps: List<Step> = [
   :cancel, :report, :find,
 ]
 
+fn Step.is_librarians(self) -> Bool { self is :answer(_) | :confirm | :decline | :report | :find }
+
 fn ModelTitle.promised(self, year: Int) -> Size {
-  @sets.count(it => it.choice == :keep and it.year == year and not it.is_missing)
+  @sets.count(
+    it => it.choice == :keep and it.year == year and not it.is_missing and not it.has_left
+  )
 }
 
 fn ModelTitle.is_short(self, year: Int) -> Bool { @promised(year) < @minimum }
@@ -55,12 +60,14 @@ fn ModelTitle.is_short(self, year: Int) -> Bool { @promised(year) < @minimum }
 fn ModelTitle.is_bound(self, set: ModelSet, year: Int) -> Bool {
   set.choice == :keep
     and not set.is_missing
+    and not set.has_left
     and @sets.any(it => it.relied_on > 0)
     and @promised(year) - Int(set.year == year) < @minimum
 }
 
 fn ModelTitle.position(self, set: ModelSet, year: Int) -> Position {
   if set.relied_on > 0 { return :discarded }
+  if set.has_left { return :left }
   if set.is_missing { return :missing }
   if set.year != year {
     return if @is_bound(set, year) { :held_over } else { :silent }
@@ -80,6 +87,7 @@ fn ModelTitle.could_help(self, set: ModelSet, year: Int) -> Bool {
 // Returns whether the step is accepted.
 fn ModelTitle.apply(edit self, step: Step, library: Int, year: Int) -> Bool {
   var set = copy @sets[library]
+  if set.has_left and step.is_librarians() { return false }
   match step {
     :answer(choice) => {
       if set.relied_on > 0 or set.is_missing or (choice != :keep and @is_bound(set, year)) {
@@ -162,6 +170,20 @@ fn send(step: Step, office: TestClient, library: Librarian, id: Str, year: Int) 
   }
 }
 
+// Marks the library as having left, or undoes that.
+fn toggle_mark(
+  office: TestClient,
+  librarian: Librarian,
+  library: Int,
+  edit titles: List<ModelTitle>,
+  year: Int,
+) {
+  (had_left, were_short) = (titles[0].sets[library].has_left, titles.count(it => it.is_short(year)))
+  for edit title in titles { title.sets[library].has_left = not had_left }
+  if had_left { return undo_mark(office, librarian) }
+  expect mark_left(office, librarian) == titles.count(it => it.is_short(year)) - were_short
+}
+
 fn compare_title(office: TestClient, title: ModelTitle, year: Int) {
   expect office.send(Server.titles.standing(title.id)).coverage == title.coverage(year)
   expect office.send(Server.history.of_title(title.id)).size == title.entries
@@ -204,16 +226,21 @@ test "the server agrees with a plain model through two years" (seed: u64) with s
   play(() => {
     office = open_office()
     librarians = ["Alder", "Birch", "Cedar", "Dogwood"].map(name => add_library(office, name))
-    var titles = [list_title(office, "Isis", 2), list_title(office, "Mind", 3.5)]
+    var titles: List<ModelTitle> = [list_title(office, "Isis", 2), list_title(office, "Mind", 3.5)]
     var dice = random.new(seed)
     for year in [2027, 2028] {
       for _ in 0..40 {
         (step, library, at) = (steps[dice.below(steps.size)], dice.below(4), dice.below(2))
+        is_shut_out = titles[at].sets[library].has_left and step.is_librarians()
         if titles[at].apply(step, library, year) {
           send(step, office, librarians[library], titles[at].id, year)
         } else {
           expect send(step, office, librarians[library], titles[at].id, year) fails e
-            and e.kind is :invalid
+            and e.kind == if is_shut_out { :forbidden } else { :invalid }
+        }
+
+        if dice.below(if titles[0].sets[library].has_left { 2 } else { 12 }) == 0 {
+          toggle_mark(office, librarians[library], library, edit titles, year)
         }
 
         onlooker = dice.below(4)

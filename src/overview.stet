@@ -11,6 +11,7 @@ import ./titles { TitleRow }
 pub type Outcome = state.Outcome
 
 // `unwanted` has the first few titles that some library wishes to discard and none is keeping.
+// `libraries` and `finished` leave out those that have left.
 pub data Overview {
   outcome: Outcome,
   libraries: Int,
@@ -36,7 +37,8 @@ export query consortium(user: User, db: State) -> Overview {
   }
 
   viewer = access.viewer(db, user)
-  (saved, library_ids) = (access.titles(db, viewer), access.library_ids(db, viewer))
+  saved = access.titles(db, viewer)
+  library_ids = access.library_ids(db, viewer).filter(id => not db.departures.has(id))
   unwanted = titles.rows(db, viewer)
     .filter(row => row.coverage.status is :no_keeper and row.coverage.wishing > 0)
     .sorted_by(row => -row.coverage.wishing)

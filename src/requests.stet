@@ -79,7 +79,7 @@ export mutation decline(
   seen: Seen<Question>,
   reason: Reason,
 ) {
-  (viewer, library_id) = (access.viewer(db, user), access.own_library(db, tx.user_id))
+  (viewer, library_id) = (access.viewer(db, user), access.active_library(db, tx.user_id))
   id = seen.value.journal_id
   seen.check_unchanged(
     answers.question_for(id, access.title(db, viewer, id), library_id, db.year())

@@ -5,6 +5,7 @@ import ./account
 import ./account_mail
 import ./answers
 import ./catalog
+import ./departures
 import ./discards
 import ./history
 import ./letters
@@ -35,6 +36,7 @@ pub fn add(edit router: backend.Router) {
   account.add_routes(edit router)
   answers.add_routes(edit router)
   catalog.add_routes(edit router)
+  departures.add_routes(edit router)
   discards.add_routes(edit router)
   history.add_routes(edit router)
   libraries.add_routes(edit router)

@@ -5,6 +5,7 @@ import server/scenarios { TestClient }
 import ./account { signed_in }
 import ./answers { Question }
 import ./catalog { Details }
+import ./departures
 import ./discards { Discard }
 import ./holdings { Choice, Copies }
 import ./journal { SetLength }
@@ -72,6 +73,19 @@ pub fn Librarian.report(self, id: Str) { @client.send(@reporting(id)) }
 
 pub fn Librarian.find(self, id: Str) {
   @client.send(Server.missing_sets.mark_found(Seen.of(@row(id).question)))
+}
+
+// Returns how many titles the coordinator was told would fall short.
+pub fn mark_left(office: TestClient, library: Librarian) -> ignorable Int {
+  warning = office.send(Server.departures.warning(library.library_id))
+  office.send(Server.departures.mark(Seen.of(warning)))
+  warning.falling_short
+}
+
+pub fn undo_mark(office: TestClient, library: Librarian) {
+  rows = office.send(Server.libraries.list())
+  mark = rows.first_where(row => row.id == library.library_id)?.left else panic("it hasn't left")
+  office.send(Server.departures.undo(Seen.of(mark)))
 }
 
 pub data Start {

@@ -32,6 +32,9 @@ pub LibraryIndexes is store.Indexes<Text, Library> {
   }
 }
 
+// Who marked a library as having left, and when.
+pub data Departure { user_id: Text, at: Moment }
+
 pub data Questionnaire { year: Int, due: time.Date }
 
 // How many titles had each status when a year closed, and the length of that year's discards.
@@ -74,6 +77,9 @@ pub type State {
   pub names: store.Table<Text, UserName> = store.Table(),
   pub libraries: store.Table<Text, Library, store.InMemory, LibraryIndexes> = store.Table(),
 
+  // By library id. A library's answers are left as they were, so that this can be undone.
+  pub departures: store.Table<Text, Departure> = store.Table(),
+
   // The id of the library that each person answers for, by user id.
   pub placements: store.Table<Text, Text> = store.Table(),
 
@@ -95,7 +101,9 @@ pub State is store.Tables
 // This is 0 until the first questionnaire opens, and no answer has that date.
 pub fn State.year(self) -> Int { @questionnaire?.year else 0 }
 
-pub fn State.round(self) -> Round { Round { year: @year() } }
+pub fn State.round(self) -> Round {
+  Round { year: @year(), departed: Set.of(@departures.all().keys()) }
+}
 
 pub fn State.library_name(self, id: Str) -> Text { @libraries.get(id)?.name else "" }
 
@@ -140,6 +148,12 @@ pub State is saved_state.Stored {
     )
     proved require own_answers
 
+    still_member = tx.keeps_rule(
+      "a library that has left doesn't answer, discard or report",
+      changes.leaves_departed_alone(before, after, own_library),
+    )
+    proved require still_member
+
     wished = tx.keeps_rule(
       "a discard follows this year's wish to discard",
       all_holdings(before, after, (was, now) => safeguards.discards_were_wished(was, now, year)),
@@ -174,10 +188,16 @@ pub State is saved_state.Stored {
     proved require in_order
 
     membership = tx.keeps_rule(
-      "only a coordinator lists libraries and places people",
+      "only a coordinator lists libraries, marks them as having left and places people",
       is_coordinator or changes.keeps_members(before, after),
     )
     proved require membership
+
+    true_marks = tx.keeps_rule(
+      "a departure says who marked it, and when",
+      changes.signs_departures(before, after, tx.user_id, tx.now),
+    )
+    proved require true_marks
 
     terms = tx.keeps_rule(
       "only a coordinator lists titles, sets minimums and opens a year",

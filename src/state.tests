@@ -7,12 +7,13 @@ const wish = Holding.answered(:wish_to_discard, 2027)
 
 // Each title needs two copies. Cedar has discarded Mind, relying on Alder and Birch. It would like
 // to discard Isis too, but Birch's promise of that is last year's. Dogwood would like to discard
-// Mind, as Fir said last year, and Gum has never answered. Fir's set of Isis is missing. Each
+// Mind, as Fir said last year, and Gum has never answered. Fir's set of Isis is missing.
+// Hazel has promised both titles, but has left. Each
 // library has a user with its id.
 fn consortium() -> State {
   due = time.Date.of(2027, 6, 1) else panic("that's a date")
   var db = State { questionnaire: Questionnaire { year: 2027, due } }
-  for id in ["alder", "birch", "cedar", "dogwood", "fir", "gum"] {
+  for id in ["alder", "birch", "cedar", "dogwood", "fir", "gum", "hazel"] {
     db.libraries.put(id, Library { name: id })
     db.placements.put(id, id)
   }
@@ -35,6 +36,8 @@ fn consortium() -> State {
   force(edit db, "Isis", "birch", :answered(:keep, 2026))
   force(edit db, "Isis", "cedar", wish)
   force(edit db, "Isis", "fir", :missing)
+  for title in ["Mind", "Isis"] { force(edit db, title, "hazel", promise) }
+  db.departures.put("hazel", Departure { user_id: "ann", at: Moment.epoch() })
   db.requests.put(("cedar", "Isis"), Private("cedar", Request { year: 2027 }))
   record(edit db, "Mind", "office", :noted("A note"))
   db
@@ -95,6 +98,11 @@ test "only a coordinator changes the libraries, the people, the titles or the ye
   user = each("alder", "office")
   broken = [
     broken_by(user, db => db.libraries.put("elm", Library { name: "Elm" })),
+    broken_by(user, db => db.departures.put("gum", Departure {
+      user_id: user,
+      at: Moment.epoch(),
+    })),
+    broken_by(user, db => db.departures.remove("hazel")),
     broken_by(user, db => db.placements.put("alder", "birch")),
     broken_by(user, db => db.journals.remove("Isis")),
     broken_by(user, db => force_minimum(edit db, "Isis", 1)),
@@ -119,6 +127,23 @@ test "only a library answers for itself, and for this year" {
   expect broken_by(each("cedar", "office", ""), db => force(edit db, "Isis", "birch", promise))
     == rule
   expect broken_by("birch", db => force(edit db, "Isis", "birch", :answered(:keep, 2028))) == rule
+}
+
+test "a library that has left doesn't answer, discard or report" {
+  holding = each(wish, Holding.missing)
+  expect broken_by("hazel", db => force(edit db, "Isis", "hazel", holding))
+    == "a library that has left doesn't answer, discard or report"
+}
+
+test "a departure says who marked it, and when" {
+  honest = Departure { user_id: "office", at: Moment.epoch() }
+  (library, mark) = each(
+    ("gum", Departure { ..honest, user_id: "ann" }),
+    ("gum", Departure { ..honest, at: Moment.epoch() + 1s }),
+    ("hazel", honest),
+  )
+  expect broken_by("office", db => db.departures.put(library, mark))
+    == "a departure says who marked it, and when"
 }
 
 test "a discard follows this year's wish to discard" {
