@@ -1,4 +1,5 @@
 import tasks
+import test_tabs { css }
 import server/scenarios { checkpoint, kill, start }
 import ./holdings { Choice }
 import ./letters { letter_counts }
@@ -136,5 +137,36 @@ test "when a discard races its only keeper's departure, it's saved first or not 
     } else {
       expect cedar.stages() == [:waiting]
     }
+  })
+}
+
+// ## Through the page
+
+test "the coordinator is warned, marks a library and undoes it, and everyone sees that"
+    with test_tabs {
+  play(() => {
+    Start { office, alder, cedar, mind, .. } = usual_start()
+    tab = office.open_tab("/libraries")
+    for (name, warning, reply) in [
+      ("Cedar", "No covered title", "Cancel"), ("Alder", "1 covered title", "Mark it"),
+    ] {
+      tab.click("Change {name}")
+      tab.click("Mark as having left")
+      expect tab.has_text(css("dialog"), "{warning} would fall short.")
+      tab.click(reply)
+    }
+
+    onlooker = cedar.client.open_tab("/libraries")
+    expect onlooker.texts(css("td .badge")) == ["Left", "Nothing to answer", "1 to answer"]
+    expect onlooker.has_text(css("tbody"), "Marked as having left by Coordinator · Mar 1, 2027")
+    expect onlooker.texts(css(".load"))[0] == "0.00 m in 0 titles"
+
+    leaver = alder.client.open_tab("/titles/{mind}")
+    expect leaver.texts(css(".set-left")) == ["Alder Has left"]
+    expect leaver.is_visible("Left the consortium") and leaver.count(css(".our-answer button")) == 0
+
+    tab.click("Change Alder")
+    tab.click("Undo its leaving")
+    expect tab.texts(css(".load"))[0] == "2.00 m in 1 title"
   })
 }

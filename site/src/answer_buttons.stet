@@ -14,6 +14,8 @@ pub view AnswerButtons(row: Row) {
   <div class="two-lines answer">
     if row.position is :discarded {
       <span class="badge">"Discarded"</span>
+    } else if row.position is :left {
+      <span class="badge">"Left the consortium"</span>
     } else if row.position is :missing {
       <FoundButton question={row.question}/>
     } else {
@@ -62,9 +64,9 @@ view FoundButton(question: Question) {
   <small>"“Found it” is a promise to keep it in {question.year}"</small>
 }
 
-// Draws nothing unless the library's latest answer is a promise.
+// Draws nothing unless the library's latest answer is a promise, and it hasn't left.
 pub view ReportButton(row: Row) {
-  if row.question.choice == :keep or row.earlier?.choice == :keep {
+  if row.position is not :left and (row.question.choice == :keep or row.earlier?.choice == :keep) {
     <ReportForm question={row.question}/>
   }
 }

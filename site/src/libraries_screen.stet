@@ -1,4 +1,5 @@
 // How far each library has got, and how much of the load it carries.
+import locale
 import extra/data_table { DataTable }
 import ../../src/account
 import ../../src/libraries { LibraryRow }
@@ -23,7 +24,11 @@ view LibrariesScreen() at "/libraries" in Shell {
       match field {
         "name" => <div class="two-lines">
           <b class="library-name">{row.name}</b>
-          if not row.has_librarian { <small>"Nobody has been placed here yet"</small> }
+          if row.left is some(mark) {
+            <small>"Marked as having left by {mark.person} · {locale.date_time(mark.at)}"</small>
+          } else if not row.has_librarian {
+            <small>"Nobody has been placed here yet"</small>
+          }
         </div>
         "tally.unanswered" => <Progress row={row} may_remind={@me.is_coordinator}/>
         "tally.committed" => <Load row={row} percent={row.tally.committed.units * 100 / @heaviest}/>
@@ -46,7 +51,9 @@ fn columns_for(is_coordinator: Bool) -> List<data_table.Column> {
 }
 
 view Progress(row: LibraryRow, may_remind: Bool) {
-  if row.tally.unanswered == 0 {
+  if row.left is not none {
+    <span class="badge">"Left"</span>
+  } else if row.tally.unanswered == 0 {
     <span class="badge success">"Nothing to answer"</span>
   } else {
     if may_remind and row.has_librarian { <RemindButton library={row}/> }

@@ -2,9 +2,11 @@
 import calls
 import editing { Draft }
 import icons { Icon }
+import widgets/dialog
 import widgets/menus
 import widgets/toasts
 import ../../src/access { NamedLibrary }
+import ../../src/departures { Mark }
 import ../../src/libraries { LibraryRow }
 import ./layout { DialogButtons, Field, FormDialog }
 
@@ -38,9 +40,32 @@ pub view LibraryMenu(library: LibraryRow) {
   live decision = calls.deciding_on(NamedLibrary { id: library.id, name: library.name })
   var is_renaming = false
 
+  fn mark_as_left() {
+    warning = await Server.departures.warning(library.id)
+    cost: Text = match warning.falling_short {
+      0 => "No covered title"
+      count => count.with_noun("covered title", "covered titles")
+    }
+
+    is_sure = await dialog.confirm(
+      "Mark {warning.library} as having left?",
+      detail: "{cost} would fall short. Its promises stop counting, and it can no longer answer, discard or report. You can undo this.",
+      accept: "Mark it",
+      is_destructive: true,
+    )
+
+    // allow(unchecked-edit): This is the warning that the question gave.
+    if is_sure { await Server.departures.mark(calls.Seen.of(warning)) }
+  }
+
   <menus.Menu class="ghost icon" aria-label="Change {library.name}">
     view label() { <Icon name={icons.ellipsis}/> }
     <menus.MenuItem on.click={@is_renaming = true}>"Rename"</menus.MenuItem>
+    if library.left is some(mark) {
+      <UndoItem mark={mark}/>
+    } else {
+      <menus.MenuItem on.click={await mark_as_left()}>"Mark as having left"</menus.MenuItem>
+    }
     <menus.MenuItem on.click={await Server.libraries.remove(@decision.seen)}>
       "Remove"
     </menus.MenuItem>
@@ -48,6 +73,12 @@ pub view LibraryMenu(library: LibraryRow) {
   if @is_renaming {
     <RenameDialog library={library} on.close={@is_renaming = false}/>
   }
+}
+
+view UndoItem(mark: Mark) {
+  live decision = calls.deciding_on(mark)
+
+  <menus.MenuItem on.click={await Server.departures.undo(@decision.seen)}>"Undo its leaving"</menus.MenuItem>
 }
 
 view RenameDialog(library: LibraryRow, on.close) {
