@@ -54,7 +54,7 @@ pub spec fn may_be_suggested(db: State, id: Text, held: Holdings, library_id: Te
   not db.round().departed.has(library_id)
     and access.request_on_file(db, library_id, id) is none
     and match held.by_library.get(library_id) {
-      some(:answered(:wish_to_discard, _)) => true
+      some(:answered(:wish_to_discard, _) | :outdated(:keep | :wish_to_discard, _)) => true
       some(:answered(:keep, year)) => year != db.year()
       else => false
     }

@@ -133,8 +133,8 @@ export mutation give(edit db: State, edit tx: Tx, seen: Seen<List<Question>>, ch
 
     db.journals.put(id, saved)
     history.record(edit db, edit tx, id, library_id, :answered(choice, year))
-    if replaced == :keep {
-      requests.note_withdrawal(edit db, tx.user_id, library_id, id)
+    if choice != :keep {
+      requests.note_withdrawal(edit db, tx.user_id, library_id, id, replaced)
     }
   }
 }
@@ -142,7 +142,7 @@ export mutation give(edit db: State, edit tx: Tx, seen: Seen<List<Question>>, ch
 pub table explain(refusal: Refusal) -> Str {
   :already_discarded => "your library has already discarded its set."
   :promise_is_needed => "a discard relies on your promise, until another library takes your place."
-  :not_wished        => "your library hasn't said this year that it wishes to discard its set."
+  :not_wished        => "your library hasn't wished to discard it this year, under its present name."
   :too_few_promises  => "too few other libraries are promising to keep it, so hold on to your set."
   :set_is_missing    => "your library has reported its set missing."
   :not_promised      => "your library hasn't promised to keep it."

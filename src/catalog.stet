@@ -4,10 +4,14 @@ import unicode
 import server/backend { Staff, Tx, User }
 import ../share/issn
 import ./access
+import ./changes
 import ./history
 import ./holdings { Copies, Holdings }
 import ./journal { Issn, Journal, SetLength, Title }
+import ./letters
 import ./naming
+import ./requests
+import ./safeguards
 import ./state { State }
 
 pub data Details { title: Title, issn: Issn? = none, length: SetLength, minimum: Copies = 2 }
@@ -46,19 +50,24 @@ pub fn insert(edit db: State, edit tx: Tx, details: Details) -> Text {
 }
 
 export mutation update(
-  _: Staff,
+  staff: Staff,
   edit db: State,
   edit tx: Tx,
   id: Text,
   change: Edit<Details>,
 ) -> Details {
-  // The minimum that was asked for is saved, and no library's answer is touched.
+  // The minimum that was asked for is saved, and no library's answer is touched except by a
+  // renaming.
   claim db.journals.differs_only_at((old db).journals, id)
   claim if succeeds {
     (old db).journals.row(id) is some(was)
       and db.journals.row(id) is some(now)
       and now.holdings.minimum == change.over(details_of(was)).minimum
-      and now.holdings.by_library == was.holdings.by_library
+      and if changes.is_renamed(was, now) {
+        safeguards.outdates_this_year(was.holdings, now.holdings, db.year())
+      } else {
+        now.holdings.by_library == was.holdings.by_library
+      }
   }
 
   saved = access.title_to_change(db, id)
@@ -73,13 +82,27 @@ export mutation update(
     )
   }
 
-  edited = details.journal(held)
+  var edited = details.journal(held)
+  if not edited.reads_like(saved) {
+    edited.holdings.outdate(db.year())
+    ask_again(edit db, edit tx, access.viewer(db, User.of_staff(staff)), id, saved.holdings)
+  }
+
   if edited != saved {
     db.journals.put(id, edited)
     history.record(edit db, edit tx, id, none, :set_terms(saved.terms(), edited.terms()))
   }
 
   details_of(edited)
+}
+
+// Tells each library whose answer a renaming outdates.
+fn ask_again(edit db: State, edit tx: Tx, viewer: access.Viewer, id: Str, held: Holdings) {
+  for library_id in held.by_library.keys() {
+    choice = held.choice_in(library_id, db.year()) else continue
+    if choice is :keep { requests.note_grant(edit db, viewer, library_id, id) }
+    letters.write_to(db, edit tx, library_id, :renamed)
+  }
 }
 
 export mutation remove(_: Staff, edit db: State, seen: Seen<Listing>) {

@@ -1,7 +1,9 @@
 // The questions that `State.rules` asks about a change, given the State before and after it.
 import server/store
+import ../share/issn
 import ./holdings { Holding, Holdings, Round }
 import ./journal { Journal }
+import ./naming
 import ./safeguards
 import ./state { Event, State }
 
@@ -50,7 +52,21 @@ pub fn only_answers_for(before: State, after: State, library_id: Text?, year: In
   after.journals.all_changes(before.journals, (_, was, now) => {
     listed = now else return true  // Removing a title takes its answers with it.
     safeguards.speaks_for_itself(holdings_of(was), listed.holdings, library_id, year)
+      or is_renamed(was, now)
   })
+}
+
+pub fn renaming_outdates(before: State, after: State, year: Int) -> Bool {
+  after.journals.all_changes(before.journals, (_, was, now) => {
+    not is_renamed(was, now)
+      or safeguards.outdates_this_year(holdings_of(was), holdings_of(now), year)
+  })
+}
+
+pub fn is_renamed(old_journal: Journal?, new_journal: Journal?) -> Bool {
+  (some(was), some(now)) = (old_journal, new_journal) else return false
+  (was.title != now.title and naming.key(was.title) != naming.key(now.title))
+    or issn.identifying(was.issn) != issn.identifying(now.issn)
 }
 
 // `only_answers_for` covers every library but this one.
@@ -71,7 +87,8 @@ fn holdings_of(row: Journal?) -> Holdings { row?.holdings else Holdings { minimu
 
 // ## History
 
-// New terms have an entry, and so does each library whose holding has changed.
+// New terms have an entry, and so does each library whose holding has changed, unless those terms
+// outdated it.
 pub fn is_recorded(before: State, after: State) -> Bool {
   after.journals.all_changes(before.journals, (id, was, now) => {
     listed = now else return true
@@ -79,6 +96,7 @@ pub fn is_recorded(before: State, after: State) -> Bool {
     (has_same_terms(was, now) or has_new_entry(before, after, id, none))
       and listed.holdings.by_library.all((library_id, holding) => {
         earlier.by_library.get(library_id) == holding
+          or holding is :outdated(_, _)
           or has_new_entry(before, after, id, library_id)
       })
   })

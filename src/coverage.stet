@@ -50,10 +50,13 @@ table position_after(choice: Choice) -> Position {
 // Whether the set has to stay on the library's shelves.
 pub fn Position.is_commitment(self) -> Bool { self is :promised | :held_over }
 
-// Returns what a library last said, unless it has answered this year.
+// Returns what a library last said, unless it has answered this year and since any renaming.
 pub fn earlier_answer(holdings: Holdings, library: Str, year: Int) -> EarlierAnswer? {
-  :answered(choice, given) = (try holdings.by_library.get(library)) else return none
-  if given == year { none } else { EarlierAnswer { choice, year: given } }
+  match try holdings.by_library.get(library) {
+    :answered(choice, given) if given != year => EarlierAnswer { choice, year: given }
+    :outdated(choice, given) => EarlierAnswer { choice, year: given }
+    else => none
+  }
 }
 
 pub fn measure(holdings: Holdings, libraries: [Text], round: Round) -> Coverage {
@@ -64,7 +67,7 @@ pub fn measure(holdings: Holdings, libraries: [Text], round: Round) -> Coverage 
   claim if backs_its_discards(holdings) and result.status is :no_keeper and holdings.has_discard() {
     (any id, holding in holdings.by_library { holding is :missing or round.departed.has(id) })
       and every id, holding in holdings.by_library {
-        holding is not :answered(:keep, _) or round.departed.has(id)
+        holding is not (:answered(:keep, _) | :outdated(:keep, _)) or round.departed.has(id)
       }
   }
 
@@ -73,7 +76,9 @@ pub fn measure(holdings: Holdings, libraries: [Text], round: Round) -> Coverage 
 
   // Earlier promises bind all together or not at all.
   earlier = holdings.by_library.count((id, it) => {
-    it is :answered(:keep, given) and given != round.year and not round.departed.has(id)
+    it is :answered(:keep, _) | :outdated(:keep, _)
+      and it != :answered(:keep, round.year)
+      and not round.departed.has(id)
   })
 
   held_over = if promised < holdings.minimum and holdings.has_discard() { earlier } else { 0 }

@@ -95,7 +95,13 @@ test "nobody promises or discards a title whose name, ISSN or length has changed
       Details { ..seen, length: 80 },
     )
     _ = office.send(Server.catalog.update(mind, Edit.of(seen, edited)))
-    expect birch.client.send(late_discard) fails e and e.code == "changed_elsewhere"
+    expect birch.client.send(late_discard) fails e
+      and if edited.length == 80 {
+        e.code == "changed_elsewhere"
+      } else {
+        e.message.contains("under its present name")
+      }
+
     expect cedar.client.send(late_promise) fails e and e.code == "changed_elsewhere"
 
     cedar.answer(mind, :keep)

@@ -7,10 +7,12 @@ pub type Copies = Int where 1 <= it <= 99, "Enter a number of copies from 1 to 9
 pub type Choice = keep | wish_to_discard | not_held
 
 // `relied_on` is the title's minimum when the discard was cleared. A `missing` set was promised,
-// and that promise stands, but counts for nothing until the set is found.
+// and that promise stands, but counts for nothing until the set is found. An `outdated` answer was
+// given before the title was renamed that year, and is treated as an earlier year's.
 pub type Holding =
   | answered(choice: Choice, year: Int)
   | discarded(relied_on: Copies, year: Int)
+  | outdated(choice: Choice, year: Int)
   | missing
 
 // A library that has never answered has no entry.
@@ -31,6 +33,11 @@ pub type Refusal =
 
 pub fn Holdings.has_discard(self) -> Bool {
   @by_library.any((_, holding) => holding is :discarded(_, _))
+}
+
+// Whether this library's latest answer is Keep, of whatever year, and its set isn't missing.
+fn Holdings.has_promise_from(self, library: Str) -> Bool {
+  @by_library.get(library) is some(:answered(:keep, _) | :outdated(:keep, _))
 }
 
 pub fn Holdings.choice_in(self, library: Str, year: Int) -> Choice? {
@@ -63,7 +70,7 @@ pub fn Holdings.is_cleared(self, library: Str, round: Round) -> Bool {
 pub fn Holdings.is_bound(self, library: Str, round: Round) -> Bool {
   claim result == promise_binds(self, library, round)
 
-  @by_library.get(library) is some(:answered(:keep, _))
+  @has_promise_from(library)
     and not round.departed.has(library)
     and @has_discard()
     and not @can_spare(library, round)
@@ -91,12 +98,12 @@ pub fn Holdings.answer(edit self, library: Str, choice: Choice, round: Round) {
 // This is never refused for want of other promises, since the set is gone either way.
 pub fn Holdings.report_missing(edit self, library: Str) {
   spec was = old self
-  claim succeeds == (was.by_library.get(library) is some(:answered(:keep, _)))
+  claim succeeds == (was.by_library.get(library) is some(:answered(:keep, _) | :outdated(:keep, _)))
   claim if succeeds { changes_only(was, self, library, :missing) } else { identical(self, was) }
   claim every round: Round { safeguards.all_pass(was, self, library, round) }
 
   if @by_library.get(library) is some(:missing) { fail Refusal.set_is_missing }
-  if @by_library.get(library) is not some(:answered(:keep, _)) { fail Refusal.not_promised }
+  if not @has_promise_from(library) { fail Refusal.not_promised }
   @by_library[library] = :missing
 }
 
@@ -138,6 +145,16 @@ pub fn Holdings.discard(edit self, library: Str, round: Round) {
   @by_library[library] = :discarded(@minimum, round.year)
 }
 
+// For a title that's been renamed, since this year's answers may have been about another journal.
+pub fn Holdings.outdate(edit self, year: Int) {
+  spec was = old self
+  claim @minimum == was.minimum and safeguards.outdates_this_year(was, self, year)
+
+  for library in @by_library.keys() {
+    if @choice_in(library, year) is some(choice) { @by_library[library] = :outdated(choice, year) }
+  }
+}
+
 pub fn Holdings.set_minimum(edit self, minimum: Copies) {
   spec was = old self
   claim fails
@@ -161,7 +178,7 @@ pub spec fn may_discard(holdings: Holdings, library: Str, round: Round) -> Bool 
 }
 
 pub spec fn promise_binds(holdings: Holdings, library: Str, round: Round) -> Bool {
-  holdings.by_library.get(library) is some(:answered(:keep, _))
+  holdings.by_library.get(library) is some(:answered(:keep, _) | :outdated(:keep, _))
     and not round.departed.has(library)
     and others(holdings, library, round) < holdings.minimum
     and any _, holding in holdings.by_library { holding is :discarded(_, _) }

@@ -74,9 +74,10 @@ type Step =
   | find(Member)
   | leave(Member)
   | come_back(Member)
+  | rename
   | next_year
 
-test "no run of answers, discards, reports, departures and new years gets past a safeguard" (
+test "no run of answers, discards, reports, departures, renamings and new years gets past a safeguard" (
   steps: List<Step>,
 ) {
   var title = just_covered(), round = in_2027
@@ -89,6 +90,7 @@ test "no run of answers, discards, reports, departures and new years gets past a
       :find(member) => title.mark_found(member.name, round) catch _ {}
       :leave(member) => round.departed.add(member.name)
       :come_back(member) => round.departed.swap_remove(member.name)
+      :rename => title.outdate(round.year)
       :next_year => round.year += 1
     }
 

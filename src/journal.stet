@@ -32,6 +32,12 @@ pub fn Journal.terms(self) -> Terms {
   Terms { title, issn, length, minimum: held.minimum }
 }
 
+// Whether the two have one name and ISSN, apart from how those are typed.
+pub fn Journal.reads_like(self, other: Journal) -> Bool {
+  naming.key(@title) == naming.key(other.title)
+    and issn.identifying(@issn) == issn.identifying(other.issn)
+}
+
 // A journal that was listed twice would have its promises split between two rows. `reads_as` isn't
 // unique, since the server wouldn't start if an earlier release had listed two that read alike.
 pub data JournalIndexes {

@@ -9,13 +9,14 @@ import server/mail
 import server/members { Member }
 import ./access
 import ./account_mail
+import ./holdings { Holding }
 import ./journal { Journal }
 import ./mail_settings { Mailer }
 import ./requests
 import ./roles
 import ./state { database, State }
 
-pub type Topic = questionnaire | request | missing
+pub type Topic = questionnaire | request | missing | renamed
 
 data Letter { user_id: Text, library_id: Text, topic: Topic }
 
@@ -101,12 +102,17 @@ fn titles_for(db: State, letter: Letter) -> List<Text> {
   about: List<Journal> = match topic {
     :questionnaire => []
     :request => requests.open_to(db, access.librarian(db, user_id), library_id).map(it => it.1)
-    :missing => db.journals.all()
-      .values()
-      .filter(it => it.holdings.by_library.get(library_id) is some(:missing))
+    :missing => titles_where(db, library_id, it => it is :missing)
+    :renamed => titles_where(db, library_id, it => it is :outdated(_, year) and year == db.year())
   }
 
   about.map(it => Text(it.title))
+}
+
+fn titles_where(db: State, library_id: Str, is_wanted: fn(Holding) -> Bool) -> List<Journal> {
+  db.journals.all()
+    .values()
+    .filter(it => it.holdings.by_library.get(library_id) is some(holding) and is_wanted(holding))
 }
 
 fn should_go(db: State, letter: Letter, member: Member, titles: [Text]) -> Bool {
@@ -120,6 +126,7 @@ table subject(topic: Topic) -> Str {
   :questionnaire => "Which journals will you keep this year?"
   :request       => "Could you keep a journal for the consortium?"
   :missing       => "A promised set has been reported missing"
+  :renamed       => "Please answer again about a renamed journal"
 }
 
 fn body(topic: Topic, library: Str, titles: [Text]) -> Text {
@@ -128,6 +135,7 @@ fn body(topic: Topic, library: Str, titles: [Text]) -> Text {
     :request => "The coordinator has asked {library} to keep one or more titles that fall short."
     :missing =>
       "{library} has reported one or more promised sets missing.{listing("Still missing", titles)}"
+    :renamed => "The coordinator has changed the name or ISSN of one or more titles since {library} answered, so those answers no longer count. A promise that a discard relies on still binds.{listing("Please answer again for", titles)}"
   }
 }
 

@@ -1,16 +1,16 @@
 // Plays random years on the real server and on a plain model of NOTES.md, and compares them after
 // each step. The model calls none of the server's code.
-import calls { Edit }
 import random
 import extra/data_table { Query }
 import server/scenarios { TestClient }
-import ./catalog { Details }
 import ./coverage { Coverage, Position }
 import ./holdings { Choice, Copies }
 import ./journal { Meters, SetLength }
 import ./main { play }
 import ./requests { Ask, asked_of, declining }
-import ./scenes { Librarian, add_library, add_title, mark_left, open_2028, open_office, undo_mark }
+import ./scenes {
+  Librarian, add_library, add_title, edit_title, mark_left, open_2028, open_office, undo_mark,
+}
 import ./shortfalls { NextStep }
 import ./tallies { Tally }
 import ./titles
@@ -28,6 +28,7 @@ data ModelSet {
   is_missing: Bool = false,
   has_left: Bool = false,
   asking: Asking = :unasked,
+  has_granted: Bool = false,
 }
 
 data ModelTitle {
@@ -39,12 +40,21 @@ data ModelTitle {
   entries: Int = 1,
 }
 
-type Step = answer(Choice) | confirm | set_minimum(Copies) | ask | decline | cancel | report | find
+type Step =
+  | answer(Choice)
+  | confirm
+  | set_minimum(Copies)
+  | ask
+  | decline
+  | cancel
+  | report
+  | find
+  | rename
 
 const steps: List<Step> = [
   :answer(:keep), :answer(:keep), :answer(:wish_to_discard), :answer(:wish_to_discard),
   :answer(:not_held), :confirm, :confirm, :set_minimum(1), :set_minimum(2), :ask, :ask, :decline,
-  :cancel, :report, :find,
+  :cancel, :report, :find, :rename,
 ]
 
 fn Step.is_librarians(self) -> Bool { self is :answer(_) | :confirm | :decline | :report | :find }
@@ -95,14 +105,22 @@ fn ModelTitle.apply(edit self, step: Step, library: Int, year: Int) -> Bool {
       }
 
       if set.choice != choice or set.year != year { @entries += 1 }
-      is_withdrawal = choice != :keep and @position(set, year) is :promised
-      if is_withdrawal and set.asking is :asked { set.asking = :declined }
+      if choice != :keep and set.has_granted and set.asking is :asked { set.asking = :declined }
       set = ModelSet { ..set, choice, year }
     }
     :confirm => {
       if @position(set, year) is not :wishes_to_discard or @is_short(year) { return false }
       set.relied_on = @minimum
       @entries += 1
+    }
+    :rename => {
+      for edit it in @sets {
+        if it.year == year { it.year -= 1 }
+      }
+
+      @name += "s"
+      @entries += 1
+      return true
     }
     :report => {
       if set.choice != :keep or set.is_missing { return false }
@@ -127,6 +145,8 @@ fn ModelTitle.apply(edit self, step: Step, library: Int, year: Int) -> Bool {
     :cancel => if set.asking is :declined { return false } else { set.asking = :unasked }
   }
 
+  is_promising = set.choice == :keep and set.year == year
+  set.has_granted = set.asking is :asked and (set.has_granted or is_promising)
   @sets[library] = set
   true
 }
@@ -158,10 +178,8 @@ fn send(step: Step, office: TestClient, library: Librarian, id: Str, year: Int) 
   match step {
     :answer(choice) => library.answer(id, choice)
     :confirm => library.client.send(library.discarding(id))
-    :set_minimum(minimum) => {
-      seen = copy office.send(Server.catalog.listing(id)).details
-      _ = office.send(Server.catalog.update(id, Edit.of(seen, Details { ..seen, minimum })))
-    }
+    :set_minimum(minimum) => edit_title(office, id, it => { it.minimum = minimum })
+    :rename => edit_title(office, id, it => { it.title = "{it.title}s" })
     :report => library.report(id)
     :find => library.find(id)
     :ask => office.send(Server.requests.ask(year, [ask]))
@@ -250,7 +268,9 @@ test "the server agrees with a plain model through two years" (seed: u64) with s
 
       if year == 2027 { open_2028(office) }
       for edit title in titles {
-        for edit set in title.sets { set.asking = :unasked }
+        for edit set in title.sets {
+          set = ModelSet { ..set, asking: :unasked, has_granted: false }
+        }
       }
     }
   })

@@ -5,7 +5,7 @@ import server/private_rows { Private }
 import ./access { Viewer }
 import ./answers { Question }
 import ./coverage
-import ./holdings { Holdings, Round }
+import ./holdings { Choice, Holdings, Round }
 import ./journal { Journal }
 import ./letters
 import ./state { Request, State }
@@ -94,10 +94,18 @@ export mutation decline(
   db.requests.put((library_id, id), Private(library_id, Request { ..request, declined: reason }))
 }
 
-// A library isn't asked while it's promising, so any request that's on file was granted.
-pub fn note_withdrawal(edit db: State, user_id: Str, library_id: Str, id: Str) {
+// Declines the request, if a library that now won't keep the title had granted it. `replaced` is
+// its last answer of this year. It isn't asked while it's promising, so a promise followed the
+// request.
+pub fn note_withdrawal(edit db: State, user_id: Str, library_id: Str, id: Str, replaced: Choice?) {
   request = access.request(db, access.librarian(db, user_id), library_id, id) else return
-  if request.declined is not none { return }
+  if request.declined is not none or not (replaced == :keep or request.was_granted) { return }
   declined = Request { ..request, declined: "Withdrew its promise" }
   db.requests.put((library_id, id), Private(library_id, declined))
+}
+
+// Call this as a promise is outdated, since the library's answer will no longer show the grant.
+pub fn note_grant(edit db: State, viewer: Viewer, library_id: Str, id: Str) {
+  request = access.request(db, viewer, library_id, id) else return
+  db.requests.put((library_id, id), Private(library_id, Request { ..request, was_granted: true }))
 }

@@ -20,9 +20,20 @@ pub fn speaks_for_itself(was: Holdings, now: Holdings, library: Text?, year: Int
     is_timely = match holding {
       :answered(_, dated) | :discarded(_, dated) => dated == year
       :missing => true
+      :outdated(_, _) => false
     }
 
     was.by_library.get(id) == holding or (library == id and is_timely)
+  })
+}
+
+// What a renaming has to do: each of this year's answers is outdated, and no other entry changes.
+pub fn outdates_this_year(was: Holdings, now: Holdings, year: Int) -> Bool {
+  now.by_library.all((id, _) => was.by_library.has(id)) and was.by_library.all((id, holding) => {
+    now.by_library.get(id) == match holding {
+      :answered(choice, given) if given == year => some(:outdated(choice, year))
+      else => some(holding)
+    }
   })
 }
 
@@ -75,7 +86,9 @@ pub fn backs_its_discards(holdings: Holdings) -> Bool {
 }
 
 // A promise stands until it's withdrawn, whether or not it counts.
-fn stands(holding: Holding?) -> Bool { holding is some(:answered(:keep, _) | :missing) }
+fn stands(holding: Holding?) -> Bool {
+  holding is some(:answered(:keep, _) | :outdated(:keep, _) | :missing)
+}
 
 fn is_covered(holdings: Holdings, round: Round) -> Bool {
   promised = holdings.by_library.count((id, holding) => {

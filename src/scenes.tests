@@ -1,5 +1,5 @@
 // What the scenes share: a small consortium, and short ways to act in it.
-import calls { ExportCall, Seen }
+import calls { Edit, ExportCall, Seen }
 import test_tabs { BrowserTab, css }
 import server/scenarios { TestClient }
 import ./account { signed_in }
@@ -38,6 +38,17 @@ pub fn three_libraries(office: TestClient) -> (Librarian, Librarian, Librarian) 
 
 pub fn add_title(office: TestClient, title: Str, minimum: Copies, length: SetLength = 1) -> Text {
   office.send(Server.catalog.add(Details { title, length, minimum }))
+}
+
+pub fn edit_title(office: TestClient, id: Str, change: fn(edit Details)) {
+  seen = copy office.send(Server.catalog.listing(id)).details
+  var edited = copy seen
+  change(edit edited)
+  _ = office.send(Server.catalog.update(id, Edit.of(seen, edited)))
+}
+
+pub fn rename(office: TestClient, id: Str, title: journal.Title) {
+  edit_title(office, id, it => { it.title = title })
 }
 
 pub fn Librarian.row(self, id: Str) -> answers.Row {

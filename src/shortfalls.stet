@@ -186,7 +186,7 @@ fn approach_to(held: Holdings, library_id: Str, round: Round, request: Request?)
 
   match held.by_library.get(library_id) {
     none => :unheard
-    some(:answered(:keep | :wish_to_discard, _)) => :holder
+    some(:answered(choice, _) | :outdated(choice, _)) if choice != :not_held => :holder
     else => none
   }
 }

@@ -70,7 +70,8 @@ pub EventIndexes is store.Indexes<(Text, Text), Event> {
 }
 
 // The coordinator's request that a library keep a title. `declined` is the library's reason.
-pub data Request { year: Int, declined: Remark? = none }
+// `was_granted` is set when a renaming outdates the promise that granted it.
+pub data Request { year: Int, declined: Remark? = none, was_granted: Bool = false }
 
 pub type State {
   // By user id. Show these to others, and not email addresses.
@@ -153,6 +154,12 @@ pub State is saved_state.Stored {
       changes.leaves_departed_alone(before, after, own_library),
     )
     proved require still_member
+
+    renamed = tx.keeps_rule(
+      "a renaming outdates this year's answers, and changes no others",
+      changes.renaming_outdates(before, after, year),
+    )
+    proved require renamed
 
     wished = tx.keeps_rule(
       "a discard follows this year's wish to discard",

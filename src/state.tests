@@ -70,6 +70,7 @@ fn record_changes(before: State, edit after: State, user_id: Str) {
       :answered(choice, year) => :answered(choice, year)
       :discarded(_, _) => :discarded(["alder", "birch"])
       :missing => :reported_missing("Flood")
+      :outdated(_, _) => continue
     })
   }
 }
@@ -107,7 +108,10 @@ test "only a coordinator changes the libraries, the people, the titles or the ye
     broken_by(user, db => db.journals.remove("Isis")),
     broken_by(user, db => force_minimum(edit db, "Isis", 1)),
     broken_by(user, db => {
-      _ = db.journals.update("Isis", row => { row.issn = "0021-1753" })
+      _ = db.journals.update("Isis", row => {
+        row.issn = "0021-1753"
+        row.holdings.outdate(2027)
+      })
     }),
     broken_by(user, db => {
       _ = db.journals.update("Isis", row => { row.length = 2 })
@@ -144,6 +148,32 @@ test "a departure says who marked it, and when" {
   )
   expect broken_by("office", db => db.departures.put(library, mark))
     == "a departure says who marked it, and when"
+}
+
+test "a renaming outdates this year's answers, and changes no others" {
+  rule = "a renaming outdates this year's answers, and changes no others"
+  (title, is_outdated) = (each("ISIS", "Osiris"), each(true, false))
+  broken = broken_by("office", db => {
+    _ = db.journals.update("Isis", row => {
+      row.title = title
+      if is_outdated { row.holdings.outdate(2027) }
+    })
+  })
+
+  expect broken == match (title == "Osiris", is_outdated) {
+    (true, false) => some(rule)
+    (false, true) => some("only a library answers for itself, and for this year")
+    else => none
+  }
+
+  (library, holding) = each(("gum", promise), ("birch", promise), ("alder", Holding.missing))
+  expect broken_by("office", db => {
+    _ = db.journals.update("Isis", row => {
+      row.title = "Osiris"
+      row.holdings.outdate(2027)
+      row.holdings.by_library[library] = holding
+    })
+  }) == rule
 }
 
 test "a discard follows this year's wish to discard" {

@@ -43,7 +43,14 @@ pub view AnswerButtons(row: Row) {
         }
       </small>
     } else if row.earlier is some(earlier) {
-      <small>"In {earlier.year} you said: {choice_label(earlier.choice)}"</small>
+      <small>
+        if earlier.year == row.question.year {
+          "Before it was renamed"
+        } else {
+          "In {earlier.year}"
+        }
+        " you said: {choice_label(earlier.choice)}"
+      </small>
     }
   </div>
 }

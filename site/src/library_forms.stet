@@ -78,7 +78,9 @@ pub view LibraryMenu(library: LibraryRow) {
 view UndoItem(mark: Mark) {
   live decision = calls.deciding_on(mark)
 
-  <menus.MenuItem on.click={await Server.departures.undo(@decision.seen)}>"Undo its leaving"</menus.MenuItem>
+  <menus.MenuItem on.click={await Server.departures.undo(@decision.seen)}>
+    "Undo its leaving"
+  </menus.MenuItem>
 }
 
 view RenameDialog(library: LibraryRow, on.close) {

@@ -64,6 +64,9 @@ view EditDialog(listing: Listing, on.close) {
         on.close()
       }
     >
+      <p class="alert warning">
+        "Changing the name or the ISSN, beyond case or spacing, sets aside this year's answers. Those libraries are emailed and have to answer again. Promises that a discard relies on stay binding."
+      </p>
       <DetailFields draft={edit @draft}/>
       <DialogButtons accept="Save" on.cancel={on.close()}/>
     </form>
