@@ -2,7 +2,8 @@
 import calls { Seen }
 import fields
 import server/backend { Tx, User }
-import ./access
+import ../share/label { Label }
+import ./access { Viewer }
 import ./changes
 import ./coverage { Coverage, EarlierAnswer, Position }
 import ./history
@@ -25,12 +26,14 @@ pub data Question {
   choice: Choice?,
 }
 
+// `discarded_as` is set if the library has discarded the title under another name or ISSN.
 pub data Row {
   question: Question,
   position: Position,
   earlier: EarlierAnswer?,
   is_bound: Bool,
   coverage: Coverage,
+  discarded_as: Label?,
 }
 
 pub Row is fields.Fields
@@ -48,15 +51,29 @@ pub fn question_for(journal_id: Str, saved: Journal, library_id: Str, year: Int)
   }
 }
 
-pub fn row_for(id: Str, saved: Journal, library_id: Str, library_ids: [Text], round: Round) -> Row {
+pub fn row_for(
+  db: State,
+  viewer: Viewer,
+  id: Str,
+  saved: Journal,
+  library_id: Str,
+  library_ids: [Text],
+  round: Round,
+) -> Row {
   claim is_true_row(result, id, saved, library_id, round)
 
+  position = coverage.position(saved.holdings, library_id, round)
   Row {
     question: question_for(id, saved, library_id, round.year),
-    position: coverage.position(saved.holdings, library_id, round),
+    position,
     earlier: coverage.earlier_answer(saved.holdings, library_id, round.year),
     is_bound: saved.holdings.is_bound(library_id, round),
     coverage: coverage.measure(saved.holdings, library_ids, round),
+    discarded_as: if position is :discarded {
+      history.former_labels(db, viewer, id, saved).get(library_id)
+    } else {
+      none
+    },
   }
 }
 
@@ -72,7 +89,8 @@ export query list(user: User, db: State) -> List<Row> {
   viewer = access.viewer(db, user)
   (library_id, library_ids) = (access.own_library(db, user.id), access.library_ids(db, viewer))
   round = db.round()
-  access.titles(db, viewer).map(((id, saved)) => row_for(id, saved, library_id, library_ids, round))
+  access.titles(db, viewer)
+    .map(((id, saved)) => row_for(db, viewer, id, saved, library_id, library_ids, round))
 }
 
 // Gives none if the user has no library, or no questionnaire is open.
@@ -85,7 +103,15 @@ export query one(user: User, db: State, id: Text) -> Row? {
 
   viewer = access.viewer(db, user)
   (library_id, _) = (try viewer.library_id, try db.questionnaire)
-  row_for(id, access.title(db, viewer, id), library_id, access.library_ids(db, viewer), db.round())
+  row_for(
+    db,
+    viewer,
+    id,
+    access.title(db, viewer, id),
+    library_id,
+    access.library_ids(db, viewer),
+    db.round(),
+  )
 }
 
 // Gives one answer to each of these questions. If any is refused, none is saved.

@@ -14,7 +14,8 @@ import ./state { State }
 pub type Stage = cleared | waiting | discarded
 
 // `keepers` names the libraries whose promises count. The page sends all of this back with
-// a confirmation, since a note or a change of keeper could be a reason to hold on to the set.
+// a confirmation, since a note or a change of keeper could be a reason to hold on to the set. Once
+// it's confirmed, `question` keeps the name and ISSN that it then had.
 pub data Discard { question: Question, stage: Stage, minimum: Int, keepers: List<Text>, notes: Int }
 
 pub Discard is fields.Fields
@@ -31,12 +32,16 @@ spec fn is_confirmed(db: State, user_id: Str, journal_id: Str) -> Bool {
     and saved.holdings.by_library.get(own) is some(:discarded(_, _))
 }
 
-// The row has the title's terms, keepers and notes as they are now.
+// The row has the title's terms, keepers and notes as they are now, apart from the name and ISSN of
+// a discard that's been confirmed.
 spec fn is_up_to_date(shown: Discard, db: State, user_id: Str) -> Bool {
   id = shown.question.journal_id
   db.placements.row(user_id) is some(own)
     and db.journals.row(id) is some(saved)
-    and shown.question == answers.question_for(id, saved, own, db.year())
+    and Question { ..shown.question, title: saved.title, issn: saved.issn }
+      == answers.question_for(id, saved, own, db.year())
+    and (shown.stage is :discarded
+      or (shown.question.title == saved.title and shown.question.issn == saved.issn))
     and shown.minimum == saved.holdings.minimum
     and shown.keepers == changes.promisers(db.libraries, saved.holdings, db.round())
     and shown.notes == db.note_count(id)
@@ -81,7 +86,13 @@ export query list(user: User, db: State) -> List<Discard> {
       else => continue
     }
 
-    discards.push(row_for(db, id, saved, library_id, round, stage))
+    var row = row_for(db, id, saved, library_id, round, stage)
+    if stage is :discarded
+        and history.former_labels(db, viewer, id, saved).get(library_id) is some(label) {
+      row.question = Question { ..row.question, title: label.title, issn: label.issn }
+    }
+
+    discards.push(row)
   }
 
   discards

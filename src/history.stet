@@ -1,7 +1,9 @@
 // Who said what about a title, and when.
 import server/backend { Tx, User }
-import ./access
+import ../share/label { Label }
+import ./access { Viewer }
 import ./account
+import ./journal { Journal }
 import ./state { Event, State }
 
 pub type Change = state.Change
@@ -27,6 +29,42 @@ export query of_title(user: User, db: State, id: Text) -> List<Entry> {
     ),
     change: event.change,
   })
+}
+
+// Returns the name and ISSN that each library confirmed its discard under, if they've changed
+// since. Reading them from the history covers the discards and edits that an earlier release saved.
+pub fn former_labels(db: State, viewer: Viewer, id: Str, saved: Journal) -> Map<Text, Label> {
+  if db.history.count_by(it => it.labels, id) < 2 or not saved.holdings.has_discard() {
+    return Map()
+  }
+
+  labels_in(access.events(db, viewer, id).map(it => it.1), Label {
+    title: saved.title,
+    issn: saved.issn,
+  })
+}
+
+// The events come newest first, and lead up to the `present` label.
+fn labels_in(events: [Event], present: Label) -> Map<Text, Label> {
+  var former = Map<Text, Label>(), label = copy present
+  for i, event in events {
+    if event.change is :set_terms(some(was), _) {
+      label = Label { title: was.title, issn: was.issn }
+    }
+
+    // The first release saved only the new name, so the old one is in the entry before.
+    if event.change is :listed(_, _)
+        and events[i + 1..].first_where(it => it.change is :listed(_, _))?.change
+          is some(:listed(title, _)) {
+      label.title = title
+    }
+
+    if event.change is :discarded(_) and event.library_id is some(library_id) and label != present {
+      former[library_id] = label
+    }
+  }
+
+  former
 }
 
 export mutation add_note(user: User, edit db: State, edit tx: Tx, id: Text, note: Note) {

@@ -88,3 +88,20 @@ test "a note still reads as a library's after that library is removed" with scen
       == ["A former library: Volume 3 is missing."]
   })
 }
+
+test "a discard's name is found among the entries that the first release saved too" {
+  terms = journal.Terms { title: "Isis", issn: "0021-1753", length: 1, minimum: 1 }
+  oldest_first: List<(Text?, Change)> = [
+    (none, :listed("Mind", 1)),
+    ("alder", :discarded([])),
+    (none, :listed("Isis", 1)),
+    ("birch", :discarded([])),
+    (none, :set_terms(terms, journal.Terms { ..terms, title: "Nature", issn: none })),
+    ("cedar", :discarded([])),
+  ]
+  events = oldest_first.reversed()
+    .map(((library_id, change)) => Event { at: Moment.epoch(), user_id: "", library_id, change })
+  expect labels_in(events, Label { title: "Nature", issn: none })
+      .map((id, it) => "{id}: {it.text()}")
+    == ["birch: Isis (ISSN 0021-1753)", "alder: Mind (ISSN 0021-1753)"]
+}

@@ -11,6 +11,7 @@ import ./scenes {
   usual_start,
 }
 import ./shortfalls { suggested_for }
+import ./spreadsheets
 
 with scenarios
 
@@ -115,5 +116,27 @@ test "a promise that races a renaming never counts for the new name" {
     })
 
     expect cedar.row(mind).coverage.promised == 0
+  })
+}
+
+test "a discard shows the name and ISSN that it was confirmed under" with test_tabs {
+  play(() => {
+    Start { office, alder, birch, cedar, mind } = usual_start()
+    rename(office, mind, "MIND")
+    edit_title(office, mind, it => { it.issn = "0026-4423" })
+    alder.answer(mind, :keep)
+    cedar.discard(mind)
+    edit_title(office, mind, it => { it = Details { ..it, title: "Nature", issn: "0028-0836" } })
+
+    expect birch.client.open_tab("/discards?stage=discarded").texts(css(".journal")) == ["Mind"]
+    tab = cedar.client.open_tab("/discards?stage=discarded")
+    expect tab.texts(css("tbody td"))[..2] == ["MIND Nobody has promised this year", "0026-4423"]
+    tab.visit("/questionnaire")
+    expect tab.texts(css(".answer")) == ["Discarded as MIND (ISSN 0026-4423)"]
+    tab.visit("/titles/{mind}")
+    expect tab.texts(css(".set-discarded"))
+      == ["Birch Discarded as Mind", "Cedar Discarded as MIND (ISSN 0026-4423)"]
+    expect office.send(Server.spreadsheets.register()).lines()[1]
+      == "Nature,0028-0836,2.00,1,0,held over,discarded as Mind,discarded as MIND (ISSN 0026-4423)"
   })
 }

@@ -61,7 +61,7 @@ export query ours(user: User, db: State) -> List<answers.Row> {
   library_id = viewer.library_id else return []
   (library_ids, round) = (access.library_ids(db, viewer), db.round())
   open_to(db, viewer, library_id)
-    .map(((id, saved)) => answers.row_for(id, saved, library_id, library_ids, round))
+    .map(((id, saved)) => answers.row_for(db, viewer, id, saved, library_id, library_ids, round))
 }
 
 // Returns the titles whose requests are still open, each with its id.

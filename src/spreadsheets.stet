@@ -7,6 +7,7 @@ import ./access
 import ./catalog { Details }
 import ./changes
 import ./coverage
+import ./history
 import ./holdings { Copies }
 import ./journal { Issn, SetLength, Title }
 import ./state { State }
@@ -108,15 +109,18 @@ export query register(user: User, db: State) -> Text {
   for library in libraries { sheet.write_cell(library.name) }
   sheet.end_row()
 
-  for (_, saved) in titles {
-    held = saved.holdings
+  for (id, saved) in titles {
+    (held, former) = (saved.holdings, history.former_labels(db, viewer, id, saved))
     sheet.write_cell(saved.title)
     sheet.write_cell(saved.issn else "")
     sheet.write_cell("{saved.length}")
     sheet.write_cell("{held.minimum}")
     sheet.write_cell("{coverage.measure(held, library_ids, round).promised}")
     for library in libraries {
-      sheet.write_cell(coverage.position(held, library.id, round).name.replace("_", " "))
+      sheet.write_cell(match former.get(library.id) {
+        some(label) => "discarded as {label.text()}"
+        none => coverage.position(held, library.id, round).name.replace("_", " ")
+      })
     }
 
     sheet.end_row()

@@ -61,11 +61,19 @@ pub type Change =
 
 pub data Event { at: Moment, user_id: Text, library_id: Text?, change: Change }
 
-pub data EventIndexes { notes: store.Index<Text> }
+// `labels` has the entries that give a title its name and ISSN, or change them.
+pub data EventIndexes { notes: store.Index<Text>, labels: store.Index<Text> }
 
 pub EventIndexes is store.Indexes<(Text, Text), Event> {
   fn add_keys(edit self, key: (Text, Text), event: Event) {
     if event.change is :noted(_) { @notes.add(key.0) }
+    is_label = match event.change {
+      :set_terms(some(was), now) => was.title != now.title or was.issn != now.issn
+      :set_terms(none, _) | :listed(_, _) => true
+      else => false
+    }
+
+    if is_label { @labels.add(key.0) }
   }
 }
 

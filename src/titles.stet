@@ -1,8 +1,10 @@
 // How well each title is covered, and by whom. Everyone in the consortium sees the same.
 import fields
 import server/backend { User }
+import ../share/label { Label }
 import ./access { Viewer }
 import ./coverage { Coverage, Position }
+import ./history
 import ./journal { Meters }
 import ./state { State }
 
@@ -10,7 +12,13 @@ pub data TitleRow { key id: Text, title: Text, issn: Text?, length: Meters, cove
 
 pub TitleRow is fields.Fields
 
-pub data Stance { key library_id: Text, library: Text, position: Position }
+pub data Stance {
+  key library_id: Text,
+  library: Text,
+  position: Position,
+  discarded_as: Label? = none,
+}
+
 pub data Standing { coverage: Coverage, stances: List<Stance>, has_discard: Bool }
 
 pub spec fn is_true_row(row: TitleRow, db: State) -> Bool {
@@ -55,11 +63,13 @@ export query standing(user: User, db: State, id: Text) -> Standing {
   }
 
   viewer = access.viewer(db, user)
-  (held, round) = (access.title(db, viewer, id).holdings, db.round())
+  (saved, round) = (access.title(db, viewer, id), db.round())
+  (held, former) = (saved.holdings, history.former_labels(db, viewer, id, saved))
   stances = access.libraries(db, viewer).map(library => Stance {
     library_id: library.id,
     library: library.name,
     position: coverage.position(held, library.id, round),
+    discarded_as: former.get(library.id),
   })
 
   Standing {

@@ -14,6 +14,7 @@ pub view AnswerButtons(row: Row) {
   <div class="two-lines answer">
     if row.position is :discarded {
       <span class="badge">"Discarded"</span>
+      if row.discarded_as is some(former) { <small>"as {former.text()}"</small> }
     } else if row.position is :left {
       <span class="badge">"Left the consortium"</span>
     } else if row.position is :missing {

@@ -27,6 +27,7 @@ view DiscardsScreen(edit stage: Stage = :cleared) at "/discards" in Shell {
   live shown = @all.filter(row => row.stage == @stage)
   live columns = [
     data_table.column("question.title", "Title", cell_class: "wrap"),
+    data_table.column("question.issn", "ISSN"),
     data_table.column("question.length", "Length"),
     data_table.column("promises", "Promises", has_data: false),
     data_table.actions_column("Confirm", width: 150),
@@ -77,6 +78,7 @@ view DiscardsScreen(edit stage: Stage = :cleared) at "/discards" in Shell {
               title={row.question.title}
               detail={kept_by(row) + note_warning(row)}
             />
+            "question.issn" => "{row.question.issn else ""}"
             "question.length" => "{meters(row.question.length)}"
             "promises" => <Spines promised={row.keepers.size} minimum={row.minimum}/>
             else => if row.stage is :cleared { <ConfirmButton discard={row}/> }

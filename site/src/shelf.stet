@@ -11,6 +11,7 @@ pub view Shelf(stances: [Stance]) {
         </span>
         <b>{stance.library}</b>
         <small>{position_label(stance.position)}</small>
+        if stance.discarded_as is some(former) { <small>"as {former.text()}"</small> }
       </li>
     }
   </ul>
