@@ -51,7 +51,7 @@ pub spec fn is_true_prospect(shown: Prospect, db: State, id: Text, held: Holding
 // It hasn't left, and its latest answer says that it has the set. This year it hasn't
 // promised, been asked or declined.
 pub spec fn may_be_suggested(db: State, id: Text, held: Holdings, library_id: Text) -> Bool {
-  not db.round().departed.has(library_id)
+  not db.departures.has(library_id)
     and access.request_on_file(db, library_id, id) is none
     and match held.by_library.get(library_id) {
       some(:answered(:wish_to_discard, _) | :outdated(:keep | :wish_to_discard, _)) => true
@@ -64,7 +64,7 @@ pub spec fn may_be_suggested(db: State, id: Text, held: Holdings, library_id: Te
 pub spec fn is_awaited(db: State, id: Text, held: Holdings, library_id: Text) -> Bool {
   access.request_on_file(db, library_id, id) is some(request)
     and request.declined is none
-    and not db.round().departed.has(library_id)
+    and not db.departures.has(library_id)
     and match held.by_library.get(library_id) {
       some(:discarded(_, _) | :missing) => false
       some(:answered(:keep | :not_held, year)) => year != db.year()

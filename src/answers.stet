@@ -190,10 +190,10 @@ spec fn is_true_row(row: Row, id: Str, saved: Journal, library_id: Str, round: R
 }
 
 // These are the very questions that this user's library is being asked now.
-spec fn are_put_to(db: State, user_id: Str, questions: [Question]) -> Bool {
+pub spec fn are_put_to(db: State, user_id: Str, questions: [Question]) -> Bool {
   db.questionnaire is some(open)
     and db.placements.row(user_id) is some(own)
-    and db.departures.row(own) is none
+    and not db.departures.has(own)
     and every question in questions {
       db.journals.row(question.journal_id) is some(saved)
         and question == question_for(question.journal_id, saved, own, open.year)

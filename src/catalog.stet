@@ -83,21 +83,22 @@ export mutation update(
   }
 
   var edited = details.journal(held)
-  if not edited.reads_like(saved) {
-    edited.holdings.outdate(db.year())
-    ask_again(edit db, edit tx, access.viewer(db, User.of_staff(staff)), id, saved.holdings)
-  }
-
+  is_renamed = not edited.reads_like(saved)
+  if is_renamed { edited.holdings.outdate(db.year()) }
   if edited != saved {
     db.journals.put(id, edited)
     history.record(edit db, edit tx, id, none, :set_terms(saved.terms(), edited.terms()))
   }
 
+  if is_renamed { ask_again(edit db, edit tx, staff, id, saved.holdings) }
   details_of(edited)
 }
 
 // Tells each library whose answer a renaming outdates.
-fn ask_again(edit db: State, edit tx: Tx, viewer: access.Viewer, id: Str, held: Holdings) {
+fn ask_again(edit db: State, edit tx: Tx, staff: Staff, id: Str, held: Holdings) {
+  claim identical(db, State { ..old db, requests: db.requests })
+
+  viewer = access.viewer(db, User.of_staff(staff))
   for library_id in held.by_library.keys() {
     choice = held.choice_in(library_id, db.year()) else continue
     if choice is :keep { requests.note_grant(edit db, viewer, library_id, id) }

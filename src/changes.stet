@@ -11,14 +11,14 @@ import ./state { Event, State }
 
 pub fn keeps_members(before: State, after: State) -> Bool {
   after.libraries.all_changes(before.libraries, (_, _, _) => false)
-    and after.departures.all_changes(before.departures, (_, _, _) => false)
+    and after.departures == before.departures
     and after.placements.all_changes(before.placements, (_, _, _) => false)
 }
 
 pub fn signs_departures(before: State, after: State, user_id: Str, time: Moment) -> Bool {
-  after.departures.all_changes(before.departures, (_, was, now) => {
-    mark = now else return true
-    was is none and mark.user_id == user_id and mark.at == time
+  after.departures.all((id, mark) => match before.departures.get(id) {
+    some(earlier) => mark == earlier
+    none => mark.user_id == user_id and mark.at == time
   })
 }
 

@@ -75,13 +75,20 @@ pub fn measure(holdings: Holdings, libraries: [Text], round: Round) -> Coverage 
   promised = holdings.by_library.count((id, holding) => round.counts(id, holding))
 
   // Earlier promises bind all together or not at all.
-  earlier = holdings.by_library.count((id, it) => {
-    it is :answered(:keep, _) | :outdated(:keep, _)
-      and it != :answered(:keep, round.year)
-      and not round.departed.has(id)
+  binding = holdings.by_library.count((id, it) => {
+    it is :answered(:keep, _) | :outdated(:keep, _) and not round.departed.has(id)
   })
 
-  held_over = if promised < holdings.minimum and holdings.has_discard() { earlier } else { 0 }
+  prove if promised < holdings.minimum and holdings.has_discard() {
+    binding == holdings.by_library.count((library, _) => is_keeper(holdings, library, round))
+  }
+
+  held_over = if promised < holdings.minimum and holdings.has_discard() {
+    binding - promised
+  } else {
+    0
+  }
+
   Coverage {
     status: status_of(is_enough: promised >= holdings.minimum, is_kept: promised + held_over > 0),
     minimum: holdings.minimum,

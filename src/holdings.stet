@@ -101,6 +101,7 @@ pub fn Holdings.report_missing(edit self, library: Str) {
   claim succeeds == (was.by_library.get(library) is some(:answered(:keep, _) | :outdated(:keep, _)))
   claim if succeeds { changes_only(was, self, library, :missing) } else { identical(self, was) }
   claim every round: Round { safeguards.all_pass(was, self, library, round) }
+  claim every round: Round { frees_nobody(was, round, self, round) }
 
   if @by_library.get(library) is some(:missing) { fail Refusal.set_is_missing }
   if not @has_promise_from(library) { fail Refusal.not_promised }
@@ -149,9 +150,16 @@ pub fn Holdings.discard(edit self, library: Str, round: Round) {
 pub fn Holdings.outdate(edit self, year: Int) {
   spec was = old self
   claim @minimum == was.minimum and safeguards.outdates_this_year(was, self, year)
+  claim if backs_its_discards(was) { backs_its_discards(self) }
+  claim every round: Round {
+    if round.year == year { frees_nobody(was, round, self, round) }
+  }
 
-  for library in @by_library.keys() {
-    if @choice_in(library, year) is some(choice) { @by_library[library] = :outdated(choice, year) }
+  // No answer from before the renaming clears a discard, or frees anyone to withdraw.
+  claim every _, holding in @by_library { not (holding is :answered(_, given) and given == year) }
+
+  for _, edit holding in @by_library {
+    if holding is :answered(choice, given) and given == year { holding = :outdated(choice, year) }
   }
 }
 
@@ -169,7 +177,24 @@ pub fn Holdings.set_minimum(edit self, minimum: Copies) {
   @minimum = minimum
 }
 
+pub proof fn leaving_frees_nobody(holdings: Holdings, before: Round, after: Round) {
+  require after.year == before.year and every id in before.departed { after.departed.has(id) }
+  claim frees_nobody(holdings, before, holdings, after)
+}
+
 // ## The words that claims are written in
+
+// No discard has become ready. Whoever was bound still is, or else can't answer at all.
+spec fn frees_nobody(was: Holdings, before: Round, now: Holdings, after: Round) -> Bool {
+  every id: Text {
+    (may_discard(was, id, before) or not may_discard(now, id, after))
+      and if promise_binds(was, id, before) {
+        promise_binds(now, id, after)
+          or now.by_library.get(id) is some(:missing)
+          or after.departed.has(id)
+      }
+  }
+}
 
 pub spec fn may_discard(holdings: Holdings, library: Str, round: Round) -> Bool {
   holdings.by_library.get(library) == some(:answered(:wish_to_discard, round.year))
@@ -185,7 +210,7 @@ pub spec fn promise_binds(holdings: Holdings, library: Str, round: Round) -> Boo
 }
 
 // How many other libraries have promised in that year, and haven't left.
-spec fn others(holdings: Holdings, library: Str, round: Round) -> Int {
+pub spec fn others(holdings: Holdings, library: Str, round: Round) -> Int {
   holdings.by_library.count((id, holding) => {
     id != library and holding == :answered(:keep, round.year) and not round.departed.has(id)
   })

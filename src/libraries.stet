@@ -85,7 +85,7 @@ export mutation remove(_: Staff, edit db: State, seen: Seen<NamedLibrary>) {
   }
 
   db.libraries.remove(id)
-  db.departures.remove(id)
+  db.departures.swap_remove(id)
   _ = db.requests.remove_range(:under(id))
 }
 

@@ -4,12 +4,23 @@ import server/backend { Tx }
 import ./access
 import ./answers { Question }
 import ./history
+import ./holdings { Holding }
 import ./letters
 import ./state { State }
 
 pub type Reason = state.Remark
 
 export mutation report(edit db: State, edit tx: Tx, seen: Seen<Question>, reason: Reason) {
+  spec asked = seen.value.journal_id
+  spec own = (old db).placements.row((old tx).user_id) else ""
+
+  // Any promise can be reported from an up-to-date screen, however much relies on it.
+  claim if answers.are_put_to(old db, (old tx).user_id, [seen.value]) {
+    succeeds == (entry(old db, asked, own) is some(:answered(:keep, _) | :outdated(:keep, _)))
+  }
+
+  claim if succeeds { entry(db, asked, own) is some(:missing) }
+
   (library_id, id) = (access.active_library(db, tx.user_id), seen.value.journal_id)
   var saved = access.title_to_change(db, id)
   seen.check_unchanged(answers.question_for(id, saved, library_id, db.year()))
@@ -24,6 +35,11 @@ export mutation report(edit db: State, edit tx: Tx, seen: Seen<Question>, reason
 
 // This is a promise for the open year.
 export mutation mark_found(edit db: State, edit tx: Tx, seen: Seen<Question>) {
+  spec own = (old db).placements.row((old tx).user_id) else ""
+  claim if succeeds {
+    entry(db, seen.value.journal_id, own) == some(:answered(:keep, db.year()))
+  }
+
   (library_id, id) = (access.active_library(db, tx.user_id), seen.value.journal_id)
   var saved = access.title_to_change(db, id)
   seen.check_unchanged(answers.question_for(id, saved, library_id, db.year()))
@@ -33,4 +49,8 @@ export mutation mark_found(edit db: State, edit tx: Tx, seen: Seen<Question>) {
 
   db.journals.put(id, saved)
   history.record(edit db, edit tx, id, library_id, :found(db.year()))
+}
+
+spec fn entry(db: State, journal_id: Str, library_id: Str) -> Holding? {
+  (try db.journals.row(journal_id)).holdings.by_library.get(library_id)
 }

@@ -18,6 +18,15 @@ pub data Ask { journal_id: Text, library_id: Text }
 // Whether this library might still promise the title, and it would help. A request lapses by itself
 // while that isn't so.
 pub fn is_worth_asking(held: Holdings, library_id: Str, round: Round) -> Bool {
+  claim result
+    == (coverage.promises(held, round) < held.minimum
+      and not round.departed.has(library_id)
+      and match held.by_library.get(library_id) {
+        some(:discarded(_, _) | :missing) => false
+        some(:answered(:keep | :not_held, year)) => year != round.year
+        else => true
+      })
+
   coverage.position(held, library_id, round) is :held_over | :wishes_to_discard | :silent
     and not held.can_spare(library_id, round)
 }

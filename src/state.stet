@@ -86,8 +86,9 @@ pub type State {
   pub names: store.Table<Text, UserName> = store.Table(),
   pub libraries: store.Table<Text, Library, store.InMemory, LibraryIndexes> = store.Table(),
 
-  // By library id. A library's answers are left as they were, so that this can be undone.
-  pub departures: store.Table<Text, Departure> = store.Table(),
+  // By library id. A library's answers are left as they were, so that this can be undone. It's
+  // not a table, since it's small and every change reads all of it.
+  pub departures: Map<Text, Departure> = Map(),
 
   // The id of the library that each person answers for, by user id.
   pub placements: store.Table<Text, Text> = store.Table(),
@@ -111,7 +112,10 @@ pub State is store.Tables
 pub fn State.year(self) -> Int { @questionnaire?.year else 0 }
 
 pub fn State.round(self) -> Round {
-  Round { year: @year(), departed: Set.of(@departures.all().keys()) }
+  claim result.year == @year()
+  claim every id: Text { result.departed.has(id) == @departures.has(id) }
+
+  Round { year: @year(), departed: Set.of(@departures.keys()) }
 }
 
 pub fn State.library_name(self, id: Str) -> Text { @libraries.get(id)?.name else "" }

@@ -37,7 +37,7 @@ fn consortium() -> State {
   force(edit db, "Isis", "cedar", wish)
   force(edit db, "Isis", "fir", :missing)
   for title in ["Mind", "Isis"] { force(edit db, title, "hazel", promise) }
-  db.departures.put("hazel", Departure { user_id: "ann", at: Moment.epoch() })
+  db.departures["hazel"] = Departure { user_id: "ann", at: Moment.epoch() }
   db.requests.put(("cedar", "Isis"), Private("cedar", Request { year: 2027 }))
   record(edit db, "Mind", "office", :noted("A note"))
   db
@@ -99,11 +99,10 @@ test "only a coordinator changes the libraries, the people, the titles or the ye
   user = each("alder", "office")
   broken = [
     broken_by(user, db => db.libraries.put("elm", Library { name: "Elm" })),
-    broken_by(user, db => db.departures.put("gum", Departure {
-      user_id: user,
-      at: Moment.epoch(),
-    })),
-    broken_by(user, db => db.departures.remove("hazel")),
+    broken_by(user, db => {
+      db.departures["gum"] = Departure { user_id: user, at: Moment.epoch() }
+    }),
+    broken_by(user, db => db.departures.clear()),
     broken_by(user, db => db.placements.put("alder", "birch")),
     broken_by(user, db => db.journals.remove("Isis")),
     broken_by(user, db => force_minimum(edit db, "Isis", 1)),
@@ -146,7 +145,7 @@ test "a departure says who marked it, and when" {
     ("gum", Departure { ..honest, at: Moment.epoch() + 1s }),
     ("hazel", honest),
   )
-  expect broken_by("office", db => db.departures.put(library, mark))
+  expect broken_by("office", db => { db.departures[library] = mark })
     == "a departure says who marked it, and when"
 }
 
