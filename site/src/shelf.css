@@ -47,7 +47,6 @@ i {
   background: none;
   opacity: .6;
 }
-.set-missing small { color: var(--danger) }
 .set-missing i, .set-not_held i, .set-discarded i, .set-left i { display: none }
 
 /* A packed carton stands where a discarded set was. */
