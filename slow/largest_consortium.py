@@ -21,15 +21,47 @@ def answer_everything(library, choice):
         call("answers/give", seen=questions[start : start + ANSWERS_PER_CALL], choice=choice)
 
 
-def read_everything(covered, wished):
+def read_everything(covered, discards, cleared):
     assert timed("overview/consortium")["outcome"]["covered"] == covered
-    assert timed("overview/chores")["cleared"] == wished
+    assert timed("overview/chores")["cleared"] == cleared
     assert timed("shortfalls/list", query={})["page"]["total"] == TITLES - covered
-    assert len(timed("discards/list")) == wished
+    assert len(timed("discards/list")) == discards
     assert len(timed("libraries/list")) == LIBRARIES
     assert len(timed("answers/list")) == len(timed("titles/list")) == TITLES
     assert len(timed("spreadsheets/register").splitlines()) == TITLES + 1
     assert timed("requests/ours") == []
+
+
+def rename(id):
+    was = call("catalog/listing", id=id)["details"]
+    call("catalog/update", id=id, change={"was": was, "now": {**was, "title": was["title"] + " (Leeds)"}})
+
+
+def lose_copies():
+    """Renames, reports and marks, and puts it all back but for one discard and its new name."""
+    discard = call("discards/list")[0]
+    id = discard["question"]["journal_id"]
+    timed("discards/confirm", seen=discard)
+    rename(id)
+    assert timed("discards/list")[0]["question"]["title"] == discard["question"]["title"]
+
+    me, libraries = call("people/list")[0]["id"], call("libraries/list")
+    call("people/place", id=me, library_id=libraries[0]["id"])
+    timed("missing_sets/report", seen=call("answers/one", id=id)["question"], reason="Flood")
+    timed("missing_sets/mark_found", seen=call("answers/one", id=id)["question"])
+    call("people/place", id=me, library_id=discard["question"]["library_id"])
+
+    # Two keepers are left, so the last to go takes every covered title below its minimum.
+    keepers = [it["id"] for it in libraries if it["id"] != discard["question"]["library_id"]]
+    for library_id in keepers[3:]:
+        call("departures/mark", seen=call("departures/warning", id=library_id))
+    warning = timed("departures/warning", id=keepers[2])
+    assert warning["falling_short"] == TITLES - 1
+    timed("departures/mark", seen=warning)
+    read_everything(covered=0, discards=TITLES, cleared=0)
+    for library in call("libraries/list"):
+        if library.get("left"):
+            call("departures/undo", seen=library["left"])
 
 
 with running():
@@ -41,8 +73,9 @@ with running():
     for n in range(1, LIBRARIES + 1):
         choice = "wish_to_discard" if n == LIBRARIES else "keep"
         answer_everything(f"The Library of University {n}", choice)
-    read_everything(covered=TITLES, wished=TITLES)
+    read_everything(covered=TITLES, discards=TITLES, cleared=TITLES)
+    lose_copies()
 
     # In a new year, every library could be suggested for every title.
     timed("years/open", year=year + 1, due=f"{year + 1}-06-01")
-    read_everything(covered=0, wished=0)
+    read_everything(covered=0, discards=1, cleared=0)
