@@ -1,6 +1,6 @@
 # Who Keeps the Last Copy
 
-A yearly questionnaire for a consortium of libraries. The coordinator lists the shared journals, and how many copies of each to preserve. Each library says whether it will keep its set, wishes to discard it or doesn't hold it. The app shows the titles that everyone is leaving to someone else, suggests whom to ask to keep them, and clears a discard only when enough others have promised. NOTES.md has the rules in full, and the open questions.
+A yearly questionnaire for a consortium of libraries. The coordinator lists the shared journals, and how many copies of each to preserve. Each library says whether it will keep its set, wishes to discard it or doesn't hold it. The app shows the titles that everyone is leaving to someone else, suggests whom to ask to keep them, and clears a discard only when enough others have promised. A promise stops counting if its set is reported missing, its library leaves or the title is renamed. NOTES.md has the rules in full, and the open questions.
 
 ## Starting it
 
@@ -10,29 +10,36 @@ That needs Node 22.15 or later. Open http://127.0.0.1:8081 and sign in as that c
 
 ## What's proved, and what's tested
 
+Here a promise *counts* if it was made in the open year, since the title was last renamed, by a library that hasn't left and whose set isn't missing.
+
 **Proved for every change that the server can save,** and checked again as each is saved (src/state.stet):
 
-- A discard is saved only if its library has wished to discard in the open year, and at least the title's minimum of other libraries have promised in that year.
-- An answer is saved only by someone who is placed at that library, and only for the open year.
-- Once a title has a discard, no withdrawal leaves fewer than its minimum of this year's promises. The store saves changes one at a time, so that covers two libraries acting together.
-- Neither a title's standing promises nor its minimum falls below what a discard relied on.
+- A discard is saved only if its library has wished to discard in the open year and since any renaming, and at least the title's minimum of other libraries' promises count.
+- An answer or a report is saved only by someone who is placed at that library, and only while it hasn't left. An answer is only for the open year.
+- Only a promised set is reported missing, and a report only ends in a promise for the open year, or with the title's removal.
+- A renaming outdates all of this year's answers to that title, and changes no others. No other edit outdates any. Which names and ISSNs read alike is only tested.
+- Once a title has a discard, no withdrawal leaves fewer than its minimum of promises that count. The store saves changes one at a time, so that covers two libraries acting together.
+- Neither a title's standing promises nor its minimum falls below what a discard relied on. A promise still stands if its set is missing or its library has left.
 - A discard is never undone, and its title is never removed. Nor is a library that has answers. A coordinator can still edit the title's name, ISSN and length.
-- Each answer, discard and edit of a title gets an entry in its history. The entry has the true person, library and time, and the answer that was saved, the keepers that were relied on, or the name, ISSN, length and minimum before and after.
+- Each answer, report, finding, discard and edit of a title gets an entry in its history. The entry has the true person, library and time, and the answer that was saved, the keepers that were relied on, or the name, ISSN, length and minimum before and after. That it has a report's reason is only tested.
 - No entry is changed, or removed while its title is listed. But the screen shows an entry under its library's present name, and renaming a library isn't recorded.
-- Only a coordinator changes the titles, the minimums, the libraries, who is placed where, someone else's name, or the year, which never goes back. Only a coordinator makes or cancels a request, and no library edits another's.
+- Only a coordinator changes the titles, the minimums, the libraries, who is placed where, someone else's name, or the year, which never goes back. Only a coordinator marks a library as having left or undoes that, and a mark has the true person and time. Only a coordinator makes or cancels a request, and no library edits another's.
 
 **Proved of what's accepted:**
 
 - An answer or a discard from an up-to-date screen is refused only when the rules say so, and is otherwise saved. A discard is refused if its screen had the wrong keepers or minimum. What else makes a screen out of date, such as a new note, is only tested.
-- The check on a new minimum refuses it exactly when a discard relied on more. An accepted minimum is saved, and changes no answer. The form's other refusals are only tested.
+- The check on a new minimum refuses it exactly when a discard relied on more. An accepted minimum is saved, and an edit that isn't a renaming changes no answer. The form's other refusals are only tested.
+- A report from an up-to-date screen is accepted exactly when the library's latest answer is Keep, even while it's bound.
+- No report, departure or renaming makes a discard ready. A library that was bound still is, or else is missing its set or has left, and so can't answer or discard.
+- A library is only marked as having left on a warning with the true number of covered titles that would fall short. Marking it, or undoing that, changes no answer.
 
 **Proved of what the screens are sent:**
 
-- A discard is "Ready" exactly when confirming it would be accepted, and "Discarded" only once it's confirmed. Its keepers are the libraries that have promised this year.
-- The questionnaire and a title's screen lock a promise exactly when withdrawing it would be refused. They show a library as held over exactly when its earlier promise binds.
-- Every title is in the list of titles, and in the overview's counts. It's covered exactly when this year's promises reach its minimum, and has no keeper exactly when nobody has promised this year or is bound. Those that the overview names have no keeper, but which of them it names is only tested.
-- A library's commitment, under Libraries and Whom to ask, is the length of this year's promises and of earlier ones that still bind.
-- A suggested library last said that it has the set, and this year hasn't promised it, been asked or declined. None is suggested twice for a title. A title gets as many suggestions as its promises and open requests leave it lacking, or else all such libraries.
+- A discard is "Ready" exactly when confirming it would be accepted, and "Discarded" only once it's confirmed. Its keepers are the libraries whose promises count. Finding the name and ISSN that it was confirmed under is only tested.
+- The questionnaire and a title's screen lock a promise exactly when withdrawing it would be refused for a discard's sake. They show a library as held over exactly when its earlier promise binds, as left exactly when it has left without discarding, and otherwise as missing exactly when its set is.
+- Every title is in the list of titles, and in the overview's counts. It's covered exactly when the promises that count reach its minimum, and has no keeper exactly when none counts and nobody is bound. Those that the overview names have no keeper, but which of them it names is only tested.
+- A library's commitment, under Libraries and Whom to ask, is the length of its promises that count and of earlier ones that still bind.
+- A suggested library hasn't left, and last said that it has the set. It has no promise of it that counts, and this year hasn't been asked or declined. None is suggested twice for a title. A title gets as many suggestions as its promises and open requests leave it lacking, or else all such libraries.
 - A holder that's already bound isn't passed over for a free one. A free one isn't suggested if it already keeps more than a passed-over holder would after agreeing to everything. The order among bound holders is only tested.
 - None of a librarian's queries depends on what another library was asked, or on its reply (src/privacy.stet). That no mutation gives it away is only tested.
 
@@ -41,11 +48,11 @@ That needs Node 22.15 or later. Open http://127.0.0.1:8081 and sign in as that c
 - Each title that falls short has a row of advice, and a library's load "if it agrees to all" adds up its requests and suggestions in all those rows. Searching, sorting and paging them are only tested.
 - The planner takes the titles in turn, and gives each to the holders that are then lightest. The order of the turns is only tested, and the result isn't claimed to be the most even one.
 
-The proofs are about promises, and not shelves. A promise still counts if it was a slip, its set is lost or its library has left, and NOTES.md asks what to do about each.
+The proofs are about promises, and not shelves. A promise of a lost set counts until someone reports it, and those of a library that has gone count until a coordinator marks it.
 
 The proofs take Stet's store and sign-in on trust. They don't rule out a panic, which ends that request and saves nothing. Nor do they vouch for the entries that an earlier release saved, which have no ISSN or length.
 
-Everything else is only tested. That includes how the page draws what it's sent, the other figures, what each kind of person may read, mail, spreadsheets, lost replies and crashes. src/model.tests compares the server with a plain model through two years of random steps. The Python scripts in test/ and slow/ run the built server at large sizes, though with only one caller. The gate leaves out slow/largest_consortium.py, which says how to run it.
+Everything else is only tested. That includes how the page draws what it's sent, the other figures, what each kind of person may read, that a withdrawal declines a request, mail, spreadsheets, lost replies and crashes. src/model.tests compares the server with a plain model through two years of random steps. The Python scripts in test/ and slow/ run the built server at large sizes, though with only one caller. The gate leaves out slow/largest_consortium.py, which says how to run it.
 
     stet prove --thorough
     stet test --thorough --scripts
@@ -63,6 +70,7 @@ For a hosting service, run `stet release --verify --target x86_64-linux-gnu` and
 - HOST=0.0.0.0 serves other machines, and PORT is 8080 by default. HOSTS lists the names that people call it by, separated by commas, such as notes.example.com or a router's nas.lan or nas.fritz.box. The server refuses any other, apart from an address or a local name such as localhost.
 - STET_BEHIND_PROXY=https says that a proxy in front of it handles TLS. With no proxy, as on a local network, set it to `none`. Passwords and cookies then travel unencrypted.
 - DATA is the folder that it saves in, which has to be on a disk that lasts. After the first start, set DATA_THERE=1, so that it won't start empty if that disk is missing. Back it up with `out/backup --from FOLDER --to NEW_FOLDER`, and never with cp.
+- This release opens the last one's data, but going back takes a backup.
 - It has been tried with up to 20,000 titles and 50 libraries, all answering, where one caller takes it to 1 GB of memory. Give it 4 GB at that size. Well beyond it, screens outgrow the `memory` in src/routes.stet and are refused.
 - ADMIN_EMAIL and ADMIN_PASSWORD add a coordinator. Use an address that's yours, since its mail can reset the password. If no coordinator can sign in, a new address adds another. Coordinators can demote or disable each other.
 - SMTP is the mail relay's HOST:PORT, and SMTP_LOGIN is user:password@HOST if it needs a login. MAIL_FROM is the sender's address, and SITE_URL is where a mail's links lead.

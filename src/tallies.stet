@@ -23,7 +23,7 @@ pub fn of_library(titles: [(Text, Journal)], library_id: Str, round: Round) -> T
   tally
 }
 
-// The length of this year's promises and of earlier ones that still bind, in centimeters.
+// The length of the promises that count and of earlier ones that still bind, in centimeters.
 pub spec fn commitment(titles: [(Text, Journal)], library_id: Str, round: Round) -> Int {
   titles.sum(((_, saved)) => {
     if coverage.is_keeper(saved.holdings, library_id, round) { saved.length.units } else { 0 }
