@@ -10,7 +10,6 @@ import server/members { Member }
 import ./access
 import ./account_mail
 import ./holdings { Holding }
-import ./journal { Journal }
 import ./mail_settings { Mailer }
 import ./requests
 import ./roles
@@ -99,20 +98,25 @@ fn follow_up(edit db: State, edit tx: Tx, letter: Letter, told: List<Text>) {
 // Returns the titles that a letter would now be about.
 fn titles_for(db: State, letter: Letter) -> List<Text> {
   Letter { user_id, library_id, topic } = letter
-  about: List<Journal> = match topic {
+  match topic {
     :questionnaire => []
-    :request => requests.open_to(db, access.librarian(db, user_id), library_id).map(it => it.1)
+    :request =>
+      requests.open_to(db, access.librarian(db, user_id), library_id).map(it => Text(it.1.title))
     :missing => titles_where(db, library_id, it => it is :missing)
     :renamed => titles_where(db, library_id, it => it is :outdated(_, year) and year == db.year())
   }
-
-  about.map(it => Text(it.title))
 }
 
-fn titles_where(db: State, library_id: Str, is_wanted: fn(Holding) -> Bool) -> List<Journal> {
-  db.journals.all()
-    .values()
-    .filter(it => it.holdings.by_library.get(library_id) is some(holding) and is_wanted(holding))
+// This runs for each letter, so it doesn't copy the rows.
+fn titles_where(db: State, library_id: Str, is_wanted: fn(Holding) -> Bool) -> List<Text> {
+  var titles = List<Text>()
+  for row in db.journals.all() {
+    if row.value().holdings.by_library.get(library_id) is some(holding) and is_wanted(holding) {
+      titles.push(row.value().title)
+    }
+  }
+
+  titles
 }
 
 fn should_go(db: State, letter: Letter, member: Member, titles: [Text]) -> Bool {
