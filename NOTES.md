@@ -2,12 +2,10 @@
 
 ## Open questions
 
-- **Can a set be reported missing if it was only promised in an earlier year?** For now it can,
-  whether or not that promise binds today, since it could bind tomorrow.
-- **Should "Don't hold" be open to a library whose set is missing for good?** For now only "Found it"
-  ends a report, so a set that was never held reads "missing" from then on.
-- **May the librarians of a library that has left still look in?** For now they read all that they
-  did, can write notes and get their account's own mail, until a coordinator unplaces or disables them.
+- **Should the worksheet give an earlier answer beside one of this year's?** For now it's as under Our
+  answers: the earlier one shows until the title is answered, and is then only in its history.
+- **Does a discard rely on every library that was then promising, or only on the minimum?** For now
+  it's the minimum at the time, as in rule 4, so losing a spare keeper brings no warning.
 
 ## Rules that must always hold
 
@@ -31,6 +29,10 @@ hasn't left and whose set isn't missing. It *stands* until it's withdrawn, wheth
 7. No report, departure or renaming frees a bound library to discard.
 8. Only a coordinator marks a library as having left, or undoes that. Meanwhile it can't answer,
    discard or report.
+9. A load of a sheet saves exactly the answers that its preview showed, or none.
+10. A sheet does nothing that its librarian couldn't do with the three answer buttons, so it never
+    confirms a discard or ends a report.
+11. A blank answer, or a title's absence from the sheet, never makes a promise or takes one back.
 
 Who may see and do what:
 
@@ -53,6 +55,8 @@ Who may see and do what:
   in UTC.
 - Until someone has discarded a title, any promise of it can be withdrawn.
 - Any promise of a discarded title can bind, with no end date, even one that no discard relied on.
+- Our discards warns a library to hold on to a set that it has discarded, and to tell the coordinator,
+  while fewer libraries promise it or are bound than that discard relied on. The discard stays final.
 - All sets of a title are taken to be complete, and of one length.
 - Old history shows a library's present name, but a discard's keepers keep the names that they had.
 - An answer, a report, a discard or a reply to a request is refused if the title's name, ISSN or
@@ -84,10 +88,11 @@ Who may see and do what:
 
 Missing sets:
 
-- A librarian can report a set that their library has promised, with a reason, even while it's bound.
-  Everyone in the consortium can read the reason in the history.
+- A librarian can report a set that their library has promised, in any year and even while it's bound.
+  They give a reason, which everyone in the consortium can read in the history.
 - The report lasts across years. Meanwhile the title needs and takes no answer from that library,
-  which isn't suggested or asked for it. "Found it" ends the report, and is a promise for this year.
+  which isn't suggested or asked for it. Only "Found it" ends the report, and it's a promise for this
+  year. So a set that was never held reads "missing" for good.
 - Every coordinator is emailed. One letter stands for a library's reports of ten minutes, and names
   the sets that it's then missing.
 
@@ -97,7 +102,9 @@ Libraries that leave:
   number has changed. The list of libraries shows who marked it, and when.
 - It gets no letters, even those that were already waiting. It isn't suggested or asked, can't decline,
   and isn't counted as silent or in "Libraries finished".
-- Screens and the download say "left" for each of its sets, even a missing one, unless it's discarded.
+- Its overview says that it has left. Its librarians still read all that they did, write notes and get
+  their account's own mail, until a coordinator unplaces or disables them.
+- Screens and the downloads say "left" for each of its sets, even a missing one, unless it's discarded.
 - Undoing the mark brings back its answers, reports and requests, as they would be had it stayed.
 
 Renamed titles:
@@ -108,4 +115,29 @@ Renamed titles:
   libraries are emailed and have to answer again, unless they've left or their set is missing.
 - Requests and refusals outlast a renaming. One that was granted is open again until it's answered.
 - A confirmed discard shows the name and ISSN that it was confirmed under, on every screen and in the
-  download.
+  downloads.
+- The old name may be listed afresh, as a new title that binds nobody.
+
+Answering from a spreadsheet:
+
+- The worksheet has each title's name, ISSN, length, this year's answer or else any earlier one, and
+  whether the set is bound, missing or discarded. Loading it unchanged changes nothing.
+- A sheet is UTF-8 CSV of up to 4 MB, with a Title or an ISSN column and perhaps an Answer column.
+  Others are ignored. It's refused if it has one of those three twice, or a line with the wrong number
+  of cells. In a sheet of one column, the whole line is the cell.
+- An answer is Keep, Wish to discard or Don't hold, in any case and with either apostrophe, and replaces
+  this year's. A blank is no answer, so it disagrees with no other line.
+- With no Answer column, the librarian has to pick an answer, which only fills unanswered titles.
+- A line matches the title that has one of its ISSNs, which semicolons separate, or else its name. One
+  that matches nothing is ignored, whatever its answer.
+- A line is set aside if its ISSNs belong to two titles, if only its name matches though both have
+  ISSNs, valid or not, or if its answer is unknown. So is one whose name fits two titles that an earlier
+  release listed. Other lines count once if they agree about a title, and are all set aside if not.
+- An answer that the buttons would refuse, for a bound, missing or discarded set, is set aside. So is a
+  picked one, unless the title already has an answer this year.
+- A box, unticked for each new file, answers Don't hold for each unanswered title that no line matches,
+  even a blank or set-aside line. It passes over those last answered Keep or Wish to discard.
+- A save affects history and requests as the buttons do. It's refused, and a new preview is shown, if
+  the year or the user's library has changed, if a title to be answered has another name, ISSN, length
+  or answer from this library, or if any title would be treated differently. A title is given an answer,
+  set aside for a reason, passed over or left alone.
