@@ -15,8 +15,16 @@ pub type Stage = cleared | waiting | discarded
 
 // `keepers` names the libraries whose promises count. The page sends all of this back with
 // a confirmation, since a note or a change of keeper could be a reason to hold on to the set. Once
-// it's confirmed, `question` keeps the name and ISSN that it then had.
-pub data Discard { question: Question, stage: Stage, minimum: Int, keepers: List<Text>, notes: Int }
+// it's confirmed, `question` keeps the name and ISSN that it then had, and `is_at_risk` says
+// whether fewer libraries now promise or are bound than it relied on.
+pub data Discard {
+  question: Question,
+  stage: Stage,
+  minimum: Int,
+  keepers: List<Text>,
+  notes: Int,
+  is_at_risk: Bool = false,
+}
 
 pub Discard is fields.Fields
 
@@ -45,6 +53,12 @@ spec fn is_up_to_date(shown: Discard, db: State, user_id: Str) -> Bool {
     and shown.minimum == saved.holdings.minimum
     and shown.keepers == changes.promisers(db.libraries, saved.holdings, db.round())
     and shown.notes == db.note_count(id)
+    and shown.is_at_risk == has_lost_keepers(saved.holdings, own, db.round())
+}
+
+spec fn has_lost_keepers(held: Holdings, library_id: Str, round: Round) -> Bool {
+  held.by_library.get(library_id) is some(:discarded(relied_on, _))
+    and held.by_library.count((id, _) => coverage.is_keeper(held, id, round)) < relied_on
 }
 
 export query list(user: User, db: State) -> List<Discard> {
@@ -112,7 +126,16 @@ fn row_for(
     minimum: saved.holdings.minimum,
     keepers: keeper_names(db, saved.holdings, round),
     notes: db.note_count(id),
+    is_at_risk: is_at_risk(saved.holdings, library_id, round),
   }
+}
+
+fn is_at_risk(held: Holdings, library_id: Str, round: Round) -> Bool {
+  claim result == has_lost_keepers(held, library_id, round)
+
+  some(:discarded(relied_on, _)) = held.by_library.get(library_id) else return false
+  kept = coverage.measure(held, [], round)
+  kept.promised + kept.held_over < relied_on
 }
 
 // The promises are counted here, whatever the page showed. Changes take effect one at a time, so

@@ -7,7 +7,8 @@ import ./history
 import ./holdings { Choice }
 import ./main { play }
 import ./scenes {
-  Librarian, add_library, add_title, figures, open_2028, open_office, three_libraries,
+  Librarian, Start, add_library, add_title, edit_title, figures, mark_left, open_2028, open_office,
+  rename, three_libraries, usual_start,
 }
 import ./years
 
@@ -165,7 +166,71 @@ test "a discard is confirmed once, even if the server crashes or its disk fails"
   })
 }
 
+pub fn at_risk(library: Librarian) -> List<Text> {
+  rows = library.client.send(Server.discards.list())
+  rows.filter(row => row.is_at_risk).map(row => row.question.title)
+}
+
+test "a discard is at risk below the minimum that it relied on, and not today's" {
+  play(() => {
+    office = open_office()
+    ((alder, birch, cedar), mind) = (three_libraries(office), add_title(office, "Mind", 2))
+    dogwood = add_library(office, "Dogwood")
+    for keeper in [alder, cedar, dogwood] { keeper.answer(mind, :keep) }
+    birch.discard(mind)
+    edit_title(office, mind, it => { it.minimum = 4 })
+    if each(false, true) { rename(office, mind, "Mind (Oxford)") }
+
+    alder.report(mind)
+    expect at_risk(birch).is_empty()
+    cedar.report(mind)
+    expect at_risk(birch) == ["Mind"] and at_risk(dogwood).is_empty()
+  })
+}
+
 // ## Through the page
+
+test "a library is warned to hold on to a discarded set while its keeper is gone" with test_tabs {
+  play(() => {
+    Start { office, alder, birch, mind, .. } = usual_start()
+    warning = "Hold on to Mind if you still have it, and tell the coordinator."
+    open_2028(office)
+    tab = birch.client.open_tab("/discards")
+    expect tab.count(css(".alert")) == 0
+
+    alder.report(mind)
+    wait(3s)
+    expect tab.is_visible(warning)
+    tab.click("Discarded (1)")
+    expect tab.texts(css("td .badge")) == ["Hold on to it"]
+    expect not tab.has_text(css("main"), "can leave the shelf")
+
+    alder.find(mind)
+    wait(3s)
+    expect tab.count(css(".alert, td .badge")) == 0
+      and tab.has_text(css("main"), "can leave the shelf")
+
+    mark_left(office, alder)
+    wait(3s)
+    expect tab.is_visible(warning) and birch.stages() == [:discarded]
+  })
+}
+
+test "a warning about many sets names five, and marks each in the list" with test_tabs {
+  play(() => {
+    Start { office, alder, birch, cedar, .. } = usual_start()
+    for n in 1..=7 {
+      id = add_title(office, "Series {n}", 1)
+      (if n == 7 { cedar } else { alder }).answer(id, :keep)
+      birch.discard(id)
+    }
+
+    mark_left(office, alder)
+    tab = birch.client.open_tab("/discards?stage=discarded")
+    expect tab.has_text(css(".alert"), "Series 4, and 2 more if you still have them")
+    expect tab.count(css("td .badge")) == 7 and tab.count(css(".journal")) == 8
+  })
+}
 
 test "a librarian sees which sets may go, and confirms one" with test_tabs {
   play(() => {

@@ -22,6 +22,8 @@ table stage_advice(stage: Stage) -> Str {
   :discarded => "You've confirmed these, so they can leave the shelf."
 }
 
+const most_named = 5
+
 view DiscardsScreen(edit stage: Stage = :cleared) at "/discards" in Shell {
   live all = await Server.discards.list()
   live shown = @all.filter(row => row.stage == @stage)
@@ -46,6 +48,9 @@ view DiscardsScreen(edit stage: Stage = :cleared) at "/discards" in Shell {
       <p>"A set may go once enough other libraries have promised to keep theirs."</p>
     </hgroup>
   </header>
+  if @all.any(row => row.is_at_risk) {
+    <HoldOnWarning at_risk={@all.filter(row => row.is_at_risk)}/>
+  }
   <dl class="stats">
     for each_stage in Stage.all key each_stage {
       <div>
@@ -69,7 +74,11 @@ view DiscardsScreen(edit stage: Stage = :cleared) at "/discards" in Shell {
     if @shown.is_empty() {
       <p class="empty">"No set is at this stage."</p>
     } else {
-      <p>{stage_advice(@stage)}</p>
+      if @shown.any(row => row.is_at_risk) {
+        <p>"You've confirmed these, but keep any that's marked “Hold on to it” on the shelf."</p>
+      } else {
+        <p>{stage_advice(@stage)}</p>
+      }
       <DataTable table={@table} label="Discards">
         view cell(row, field) {
           match field {
@@ -81,12 +90,37 @@ view DiscardsScreen(edit stage: Stage = :cleared) at "/discards" in Shell {
             "question.issn" => "{row.question.issn else ""}"
             "question.length" => "{meters(row.question.length)}"
             "promises" => <Spines promised={row.keepers.size} minimum={row.minimum}/>
-            else => if row.stage is :cleared { <ConfirmButton discard={row}/> }
+            else => if row.stage is :cleared {
+              <ConfirmButton discard={row}/>
+            } else if row.is_at_risk {
+              <span class="badge danger">"Hold on to it"</span>
+            }
           }
         }
       </DataTable>
     }
   </tabs.Panel>
+}
+
+// This is above the tabs, since the screen doesn't open on the confirmed discards.
+view HoldOnWarning(at_risk: List<Discard>) {
+  live named = at_risk[..min(most_named, at_risk.size)].map(row => copy row.question.title)
+  live others: List<Text> = if at_risk.size > most_named {
+    ["{at_risk.size - most_named} more"]
+  } else {
+    []
+  }
+
+  live them = if at_risk.size == 1 { "it" } else { "them" }
+
+  <p class="alert danger verdict" role="alert">
+    <span>
+      <b>
+        "Hold on to {locale.list(@named + @others)} if you still have {@them}, and tell the coordinator."
+      </b>
+      " Fewer libraries are now keeping {@them} than you relied on. A confirmed discard stays final."
+    </span>
+  </p>
 }
 
 fn kept_by(discard: Discard) -> Text {
