@@ -10,12 +10,14 @@ pub type UserName = state.UserName
 
 pub fn name_of(db: State, user_id: Str) -> Text { db.names.get(user_id) else "" }
 
-pub data Me { name: Text, library: Text?, is_coordinator: Bool }
+// `has_left` is about their library.
+pub data Me { name: Text, library: Text?, has_left: Bool, is_coordinator: Bool }
 
 export query me(user: User, db: State) -> Me {
   Me {
     name: name_of(db, user.id),
     library: library_of(db, user.id),
+    has_left: db.placements.get(user.id) is some(id) and db.departures.has(id),
     is_coordinator: roles.with_rank(user.role) is :coordinator,
   }
 }

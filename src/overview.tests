@@ -1,7 +1,10 @@
 import test_tabs { css }
 import server/scenarios { TestClient }
 import ./main { play }
-import ./scenes { Librarian, add_title, figures, open_2028, open_office, three_libraries }
+import ./scenes {
+  Librarian, Start, add_title, figures, mark_left, open_2028, open_office, three_libraries,
+  undo_mark, usual_start,
+}
 
 with scenarios, test_tabs
 
@@ -60,5 +63,22 @@ test "a long list of unwanted titles is cut short, and says by how many" {
     expect tab.count(css(".unwanted li")) == 6 and tab.has_text(css("main"), "And 2 more.")
     tab.click("See every title with no keeper")
     expect tab.count(css(".journal")) == 8
+  })
+}
+
+test "the overview tells a library that it has left, and tells nobody else" {
+  play(() => {
+    Start { office, alder, birch, .. } = usual_start()
+    notice = "Your library has left the consortium."
+    mark_left(office, alder)
+    for other in [office, birch.client] {
+      expect not other.open_tab("/").has_text(css("main"), notice)
+    }
+
+    tab = alder.client.open_tab("/")
+    expect tab.has_text(css("main"), notice)
+    undo_mark(office, alder)
+    tab.reload()
+    expect not tab.has_text(css("main"), notice)
   })
 }

@@ -28,6 +28,11 @@ view OverviewScreen() at "/" in Shell {
     }
     if @me.is_coordinator { <YearButtons current={@current}/> }
   </header>
+  if @me.has_left {
+    <p class="alert warning verdict">
+      "Your library has left the consortium. Its promises no longer count, and it can't answer, discard or report."
+    </p>
+  }
   if @me.is_coordinator { <Newcomers/> }
   if @current is none {
     <GettingStarted me={@me}/>
