@@ -6,6 +6,7 @@ import error
 import server/backend { User }
 import server/private_rows { Private }
 import ./account
+import ./answer_sheets
 import ./answers
 import ./catalog
 import ./discards
@@ -57,6 +58,16 @@ pub fn account_me(edit db: State, user: User, change: HiddenChange) -> ProofOnly
   claim result
 
   is_hidden(edit db, user, change, it => account.me(user, it))
+}
+
+pub fn answer_sheets_worksheet(
+  edit db: State,
+  user: User,
+  change: HiddenChange,
+) -> ProofOnly<Bool> {
+  claim result
+
+  is_hidden(edit db, user, change, it => answer_sheets.worksheet(user, it))
 }
 
 pub fn answers_list(edit db: State, user: User, change: HiddenChange) -> ProofOnly<Bool> {

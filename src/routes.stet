@@ -3,6 +3,7 @@ import server/backend
 import server/http
 import ./account
 import ./account_mail
+import ./answer_sheets
 import ./answers
 import ./catalog
 import ./departures
@@ -34,6 +35,7 @@ pub fn config() -> http.Config {
 // A file's add_routes serves its queries and mutations.
 pub fn add(edit router: backend.Router) {
   account.add_routes(edit router)
+  answer_sheets.add_routes(edit router)
   answers.add_routes(edit router)
   catalog.add_routes(edit router)
   departures.add_routes(edit router)

@@ -7,6 +7,7 @@ import ../../src/coverage { Position }
 import ../../src/holdings { Choice }
 import ../../src/years
 import ./answer_buttons { AnswerButtons }
+import ./sheet_buttons { WorksheetButton }
 import ./shell { Shell }
 import ./title_parts { CoverageCell, TitleLink }
 import ./words { choice_label, meters, position_label, status_options }
@@ -20,6 +21,7 @@ view QuestionnaireScreen() at "/questionnaire" in Shell {
   if @current is some(open) {
     <header>
       <hgroup><h1>"What will you keep in {open.year}?"</h1><p><DueDate due={open.due}/></p></hgroup>
+      <WorksheetButton/>
     </header>
     <Totals rows={@rows}/>
     <Questions rows={@rows}/>

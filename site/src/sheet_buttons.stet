@@ -2,20 +2,30 @@
 import calls
 import icons { Icon }
 import uploads
+import ../../src/answer_sheets
 import ../../src/spreadsheets { Imported }
 import ./layout { FormDialog }
 
 const most_bytes = 1_000_000
 
 pub view DownloadButton() {
-  fn download() {
-    sheet = await Server.spreadsheets.register()
+  <button class="ghost" on.click={download("last-copy.csv", await Server.spreadsheets.register())}>
+    <Icon name={icons.download}/>"Download"
+  </button>
+}
 
-    // Excel needs the byte-order mark to read accents.
-    Files.download(Files.from_bytes("last-copy.csv", "text/csv", "\u{feff}{sheet}"))
-  }
+pub view WorksheetButton() {
+  <button
+    class="ghost"
+    on.click={download("worksheet.csv", await Server.answer_sheets.worksheet())}
+  >
+    <Icon name={icons.download}/>"Download a worksheet"
+  </button>
+}
 
-  <button class="ghost" on.click={await download()}><Icon name={icons.download}/>"Download"</button>
+fn download(name: Str, sheet: Str) {
+  // Excel needs the byte-order mark to read accents.
+  Files.download(Files.from_bytes(name, "text/csv", "\u{feff}{sheet}"))
 }
 
 pub view ImportButton() {
