@@ -52,3 +52,66 @@ test "a worksheet has a discard's old name, and says when its library has left" 
     expect statuses(birch) == ["discarded as Mind"] and statuses(alder) == ["left"]
   })
 }
+
+// ## Reading
+
+fn read_back(text: Str) -> List<Text> {
+  read(text).lines.map(line => "{line.number}|{line.title}|{line.issn}")
+}
+
+test "a sheet may have any separator and line ending, blank rows and other columns" {
+  rows = [
+    "\u{feff}Note, issn ,Note,TITLE",
+    "",
+    ",,,",
+    "x,0026-4423,y, Mind ",
+    "\"a\nb\",,,Isis",
+    ",,z,",
+  ]
+  typed = rows.join(each("\n", "\r\n", "\r")).replace(",", each(",", ";", "\t", "|"))
+  expect read_back(typed) == ["4|Mind|0026-4423", "5|Isis|", "7||"]
+  expect not read(typed).has_answers
+}
+
+test "semicolons between ISSNs and commas in a name aren't taken for separators" {
+  both = "0026-4423;0028-0836"
+  expect read_back("ISSN\n{both}\n{both}\n\"{both}\"") == ["2||{both}", "3||{both}", "4||{both}"]
+  expect read_back("Title\nMind, Body\n\"Mind, Soul\"") == ["2|Mind, Body|", "3|Mind, Soul|"]
+  expect read_back("Title,ISSN\nMind,{both};{both}\nIsis,{both}").size == 2
+  expect read_back("Title;ISSN\nMind, Body;\"{both}\"") == ["2|Mind, Body|{both}"]
+}
+
+test "an answer may be in any case, and have either apostrophe" {
+  expect read_answer(each("Keep", "KEEP")) == :known(:keep)
+  expect read_answer("wish  to Discard") == :known(:wish_to_discard)
+  expect read_answer(each("Don't hold", "DON’T HOLD")) == :known(:not_held)
+  expect read_answer(each("", "\u{a0}", "\u{200b}")) == :blank
+  expect read_answer(each("Maybe", "Keep?", "Discard", "Dont hold", "Keep, in 2027")) == :unknown
+}
+
+test "a sheet that can't be read is refused, with the reason" {
+  (sheet, reason) = each(
+    ("", "needs a Title or an ISSN column"),
+    ("Name,Answer\nMind,Keep", "needs a Title or an ISSN column"),
+    ("\"Name\",\"Answer\"\n\"Mind\",\"Keep\"", "needs a Title or an ISSN column"),
+    ("Title,Answer,answer\nMind,Keep,", "more than one Answer column"),
+    ("Title,ISSN\nIsis,\nMind, Body,", "line 3"),
+    ("Title,ISSN\nIsis,\n\"Mind,", "line 3"),
+  )
+  expect read(sheet) fails e and e.message.contains(reason)
+}
+
+test "a sheet may have 4 MB, and no more" {
+  largest = "Title,Note\nMind,".pad_end(4_000_000, 'x')
+  expect read_back(largest) == ["2|Mind|"]
+  expect read("{largest}x") fails e and e.message.contains("over 4 MB")
+}
+
+test "any title is read back as the worksheet wrote it" (picks: List<u8>) {
+  pieces = ["=", "'", "\"", ",", ";", "\t", "\n", "\r", " ", "-", "+", "@", "0", "7", "É", "|"]
+  title = Text(unicode.trim(picks.map(pick => pieces[Int(pick) % pieces.size]).join("")))
+  var sheet = csv.Writer.for_people(',', [:words])
+  sheet.write_row(["Title", "ISSN", "Meters"])
+  sheet.write_row([title, "", "1.00"])
+  expect read_back(sheet.take_text()) == ["2|{title}|"]
+}
