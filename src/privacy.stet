@@ -12,6 +12,7 @@ import ./catalog
 import ./discards
 import ./history
 import ./libraries
+import ./loads { Load }
 import ./overview
 import ./requests
 import ./roles { Role }
@@ -120,6 +121,17 @@ pub fn libraries_names(edit db: State, user: User, change: HiddenChange) -> Proo
   claim result
 
   is_hidden(edit db, user, change, it => libraries.names(user, it))
+}
+
+pub fn loads_preview(
+  edit db: State,
+  user: User,
+  change: HiddenChange,
+  load: Load,
+) -> ProofOnly<Bool> {
+  claim result
+
+  is_hidden(edit db, user, change, it => loads.preview(user, it, load))
 }
 
 pub fn overview_chores(edit db: State, user: User, change: HiddenChange) -> ProofOnly<Bool> {

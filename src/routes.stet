@@ -11,6 +11,7 @@ import ./discards
 import ./history
 import ./letters
 import ./libraries
+import ./loads
 import ./missing_sets
 import ./overview
 import ./people
@@ -32,6 +33,9 @@ pub fn config() -> http.Config {
   }
 }
 
+// JSON can take six bytes for each of a sheet's.
+const most_load_bytes = 32_000_000
+
 // A file's add_routes serves its queries and mutations.
 pub fn add(edit router: backend.Router) {
   account.add_routes(edit router)
@@ -42,6 +46,7 @@ pub fn add(edit router: backend.Router) {
   discards.add_routes(edit router)
   history.add_routes(edit router)
   libraries.add_routes(edit router)
+  router.with(http.Options { max_body: most_load_bytes }, group => loads.add_routes(edit group))
   missing_sets.add_routes(edit router)
   overview.add_routes(edit router)
   people.add_routes(edit router)

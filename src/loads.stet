@@ -1,0 +1,150 @@
+// Answering the questionnaire from a spreadsheet.
+import calls
+import fields
+import server/backend { User }
+import ./access
+import ./answer_sheets
+import ./answers { Question }
+import ./coverage
+import ./holdings { Choice, Holdings, Round }
+import ./journal { Journal }
+import ./matching { Match, Reason, Verdict }
+import ./state { State }
+import ./years
+
+// `picked` is only for a sheet with no Answer column. `answers_the_rest` asks for Don't hold for
+// the titles that aren't in it.
+pub data Load { sheet: Text, picked: Choice? = none, answers_the_rest: Bool = false }
+
+pub type Treatment = answer(Choice) | set_aside(Reason) | passed_over | left_alone
+
+pub data Answer { question: Question, choice: Choice }
+
+pub Answer is fields.Fields
+
+// What a librarian agrees to by saving. `withheld` has the titles that are set aside or passed
+// over, by id. Their names aren't in it, and nor are the titles that are left alone, so a change to
+// those doesn't stop a save.
+pub data Plan { year: Int, library_id: Text, answers: List<Answer>, withheld: Map<Text, Treatment> }
+
+// A line as it was written, with the name that it matched or the reason that it's set aside.
+pub data ShownLine { number: Int, title: Text, issn: Text, listed_as: Text?, reason: Reason? }
+
+pub ShownLine is fields.Fields
+
+pub data Preview {
+  plan: Plan,
+  set_aside: List<ShownLine> = [],
+  other_names: List<ShownLine> = [],
+  ignored: List<ShownLine> = [],
+  passed_over: List<Question> = [],
+}
+
+// If the sheet needs an answer to be picked, this is refused with the code "pick_an_answer".
+export query preview(user: User, db: State, load: Load) -> Preview {
+  library_id = access.active_library(db, user.id)
+  _ = years.check_is_open(db, db.year())
+  titles = access.titles(db, access.viewer(db, user))
+  (matches, scope) = match_sheet(titles, load)
+
+  var shown = Preview { plan: plan_for(titles, matches, scope, library_id, db.round()) }
+  for found in matches { shown.add_line(found) }
+  for (id, saved) in titles {
+    if shown.plan.withheld.get(id) is some(:passed_over) {
+      shown.passed_over.push(answers.question_for(id, saved, library_id, db.year()))
+    }
+  }
+
+  shown
+}
+
+// Which titles a load may answer.
+data Scope { only_fills: Bool, answers_the_rest: Bool }
+
+fn match_sheet(titles: [(Text, Journal)], load: Load) -> (List<Match>, Scope) {
+  sheet = answer_sheets.read(load.sheet)
+  if not sheet.has_answers and load.picked is none {
+    fail calls.invalid("That sheet has no Answer column, so pick one answer for its lines.")
+      .with_code("pick_an_answer")
+  }
+
+  picked = if sheet.has_answers { none } else { load.picked }
+  scope = Scope { only_fills: not sheet.has_answers, answers_the_rest: load.answers_the_rest }
+  (matching.match_all(titles, sheet.lines, picked), scope)
+}
+
+fn plan_for(
+  titles: [(Text, Journal)],
+  matches: [Match],
+  scope: Scope,
+  library_id: Str,
+  round: Round,
+) -> Plan {
+  verdicts = matching.verdicts(matches)
+  var plan = Plan { year: round.year, library_id, answers: [], withheld: Map() }
+  for (id, saved) in titles {
+    treatment = treat(saved.holdings, verdicts.get(id), scope, library_id, round)
+    match treatment {
+      :answer(choice) => plan.answers.push(Answer {
+        question: answers.question_for(id, saved, library_id, round.year),
+        choice,
+      })
+      :set_aside(_) | :passed_over => plan.withheld[id] = treatment
+      :left_alone => {}
+    }
+  }
+
+  plan
+}
+
+// `verdict` is none if no line matches the title.
+fn treat(
+  held: Holdings,
+  verdict: Verdict?,
+  scope: Scope,
+  library_id: Str,
+  round: Round,
+) -> Treatment {
+  match verdict {
+    none if scope.answers_the_rest => treat_absence(held, library_id, round)
+    none | some(:blank) => :left_alone
+    some(:set_aside(reason)) => :set_aside(reason)
+    some(:answer(choice)) => {
+      current = held.choice_in(library_id, round.year)
+      if current == choice or (scope.only_fills and current is not none) { return :left_alone }
+      match held.by_library.get(library_id) {
+        some(:discarded(_, _)) => :set_aside(:discarded)
+        some(:missing) => :set_aside(:missing)
+        _ if choice != :keep and held.is_bound(library_id, round) => :set_aside(:bound)
+        else => :answer(choice)
+      }
+    }
+  }
+}
+
+fn treat_absence(held: Holdings, library_id: Str, round: Round) -> Treatment {
+  if coverage.position(held, library_id, round) is not (:silent | :held_over) { return :left_alone }
+  match coverage.earlier_answer(held, library_id, round.year)?.choice {
+    some(:keep | :wish_to_discard) => :passed_over
+    else => :answer(:not_held)
+  }
+}
+
+fn Preview.add_line(edit self, found: Match) {
+  Match { line, ids, verdict, listed_as } = found
+  shown = ShownLine {
+    number: line.number,
+    title: line.title,
+    issn: line.issn,
+    listed_as,
+    reason: none,
+  }
+
+  id = ids.first() else return @ignored.push(shown)
+  if listed_as is not none { @other_names.push(shown) }
+  match (verdict, @plan.withheld.get(id)) {
+    (:set_aside(reason), _) | (:answer(_), some(:set_aside(reason))) =>
+      @set_aside.push(ShownLine { ..shown, reason })
+    else => {}
+  }
+}
