@@ -131,24 +131,38 @@ export mutation give(edit db: State, edit tx: Tx, seen: Seen<List<Question>>, ch
     asked.has(id) or identical(db.journals.row(id), (old db).journals.row(id))
   }
 
-  (library_id, year, round) = (access.active_library(db, tx.user_id), db.year(), db.round())
+  (library_id, year) = (access.active_library(db, tx.user_id), db.year())
   _ = years.check_is_open(db, year)
 
   ids = seen.value.map(question => question.journal_id)
   seen.check_unchanged(
     ids.map(id => question_for(id, access.title_to_change(db, id), library_id, year))
   )
-  for done, id in ids {
-    invariant every earlier in ids[..done] {
-      may_answer(old db, earlier, own, choice) and has_answer(db, earlier, own, choice)
+  save_all(edit db, edit tx, library_id, Map.of(ids, id => (Text(id), choice)))
+}
+
+// The buttons and a spreadsheet both answer through this. `choices` is by title id.
+pub fn save_all(edit db: State, edit tx: Tx, library_id: Str, choices: Map<Text, Choice>) {
+  (year, round) = (db.year(), db.round())
+  for id, choice in choices {
+    invariant every earlier, given in choices {
+      _rest.has(earlier)
+        or (may_answer(old db, earlier, library_id, given)
+          and has_answer(db, earlier, library_id, given))
     }
 
     invariant every other: Text {
-      ids[..done].has(other) or identical(db.journals.row(other), (old db).journals.row(other))
+      (choices.has(other) and not _rest.has(other))
+        or identical(db.journals.row(other), (old db).journals.row(other))
     }
 
-    invariant every key: (Text, Text) { is_old_or_true(old db, db, key, own, choice) }
-    invariant every other: Text { is_untouched_or_recorded(old db, db, other, own, choice) }
+    invariant every key: (Text, Text) {
+      is_old_or_true(old db, db, key, library_id, choices.get(key.0))
+    }
+
+    invariant every other: Text {
+      is_untouched_or_recorded(old db, db, other, library_id, choices.get(other))
+    }
 
     var saved = access.title_to_change(db, id)
     replaced = saved.holdings.choice_in(library_id, year)
@@ -217,10 +231,11 @@ spec fn is_old_or_true(
   now: State,
   key: (Text, Text),
   own: Text,
-  choice: Choice,
+  given: Choice?,
 ) -> Bool {
   if was.history.row(key) is none and now.history.row(key) is some(event) {
-    event.library_id == own
+    given is some(choice)
+      and event.library_id == own
       and event.change == :answered(choice, now.year())
       and has_answer(now, key.0, own, choice)
       and not has_answer(was, key.0, own, choice)
@@ -234,10 +249,11 @@ spec fn is_untouched_or_recorded(
   now: State,
   id: Text,
   own: Text,
-  choice: Choice,
+  given: Choice?,
 ) -> Bool {
   identical(now.journals.row(id), was.journals.row(id))
-    or (changes.gains_entry(was.history, now.history, id, own)
+    or (given is some(choice)
+      and changes.gains_entry(was.history, now.history, id, own)
       and was.journals.row(id) is some(before)
       and now.journals.row(id) is some(after)
       and after.terms() == before.terms()

@@ -1,7 +1,7 @@
 // Answering the questionnaire from a spreadsheet.
-import calls
+import calls { Seen }
 import fields
-import server/backend { User }
+import server/backend { Tx, User }
 import ./access
 import ./answer_sheets
 import ./answers { Question }
@@ -56,6 +56,19 @@ export query preview(user: User, db: State, load: Load) -> Preview {
   }
 
   shown
+}
+
+// The plan is worked out again here, so a caller can't save one that the sheet doesn't lead to.
+export mutation save(edit db: State, edit tx: Tx, load: Load, seen: Seen<Plan>) {
+  library_id = access.active_library(db, tx.user_id)
+  _ = years.check_is_open(db, db.year())
+  titles = access.titles(db, access.librarian(db, tx.user_id))
+  (matches, scope) = match_sheet(titles, load)
+
+  plan = plan_for(titles, matches, scope, library_id, db.round())
+  seen.check_unchanged(plan)
+  choices = Map.of(plan.answers, it => (copy it.question.journal_id, it.choice))
+  answers.save_all(edit db, edit tx, library_id, choices)
 }
 
 // Which titles a load may answer.

@@ -1,11 +1,17 @@
+import calls { ExportCall }
+import tasks
+import test_tabs { css }
 import server/scenarios { TestClient }
 import ./account { signed_in }
 import ./catalog { Details }
+import ./history
 import ./journal { Issn, SetLength, Title }
 import ./main { play }
-import ./requests { ask_to_keep }
+import ./people { invited }
+import ./requests { ask_to_keep, asked_of }
 import ./scenes {
-  Librarian, add_library, add_title, mark_left, open_2028, open_office, rename, three_libraries,
+  Librarian, add_library, add_title, edit_title, mark_left, open_2028, open_office, rename,
+  three_libraries,
 }
 
 with scenarios
@@ -52,6 +58,20 @@ pub fn tied_up() -> Shelves {
 
 pub fn previewed(library: Librarian, load: Load) -> Preview {
   library.client.send(Server.loads.preview(load))
+}
+
+pub fn saving(library: Librarian, load: Load) -> ExportCall<()> {
+  Server.loads.save(load, Seen.of(previewed(library, load).plan))
+}
+
+// In the order in which the titles were listed.
+pub fn positions(library: Librarian) -> List<coverage.Position> {
+  library.client.send(Server.answers.list()).map(row => row.position)
+}
+
+fn history_sizes(library: Librarian) -> List<Int> {
+  rows = library.client.send(Server.answers.list())
+  rows.map(row => library.client.send(Server.history.of_title(row.question.journal_id)).size)
 }
 
 fn Preview.new_answers(self) -> List<(Text, Choice)> {
@@ -143,5 +163,186 @@ test "there's no preview before the first year opens" {
     alder = add_library(signed_in("admin"), "Alder")
     expect previewed(alder, Load { sheet: "Title,Answer" }) fails e
       and e.message.contains("hasn't opened")
+  })
+}
+
+// ## Saving
+
+pub const catalog_export = """
+  Call no.,title,ISSN
+  Q1,Nature (London),1476-4687; 0028-0836
+  Q2,ISIS,0021-1753
+  Q3,Isis,
+  Q4,Science,0036-8075
+  """
+
+test "a catalog's export answers its titles and the rest, once" {
+  play(() => {
+    alder = five_titles().alder
+    load = Load { sheet: catalog_export, picked: :keep, answers_the_rest: true }
+    call = saving(alder, load)
+    expect positions(alder).all(it => it is :silent) and history_sizes(alder) == [1, 1, 1, 1, 1]
+
+    alder.client.send(call)
+    expect positions(alder) == [:not_held, :promised, :not_held, :promised, :not_held]
+    expect alder.committed() == 13 and history_sizes(alder) == [2, 2, 2, 2, 2]
+    expect previewed(alder, load).new_answers().is_empty()
+  })
+}
+
+pub const refused_sheet =
+  "Title,Answer\nMind,Wish to discard\nNature,Keep\nGazette,Keep\nIsis,Wish to discard\nBulletin,"
+
+test "a sheet does only what the buttons would, and a withdrawal declines a request"
+    with test_tabs {
+  play(() => {
+    Shelves { office, alder, isis, .. } = tied_up()
+    load = Load { sheet: refused_sheet, answers_the_rest: true }
+    shown = previewed(alder, load)
+    expect shown.reasons() == [(2, :bound), (3, :missing), (4, :discarded)]
+    expect shown.plan.answers
+      == [Answer { question: alder.row(isis).question, choice: :wish_to_discard }]
+
+    alder.client.send(saving(alder, load))
+    expect positions(alder) == [:promised, :missing, :silent, :wishes_to_discard, :discarded]
+    expect asked_of(alder).is_empty()
+    expect office.open_tab("/shortfalls").has_text(css("main"), "Withdrew its promise")
+  })
+}
+
+test "a new year's load leaves this year's answers and last year's promises alone" {
+  play(() => {
+    Shelves { office, alder, birch, mind, nature, isis, .. } = five_titles()
+    for id in [mind, isis] { alder.answer(id, :keep) }
+    birch.discard(mind)
+    open_2028(office)
+    alder.answer(nature, :wish_to_discard)
+
+    load = Load { sheet: "Title\nNature\nGazette", picked: :keep, answers_the_rest: true }
+    expect previewed(alder, load).passed_over.map(it => it.title) == ["Mind", "Isis"]
+    alder.client.send(saving(alder, load))
+    expect positions(alder) == [:held_over, :wishes_to_discard, :not_held, :silent, :promised]
+    expect alder.committed() == 6
+  })
+}
+
+pub const swap = Load { sheet: "Title,Answer\nMind,Wish to discard\nIsis,Keep" }
+
+type Meanwhile =
+  | mind_is_discarded
+  | colleague_answers
+  | colleague_agrees
+  | isis_is_renamed
+  | isis_gets_an_issn
+  | isis_grows
+  | isis_is_removed
+  | year_opens
+  | librarian_moves
+
+test "nothing is saved if the preview is no longer true" {
+  set_time_limit(2m)
+  play(() => {
+    Shelves { office, alder, birch, cedar, mind, isis, .. } = five_titles()
+    alder.answer(mind, :keep)
+    birch.answer(mind, :wish_to_discard)
+    colleague = Librarian { ..alder, client: invited("ash", library_id: alder.library_id).0 }
+    call = saving(alder, swap)
+
+    meanwhile = each(Meanwhile.all)
+    match meanwhile {
+      :mind_is_discarded => birch.discard(mind)
+      :colleague_answers => colleague.answer(isis, :not_held)
+      :colleague_agrees => colleague.answer(isis, :keep)
+      :isis_is_renamed => rename(office, isis, each("Osiris", "ISIS"))
+      :isis_gets_an_issn => edit_title(office, isis, it => { it.issn = "0021-1753" })
+      :isis_grows => edit_title(office, isis, it => { it.length = 30 })
+      :isis_is_removed =>
+        office.send(Server.catalog.remove(Seen.of(office.send(Server.catalog.listing(isis)))))
+      :year_opens => open_2028(office)
+      :librarian_moves => office.send(Server.people.place(alder.user_id, cedar.library_id))
+    }
+
+    before = history_sizes(alder)
+    expect alder.client.send(call) fails e and e.code == "changed_elsewhere"
+    expect history_sizes(alder) == before
+    if meanwhile is :mind_is_discarded {
+      expect alder.row(isis).position is :silent
+        and previewed(alder, swap).reasons() == [(2, :bound)]
+    }
+  })
+}
+
+test "a change that treats no title differently doesn't stop a save" {
+  play(() => {
+    Shelves { office, alder, birch, cedar, mind, nature, isis, gazette, .. } = five_titles()
+    alder.answer(mind, :keep)
+    birch.answer(mind, :wish_to_discard)
+    call = saving(alder, swap)
+
+    cedar.answer(isis, :keep)
+    if each(false, true) {
+      alder.answer(nature, :keep)
+      rename(office, gazette, "Courier")
+      edit_title(office, isis, it => { it.minimum = 3 })
+      _ = add_title(office, "Science", 1)
+    }
+
+    alder.client.send(call)
+    expect (alder.row(mind).position, alder.row(isis).position) == (:wishes_to_discard, :promised)
+  })
+}
+
+test "a save is stopped by a new title among the rest, or by one that's no longer set aside" {
+  play(() => {
+    Shelves { office, alder, cedar, mind, .. } = tied_up()
+    call = saving(alder, Load { sheet: refused_sheet, answers_the_rest: true })
+    if each(false, true) { cedar.answer(mind, :keep) } else { _ = add_title(office, "Science", 1) }
+    expect alder.client.send(call) fails e and e.code == "changed_elsewhere"
+  })
+}
+
+test "of two keepers that save a withdrawal at once, just one saves its sheet" {
+  play(() => {
+    Shelves { alder, birch, cedar, mind, isis, .. } = five_titles()
+    keepers = [alder, cedar]
+    for keeper in keepers { keeper.answer(mind, :keep) }
+    birch.discard(mind)
+
+    saves = keepers.map(keeper => saving(keeper, swap))
+    replies =
+      simulate(only: [], () => tasks.map_index(2, i => keepers[i].client.post_call(saves[i])))
+    expect replies.count(reply => reply.status() == 200) == 1
+    for i, keeper in keepers {
+      expect (keeper.row(mind).position, keeper.row(isis).position)
+        == if replies[i].status() == 200 {
+          (:wishes_to_discard, :promised)
+        } else {
+          (:promised, :silent)
+        }
+    }
+  })
+}
+
+test "a sheet is saved whole and once, even if the server crashes or its disk fails" {
+  set_time_limit(2m)
+  play(() => {
+    alder = five_titles().alder
+    call = saving(alder, Load { sheet: catalog_export, picked: :keep, answers_the_rest: true })
+    same_call = alder.client.with_header("idempotency-key", "k1")
+    _ = simulate(() => same_call.post_call(call))
+    expect positions(alder).count(it => it is :silent) is 0 | 5
+    same_call.send(call)
+    expect history_sizes(alder) == [2, 2, 2, 2, 2]
+  })
+}
+
+test "a library that has left can't load a sheet, and nor can a coordinator who isn't placed" {
+  play(() => {
+    Shelves { office, alder, .. } = five_titles()
+    call = saving(alder, swap)
+    mark_left(office, alder)
+    (client, reason) = each((copy office, "placed at a library"), (copy alder.client, "has left"))
+    expect client.send(Server.loads.preview(swap)) fails e and e.message.contains(reason)
+    expect client.send(call) fails e and e.kind is :forbidden and e.message.contains(reason)
   })
 }

@@ -3,6 +3,7 @@ import server/scenarios { TestClient, anonymous }
 import server/two_worlds
 import ./catalog
 import ./holdings { Choice }
+import ./loads { Load, saving }
 import ./main { play }
 import ./scenes { Librarian, add_title, open_2028, open_office, three_libraries }
 
@@ -123,6 +124,11 @@ test "no other library can tell that one was asked, or that it declined" {
     nature = add_title(office, "Nature", 1)
     cedar.answer(nature, :keep)
     birch.discard(nature)
+    birch.client.send(saving(birch, Load {
+      sheet: "Title,Answer\nMind,Keep\nIsis,Wish to discard",
+    }))
+
+    birch.answer(mind, :not_held)
   })
 }
 

@@ -33,8 +33,8 @@ pub fn config() -> http.Config {
   }
 }
 
-// JSON can take six bytes for each of a sheet's.
-const most_load_bytes = 32_000_000
+// A save sends its sheet and its preview's plan, which for 20,000 of the longest titles is 30 MB.
+const most_load_bytes = 64_000_000
 
 // A file's add_routes serves its queries and mutations.
 pub fn add(edit router: backend.Router) {
