@@ -26,6 +26,8 @@ pub data Question {
   choice: Choice?,
 }
 
+pub Question is fields.Fields
+
 // `discarded_as` is set if the library has discarded the title under another name or ISSN.
 pub data Row {
   question: Question,

@@ -6,6 +6,7 @@ import ./account_screen
 import ./discards_screen
 import ./layout { Layout }
 import ./libraries_screen
+import ./load_screen
 import ./overview_screen
 import ./people_screen
 import ./questionnaire_screen

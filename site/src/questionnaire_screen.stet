@@ -1,7 +1,9 @@
 // Where a librarian answers for their library, one title or many at a time.
 import calls
+import icons { Icon }
 import extra/data_table { DataTable, FilterOption }
 import widgets/toasts
+import ../../src/account
 import ../../src/answers { Row }
 import ../../src/coverage { Position }
 import ../../src/holdings { Choice }
@@ -14,6 +16,7 @@ import ./words { choice_label, meters, position_label, status_options }
 import ./year_forms { DueDate }
 
 view QuestionnaireScreen() at "/questionnaire" in Shell {
+  live me = await Server.account.me()
   live current = await Server.years.current()
   live rows = await Server.answers.list()
 
@@ -22,6 +25,11 @@ view QuestionnaireScreen() at "/questionnaire" in Shell {
     <header>
       <hgroup><h1>"What will you keep in {open.year}?"</h1><p><DueDate due={open.due}/></p></hgroup>
       <WorksheetButton/>
+      if not @me.has_left {
+        <a class="button" href="/questionnaire/load">
+          <Icon name={icons.upload}/>"Load a spreadsheet"
+        </a>
+      }
     </header>
     <Totals rows={@rows}/>
     <Questions rows={@rows}/>

@@ -1,4 +1,4 @@
-// Importing titles from a spreadsheet, and downloading the answers as one.
+// Choosing a spreadsheet, importing titles from one, and downloading the answers as one.
 import calls
 import icons { Icon }
 import uploads
@@ -54,12 +54,7 @@ view ImportDialog(on.close) {
     <div class="stack">
       <p>"Save your spreadsheet as CSV, with these headings. The ISSN may be left out."</p>
       <pre>"Title,ISSN,Meters,Copies\nNature,0028-0836,38.5,3"</pre>
-      <uploads.DropZone class="empty" aria-busy={load.running} on.files={load(value)}>
-        <uploads.FileButton accept=".csv,.tsv,.txt" multiple={false} on.files={load(value)}>
-          "Choose a file"
-        </uploads.FileButton>
-        <small>"or drop it here"</small>
-      </uploads.DropZone>
+      <SheetChooser is_busy={load.running} on.files={load(value)}/>
       if not @problem.is_empty() { <p class="alert danger" role="alert">{@problem}</p> }
       if @imported is some(outcome) { <ImportReport imported={outcome}/> }
       <footer><button on.click={on.close()}>"Close"</button></footer>
@@ -72,9 +67,21 @@ fn send(file: File) -> Imported {
     fail calls.invalid("That file is over 1 MB. Split it in parts.")
   }
 
-  sheet = await Files.read_text(file)
+  await Server.spreadsheets.import_titles(await read_sheet(file))
+}
+
+pub view SheetChooser(is_busy: Bool, on.files: List<File>) {
+  <uploads.DropZone class="empty" aria-busy={is_busy} on.files={on.files(value)}>
+    <uploads.FileButton accept=".csv,.tsv,.txt" multiple={false} on.files={on.files(value)}>
+      "Choose a file"
+    </uploads.FileButton>
+    <small>"or drop it here"</small>
+  </uploads.DropZone>
+}
+
+pub fn read_sheet(file: File) -> Text {
+  await Files.read_text(file)
     else fail calls.invalid("That file can't be read. Save it as CSV in UTF-8.")
-  await Server.spreadsheets.import_titles(sheet)
 }
 
 view ImportReport(imported: Imported) {
