@@ -216,19 +216,20 @@ test "a library is warned to hold on to a discarded set while its keeper is gone
   })
 }
 
-test "a warning about many sets names five, and marks each in the list" with test_tabs {
+test "a warning about many sets names five, and lists them all first" with test_tabs {
   play(() => {
     Start { office, alder, birch, cedar, .. } = usual_start()
     for n in 1..=7 {
       id = add_title(office, "Series {n}", 1)
-      (if n == 7 { cedar } else { alder }).answer(id, :keep)
+      (if n == 1 { cedar } else { alder }).answer(id, :keep)
       birch.discard(id)
     }
 
     mark_left(office, alder)
     tab = birch.client.open_tab("/discards?stage=discarded")
-    expect tab.has_text(css(".alert"), "Series 4, and 2 more if you still have them")
-    expect tab.count(css("td .badge")) == 7 and tab.count(css(".journal")) == 8
+    expect tab.has_text(css(".alert"), "Series 5, and 2 more if you still have them")
+    expect tab.count(css("td .badge")) == 7
+      and tab.texts(css(".journal"))[6..] == ["Series 7", "Series 1"]
   })
 }
 

@@ -32,13 +32,18 @@ view DiscardsScreen(edit stage: Stage = :cleared) at "/discards" in Shell {
     data_table.column("question.issn", "ISSN"),
     data_table.column("question.length", "Length"),
     data_table.column("promises", "Promises", has_data: false),
+    data_table.column("is_at_risk", "Hold on to it", hidden: true, searchable: false),
     data_table.actions_column("Confirm", width: 150),
   ]
   live table = data_table.table(
     @shown,
     row => row.question.journal_id,
     @columns,
-    default_sort: "question.title",
+    default_sort: if @shown.any(row => row.is_at_risk) {
+      "-is_at_risk,question.title"
+    } else {
+      "question.title"
+    },
   )
 
   <title>"Our discards"</title>
