@@ -8,7 +8,7 @@ import pathlib
 import sys
 
 sys.path.append(str(pathlib.Path(__file__).resolve().parent.parent / "test"))
-from built_server import call, open_this_year, running, timed
+from built_server import call, filled_worksheet, load_sheet, open_this_year, running, timed
 
 TITLES, LIBRARIES, ANSWERS_PER_CALL = 20_000, 50, 4_000
 
@@ -79,3 +79,6 @@ with running():
     # In a new year, every library could be suggested for every title.
     timed("years/open", year=year + 1, due=f"{year + 1}-06-01")
     read_everything(covered=0, discards=1, cleared=0)
+
+    # A sheet that answers every title rewrites all of their rows in one change.
+    assert len(load_sheet(filled_worksheet("Keep"))["plan"]["answers"]) == TITLES - 1
