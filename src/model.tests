@@ -6,6 +6,8 @@ import server/scenarios { TestClient }
 import ./coverage { Coverage, Position }
 import ./holdings { Choice, Copies }
 import ./journal { Meters, SetLength }
+import ./loads { Load, saving }
+import ./discards { at_risk }
 import ./main { play }
 import ./requests { Ask, asked_of, declining }
 import ./scenes {
@@ -202,6 +204,55 @@ fn toggle_mark(
   expect mark_left(office, librarian) == titles.count(it => it.is_short(year)) - were_short
 }
 
+// Returns the button that a sheet presses for this title. `cells` has the answer on each of its
+// lines.
+fn ModelTitle.loaded(self, set: ModelSet, year: Int, cells: [Text], load: Load) -> Choice? {
+  is_unanswered = @position(set, year) is :silent | :held_over
+  if cells.is_empty() {
+    had_it = set.choice is some(:keep | :wish_to_discard)
+    return if load.answers_the_rest and is_unanswered and not had_it { :not_held } else { none }
+  }
+
+  if load.picked is not none {
+    return if is_unanswered { load.picked } else { none }
+  }
+
+  match (cells.has("Keep"), cells.has("Wish to discard"), cells.has("Don't hold")) {
+    (true, false, false) => :keep
+    (false, true, false) => :wish_to_discard
+    (false, false, true) => :not_held
+    else => none
+  }
+}
+
+// Loads a sheet with up to two lines for each title.
+fn load_sheet(
+  librarian: Librarian,
+  library: Int,
+  edit titles: List<ModelTitle>,
+  year: Int,
+  seed: u64,
+) {
+  var dice = random.new(seed)
+  words = ["", "Maybe", "Keep", "Wish to discard", "Don't hold"]
+  picked = Choice.all.get(dice.below(9))
+  heading = if picked is none { "Title,Answer" } else { "Title,Note" }
+  var load = Load { sheet: heading, picked, answers_the_rest: dice.below(2) == 0 }
+  for edit title in titles {
+    var cells = List<Text>()
+    for _ in 0..dice.below(3) { cells.push(words[dice.below(words.size)]) }
+    for cell in cells { load.sheet.add("\n{title.name},{cell}") }
+    choice = title.loaded(title.sets[library], year, cells, load) else continue
+    _ = title.apply(:answer(choice), library, year)
+  }
+
+  if titles[0].sets[library].has_left {
+    expect saving(librarian, load) fails e and e.kind is :forbidden
+  } else {
+    librarian.client.send(saving(librarian, load))
+  }
+}
+
 fn compare_title(office: TestClient, title: ModelTitle, year: Int) {
   expect office.send(Server.titles.standing(title.id)).coverage == title.coverage(year)
   expect office.send(Server.history.of_title(title.id)).size == title.entries
@@ -215,13 +266,17 @@ fn compare_title(office: TestClient, title: ModelTitle, year: Int) {
 }
 
 fn compare_library(librarian: Librarian, library: Int, titles: [ModelTitle], year: Int) {
-  var tally = Tally {}, asked = List<Text>()
+  var tally = Tally {}, asked = List<Text>(), to_hold_on_to = 0
   for title in titles {
     set = title.sets[library]
     (row, position) = (librarian.row(title.id), title.position(set, year))
     expect (row.position, row.is_bound) == (position, title.is_bound(set, year))
 
     if set.asking is :asked and title.could_help(set, year) { asked.push(title.name) }
+    if title.sets.count(it => title.position(it, year) is :promised | :held_over) < set.relied_on {
+      to_hold_on_to += 1
+    }
+
     if position is :silent | :held_over { tally.unanswered += 1 }
     if position is :discarded { tally.freed += title.length }
     if position is :promised | :held_over {
@@ -231,6 +286,7 @@ fn compare_library(librarian: Librarian, library: Int, titles: [ModelTitle], yea
   }
 
   expect asked_of(librarian) == asked
+  expect at_risk(librarian).size == to_hold_on_to
   expect librarian.client.send(Server.libraries.list())[library].tally == tally
 }
 
@@ -259,6 +315,11 @@ test "the server agrees with a plain model through two years" (seed: u64) with s
 
         if dice.below(if titles[0].sets[library].has_left { 2 } else { 12 }) == 0 {
           toggle_mark(office, librarians[library], library, edit titles, year)
+        }
+
+        if dice.below(5) == 0 {
+          load_sheet(librarians[library], library, edit titles, year, u64(dice.below(1 << 30)))
+          compare_library(librarians[library], library, titles, year)
         }
 
         onlooker = dice.below(4)
