@@ -216,13 +216,13 @@ pub spec fn are_put_to(db: State, user_id: Str, questions: [Question]) -> Bool {
     }
 }
 
-spec fn may_answer(db: State, journal_id: Str, library_id: Str, choice: Choice) -> Bool {
+pub spec fn may_answer(db: State, journal_id: Str, library_id: Str, choice: Choice) -> Bool {
   db.journals.row(journal_id) is some(saved)
     and saved.holdings.by_library.get(library_id) is not some(:discarded(_, _) | :missing)
     and (choice == :keep or not holdings.promise_binds(saved.holdings, library_id, db.round()))
 }
 
-spec fn has_answer(db: State, journal_id: Str, library_id: Str, choice: Choice) -> Bool {
+pub spec fn has_answer(db: State, journal_id: Str, library_id: Str, choice: Choice) -> Bool {
   db.journals.row(journal_id) is some(saved)
     and saved.holdings.by_library.get(library_id) == some(:answered(choice, db.year()))
 }

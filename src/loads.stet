@@ -6,7 +6,7 @@ import ./access
 import ./answer_sheets
 import ./answers { Question }
 import ./coverage
-import ./holdings { Choice, Holdings, Round }
+import ./holdings { Choice, Holding, Holdings, Round }
 import ./journal { Journal }
 import ./matching { Match, Reason, Verdict }
 import ./state { State }
@@ -60,6 +60,50 @@ export query preview(user: User, db: State, load: Load) -> Preview {
 
 // The plan is worked out again here, so a caller can't save one that the sheet doesn't lead to.
 export mutation save(edit db: State, edit tx: Tx, load: Load, seen: Seen<Plan>) {
+  spec was = old db
+  spec shown = seen.value
+  spec own = was.placements.row((old tx).user_id) else ""
+
+  // The preview's answers are saved, for its year and library and on its terms, and no others are.
+  claim if succeeds {
+    shown.year == db.year() and shown.library_id == own and every it in shown.answers {
+      answers.are_put_to(was, (old tx).user_id, [it.question])
+        and answers.has_answer(db, it.question.journal_id, own, it.choice)
+    }
+  }
+
+  claim every id: Text {
+    identical(db.journals.row(id), was.journals.row(id))
+      or any it in shown.answers { it.question.journal_id == id }
+  }
+
+  // The buttons would have accepted each.
+  claim if succeeds {
+    every it in shown.answers {
+      answers.may_answer(was, it.question.journal_id, own, it.choice)
+    }
+  }
+
+  // Nothing is discarded, reported or found.
+  claim if succeeds {
+    every id: Text {
+      every library_id: Text {
+        entry(db, id, library_id) == entry(was, id, library_id)
+          or (library_id == own
+            and entry(was, id, own) is not some(:discarded(_, _) | :missing)
+            and entry(db, id, own) is some(:answered(_, _)))
+      }
+    }
+  }
+
+  // A promise is only made or taken back by a line that gives its title that answer.
+  claim if succeeds {
+    every it in shown.answers {
+      (it.choice != :keep and not is_promise(entry(was, it.question.journal_id, own)))
+        or is_written(it, match_sheet(was.journals.entries(), load).0)
+    }
+  }
+
   library_id = access.active_library(db, tx.user_id)
   _ = years.check_is_open(db, db.year())
   titles = access.titles(db, access.librarian(db, tx.user_id))
@@ -68,6 +112,7 @@ export mutation save(edit db: State, edit tx: Tx, load: Load, seen: Seen<Plan>) 
   plan = plan_for(titles, matches, scope, library_id, db.round())
   seen.check_unchanged(plan)
   choices = Map.of(plan.answers, it => (copy it.question.journal_id, it.choice))
+  prove every it in plan.answers { choices.get(it.question.journal_id) == it.choice }
   answers.save_all(edit db, edit tx, library_id, choices)
 }
 
@@ -75,6 +120,23 @@ export mutation save(edit db: State, edit tx: Tx, load: Load, seen: Seen<Plan>) 
 data Scope { only_fills: Bool, answers_the_rest: Bool }
 
 fn match_sheet(titles: [(Text, Journal)], load: Load) -> (List<Match>, Scope) {
+  // No line's answer is made up. A pick is only used for a sheet that has no Answer column.
+  claim if succeeds {
+    result.0.map(it => it.line) == answer_sheets.read(load.sheet).lines
+  }
+
+  claim if succeeds {
+    every it in result.0 {
+      if it.verdict is :answer(choice) {
+        if answer_sheets.read(load.sheet).has_answers {
+          it.line.answer == :known(choice)
+        } else {
+          load.picked == choice
+        }
+      }
+    }
+  }
+
   sheet = answer_sheets.read(load.sheet)
   if not sheet.has_answers and load.picked is none {
     fail calls.invalid("That sheet has no Answer column, so pick one answer for its lines.")
@@ -93,6 +155,17 @@ fn plan_for(
   library_id: Str,
   round: Round,
 ) -> Plan {
+  proved require titles.all_distinct(it => it.0)
+  claim result.answers.all_distinct(it => it.question.journal_id)
+  claim result.year == round.year and result.library_id == library_id
+  claim every it in result.answers {
+    any (id, saved) in titles {
+      it.question == answers.question_for(id, saved, library_id, round.year)
+        and (is_written(it, matches)
+          or is_of_the_rest(it, matches, saved.holdings.by_library.get(library_id)))
+    }
+  }
+
   verdicts = matching.verdicts(matches)
   var plan = Plan { year: round.year, library_id, answers: [], withheld: Map() }
   for (id, saved) in titles {
@@ -118,6 +191,17 @@ fn treat(
   library_id: Str,
   round: Round,
 ) -> Treatment {
+  // A line's new answer is given exactly when the buttons would accept it, unless it only fills.
+  claim if verdict is some(:answer(choice)) and not round.departed.has(library_id) {
+    said = held.by_library.get(library_id)
+    is_answered = said is some(:answered(_, year)) and year == round.year
+    (result == :answer(choice))
+      == (said != some(:answered(choice, round.year))
+        and not (scope.only_fills and is_answered)
+        and said is not some(:discarded(_, _) | :missing)
+        and (choice == :keep or not holdings.promise_binds(held, library_id, round)))
+  }
+
   match verdict {
     none if scope.answers_the_rest => treat_absence(held, library_id, round)
     none | some(:blank) => :left_alone
@@ -160,4 +244,27 @@ fn Preview.add_line(edit self, found: Match) {
       @set_aside.push(ShownLine { ..shown, reason })
     else => {}
   }
+}
+
+// ## The words that claims are written in
+
+spec fn entry(db: State, journal_id: Str, library_id: Str) -> Holding? {
+  (try db.journals.row(journal_id)).holdings.by_library.get(library_id)
+}
+
+spec fn is_promise(holding: Holding?) -> Bool {
+  holding is some(:answered(:keep, _) | :outdated(:keep, _) | :missing)
+}
+
+spec fn is_written(answer: Answer, matches: [Match]) -> Bool {
+  any it in matches {
+    it.ids.has(answer.question.journal_id) and it.verdict == :answer(answer.choice)
+  }
+}
+
+// No line matches the title, and the library has never answered or last said that it lacks it.
+spec fn is_of_the_rest(answer: Answer, matches: [Match], holding: Holding?) -> Bool {
+  answer.choice == :not_held
+    and holding is none | some(:answered(:not_held, _) | :outdated(:not_held, _))
+    and every it in matches { not it.ids.has(answer.question.journal_id) }
 }

@@ -49,6 +49,11 @@ fn Finder.new(titles: [(Text, Journal)]) -> Finder {
 
 // `picked` stands in for every line's answer, in a sheet that has no such column.
 pub fn match_all(titles: [(Text, Journal)], lines: [Line], picked: Choice?) -> List<Match> {
+  claim result.map(it => it.line) == lines
+  claim every it in result {
+    it.verdict is :set_aside(_) or it.verdict == verdict_of(it.line, picked)
+  }
+
   finder = Finder(titles)
   lines.map(line => finder.match_line(line, verdict_of(line, picked)))
 }
@@ -63,6 +68,8 @@ fn verdict_of(line: Line, picked: Choice?) -> Verdict {
 }
 
 fn Finder.match_line(self, line: Line, verdict: Verdict) -> Match {
+  claim result.line == line and (result.verdict is :set_aside(_) or result.verdict == verdict)
+
   (numbers, name_key) = (issns_in(line.issn), naming.key(line.title))
   owners = numbers.filter_map(number => @by_issn.get(number))
   if owners.size > 1 {
@@ -106,6 +113,14 @@ fn issns_in(cell: Str) -> List<Text> {
 
 // By title id. A title that no line matches has no entry.
 pub fn verdicts(matches: [Match]) -> Map<Text, Verdict> {
+  claim every it in matches {
+    every id in it.ids { result.has(id) }
+  }
+
+  claim every id, verdict in result {
+    verdict is not :answer(_) or any it in matches { it.ids.has(id) and it.verdict == verdict }
+  }
+
   var found = Map<Text, Verdict>()
   for it in matches {
     for id in it.ids { found[id] = combined(found.get(id) else :blank, it.verdict) }
