@@ -140,3 +140,12 @@ test "a discard shows the name and ISSN that it was confirmed under" with test_t
       == "Nature,0028-0836,2.00,1,0,held over,discarded as Mind,discarded as MIND (ISSN 0026-4423)"
   })
 }
+
+test "a renamed title's old name may be listed afresh, and binds nobody" {
+  play(() => {
+    Start { office, alder, mind, .. } = usual_start()
+    rename(office, mind, "Nature")
+    afresh = add_title(office, "Mind", 1)
+    expect (alder.row(mind).position, alder.row(afresh).position) == (:held_over, :silent)
+  })
+}
