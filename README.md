@@ -1,6 +1,6 @@
 # Who Keeps the Last Copy
 
-A yearly questionnaire for a consortium of libraries. The coordinator lists the shared journals, and how many copies of each to preserve. Each library says whether it will keep its set, wishes to discard it or doesn't hold it. The app shows the titles that everyone is leaving to someone else, suggests whom to ask to keep them, and clears a discard only when enough others have promised. A promise stops counting if its set is reported missing, its library leaves or the title is renamed. NOTES.md has the rules in full, and the open questions.
+A yearly questionnaire for a consortium of libraries. The coordinator lists the shared journals, and how many copies of each to preserve. Each library says whether it will keep its set, wishes to discard it or doesn't hold it, on the screen or by loading a spreadsheet. The app shows the titles that everyone is leaving to someone else, suggests whom to ask to keep them, and clears a discard only when enough others have promised. A promise stops counting if its set is reported missing, its library leaves or the title is renamed. NOTES.md has the rules in full, and the open questions.
 
 ## Starting it
 
@@ -33,9 +33,17 @@ Here a promise *counts* if it was made in the open year, since the title was las
 - No report, departure or renaming makes a discard ready. A library that was bound still is, or else is missing its set or has left, and so can't answer or discard.
 - A library is only marked as having left on a warning with the true number of covered titles that would fall short. Marking it, or undoing that, changes no answer.
 
+**Proved of a spreadsheet of answers** (src/loads.stet):
+
+- A save gives every answer in the preview that's sent with it, and changes no other title. Their year, library, names, ISSNs, lengths and replaced answers are as that preview had them. That a refused save leaves nothing behind is up to Stet's store.
+- The buttons would have accepted each of those answers. A save confirms no discard, makes or ends no report, and touches no other library's answers.
+- A promise is only made or taken back by a line that was matched to its title and has that answer, or in a sheet with no Answer column, by the picked answer. A title that no line was matched to can only get Don't hold, and only if the library has never answered or last said so.
+- Once a title's lines have come to one new answer, it's in the preview exactly when the buttons would accept it, except that a picked answer replaces none of this year's.
+- Reading the file, matching its lines to titles and setting aside doubtful ones are only tested. So are the box, the worksheet, the preview's lists and figures, and that a save from an up-to-date preview is accepted.
+
 **Proved of what the screens are sent:**
 
-- A discard is "Ready" exactly when confirming it would be accepted, and "Discarded" only once it's confirmed. Its keepers are the libraries whose promises count. Finding the name and ISSN that it was confirmed under is only tested.
+- A discard is "Ready" exactly when confirming it would be accepted, and "Discarded" only once it's confirmed. Its keepers are the libraries whose promises count. A confirmed one is marked to hold on to exactly when fewer libraries are bound or have promises that count than the minimum that it relied on. Finding the name and ISSN that it was confirmed under is only tested.
 - The questionnaire and a title's screen lock a promise exactly when withdrawing it would be refused for a discard's sake. They show a library as held over exactly when its earlier promise binds, as left exactly when it has left without discarding, and otherwise as missing exactly when its set is.
 - Every title is in the list of titles, and in the overview's counts. It's covered exactly when the promises that count reach its minimum, and has no keeper exactly when none counts and nobody is bound. Those that the overview names have no keeper, but which of them it names is only tested.
 - A library's commitment, under Libraries and Whom to ask, is the length of its promises that count and of earlier ones that still bind.
@@ -52,16 +60,16 @@ The proofs are about promises, and not shelves. A promise of a lost set counts u
 
 The proofs take Stet's store and sign-in on trust. They don't rule out a panic, which ends that request and saves nothing. Nor do they vouch for the entries that an earlier release saved, which have no ISSN or length.
 
-Everything else is only tested. That includes how the page draws what it's sent, the other figures, what each kind of person may read, that a withdrawal declines a request, mail, spreadsheets, lost replies and crashes. src/model.tests compares the server with a plain model through two years of random steps. The Python scripts in test/ and slow/ run the built server at large sizes, though with only one caller. The gate leaves out slow/largest_consortium.py, which says how to run it.
+Everything else is only tested. That includes how the page draws what it's sent, the other figures, what each kind of person may read, that a withdrawal declines a request, mail, importing titles, downloads, lost replies and crashes. src/model.tests compares the server with a plain model through two years of random steps and sheets. The Python scripts in test/ and slow/ run the built server at large sizes, though with only one caller. The gate leaves out slow/largest_consortium.py, which says how to run it.
 
     stet prove --thorough
     stet test --thorough --scripts
 
 ## Reading the code
 
-src/ is the server. Start with holdings.stet, which decides, and safeguards.stet, which states the same rules separately for state.stet to enforce. access.stet says who may see what. shortfalls.stet and suggestions.stet choose whom to ask, and advice.stet says what their choice has to meet. site/src/ is the page, with a file for each screen. After changing a saved type, run `stet accept`.
+src/ is the server. Start with holdings.stet, which decides, and safeguards.stet, which states the same rules separately for state.stet to enforce. access.stet says who may see what. shortfalls.stet and suggestions.stet choose whom to ask, and advice.stet says what their choice has to meet. A spreadsheet of answers is read by answer_sheets.stet, matched by matching.stet, and previewed and saved by loads.stet. site/src/ is the page, with a file for each screen. After changing a saved type, run `stet accept`.
 
-The page uses Stet's look, data tables, dialogs, menus, tabs, toasts, tooltips, icons and drop zone. It leaves out the combobox, since a consortium's libraries fit in a menu; shortcuts and panes, since each screen is one list; and relative times, since a history is read years later.
+The page uses Stet's look, data tables, dialogs, menus, tabs, toasts, tooltips, icons and drop zone. It leaves out the combobox, since a consortium's libraries fit in a menu; shortcuts and panes, since each screen is one list; and relative times, since a history is read years later. It leaves out the upload queue too, since a sheet is read in the page and sent as text.
 
 ## Putting it online
 Stet's pages are experimental, and `stet doc KNOWN.pages` lists their known bugs.
@@ -72,5 +80,6 @@ For a hosting service, run `stet release --verify --target x86_64-linux-gnu` and
 - DATA is the folder that it saves in, which has to be on a disk that lasts. After the first start, set DATA_THERE=1, so that it won't start empty if that disk is missing. Back it up with `out/backup --from FOLDER --to NEW_FOLDER`, and never with cp.
 - This release opens the last one's data, but going back takes a backup.
 - It has been tried with up to 20,000 titles and 50 libraries, all answering, where one caller takes it to 1 GB of memory. Give it 4 GB at that size. Well beyond it, screens outgrow the `memory` in src/routes.stet and are refused.
+- Saving a spreadsheet sends it with its preview's answers, which is some 10 MB for 20,000 titles. The server takes up to 64 MB for that, so raise any proxy's limit to match.
 - ADMIN_EMAIL and ADMIN_PASSWORD add a coordinator. Use an address that's yours, since its mail can reset the password. If no coordinator can sign in, a new address adds another. Coordinators can demote or disable each other.
 - SMTP is the mail relay's HOST:PORT, and SMTP_LOGIN is user:password@HOST if it needs a login. MAIL_FROM is the sender's address, and SITE_URL is where a mail's links lead.

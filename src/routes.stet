@@ -33,7 +33,7 @@ pub fn config() -> http.Config {
   }
 }
 
-// A save sends its sheet and its preview's plan, which for 20,000 of the longest titles is 30 MB.
+// A save sends its sheet, and a plan that's 30 MB for 20,000 titles with the longest names.
 const most_load_bytes = 64_000_000
 
 // A file's add_routes serves its queries and mutations.
