@@ -2,10 +2,9 @@
 
 ## Open questions
 
-- **Should the worksheet give an earlier answer beside one of this year's?** For now it's as under Our
-  answers: the earlier one shows until the title is answered, and is then only in its history.
-- **Does a discard rely on every library that was then promising, or only on the minimum?** For now
-  it's the minimum at the time, as in rule 4, so losing a spare keeper brings no warning.
+- **Should an undo take back a promise that a discard relies on?** The ticket doesn't leave such a title
+  alone, but rules 3 and 4 outrank it. So for now a bound library keeps the promise, and is told why.
+  That goes even for a load that only renewed an earlier promise, since the earlier one doesn't count.
 
 ## Rules that must always hold
 
@@ -18,29 +17,33 @@ hasn't left and whose set isn't missing. It *stands* until it's withdrawn, wheth
    an answer counts only for the year in which it was given.
 3. Once someone has discarded a title, no library takes back its promise unless enough others'
    promises count, even when two act at the same moment. Answering "Don't hold" is taking it back
-   too. Reporting the set missing isn't, and nor is leaving.
+   too, and so is undoing the load that made it. Reporting the set missing isn't, and nor is leaving.
 4. A title always has at least as many standing promises as any of its discards relied on, and its
    minimum is never lowered below that.
 5. A confirmed discard is final. That library never again counts as keeping the title, and the title
    can't be removed from the list.
-6. A title's history is never rewritten. It has a true entry for each answer, each discard, each
-   report of a missing set and its finding, and each change to the title's name, ISSN, length or
-   minimum.
+6. A title's history is never rewritten. It has a true entry for each answer and its undoing, each
+   discard, each report of a missing set and its finding, and each change to the title's name, ISSN,
+   length or minimum.
 7. No report, departure or renaming frees a bound library to discard.
 8. Only a coordinator marks a library as having left, or undoes that. Meanwhile it can't answer,
-   discard or report.
+   discard, report or undo a load.
 9. A load of a sheet saves exactly the answers that its preview showed, or none.
 10. A sheet does nothing that its librarian couldn't do with the three answer buttons, so it never
     confirms a discard or ends a report.
 11. A blank answer, or a title's absence from the sheet, never makes a promise or takes one back.
+12. An undo only touches its own library's answers to titles that the load answered, and never
+    overwrites a later answer.
+13. A title that goes back has just the answer that it had before the load, for the year in which that
+    was given.
 
 Who may see and do what:
 
 - **A visitor** can sign in or create an account, and sees nothing else.
 - **A newcomer** sees nothing of the consortium until a coordinator places them at a library.
 - **A librarian** sees the titles, every library's answers and commitments, and each title's
-  history and notes. They answer, discard, report, decline and write notes for their own library
-  alone.
+  history and notes. They answer, undo a load, discard, report, decline and write notes for their own
+  library alone.
 - **A coordinator** sees all that too. Only coordinators list titles and libraries, set minimums,
   open a year, manage people, see whom to ask, and ask. A coordinator answers for a library only if
   they're placed at it. They may place themselves, and the history names them.
@@ -56,7 +59,8 @@ Who may see and do what:
 - Until someone has discarded a title, any promise of it can be withdrawn.
 - Any promise of a discarded title can bind, with no end date, even one that no discard relied on.
 - Our discards warns a library to hold on to a set that it has discarded, and to tell the coordinator,
-  while fewer libraries promise it or are bound than that discard relied on. The discard stays final.
+  while fewer libraries promise it or are bound than that discard relied on. That's the minimum at the
+  time, so losing a spare keeper brings no warning. The discard stays final.
 - All sets of a title are taken to be complete, and of one length.
 - Old history shows a library's present name, but a discard's keepers keep the names that they had.
 - An answer, a report, a discard or a reply to a request is refused if the title's name, ISSN or
@@ -84,7 +88,8 @@ Who may see and do what:
   UTF-8 file of up to 1 MB.
 - 0000-0000 means no ISSN, in a sheet or the form. If an earlier release saved it, an edit drops it.
 - Removing a title removes its answers, requests, notes and history. A library can be removed only if
-  it has no answers and no people. Its notes stay, as those of "A former library".
+  it has no answers and no people. Its notes and undone answers stay in the history, as those of
+  "A former library".
 
 Missing sets:
 
@@ -141,3 +146,21 @@ Answering from a spreadsheet:
   the year or the user's library has changed, if a title to be answered has another name, ISSN, length
   or answer from this library, or if any title would be treated differently. A title is given an answer,
   set aside for a reason, passed over or left alone.
+
+Undoing the last load:
+
+- Our answers shows who saved the library's last load, when, and how many titles it answered. Any of
+  its librarians may undo it, and is asked first.
+- Only the latest load can be undone, once, and until the next year opens. An undo uses it up even if no
+  title goes back. The load before doesn't become available, nor does one that an earlier release
+  saved. A save that answers nothing isn't a load.
+- An undo is refused if a colleague has saved another load or undone this one since it was asked about.
+- Each title goes back to this year's answer from just before the load, or else is unanswered, with any
+  earlier answer as it was. Its history says who undid the load, and what the answer now is.
+- A title is left alone if it has since been renamed or removed, or the library has since changed its
+  answer, even if it changed it back. So is one whose set it has since discarded or reported missing,
+  even if that was found, and one that it's bound to keep. A note, or giving the same answer again,
+  changes nothing.
+- The librarian is told how many titles went back, and which of those still listed didn't, and why.
+- Undoing isn't declining, and sends no letter. For a title that goes back, a request that the load
+  granted is open again, and one that the load declined is as it was before. Any other refusal stays.
