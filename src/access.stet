@@ -6,7 +6,7 @@ import server/backend { Staff, User }
 import server/private_rows { Private }
 import ./journal { Journal }
 import ./roles { Role }
-import ./state { Event, LibraryName, Outcome, Request, State }
+import ./state { Event, LastLoad, LibraryName, Outcome, Request, State }
 
 // Someone who belongs to the consortium. Only this module can make one.
 pub check Viewer { pub readonly library_id: Text?, pub readonly is_coordinator: Bool }
@@ -54,6 +54,12 @@ pub fn active_library(db: State, user_id: Str) -> Text {
   }
 
   id
+}
+
+// Returns the library's last load, if it may still undo that.
+pub fn undoable_load(db: State, library_id: Str) -> LastLoad? {
+  load = try db.last_loads.get(library_id)
+  if load.year == db.year() and not db.departures.has(library_id) { load } else { none }
 }
 
 pub data NamedLibrary { key id: Text, name: LibraryName }

@@ -21,7 +21,7 @@ test "each kind of person is refused whatever isn't meant for them" with scenari
 const for_anyone = "/_calls/account/* /_calls/reset/* /_calls/session /_calls/sign_out"
 const for_librarians = """
   /_calls/answers/list /_calls/answers/give /_calls/discards/* /_calls/requests/decline
-  /_calls/missing_sets/* /_calls/answer_sheets/worksheet /_calls/loads/*
+  /_calls/missing_sets/* /_calls/answer_sheets/worksheet /_calls/loads/* /_calls/undo/*
   """
 const for_members = """
   /_calls/answers/one /_calls/catalog/listing /_calls/history/* /_calls/libraries/list

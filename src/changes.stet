@@ -85,6 +85,23 @@ pub fn all_holdings(before: State, after: State, rule: fn(Holdings, Holdings) ->
 // A journal that isn't listed yet, or any longer, has no answers.
 fn holdings_of(row: Journal?) -> Holdings { row?.holdings else Holdings { minimum: 1 } }
 
+// ## Loads
+
+// A new record of a load has the true person, time and year, and answers that this change replaced.
+pub fn remembers_truly(before: State, after: State, user_id: Str, time: Moment) -> Bool {
+  after.last_loads.all_changes(before.last_loads, (library_id, _, now) => {
+    is_own = before.placements.get(user_id) == library_id
+    load = now else return is_own or not after.libraries.has(library_id)
+    is_own
+      and load.user_id == user_id
+      and load.at == time
+      and load.year == after.year()
+      and load.replaced.all((id, it) => {
+        before.holding(id, library_id) == it.was and after.holding(id, library_id) == it.now
+      })
+  })
+}
+
 // ## History
 
 // New terms have an entry, and so does each library whose holding has changed, unless those terms

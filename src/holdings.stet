@@ -18,6 +18,10 @@ pub type Holding =
 // A library that has never answered has no entry.
 pub data Holdings { minimum: Copies, by_library: Map<Text, Holding> = Map() }
 
+// A library's entry just before a load answered for it, and just after.
+pub data Replacement { was: Holding?, now: Holding }
+  where was is not some(:discarded(_, _) | :missing) and now is :answered(_, _) and was != now
+
 // The open year, and the ids of the libraries that have left. Both decide whose promises count.
 pub data Round { year: Int, departed: Set<Text> = Set() }
 

@@ -86,6 +86,7 @@ export mutation remove(_: Staff, edit db: State, seen: Seen<NamedLibrary>) {
 
   db.libraries.remove(id)
   db.departures.swap_remove(id)
+  db.last_loads.remove(id)
   _ = db.requests.remove_range(:under(id))
 }
 

@@ -10,6 +10,7 @@ import ./holdings { Choice, Holding, Holdings, Round }
 import ./journal { Journal }
 import ./matching { Match, Reason, Verdict }
 import ./state { State }
+import ./undo
 import ./years
 
 // `picked` is only for a sheet with no Answer column. `answers_the_rest` asks for Don't hold for
@@ -113,7 +114,9 @@ export mutation save(edit db: State, edit tx: Tx, load: Load, seen: Seen<Plan>) 
   seen.check_unchanged(plan)
   choices = Map.of(plan.answers, it => (copy it.question.journal_id, it.choice))
   prove every it in plan.answers { choices.get(it.question.journal_id) == it.choice }
+  replaced = undo.replacements(db, library_id, choices)
   answers.save_all(edit db, edit tx, library_id, choices)
+  undo.remember(edit db, edit tx, library_id, replaced)
 }
 
 // Which titles a load may answer.

@@ -19,6 +19,7 @@ import ./roles { Role }
 import ./spreadsheets
 import ./state { Request, State }
 import ./titles
+import ./undo
 import ./years
 
 // A request is made, declined or, if it's none, canceled.
@@ -173,6 +174,12 @@ pub fn titles_standing(
   claim result
 
   is_hidden(edit db, user, change, it => titles.standing(user, it, id))
+}
+
+pub fn undo_offer(edit db: State, user: User, change: HiddenChange) -> ProofOnly<Bool> {
+  claim result
+
+  is_hidden(edit db, user, change, it => undo.offer(user, it))
 }
 
 pub fn years_current(edit db: State, user: User, change: HiddenChange) -> ProofOnly<Bool> {

@@ -21,6 +21,7 @@ import ./shortfalls
 import ./spreadsheets
 import ./state { database }
 import ./titles
+import ./undo
 import ./years
 
 // To keep one user from filling the server, add `calls_per_tenant` (`stet doc OVERLOAD`).
@@ -55,6 +56,7 @@ pub fn add(edit router: backend.Router) {
   shortfalls.add_routes(edit router)
   spreadsheets.add_routes(edit router)
   titles.add_routes(edit router)
+  undo.add_routes(edit router)
   years.add_routes(edit router)
   backend.add_sign_out(edit router, database)
   router.background(() => account_mail.send_codes(database))

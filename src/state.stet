@@ -8,7 +8,7 @@ import server/private_rows { Private }
 import server/saved_state
 import server/store
 import ./changes { all_holdings }
-import ./holdings { Choice, Round }
+import ./holdings { Choice, Holding, Replacement, Round }
 import ./journal { Journal, JournalIndexes, Meters, Terms }
 import ./roles { Role }
 import ./safeguards
@@ -81,6 +81,16 @@ pub EventIndexes is store.Indexes<(Text, Text), Event> {
 // `was_granted` is set when a renaming outdates the promise that granted it.
 pub data Request { year: Int, declined: Remark? = none, was_granted: Bool = false }
 
+// What it takes to undo a load. `replaced` is by title id. Entries in the history that sort after
+// `id` came after the load.
+pub data LastLoad {
+  id: Text,
+  user_id: Text,
+  at: Moment,
+  year: Int,
+  replaced: Map<Text, Replacement>,
+}
+
 pub type State {
   // By user id. Show these to others, and not email addresses.
   pub names: store.Table<Text, UserName> = store.Table(),
@@ -104,6 +114,9 @@ pub type State {
 
   // By library and journal. Each is private, since a reason for declining may be a coming closure.
   pub requests: store.Table<(Text, Text), Private<Request>> = store.Table(),
+
+  // By library id. A row stays until its load is undone or the library saves another.
+  pub last_loads: store.Table<Text, LastLoad> = store.Table(),
 }
 
 pub State is store.Tables
@@ -119,6 +132,10 @@ pub fn State.round(self) -> Round {
 }
 
 pub fn State.library_name(self, id: Str) -> Text { @libraries.get(id)?.name else "" }
+
+pub fn State.holding(self, journal_id: Str, library_id: Str) -> Holding? {
+  try @journals.read(journal_id, saved => saved.holdings.by_library.get(library_id).map(it => it))
+}
 
 pub fn State.note_count(self, journal_id: Str) -> Int {
   @history.count_by(it => it.notes, journal_id)
@@ -166,6 +183,12 @@ pub State is saved_state.Stored {
       changes.leaves_departed_alone(before, after, own_library),
     )
     proved require still_member
+
+    true_loads = tx.keeps_rule(
+      "a load is remembered as it was, and only by its own library",
+      changes.remembers_truly(before, after, tx.user_id, tx.now),
+    )
+    proved require true_loads
 
     renamed = tx.keeps_rule(
       "a renaming outdates this year's answers, and changes no others",

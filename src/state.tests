@@ -325,3 +325,33 @@ test "a library that has answered stays listed" {
   expect broken_by("office", db => db.libraries.remove("gum")) is none
   expect broken_by("office", db => db.libraries.remove("alder")) is not none
 }
+
+// Birch's load renews its promise of Isis.
+fn renewal() -> LastLoad {
+  replaced =
+    Map.of(["Isis"], id => (Text(id), Replacement { was: :answered(:keep, 2026), now: promise }))
+  LastLoad { id: "1", user_id: "birch", at: Moment.epoch(), year: 2027, replaced }
+}
+
+test "a load is remembered as it was, and only by its own library" {
+  var (library, load) = ("birch", renewal())
+  slip = each(0..=7)
+  match slip {
+    1 => library = "alder"
+    2 => load.user_id = "alder"
+    3 => load.at += 1s
+    4 => load.year = 2028
+    5 => load.replaced["Isis"] = Replacement { was: none, now: promise }
+    6 => load.replaced["Isis"] = Replacement { was: :answered(:keep, 2026), now: wish }
+    7 => load.replaced["Mind"] = Replacement { was: wish, now: promise }
+    else => {}
+  }
+
+  broken = broken_by("birch", db => {
+    force(edit db, "Isis", "birch", promise)
+    db.last_loads.put(library, load)
+  })
+
+  rule = "a load is remembered as it was, and only by its own library"
+  expect broken == if slip == 0 { none } else { some(rule) }
+}
