@@ -10,6 +10,7 @@ import ./requests { ask_to_keep, declining }
 import ./scenes { add_library, add_title, mark_left, open_office, undo_mark }
 import ./catalog
 import ./spreadsheets
+import ./undo { load, undo_load }
 
 // This finds each export by itself, and fails if someone can use one that isn't listed for them
 // below. The libraries all work on one list, so it doesn't try to keep their data apart.
@@ -61,6 +62,11 @@ fn set_up_library(name: Str) -> Customer {
     if title.starts_with("Found") { librarian.find(id) }
   }
 
+  _ = add_title(office, "Loaded {name}", 1)
+  load(librarian, "Loaded {name},Keep")
+  _ = undo_load(librarian)
+  load(librarian, "Loaded {name},Don't hold")
+
   mark_left(office, keeper)
   undo_mark(office, keeper)
   mark_left(office, add_library(office, "gone-{name}"))
@@ -93,7 +99,8 @@ test "only coordinators can tell what someone's email address is" with scenarios
   set_time_limit(5m)
   two_worlds.run(play, worlds => {
     office = open_office()
-    outsiders = [add_library(office, "Birch").client, anonymous()]
+    birch = add_library(office, "Birch")
+    outsiders = [copy birch.client, anonymous()]
     _ = worlds.secretly_either(
       owner: office,
       outsiders: outsiders,
@@ -104,5 +111,7 @@ test "only coordinators can tell what someone's email address is" with scenarios
     importing = Server.spreadsheets.import_titles("Title,Meters,Copies\nMind,1,1")
     for outsider in outsiders { expect outsider.send(importing) fails _ }
     expect office.send(importing).added == 1
+    load(birch, "Mind,Keep")
+    expect undo_load(birch) == (1, [])
   })
 }

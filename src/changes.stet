@@ -102,10 +102,55 @@ pub fn remembers_truly(before: State, after: State, user_id: Str, time: Moment) 
   })
 }
 
+// Whether this change uses up the library's last load.
+pub fn is_undo(before: State, after: State, library_id: Text?) -> Bool {
+  library_id is some(id) and before.last_loads.has(id) and not after.last_loads.has(id)
+}
+
+// This stands in for `only_answers_for`, since an undo may bring back an earlier year's answer.
+pub fn undoes_truly(before: State, after: State, library_id: Text?) -> Bool {
+  if not is_undo(before, after, library_id) { return true }
+  own = library_id else return false
+  (load, round) = (before.last_loads.get(own) else return false, after.round())
+  after.journals.all_changes(before.journals, (id, was, now) => {
+    load.year == round.year
+      and not before.departures.has(own)
+      and has_same_terms(was, now)
+      and load.replaced.get(id) is some(replaced)
+      and safeguards.goes_back(holdings_of(was), holdings_of(now), own, replaced, round)
+      and not has_later_entry(before.history, id, own, load.id)
+  })
+}
+
+fn has_later_entry(history: History, journal_id: Text, library_id: Text, load_id: Text) -> Bool {
+  claim result == acted_after(history, journal_id, library_id, load_id)
+
+  for row in history.all().under(journal_id).after((journal_id, load_id)) {
+    if is_deed_of(row.value(), library_id) { return true }
+  }
+
+  false
+}
+
+// The title's history has something other than a note from this library, after that load.
+pub spec fn acted_after(
+  history: History,
+  journal_id: Text,
+  library_id: Text,
+  load_id: Text,
+) -> Bool {
+  any key: (Text, Text) {
+    key.0 == journal_id
+      and key.1 > load_id
+      and history.row(key) is some(event)
+      and is_deed_of(event, library_id)
+  }
+}
+
 // ## History
 
-// New terms have an entry, and so does each library whose holding has changed, unless those terms
-// outdated it.
+// New terms have an entry, and so does each library whose holding has changed or gone, unless those
+// terms outdated it.
 pub fn is_recorded(before: State, after: State) -> Bool {
   after.journals.all_changes(before.journals, (id, was, now) => {
     listed = now else return true
@@ -113,8 +158,11 @@ pub fn is_recorded(before: State, after: State) -> Bool {
     (has_same_terms(was, now) or has_new_entry(before, after, id, none))
       and listed.holdings.by_library.all((library_id, holding) => {
         earlier.by_library.get(library_id) == holding
-          or holding is :outdated(_, _)
+          or (holding is :outdated(_, _) and not has_same_terms(was, now))
           or has_new_entry(before, after, id, library_id)
+      })
+      and earlier.by_library.all((library_id, _) => {
+        listed.holdings.by_library.has(library_id) or has_new_entry(before, after, id, library_id)
       })
   })
 }
@@ -151,6 +199,7 @@ pub fn is_truthful(before: State, after: State) -> Bool {
     event = now else return true
     listed = after.journals.get(key.0) else return false
     describes(event, before.journals.get(key.0), listed, after)
+      and (event.change is :undid_load(_, _)) == is_undo(before, after, event.library_id)
   })
 }
 
@@ -165,6 +214,13 @@ fn describes(event: Event, was: Journal?, now: Journal, after: State) -> Bool {
     :found(year) => said == some(:answered(:keep, year)) and was_missing
     :discarded(keepers) => said is some(:discarded(_, _))
       and keepers == promisers(after.libraries, now.holdings, after.round())
+    :undid_load(choice, year) => event.library_id is some(id)
+      and now.holdings.by_library.get(id) != holdings_of(was).by_library.get(id)
+      and year == after.year()
+      and choice == match now.holdings.by_library.get(id) {
+        some(:answered(left, given)) if given == year => some(left)
+        else => none
+      }
     :noted(_) => true
     :listed(_, _) => false
   }

@@ -3,6 +3,7 @@ import server/backend { Tx, User }
 import ../share/label { Label }
 import ./access { Viewer }
 import ./account
+import ./changes
 import ./journal { Journal }
 import ./state { Event, State }
 
@@ -15,6 +16,18 @@ pub data Entry { key id: Text, at: Moment, person: Text, library: Text?, change:
 pub fn record(edit db: State, edit tx: Tx, journal_id: Str, library_id: Text?, change: Change) {
   event = Event { at: tx.now, user_id: tx.user_id, library_id, change }
   db.history.insert((journal_id, tx.new_id()), event)
+}
+
+// Whether a library has answered, discarded or reported since that id was made.
+pub fn has_acted(db: State, journal_id: Str, library_id: Str, since: Str) -> Bool {
+  claim result == changes.acted_after(db.history, journal_id, library_id, since)
+
+  for row in db.history.all().under(journal_id).after((journal_id, since)) {
+    event = row.value()
+    if event.library_id == library_id and event.change is not :noted(_) { return true }
+  }
+
+  false
 }
 
 // Gives the newest first.

@@ -99,6 +99,21 @@ pub fn Holdings.answer(edit self, library: Str, choice: Choice, round: Round) {
   @by_library[library] = :answered(choice, round.year)
 }
 
+// Undoes a load's answer. That takes back this year's promise even if an earlier one returns, since
+// the earlier one doesn't count.
+pub fn Holdings.go_back(edit self, library: Str, replaced: Replacement, round: Round) {
+  proved require @by_library.get(library) == replaced.now
+    and not promise_binds(self, library, round)
+  spec was = old self
+  claim safeguards.goes_back(was, self, library, replaced, round)
+  claim safeguards.keeps_promises(was, self, round)
+
+  match replaced.was {
+    some(holding) => @by_library[library] = holding
+    none => _ = @by_library.swap_remove(library)
+  }
+}
+
 // This is never refused for want of other promises, since the set is gone either way.
 pub fn Holdings.report_missing(edit self, library: Str) {
   spec was = old self

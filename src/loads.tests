@@ -69,7 +69,7 @@ pub fn positions(library: Librarian) -> List<coverage.Position> {
   library.client.send(Server.answers.list()).map(row => row.position)
 }
 
-fn history_sizes(library: Librarian) -> List<Int> {
+pub fn history_sizes(library: Librarian) -> List<Int> {
   rows = library.client.send(Server.answers.list())
   rows.map(row => library.client.send(Server.history.of_title(row.question.journal_id)).size)
 }

@@ -1,12 +1,15 @@
 // The brief's rules, as tests of one title's holdings before and after a change. `State.rules` runs
 // them on whatever is about to be saved. They call nothing in holdings.stet, so that a mistake
 // there can't be repeated here.
-import ./holdings { Holding, Holdings, Round }
+import ./holdings { Holding, Holdings, Replacement, Round }
 
 // Claiming this of each step that a library can take keeps the proof of `State.rules` short.
 pub spec fn all_pass(was: Holdings, now: Holdings, library: Text, round: Round) -> Bool {
-  speaks_for_itself(was, now, library, round.year)
-    and discards_were_wished(was, now, round.year)
+  speaks_for_itself(was, now, library, round.year) and keeps_promises(was, now, round)
+}
+
+pub spec fn keeps_promises(was: Holdings, now: Holdings, round: Round) -> Bool {
+  discards_were_wished(was, now, round.year)
     and discards_are_cleared(was, now, round)
     and leaves_enough(was, now, round)
     and reports_hold_promises(was, now, round.year)
@@ -25,6 +28,25 @@ pub fn speaks_for_itself(was: Holdings, now: Holdings, library: Text?, year: Int
 
     was.by_library.get(id) == holding or (library == id and is_timely)
   })
+}
+
+// What an undo has to do: `library`'s entry goes from the load's answer to the one that it
+// replaced, and no other changes. Once there's a discard, undoing a promise has to leave the title
+// covered.
+pub fn goes_back(
+  was: Holdings,
+  now: Holdings,
+  library: Str,
+  replaced: Replacement,
+  round: Round,
+) -> Bool {
+  is_relied_on = was.by_library.any((_, holding) => holding is :discarded(_, _))
+  was.by_library.get(library) == replaced.now
+    and now.by_library.get(library) == replaced.was
+    and now.minimum == was.minimum
+    and was.by_library.all((id, holding) => id == library or now.by_library.get(id) == holding)
+    and now.by_library.all((id, _) => was.by_library.has(id))
+    and (not (is_relied_on and stands(replaced.now)) or is_covered(now, round))
 }
 
 // What a renaming has to do: each of this year's answers is outdated, and no other entry changes.

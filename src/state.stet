@@ -49,7 +49,8 @@ pub data Outcome {
 pub Outcome is Json  // The page is sent all of it.
 
 // `keepers` has the names of the libraries that a discard relied on, as they were then. Only
-// earlier releases saved `listed`, which `set_terms` has replaced.
+// earlier releases saved `listed`, which `set_terms` has replaced. `undid_load` has the answer
+// that's left for that year, if any.
 pub type Change =
   | listed(title: Text, minimum: Int)
   | answered(choice: Choice, year: Int)
@@ -58,6 +59,7 @@ pub type Change =
   | set_terms(was: Terms?, now: Terms)
   | reported_missing(reason: Remark)
   | found(year: Int)
+  | undid_load(choice: Choice?, year: Int)
 
 pub data Event { at: Moment, user_id: Text, library_id: Text?, change: Change }
 
@@ -174,9 +176,16 @@ pub State is saved_state.Stored {
 
     own_answers = tx.keeps_rule(
       "only a library answers for itself, and for this year",
-      changes.only_answers_for(before, after, own_library, year),
+      changes.is_undo(before, after, own_library)
+        or changes.only_answers_for(before, after, own_library, year),
     )
     proved require own_answers
+
+    true_undo = tx.keeps_rule(
+      "an undo only puts back what its library's last load replaced",
+      changes.undoes_truly(before, after, own_library),
+    )
+    proved require true_undo
 
     still_member = tx.keeps_rule(
       "a library that has left doesn't answer, discard or report",

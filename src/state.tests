@@ -330,7 +330,7 @@ test "a library that has answered stays listed" {
 fn renewal() -> LastLoad {
   replaced =
     Map.of(["Isis"], id => (Text(id), Replacement { was: :answered(:keep, 2026), now: promise }))
-  LastLoad { id: "1", user_id: "birch", at: Moment.epoch(), year: 2027, replaced }
+  LastLoad { id: "0", user_id: "birch", at: Moment.epoch(), year: 2027, replaced }
 }
 
 test "a load is remembered as it was, and only by its own library" {
@@ -354,4 +354,74 @@ test "a load is remembered as it was, and only by its own library" {
 
   rule = "a load is remembered as it was, and only by its own library"
   expect broken == if slip == 0 { none } else { some(rule) }
+}
+
+// Birch has loaded its renewal, and `meanwhile` has followed. Returns the rule that's broken
+// by an undo which leaves Birch with that entry for Isis.
+fn broken_by_undo(
+  entry: Holding?,
+  user_id: Str = "birch",
+  says: Change? = :undid_load(none, 2027),
+  meanwhile: fn(edit State),
+) -> Text? {
+  var before = consortium()
+  force(edit before, "Isis", "birch", promise)
+  before.last_loads.put("birch", renewal())
+  meanwhile(edit before)
+
+  var after = copy before, tx = saved_state.fake_tx(user_id, Moment.epoch(), Role.librarian.rank())
+  _ = after.journals.update("Isis", row => {
+    _ = row.holdings.by_library.swap_remove("birch")
+    if entry is some(holding) { row.holdings.by_library["birch"] = holding }
+  })
+
+  after.last_loads.remove("birch")
+  if says is some(change) { record(edit after, "Isis", user_id, change) }
+  saved_state.run_rules(before, after, edit tx)
+  tx.broken_rule.map(rule => "{rule.text()}")
+}
+
+const old_promise = Holding.answered(:keep, 2026)
+
+test "an undo only puts back what its library's last load replaced" {
+  rule = "an undo only puts back what its library's last load replaced"
+  expect broken_by_undo(old_promise, _ => {}) is none
+  expect broken_by_undo(each(none, some(wish), some(Holding.answered(:keep, 2025))), _ => {})
+    == rule
+
+  expect [
+    broken_by_undo(old_promise, db => force(edit db, "Isis", "birch", wish)),
+    broken_by_undo(old_promise, db => record(edit db, "Isis", "birch", :answered(:keep, 2027))),
+    broken_by_undo(old_promise, db => force_year(edit db, 2028)),
+    broken_by_undo(old_promise, db => force(edit db, "Isis", "cedar", :discarded(2, 2027))),
+    broken_by_undo(old_promise, db => db.last_loads.put("birch", LastLoad {
+      ..renewal(),
+      replaced: Map(),
+    })),
+    broken_by_undo(old_promise, db => {
+      db.departures["birch"] = Departure { user_id: "ann", at: Moment.epoch() }
+    }),
+  ].all(broken => broken == rule)
+}
+
+test "no earlier answer comes back without the library's own load" {
+  rule = "only a library answers for itself, and for this year"
+  expect broken_by_undo(old_promise, user_id: "alder", _ => {}) == rule
+  expect broken_by_undo(old_promise, db => db.last_loads.remove("birch")) == rule
+}
+
+test "an undo needs an entry, which says what the answer now is" {
+  wrong: Change = each(
+    Change.undid_load(:keep, 2027),
+    Change.undid_load(none, 2026),
+    Change.answered(:keep, 2026),
+  )
+  expect broken_by_undo(old_promise, says: wrong, _ => {}) == untrue
+  expect broken_by_entry(promise, :undid_load(:keep, 2027)) == untrue
+
+  was = each(none, some(old_promise), some(Holding.outdated(:keep, 2027)))
+  var load = renewal()
+  load.replaced["Isis"] = Replacement { was, now: promise }
+  expect broken_by_undo(was, says: none, db => db.last_loads.put("birch", load))
+    == "each change to a title is in its history"
 }

@@ -1,8 +1,16 @@
+import calls { ExportCall, Seen }
+import extra/data_table { Query }
 import server/scenarios { TestClient, wait }
-import ./loads { Load, saving }
+import ./coverage { EarlierAnswer }
+import ./loads { Load, history_sizes, positions, saving }
 import ./main { play }
 import ./people { invited }
-import ./scenes { Librarian, add_library, add_title, mark_left, open_2028, open_office, undo_mark }
+import ./scenes {
+  Librarian, add_library, add_title, edit_title, mark_left, open_2028, open_office, rename,
+  undo_mark,
+}
+import ./shortfalls
+import ./catalog
 
 with scenarios
 
@@ -77,5 +85,182 @@ test "nothing is offered while the library has left, or once the next year is op
     expect offered(alder) is not none
     open_2028(office)
     expect offered(alder) is none
+  })
+}
+
+// ## Undoing
+
+pub fn undoing(library: Librarian) -> ExportCall<Report> {
+  Server.undo.last_load(offered(library)?.load_id else panic("no undo is offered"))
+}
+
+// Returns how many titles went back, and why the others didn't.
+pub fn undo_load(library: Librarian) -> (Int, List<(Text, Reason)>) {
+  report = library.client.send(undoing(library))
+  (report.went_back, report.left_alone.map(it => (copy it.title, it.reason)))
+}
+
+test "each title goes back to this year's answer or to none, and its history says so" {
+  play(() => {
+    Pair { alder, mind, nature, isis, .. } = four_titles()
+    alder.answer(mind, :wish_to_discard)
+    alder.answer(nature, :keep)
+    load(alder, "Mind,Keep\nNature,Don't hold\nIsis,Keep")
+    expect alder.committed() == 5 and history_sizes(alder) == [3, 3, 2, 1]
+
+    expect undo_load(colleague_of(alder)) == (3, [])
+    expect positions(alder) == [:wishes_to_discard, :promised, :silent, :silent]
+    expect alder.committed() == 10 and history_sizes(alder) == [4, 4, 3, 1]
+    expect offered(alder) is none and alder.row(isis).earlier is none
+
+    newest = [mind, nature, isis].map(id => copy alder.client.send(Server.history.of_title(id))[0])
+    expect newest.all(it => it.person == "ash" and it.library == "Alder")
+    expect newest.map(it => it.change)
+      == [:undid_load(:wish_to_discard, 2027), :undid_load(:keep, 2027), :undid_load(none, 2027)]
+  })
+}
+
+test "an earlier answer comes back for the year in which it was given" {
+  play(() => {
+    Pair { office, alder, mind, nature, isis, gazette, .. } = four_titles()
+    alder.answer(mind, :keep)
+    alder.answer(nature, :wish_to_discard)
+    open_2028(office)
+    picked = Load { sheet: "Title\nMind\nNature\nIsis", picked: :keep, answers_the_rest: true }
+    alder.client.send(saving(alder, picked))
+    expect alder.committed() == 15
+
+    expect undo_load(alder) == (4, [])
+    expect positions(alder).all(it => it is :silent) and alder.committed() == 0
+    expect [mind, nature, isis, gazette].map(id => alder.row(id).earlier) == [
+      EarlierAnswer { choice: :keep, year: 2027 },
+      EarlierAnswer { choice: :wish_to_discard, year: 2027 },
+      none,
+      none,
+    ]
+
+    rows = copy office.send(Server.shortfalls.list(Query {})).page.rows
+    suggested = rows.filter(row => row.prospects.any(it => it.approach is :suggested))
+    expect suggested.map(row => row.id).sorted() == [mind, nature]
+  })
+}
+
+test "an answer from before a renaming comes back, and still doesn't count" {
+  play(() => {
+    Pair { office, alder, birch, mind, .. } = four_titles()
+    alder.answer(mind, :keep)
+    rename(office, mind, "Brain")
+    before = alder.row(mind)
+    load(alder, "Brain,Keep")
+    expect undo_load(alder) == (1, []) and alder.row(mind) == before
+    expect birch.discard(mind) fails e and e.message.contains("too few")
+  })
+}
+
+// Alder loads Keep for every title, and then only Gazette can go back.
+pub fn load_and_move_on(pair: Pair, colleague: Librarian) {
+  load(pair.alder, "Mind,Keep\nNature,Keep\nIsis,Keep\nGazette,Keep")
+  colleague.answer(pair.mind, :wish_to_discard)
+  for choice in [Choice.not_held, :keep] { colleague.answer(pair.nature, choice) }
+  rename(pair.office, pair.isis, "Osiris")
+  edit_title(pair.office, pair.gazette, it => { it.length = 5 })
+}
+
+test "a title is left alone if it was renamed or its answer was changed, even back again" {
+  play(() => {
+    pair = four_titles()
+    ash = colleague_of(pair.alder)
+    load_and_move_on(pair, ash)
+    expect undo_load(ash) == (1, [("Mind", :changed), ("Nature", :changed), ("Osiris", :renamed)])
+    expect positions(ash) == [:wishes_to_discard, :promised, :silent, :silent]
+    expect ash.row(pair.isis).earlier?.choice == :keep and ash.row(pair.gazette).earlier is none
+    expect history_sizes(ash) == [3, 4, 3, 4]
+  })
+}
+
+test "a removed title isn't mentioned, and a name that was changed back is still a renaming" {
+  play(() => {
+    Pair { office, alder, mind, isis, .. } = four_titles()
+    load(alder, "Mind,Keep\nIsis,Keep")
+    office.send(Server.catalog.remove(Seen.of(office.send(Server.catalog.listing(mind)))))
+    alder.answer(add_title(office, "Mind", 1), :keep)
+    rename(office, isis, "Osiris")
+    rename(office, isis, "Isis")
+    expect offered(alder)?.titles == 2 and undo_load(alder) == (0, [("Isis", :renamed)])
+    expect offered(alder) is none and alder.committed() == 1
+  })
+}
+
+test "a note, the same answer again, a respelling and another library's answer stop nothing" {
+  play(() => {
+    Pair { office, alder, birch, mind, .. } = four_titles()
+    load(alder, "Mind,Keep")
+    alder.client.send(Server.history.add_note(mind, "Ours has gaps"))
+    alder.answer(mind, :keep)
+    rename(office, mind, "MIND")
+    birch.answer(mind, :keep)
+    expect undo_load(alder) == (1, [])
+    expect (alder.row(mind).position, birch.row(mind).position) == (:silent, :promised)
+  })
+}
+
+test "an undo reverses no discard, no report and no finding" {
+  play(() => {
+    Pair { alder, birch, mind, nature, isis, .. } = four_titles()
+    load(alder, "Mind,Wish to discard\nNature,Keep\nIsis,Keep")
+    birch.answer(mind, :keep)
+    alder.discard(mind)
+    for id in [nature, isis] { alder.report(id) }
+    alder.find(isis)
+    expect undo_load(alder) == (0, [("Mind", :discarded), ("Nature", :missing), ("Isis", :changed)])
+    expect positions(alder) == [:discarded, :missing, :promised, :silent]
+  })
+}
+
+test "a promise that a discard relies on stays, unless another library has taken its place" {
+  play(() => {
+    Pair { office, alder, birch, mind, .. } = four_titles()
+    if each(false, true) { alder.answer(mind, each(Choice.keep, :wish_to_discard)) }
+    open_2028(office)
+    load(alder, "Mind,Keep\nNature,Keep")
+    birch.discard(mind)
+
+    if each(false, true) {
+      add_library(office, "Cedar").answer(mind, :keep)
+      expect undo_load(alder) == (2, []) and alder.row(mind).position is :silent
+    } else {
+      expect undo_load(alder) == (1, [("Mind", :bound)]) and alder.row(mind).position is :promised
+    }
+  })
+}
+
+test "a bound library's renewal of its promise stays" {
+  play(() => {
+    Pair { office, alder, birch, mind, .. } = four_titles()
+    alder.answer(mind, :keep)
+    birch.discard(mind)
+    open_2028(office)
+    load(alder, "Mind,Keep")
+    expect undo_load(alder) == (0, [("Mind", :bound)]) and alder.row(mind).position is :promised
+  })
+}
+
+test "no undo is accepted with no load, after leaving, in the next year or from outside" {
+  play(() => {
+    Pair { office, alder, birch, .. } = four_titles()
+    load(alder, "Mind,Keep")
+    call = undoing(alder)
+    expect birch.client.send(call) fails e and e.kind is :invalid
+    load(birch, "Mind,Keep")
+    expect birch.client.send(call) fails e and e.kind is :invalid
+    expect office.send(call) fails e and e.kind is :forbidden
+    expect office.send(Server.undo.offer()) fails e and e.kind is :forbidden
+
+    mark_left(office, alder)
+    expect alder.client.send(call) fails e and e.kind is :forbidden
+    undo_mark(office, alder)
+    open_2028(office)
+    expect alder.client.send(call) fails e and e.message.contains("year has closed")
+    expect history_sizes(alder) == [3, 1, 1, 1]
   })
 }

@@ -2,7 +2,7 @@
 import locale
 import ../../src/history { Entry }
 import ../../src/journal { Terms }
-import ./words { meters }
+import ./words { choice_label, meters }
 
 const shown_at_first = 8
 
@@ -53,6 +53,9 @@ fn sentence(entry: Entry) -> Text {
     :discarded(keepers) => "{library} discarded its set, relying on {locale.list(keepers)}."
     :reported_missing(reason) => "{library} reported its set missing: {reason}"
     :found(year) => "{library} found its set, and promised to keep it in {year}."
+    :undid_load(some(choice), year) =>
+      "{library} undid a load, so its answer for {year} is “{choice_label(choice)}” again."
+    :undid_load(none, year) => "{library} undid a load, so it has no answer for {year}."
     :noted(text) => "{library}: {text}"
   }
 }
