@@ -108,9 +108,20 @@ export mutation decline(
 // request.
 pub fn note_withdrawal(edit db: State, user_id: Str, library_id: Str, id: Str, replaced: Choice?) {
   request = access.request(db, access.librarian(db, user_id), library_id, id) else return
-  if request.declined is not none or not (replaced == :keep or request.was_granted) { return }
-  declined = Request { ..request, declined: "Withdrew its promise" }
-  db.requests.put((library_id, id), Private(library_id, declined))
+  declines = request.declined is none and (replaced == :keep or request.was_granted)
+  var noted = Request { ..request, just_withdrawn: declines }
+  if declines { noted.declined = "Withdrew its promise" }
+  if noted != request {
+    db.requests.put((library_id, id), Private(library_id, noted))
+  }
+}
+
+// Call this as an answer other than Keep is undone. A refusal that it didn't make stays.
+pub fn undo_withdrawal(edit db: State, user_id: Str, library_id: Str, id: Str) {
+  request = access.request(db, access.librarian(db, user_id), library_id, id) else return
+  if not request.just_withdrawn { return }
+  granted = Request { ..request, declined: none, just_withdrawn: false }
+  db.requests.put((library_id, id), Private(library_id, granted))
 }
 
 // Call this as a promise is outdated, since the library's answer will no longer show the grant.

@@ -6,6 +6,7 @@ import ./holdings { Choice }
 import ./loads { Load, saving }
 import ./main { play }
 import ./scenes { Librarian, add_title, open_2028, open_office, three_libraries }
+import ./undo { undo_load }
 
 with scenarios
 
@@ -128,6 +129,7 @@ test "no other library can tell that one was asked, or that it declined" {
       sheet: "Title,Answer\nMind,Keep\nIsis,Wish to discard",
     }))
 
+    _ = undo_load(birch)
     birch.answer(mind, :not_held)
   })
 }

@@ -6,6 +6,7 @@ import ./access
 import ./account
 import ./history
 import ./holdings { Choice, Holdings, Replacement, Round }
+import ./requests
 import ./state { LastLoad, State }
 
 // `titles` is how many the load answered, including any that have been removed since.
@@ -54,6 +55,10 @@ export mutation last_load(edit db: State, edit tx: Tx, load_id: Text) -> Report 
     choice = saved.holdings.choice_in(library_id, round.year)
     db.journals.put(id, saved)
     history.record(edit db, edit tx, id, library_id, :undid_load(choice, round.year))
+    if replaced.now is not :answered(:keep, _) {
+      requests.undo_withdrawal(edit db, tx.user_id, library_id, id)
+    }
+
     report.went_back += 1
   }
 

@@ -5,6 +5,7 @@ import ./coverage { EarlierAnswer }
 import ./loads { Load, history_sizes, positions, saving }
 import ./main { play }
 import ./people { invited }
+import ./requests { ask_to_keep, asked_of, declining }
 import ./scenes {
   Librarian, add_library, add_title, edit_title, mark_left, open_2028, open_office, rename,
   undo_mark,
@@ -262,5 +263,56 @@ test "no undo is accepted with no load, after leaving, in the next year or from 
     open_2028(office)
     expect alder.client.send(call) fails e and e.message.contains("year has closed")
     expect history_sizes(alder) == [3, 1, 1, 1]
+  })
+}
+
+// ## Requests
+
+// Returns each title that a library is shown as having declined, with its reason.
+fn refusals(office: TestClient) -> List<Text> {
+  rows = copy office.send(Server.shortfalls.list(Query {})).page.rows
+  rows.flat_map(
+    row => row.prospects.filter_map(it => it.reason).map(reason => "{row.title}: {reason}")
+  )
+}
+
+test "a request that the load granted is open again, and one that it declined is granted again" {
+  play(() => {
+    Pair { office, alder, mind, isis, .. } = four_titles()
+    for id in [mind, isis] { ask_to_keep(office, alder, id) }
+    alder.answer(isis, :keep)
+    load(alder, "Mind,Keep\nIsis,Wish to discard")
+    expect asked_of(alder).is_empty() and refusals(office) == ["Isis: Withdrew its promise"]
+
+    expect undo_load(alder) == (2, [])
+    expect asked_of(alder) == ["Mind"] and alder.row(isis).position is :promised
+
+    // A renaming opens a granted request again, and would show one that's still declined.
+    rename(office, isis, "Osiris")
+    expect asked_of(alder) == ["Mind", "Osiris"] and refusals(office).is_empty()
+
+    load(alder, "Osiris,Wish to discard")
+    expect refusals(office) == ["Osiris: Withdrew its promise"] and undo_load(alder) == (1, [])
+    expect asked_of(alder) == ["Mind", "Osiris"] and refusals(office).is_empty()
+  })
+}
+
+test "a refusal stays if the load didn't make it, or its title doesn't go back" {
+  play(() => {
+    Pair { office, alder, mind, nature, isis, gazette, .. } = four_titles()
+    for id in [mind, nature, isis, gazette] { ask_to_keep(office, alder, id) }
+    for id in [mind, nature, gazette] { alder.answer(id, :keep) }
+    for id in [mind, nature] { alder.answer(id, :wish_to_discard) }
+    load(alder, "Mind,Don't hold\nNature,Keep\nIsis,Wish to discard\nGazette,Don't hold")
+    alder.client.send(declining(alder, isis, "No room"))
+    alder.answer(gazette, :wish_to_discard)
+
+    expect undo_load(alder) == (3, [("Gazette", :changed)])
+    expect refusals(office) == [
+      "Gazette: Withdrew its promise",
+      "Isis: No room",
+      "Mind: Withdrew its promise",
+      "Nature: Withdrew its promise",
+    ]
   })
 }
