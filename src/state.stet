@@ -80,9 +80,14 @@ pub EventIndexes is store.Indexes<(Text, Text), Event> {
 }
 
 // The coordinator's request that a library keep a title. `declined` is the library's reason.
-// `was_granted` is set when a renaming outdates the promise that granted it. `just_withdrawn` is set
-// if the library's latest answer other than Keep is what declined it.
-pub data Request { year: Int, declined: Remark? = none, was_granted: Bool = false, just_withdrawn: Bool = false }
+// `was_granted` is set when a renaming outdates the promise that granted it. `just_withdrawn` is
+// set if the library's latest answer other than Keep is what declined it.
+pub data Request {
+  year: Int,
+  declined: Remark? = none,
+  was_granted: Bool = false,
+  just_withdrawn: Bool = false,
+}
 
 // What it takes to undo a load. `replaced` is by title id. Entries in the history that sort after
 // `id` came after the load.

@@ -10,7 +10,7 @@ import ./requests
 import ./state { LastLoad, State }
 
 // `titles` is how many the load answered, including any that have been removed since.
-pub data Offer { key load_id: Text, person: Text, at: Moment, titles: Int }
+pub data Offer { load_id: Text, person: Text, at: Moment, titles: Int }
 
 // Why a title didn't go back.
 pub type Reason = changed | renamed | bound | missing | discarded

@@ -93,7 +93,7 @@ fn answer_id(answer: Answer) -> Text { answer.question.journal_id }
 fn question_id(question: Question) -> Text { question.journal_id }
 fn line_id(line: ShownLine) -> Text { "{line.number}" }
 
-view Listing<T: fields.Fields + Owned + Copy>(
+pub view Listing<T: fields.Fields + Owned + Copy>(
   heading: Str,
   advice: Str,
   rows: List<T>,

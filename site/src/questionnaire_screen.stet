@@ -7,11 +7,13 @@ import ../../src/account
 import ../../src/answers { Row }
 import ../../src/coverage { Position }
 import ../../src/holdings { Choice }
+import ../../src/undo
 import ../../src/years
 import ./answer_buttons { AnswerButtons }
 import ./sheet_buttons { WorksheetButton }
 import ./shell { Shell }
 import ./title_parts { CoverageCell, TitleLink }
+import ./undo_load { UndoLoad }
 import ./words { choice_label, meters, position_label, status_options }
 import ./year_forms { DueDate }
 
@@ -19,6 +21,7 @@ view QuestionnaireScreen() at "/questionnaire" in Shell {
   live me = await Server.account.me()
   live current = await Server.years.current()
   live rows = await Server.answers.list()
+  live offer = await Server.undo.offer()
 
   <title>"Our answers"</title>
   if @current is some(open) {
@@ -31,6 +34,7 @@ view QuestionnaireScreen() at "/questionnaire" in Shell {
         </a>
       }
     </header>
+    <UndoLoad offer={@offer}/>
     <Totals rows={@rows}/>
     <Questions rows={@rows}/>
   } else {

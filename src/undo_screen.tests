@@ -1,0 +1,102 @@
+import test_tabs { BrowserTab, css }
+import server/scenarios { wait }
+import ./loads { positions }
+import ./main { play }
+import ./scenes { figures, mark_left, open_2028 }
+import ./undo { Pair, colleague_of, four_titles, load, load_and_move_on, undo_load }
+
+with scenarios, test_tabs
+
+fn left_alone(tab: BrowserTab) -> List<Text> {
+  tab.texts(css("section[aria-label='Titles that did not go back'] tbody td"))
+}
+
+test "a librarian is offered the undo, is asked first, and is told what went back" {
+  play(() => {
+    Pair { alder, mind, nature, isis, .. } = four_titles()
+    alder.answer(mind, :wish_to_discard)
+    alder.answer(nature, :keep)
+    load(alder, "Mind,Keep\nNature,Don't hold\nIsis,Keep")
+    tab = colleague_of(alder).client.open_tab("/questionnaire")
+    expect tab.texts(css(".last-load span"))
+      == ["alder saved the last load on Mar 1, 2027, 9:00 AM. It answered 3 titles."]
+
+    tab.click("Undo last load")
+    tab.click("Cancel")
+    expect figures(tab) == ["3 of 4", "5.00 m", "0.00 m"]
+
+    tab.click("Undo last load")
+    tab.set_network(:lost_reply(1))
+    tab.click("Undo it")
+    wait(1m)
+    expect tab.is_visible("The load is undone, and 3 titles went back.")
+    expect figures(tab) == ["2 of 4", "10.00 m", "2.00 m"]
+    expect left_alone(tab).is_empty() and not tab.is_visible("Undo last load")
+
+    tab.visit("/titles/{mind}")
+    expect tab.is_visible("Alder undid a load, so its answer for 2027 is “Wish to discard” again.")
+    expect tab.texts(css(".history small"))[0].starts_with("ash")
+    tab.visit("/titles/{isis}")
+    expect tab.is_visible("Alder undid a load, so it has no answer for 2027.")
+  })
+}
+
+test "the librarian is told which titles didn't go back, and why" {
+  play(() => {
+    pair = four_titles()
+    ash = colleague_of(pair.alder)
+    load_and_move_on(pair, ash)
+    tab = ash.client.open_tab("/questionnaire")
+    tab.click("Undo last load")
+    tab.click("Undo it")
+    expect tab.is_visible("The load is undone, and 1 title went back.")
+    expect left_alone(tab).chunks(2).map(row => row.join(": ")) == [
+      "Mind: Your library has answered it again since",
+      "Nature: Your library has answered it again since",
+      "Osiris: It has been renamed since",
+    ]
+    expect tab.is_visible("Before it was renamed you said: Keep")
+  })
+}
+
+test "an undo is refused if a colleague loads or undoes while the librarian is being asked" {
+  play(() => {
+    alder = four_titles().alder
+    ash = colleague_of(alder)
+    load(alder, "Mind,Keep")
+    tab = alder.client.open_tab("/questionnaire")
+    tab.click("Undo last load")
+
+    (loads_another, has_heard) = (each(true, false), each(true, false))
+    if not has_heard { tab.set_network(:offline) }
+    if loads_another { load(ash, "Nature,Keep") } else { _ = undo_load(ash) }
+    before = positions(alder)
+    wait(3s)
+
+    // Stet withdraws a question once its button has gone.
+    if has_heard and not loads_another {
+      expect tab.screen().contains("This page changed before you could answer")
+    } else {
+      tab.click("Undo it")
+      tab.set_network(:ok)
+      wait(20s)
+      expect tab.screen()
+        .contains(if loads_another { "Another load" } else { "already been undone" })
+    }
+
+    expect positions(alder) == before and not tab.screen().contains("went back")
+    expect tab.is_visible("Undo last load") == loads_another
+  })
+}
+
+test "no undo is shown with no load, after leaving or in the next year" {
+  play(() => {
+    Pair { office, alder, birch, .. } = four_titles()
+    load(alder, "Mind,Keep")
+    expect not birch.client.open_tab("/questionnaire").is_visible("Undo last load")
+    expect not office.open_tab("/questionnaire").is_visible("Undo last load")
+    if each(true, false) { mark_left(office, alder) } else { open_2028(office) }
+    tab = alder.client.open_tab("/questionnaire")
+    expect figures(tab).size == 3 and not tab.is_visible("Undo last load")
+  })
+}
