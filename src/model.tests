@@ -16,6 +16,7 @@ import ./scenes {
 import ./shortfalls { NextStep }
 import ./tallies { Tally }
 import ./titles
+import ./undo { offered, undo_load }
 import ./history
 import ./overview
 import ./libraries
@@ -31,6 +32,17 @@ data ModelSet {
   has_left: Bool = false,
   asking: Asking = :unasked,
   has_granted: Bool = false,
+  loaded: Loaded? = none,
+}
+
+// What a set had before its library's last load answered it, and what that load did to its request.
+// `is_stale` is set once it's been renamed, or the library has done anything more with it.
+data Loaded {
+  choice: Choice?,
+  year: Int,
+  had_granted: Bool,
+  declined: Bool,
+  is_stale: Bool = false,
 }
 
 data ModelTitle {
@@ -99,6 +111,7 @@ fn ModelTitle.could_help(self, set: ModelSet, year: Int) -> Bool {
 // Returns whether the step is accepted.
 fn ModelTitle.apply(edit self, step: Step, library: Int, year: Int) -> Bool {
   var set = copy @sets[library]
+  entries = copy @entries
   if set.has_left and step.is_librarians() { return false }
   match step {
     :answer(choice) => {
@@ -118,6 +131,7 @@ fn ModelTitle.apply(edit self, step: Step, library: Int, year: Int) -> Bool {
     :rename => {
       for edit it in @sets {
         if it.year == year { it.year -= 1 }
+        if edit it.loaded is some(loaded) { loaded.is_stale = true }
       }
 
       @name += "s"
@@ -144,7 +158,15 @@ fn ModelTitle.apply(edit self, step: Step, library: Int, year: Int) -> Bool {
       set.asking = :asked
     }
     :decline => if set.asking is :asked { set.asking = :declined } else { return false }
-    :cancel => if set.asking is :declined { return false } else { set.asking = :unasked }
+    :cancel => {
+      if set.asking is :declined { return false }
+      set.asking = :unasked
+      if edit set.loaded is some(loaded) { loaded.had_granted = false }
+    }
+  }
+
+  if step.is_librarians() and @entries > entries and edit set.loaded is some(loaded) {
+    loaded.is_stale = true
   }
 
   is_promising = set.choice == :keep and set.year == year
@@ -238,12 +260,26 @@ fn load_sheet(
   picked = Choice.all.get(dice.below(9))
   heading = if picked is none { "Title,Answer" } else { "Title,Note" }
   var load = Load { sheet: heading, picked, answers_the_rest: dice.below(2) == 0 }
+  var answered = Map<Text, Loaded>()
   for edit title in titles {
     var cells = List<Text>()
     for _ in 0..dice.below(3) { cells.push(words[dice.below(words.size)]) }
     for cell in cells { load.sheet.add("\n{title.name},{cell}") }
     choice = title.loaded(title.sets[library], year, cells, load) else continue
-    _ = title.apply(:answer(choice), library, year)
+    was = copy title.sets[library]
+    if title.apply(:answer(choice), library, year)
+        and (was.choice, was.year) != (some(choice), year) {
+      answered[title.id] = Loaded {
+        choice: was.choice,
+        year: was.year,
+        had_granted: was.has_granted,
+        declined: title.sets[library].asking != was.asking,
+      }
+    }
+  }
+
+  if not answered.is_empty() {
+    for edit title in titles { title.sets[library].loaded = answered.get(title.id) }
   }
 
   if titles[0].sets[library].has_left {
@@ -251,6 +287,37 @@ fn load_sheet(
   } else {
     librarian.client.send(saving(librarian, load))
   }
+}
+
+// Returns whether the set goes back.
+fn ModelTitle.undo(edit self, library: Int, loaded: Loaded, year: Int) -> Bool {
+  var set = copy @sets[library]
+  if loaded.is_stale or @is_bound(set, year) { return false }
+  set = ModelSet { ..set, choice: loaded.choice, year: loaded.year }
+  if loaded.declined { set.asking = :asked }
+  is_promising = set.choice == :keep and set.year == year
+  set.has_granted = set.asking is :asked and (loaded.had_granted or is_promising)
+  @sets[library] = set
+  @entries += 1
+  true
+}
+
+fn undo_sheet(librarian: Librarian, library: Int, edit titles: List<ModelTitle>, year: Int) {
+  answered = titles.count(it => it.sets[library].loaded is not none)
+  if answered == 0 or titles[0].sets[library].has_left {
+    expect offered(librarian) is none
+    return
+  }
+
+  expect offered(librarian)?.titles == answered
+  var left_alone = List<Text>()
+  for edit title in titles {
+    loaded = title.sets[library].loaded.take() else continue
+    if not title.undo(library, loaded, year) { left_alone.push(title.name) }
+  }
+
+  (went_back, reasons) = undo_load(librarian)
+  expect went_back == answered - left_alone.size and reasons.map(it => it.0) == left_alone
 }
 
 fn compare_title(office: TestClient, title: ModelTitle, year: Int) {
@@ -322,6 +389,11 @@ test "the server agrees with a plain model through two years" (seed: u64) with s
           compare_library(librarians[library], library, titles, year)
         }
 
+        if dice.below(3) == 0 {
+          undo_sheet(librarians[library], library, edit titles, year)
+          compare_library(librarians[library], library, titles, year)
+        }
+
         onlooker = dice.below(4)
         compare_title(office, titles[at], year)
         compare_library(librarians[onlooker], onlooker, titles, year)
@@ -330,7 +402,7 @@ test "the server agrees with a plain model through two years" (seed: u64) with s
       if year == 2027 { open_2028(office) }
       for edit title in titles {
         for edit set in title.sets {
-          set = ModelSet { ..set, asking: :unasked, has_granted: false }
+          set = ModelSet { ..set, asking: :unasked, has_granted: false, loaded: none }
         }
       }
     }

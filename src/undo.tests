@@ -1,6 +1,8 @@
 import calls { ExportCall, Seen }
+import tasks
 import extra/data_table { Query }
-import server/scenarios { TestClient, wait }
+import server/scenarios { TestClient, kill, start, wait }
+import ./access { NamedLibrary }
 import ./coverage { EarlierAnswer }
 import ./loads { Load, history_sizes, positions, saving }
 import ./main { play }
@@ -12,6 +14,7 @@ import ./scenes {
 }
 import ./shortfalls
 import ./catalog
+import ./libraries
 
 with scenarios
 
@@ -314,5 +317,92 @@ test "a refusal stays if the load didn't make it, or its title doesn't go back" 
       "Mind: Withdrew its promise",
       "Nature: Withdrew its promise",
     ]
+  })
+}
+
+test "a library whose only answers were undone can be removed, and its history stays" {
+  play(() => {
+    Pair { office, alder, mind, .. } = four_titles()
+    load(alder, "Mind,Keep")
+    _ = undo_load(alder)
+    office.send(Server.people.place(alder.user_id, none))
+    office.send(Server.libraries.remove(Seen.of(NamedLibrary {
+      id: alder.library_id,
+      name: "Alder",
+    })))
+
+    expect office.send(Server.history.of_title(mind)).map(it => it.library)
+      == ["A former library", "A former library", none]
+  })
+}
+
+test "a library can be removed along with a load whose titles have all been removed" {
+  play(() => {
+    Pair { office, alder, mind, .. } = four_titles()
+    load(alder, "Mind,Keep")
+    office.send(Server.catalog.remove(Seen.of(office.send(Server.catalog.listing(mind)))))
+    office.send(Server.people.place(alder.user_id, none))
+    office.send(Server.libraries.remove(Seen.of(NamedLibrary {
+      id: alder.library_id,
+      name: "Alder",
+    })))
+
+    expect office.send(Server.libraries.names()).map(it => it.name) == ["Birch"]
+  })
+}
+
+// ## Races and crashes
+
+test "only the latest load can be undone, by just one of two librarians who try at once" {
+  set_time_limit(2m)
+  play(() => {
+    Pair { alder, birch, .. } = four_titles()
+    staff = [copy alder, colleague_of(alder)]
+    load(alder, "Mind,Keep")
+    stale = undoing(alder)
+    load(staff[1], "Nature,Keep")
+    expect alder.client.send(stale) fails e and e.message.contains("Another load")
+    expect history_sizes(alder) == [2, 2, 1, 1]
+
+    load(birch, "Nature,Keep")
+    call = undoing(alder)
+    replies = simulate(only: [], () => tasks.map_index(2, i => staff[i].client.post_call(call)))
+    expect replies.map(it => it.status()).sorted() == [200, 400]
+    expect positions(alder) == [:promised, :silent, :silent, :silent] and offered(alder) is none
+    expect alder.client.send(stale) fails e and e.kind is :invalid
+    expect positions(birch) == [:silent, :promised, :silent, :silent]
+    expect undo_load(birch) == (1, [])
+  })
+}
+
+test "an undo and a discard that would rely on its promise never both go through" {
+  set_time_limit(2m)
+  play(() => {
+    Pair { alder, birch, mind, .. } = four_titles()
+    load(alder, "Mind,Keep")
+    birch.answer(mind, :wish_to_discard)
+    (undo, discard) = (undoing(alder), birch.discarding(mind))
+    _ = simulate(only: [], () => tasks.map_index(2, i => {
+      if i == 0 { alder.client.post_call(undo) } else { birch.client.post_call(discard) }
+    }))
+
+    expect offered(alder) is none
+    expect (alder.row(mind).position, birch.row(mind).position) is (:promised, :discarded)
+      | (:silent, :wishes_to_discard)
+  })
+}
+
+test "an undo is saved whole and once, even if the server crashes or its disk fails" {
+  set_time_limit(2m)
+  play(() => {
+    alder = four_titles().alder
+    load(alder, "Mind,Keep\nNature,Keep\nIsis,Keep")
+    kill()
+    start([])
+
+    (call, same_call) = (undoing(alder), alder.client.with_header("idempotency-key", "k1"))
+    _ = simulate(() => same_call.post_call(call))
+    expect (alder.committed(), offered(alder)?.titles) is (15, some(3)) | (0, none)
+    expect same_call.send(call) == Report { went_back: 3 } and history_sizes(alder) == [3, 3, 3, 1]
   })
 }
