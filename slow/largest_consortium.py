@@ -8,7 +8,7 @@ import pathlib
 import sys
 
 sys.path.append(str(pathlib.Path(__file__).resolve().parent.parent / "test"))
-from built_server import call, filled_worksheet, load_sheet, open_this_year, running, timed
+from built_server import call, filled_worksheet, load_sheet, open_this_year, running, timed, undo_load
 
 TITLES, LIBRARIES, ANSWERS_PER_CALL = 20_000, 50, 4_000
 
@@ -82,3 +82,6 @@ with running():
 
     # A sheet that answers every title rewrites all of their rows in one change.
     assert len(load_sheet(filled_worksheet("Keep"))["plan"]["answers"]) == TITLES - 1
+
+    # So does undoing it.
+    assert undo_load() == (TITLES - 1, [])

@@ -77,3 +77,9 @@ def filled_worksheet(answer):
     sheet = io.StringIO()
     csv.writer(sheet).writerows([heading] + [row[:3] + [answer] + row[4:] for row in rows])
     return sheet.getvalue()
+
+
+def undo_load():
+    """Undoes the library's last load, and returns how many titles went back and why the others didn't."""
+    report = timed("undo/last_load", load_id=timed("undo/offer")["load_id"])
+    return report["went_back"], [title["reason"] for title in report["left_alone"]]
