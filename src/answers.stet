@@ -166,6 +166,13 @@ pub fn save_all(edit db: State, edit tx: Tx, library_id: Str, choices: Map<Text,
       is_untouched_or_recorded(old db, db, other, library_id, choices.get(other))
     }
 
+    invariant every key: (Text, Text) {
+      identical(db.requests.row(key), (old db).requests.row(key))
+        or (key.0 == library_id
+          and db.requests.row(key) is not none
+          and (old db).requests.row(key) is not none)
+    }
+
     var saved = access.title_to_change(db, id)
     replaced = saved.holdings.choice_in(library_id, year)
     if replaced == choice { continue }

@@ -119,6 +119,7 @@ pub fn undoes_truly(before: State, after: State, library_id: Text?) -> Bool {
       and load.replaced.get(id) is some(replaced)
       and safeguards.goes_back(holdings_of(was), holdings_of(now), own, replaced, round)
       and not has_later_entry(before.history, id, own, load.id)
+      and has_new_entry(before, after, id, own)
   })
 }
 
@@ -149,22 +150,31 @@ pub spec fn acted_after(
 
 // ## History
 
-// New terms have an entry, and so does each library whose holding has changed or gone, unless those
-// terms outdated it.
+// New terms have an entry, and so does each library whose holding has changed, unless those terms
+// outdated it. An undo can also remove a holding or bring back an outdated one, so `undoes_truly`
+// asks for its entries.
 pub fn is_recorded(before: State, after: State) -> Bool {
   after.journals.all_changes(before.journals, (id, was, now) => {
     listed = now else return true
-    earlier = holdings_of(was)
     (has_same_terms(was, now) or has_new_entry(before, after, id, none))
-      and listed.holdings.by_library.all((library_id, holding) => {
-        earlier.by_library.get(library_id) == holding
-          or (holding is :outdated(_, _) and not has_same_terms(was, now))
-          or has_new_entry(before, after, id, library_id)
-      })
-      and earlier.by_library.all((library_id, _) => {
-        listed.holdings.by_library.has(library_id) or has_new_entry(before, after, id, library_id)
-      })
+      and unrecorded(before, after, id, holdings_of(was), listed.holdings) is none
   })
+}
+
+// Returns a library whose new holding has no entry, if there is one.
+fn unrecorded(before: State, after: State, id: Text, was: Holdings, now: Holdings) -> Text? {
+  claim (result is none) == every library_id, holding in now.by_library {
+    was.by_library.get(library_id) == holding
+      or holding is :outdated(_, _)
+      or gains_entry(before.history, after.history, id, library_id)
+  }
+
+  for library_id, holding in now.by_library {
+    if was.by_library.get(library_id) == holding or holding is :outdated(_, _) { continue }
+    if not has_new_entry(before, after, id, library_id) { return library_id }
+  }
+
+  none
 }
 
 fn has_new_entry(before: State, after: State, journal_id: Text, library_id: Text?) -> Bool {

@@ -103,7 +103,7 @@ pub fn Holdings.answer(edit self, library: Str, choice: Choice, round: Round) {
 // the earlier one doesn't count.
 pub fn Holdings.go_back(edit self, library: Str, replaced: Replacement, round: Round) {
   proved require @by_library.get(library) == replaced.now
-    and not promise_binds(self, library, round)
+  proved require not round.departed.has(library) and not promise_binds(self, library, round)
   spec was = old self
   claim safeguards.goes_back(was, self, library, replaced, round)
   claim safeguards.keeps_promises(was, self, round)

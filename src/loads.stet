@@ -85,6 +85,15 @@ export mutation save(edit db: State, edit tx: Tx, load: Load, seen: Seen<Plan>) 
     }
   }
 
+  // A save that answers anything becomes the load to undo, with what each of its answers replaced.
+  claim if succeeds {
+    every it in shown.answers {
+      db.last_loads.row(own) is some(last)
+        and last.replaced.get(it.question.journal_id) is some(replaced)
+        and replaced.was == entry(was, it.question.journal_id, own)
+    }
+  }
+
   // Nothing is discarded, reported or found.
   claim if succeeds {
     every id: Text {

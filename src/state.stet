@@ -142,6 +142,11 @@ pub fn State.round(self) -> Round {
 pub fn State.library_name(self, id: Str) -> Text { @libraries.get(id)?.name else "" }
 
 pub fn State.holding(self, journal_id: Str, library_id: Str) -> Holding? {
+  claim result == match @journals.row(journal_id) {
+    some(saved) => saved.holdings.by_library.get(library_id)
+    none => none
+  }
+
   try @journals.read(journal_id, saved => saved.holdings.by_library.get(library_id).map(it => it))
 }
 
@@ -188,7 +193,7 @@ pub State is saved_state.Stored {
     proved require own_answers
 
     true_undo = tx.keeps_rule(
-      "an undo only puts back what its library's last load replaced",
+      "an undo only puts back what its library's last load replaced, and records that",
       changes.undoes_truly(before, after, own_library),
     )
     proved require true_undo

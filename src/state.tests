@@ -384,7 +384,7 @@ fn broken_by_undo(
 const old_promise = Holding.answered(:keep, 2026)
 
 test "an undo only puts back what its library's last load replaced" {
-  rule = "an undo only puts back what its library's last load replaced"
+  rule = "an undo only puts back what its library's last load replaced, and records that"
   expect broken_by_undo(old_promise, _ => {}) is none
   expect broken_by_undo(each(none, some(wish), some(Holding.answered(:keep, 2025))), _ => {})
     == rule
@@ -423,5 +423,5 @@ test "an undo needs an entry, which says what the answer now is" {
   var load = renewal()
   load.replaced["Isis"] = Replacement { was, now: promise }
   expect broken_by_undo(was, says: none, db => db.last_loads.put("birch", load))
-    == "each change to a title is in its history"
+    == "an undo only puts back what its library's last load replaced, and records that"
 }
