@@ -1,6 +1,6 @@
 # Who Keeps the Last Copy
 
-A yearly questionnaire for a consortium of libraries. The coordinator lists the shared journals, and how many copies of each to preserve. Each library says whether it will keep its set, wishes to discard it or doesn't hold it, on the screen or by loading a spreadsheet. The app shows the titles that everyone is leaving to someone else, suggests whom to ask to keep them, and clears a discard only when enough others have promised. A promise stops counting if its set is reported missing, its library leaves or the title is renamed. NOTES.md has the rules in full, and the open questions.
+A yearly questionnaire for a consortium of libraries. The coordinator lists the shared journals, and how many copies of each to preserve. Each library says whether it will keep its set, wishes to discard it or doesn't hold it, on the screen or by loading a spreadsheet, and can undo its last load. The app shows the titles that everyone is leaving to someone else, suggests whom to ask to keep them, and clears a discard only when enough others have promised. A promise stops counting if its set is reported missing, its library leaves or the title is renamed. NOTES.md has the rules in full, and the open questions.
 
 ## Starting it
 
@@ -15,13 +15,13 @@ Here a promise *counts* if it was made in the open year, since the title was las
 **Proved for every change that the server can save,** and checked again as each is saved (src/state.stet):
 
 - A discard is saved only if its library has wished to discard in the open year and since any renaming, and at least the title's minimum of other libraries' promises count.
-- An answer or a report is saved only by someone who is placed at that library, and only while it hasn't left. An answer is only for the open year.
+- An answer or a report is saved only by someone who is placed at that library, and only while it hasn't left. An answer is only for the open year, unless an undo puts back an earlier one.
 - Only a promised set is reported missing, and a report only ends in a promise for the open year, or with the title's removal.
 - A renaming outdates all of this year's answers to that title, and changes no others. No other edit outdates any. Which names and ISSNs read alike is only tested.
 - Once a title has a discard, no withdrawal leaves fewer than its minimum of promises that count. The store saves changes one at a time, so that covers two libraries acting together.
 - Neither a title's standing promises nor its minimum falls below what a discard relied on. A promise still stands if its set is missing or its library has left.
 - A discard is never undone, and its title is never removed. Nor is a library that has answers. A coordinator can still edit the title's name, ISSN and length.
-- Each answer, report, finding, discard and edit of a title gets an entry in its history. The entry has the true person, library and time, and the answer that was saved, the keepers that were relied on, or the name, ISSN, length and minimum before and after. That it has a report's reason is only tested.
+- Each answer, undoing, report, finding, discard and edit of a title gets an entry in its history. The entry has the true person, library and time, and the answer that was saved, the keepers that were relied on, or the name, ISSN, length and minimum before and after. That it has a report's reason is only tested.
 - No entry is changed, or removed while its title is listed. But the screen shows an entry under its library's present name, and renaming a library isn't recorded.
 - Only a coordinator changes the titles, the minimums, the libraries, who is placed where, someone else's name, or the year, which never goes back. Only a coordinator marks a library as having left or undoes that, and a mark has the true person and time. Only a coordinator makes or cancels a request, and no library edits another's.
 
@@ -40,6 +40,14 @@ Here a promise *counts* if it was made in the open year, since the title was las
 - A promise is only made or taken back by a line that was matched to its title and has that answer, or in a sheet with no Answer column, by the picked answer. A title that no line was matched to can only get Don't hold, and only if the library has never answered or last said so.
 - Once a title's lines have come to one new answer, it's in the preview exactly when the buttons would accept it, except that a picked answer replaces none of this year's.
 - Reading the file, matching its lines to titles and setting aside doubtful ones are only tested. So are the box, the worksheet, the preview's lists and figures, and that a save from an up-to-date preview is accepted.
+
+**Proved of undoing a load** (src/undo.stet and src/changes.stet):
+
+- A save that answers anything is remembered as its library's last load, with the true person, time and year, and with what each of its answers replaced.
+- An undo is offered exactly when it would be accepted: to someone placed at that library, while it hasn't left, and while the load's year is open. It's only accepted for the latest load, and leaves none to undo.
+- It touches only that library's answers to titles that the load answered. Each one that goes back has just what it had before, with that answer's year.
+- A listed title goes back exactly when it still has the load's answer, its history has no later answer, discard or report from that library, and the library isn't bound. So no undo takes back a promise that a discard needs. Telling which entries are later relies on Stet's ids sorting in order.
+- The offer's name, time and count, the count and reasons that are reported afterward, and the effect on requests are only tested.
 
 **Proved of what the screens are sent:**
 
@@ -60,14 +68,14 @@ The proofs are about promises, and not shelves. A promise of a lost set counts u
 
 The proofs take Stet's store and sign-in on trust. They don't rule out a panic, which ends that request and saves nothing. Nor do they vouch for the entries that an earlier release saved, which have no ISSN or length.
 
-Everything else is only tested. That includes how the page draws what it's sent, the other figures, what each kind of person may read, that a withdrawal declines a request, mail, importing titles, downloads, lost replies and crashes. src/model.tests compares the server with a plain model through two years of random steps and sheets. The Python scripts in test/ and slow/ run the built server at large sizes, though with only one caller. The gate leaves out slow/largest_consortium.py, which says how to run it.
+Everything else is only tested. That includes how the page draws what it's sent, the other figures, what each kind of person may read, that a withdrawal declines a request, mail, importing titles, downloads, lost replies and crashes. src/model.tests compares the server with a plain model through two years of random steps, sheets and undos. The Python scripts in test/ and slow/ run the built server at large sizes, though with only one caller. The gate leaves out slow/largest_consortium.py, which says how to run it.
 
     stet prove --thorough
     stet test --thorough --scripts
 
 ## Reading the code
 
-src/ is the server. Start with holdings.stet, which decides, and safeguards.stet, which states the same rules separately for state.stet to enforce. access.stet says who may see what. shortfalls.stet and suggestions.stet choose whom to ask, and advice.stet says what their choice has to meet. A spreadsheet of answers is read by answer_sheets.stet, matched by matching.stet, and previewed and saved by loads.stet. site/src/ is the page, with a file for each screen. After changing a saved type, run `stet accept`.
+src/ is the server. Start with holdings.stet, which decides, and safeguards.stet, which states the same rules separately for state.stet to enforce. access.stet says who may see what. shortfalls.stet and suggestions.stet choose whom to ask, and advice.stet says what their choice has to meet. A spreadsheet of answers is read by answer_sheets.stet, matched by matching.stet, and previewed and saved by loads.stet. undo.stet takes a load back. site/src/ is the page, with a file for each screen. After changing a saved type, run `stet accept`.
 
 The page uses Stet's look, data tables, dialogs, menus, tabs, toasts, tooltips, icons and drop zone. It leaves out the combobox, since a consortium's libraries fit in a menu; shortcuts and panes, since each screen is one list; and relative times, since a history is read years later. It leaves out the upload queue too, since a sheet is read in the page and sent as text.
 
@@ -81,5 +89,6 @@ For a hosting service, run `stet release --verify --target x86_64-linux-gnu` and
 - This release opens the last one's data, but going back takes a backup.
 - It has been tried with up to 20,000 titles and 50 libraries, all answering, where one caller takes it to 1 GB of memory. Give it 4 GB at that size. Well beyond it, screens outgrow the `memory` in src/routes.stet and are refused.
 - Saving a spreadsheet sends it with its preview's answers, which is some 10 MB for 20,000 titles. The server takes up to 64 MB for that, so raise any proxy's limit to match.
+- Stet doesn't send a reply of over 1 MB twice. So if an undo leaves thousands of titles alone and its reply is lost, it's done, but they aren't listed.
 - ADMIN_EMAIL and ADMIN_PASSWORD add a coordinator. Use an address that's yours, since its mail can reset the password. If no coordinator can sign in, a new address adds another. Coordinators can demote or disable each other.
 - SMTP is the mail relay's HOST:PORT, and SMTP_LOGIN is user:password@HOST if it needs a login. MAIL_FROM is the sender's address, and SITE_URL is where a mail's links lead.
