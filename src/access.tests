@@ -11,6 +11,7 @@ import ./scenes { add_library, add_title, mark_left, open_office, undo_mark }
 import ./catalog
 import ./spreadsheets
 import ./undo { load, undo_load }
+import ./answers
 
 // This finds each export by itself, and fails if someone can use one that isn't listed for them
 // below. The libraries all work on one list, so it doesn't try to keep their data apart.
@@ -113,5 +114,13 @@ test "only coordinators can tell what someone's email address is" with scenarios
     expect office.send(importing).added == 1
     load(birch, "Mind,Keep")
     expect undo_load(birch) == (1, [])
+
+    mind = copy birch.client.send(Server.answers.list())[0].question.journal_id
+    expect birch.client.send(declining(birch, mind, "No room")) fails _
+    birch.answer(mind, :keep)
+    birch.report(mind)
+    birch.find(mind)
+    add_library(office, "Alder").answer(mind, :keep)
+    birch.discard(mind)
   })
 }

@@ -4,12 +4,12 @@ import fields
 import server/backend { Tx, User }
 import ./access
 import ./account
+import ./changes
 import ./history
 import ./holdings { Choice, Holdings, Replacement, Round }
 import ./requests
-import ./state { LastLoad, State }
-import ./changes
 import ./safeguards
+import ./state { LastLoad, State }
 
 // `titles` is how many the load answered, including any that have been removed since.
 pub data Offer { load_id: Text, person: Text, at: Moment, titles: Int }
