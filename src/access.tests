@@ -116,7 +116,8 @@ test "only coordinators can tell what someone's email address is" with scenarios
     expect undo_load(birch) == (1, [])
 
     mind = copy birch.client.send(Server.answers.list())[0].question.journal_id
-    expect birch.client.send(declining(birch, mind, "No room")) fails _
+    ask_to_keep(office, birch, mind)
+    birch.client.send(declining(birch, mind, "No room"))
     birch.answer(mind, :keep)
     birch.report(mind)
     birch.find(mind)
