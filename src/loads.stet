@@ -126,7 +126,10 @@ export mutation save(edit db: State, edit tx: Tx, load: Load, seen: Seen<Plan>) 
   replaced = undo.replacements(db, library_id, choices)
   answers.save_all(edit db, edit tx, library_id, choices)
   prove every id, it in replaced { was.holding(id, library_id) == it.was }
-  prove every id, _ in replaced { choices.get(id) is some(choice) and answers.has_answer(db, id, library_id, choice) }
+  prove every id, _ in replaced {
+    choices.get(id) is some(choice) and answers.has_answer(db, id, library_id, choice)
+  }
+
   prove every id, it in replaced { db.holding(id, library_id) == it.now }
   undo.remember(edit db, edit tx, library_id, replaced)
 }
