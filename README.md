@@ -10,7 +10,7 @@ That needs Node 22.15 or later. Open http://127.0.0.1:8081 and sign in as that c
 
 ## What's proved, and what's tested
 
-Here a promise *counts* if it was made in the open year, since the title was last renamed, by a library that hasn't left and whose set isn't missing.
+Here a promise *counts* if it was made in the open year, since the title was last renamed, by a library that hasn't left and whose set isn't missing. A discard *relies on* a number of promises, which is the title's minimum at the time, and not on particular libraries. Once a title has a discard, a library whose latest answer is Keep, from any year, is *bound* while too few others' promises count, unless it has left or its set is missing.
 
 **Proved for every change that the server can save,** and checked again as each is saved (src/state.stet):
 
@@ -19,54 +19,55 @@ Here a promise *counts* if it was made in the open year, since the title was las
 - Only a promised set is reported missing, and a report only ends in a promise for the open year, or with the title's removal.
 - A renaming outdates all of this year's answers to that title, and changes no others. No other edit outdates any. Which names and ISSNs read alike is only tested.
 - Once a title has a discard, no withdrawal leaves fewer than its minimum of promises that count. The store saves changes one at a time, so that covers two libraries acting together.
-- Neither a title's standing promises nor its minimum falls below what a discard relied on. A promise still stands if its set is missing or its library has left.
+- A title's minimum never falls below what a discard relied on, and nor does its number of promises. That number includes promises that no longer count, such as those of missing sets and of libraries that have left.
 - A discard is never undone, and its title is never removed. Nor is a library that has answers. A coordinator can still edit the title's name, ISSN and length.
-- Each answer, undoing, report, finding, discard and edit of a title gets an entry in its history. The entry has the true person, library and time, and the answer that was saved, the keepers that were relied on, or the name, ISSN, length and minimum before and after. That it has a report's reason is only tested.
+- Each answer, undoing, report, finding, discard and edit of a title gets an entry in its history. The entry has the true person, library and time, and the answer that was saved, a discard's keepers, or the name, ISSN, length and minimum before and after. That it has a report's reason is only tested.
 - No entry is changed, or removed while its title is listed. But the screen shows an entry under its library's present name, and renaming a library isn't recorded.
 - Only a coordinator changes the titles, the minimums, the libraries, who is placed where, someone else's name, or the year, which never goes back. Only a coordinator marks a library as having left or undoes that, and a mark has the true person and time. Only a coordinator makes or cancels a request, and no library edits another's.
 
 **Proved of what's accepted:**
 
-- An answer or a discard from an up-to-date screen is refused only when the rules say so, and is otherwise saved. A discard is refused if its screen had the wrong keepers or minimum. What else makes a screen out of date, such as a new note, is only tested.
-- The check on a new minimum refuses it exactly when a discard relied on more. An accepted minimum is saved, and an edit that isn't a renaming changes no answer. The form's other refusals are only tested.
+- An answer or a discard from an up-to-date screen is refused only when the rules say so, and is otherwise saved. The server's limits on size come first, though, so answering more than about 10,000 selected titles at once is refused. A discard is refused if its screen had the wrong keepers or minimum. What else makes a screen out of date, such as a new note, is only tested.
+- A new minimum is refused as too low exactly when a discard relied on more. An accepted minimum is saved, and an edit that isn't a renaming changes no answer. The form's other refusals are only tested.
 - A report from an up-to-date screen is accepted exactly when the library's latest answer is Keep, even while it's bound.
 - No report, departure or renaming makes a discard ready. A library that was bound still is, or else is missing its set or has left, and so can't answer or discard.
 - A library is only marked as having left on a warning with the true number of covered titles that would fall short. Marking it, or undoing that, changes no answer.
 
 **Proved of a spreadsheet of answers** (src/loads.stet):
 
-- A save gives every answer in the preview that's sent with it, and changes no other title. Their year, library, names, ISSNs, lengths and replaced answers are as that preview had them. That a refused save leaves nothing behind is up to Stet's store.
+- A save gives every answer in its preview, and changes no other title. It only goes through if the year, the library, and each of those titles' name, ISSN, length and present answer are still as the preview had them.
 - The buttons would have accepted each of those answers. A save confirms no discard, makes or ends no report, and touches no other library's answers.
 - A promise is only made or taken back by a line that was matched to its title and has that answer, or in a sheet with no Answer column, by the picked answer. A title that no line was matched to can only get Don't hold, and only if the library has never answered or last said so.
-- Once a title's lines have come to one new answer, it's in the preview exactly when the buttons would accept it, except that a picked answer replaces none of this year's.
-- Reading the file, matching its lines to titles and setting aside doubtful ones are only tested. So are the box, the worksheet, the preview's lists and figures, and that a save from an up-to-date preview is accepted.
+- Reading the file, matching its lines to titles and setting aside doubtful ones are only tested. So are the worksheet, the box that answers Don't hold for the rest, and the preview's lists and figures. It's also only tested that the preview leaves out no good answer, that a picked answer replaces none of this year's, and that an up-to-date preview can be saved.
 
 **Proved of undoing a load** (src/undo.stet and src/changes.stet):
 
 - A save that answers anything is remembered as its library's last load, with the true person, time and year, and with what each of its answers replaced.
-- An undo is offered exactly when it would be accepted: to someone placed at that library, while it hasn't left, and while the load's year is open. It's only accepted for the latest load, and leaves none to undo.
+- An undo is offered exactly when it would be accepted: to someone placed at that library, while it hasn't left, and while the load's year is open. It only undoes the latest load, and leaves none to undo.
 - It touches only that library's answers to titles that the load answered. Each one that goes back has just what it had before, with that answer's year.
-- A listed title goes back exactly when it still has the load's answer, its history has no later answer, discard or report from that library, and the library isn't bound. So no undo takes back a promise that a discard needs. Telling which entries are later relies on Stet's ids sorting in order.
-- The offer's name, time and count, the count and reasons that are reported afterward, and the effect on requests are only tested.
+- A listed title goes back exactly when it still has the load's answer, its history has no later answer, discard or report from that library, and the library isn't bound. So no undo takes back a promise that a discard needs.
+- Telling what came after a load is only tested. That's what protects an answer that was changed and changed back, and what refuses an undo if a colleague saves another load while the librarian is being asked.
+- The offer's name, time and count, the report afterward and the effect on requests are only tested too.
 
 **Proved of what the screens are sent:**
 
-- A discard is "Ready" exactly when confirming it would be accepted, and "Discarded" only once it's confirmed. Its keepers are the libraries whose promises count. A confirmed one is marked to hold on to exactly when fewer libraries are bound or have promises that count than the minimum that it relied on. Finding the name and ISSN that it was confirmed under is only tested.
-- The questionnaire and a title's screen lock a promise exactly when withdrawing it would be refused for a discard's sake. They show a library as held over exactly when its earlier promise binds, as left exactly when it has left without discarding, and otherwise as missing exactly when its set is.
-- Every title is in the list of titles, and in the overview's counts. It's covered exactly when the promises that count reach its minimum, and has no keeper exactly when none counts and nobody is bound. Those that the overview names have no keeper, but which of them it names is only tested.
+- A discard is "Ready" exactly when confirming it would be accepted, and "Discarded" only once it's confirmed. Its keepers are the libraries whose promises count.
+- A confirmed discard is marked "Hold on to it" exactly when fewer libraries are keeping the title than it relied on. Those that are bound or whose promises count are keeping it. It's only tested that Our discards lists every confirmed discard, and under the name and ISSN that it had then.
+- The questionnaire and a title's screen lock a promise exactly when withdrawing it would be refused for a discard's sake. They're also right about which libraries are bound by an earlier promise, have left or are missing their sets.
+- Every title is in the list of titles, and in the overview's counts. It's covered exactly when the promises that count reach its minimum, and has no keeper exactly when none counts and nobody is bound. The titles that the overview names have no keeper, but how it picks them is only tested.
 - A library's commitment, under Libraries and Whom to ask, is the length of its promises that count and of earlier ones that still bind.
 - A suggested library hasn't left, and last said that it has the set. It has no promise of it that counts, and this year hasn't been asked or declined. None is suggested twice for a title. A title gets as many suggestions as its promises and open requests leave it lacking, or else all such libraries.
-- A holder that's already bound isn't passed over for a free one. A free one isn't suggested if it already keeps more than a passed-over holder would after agreeing to everything. The order among bound holders is only tested.
-- None of a librarian's queries depends on what another library was asked, or on its reply (src/privacy.stet). That no mutation gives it away is only tested.
+- Libraries that are already bound to keep the title are suggested first, in an order that's only tested. Any other isn't suggested ahead of a library that would still keep less shelf after agreeing to every request and suggestion.
+- Nothing that a librarian can look up reveals what another library was asked, or why it declined (src/privacy.stet). That saving a change doesn't give it away is only tested.
 
-**Proved one step before the screen:**
+**Proved of Whom to ask, before it's searched, sorted and split into pages:**
 
-- Each title that falls short has a row of advice, and a library's load "if it agrees to all" adds up its requests and suggestions in all those rows. Searching, sorting and paging them are only tested.
+- Each title that falls short has a row of advice, and a library's load "if it agrees to all" adds up its requests and suggestions in all those rows.
 - The planner takes the titles in turn, and gives each to the holders that are then lightest. The order of the turns is only tested, and the result isn't claimed to be the most even one.
 
 The proofs are about promises, and not shelves. A promise of a lost set counts until someone reports it, and those of a library that has gone count until a coordinator marks it.
 
-The proofs take Stet's store and sign-in on trust. They don't rule out a panic, which ends that request and saves nothing. Nor do they vouch for the entries that an earlier release saved, which have no ISSN or length.
+The proofs take Stet's sign-in and store on trust, including that a refused change leaves nothing behind. They don't rule out a panic, which ends that request and saves nothing. Nor do they vouch for the entries that an earlier release saved, which have no ISSN or length.
 
 Everything else is only tested. That includes how the page draws what it's sent, the other figures, what each kind of person may read, that a withdrawal declines a request, mail, importing titles, downloads, lost replies and crashes. src/model.tests compares the server with a plain model through two years of random steps, sheets and undos. The Python scripts in test/ and slow/ run the built server at large sizes, though with only one caller. The gate leaves out slow/largest_consortium.py, which says how to run it.
 
