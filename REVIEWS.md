@@ -70,3 +70,68 @@ I saw each of these. README.md and NOTES.md allow them, but they could hurt some
    made Alder's promises, and nothing records the change.
 7. **4 GB may be too little for several callers.** At 20,000 titles by 50 libraries, 20 overviews at once
    took the server to 3.9 GB, and 20 of Whom to ask to 6.5 GB. All were answered within 7 seconds.
+
+## 2027-01-08, of 8c0232b
+
+I found one more bug, and no way to break SPEC.md's rules. The code is as the review above found it, so
+its bugs and gaps are still open, and aren't repeated here.
+
+I ran the built server, by calls and in Chromium, and looked where that review hadn't:
+
+- **The page:** double clicks, a held Enter, rows that move under the pointer, dialogs left open during a
+  change, German numbers, a phone, menus of 50 libraries, a shared computer and dropped files.
+- **People:** repeated, disabled and withdrawn invitations, 40 races of two coordinators demoting each
+  other, and replacing a lost coordinator.
+- **Data:** that of two earlier releases, a file that's cut short, damaged or gone, and two servers on
+  one folder. I couldn't try a backup, since this toolchain lacks what `stet deploy` needs.
+- **Text and mail:** some 30 odd imports, titles that look like formulas through both downloads and back,
+  and a relay that defers or refuses letters.
+- **Size:** 20,000 titles by 50 libraries, with every title discarded, with 21 browsers open, and with
+  every answer given six times, as in six years. No query that I timed took over 7 seconds.
+
+### Bugs
+
+1. **If several files are dropped on Import, all but the first are ignored without warning.**
+   - Input: under Titles, press Import, and drop these two files on it together. The dialog invites that,
+     since it answers a file of over 1 MB with "Split it in parts".
+
+         part1.csv               part2.csv
+         Title,Meters,Copies     Title,Meters,Copies
+         Mind,2,1                Nature,9.5,1
+         Isis,10,1
+
+   - Right: all three titles are listed, or the coordinator is told that part2.csv wasn't read. A title
+     that isn't listed is on nobody's questionnaire, and is never shown as falling short.
+   - Seen: a green "Added 2 titles.", which names no file, and Nature isn't listed. With two parts of
+     9,000 titles each, it says "Added 9,000 titles." Load a spreadsheet also takes only the first file,
+     though it does show that one's name.
+
+### For the owner to decide
+
+I saw each of these. README.md and NOTES.md allow them, but they could hurt someone. Minimums are 1.
+
+1. **A catalog's export can promise a different journal of the same name, unseen.** Bulletin is listed
+   with no ISSN. Alder holds two other journals of that name, loads `Bulletin,0003-066X` and
+   `Bulletin,1476-4687` under `Title,ISSN`, and picks Keep. Nothing is set aside, though the two ISSNs
+   can't both be that title's. The preview counts new promises, but doesn't name them. Birch can then
+   discard the only set, after which Alder is bound and the undo leaves the promise.
+2. **A new year hides a renaming, and invites a promise of the wrong journal.** In 2027 Alder promises
+   Gazette, which the coordinator renames Nature. Alder's row warns "Before it was renamed" only until
+   2028 opens. Then Nature reads "In 2027 you said: Keep", and the worksheet says the same, though Alder
+   never said that of Nature. If it renews on that word, Birch can discard the only Nature. A title that's
+   renamed in 2028, before Alder has answered, has no such warning at all, even if Alder is bound.
+3. **"Hold on to it" is only on Our discards, and nothing leads there.** Alder promises Isis, Cedar
+   discards it, and Alder reports its set missing. Cedar may still have the last copy, but only
+   coordinators are emailed. Its overview has no warning, and Our answers, the title's screen and both
+   downloads still say "Discarded" of its set, with no word about holding on.
+4. **Losing the last keeper of a discarded title can be described as costing nothing.** In 2027 Alder
+   promises Mind and Birch discards it. In 2028, before anyone has answered, the coordinator marks Alder as
+   having left, and is told "No covered title would fall short". That's so, since no title is covered
+   yet, but Mind goes from a bound keeper to none.
+5. **A full mailbox loses the letter about a missing set.** The relay answered the coordinator's letter
+   with "552 mailbox full", and it was given up after one try. Only the server's log says so. A later
+   letter, about another library, arrived without it. A 451 is tried again, as it should be.
+6. **Open tabs are enough to pass 4 GB.** This adds to the last review's seventh gap. At the largest size,
+   20 overviews that were left open, while one librarian answered, took the server to 4.1 GB. With one
+   caller, six rounds of answers took it to 1.6 GB, and its data folder to 3.4 GB, which README.md gives
+   no size for.
