@@ -4,6 +4,7 @@ import ./loads { positions }
 import ./main { play }
 import ./scenes { figures, mark_left, open_2028 }
 import ./undo { Pair, colleague_of, four_titles, load, load_and_move_on, undo_load }
+import ./undo_bound { mistaken_keep }
 
 with scenarios, test_tabs
 
@@ -56,6 +57,21 @@ test "the librarian is told which titles didn't go back, and why" {
       "Osiris: It has been renamed since",
     ]
     expect tab.is_visible("Before it was renamed you said: Keep")
+  })
+}
+
+test "a librarian whose promise stays is told that it counts, and to report a set that they lack" {
+  play(() => {
+    start = mistaken_keep()
+    start.alder.answer(start.mind, :not_held)
+    tab = start.cedar.client.open_tab("/questionnaire")
+    tab.click("Undo last load")
+    tab.click("Undo it")
+    expect tab.is_visible("The load is undone, and 0 titles went back.")
+    expect left_alone(tab) == [
+      "Mind",
+      "Your set is bound, so your promise still counts. If you don't hold it, report the set missing on the title's page",
+    ]
   })
 }
 

@@ -1,0 +1,114 @@
+// Undoing a load whose Keep has bound its library, since the title was discarded in an earlier
+// year.
+import tasks
+import server/scenarios
+import ./coverage { EarlierAnswer }
+import ./discards { at_risk }
+import ./main { play }
+import ./scenes {
+  Start, add_library, add_title, edit_title, mark_left, open_2028, open_office, three_libraries,
+  usual_start,
+}
+import ./undo { load, undo_load, undoing }
+
+with scenarios
+
+// It's 2028, and Cedar has loaded Keep for Mind before Alder has answered.
+pub fn mistaken_keep() -> Start {
+  start = usual_start()
+  open_2028(start.office)
+  load(start.cedar, "Mind,Keep")
+  start
+}
+
+test "a mistaken Keep goes back, and the earlier keeper is bound again" {
+  play(() => {
+    Start { office, alder, birch, cedar, mind } = mistaken_keep()
+    expect undo_load(cedar) == (1, [])
+    expect cedar.row(mind).position is :silent and cedar.row(mind).earlier is none
+    expect (cedar.committed(), alder.committed()) == (0, 2) and alder.row(mind).is_bound
+    expect alder.answer(mind, :wish_to_discard) fails e and e.message.contains("relies on")
+    expect at_risk(birch).is_empty()
+
+    load(alder, "Mind,Keep")
+    expect undo_load(alder) == (1, [])
+    row = alder.row(mind)
+    expect row.question.choice is none and row.position is :held_over
+    expect row.earlier == EarlierAnswer { choice: :keep, year: 2027 }
+
+    elm = add_library(office, "Elm")
+    elm.answer(mind, :wish_to_discard)
+    expect elm.stages() == [:waiting]
+  })
+}
+
+type Meanwhile = withdrawal | discard | report | departure | higher_minimum
+
+test "the Keep stays if a discard has followed, or too few others would be keeping the title" {
+  play(() => {
+    Start { office, alder, cedar, mind, .. } = mistaken_keep()
+    expect cedar.answer(mind, :not_held) fails e and e.message.contains("relies on")
+    match each(Meanwhile.all) {
+      :withdrawal => alder.answer(mind, :not_held)
+      :discard => add_library(office, "Elm").discard(mind)
+      :report => alder.report(mind)
+      :departure => mark_left(office, alder)
+      :higher_minimum => edit_title(office, mind, it => { it.minimum = 2 })
+    }
+
+    expect undo_load(cedar) == (0, [("Mind", :bound)])
+    expect cedar.row(mind).position is :promised and cedar.row(mind).coverage.promised == 1
+  })
+}
+
+test "promises that count and libraries that are bound make up the minimum together" {
+  play(() => {
+    office = open_office()
+    ((alder, birch, cedar), elm) = (three_libraries(office), add_library(office, "Elm"))
+    isis = add_title(office, "Isis", 2)
+    alder.answer(isis, :keep)
+    elm.answer(isis, :keep)
+    birch.discard(isis)
+    open_2028(office)
+    alder.answer(isis, :keep)
+    load(cedar, "Isis,Keep")
+
+    if each(false, true) {
+      elm.answer(isis, :not_held)
+      expect undo_load(cedar) == (0, [("Isis", :bound)]) and cedar.row(isis).position is :promised
+    } else {
+      expect undo_load(cedar) == (1, []) and elm.row(isis).position is :held_over
+    }
+  })
+}
+
+test "an undo and the earlier keeper's withdrawal never both go through" {
+  set_time_limit(2m)
+  play(() => {
+    Start { alder, cedar, mind, .. } = mistaken_keep()
+    (undo, wish) = (undoing(cedar), alder.answering(mind, :wish_to_discard))
+    replies = simulate(only: [], () => tasks.map_index(2, i => {
+      if i == 0 { cedar.client.post_call(undo) } else { alder.client.post_call(wish) }
+    }))
+
+    expect replies[0].status() == 200
+    expect (replies[1].status(), alder.row(mind).position, cedar.row(mind).position) is (
+      400,
+      :held_over,
+      :silent,
+    ) | (200, :wishes_to_discard, :promised)
+  })
+}
+
+test "of two libraries that undo at once, the one that's left as the only keeper stays" {
+  set_time_limit(2m)
+  play(() => {
+    Start { office, alder, cedar, mind, .. } = mistaken_keep()
+    loaders = [copy cedar, add_library(office, "Elm")]
+    load(loaders[1], "Mind,Keep")
+    alder.answer(mind, :not_held)
+    undos = loaders.map(it => undoing(it))
+    reports = simulate(only: [], () => tasks.map_index(2, i => loaders[i].client.send(undos[i])))
+    expect reports.sum(it => it.went_back) == 1 and alder.row(mind).coverage.promised == 1
+  })
+}
