@@ -28,6 +28,7 @@ data ModelSet {
   choice: Choice? = none,
   year: Int = 0,
   relied_on: Int = 0,
+  discarded_in: Int? = none,
   is_missing: Bool = false,
   has_left: Bool = false,
   asking: Asking = :unasked,
@@ -104,6 +105,10 @@ fn ModelTitle.position(self, set: ModelSet, year: Int) -> Position {
   }
 }
 
+fn ModelTitle.keepers(self, year: Int) -> Size {
+  @sets.count(it => @position(it, year) is :promised | :held_over)
+}
+
 fn ModelTitle.could_help(self, set: ModelSet, year: Int) -> Bool {
   @is_short(year) and @position(set, year) is :silent | :held_over | :wishes_to_discard
 }
@@ -125,7 +130,7 @@ fn ModelTitle.apply(edit self, step: Step, library: Int, year: Int) -> Bool {
     }
     :confirm => {
       if @position(set, year) is not :wishes_to_discard or @is_short(year) { return false }
-      set.relied_on = @minimum
+      (set.relied_on, set.discarded_in) = (@minimum, year)
       @entries += 1
     }
     :rename => {
@@ -292,8 +297,14 @@ fn load_sheet(
 // Returns whether the set goes back.
 fn ModelTitle.undo(edit self, library: Int, loaded: Loaded, year: Int) -> Bool {
   var set = copy @sets[library]
-  if loaded.is_stale or @is_bound(set, year) { return false }
+  if loaded.is_stale { return false }
   set = ModelSet { ..set, choice: loaded.choice, year: loaded.year }
+  if @is_bound(@sets[library], year) {
+    var after = copy self
+    after.sets[library] = set
+    if @sets.any(it => it.discarded_in == year) or after.keepers(year) < @minimum { return false }
+  }
+
   if loaded.declined { set.asking = :asked }
   is_promising = set.choice == :keep and set.year == year
   set.has_granted = set.asking is :asked and (loaded.had_granted or is_promising)
@@ -340,9 +351,7 @@ fn compare_library(librarian: Librarian, library: Int, titles: [ModelTitle], yea
     expect (row.position, row.is_bound) == (position, title.is_bound(set, year))
 
     if set.asking is :asked and title.could_help(set, year) { asked.push(title.name) }
-    if title.sets.count(it => title.position(it, year) is :promised | :held_over) < set.relied_on {
-      to_hold_on_to += 1
-    }
+    if title.keepers(year) < set.relied_on { to_hold_on_to += 1 }
 
     if position is :silent | :held_over { tally.unanswered += 1 }
     if position is :discarded { tally.freed += title.length }
