@@ -2,9 +2,7 @@
 
 ## Open questions
 
-- **Should an undo take back a promise that a discard relies on?** The ticket doesn't leave such a title
-  alone, but rules 3 and 4 outrank it. So for now a bound library keeps the promise, and is told why.
-  That goes even for a load that only renewed an earlier promise, since the earlier one doesn't count.
+None.
 
 ## Rules that must always hold
 
@@ -17,7 +15,8 @@ hasn't left and whose set isn't missing. It *stands* until it's withdrawn, wheth
    an answer counts only for the year in which it was given.
 3. Once someone has discarded a title, no library takes back its promise unless enough others'
    promises count, even when two act at the same moment. Answering "Don't hold" is taking it back
-   too, and so is undoing the load that made it. Reporting the set missing isn't, and nor is leaving.
+   too, and so is undoing the load that made it, except as rule 14 allows. Reporting the set missing
+   isn't, and nor is leaving.
 4. A title always has at least as many standing promises as any of its discards relied on, and its
    minimum is never lowered below that.
 5. A confirmed discard is final. That library never again counts as keeping the title, and the title
@@ -36,6 +35,9 @@ hasn't left and whose set isn't missing. It *stands* until it's withdrawn, wheth
     overwrites a later answer.
 13. A title that goes back has just the answer that it had before the load, for the year in which that
     was given.
+14. An undo only takes back a bound library's promise if nobody has discarded the title in the open
+    year and its minimum of libraries are still keeping it, even when two act together. Those whose
+    promises count or that are bound are keeping it, including this one if its earlier promise returns.
 
 Who may see and do what:
 
@@ -159,8 +161,10 @@ Undoing the last load:
   earlier answer as it was. Its history says who undid the load, and what the answer now is.
 - A title is left alone if it has since been renamed or removed, or the library has since changed its
   answer, even if it changed it back. So is one whose set it has since discarded or reported missing,
-  even if that was found, and one that it's bound to keep. A note, or giving the same answer again,
-  changes nothing.
-- The librarian is told how many titles went back, and which of those still listed didn't, and why.
+  even if that was found, and one whose promise rule 14 doesn't let go. A note, or giving the same
+  answer again, changes nothing.
+- The librarian is told how many titles went back, and which of those still listed didn't, and why. Of
+  a promise that has to stay, they're told that it still counts, and to report the set missing if they
+  don't hold it.
 - Undoing isn't declining, and sends no letter. For a title that goes back, a request that the load
   granted is open again, and one that the load declined is as it was before. Any other refusal stays.

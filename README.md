@@ -18,7 +18,7 @@ Here a promise *counts* if it was made in the open year, since the title was las
 - An answer or a report is saved only by someone who is placed at that library, and only while it hasn't left. An answer is only for the open year, unless an undo puts back an earlier one.
 - Only a promised set is reported missing, and a report only ends in a promise for the open year, or with the title's removal.
 - A renaming outdates all of this year's answers to that title, and changes no others. No other edit outdates any. Which names and ISSNs read alike is only tested.
-- Once a title has a discard, no withdrawal leaves fewer than its minimum of promises that count. The store saves changes one at a time, so that covers two libraries acting together.
+- Once a title has a discard, no withdrawal leaves fewer than its minimum of promises that count. Only an undo may, and only if nobody has discarded the title in the open year, and its minimum of libraries are still bound to keep it. The store saves changes one at a time, so that covers two libraries acting together.
 - A title's minimum never falls below what a discard relied on, and nor does its number of promises. That number includes promises that no longer count, such as those of missing sets and of libraries that have left.
 - A discard is never undone, and its title is never removed. Nor is a library that has answers. A coordinator can still edit the title's name, ISSN and length.
 - Each answer, undoing, report, finding, discard and edit of a title gets an entry in its history. The entry has the true person, library and time, and the answer that was saved, a discard's keepers, or the name, ISSN, length and minimum before and after. That it has a report's reason is only tested.
@@ -45,7 +45,7 @@ Here a promise *counts* if it was made in the open year, since the title was las
 - A save that answers anything is remembered as its library's last load, with the true person, time and year, and with what each of its answers replaced.
 - An undo is offered exactly when it would be accepted: to someone placed at that library, while it hasn't left, and while the load's year is open. It only undoes the latest load, and leaves none to undo.
 - It touches only that library's answers to titles that the load answered. Each one that goes back has just what it had before, with that answer's year.
-- A listed title goes back exactly when it still has the load's answer, its history has no later answer, discard or report from that library, and the library isn't bound. So no undo takes back a promise that a discard needs.
+- A listed title goes back exactly when it still has the load's answer, its history has no later answer, discard or report from that library, and the library can be let off. A bound library is let off exactly when nobody has discarded the title in the open year, and its minimum of libraries would still be keeping it. Those that are bound or whose promises count are keeping it.
 - Telling what came after a load is only tested. That's what protects an answer that was changed and changed back, and what refuses an undo if a colleague saves another load while the librarian is being asked.
 - The offer's name, time and count, the report afterward and the effect on requests are only tested too.
 

@@ -107,7 +107,8 @@ pub fn is_undo(before: State, after: State, library_id: Text?) -> Bool {
   library_id is some(id) and before.last_loads.has(id) and not after.last_loads.has(id)
 }
 
-// This stands in for `only_answers_for`, since an undo may bring back an earlier year's answer.
+// This stands in for `only_answers_for` and `safeguards.leaves_enough`, since an undo may bring
+// back an earlier year's answer, and may leave a title to earlier promises.
 pub fn undoes_truly(before: State, after: State, library_id: Text?) -> Bool {
   if not is_undo(before, after, library_id) { return true }
   own = library_id else return false

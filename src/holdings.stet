@@ -1,5 +1,6 @@
 // What each library has said about one title, and what it may say next. These are plain values,
 // with no idea of who is signed in.
+import ./coverage
 import ./safeguards { backs_its_discards }
 
 pub type Copies = Int where 1 <= it <= 99, "Enter a number of copies from 1 to 99."
@@ -39,9 +40,9 @@ pub fn Holdings.has_discard(self) -> Bool {
   @by_library.any((_, holding) => holding is :discarded(_, _))
 }
 
-// Whether this library's latest answer is Keep, of whatever year, and its set isn't missing.
-fn Holdings.has_promise_from(self, library: Str) -> Bool {
-  @by_library.get(library) is some(:answered(:keep, _) | :outdated(:keep, _))
+// Whether this is an answer of Keep, of whatever year, for a set that isn't missing.
+fn is_promise(holding: Holding?) -> Bool {
+  holding is some(:answered(:keep, _) | :outdated(:keep, _))
 }
 
 pub fn Holdings.choice_in(self, library: Str, year: Int) -> Choice? {
@@ -74,7 +75,7 @@ pub fn Holdings.is_cleared(self, library: Str, round: Round) -> Bool {
 pub fn Holdings.is_bound(self, library: Str, round: Round) -> Bool {
   claim result == promise_binds(self, library, round)
 
-  @has_promise_from(library)
+  is_promise(@by_library.get(library))
     and not round.departed.has(library)
     and @has_discard()
     and not @can_spare(library, round)
@@ -99,19 +100,39 @@ pub fn Holdings.answer(edit self, library: Str, choice: Choice, round: Round) {
   @by_library[library] = :answered(choice, round.year)
 }
 
+// A load's own Keep can be what binds its library. That may still be undone if no discard can have
+// relied on it, and enough libraries would be left keeping the title.
+pub fn Holdings.may_go_back(self, library: Str, replaced: Replacement, round: Round) -> Bool {
+  claim result == not has_to_stay(self, library, replaced, round)
+
+  if not @is_bound(library, round) { return true }
+  if @by_library.any((_, it) => it is :discarded(_, year) and year == round.year) { return false }
+
+  // Too few promises count, so each of these would be bound.
+  keepers =
+    @by_library.count((id, it) => id != library and is_promise(it) and not round.departed.has(id))
+  keepers + Int(is_promise(replaced.was)) >= @minimum
+}
+
 // Undoes a load's answer. That takes back this year's promise even if an earlier one returns, since
 // the earlier one doesn't count.
 pub fn Holdings.go_back(edit self, library: Str, replaced: Replacement, round: Round) {
   proved require @by_library.get(library) == replaced.now
-  proved require not round.departed.has(library) and not promise_binds(self, library, round)
+  proved require not round.departed.has(library) and not has_to_stay(self, library, replaced, round)
   spec was = old self
   claim safeguards.goes_back(was, self, library, replaced, round)
   claim safeguards.keeps_promises(was, self, round)
+  claim if promise_binds(was, library, round) { is_still_kept(self, round) }
 
   match replaced.was {
     some(holding) => @by_library[library] = holding
     none => _ = @by_library.swap_remove(library)
   }
+
+  prove promisers(self, round)
+    == promisers(was, round) - Int(is_promise(replaced.now)) + Int(is_promise(replaced.was))
+  prove if promise_binds(was, library, round) { promisers(self, round) >= @minimum }
+  proof if promise_binds(was, library, round) { promisers_are_keepers(self, round) }
 }
 
 // This is never refused for want of other promises, since the set is gone either way.
@@ -123,7 +144,7 @@ pub fn Holdings.report_missing(edit self, library: Str) {
   claim every round: Round { frees_nobody(was, round, self, round) }
 
   if @by_library.get(library) is some(:missing) { fail Refusal.set_is_missing }
-  if not @has_promise_from(library) { fail Refusal.not_promised }
+  if not is_promise(@by_library.get(library)) { fail Refusal.not_promised }
   @by_library[library] = :missing
 }
 
@@ -201,7 +222,20 @@ pub proof fn leaving_frees_nobody(holdings: Holdings, before: Round, after: Roun
   claim frees_nobody(holdings, before, holdings, after)
 }
 
+proof fn promisers_are_keepers(held: Holdings, round: Round) {
+  require held.has_discard() and promisers(held, round) >= held.minimum
+  claim held.by_library.count((id, _) => coverage.is_keeper(held, id, round)) >= held.minimum
+
+  prove if coverage.promises(held, round) < held.minimum {
+    promisers(held, round) == held.by_library.count((id, _) => coverage.is_keeper(held, id, round))
+  }
+}
+
 // ## The words that claims are written in
+
+spec fn promisers(held: Holdings, round: Round) -> Int {
+  held.by_library.count((id, it) => is_promise(it) and not round.departed.has(id))
+}
 
 // No discard has become ready. Whoever was bound still is, or else can't answer at all.
 spec fn frees_nobody(was: Holdings, before: Round, now: Holdings, after: Round) -> Bool {
@@ -226,6 +260,27 @@ pub spec fn promise_binds(holdings: Holdings, library: Str, round: Round) -> Boo
     and not round.departed.has(library)
     and others(holdings, library, round) < holdings.minimum
     and any _, holding in holdings.by_library { holding is :discarded(_, _) }
+}
+
+// Without a bound library's promise too few count, so every promise that's left is keeping the
+// title.
+pub spec fn has_to_stay(held: Holdings, own: Str, replaced: Replacement, round: Round) -> Bool {
+  keepers = held.by_library.count((id, holding) => {
+    left = if id == own { replaced.was } else { some(holding) }
+    left is some(:answered(:keep, _) | :outdated(:keep, _)) and not round.departed.has(id)
+  })
+
+  promise_binds(held, own, round) and (is_discarded_in(held, round.year) or keepers < held.minimum)
+}
+
+// Nobody has discarded the title in the open year, and its minimum of libraries are keeping it.
+pub spec fn is_still_kept(held: Holdings, round: Round) -> Bool {
+  not is_discarded_in(held, round.year)
+    and held.by_library.count((id, _) => coverage.is_keeper(held, id, round)) >= held.minimum
+}
+
+spec fn is_discarded_in(held: Holdings, year: Int) -> Bool {
+  any _, holding in held.by_library { holding is :discarded(_, dated) and dated == year }
 }
 
 // How many other libraries have promised in that year, and haven't left.

@@ -5,13 +5,15 @@ import ./holdings { Holding, Holdings, Replacement, Round }
 
 // Claiming this of each step that a library can take keeps the proof of `State.rules` short.
 pub spec fn all_pass(was: Holdings, now: Holdings, library: Text, round: Round) -> Bool {
-  speaks_for_itself(was, now, library, round.year) and keeps_promises(was, now, round)
+  speaks_for_itself(was, now, library, round.year)
+    and leaves_enough(was, now, round)
+    and keeps_promises(was, now, round)
 }
 
+// These are the tests that an undo has to pass too.
 pub spec fn keeps_promises(was: Holdings, now: Holdings, round: Round) -> Bool {
   discards_were_wished(was, now, round.year)
     and discards_are_cleared(was, now, round)
-    and leaves_enough(was, now, round)
     and reports_hold_promises(was, now, round.year)
     and discards_are_final(was, now)
     and (backs_its_discards(now) or not backs_its_discards(was))
@@ -32,7 +34,7 @@ pub fn speaks_for_itself(was: Holdings, now: Holdings, library: Text?, year: Int
 
 // What an undo has to do: `library`'s entry goes from the load's answer to the one that it
 // replaced, and no other changes. Once there's a discard, undoing a promise has to leave the title
-// covered.
+// covered, or else held over.
 pub fn goes_back(
   was: Holdings,
   now: Holdings,
@@ -46,7 +48,9 @@ pub fn goes_back(
     and now.minimum == was.minimum
     and was.by_library.all((id, holding) => id == library or now.by_library.get(id) == holding)
     and now.by_library.all((id, _) => was.by_library.has(id))
-    and (not (is_relied_on and stands(replaced.now)) or is_covered(now, round))
+    and (not (is_relied_on and stands(replaced.now))
+      or is_covered(now, round)
+      or is_held_over(now, round))
 }
 
 // What a renaming has to do: each of this year's answers is outdated, and no other entry changes.
@@ -118,4 +122,14 @@ fn is_covered(holdings: Holdings, round: Round) -> Bool {
   })
 
   promised >= holdings.minimum
+}
+
+// Every discard is an earlier year's, and promises of any year make up the minimum.
+fn is_held_over(holdings: Holdings, round: Round) -> Bool {
+  keeping = holdings.by_library.count((id, holding) => {
+    stands(holding) and holding is not :missing and not round.departed.has(id)
+  })
+
+  keeping >= holdings.minimum
+    and not holdings.by_library.any((_, it) => it is :discarded(_, year) and year == round.year)
 }

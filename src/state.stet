@@ -230,7 +230,8 @@ pub State is saved_state.Stored {
 
     enough_left = tx.keeps_rule(
       "after a discard, no withdrawal goes below the minimum",
-      all_holdings(before, after, (was, now) => safeguards.leaves_enough(was, now, round)),
+      changes.is_undo(before, after, own_library)
+        or all_holdings(before, after, (was, now) => safeguards.leaves_enough(was, now, round)),
     )
     proved require enough_left
 

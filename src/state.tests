@@ -404,6 +404,28 @@ test "an undo only puts back what its library's last load replaced" {
   ].all(broken => broken == rule)
 }
 
+test "an undo leaves a title to earlier promises only if they're enough, and no discard is this year's" {
+  rule = "an undo only puts back what its library's last load replaced, and records that"
+  slip = each(0..=6)
+  was = if slip == 1 { none } else { some(old_promise) }
+  broken = broken_by_undo(was, db => {
+    force(edit db, "Isis", "cedar", :discarded(1, 2026))
+    match slip {
+      1 => _ = db.last_loads.update("birch", load => {
+        load.replaced["Isis"] = Replacement { was, now: promise }
+      })
+      2 => force(edit db, "Isis", "gum", :discarded(1, 2027))
+      3 => force(edit db, "Isis", "alder", wish)
+      4 => force(edit db, "Isis", "alder", :missing)
+      5 => db.departures["alder"] = Departure { user_id: "ann", at: Moment.epoch() }
+      6 => force_minimum(edit db, "Isis", 3)
+      else => {}
+    }
+  })
+
+  expect broken == if slip == 0 { none } else { some(rule) }
+}
+
 test "no earlier answer comes back without the library's own load" {
   rule = "only a library answers for itself, and for this year"
   expect broken_by_undo(old_promise, user_id: "alder", _ => {}) == rule

@@ -5,7 +5,6 @@ import server/backend { Tx, User }
 import ./access
 import ./account
 import ./changes
-import ./coverage
 import ./history
 import ./holdings { Choice, Holdings, Replacement, Round }
 import ./requests
@@ -56,7 +55,7 @@ export mutation last_load(edit db: State, edit tx: Tx, load_id: Text) -> Report 
       if was.journals.row(id) is some(before)
           and db.journals.row(id) is some(after)
           and holdings.promise_binds(before.holdings, own, was.round()) {
-        identical(after, before) or is_still_kept(after.holdings, was.round())
+        identical(after, before) or holdings.is_still_kept(after.holdings, was.round())
       }
     }
   }
@@ -126,7 +125,7 @@ fn reason_to_stay(
     some(:missing) => :missing
     some(:outdated(_, _)) => :renamed
     entry if is_changed or entry != replaced.now => :changed
-    _ if held.is_bound(library_id, round) => :bound
+    _ if not held.may_go_back(library_id, replaced, round) => :bound
     else => none
   }
 }
@@ -186,34 +185,13 @@ spec fn is_settled(was: State, now: State, id: Text, own: Text, load: LastLoad) 
       and was.journals.row(id) is some(before)
       and before.holdings.by_library.get(own) == replaced.now
       and not changes.acted_after(was.history, id, own, load.id)
-      and not has_to_stay(before.holdings, own, replaced, was.round()) {
+      and not holdings.has_to_stay(before.holdings, own, replaced, was.round()) {
     now.journals.row(id) is some(after)
       and after.terms() == before.terms()
       and safeguards.goes_back(before.holdings, after.holdings, own, replaced, was.round())
   } else {
     identical(now.journals.row(id), was.journals.row(id))
   }
-}
-
-// Without a bound library's promise too few count, so every promise that's left is keeping the
-// title.
-spec fn has_to_stay(held: Holdings, own: Str, replaced: Replacement, round: Round) -> Bool {
-  keepers = held.by_library.count((id, holding) => {
-    left = if id == own { replaced.was } else { some(holding) }
-    left is some(:answered(:keep, _) | :outdated(:keep, _)) and not round.departed.has(id)
-  })
-
-  holdings.promise_binds(held, own, round)
-    and (is_discarded_in(held, round.year) or keepers < held.minimum)
-}
-
-spec fn is_still_kept(held: Holdings, round: Round) -> Bool {
-  not is_discarded_in(held, round.year)
-    and held.by_library.count((id, _) => coverage.is_keeper(held, id, round)) >= held.minimum
-}
-
-spec fn is_discarded_in(held: Holdings, year: Int) -> Bool {
-  any _, holding in held.by_library { holding is :discarded(_, dated) and dated == year }
 }
 
 // The history's entry under this key is as it was, or else tells of a title that really went back.

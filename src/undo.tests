@@ -238,13 +238,14 @@ test "a promise that a discard relies on stays, unless another library has taken
   })
 }
 
-test "a bound library's renewal of its promise stays" {
+test "a bound library's renewal of its promise stays once it has cleared a discard" {
   play(() => {
     Pair { office, alder, birch, mind, .. } = four_titles()
     alder.answer(mind, :keep)
     birch.discard(mind)
     open_2028(office)
     load(alder, "Mind,Keep")
+    add_library(office, "Cedar").discard(mind)
     expect undo_load(alder) == (0, [("Mind", :bound)]) and alder.row(mind).position is :promised
   })
 }

@@ -9,7 +9,7 @@ import ./load_preview { Listing }
 table reason_label(reason: Reason) -> Str {
   :changed   => "Your library has answered it again since"
   :renamed   => "It has been renamed since"
-  :bound     => "Your set is bound: a discard relies on your promise"
+  :bound     => "Your set is bound, so your promise still counts. If you don't hold it, report the set missing on the title's page"
   :missing   => "Your set has been reported missing"
   :discarded => "Your set has been discarded"
 }
@@ -20,7 +20,7 @@ pub view UndoLoad(offer: Offer?) {
   fn undo(load: Offer) {
     is_sure = await dialog.confirm(
       "Undo the last load?",
-      detail: "{summary(load)} Each goes back to what your library had said before, unless it has changed since or a discard relies on it. This can't be redone.",
+      detail: "{summary(load)} Each goes back to what your library had said before, unless it has changed since or the title can't do without your promise. This can't be redone.",
       accept: "Undo it",
       is_destructive: true,
     )
