@@ -1,6 +1,7 @@
 // Dropping files on Import and on Load a spreadsheet.
 import test_tabs { BrowserTab, css }
-import server/scenarios { TestClient }
+import server/scenarios { TestClient, wait }
+import ./loads { positions }
 import ./main { play }
 import ./scenes { figures, open_office }
 import ./titles
@@ -48,5 +49,63 @@ test "two sheets of answers are refused together, and leave no preview" {
     if each(false, true) { drop(tab, ["first.csv"]) }
     drop(tab, ["first.csv", "second.csv"])
     expect alerts(tab) == one_at_a_time and figures(tab).is_empty()
+  })
+}
+
+// ## No file is passed over without a word
+
+fn is_warned(tab: BrowserTab) -> Bool { tab.count(css(".alert.danger, [data-kind=error]")) > 0 }
+
+// Drops a file for each of these titles, which has just that title's line.
+fn drop_titles(tab: BrowserTab, titles: [Str], heading: Str, cells: Str) {
+  for title in titles {
+    tab.add_file("{title}.csv", "text/csv", "{heading}\n{title},{cells}")
+  }
+
+  drop(tab, titles.map(title => "{title}.csv").map(name => name[..]))
+}
+
+const three_titles: [Str] = ["Nature", "Isis", "Gazette"]
+
+test "the coordinator is warned exactly when a dropped file isn't imported" {
+  set_time_limit(3m)
+  play(() => {
+    office = open_office()
+    tab = importing(office)
+    tab.set_network(each(:ok, :late_request(5s), :late_reply(5s)), optional: true)
+    if each(false, true) { drop_titles(tab, ["Mind"], "Title,Meters,Copies", "2,1") }
+
+    (dropped, copies) = (three_titles[..each(1..=3)], each(1, 0))
+    drop_titles(tab, dropped, "Title,Meters,Copies", "2,{copies}")
+    is_seen = if each(false, true) {
+      was_warned = is_warned(tab)
+      tab.click("Close")
+      was_warned
+    } else {
+      false
+    }
+
+    wait(1m)
+    expect (is_seen or is_warned(tab)) == dropped.any(title => not listed(office).has(title))
+  })
+}
+
+test "a librarian sees a preview of each dropped sheet or is warned, even during a save" {
+  set_time_limit(3m)
+  play(() => {
+    alder = four_titles().alder
+    tab = alder.client.open_tab("/questionnaire/load")
+    drop_titles(tab, ["Mind"], "Title,Answer", "Keep")
+    is_saving = each(false, true)
+    if is_saving {
+      tab.set_network(each(:late_request(5s), :late_reply(5s)))
+      tab.click("Save 1 answer")
+    }
+
+    dropped = three_titles[..each(1..=3)]
+    drop_titles(tab, dropped, "Title,Answer", "Keep")
+    wait(1m)
+    expect is_warned(tab) == dropped.any(title => not tab.texts(css("h2")).has("{title}.csv"))
+    expect (positions(alder)[0] is :promised) == is_saving
   })
 }
