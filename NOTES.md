@@ -88,6 +88,7 @@ Who may see and do what:
 - An import skips titles that are already listed, and adds nothing if any line is wrong. A line is
   wrong if its name is listed, or comes earlier in the sheet, with a different ISSN. The page takes a
   UTF-8 file of up to 1 MB.
+- Import and Load a spreadsheet take one file at a time. Several at once are refused, and none is read.
 - 0000-0000 means no ISSN, in a sheet or the form. If an earlier release saved it, an edit drops it.
 - Removing a title removes its answers, requests, notes and history. A library can be removed only if
   it has no answers and no people. Its notes and undone answers stay in the history, as those of

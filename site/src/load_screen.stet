@@ -16,10 +16,9 @@ view LoadScreen() at "/questionnaire/load" in Shell {
   var chosen: ChosenFile? = none
   var problem = ""
 
-  action choose(files: List<File>) {
+  action choose(file: File) {
     restart if running
 
-    file = files.first() else return
     (@chosen, @problem) = (none, "")
     if Files.size(file) > sheet_size.most_bytes {
       @problem = sheet_size.too_large
@@ -45,7 +44,7 @@ view LoadScreen() at "/questionnaire/load" in Shell {
   <p>
     "Fill in the worksheet, or use your catalog's export, and save it as CSV. It needs a Title or an ISSN column. An Answer column may say Keep, Wish to discard or Don't hold, or be left blank."
   </p>
-  <SheetChooser is_busy={choose.running} on.files={choose(value)}/>
+  <SheetChooser is_busy={choose.running} on.file={choose(value)} on.refuse={(@chosen, @problem) = (none, value)}/>
   if not @problem.is_empty() {
     <p class="alert danger verdict" role="alert">{@problem}</p>
   }

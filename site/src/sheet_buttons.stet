@@ -39,11 +39,10 @@ view ImportDialog(on.close) {
   var imported: Imported? = none
   var problem = ""
 
-  action load(files: List<File>) {
+  action load(file: File) {
     skip if running
 
     (@imported, @problem) = (none, "")
-    file = files.first() else return
     @imported = await send(file) catch refusal {
       @problem = refusal.message
       return
@@ -54,7 +53,7 @@ view ImportDialog(on.close) {
     <div class="stack">
       <p>"Save your spreadsheet as CSV, with these headings. The ISSN may be left out."</p>
       <pre>"Title,ISSN,Meters,Copies\nNature,0028-0836,38.5,3"</pre>
-      <SheetChooser is_busy={load.running} on.files={load(value)}/>
+      <SheetChooser is_busy={load.running} on.file={load(value)} on.refuse={(@imported, @problem) = (none, value)}/>
       if not @problem.is_empty() { <p class="alert danger" role="alert">{@problem}</p> }
       if @imported is some(outcome) { <ImportReport imported={outcome}/> }
       <footer><button on.click={on.close()}>"Close"</button></footer>
@@ -70,9 +69,18 @@ fn send(file: File) -> Imported {
   await Server.spreadsheets.import_titles(await read_sheet(file))
 }
 
-pub view SheetChooser(is_busy: Bool, on.files: List<File>) {
-  <uploads.DropZone class="empty" aria-busy={is_busy} on.files={on.files(value)}>
-    <uploads.FileButton accept=".csv,.tsv,.txt" multiple={false} on.files={on.files(value)}>
+// A drop can have any number of files, but this only ever passes on one that came alone.
+pub view SheetChooser(is_busy: Bool, on.file: File, on.refuse: Text) {
+  fn choose(files: List<File>) {
+    match files {
+      [] => {}
+      [file] => on.file(file)
+      else => on.refuse("None of those files was read. Choose one at a time.")
+    }
+  }
+
+  <uploads.DropZone class="empty" aria-busy={is_busy} on.files={choose(value)}>
+    <uploads.FileButton accept=".csv,.tsv,.txt" multiple={false} on.files={choose(value)}>
       "Choose a file"
     </uploads.FileButton>
     <small>"or drop it here"</small>
