@@ -38,6 +38,7 @@ hasn't left and whose set isn't missing. It *stands* until it's withdrawn, wheth
 14. An undo only takes back a bound library's promise if nobody has discarded the title in the open
     year and its minimum of libraries are still keeping it, even when two act together. Those whose
     promises count or that are bound are keeping it, including this one if its earlier promise returns.
+15. No file that's dropped on Import or Load a spreadsheet is passed over without its sender being told.
 
 Who may see and do what:
 
@@ -89,6 +90,7 @@ Who may see and do what:
   wrong if its name is listed, or comes earlier in the sheet, with a different ISSN. The page takes a
   UTF-8 file of up to 1 MB.
 - Import and Load a spreadsheet take one file at a time. Several at once are refused, and none is read.
+  So is one that comes while another is being read, imported or saved.
 - 0000-0000 means no ISSN, in a sheet or the form. If an earlier release saved it, an edit drops it.
 - Removing a title removes its answers, requests, notes and history. A library can be removed only if
   it has no answers and no people. Its notes and undone answers stay in the history, as those of

@@ -85,7 +85,7 @@ test "the coordinator is warned exactly when a dropped file isn't imported" {
       false
     }
 
-    wait(1m)
+    wait(10s)
     expect (is_seen or is_warned(tab)) == dropped.any(title => not listed(office).has(title))
   })
 }
@@ -104,7 +104,7 @@ test "a librarian sees a preview of each dropped sheet or is warned, even during
 
     dropped = three_titles[..each(1..=3)]
     drop_titles(tab, dropped, "Title,Answer", "Keep")
-    wait(1m)
+    wait(10s)
     expect is_warned(tab) == dropped.any(title => not tab.texts(css("h2")).has("{title}.csv"))
     expect (positions(alder)[0] is :promised) == is_saving
   })

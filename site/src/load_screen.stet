@@ -15,9 +15,10 @@ data ChosenFile { name: Text, sheet: Text }
 view LoadScreen() at "/questionnaire/load" in Shell {
   var chosen: ChosenFile? = none
   var problem = ""
+  var is_saving = false
 
   action choose(file: File) {
-    restart if running
+    skip if running
 
     (@chosen, @problem) = (none, "")
     if Files.size(file) > sheet_size.most_bytes {
@@ -44,15 +45,19 @@ view LoadScreen() at "/questionnaire/load" in Shell {
   <p>
     "Fill in the worksheet, or use your catalog's export, and save it as CSV. It needs a Title or an ISSN column. An Answer column may say Keep, Wish to discard or Don't hold, or be left blank."
   </p>
-  <SheetChooser is_busy={choose.running} on.file={choose(value)} on.refuse={(@chosen, @problem) = (none, value)}/>
+  <SheetChooser
+    is_busy={choose.running or @is_saving}
+    on.file={choose(value)}
+    on.refuse={(@chosen, @problem) = (none, value)}
+  />
   if not @problem.is_empty() {
     <p class="alert danger verdict" role="alert">{@problem}</p>
   }
-  if @chosen is some(file) { <LoadForm file={file}/> }
+  if @chosen is some(file) { <LoadForm file={file} is_saving={edit @is_saving}/> }
 }
 
 // This starts over for each file, so no pick or tick carries over from the last.
-view LoadForm(file: ChosenFile) {
+view LoadForm(file: ChosenFile, edit is_saving: Bool) {
   var needs_pick = false
   var picked: Choice? = none
   var answers_the_rest = false
@@ -77,6 +82,8 @@ view LoadForm(file: ChosenFile) {
 
   fn save(load: Load, preview: Preview) {
     count = preview.plan.answers.size
+    @is_saving = true
+    on_exit(() => { @is_saving = false })
 
     // allow(unchecked-edit): No refresh changes the preview.
     await Server.loads.save(load, calls.Seen.of(preview.plan)) catch refusal {

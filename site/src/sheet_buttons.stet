@@ -2,6 +2,7 @@
 import calls
 import icons { Icon }
 import uploads
+import widgets/toasts
 import ../../src/answer_sheets
 import ../../src/spreadsheets { Imported }
 import ./layout { FormDialog }
@@ -38,6 +39,13 @@ pub view ImportButton() {
 view ImportDialog(on.close) {
   var imported: Imported? = none
   var problem = ""
+  var is_closed = false
+
+  // An import goes on if the dialog is closed, so its refusal may need another place to show.
+  task watch_for_closing {
+    on_exit(() => { @is_closed = true })
+    await sleep(forever)
+  }
 
   action load(file: File) {
     skip if running
@@ -45,6 +53,7 @@ view ImportDialog(on.close) {
     (@imported, @problem) = (none, "")
     @imported = await send(file) catch refusal {
       @problem = refusal.message
+      if @is_closed { warn("“{Files.name(file)}”: {refusal.message}") }
       return
     }
   }
@@ -53,7 +62,11 @@ view ImportDialog(on.close) {
     <div class="stack">
       <p>"Save your spreadsheet as CSV, with these headings. The ISSN may be left out."</p>
       <pre>"Title,ISSN,Meters,Copies\nNature,0028-0836,38.5,3"</pre>
-      <SheetChooser is_busy={load.running} on.file={load(value)} on.refuse={(@imported, @problem) = (none, value)}/>
+      <SheetChooser
+        is_busy={load.running}
+        on.file={load(value)}
+        on.refuse={(@imported, @problem) = (none, value)}
+      />
       if not @problem.is_empty() { <p class="alert danger" role="alert">{@problem}</p> }
       if @imported is some(outcome) { <ImportReport imported={outcome}/> }
       <footer><button on.click={on.close()}>"Close"</button></footer>
@@ -74,6 +87,9 @@ pub view SheetChooser(is_busy: Bool, on.file: File, on.refuse: Text) {
   fn choose(files: List<File>) {
     match files {
       [] => {}
+      _ if is_busy => warn(
+        "“{files.map(it => Files.name(it)).join("”, “")}” went unread, since another file is still being saved or read. Choose one at a time."
+      )
       [file] => on.file(file)
       else => on.refuse("None of those files was read. Choose one at a time.")
     }
@@ -86,6 +102,9 @@ pub view SheetChooser(is_busy: Bool, on.file: File, on.refuse: Text) {
     <small>"or drop it here"</small>
   </uploads.DropZone>
 }
+
+// This stays until it's dismissed, even if its dialog or screen goes.
+fn warn(message: Str) { toasts.show(message, kind: :error, duration: 0s) }
 
 pub fn read_sheet(file: File) -> Text {
   await Files.read_text(file)
