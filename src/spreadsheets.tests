@@ -1,5 +1,5 @@
 import test_tabs { css }
-import server/scenarios
+import server/scenarios { TestClient }
 import ./catalog
 import ./main { play }
 import ./scenes { add_title, open_office, three_libraries }
@@ -43,6 +43,29 @@ test "a second journal of the same name is a wrong line, unless it has no ISSN" 
     expect office.send(Server.titles.list()).is_empty()
     expect office.send(Server.spreadsheets.import_titles("{first}\nBulletin,,2,2"))
       == Imported { added: 1, skipped: ["Bulletin"] }
+  })
+}
+
+fn import_lines(office: TestClient, lines: [Str], heading: Str = headings) -> Imported {
+  office.send(Server.spreadsheets.import_titles("{heading}\n{lines.join("\n")}"))
+}
+
+fn listed_titles(office: TestClient) -> List<(Text, Text?)> {
+  office.send(Server.titles.list()).map(row => (copy row.title, copy row.issn))
+}
+
+test "two journals of one name are a wrong line, even after a line or a title with no ISSN" {
+  play(() => {
+    office = open_office()
+    lines: [Str] = ["Bulletin,,2,1", "Bulletin,0003-066X,3,2", "Bulletin,1476-4687,4,1"]
+    expect import_lines(office, lines) fails e and e.message.contains("line 4")
+    expect listed_titles(office).is_empty()
+
+    expect import_lines(office, lines[..2]) == Imported { added: 1, skipped: ["Bulletin"] }
+    expect import_lines(office, lines[1..]) fails e and e.message.contains("line 3")
+    expect import_lines(office, ["Acta,0003-066X,2,1", "Acta,,2,1", "Acta,0003066x,3,2"])
+      == Imported { added: 1, skipped: ["Acta", "Acta"] }
+    expect listed_titles(office) == [("Bulletin", none), ("Acta", "0003-066X")]
   })
 }
 
