@@ -3,6 +3,7 @@ import calls
 import csv
 import extra/text_order
 import server/backend { Staff, Tx, User }
+import ../share/issn
 import ./access
 import ./catalog { Details }
 import ./changes
@@ -10,6 +11,7 @@ import ./coverage
 import ./history
 import ./holdings { Copies }
 import ./journal { Issn, SetLength, Title }
+import ./naming
 import ./state { State }
 
 data Line { title: Title, issn: Issn?, meters: SetLength, copies: Copies }
@@ -21,6 +23,8 @@ pub data Imported { added: Int = 0, skipped: List<Text> = [] }
 
 // If any line is wrong, nothing is listed.
 export mutation import_titles(_: Staff, edit db: State, edit tx: Tx, sheet: Text) -> Imported {
+  claim if succeeds { gives_each_name_one_issn(read_lines(sheet)) }
+
   lines = read_lines(sheet) catch problem {
     reason: Text = match problem {
       csv.RecordError(cell) => "line {cell.line}, under “{cell.column}”: {cell.message}"
@@ -33,7 +37,7 @@ export mutation import_titles(_: Staff, edit db: State, edit tx: Tx, sheet: Text
   if lines.is_empty() { fail calls.invalid("That file has no titles in it.") }
 
   var imported = Imported {}
-  for (number, Line { title, issn, meters, copies }) in lines {
+  for (number, line) in lines {
     // An import only adds titles, each with an entry in the history and no answers.
     invariant every id: Text {
       identical(db.journals.row(id), (old db).journals.row(id))
@@ -54,13 +58,19 @@ export mutation import_titles(_: Staff, edit db: State, edit tx: Tx, sheet: Text
       }
     }
 
-    details = Details { title, issn, length: meters, minimum: copies }
+    details = Details {
+      title: line.title,
+      issn: line.issn,
+      length: line.meters,
+      minimum: line.copies,
+    }
+
     if catalog.is_listed(db, details) {
       if catalog.is_namesake(db, details) {
         fail calls.invalid("Nothing was imported. See line {number}: {catalog.name_is_taken}")
       }
 
-      imported.skipped.push(title)
+      imported.skipped.push(line.title)
     } else {
       _ = catalog.insert(edit db, edit tx, details)
       imported.added += 1
@@ -127,4 +137,17 @@ export query register(user: User, db: State) -> Text {
   }
 
   sheet.take_text()
+}
+
+// ## The words that claims are written in
+
+spec fn gives_each_name_one_issn(lines: [(Int, Line)]) -> Bool {
+  every (_, one) in lines {
+    every (_, other) in lines {
+      if naming.key(one.title) == naming.key(other.title)
+          and issn.identifying(one.issn) is some(number) {
+        (issn.identifying(other.issn) else number) == number
+      }
+    }
+  }
 }

@@ -112,6 +112,50 @@ test "a line is skipped only if nothing shows that it's another journal" {
   })
 }
 
+table Name | typed: Str         | means: Str {
+  plain    | "Bulletin"         | "Bulletin"
+  odd      | "BULLETIN\u{200b}" | "Bulletin"
+  other    | "Gazette"          | "Gazette"
+}
+
+data Drawn { name: Name, number: Number }
+
+fn Drawn.text(self) -> Text { "{@name.typed},{@number.typed},1,1" }
+
+fn Drawn.is_namesake_of(self, other: Drawn) -> Bool {
+  @name.means == other.name.means
+    and @number.means != other.number.means
+    and @number.means != ""
+    and other.number.means != ""
+}
+
+test "an import is refused at the first line that gives a name a second ISSN" (
+  listed: Drawn?,
+  first: Drawn,
+  rest: List<Drawn>,
+) {
+  set_time_limit(2m)
+  play(() => {
+    (office, lines) = (open_office(), [first] + rest)
+    if listed is some(title) { _ = import_lines(office, [title.text()]) }
+
+    var wrong: Int? = none
+    for i, line in reverse lines {
+      clashes = listed is some(title) and line.is_namesake_of(title)
+      if clashes or lines[..i].any(it => line.is_namesake_of(it)) { wrong = i + 2 }
+    }
+
+    sheet = lines.map(it => it.text()).join("\n")
+    if wrong is some(number) {
+      expect import_lines(office, [sheet]) fails e and e.message.contains("line {number}:")
+      expect listed_titles(office).size == Int(listed is not none)
+    } else {
+      imported = import_lines(office, [sheet])
+      expect imported.added + imported.skipped.size == lines.size
+    }
+  })
+}
+
 test "the coordinator imports a file, and is told what was already listed" with test_tabs {
   play(() => {
     office = open_office()
