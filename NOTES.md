@@ -39,6 +39,7 @@ hasn't left and whose set isn't missing. It *stands* until it's withdrawn, wheth
     year and its minimum of libraries are still keeping it, even when two act together. Those whose
     promises count or that are bound are keeping it, including this one if its earlier promise returns.
 15. No file that's dropped on Import or Load a spreadsheet is passed over without its sender being told.
+16. An import never succeeds on a sheet that gives one name two different ISSNs.
 
 Who may see and do what:
 
@@ -87,8 +88,8 @@ Who may see and do what:
 - No two titles share a name or an ISSN, and no two libraries a name, ignoring case, spacing and
   invisible marks. If an earlier release listed two that read alike, an edit has to rename one.
 - An import skips titles that are already listed, and adds nothing if any line is wrong. A line is
-  wrong if its name is listed, or comes earlier in the sheet, with a different ISSN. The page takes a
-  UTF-8 file of up to 1 MB.
+  wrong if its name is listed, or is on any earlier line, with a different ISSN. A blank ISSN differs
+  from no other. The page takes a UTF-8 file of up to 1 MB.
 - Import and Load a spreadsheet take one file at a time. Several at once are refused, and none is read.
   So is one that comes while another is being read, imported or saved.
 - 0000-0000 means no ISSN, in a sheet or the form. If an earlier release saved it, an edit drops it.

@@ -32,6 +32,7 @@ Here a promise *counts* if it was made in the open year, since the title was las
 - A report from an up-to-date screen is accepted exactly when the library's latest answer is Keep, even while it's bound.
 - No report, departure or renaming makes a discard ready. A library that was bound still is, or else is missing its set or has left, and so can't answer or discard.
 - A library is only marked as having left on a warning with the true number of covered titles that would fall short. Marking it, or undoing that, changes no answer.
+- No import of titles succeeds if two of its lines have one name and different ISSNs. Reading those lines, which names and ISSNs read alike, and that other sheets are accepted are only tested.
 
 **Proved of a spreadsheet of answers** (src/loads.stet):
 
@@ -69,7 +70,7 @@ The proofs are about promises, and not shelves. A promise of a lost set counts u
 
 The proofs take Stet's sign-in and store on trust, including that a refused change leaves nothing behind. They don't rule out a panic, which ends that request and saves nothing. Nor do they vouch for the entries that an earlier release saved, which have no ISSN or length.
 
-Everything else is only tested. That includes how the page draws what it's sent, the other figures, what each kind of person may read, that a withdrawal declines a request, mail, importing titles, downloads, lost replies and crashes. src/model.tests compares the server with a plain model through two years of random steps, sheets and undos. The Python scripts in test/ and slow/ run the built server at large sizes, though with only one caller. The gate leaves out slow/largest_consortium.py, which says how to run it.
+Everything else is only tested. That includes how the page draws what it's sent, the other figures, what each kind of person may read, that a withdrawal declines a request, mail, the rest of importing titles, dropping files, downloads, lost replies and crashes. src/model.tests compares the server with a plain model through two years of random steps, sheets and undos. The Python scripts in test/ and slow/ run the built server at large sizes, though with only one caller. The gate leaves out slow/largest_consortium.py, which says how to run it.
 
     stet prove --thorough
     stet test --thorough --scripts

@@ -18,6 +18,9 @@ data Line { title: Title, issn: Issn?, meters: SetLength, copies: Copies }
 
 Line is csv.Csv
 
+// Returns both in the form in which they're compared, or none if the line has no ISSN.
+fn Line.name_and_issn(self) -> (Text, Text)? { (naming.key(@title), try issn.identifying(@issn)) }
+
 // `skipped` has the titles that were already listed, by name or by ISSN.
 pub data Imported { added: Int = 0, skipped: List<Text> = [] }
 
@@ -36,8 +39,11 @@ export mutation import_titles(_: Staff, edit db: State, edit tx: Tx, sheet: Text
 
   if lines.is_empty() { fail calls.invalid("That file has no titles in it.") }
 
+  namesake_at = find_namesake(lines)
   var imported = Imported {}
-  for (number, line) in lines {
+  for at, (number, line) in lines {
+    invariant at <= (namesake_at else lines.size)
+
     // An import only adds titles, each with an entry in the history and no answers.
     invariant every id: Text {
       identical(db.journals.row(id), (old db).journals.row(id))
@@ -56,6 +62,12 @@ export mutation import_titles(_: Staff, edit db: State, edit tx: Tx, sheet: Text
       } else {
         identical(db.history.row(key), (old db).history.row(key))
       }
+    }
+
+    if at == namesake_at {
+      fail calls.invalid(
+        "Nothing was imported. See line {number}: An earlier line has that title with a different ISSN. If this is another journal, add its place or years."
+      )
     }
 
     details = Details {
@@ -78,6 +90,24 @@ export mutation import_titles(_: Staff, edit db: State, edit tx: Tx, sheet: Text
   }
 
   imported
+}
+
+// Returns the position of the first line that has an earlier one's name, with a different ISSN. The
+// listed titles can't show that, since the earlier line may have been skipped.
+fn find_namesake(lines: [(Int, Line)]) -> Int? {
+  claim if result is some(at) { 0 <= at < lines.size } else { gives_each_name_one_issn(lines) }
+
+  var issn_by_name = Map<Text, Text>()
+  for at, (_, line) in lines {
+    invariant every (_, earlier) in lines[..at] {
+      if earlier.name_and_issn() is some((name, number)) { issn_by_name.get(name) == number }
+    }
+
+    (name, number) = line.name_and_issn() else continue
+    if issn_by_name.get_or_insert(name, number) != number { return at }
+  }
+
+  none
 }
 
 // Returns each with its number.
@@ -144,9 +174,8 @@ export query register(user: User, db: State) -> Text {
 spec fn gives_each_name_one_issn(lines: [(Int, Line)]) -> Bool {
   every (_, one) in lines {
     every (_, other) in lines {
-      if naming.key(one.title) == naming.key(other.title)
-          and issn.identifying(one.issn) is some(number) {
-        (issn.identifying(other.issn) else number) == number
+      if one.name_and_issn() is some(first) and other.name_and_issn() is some(second) {
+        first.0 != second.0 or first.1 == second.1
       }
     }
   }
