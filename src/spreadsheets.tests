@@ -156,6 +156,34 @@ test "an import is refused at the first line that gives a name a second ISSN" (
   })
 }
 
+const nature: [Str] = ["Nature,0028-0836,2,1"]
+
+test "a heading may have a no-break space or an invisible mark" {
+  play(() => {
+    office = open_office()
+    heading = each("Title,ISSN\u{a0}", "Title,\u{200b}ISSN", "Title\u{a0},ISSN")
+    _ = import_lines(office, nature, heading: "{heading},Meters,Copies")
+    expect listed_titles(office) == [("Nature", "0028-0836")]
+  })
+}
+
+test "a sheet is refused if its ISSNs are under another heading, or under two" {
+  play(() => {
+    office = open_office()
+    expect import_lines(office, nature, heading: "Title,Print ISSN,Meters,Copies") fails e
+      and e.message.contains("“Print ISSN”")
+
+    both: [Str] = ["Nature,0028-0836,1476-4687,2,1"]
+    expect import_lines(office, both, heading: "Title,ISSN,ISSN\u{a0},Meters,Copies") fails e
+      and e.message.contains("line 1")
+    expect listed_titles(office).is_empty()
+
+    _ = import_lines(office, both, heading: "Title,ISSN,eISSN,Meters,Copies")
+    _ = import_lines(office, ["Ibis,2,1,A"], heading: "Title,Meters,Copies,Shelf")
+    expect listed_titles(office) == [("Nature", "0028-0836"), ("Ibis", none)]
+  })
+}
+
 test "the coordinator imports a file, and is told what was already listed" with test_tabs {
   play(() => {
     office = open_office()
