@@ -1,4 +1,5 @@
 import test_tabs { css }
+import unicode
 import server/scenarios { TestClient }
 import ./catalog
 import ./main { play }
@@ -181,6 +182,61 @@ test "a sheet is refused if its ISSNs are under another heading, or under two" {
     _ = import_lines(office, both, heading: "Title,ISSN,eISSN,Meters,Copies")
     _ = import_lines(office, ["Ibis,2,1,A"], heading: "Title,Meters,Copies,Shelf")
     expect listed_titles(office) == [("Nature", "0028-0836"), ("Ibis", none)]
+  })
+}
+
+table Mark    | text: Str {
+  nothing     | ""
+  space       | " "
+  no_break    | "\u{a0}"
+  wide_space  | "\u{3000}"
+  zero_width  | "\u{200b}"
+  direction   | "\u{200e}"
+  soft_hyphen | "\u{ad}"
+}
+
+// A way to type a heading that leaves it reading the same.
+data Typing { before: Mark, after: Mark, is_upper: Bool }
+
+fn Typing.of(self, heading: Str) -> Text {
+  "{@before.text}{if @is_upper { heading.upper_ascii() } else { Text(heading) }}{@after.text}"
+}
+
+table Extra | heading: Str {
+  issn      | "Issn"
+  printed   | "Print issn"
+  online    | "eISSN"
+  linking   | "ISSN-L"
+  shelf     | "Shelf"
+}
+
+type Extras = List<(Extra, Typing)> where it.size <= 3
+
+test "however its headings are typed, an import never drops a column of ISSNs unless it has read one" (
+  usual: Typing,
+  extras: Extras,
+) {
+  set_time_limit(2m)
+  play(() => {
+    office = open_office()
+    (kinds, typed) = (extras.map(it => it.0), extras.map(it => it.1.of(it.0.heading)))
+    heading = (["Title", "Meters", "Copies"].map(it => usual.of(it)) + typed).join(",")
+    line =
+      "Nature,2,1" + kinds.map(it => if it is :issn { ",0028-0836" } else { ",1476-4687" }).join("")
+
+    if Set.of(kinds).size < kinds.size {
+      expect import_lines(office, [line], heading: heading) fails e and e.message.contains("line 1")
+    } else if not kinds.has(:issn) and kinds.any(it => it is not :shelf) {
+      expect import_lines(office, [line], heading: heading) fails e
+        and extras.all(
+          ((kind, typing)) => e.message.contains(unicode.trim(typing.of(kind.heading)))
+            == (kind is not :shelf)
+        )
+    } else {
+      _ = import_lines(office, [line], heading: heading)
+      expect listed_titles(office)
+        == [("Nature", if kinds.has(:issn) { "0028-0836" } else { none })]
+    }
   })
 }
 
