@@ -90,6 +90,8 @@ Who may see and do what:
 - An import skips titles that are already listed, and adds nothing if any line is wrong. A line is
   wrong if its name is listed, or is on any earlier line, with a different ISSN. A blank ISSN differs
   from no other. The page takes a UTF-8 file of up to 1 MB.
+- An import compares headings as names are compared, and refuses two that read alike. If none is ISSN
+  but some contain "ISSN", it adds nothing and names them. Other columns are ignored.
 - Import and Load a spreadsheet take one file at a time. Several at once are refused, and none is read.
   So is one that comes while another is being read, imported or saved.
 - 0000-0000 means no ISSN, in a sheet or the form. If an earlier release saved it, an edit drops it.

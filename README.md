@@ -8,6 +8,8 @@ A yearly questionnaire for a consortium of libraries. The coordinator lists the 
 
 That needs Node 22.15 or later. Open http://127.0.0.1:8081 and sign in as that coordinator. The first screen leads you through listing libraries and titles, inviting librarians and opening the year. Mail is printed in the terminal. To try it alone, place yourself at one library after another, under People.
 
+An import of titles reads the columns headed Title, Meters, Copies and, if there is one, ISSN. It reads ISSNs only from the column headed ISSN, and not from one such as "Print ISSN" or "eISSN".
+
 ## What's proved, and what's tested
 
 Here a promise *counts* if it was made in the open year, since the title was last renamed, by a library that hasn't left and whose set isn't missing. A discard *relies on* a number of promises, which is the title's minimum at the time, and not on particular libraries. Once a title has a discard, a library whose latest answer is Keep, from any year, is *bound* while too few others' promises count, unless it has left or its set is missing.

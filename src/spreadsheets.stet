@@ -1,6 +1,7 @@
 // Lists titles from a spreadsheet, and writes everyone's answers to one.
 import calls
 import csv
+import unicode
 import extra/text_order
 import server/backend { Staff, Tx, User }
 import ../share/issn
@@ -21,6 +22,9 @@ Line is csv.Csv
 // Returns both in the form in which they're compared, or none if the line has no ISSN.
 fn Line.name_and_issn(self) -> (Text, Text)? { (naming.key(@title), try issn.identifying(@issn)) }
 
+// The sheet has no column headed ISSN, but these headings mention one.
+data UnreadIssns { headings: List<Text> }
+
 // `skipped` has the titles that were already listed, by name or by ISSN.
 pub data Imported { added: Int = 0, skipped: List<Text> = [] }
 
@@ -32,6 +36,7 @@ export mutation import_titles(_: Staff, edit db: State, edit tx: Tx, sheet: Text
     reason: Text = match problem {
       csv.RecordError(cell) => "line {cell.line}, under “{cell.column}”: {cell.message}"
       csv.ParseError(row) => "line {row.line}: {row.kind.message()}"
+      UnreadIssns(unread) => "“{unread.headings.join("” and “")}”: ISSNs are only read from a column that's headed just ISSN."
     }
 
     fail calls.invalid("Nothing was imported. See {reason}")
@@ -115,7 +120,13 @@ fn read_lines(sheet: Str) -> List<(Int, Line)> {
   separator = csv.guess_separator(sheet)
   repaired = csv.repair(sheet, separator)
   var reader = csv.named_reader(repaired, separator)
-  reader.rename_columns(name => name.trim().lower_ascii())
+  issn_headings = reader.names.filter(name => naming.key(name).contains("issn"))
+  reader.rename_columns(name => naming.key(name))
+
+  // The ISSN may be left out, so nothing else would notice that it's under another heading.
+  if not reader.names.has("issn") and not issn_headings.is_empty() {
+    fail UnreadIssns { headings: issn_headings.map(name => Text(unicode.trim(name))) }
+  }
 
   var lines = List<(Int, Line)>()
   while reader.next() {
