@@ -14,13 +14,18 @@ EMAIL, PASSWORD = "office@example.com", "a-long-password"
 browser = urllib.request.build_opener(urllib.request.HTTPCookieProcessor())
 
 
+class Refused(SystemExit):
+    """Ends the script, unless it expects the refusal."""
+
+
 def call(export, **arguments):
     headers = {"content-type": "application/json", "origin": URL}
-    request = urllib.request.Request(f"{URL}/_calls/{export}", json.dumps(arguments).encode(), headers)
+    body = json.dumps(arguments, ensure_ascii=False).encode()  # as the page writes it
+    request = urllib.request.Request(f"{URL}/_calls/{export}", body, headers)
     try:
         return json.loads(browser.open(request, timeout=60).read() or "null")
     except urllib.error.HTTPError as refusal:
-        raise SystemExit(f"{export}: {refusal.code} {refusal.read()[:300]}")
+        raise Refused(f"{export}: {refusal.code} {refusal.read()[:300]}")
 
 
 def timed(export, **arguments):
