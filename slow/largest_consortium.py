@@ -10,15 +10,14 @@ import sys
 sys.path.append(str(pathlib.Path(__file__).resolve().parent.parent / "test"))
 from built_server import call, filled_worksheet, load_sheet, open_this_year, running, timed, undo_load
 
-TITLES, LIBRARIES, ANSWERS_PER_CALL = 20_000, 50, 4_000
+TITLES, LIBRARIES = 20_000, 50
 
 
 def answer_everything(library, choice):
     me = call("people/list")[0]["id"]
     call("people/place", id=me, library_id=call("libraries/add", name=library))
     questions = [row["question"] for row in call("answers/list")]
-    for start in range(0, TITLES, ANSWERS_PER_CALL):
-        call("answers/give", seen=questions[start : start + ANSWERS_PER_CALL], choice=choice)
+    call("answers/give", seen=questions, choice=choice)
 
 
 def read_everything(covered, discards, cleared):

@@ -57,6 +57,13 @@ def running():
         server.wait()
 
 
+def issn(n):
+    """Returns a valid ISSN, which is different for each number."""
+    digits = f"{n + 1:07}"
+    check = -sum(int(digit) * (8 - i) for i, digit in enumerate(digits)) % 11
+    return f"{digits[:4]}-{digits[4:]}{'0123456789X'[check]}"
+
+
 def open_this_year():
     year = time.gmtime().tm_year
     call("years/open", year=year, due=f"{year + 1}-06-01")

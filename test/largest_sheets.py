@@ -1,14 +1,8 @@
 #!/usr/bin/env python3
 """Runs the built server with 20,000 titles, and answers them all from sheets of up to 4 MB."""
-from built_server import call, filled_worksheet, join_new_library, load_sheet, open_this_year, running
+from built_server import call, filled_worksheet, issn, join_new_library, load_sheet, open_this_year, running
 
 TITLES, MOST_BYTES = 20_000, 4_000_000
-
-
-def issn(n):
-    digits = f"{n + 1:07}"
-    check = -sum(int(digit) * (8 - i) for i, digit in enumerate(digits)) % 11
-    return f"{digits[:4]}-{digits[4:]}{'0123456789X'[check]}"
 
 
 def name(n):

@@ -38,6 +38,5 @@ with running():
     # The longest report names every title.
     answer_everything()
     questions = [row["question"] for row in call("answers/list")]
-    for start in range(0, TITLES, PER_CALL):
-        call("answers/give", seen=questions[start : start + PER_CALL], choice="wish_to_discard")
+    call("answers/give", seen=questions, choice="wish_to_discard")
     assert undo_load() == (0, ["changed"] * TITLES)
