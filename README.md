@@ -8,7 +8,7 @@ A yearly questionnaire for a consortium of libraries. The coordinator lists the 
 
 That needs Node 22.15 or later. Open http://127.0.0.1:8081 and sign in as that coordinator. The first screen leads you through listing libraries and titles, inviting librarians and opening the year. Mail is printed in the terminal. To try it alone, place yourself at one library after another, under People.
 
-An import of titles reads the columns headed Title, Meters, Copies and, if there is one, ISSN. It reads ISSNs only from the column headed ISSN, and not from one such as "Print ISSN" or "eISSN".
+An import of titles reads the columns headed Title, Meters, Copies and, if there is one, ISSN. It reads ISSNs only from the column headed ISSN, and not from one such as "Print ISSN" or "eISSN". Under Our answers, "Select all" can answer up to 20,000 titles at once, however long their names.
 
 ## What's proved, and what's tested
 
@@ -29,7 +29,7 @@ Here a promise *counts* if it was made in the open year, since the title was las
 
 **Proved of what's accepted:**
 
-- An answer or a discard from an up-to-date screen is refused only when the rules say so, and is otherwise saved. The server's limits on size come first, though, so answering more than about 10,000 selected titles at once is refused. A discard is refused if its screen had the wrong keepers or minimum. What else makes a screen out of date, such as a new note, is only tested.
+- An answer or a discard from an up-to-date screen is refused only when the rules say so, and is otherwise saved. The server's limits on size come first, though, and it's only tested that they let 20,000 titles be answered at once. A discard is refused if its screen had the wrong keepers or minimum. What else makes a screen out of date, such as a new note, is only tested.
 - A new minimum is refused as too low exactly when a discard relied on more. An accepted minimum is saved, and an edit that isn't a renaming changes no answer. The form's other refusals are only tested.
 - A report from an up-to-date screen is accepted exactly when the library's latest answer is Keep, even while it's bound.
 - No report, departure or renaming makes a discard ready. A library that was bound still is, or else is missing its set or has left, and so can't answer or discard.
@@ -92,7 +92,7 @@ For a hosting service, run `stet release --verify --target x86_64-linux-gnu` and
 - DATA is the folder that it saves in, which has to be on a disk that lasts. After the first start, set DATA_THERE=1, so that it won't start empty if that disk is missing. Back it up with `out/backup --from FOLDER --to NEW_FOLDER`, and never with cp.
 - This release opens the last one's data, but going back takes a backup.
 - It has been tried with up to 20,000 titles and 50 libraries, all answering, where one caller takes it to 1 GB of memory. Give it 4 GB at that size. Well beyond it, screens outgrow the `memory` in src/routes.stet and are refused.
-- Saving a spreadsheet sends it with its preview's answers, which is some 10 MB for 20,000 titles. The server takes up to 64 MB for that, so raise any proxy's limit to match.
+- Answering a selection or saving a spreadsheet sends back each title that it answers. For 20,000 titles that's some 10 MB, or 40 MB with the longest names. The server takes up to 64 MB for those, so raise any proxy's limit to match.
 - Stet doesn't send a reply of over 1 MB twice. So if an undo leaves thousands of titles alone and its reply is lost, it's done, but they aren't listed.
 - ADMIN_EMAIL and ADMIN_PASSWORD add a coordinator. Use an address that's yours, since its mail can reset the password. If no coordinator can sign in, a new address adds another. Coordinators can demote or disable each other.
 - SMTP is the mail relay's HOST:PORT, and SMTP_LOGIN is user:password@HOST if it needs a login. MAIL_FROM is the sender's address, and SITE_URL is where a mail's links lead.

@@ -34,20 +34,21 @@ pub fn config() -> http.Config {
   }
 }
 
-// A save sends its sheet, and a plan that's 30 MB for 20,000 titles with the longest names.
-const most_load_bytes = 64_000_000
+// An answer to a selection sends back each question that was shown, and so does a sheet's save.
+// That's some 40 MB for 20,000 titles with the longest names.
+const whole_questionnaire = http.Options { max_body: 64_000_000 }
 
 // A file's add_routes serves its queries and mutations.
 pub fn add(edit router: backend.Router) {
   account.add_routes(edit router)
   answer_sheets.add_routes(edit router)
-  answers.add_routes(edit router)
+  router.with(whole_questionnaire, group => answers.add_routes(edit group))
   catalog.add_routes(edit router)
   departures.add_routes(edit router)
   discards.add_routes(edit router)
   history.add_routes(edit router)
   libraries.add_routes(edit router)
-  router.with(http.Options { max_body: most_load_bytes }, group => loads.add_routes(edit group))
+  router.with(whole_questionnaire, group => loads.add_routes(edit group))
   missing_sets.add_routes(edit router)
   overview.add_routes(edit router)
   people.add_routes(edit router)
