@@ -1,5 +1,8 @@
 # Reviews
 
+The four bugs below have since been fixed, and so has the first review's first gap. The other gaps are
+still open.
+
 ## 2027-01-08, of 4f8c376
 
 I found three bugs, and no way to break SPEC.md's rules on discards, silence and withdrawals.

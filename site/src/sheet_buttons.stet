@@ -88,7 +88,7 @@ pub view SheetChooser(is_busy: Bool, on.file: File, on.refuse: Text) {
     match files {
       [] => {}
       _ if is_busy => warn(
-        "“{files.map(it => Files.name(it)).join("”, “")}” went unread, since another file is still being saved or read. Choose one at a time."
+        "“{files.map(it => Files.name(it)).join("”, “")}” went unread, since another file was still being saved or read. Choose one at a time."
       )
       [file] => on.file(file)
       else => on.refuse("None of those files was read. Choose one at a time.")
