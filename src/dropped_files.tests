@@ -52,6 +52,19 @@ test "two sheets of answers are refused together, and leave no preview" {
   })
 }
 
+test "another sheet can be dropped once a save has been refused" {
+  play(() => {
+    pair = four_titles()
+    tab = pair.alder.client.open_tab("/questionnaire/load")
+    drop_titles(tab, ["Mind"], "Title,Answer", "Keep")
+    pair.alder.answer(pair.mind, :not_held)
+    tab.click("Save 1 answer")
+    expect alerts(tab).contains("Nothing was saved")
+    drop_titles(tab, ["Isis"], "Title,Answer", "Keep")
+    expect tab.is_visible("Isis.csv") and not is_warned(tab)
+  })
+}
+
 // ## No file is passed over without a word
 
 fn is_warned(tab: BrowserTab) -> Bool { tab.count(css(".alert.danger, [data-kind=error]")) > 0 }
