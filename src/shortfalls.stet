@@ -129,6 +129,7 @@ fn find_all(
       every i in done..titles.size { titles[i].0 != row.id }
     }
 
+    // Each title so far that falls short has a row.
     invariant every (earlier, title) in titles[..done] {
       coverage.promises(title.holdings, db.round()) >= title.holdings.minimum
         or any row in rows { row.id == earlier }
