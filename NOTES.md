@@ -1,22 +1,21 @@
 # Notes
 
-## Open questions
-
-None.
+A *promise* is an answer of Keep. It *stands* until it's withdrawn. It *counts* if it was made this
+year, since the title was last renamed, by a library that hasn't left and whose set isn't missing.
+Once a title has a discard, a library with a promise of any year is *bound* while too few others'
+promises count, unless it has left or its set is missing. A library is *committed* to a title if its
+promise counts or it's bound. A discard's *keepers* are the libraries whose promises count.
 
 ## Rules that must always hold
-
-A promise *counts* if it was made this year, since the title was last renamed, by a library that
-hasn't left and whose set isn't missing. It *stands* until it's withdrawn, whether or not it counts.
 
 1. A discard is cleared only when enough other libraries' promises count. Enough is the title's
    minimum. Its own library has to have wished to discard it, this year and since it was last renamed.
 2. Silence is never a promise. Only a library's own librarians answer for it or report its sets, and
    an answer counts only for the year in which it was given.
-3. Once someone has discarded a title, no library takes back its promise unless enough others'
-   promises count, even when two act at the same moment. Answering "Don't hold" is taking it back
-   too, and so is undoing the load that made it, except as rule 14 allows. Reporting the set missing
-   isn't, and nor is leaving.
+3. A bound library can't take back its promise, even when two act at the same moment. Any other answer
+   is taking it back, but reporting the set missing isn't, and nor is leaving. Only an undo is let off,
+   and only if nobody has discarded the title this year and its minimum of libraries would still be
+   committed. That includes this one, if its earlier promise returns.
 4. A title always has at least as many standing promises as any of its discards relied on, and its
    minimum is never lowered below that.
 5. A confirmed discard is final. That library never again counts as keeping the title, and the title
@@ -26,20 +25,19 @@ hasn't left and whose set isn't missing. It *stands* until it's withdrawn, wheth
    length or minimum.
 7. No report, departure or renaming frees a bound library to discard.
 8. Only a coordinator marks a library as having left, or undoes that. Meanwhile it can't answer,
-   discard, report or undo a load.
-9. A load of a sheet saves exactly the answers that its preview showed, or none.
-10. A sheet does nothing that its librarian couldn't do with the three answer buttons, so it never
-    confirms a discard or ends a report.
-11. A blank answer, or a title's absence from the sheet, never makes a promise or takes one back.
-12. An undo only touches its own library's answers to titles that the load answered, and never
-    overwrites a later answer.
-13. A title that goes back has just the answer that it had before the load, for the year in which that
-    was given.
-14. An undo only takes back a bound library's promise if nobody has discarded the title in the open
-    year and its minimum of libraries are still keeping it, even when two act together. Those whose
-    promises count or that are bound are keeping it, including this one if its earlier promise returns.
-15. No file that's dropped on Import or Load a spreadsheet is passed over without its sender being told.
-16. An import never succeeds on a sheet that gives one name two different ISSNs.
+   discard, report, decline or undo a load.
+9. A load of a sheet saves exactly the answers that its preview showed, or none. It does just what the
+   three answer buttons would, to the history and to requests too, so it never confirms a discard or
+   ends a report.
+10. A blank answer, or a title's absence from the sheet, never makes a promise or takes one back.
+11. An undo only touches its own library's answers to titles that the load answered. Each goes back to
+    just what it was before the load, for the year in which that was given. A title is left alone if it
+    has since been renamed, or the library has since changed its answer, discarded its set or reported
+    it missing, even if the answer was changed back or the set was found.
+12. No file that's dropped on Import or Load a spreadsheet is passed over without its sender being told.
+    Several at once are all refused, and so is one that comes while another is being read or saved.
+13. An import adds nothing if any line is wrong. A line is wrong if its name is listed, or is on any
+    earlier line, with a different ISSN. A blank ISSN differs from no other.
 
 Who may see and do what:
 
@@ -47,7 +45,7 @@ Who may see and do what:
 - **A newcomer** sees nothing of the consortium until a coordinator places them at a library.
 - **A librarian** sees the titles, every library's answers and commitments, and each title's
   history and notes. They answer, undo a load, discard, report, decline and write notes for their own
-  library alone.
+  library alone. If it has left, they can only read and write notes.
 - **A coordinator** sees all that too. Only coordinators list titles and libraries, set minimums,
   open a year, manage people, see whom to ask, and ask. A coordinator answers for a library only if
   they're placed at it. They may place themselves, and the history names them.
@@ -56,48 +54,54 @@ Who may see and do what:
 
 ## Other rules
 
+Years, answers and discards:
+
 - "This year" is the open questionnaire, which stays open until the coordinator opens the next. That
   can be for this calendar year or the one after.
 - The due date is a request, so late answers and discards still count. It can't be set before today,
   in UTC.
-- Until someone has discarded a title, any promise of it can be withdrawn.
-- Any promise of a discarded title can bind, with no end date, even one that no discard relied on.
+- Being bound has no end date, and a promise that no discard relied on can bind too.
 - Our discards warns a library to hold on to a set that it has discarded, and to tell the coordinator,
-  while fewer libraries promise it or are bound than that discard relied on. That's the minimum at the
-  time, so losing a spare keeper brings no warning. The discard stays final.
-- All sets of a title are taken to be complete, and of one length.
-- Old history shows a library's present name, but a discard's keepers keep the names that they had.
+  while fewer libraries are committed than that discard relied on. That's the minimum at the time, so
+  losing a spare keeper brings no warning.
+- A title has "no keeper" if no library is committed to it, which can happen even after a discard.
+- A library's commitment is the length of the titles that it's committed to. All sets of a title are
+  taken to be complete, and of one length.
+- An answer to several titles is saved for all or for none. It skips those discarded or missing.
 - An answer, a report, a discard or a reply to a request is refused if the title's name, ISSN or
   length, the year, or the library's answer has changed since it was shown. So is a discard if the
   title's keepers, minimum or notes have, and a title's removal if it has any new answer, note or edit.
-- A title has "no keeper" if no promise counts and nobody is bound by an earlier one. A missing set or
-  a library that has left is in no coverage or commitment, so even a discarded title can have none.
-- A minimum can be raised above what's promised, and lowered again as far as its discards allow.
-- A library's commitment is the length of this year's promises, and of earlier ones that still bind.
+
+Titles and libraries:
+
+- No two titles share a name or an ISSN, and no two libraries a name, ignoring case, spacing and
+  invisible marks. If an earlier release listed two that read alike, an edit has to rename one.
+- 0000-0000 means no ISSN, in a sheet or the form. If an earlier release saved it, an edit drops it.
+- A minimum can be raised above what's promised.
+- An import skips titles that are already listed. The page takes a UTF-8 file of up to 1 MB.
+- An import compares headings as names are compared, and refuses two that read alike. If none is ISSN
+  but some contain "ISSN", it adds nothing and names them. Other columns are ignored.
+- Removing a title removes its answers, requests, notes and history. A library can be removed only if
+  it has no answers and no people. Its notes and undone answers stay in the history, as those of
+  "A former library".
+- Old history shows a library's present name, but a discard's keepers keep the names that they had.
+
+Requests and letters:
+
 - A library is only suggested if its latest answer says that it has the set. One that's already bound
   comes first, and then the lightest, counting its open requests and the other suggestions. One that
   has never answered about the title can be asked by hand.
 - A request isn't a promise. It lapses while the title is covered, the library lacks it or has left,
   or its set is missing, and at the year's end. A library that declines isn't asked again that year,
-  but may still promise. Withdrawing a promise that granted a request is declining it.
+  but may still promise.
+- Withdrawing a promise that granted a request is declining it. A renaming opens a granted request
+  again, and any answer but Keep then declines it.
+- If an undo puts a title back, a request that the load granted is open again, and one that the load
+  declined is as it was before. The undo itself declines nothing.
 - Librarians are emailed when a year opens, a request is made or the coordinator reminds them. Each
   letter waits ten minutes, and stands for all of its kind in that time. Nobody who is disabled gets
   one, and a reminder is refused if it would reach nobody. A request's letter only goes if the
   library then has an open request.
-- An answer to several titles is saved for all or for none. It skips those discarded or missing.
-- No two titles share a name or an ISSN, and no two libraries a name, ignoring case, spacing and
-  invisible marks. If an earlier release listed two that read alike, an edit has to rename one.
-- An import skips titles that are already listed, and adds nothing if any line is wrong. A line is
-  wrong if its name is listed, or is on any earlier line, with a different ISSN. A blank ISSN differs
-  from no other. The page takes a UTF-8 file of up to 1 MB.
-- An import compares headings as names are compared, and refuses two that read alike. If none is ISSN
-  but some contain "ISSN", it adds nothing and names them. Other columns are ignored.
-- Import and Load a spreadsheet take one file at a time. Several at once are refused, and none is read.
-  So is one that comes while another is being read, imported or saved.
-- 0000-0000 means no ISSN, in a sheet or the form. If an earlier release saved it, an edit drops it.
-- Removing a title removes its answers, requests, notes and history. A library can be removed only if
-  it has no answers and no people. Its notes and undone answers stay in the history, as those of
-  "A former library".
 
 Missing sets:
 
@@ -113,23 +117,19 @@ Libraries that leave:
 
 - The coordinator is first told how many covered titles would fall short, and is asked again if that
   number has changed. The list of libraries shows who marked it, and when.
-- It gets no letters, even those that were already waiting. It isn't suggested or asked, can't decline,
-  and isn't counted as silent or in "Libraries finished".
-- Its overview says that it has left. Its librarians still read all that they did, write notes and get
-  their account's own mail, until a coordinator unplaces or disables them.
+- It gets no letters, even those that were already waiting. It isn't suggested or asked, and isn't
+  counted as silent or in "Libraries finished". Its overview says that it has left.
 - Screens and the downloads say "left" for each of its sets, even a missing one, unless it's discarded.
 - Undoing the mark brings back its answers, reports and requests, as they would be had it stayed.
 
 Renamed titles:
 
 - Any change to a name or an ISSN is a renaming, unless it's only of case, spacing or invisible marks.
-  So is adding or dropping an ISSN. The form warns of it. Edits that an earlier release saved aren't.
+  So is adding or dropping an ISSN. The form warns of it.
 - This year's answers then count as an earlier year's, even if the name is changed back. Their
   libraries are emailed and have to answer again, unless they've left or their set is missing.
-- Requests and refusals outlast a renaming. One that was granted is open again until it's answered.
 - A confirmed discard shows the name and ISSN that it was confirmed under, on every screen and in the
-  downloads.
-- The old name may be listed afresh, as a new title that binds nobody.
+  downloads. The old name may be listed afresh, as a new title that binds nobody.
 
 Answering from a spreadsheet:
 
@@ -150,27 +150,20 @@ Answering from a spreadsheet:
   picked one, unless the title already has an answer this year.
 - A box, unticked for each new file, answers Don't hold for each unanswered title that no line matches,
   even a blank or set-aside line. It passes over those last answered Keep or Wish to discard.
-- A save affects history and requests as the buttons do. It's refused, and a new preview is shown, if
-  the year or the user's library has changed, if a title to be answered has another name, ISSN, length
-  or answer from this library, or if any title would be treated differently. A title is given an answer,
-  set aside for a reason, passed over or left alone.
+- A save is refused, and a new preview is shown, if the year or the user's library has changed, if a
+  title to be answered has another name, ISSN, length or answer from this library, or if any title
+  would be treated differently. A title is given an answer, set aside for a reason, passed over or left
+  alone.
 
 Undoing the last load:
 
 - Our answers shows who saved the library's last load, when, and how many titles it answered. Any of
   its librarians may undo it, and is asked first.
 - Only the latest load can be undone, once, and until the next year opens. An undo uses it up even if no
-  title goes back. The load before doesn't become available, nor does one that an earlier release
-  saved. A save that answers nothing isn't a load.
+  title goes back, and the load before doesn't become available. A save that answers nothing isn't a
+  load.
 - An undo is refused if a colleague has saved another load or undone this one since it was asked about.
-- Each title goes back to this year's answer from just before the load, or else is unanswered, with any
-  earlier answer as it was. Its history says who undid the load, and what the answer now is.
-- A title is left alone if it has since been renamed or removed, or the library has since changed its
-  answer, even if it changed it back. So is one whose set it has since discarded or reported missing,
-  even if that was found, and one whose promise rule 14 doesn't let go. A note, or giving the same
-  answer again, changes nothing.
+- A title's history says who undid the load, and what the answer now is.
 - The librarian is told how many titles went back, and which of those still listed didn't, and why. Of
   a promise that has to stay, they're told that it still counts, and to report the set missing if they
   don't hold it.
-- Undoing isn't declining, and sends no letter. For a title that goes back, a request that the load
-  granted is open again, and one that the load declined is as it was before. Any other refusal stays.
