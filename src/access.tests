@@ -6,8 +6,7 @@ import ./account { joined, signed_in }
 import ./journal { Issn }
 import ./main { play }
 import ./people { invited }
-import ./requests { ask_to_keep, declining }
-import ./scenes { add_library, add_title, mark_left, open_office, undo_mark }
+import ./scenes { add_library, add_title, ask_to_keep, mark_left, open_office, undo_mark }
 import ./catalog
 import ./spreadsheets
 import ./undo { load, undo_load }
@@ -53,7 +52,7 @@ fn set_up_library(name: Str) -> Customer {
   for title in ["Annals of {name}", "Letters of {name}"] {
     id = add_title(office, title, 1)
     ask_to_keep(office, librarian, id)
-    if title.starts_with("Annals") { librarian.client.send(declining(librarian, id, "No room")) }
+    if title.starts_with("Annals") { librarian.client.send(librarian.declining(id, "No room")) }
   }
 
   for title in ["Lost {name}", "Found {name}"] {
@@ -117,7 +116,7 @@ test "only coordinators can tell what someone's email address is" with scenarios
 
     mind = copy birch.client.send(Server.answers.list())[0].question.journal_id
     ask_to_keep(office, birch, mind)
-    birch.client.send(declining(birch, mind, "No room"))
+    birch.client.send(birch.declining(mind, "No room"))
     birch.answer(mind, :keep)
     birch.report(mind)
     birch.find(mind)

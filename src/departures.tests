@@ -2,14 +2,11 @@ import tasks
 import test_tabs { css }
 import server/scenarios { checkpoint, kill, start }
 import ./holdings { Choice }
-import ./letters { letter_counts }
 import ./main { play }
-import ./requests { ask_to_keep, asked_of, declining }
 import ./scenes {
-  Start, add_library, add_title, mark_left, open_2028, open_office, three_libraries, undo_mark,
-  usual_start,
+  Start, add_library, add_title, ask_to_keep, letter_counts, mark_left, open_2028, open_office,
+  suggested_for, three_libraries, undo_mark, usual_start,
 }
-import ./shortfalls { suggested_for }
 import ./overview
 import ./spreadsheets
 import ./history
@@ -55,7 +52,7 @@ test "a library that has left can't discard, report or decline, and isn't asked 
     from_earlier_screens = [
       cedar.discarding(mind),
       cedar.reporting(isis),
-      declining(cedar, nature, "No room"),
+      cedar.declining(nature, "No room"),
     ]
 
     for library in [copy birch, copy cedar] { mark_left(office, library) }
@@ -64,7 +61,7 @@ test "a library that has left can't discard, report or decline, and isn't asked 
     }
 
     expect cedar.find(lost) fails e and e.message.contains("has left")
-    expect asked_of(cedar).is_empty()
+    expect cedar.asked_for().is_empty()
       and cedar.stages().is_empty()
       and birch.stages() == [:discarded]
     expect ask_to_keep(office, birch, nature) fails e and e.message.contains("no point in asking")
@@ -79,7 +76,7 @@ test "a library that has left can't discard, report or decline, and isn't asked 
     ]
 
     undo_mark(office, cedar)
-    expect asked_of(cedar) == ["Nature"] and cedar.row(lost).position is :missing
+    expect cedar.asked_for() == ["Nature"] and cedar.row(lost).position is :missing
   })
 }
 

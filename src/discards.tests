@@ -7,8 +7,8 @@ import ./history
 import ./holdings { Choice }
 import ./main { play }
 import ./scenes {
-  Librarian, Start, add_library, add_title, edit_title, figures, mark_left, open_2028, open_office,
-  rename, three_libraries, usual_start,
+  Librarian, Start, add_library, add_title, day, edit_title, figures, mark_left, open_2028,
+  open_office, rename, three_libraries, usual_start,
 }
 import ./years
 
@@ -28,9 +28,7 @@ test "silence clears no discard, even after the due date" {
   play(() => {
     office = open_office()
     ((alder, birch, cedar), mind) = (three_libraries(office), add_title(office, "Mind", 2))
-    _ = office.send(
-      Server.years.set_due(2027, Edit.of(years.day("2027-04-30"), years.day("2027-03-01")))
-    )
+    _ = office.send(Server.years.set_due(2027, Edit.of(day("2027-04-30"), day("2027-03-01"))))
     alder.answer(mind, :keep)
     wait(25h)
     expect cedar.discard(mind) fails e and e.message.contains("too few other libraries")
@@ -166,11 +164,6 @@ test "a discard is confirmed once, even if the server crashes or its disk fails"
   })
 }
 
-pub fn at_risk(library: Librarian) -> List<Text> {
-  rows = library.client.send(Server.discards.list())
-  rows.filter(row => row.is_at_risk).map(row => row.question.title)
-}
-
 test "a discard is at risk below the minimum that it relied on, and not today's" {
   play(() => {
     office = open_office()
@@ -182,9 +175,9 @@ test "a discard is at risk below the minimum that it relied on, and not today's"
     if each(false, true) { rename(office, mind, "Mind (Oxford)") }
 
     alder.report(mind)
-    expect at_risk(birch).is_empty()
+    expect birch.at_risk().is_empty()
     cedar.report(mind)
-    expect at_risk(birch) == ["Mind"] and at_risk(dogwood).is_empty()
+    expect birch.at_risk() == ["Mind"] and dogwood.at_risk().is_empty()
   })
 }
 

@@ -2,19 +2,13 @@ import test_tabs { css }
 import server/scenarios { Checkpoint, TestClient, checkpoint, kill, last_as_reply, start, wait }
 import ./main { play }
 import ./people { invited }
-import ./requests { Ending, ask_to_keep, end_request }
 import ./scenes {
-  Start, add_library, add_title, open_2028, open_office, three_libraries, usual_start,
+  Ending, Start, add_library, add_title, ask_to_keep, end_request, letter_counts, open_2028,
+  open_office, three_libraries, usual_start,
 }
 import ./libraries
 
 with scenarios
-
-// Waits for the letters to go, and returns how many each of the three libraries got.
-pub fn letter_counts(since: Checkpoint) -> List<Int> {
-  wait(11m)
-  ["alder", "birch", "cedar"].map(name => Int(since.outgoing_calls("MAIL {name}@example.com").size))
-}
 
 test "a run of requests brings one letter to that library, even after a restart" {
   play(() => {
@@ -58,7 +52,7 @@ test "a request's letter goes exactly when the library then has a request to rep
     (ending, ended) = (each(Ending.all), each(1, 2))
     if ending is :year_closed and ended == 2 { return }
     for id in ids[..ended] { end_request(office, alder, birch, id, ending) }
-    has_request = not requests.asked_of(alder).is_empty()
+    has_request = not alder.asked_for().is_empty()
     expect request_letters(since) == Int(has_request)
   })
 }

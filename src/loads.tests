@@ -8,10 +8,9 @@ import ./history
 import ./journal { Issn, SetLength, Title }
 import ./main { play }
 import ./people { invited }
-import ./requests { ask_to_keep, asked_of }
 import ./scenes {
-  Librarian, add_library, add_title, edit_title, mark_left, open_2028, open_office, rename,
-  three_libraries,
+  Librarian, add_library, add_title, ask_to_keep, edit_title, mark_left, open_2028, open_office,
+  rename, three_libraries,
 }
 
 with scenarios
@@ -205,7 +204,7 @@ test "a sheet does only what the buttons would, and a withdrawal declines a requ
 
     alder.client.send(saving(alder, load))
     expect positions(alder) == [:promised, :missing, :silent, :wishes_to_discard, :discarded]
-    expect asked_of(alder).is_empty()
+    expect alder.asked_for().is_empty()
     expect office.open_tab("/shortfalls").has_text(css("main"), "Withdrew its promise")
   })
 }

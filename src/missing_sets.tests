@@ -3,11 +3,10 @@ import test_tabs { css }
 import server/scenarios { kill, start }
 import ./holdings { Choice }
 import ./main { play }
-import ./requests { ask_to_keep, asked_of }
-import ./scenes { Start, add_title, figures, open_2028, usual_start }
-import ./shortfalls { suggested_for }
+import ./scenes { Start, add_title, ask_to_keep, figures, open_2028, suggested_for, usual_start }
 import ./spreadsheets
 import ./overview
+import ./requests
 
 with scenarios
 
@@ -93,9 +92,9 @@ test "a request lapses while the set is missing" {
     open_2028(office)
     asks = [requests.Ask { journal_id: mind, library_id: alder.library_id }]
     office.send(Server.requests.ask(2028, asks))
-    expect asked_of(alder) == ["Mind"]
+    expect alder.asked_for() == ["Mind"]
     alder.report(mind)
-    expect asked_of(alder).is_empty()
+    expect alder.asked_for().is_empty()
   })
 }
 

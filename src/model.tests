@@ -7,9 +7,8 @@ import ./coverage { Coverage, Position }
 import ./holdings { Choice, Copies }
 import ./journal { Meters, SetLength }
 import ./loads { Load, saving }
-import ./discards { at_risk }
 import ./main { play }
-import ./requests { Ask, asked_of, declining }
+import ./requests { Ask }
 import ./scenes {
   Librarian, add_library, add_title, edit_title, mark_left, open_2028, open_office, undo_mark,
 }
@@ -212,7 +211,7 @@ fn send(step: Step, office: TestClient, library: Librarian, id: Str, year: Int) 
     :report => library.report(id)
     :find => library.find(id)
     :ask => office.send(Server.requests.ask(year, [ask]))
-    :decline => library.client.send(declining(library, id, "No room"))
+    :decline => library.client.send(library.declining(id, "No room"))
     :cancel => office.send(Server.requests.cancel(year, ask))
   }
 }
@@ -361,8 +360,8 @@ fn compare_library(librarian: Librarian, library: Int, titles: [ModelTitle], yea
     }
   }
 
-  expect asked_of(librarian) == asked
-  expect at_risk(librarian).size == to_hold_on_to
+  expect librarian.asked_for() == asked
+  expect librarian.at_risk().size == to_hold_on_to
   expect librarian.client.send(Server.libraries.list())[library].tally == tally
 }
 

@@ -3,14 +3,11 @@ import tasks
 import test_tabs { css }
 import server/scenarios { checkpoint, last_as_reply }
 import ./catalog { Details }
-import ./letters { letter_counts }
 import ./main { play }
-import ./requests { ask_to_keep, asked_of }
 import ./scenes {
-  Start, add_title, edit_title, mark_left, open_office, rename, three_libraries, undo_mark,
-  usual_start,
+  Start, add_title, ask_to_keep, edit_title, letter_counts, mark_left, open_office, rename,
+  suggested_for, three_libraries, undo_mark, usual_start,
 }
-import ./shortfalls { suggested_for }
 import ./spreadsheets
 
 with scenarios
@@ -99,9 +96,9 @@ test "withdrawing an outdated promise declines a request only if it had granted 
     rename(office, mind, "Nature")
     if not was_asked_first { ask_to_keep(office, alder, mind) }
 
-    expect asked_of(alder) == ["Nature"]
+    expect alder.asked_for() == ["Nature"]
     alder.answer(mind, :wish_to_discard)
-    expect asked_of(alder).is_empty() == was_asked_first
+    expect alder.asked_for().is_empty() == was_asked_first
   })
 }
 

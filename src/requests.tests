@@ -1,64 +1,26 @@
 import test_tabs { css }
 import server/scenarios { TestClient, anonymous }
 import server/two_worlds
-import ./catalog
 import ./holdings { Choice }
 import ./loads { Load, saving }
 import ./main { play }
-import ./scenes { Librarian, add_title, open_2028, open_office, three_libraries }
+import ./scenes {
+  Ending, add_title, ask_to_keep, end_request, open_2028, open_office, three_libraries,
+}
 import ./undo { undo_load }
 
 with scenarios
-
-pub fn ask_to_keep(office: TestClient, library: Librarian, journal_id: Str) {
-  office.send(Server.requests.ask(2027, [Ask { journal_id, library_id: library.library_id }]))
-}
-
-pub fn declining(library: Librarian, id: Str, reason: Reason) -> calls.ExportCall<()> {
-  Server.requests.decline(Seen.of(library.row(id).question), reason)
-}
-
-pub fn asked_of(library: Librarian) -> List<Text> {
-  library.client.send(Server.requests.ours()).map(row => row.question.title)
-}
-
-pub type Ending =
-  | agreed
-  | declined
-  | lacked
-  | withdrawn
-  | canceled
-  | covered
-  | removed
-  | year_closed
-
-// Ends the request that's been made of `asked`.
-pub fn end_request(office: TestClient, asked: Librarian, other: Librarian, id: Str, how: Ending) {
-  match how {
-    :agreed => asked.answer(id, :keep)
-    :declined => asked.client.send(declining(asked, id, "No room"))
-    :lacked => asked.answer(id, :not_held)
-    :withdrawn => for choice in [Choice.keep, :wish_to_discard] { asked.answer(id, choice) }
-    :canceled => office.send(Server.requests.cancel(2027, Ask {
-      journal_id: id,
-      library_id: asked.library_id,
-    }))
-    :covered => other.answer(id, :keep)
-    :removed => office.send(Server.catalog.remove(Seen.of(office.send(Server.catalog.listing(id)))))
-    :year_closed => open_2028(office)
-  }
-}
 
 test "a request isn't a promise, and stays until it's settled or no longer needed" {
   play(() => {
     office = open_office()
     ((alder, birch, cedar), mind) = (three_libraries(office), add_title(office, "Mind", 1))
     ask_to_keep(office, alder, mind)
-    expect asked_of(alder) == ["Mind"] and asked_of(birch).is_empty()
+    expect alder.asked_for() == ["Mind"] and birch.asked_for().is_empty()
     expect cedar.discard(mind) fails e and e.message.contains("too few")
 
     end_request(office, alder, birch, mind, each(Ending.all))
-    expect asked_of(alder).is_empty()
+    expect alder.asked_for().is_empty()
   })
 }
 
@@ -76,7 +38,7 @@ test "a request that was ever granted isn't awaited again, whatever is answered 
       questions = ids.map(id => alder.row(id).question)
       alder.client.send(Server.answers.give(Seen.of(questions), choice))
       was_granted = was_granted or choice is :keep
-      expect asked_of(alder).size == if was_granted or choice is :not_held { 0 } else { 2 }
+      expect alder.asked_for().size == if was_granted or choice is :not_held { 0 } else { 2 }
     }
   })
 }
@@ -88,15 +50,15 @@ test "a library isn't asked for a set that it lacks, or asked again once it has 
     birch.answer(mind, :not_held)
     expect ask_to_keep(office, birch, mind) fails e
       and e.message.contains("no point in asking Birch")
-    expect cedar.client.send(declining(cedar, mind, "No")) fails e
+    expect cedar.client.send(cedar.declining(mind, "No")) fails e
       and e.message.contains("no longer asking")
 
     ask_to_keep(office, alder, mind)
-    alder.client.send(declining(alder, mind, "No room"))
+    alder.client.send(alder.declining(mind, "No room"))
     canceling = Server.requests.cancel(2027, Ask { journal_id: mind, library_id: alder.library_id })
     expect office.send(canceling) fails e and e.message == "That library has already declined."
     ask_to_keep(office, alder, mind)
-    expect asked_of(alder).is_empty()
+    expect alder.asked_for().is_empty()
 
     open_2028(office)
     expect ask_to_keep(office, cedar, mind) fails e
@@ -113,10 +75,10 @@ test "no other library can tell that one was asked, or that it declined" {
     ask_to_keep(office, birch, mind)
     _ = worlds.secretly(owner: alder.client, outsiders: [birch.client, anonymous()], () => {
       for id in [isis, mind] { ask_to_keep(office, alder, id) }
-      alder.client.post_call(declining(alder, mind, "Our annex is being sold"))
+      alder.client.post_call(alder.declining(mind, "Our annex is being sold"))
     })
 
-    birch.client.send(declining(birch, mind, "No room"))
+    birch.client.send(birch.declining(mind, "No room"))
     expect birch.discard(mind) fails _
     birch.answer(isis, :keep)
     birch.report(isis)

@@ -1,7 +1,9 @@
 // What the scenes share: a small consortium, and short ways to act in it.
 import calls { Edit, ExportCall, Seen }
 import test_tabs { BrowserTab, css }
-import server/scenarios { TestClient }
+import time
+import extra/data_table { Query }
+import server/scenarios { Checkpoint, TestClient, wait }
 import ./account { signed_in }
 import ./answers { Question }
 import ./catalog { Details }
@@ -12,9 +14,15 @@ import ./journal { SetLength }
 import ./libraries
 import ./missing_sets
 import ./people { invited }
-import ./years { day }
+import ./requests { Ask }
+import ./shortfalls
+import ./years
 
 pub data Librarian { client: TestClient, user_id: Text, library_id: Text }
+
+// ## What the coordinator does
+
+pub fn day(text: Str) -> time.Date { time.Date.parse(text) else panic("that isn't a date") }
 
 // Opens the 2027 questionnaire, and returns the coordinator.
 pub fn open_office() -> TestClient {
@@ -51,10 +59,21 @@ pub fn rename(office: TestClient, id: Str, title: journal.Title) {
   edit_title(office, id, it => { it.title = title })
 }
 
-pub fn Librarian.row(self, id: Str) -> answers.Row {
-  rows = @client.send(Server.answers.list())
-  rows.first_where(row => row.question.journal_id == id) else panic("that title isn't listed")
+// Returns how many titles the coordinator was told would fall short.
+pub fn mark_left(office: TestClient, library: Librarian) -> ignorable Int {
+  warning = office.send(Server.departures.warning(library.library_id))
+  office.send(Server.departures.mark(Seen.of(warning)))
+  warning.falling_short
 }
+
+pub fn undo_mark(office: TestClient, library: Librarian) {
+  rows = office.send(Server.libraries.list())
+  mark = rows.first_where(row => row.id == library.library_id)?.left else panic("it hasn't left")
+  office.send(Server.departures.undo(Seen.of(mark)))
+}
+
+// ## What a librarian does
+// A name that ends in -ing returns the call, for a test to send later or to race.
 
 pub fn Librarian.answering(self, id: Str, choice: Choice) -> ExportCall<()> {
   questions: List<Question> = [@row(id).question]
@@ -86,18 +105,85 @@ pub fn Librarian.find(self, id: Str) {
   @client.send(Server.missing_sets.mark_found(Seen.of(@row(id).question)))
 }
 
-// Returns how many titles the coordinator was told would fall short.
-pub fn mark_left(office: TestClient, library: Librarian) -> ignorable Int {
-  warning = office.send(Server.departures.warning(library.library_id))
-  office.send(Server.departures.mark(Seen.of(warning)))
-  warning.falling_short
+// ## Requests
+
+pub fn ask_to_keep(office: TestClient, library: Librarian, journal_id: Str) {
+  office.send(Server.requests.ask(2027, [Ask { journal_id, library_id: library.library_id }]))
 }
 
-pub fn undo_mark(office: TestClient, library: Librarian) {
-  rows = office.send(Server.libraries.list())
-  mark = rows.first_where(row => row.id == library.library_id)?.left else panic("it hasn't left")
-  office.send(Server.departures.undo(Seen.of(mark)))
+pub fn Librarian.declining(self, id: Str, reason: requests.Reason) -> ExportCall<()> {
+  Server.requests.decline(Seen.of(@row(id).question), reason)
 }
+
+pub type Ending =
+  | agreed
+  | declined
+  | lacked
+  | withdrawn
+  | canceled
+  | covered
+  | removed
+  | year_closed
+
+// Ends the request that's been made of `asked`.
+pub fn end_request(office: TestClient, asked: Librarian, other: Librarian, id: Str, how: Ending) {
+  match how {
+    :agreed => asked.answer(id, :keep)
+    :declined => asked.client.send(asked.declining(id, "No room"))
+    :lacked => asked.answer(id, :not_held)
+    :withdrawn => for choice in [Choice.keep, :wish_to_discard] { asked.answer(id, choice) }
+    :canceled => office.send(Server.requests.cancel(2027, Ask {
+      journal_id: id,
+      library_id: asked.library_id,
+    }))
+    :covered => other.answer(id, :keep)
+    :removed => office.send(Server.catalog.remove(Seen.of(office.send(Server.catalog.listing(id)))))
+    :year_closed => open_2028(office)
+  }
+}
+
+// ## What people are shown
+
+pub fn Librarian.row(self, id: Str) -> answers.Row {
+  rows = @client.send(Server.answers.list())
+  rows.first_where(row => row.question.journal_id == id) else panic("that title isn't listed")
+}
+
+pub fn Librarian.stages(self) -> List<discards.Stage> {
+  @client.send(Server.discards.list()).map(row => row.stage)
+}
+
+// Returns the titles of the discards that are marked "Hold on to it".
+pub fn Librarian.at_risk(self) -> List<Text> {
+  rows = @client.send(Server.discards.list())
+  rows.filter(row => row.is_at_risk).map(row => row.question.title)
+}
+
+pub fn Librarian.committed(self) -> journal.Meters {
+  rows = @client.send(Server.libraries.list())
+  rows.first_where(row => row.id == @library_id)?.tally.committed else panic("it isn't listed")
+}
+
+// Returns the titles of the requests that are open.
+pub fn Librarian.asked_for(self) -> List<Text> {
+  @client.send(Server.requests.ours()).map(row => row.question.title)
+}
+
+pub fn suggested_for(office: TestClient, title: Str) -> List<Text> {
+  found = office.send(Server.shortfalls.list(Query { search: title }))
+  found.page.rows[0].prospects.filter(it => it.approach is :suggested).map(it => it.library)
+}
+
+// Waits for the letters to go, and returns how many each of the three libraries got.
+pub fn letter_counts(since: Checkpoint) -> List<Int> {
+  wait(11m)
+  ["alder", "birch", "cedar"].map(name => Int(since.outgoing_calls("MAIL {name}@example.com").size))
+}
+
+// Returns the large figures at the top of a screen.
+pub fn figures(tab: BrowserTab) -> List<Text> { tab.texts(css(".stats dt + dd")) }
+
+// ## Where scenes start
 
 pub data Start {
   office: TestClient,
@@ -115,15 +201,3 @@ pub fn usual_start() -> Start {
   birch.discard(mind)
   Start { office, alder, birch, cedar, mind }
 }
-
-pub fn Librarian.stages(self) -> List<discards.Stage> {
-  @client.send(Server.discards.list()).map(row => row.stage)
-}
-
-pub fn Librarian.committed(self) -> journal.Meters {
-  rows = @client.send(Server.libraries.list())
-  rows.first_where(row => row.id == @library_id)?.tally.committed else panic("it isn't listed")
-}
-
-// Returns the large figures at the top of a screen.
-pub fn figures(tab: BrowserTab) -> List<Text> { tab.texts(css(".stats dt + dd")) }

@@ -1,8 +1,10 @@
 import test_tabs { becomes_true, css, in_row, wait }
 import server/scenarios { TestClient }
 import ./main { play }
-import ./requests { ask_to_keep, asked_of, declining }
-import ./scenes { Librarian, add_library, add_title, open_2028, open_office, three_libraries }
+import ./scenes {
+  Librarian, add_library, add_title, ask_to_keep, open_2028, open_office, suggested_for,
+  three_libraries,
+}
 
 with scenarios
 
@@ -21,11 +23,6 @@ fn unwanted_mind(office: TestClient) -> (Librarian, Librarian, Text) {
   (alder, birch, mind)
 }
 
-pub fn suggested_for(office: TestClient, title: Str) -> List<Text> {
-  found = office.send(Server.shortfalls.list(Query { search: title }))
-  found.page.rows[0].prospects.filter(it => it.approach is :suggested).map(it => it.library)
-}
-
 test "the holder with the least shelf is suggested, and then the next if it declines"
     with test_tabs {
   play(() => {
@@ -37,14 +34,14 @@ test "the holder with the least shelf is suggested, and then the next if it decl
 
     tab.click("Ask Birch to keep Mind")
     expect tab.texts(css(".prospect small")) == ["Asked, and hasn't replied"]
-    birch.client.send(declining(birch, mind, "No room"))
+    birch.client.send(birch.declining(mind, "No room"))
     wait(3s)
     expect tab.texts(css(".prospect"))
       == ["Birch Declined: No room", "Alder Keeps 9.00 m, or 15.00 m if it agrees to all Ask"]
 
     tab.click("Ask all suggested")
     tab.click("Send")
-    expect asked_of(alder) == ["Mind"]
+    expect alder.asked_for() == ["Mind"]
     alder.answer(mind, :keep)
     expect becomes_true(3s, () => tab.is_visible("No title falls short."))
   })
@@ -73,9 +70,9 @@ test "the coordinator can ask a library that isn't suggested, and stop asking" w
     expect tab.is_visible("No other library is known to hold it.")
     tab.click("Ask someone else about Mind")
     tab.click("Alder · 0.00 m · may not hold it")
-    expect asked_of(alder) == ["Mind"]
+    expect alder.asked_for() == ["Mind"]
     tab.click("Stop asking Alder to keep Mind")
-    expect asked_of(alder).is_empty()
+    expect alder.asked_for().is_empty()
   })
 }
 
@@ -99,7 +96,7 @@ test "in a new year, last year's holders are suggested and last year's refusal i
     (alder, birch, mind) = unwanted_mind(office)
     alder.answer(mind, :not_held)
     ask_to_keep(office, birch, mind)
-    birch.client.send(declining(birch, mind, "No room"))
+    birch.client.send(birch.declining(mind, "No room"))
     expect suggested_for(office, "Mind").is_empty()
     open_2028(office)
     expect suggested_for(office, "Mind") == ["Birch"]

@@ -7,10 +7,9 @@ import ./coverage { EarlierAnswer }
 import ./loads { Load, history_sizes, positions, saving }
 import ./main { play }
 import ./people { invited }
-import ./requests { ask_to_keep, asked_of, declining }
 import ./scenes {
-  Librarian, add_library, add_title, edit_title, mark_left, open_2028, open_office, rename,
-  undo_mark,
+  Librarian, add_library, add_title, ask_to_keep, edit_title, mark_left, open_2028, open_office,
+  rename, undo_mark,
 }
 import ./shortfalls
 import ./catalog
@@ -286,18 +285,18 @@ test "a request that the load granted is open again, and one that it declined is
     for id in [mind, isis] { ask_to_keep(office, alder, id) }
     alder.answer(isis, :keep)
     load(alder, "Mind,Keep\nIsis,Wish to discard")
-    expect asked_of(alder).is_empty() and refusals(office) == ["Isis: Withdrew its promise"]
+    expect alder.asked_for().is_empty() and refusals(office) == ["Isis: Withdrew its promise"]
 
     expect undo_load(alder) == (2, [])
-    expect asked_of(alder) == ["Mind"] and alder.row(isis).position is :promised
+    expect alder.asked_for() == ["Mind"] and alder.row(isis).position is :promised
 
     // A renaming opens a granted request again, and would show one that's still declined.
     rename(office, isis, "Osiris")
-    expect asked_of(alder) == ["Mind", "Osiris"] and refusals(office).is_empty()
+    expect alder.asked_for() == ["Mind", "Osiris"] and refusals(office).is_empty()
 
     load(alder, "Osiris,Wish to discard")
     expect refusals(office) == ["Osiris: Withdrew its promise"] and undo_load(alder) == (1, [])
-    expect asked_of(alder) == ["Mind", "Osiris"] and refusals(office).is_empty()
+    expect alder.asked_for() == ["Mind", "Osiris"] and refusals(office).is_empty()
   })
 }
 
@@ -308,7 +307,7 @@ test "a refusal stays if the load didn't make it, or its title doesn't go back" 
     for id in [mind, nature, gazette] { alder.answer(id, :keep) }
     for id in [mind, nature] { alder.answer(id, :wish_to_discard) }
     load(alder, "Mind,Don't hold\nNature,Keep\nIsis,Wish to discard\nGazette,Don't hold")
-    alder.client.send(declining(alder, isis, "No room"))
+    alder.client.send(alder.declining(isis, "No room"))
     alder.answer(gazette, :wish_to_discard)
 
     expect undo_load(alder) == (3, [("Gazette", :changed)])

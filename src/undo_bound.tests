@@ -3,7 +3,6 @@
 import tasks
 import server/scenarios
 import ./coverage { EarlierAnswer }
-import ./discards { at_risk }
 import ./main { play }
 import ./scenes {
   Start, add_library, add_title, edit_title, mark_left, open_2028, open_office, three_libraries,
@@ -28,7 +27,7 @@ test "a mistaken Keep goes back, and the earlier keeper is bound again" {
     expect cedar.row(mind).position is :silent and cedar.row(mind).earlier is none
     expect (cedar.committed(), alder.committed()) == (0, 2) and alder.row(mind).is_bound
     expect alder.answer(mind, :wish_to_discard) fails e and e.message.contains("relies on")
-    expect at_risk(birch).is_empty()
+    expect birch.at_risk().is_empty()
 
     load(alder, "Mind,Keep")
     expect undo_load(alder) == (1, [])

@@ -2,10 +2,9 @@ import test_tabs
 import server/scenarios
 import ./account { signed_in }
 import ./main { play }
+import ./scenes { day }
 
 with scenarios
-
-pub fn day(text: Str) -> time.Date { time.Date.parse(text) else panic("that isn't a date") }
 
 test "the coordinator opens a year, moves its due date, and opens the next" with test_tabs {
   play(() => {
