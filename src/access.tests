@@ -9,7 +9,6 @@ import ./people { invited }
 import ./scenes { add_library, add_title, ask_to_keep, mark_left, open_office, undo_mark }
 import ./catalog
 import ./spreadsheets
-import ./undo { load, undo_load }
 import ./answers
 
 // This finds each export by itself, and fails if someone can use one that isn't listed for them
@@ -63,9 +62,9 @@ fn set_up_library(name: Str) -> Customer {
   }
 
   _ = add_title(office, "Loaded {name}", 1)
-  load(librarian, "Loaded {name},Keep")
-  _ = undo_load(librarian)
-  load(librarian, "Loaded {name},Don't hold")
+  librarian.load("Loaded {name},Keep")
+  _ = librarian.undo_load()
+  librarian.load("Loaded {name},Don't hold")
 
   mark_left(office, keeper)
   undo_mark(office, keeper)
@@ -111,8 +110,8 @@ test "only coordinators can tell what someone's email address is" with scenarios
     importing = Server.spreadsheets.import_titles("Title,Meters,Copies\nMind,1,1")
     for outsider in outsiders { expect outsider.send(importing) fails _ }
     expect office.send(importing).added == 1
-    load(birch, "Mind,Keep")
-    expect undo_load(birch) == (1, [])
+    birch.load("Mind,Keep")
+    expect birch.undo_load() == (1, [])
 
     mind = copy birch.client.send(Server.answers.list())[0].question.journal_id
     ask_to_keep(office, birch, mind)

@@ -1,11 +1,9 @@
 // Dropping files on Import and on Load a spreadsheet.
 import test_tabs { BrowserTab, css }
 import server/scenarios { TestClient, wait }
-import ./loads { positions }
 import ./main { play }
-import ./scenes { figures, open_office }
+import ./scenes { figures, five_titles, open_office }
 import ./titles
-import ./undo { four_titles }
 
 with scenarios, test_tabs
 
@@ -43,7 +41,7 @@ test "two files on Import are refused together, and imported one after the other
 
 test "two sheets of answers are refused together, and leave no preview" {
   play(() => {
-    tab = four_titles().alder.client.open_tab("/questionnaire/load")
+    tab = five_titles().alder.client.open_tab("/questionnaire/load")
     tab.add_file("first.csv", "text/csv", "Title,Answer\nMind,Keep")
     tab.add_file("second.csv", "text/csv", "Title,Answer\nIsis,Keep")
     if each(false, true) { drop(tab, ["first.csv"]) }
@@ -54,10 +52,10 @@ test "two sheets of answers are refused together, and leave no preview" {
 
 test "another sheet can be dropped once a save has been refused" {
   play(() => {
-    pair = four_titles()
-    tab = pair.alder.client.open_tab("/questionnaire/load")
+    shelves = five_titles()
+    tab = shelves.alder.client.open_tab("/questionnaire/load")
     drop_titles(tab, ["Mind"], "Title,Answer", "Keep")
-    pair.alder.answer(pair.mind, :not_held)
+    shelves.alder.answer(shelves.mind, :not_held)
     tab.click("Save 1 answer")
     expect alerts(tab).contains("Nothing was saved")
     drop_titles(tab, ["Isis"], "Title,Answer", "Keep")
@@ -106,7 +104,7 @@ test "the coordinator is warned exactly when a dropped file isn't imported" {
 test "a librarian sees a preview of each dropped sheet or is warned, even during a save" {
   set_time_limit(3m)
   play(() => {
-    alder = four_titles().alder
+    alder = five_titles().alder
     tab = alder.client.open_tab("/questionnaire/load")
     drop_titles(tab, ["Mind"], "Title,Answer", "Keep")
     is_saving = each(false, true)
@@ -119,6 +117,6 @@ test "a librarian sees a preview of each dropped sheet or is warned, even during
     drop_titles(tab, dropped, "Title,Answer", "Keep")
     wait(10s)
     expect is_warned(tab) == dropped.any(title => not tab.texts(css("h2")).has("{title}.csv"))
-    expect (positions(alder)[0] is :promised) == is_saving
+    expect (alder.positions()[0] is :promised) == is_saving
   })
 }

@@ -1,10 +1,10 @@
 import test_tabs { BrowserTab, css }
 import server/scenarios { wait }
-import ./loads {
-  Shelves, catalog_export, doubtful_sheet, five_titles, positions, refused_sheet, swap, tied_up,
-}
 import ./main { play }
-import ./scenes { Librarian, figures, mark_left, open_2028 }
+import ./scenes {
+  Librarian, Shelves, catalog_export, doubtful_sheet, figures, five_titles, mark_left, open_2028,
+  refused_sheet, swap, tied_up,
+}
 
 with scenarios, test_tabs
 
@@ -42,7 +42,7 @@ test "a librarian picks an answer for a catalog's export, previews it and saves 
     expect listed(tab, "Matched by ISSN under another name")
       == ["2", "Nature (London)", "1476-4687; 0028-0836", "Nature"]
     expect listed(tab, "Ignored lines") == ["5", "Science", "0036-8075"]
-    expect positions(alder).all(it => it is :silent)
+    expect alder.positions().all(it => it is :silent)
 
     tab.click("Save 5 answers")
     expect tab.is_visible("Answered for 5 titles.")
@@ -109,7 +109,7 @@ test "a save that's out of date shows a new preview, which can then be saved" {
     tab.click("Save 3 answers")
     wait(1m)
     expect tab.address().ends_with("/questionnaire")
-    expect positions(alder) == [:held_over, :silent, :not_held, :promised, :not_held]
+    expect alder.positions() == [:held_over, :silent, :not_held, :promised, :not_held]
   })
 }
 

@@ -4,74 +4,14 @@ import test_tabs { css }
 import server/scenarios { TestClient }
 import ./account { signed_in }
 import ./catalog { Details }
-import ./history
-import ./journal { Issn, SetLength, Title }
 import ./main { play }
 import ./people { invited }
 import ./scenes {
-  Librarian, add_library, add_title, ask_to_keep, edit_title, mark_left, open_2028, open_office,
-  rename, three_libraries,
+  Shelves, add_library, add_title, catalog_export, doubtful_sheet, edit_title, five_titles,
+  mark_left, open_2028, refused_sheet, rename, swap, tied_up,
 }
 
 with scenarios
-
-pub data Shelves {
-  office: TestClient,
-  alder: Librarian,
-  birch: Librarian,
-  cedar: Librarian,
-  mind: Text,
-  nature: Text,
-  bulletin: Text,
-  isis: Text,
-  gazette: Text,
-}
-
-fn list_title(office: TestClient, title: Title, issn: Issn?, length: SetLength) -> Text {
-  office.send(Server.catalog.add(Details { title, issn, length, minimum: 1 }))
-}
-
-pub fn five_titles() -> Shelves {
-  office = open_office()
-  (alder, birch, cedar) = three_libraries(office)
-  mind = list_title(office, "Mind", "0026-4423", 2)
-  nature = list_title(office, "Nature", "0028-0836", 10)
-  bulletin = list_title(office, "Bulletin", "0007-4977", 1)
-  (isis, gazette) = (list_title(office, "Isis", none, 3), list_title(office, "Gazette", none, 4))
-  Shelves { office, alder, birch, cedar, mind, nature, bulletin, isis, gazette }
-}
-
-// Alder is bound for Mind, is missing Nature, has granted a request for Isis and has discarded
-// Gazette.
-pub fn tied_up() -> Shelves {
-  shelves = five_titles()
-  Shelves { office, alder, birch, cedar, mind, nature, isis, gazette, .. } = shelves
-  ask_to_keep(office, alder, isis)
-  for id in [mind, nature, isis] { alder.answer(id, :keep) }
-  birch.discard(mind)
-  alder.report(nature)
-  cedar.answer(gazette, :keep)
-  alder.discard(gazette)
-  shelves
-}
-
-pub fn previewed(library: Librarian, load: Load) -> Preview {
-  library.client.send(Server.loads.preview(load))
-}
-
-pub fn saving(library: Librarian, load: Load) -> ExportCall<()> {
-  Server.loads.save(load, Seen.of(previewed(library, load).plan))
-}
-
-// In the order in which the titles were listed.
-pub fn positions(library: Librarian) -> List<coverage.Position> {
-  library.client.send(Server.answers.list()).map(row => row.position)
-}
-
-pub fn history_sizes(library: Librarian) -> List<Int> {
-  rows = library.client.send(Server.answers.list())
-  rows.map(row => library.client.send(Server.history.of_title(row.question.journal_id)).size)
-}
 
 fn Preview.new_answers(self) -> List<(Text, Choice)> {
   @plan.answers.map(it => (copy it.question.title, it.choice))
@@ -79,19 +19,10 @@ fn Preview.new_answers(self) -> List<(Text, Choice)> {
 
 fn Preview.reasons(self) -> List<(Int, Reason?)> { @set_aside.map(it => (it.number, it.reason)) }
 
-pub const doubtful_sheet = """
-  Title,ISSN,Answer
-  Bulletin,0036-8075,Keep
-  Mind,0026-4423;0028-0836,Keep
-  Isis,,Keep
-  Isis,,don’t hold
-  Gazette,,Maybe
-  """
-
 test "a doubtful line is set aside, and keeps its titles out of the rest" {
   play(() => {
     alder = five_titles().alder
-    shown = previewed(alder, Load { sheet: doubtful_sheet, answers_the_rest: true })
+    shown = alder.preview(Load { sheet: doubtful_sheet, answers_the_rest: true })
     expect shown.reasons() == [
       (2, :other_issn), (3, :issns_of_two_titles), (4, :disagreement), (5, :disagreement),
       (6, :unknown_answer),
@@ -99,7 +30,7 @@ test "a doubtful line is set aside, and keeps its titles out of the rest" {
     expect shown.new_answers().is_empty()
 
     sheet = "{doubtful_sheet}\nBulletin,0007-4977,wish to discard"
-    longer = previewed(alder, Load { sheet, answers_the_rest: true })
+    longer = alder.preview(Load { sheet, answers_the_rest: true })
     expect longer.new_answers() == [("Bulletin", :wish_to_discard)]
     expect longer.reasons() == shown.reasons()
   })
@@ -113,11 +44,8 @@ test "an unchanged worksheet has nothing to save, and no line to question" {
     if each(false, true) { rename(office, isis, "Osiris") }
 
     sheet = alder.client.send(Server.answer_sheets.worksheet())
-    shown = previewed(alder, Load {
-      sheet,
-      picked: each(none, some(Choice.keep)),
-      answers_the_rest: true,
-    })
+    shown =
+      alder.preview(Load { sheet, picked: each(none, some(Choice.keep)), answers_the_rest: true })
 
     expect shown == Preview { plan: Plan { ..shown.plan, answers: [], withheld: Map() } }
   })
@@ -127,14 +55,14 @@ test "a picked answer replaces nothing, and is set aside where the buttons would
   play(() => {
     Shelves { office, alder, .. } = tied_up()
     sheet = "Title\nMind\nNature\nBulletin\nIsis\nGazette"
-    expect previewed(alder, Load { sheet }) fails e and e.code == "pick_an_answer"
+    expect alder.preview(Load { sheet }) fails e and e.code == "pick_an_answer"
 
-    shown = previewed(alder, Load { sheet, picked: :not_held })
+    shown = alder.preview(Load { sheet, picked: :not_held })
     expect shown.new_answers() == [("Bulletin", :not_held)]
     expect shown.reasons() == [(3, :missing), (6, :discarded)]
 
     open_2028(office)
-    later = previewed(alder, Load { sheet, picked: :not_held })
+    later = alder.preview(Load { sheet, picked: :not_held })
     expect later.new_answers() == [("Bulletin", :not_held), ("Isis", :not_held)]
     expect later.reasons() == [(2, :bound), (3, :missing), (6, :discarded)]
   })
@@ -149,10 +77,10 @@ test "the rest passes over what was held before a renaming, and only if the box 
     rename(office, isis, "Osiris")
 
     sheet = "Title,Answer\nNature,\nBulletin,\nGazette,"
-    shown = previewed(alder, Load { sheet, answers_the_rest: true })
+    shown = alder.preview(Load { sheet, answers_the_rest: true })
     expect shown.new_answers() == [("Osiris", :not_held)]
     expect shown.passed_over.map(it => it.title) == ["Brain"]
-    unticked = previewed(alder, Load { sheet })
+    unticked = alder.preview(Load { sheet })
     expect unticked.new_answers().is_empty() and unticked.passed_over.is_empty()
   })
 }
@@ -160,50 +88,39 @@ test "the rest passes over what was held before a renaming, and only if the box 
 test "there's no preview before the first year opens" {
   play(() => {
     alder = add_library(signed_in("admin"), "Alder")
-    expect previewed(alder, Load { sheet: "Title,Answer" }) fails e
+    expect alder.preview(Load { sheet: "Title,Answer" }) fails e
       and e.message.contains("hasn't opened")
   })
 }
 
 // ## Saving
 
-pub const catalog_export = """
-  Call no.,title,ISSN
-  Q1,Nature (London),1476-4687; 0028-0836
-  Q2,ISIS,0021-1753
-  Q3,Isis,
-  Q4,Science,0036-8075
-  """
-
 test "a catalog's export answers its titles and the rest, once" {
   play(() => {
     alder = five_titles().alder
     load = Load { sheet: catalog_export, picked: :keep, answers_the_rest: true }
-    call = saving(alder, load)
-    expect positions(alder).all(it => it is :silent) and history_sizes(alder) == [1, 1, 1, 1, 1]
+    call = alder.saving(load)
+    expect alder.positions().all(it => it is :silent) and alder.history_sizes() == [1, 1, 1, 1, 1]
 
     alder.client.send(call)
-    expect positions(alder) == [:not_held, :promised, :not_held, :promised, :not_held]
-    expect alder.committed() == 13 and history_sizes(alder) == [2, 2, 2, 2, 2]
-    expect previewed(alder, load).new_answers().is_empty()
+    expect alder.positions() == [:not_held, :promised, :not_held, :promised, :not_held]
+    expect alder.committed() == 13 and alder.history_sizes() == [2, 2, 2, 2, 2]
+    expect alder.preview(load).new_answers().is_empty()
   })
 }
-
-pub const refused_sheet =
-  "Title,Answer\nMind,Wish to discard\nNature,Keep\nGazette,Keep\nIsis,Wish to discard\nBulletin,"
 
 test "a sheet does only what the buttons would, and a withdrawal declines a request"
     with test_tabs {
   play(() => {
     Shelves { office, alder, isis, .. } = tied_up()
     load = Load { sheet: refused_sheet, answers_the_rest: true }
-    shown = previewed(alder, load)
+    shown = alder.preview(load)
     expect shown.reasons() == [(2, :bound), (3, :missing), (4, :discarded)]
     expect shown.plan.answers
       == [Answer { question: alder.row(isis).question, choice: :wish_to_discard }]
 
-    alder.client.send(saving(alder, load))
-    expect positions(alder) == [:promised, :missing, :silent, :wishes_to_discard, :discarded]
+    alder.client.send(alder.saving(load))
+    expect alder.positions() == [:promised, :missing, :silent, :wishes_to_discard, :discarded]
     expect alder.asked_for().is_empty()
     expect office.open_tab("/shortfalls").has_text(css("main"), "Withdrew its promise")
   })
@@ -218,14 +135,12 @@ test "a new year's load leaves this year's answers and last year's promises alon
     alder.answer(nature, :wish_to_discard)
 
     load = Load { sheet: "Title\nNature\nGazette", picked: :keep, answers_the_rest: true }
-    expect previewed(alder, load).passed_over.map(it => it.title) == ["Mind", "Isis"]
-    alder.client.send(saving(alder, load))
-    expect positions(alder) == [:held_over, :wishes_to_discard, :not_held, :silent, :promised]
+    expect alder.preview(load).passed_over.map(it => it.title) == ["Mind", "Isis"]
+    alder.client.send(alder.saving(load))
+    expect alder.positions() == [:held_over, :wishes_to_discard, :not_held, :silent, :promised]
     expect alder.committed() == 6
   })
 }
-
-pub const swap = Load { sheet: "Title,Answer\nMind,Wish to discard\nIsis,Keep" }
 
 type Meanwhile =
   | mind_is_discarded
@@ -244,8 +159,8 @@ test "nothing is saved if the preview is no longer true" {
     Shelves { office, alder, birch, cedar, mind, isis, .. } = five_titles()
     alder.answer(mind, :keep)
     birch.answer(mind, :wish_to_discard)
-    colleague = Librarian { ..alder, client: invited("ash", library_id: alder.library_id).0 }
-    call = saving(alder, swap)
+    colleague = alder.add_colleague()
+    call = alder.saving(swap)
 
     meanwhile = each(Meanwhile.all)
     match meanwhile {
@@ -261,12 +176,11 @@ test "nothing is saved if the preview is no longer true" {
       :librarian_moves => office.send(Server.people.place(alder.user_id, cedar.library_id))
     }
 
-    before = history_sizes(alder)
+    before = alder.history_sizes()
     expect alder.client.send(call) fails e and e.code == "changed_elsewhere"
-    expect history_sizes(alder) == before
+    expect alder.history_sizes() == before
     if meanwhile is :mind_is_discarded {
-      expect alder.row(isis).position is :silent
-        and previewed(alder, swap).reasons() == [(2, :bound)]
+      expect alder.row(isis).position is :silent and alder.preview(swap).reasons() == [(2, :bound)]
     }
   })
 }
@@ -276,7 +190,7 @@ test "a change that treats no title differently doesn't stop a save" {
     Shelves { office, alder, birch, cedar, mind, nature, isis, gazette, .. } = five_titles()
     alder.answer(mind, :keep)
     birch.answer(mind, :wish_to_discard)
-    call = saving(alder, swap)
+    call = alder.saving(swap)
 
     cedar.answer(isis, :keep)
     if each(false, true) {
@@ -294,7 +208,7 @@ test "a change that treats no title differently doesn't stop a save" {
 test "a save is stopped by a new title among the rest, or by one that's no longer set aside" {
   play(() => {
     Shelves { office, alder, cedar, mind, .. } = tied_up()
-    call = saving(alder, Load { sheet: refused_sheet, answers_the_rest: true })
+    call = alder.saving(Load { sheet: refused_sheet, answers_the_rest: true })
     if each(false, true) { cedar.answer(mind, :keep) } else { _ = add_title(office, "Science", 1) }
     expect alder.client.send(call) fails e and e.code == "changed_elsewhere"
   })
@@ -307,7 +221,7 @@ test "of two keepers that save a withdrawal at once, just one saves its sheet" {
     for keeper in keepers { keeper.answer(mind, :keep) }
     birch.discard(mind)
 
-    saves = keepers.map(keeper => saving(keeper, swap))
+    saves = keepers.map(keeper => keeper.saving(swap))
     replies =
       simulate(only: [], () => tasks.map_index(2, i => keepers[i].client.post_call(saves[i])))
     expect replies.count(reply => reply.status() == 200) == 1
@@ -326,19 +240,19 @@ test "a sheet is saved whole and once, even if the server crashes or its disk fa
   set_time_limit(2m)
   play(() => {
     alder = five_titles().alder
-    call = saving(alder, Load { sheet: catalog_export, picked: :keep, answers_the_rest: true })
+    call = alder.saving(Load { sheet: catalog_export, picked: :keep, answers_the_rest: true })
     same_call = alder.client.with_header("idempotency-key", "k1")
     _ = simulate(() => same_call.post_call(call))
-    expect positions(alder).count(it => it is :silent) is 0 | 5
+    expect alder.positions().count(it => it is :silent) is 0 | 5
     same_call.send(call)
-    expect history_sizes(alder) == [2, 2, 2, 2, 2]
+    expect alder.history_sizes() == [2, 2, 2, 2, 2]
   })
 }
 
 test "a library that has left can't load a sheet, and nor can a coordinator who isn't placed" {
   play(() => {
     Shelves { office, alder, .. } = five_titles()
-    call = saving(alder, swap)
+    call = alder.saving(swap)
     mark_left(office, alder)
     (client, reason) = each((copy office, "placed at a library"), (copy alder.client, "has left"))
     expect client.send(Server.loads.preview(swap)) fails e and e.message.contains(reason)

@@ -6,7 +6,7 @@ import server/scenarios { TestClient }
 import ./coverage { Coverage, Position }
 import ./holdings { Choice, Copies }
 import ./journal { Meters, SetLength }
-import ./loads { Load, saving }
+import ./loads { Load }
 import ./main { play }
 import ./requests { Ask }
 import ./scenes {
@@ -15,7 +15,6 @@ import ./scenes {
 import ./shortfalls { NextStep }
 import ./tallies { Tally }
 import ./titles
-import ./undo { offered, undo_load }
 import ./history
 import ./overview
 import ./libraries
@@ -287,9 +286,9 @@ fn load_sheet(
   }
 
   if titles[0].sets[library].has_left {
-    expect saving(librarian, load) fails e and e.kind is :forbidden
+    expect librarian.saving(load) fails e and e.kind is :forbidden
   } else {
-    librarian.client.send(saving(librarian, load))
+    librarian.client.send(librarian.saving(load))
   }
 }
 
@@ -315,18 +314,18 @@ fn ModelTitle.undo(edit self, library: Int, loaded: Loaded, year: Int) -> Bool {
 fn undo_sheet(librarian: Librarian, library: Int, edit titles: List<ModelTitle>, year: Int) {
   answered = titles.count(it => it.sets[library].loaded is not none)
   if answered == 0 or titles[0].sets[library].has_left {
-    expect offered(librarian) is none
+    expect librarian.undo_offer() is none
     return
   }
 
-  expect offered(librarian)?.titles == answered
+  expect librarian.undo_offer()?.titles == answered
   var left_alone = List<Text>()
   for edit title in titles {
     loaded = title.sets[library].loaded.take() else continue
     if not title.undo(library, loaded, year) { left_alone.push(title.name) }
   }
 
-  (went_back, reasons) = undo_load(librarian)
+  (went_back, reasons) = librarian.undo_load()
   expect went_back == answered - left_alone.size and reasons.map(it => it.0) == left_alone
 }
 

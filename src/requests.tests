@@ -2,12 +2,11 @@ import test_tabs { css }
 import server/scenarios { TestClient, anonymous }
 import server/two_worlds
 import ./holdings { Choice }
-import ./loads { Load, saving }
+import ./loads { Load }
 import ./main { play }
 import ./scenes {
   Ending, add_title, ask_to_keep, end_request, open_2028, open_office, three_libraries,
 }
-import ./undo { undo_load }
 
 with scenarios
 
@@ -87,11 +86,9 @@ test "no other library can tell that one was asked, or that it declined" {
     nature = add_title(office, "Nature", 1)
     cedar.answer(nature, :keep)
     birch.discard(nature)
-    birch.client.send(saving(birch, Load {
-      sheet: "Title,Answer\nMind,Keep\nIsis,Wish to discard",
-    }))
+    birch.client.send(birch.saving(Load { sheet: "Title,Answer\nMind,Keep\nIsis,Wish to discard" }))
 
-    _ = undo_load(birch)
+    _ = birch.undo_load()
     birch.answer(mind, :not_held)
   })
 }

@@ -7,15 +7,19 @@ import server/scenarios { Checkpoint, TestClient, wait }
 import ./account { signed_in }
 import ./answers { Question }
 import ./catalog { Details }
+import ./coverage { Position }
 import ./departures
 import ./discards { Discard }
+import ./history
 import ./holdings { Choice, Copies }
-import ./journal { SetLength }
+import ./journal { Issn, SetLength }
 import ./libraries
+import ./loads { Load, Preview }
 import ./missing_sets
 import ./people { invited }
 import ./requests { Ask }
 import ./shortfalls
+import ./undo { Offer, Report }
 import ./years
 
 pub data Librarian { client: TestClient, user_id: Text, library_id: Text }
@@ -44,8 +48,20 @@ pub fn three_libraries(office: TestClient) -> (Librarian, Librarian, Librarian) 
   (add_library(office, "Alder"), add_library(office, "Birch"), add_library(office, "Cedar"))
 }
 
-pub fn add_title(office: TestClient, title: Str, minimum: Copies, length: SetLength = 1) -> Text {
-  office.send(Server.catalog.add(Details { title, length, minimum }))
+// Returns a second librarian at the same library.
+pub fn Librarian.add_colleague(self, name: Str = "ash") -> Librarian {
+  (client, user_id) = invited(name, library_id: @library_id)
+  Librarian { ..self, client, user_id }
+}
+
+pub fn add_title(
+  office: TestClient,
+  title: Str,
+  minimum: Copies,
+  length: SetLength = 1,
+  issn: Issn? = none,
+) -> Text {
+  office.send(Server.catalog.add(Details { title, issn, length, minimum }))
 }
 
 pub fn edit_title(office: TestClient, id: Str, change: fn(edit Details)) {
@@ -105,6 +121,31 @@ pub fn Librarian.find(self, id: Str) {
   @client.send(Server.missing_sets.mark_found(Seen.of(@row(id).question)))
 }
 
+// ## Loading a sheet of answers, and undoing that
+
+pub fn Librarian.preview(self, load: Load) -> Preview { @client.send(Server.loads.preview(load)) }
+
+pub fn Librarian.saving(self, load: Load) -> ExportCall<()> {
+  Server.loads.save(load, Seen.of(@preview(load).plan))
+}
+
+// Saves a sheet that has these lines under Title and Answer.
+pub fn Librarian.load(self, lines: Str) {
+  @client.send(@saving(Load { sheet: "Title,Answer\n{lines}" }))
+}
+
+pub fn Librarian.undo_offer(self) -> Offer? { @client.send(Server.undo.offer()) }
+
+pub fn Librarian.undoing(self) -> ExportCall<Report> {
+  Server.undo.last_load(@undo_offer()?.load_id else panic("no undo is offered"))
+}
+
+// Returns how many titles went back, and why the others didn't.
+pub fn Librarian.undo_load(self) -> (Int, List<(Text, undo.Reason)>) {
+  report = @client.send(@undoing())
+  (report.went_back, report.left_alone.map(it => (copy it.title, it.reason)))
+}
+
 // ## Requests
 
 pub fn ask_to_keep(office: TestClient, library: Librarian, journal_id: Str) {
@@ -147,6 +188,16 @@ pub fn end_request(office: TestClient, asked: Librarian, other: Librarian, id: S
 pub fn Librarian.row(self, id: Str) -> answers.Row {
   rows = @client.send(Server.answers.list())
   rows.first_where(row => row.question.journal_id == id) else panic("that title isn't listed")
+}
+
+// These two are in the order in which the titles were listed.
+pub fn Librarian.positions(self) -> List<Position> {
+  @client.send(Server.answers.list()).map(row => row.position)
+}
+
+pub fn Librarian.history_sizes(self) -> List<Int> {
+  rows = @client.send(Server.answers.list())
+  rows.map(row => @client.send(Server.history.of_title(row.question.journal_id)).size)
 }
 
 pub fn Librarian.stages(self) -> List<discards.Stage> {
@@ -201,3 +252,82 @@ pub fn usual_start() -> Start {
   birch.discard(mind)
   Start { office, alder, birch, cedar, mind }
 }
+
+// It's 2028, and Cedar has loaded Keep for Mind before Alder has answered.
+pub fn mistaken_keep() -> Start {
+  start = usual_start()
+  open_2028(start.office)
+  start.cedar.load("Mind,Keep")
+  start
+}
+
+pub data Shelves {
+  office: TestClient,
+  alder: Librarian,
+  birch: Librarian,
+  cedar: Librarian,
+  mind: Text,
+  nature: Text,
+  bulletin: Text,
+  isis: Text,
+  gazette: Text,
+}
+
+// Each title needs one copy, and nobody has answered.
+pub fn five_titles() -> Shelves {
+  office = open_office()
+  (alder, birch, cedar) = three_libraries(office)
+  mind = add_title(office, "Mind", 1, length: 2, issn: "0026-4423")
+  nature = add_title(office, "Nature", 1, length: 10, issn: "0028-0836")
+  bulletin = add_title(office, "Bulletin", 1, length: 1, issn: "0007-4977")
+  isis = add_title(office, "Isis", 1, length: 3)
+  gazette = add_title(office, "Gazette", 1, length: 4)
+  Shelves { office, alder, birch, cedar, mind, nature, bulletin, isis, gazette }
+}
+
+// Alder is bound for Mind, is missing Nature, has granted a request for Isis and has discarded
+// Gazette.
+pub fn tied_up() -> Shelves {
+  shelves = five_titles()
+  Shelves { office, alder, birch, cedar, mind, nature, isis, gazette, .. } = shelves
+  ask_to_keep(office, alder, isis)
+  for id in [mind, nature, isis] { alder.answer(id, :keep) }
+  birch.discard(mind)
+  alder.report(nature)
+  cedar.answer(gazette, :keep)
+  alder.discard(gazette)
+  shelves
+}
+
+// Alder loads Keep for every title but Bulletin, and then only Gazette can go back.
+pub fn Shelves.load_and_move_on(self, colleague: Librarian) {
+  @alder.load("Mind,Keep\nNature,Keep\nIsis,Keep\nGazette,Keep")
+  colleague.answer(@mind, :wish_to_discard)
+  for choice in [Choice.not_held, :keep] { colleague.answer(@nature, choice) }
+  rename(@office, @isis, "Osiris")
+  edit_title(@office, @gazette, it => { it.length = 5 })
+}
+
+// ## Sheets about those five titles
+
+pub const catalog_export = """
+  Call no.,title,ISSN
+  Q1,Nature (London),1476-4687; 0028-0836
+  Q2,ISIS,0021-1753
+  Q3,Isis,
+  Q4,Science,0036-8075
+  """
+
+pub const doubtful_sheet = """
+  Title,ISSN,Answer
+  Bulletin,0036-8075,Keep
+  Mind,0026-4423;0028-0836,Keep
+  Isis,,Keep
+  Isis,,don’t hold
+  Gazette,,Maybe
+  """
+
+pub const refused_sheet =
+  "Title,Answer\nMind,Wish to discard\nNature,Keep\nGazette,Keep\nIsis,Wish to discard\nBulletin,"
+
+pub const swap = Load { sheet: "Title,Answer\nMind,Wish to discard\nIsis,Keep" }

@@ -5,32 +5,23 @@ import server/scenarios
 import ./coverage { EarlierAnswer }
 import ./main { play }
 import ./scenes {
-  Start, add_library, add_title, edit_title, mark_left, open_2028, open_office, three_libraries,
-  usual_start,
+  Start, add_library, add_title, edit_title, mark_left, mistaken_keep, open_2028, open_office,
+  three_libraries,
 }
-import ./undo { load, undo_load, undoing }
 
 with scenarios
-
-// It's 2028, and Cedar has loaded Keep for Mind before Alder has answered.
-pub fn mistaken_keep() -> Start {
-  start = usual_start()
-  open_2028(start.office)
-  load(start.cedar, "Mind,Keep")
-  start
-}
 
 test "a mistaken Keep goes back, and the earlier keeper is bound again" {
   play(() => {
     Start { office, alder, birch, cedar, mind } = mistaken_keep()
-    expect undo_load(cedar) == (1, [])
+    expect cedar.undo_load() == (1, [])
     expect cedar.row(mind).position is :silent and cedar.row(mind).earlier is none
     expect (cedar.committed(), alder.committed()) == (0, 2) and alder.row(mind).is_bound
     expect alder.answer(mind, :wish_to_discard) fails e and e.message.contains("relies on")
     expect birch.at_risk().is_empty()
 
-    load(alder, "Mind,Keep")
-    expect undo_load(alder) == (1, [])
+    alder.load("Mind,Keep")
+    expect alder.undo_load() == (1, [])
     row = alder.row(mind)
     expect row.question.choice is none and row.position is :held_over
     expect row.earlier == EarlierAnswer { choice: :keep, year: 2027 }
@@ -55,7 +46,7 @@ test "the Keep stays if a discard has followed, or too few others would be keepi
       :higher_minimum => edit_title(office, mind, it => { it.minimum = 2 })
     }
 
-    expect undo_load(cedar) == (0, [("Mind", :bound)])
+    expect cedar.undo_load() == (0, [("Mind", :bound)])
     expect cedar.row(mind).position is :promised and cedar.row(mind).coverage.promised == 1
   })
 }
@@ -70,13 +61,13 @@ test "promises that count and libraries that are bound make up the minimum toget
     birch.discard(isis)
     open_2028(office)
     alder.answer(isis, :keep)
-    load(cedar, "Isis,Keep")
+    cedar.load("Isis,Keep")
 
     if each(false, true) {
       elm.answer(isis, :not_held)
-      expect undo_load(cedar) == (0, [("Isis", :bound)]) and cedar.row(isis).position is :promised
+      expect cedar.undo_load() == (0, [("Isis", :bound)]) and cedar.row(isis).position is :promised
     } else {
-      expect undo_load(cedar) == (1, []) and elm.row(isis).position is :held_over
+      expect cedar.undo_load() == (1, []) and elm.row(isis).position is :held_over
     }
   })
 }
@@ -85,7 +76,7 @@ test "an undo and the earlier keeper's withdrawal never both go through" {
   set_time_limit(2m)
   play(() => {
     Start { alder, cedar, mind, .. } = mistaken_keep()
-    (undo, wish) = (undoing(cedar), alder.answering(mind, :wish_to_discard))
+    (undo, wish) = (cedar.undoing(), alder.answering(mind, :wish_to_discard))
     replies = simulate(only: [], () => tasks.map_index(2, i => {
       if i == 0 { cedar.client.post_call(undo) } else { alder.client.post_call(wish) }
     }))
@@ -104,9 +95,9 @@ test "of two libraries that undo at once, the one that's left as the only keeper
   play(() => {
     Start { office, alder, cedar, mind, .. } = mistaken_keep()
     loaders = [copy cedar, add_library(office, "Elm")]
-    load(loaders[1], "Mind,Keep")
+    loaders[1].load("Mind,Keep")
     alder.answer(mind, :not_held)
-    undos = loaders.map(it => undoing(it))
+    undos = loaders.map(it => it.undoing())
     reports = simulate(only: [], () => tasks.map_index(2, i => loaders[i].client.send(undos[i])))
     expect reports.sum(it => it.went_back) == 1 and alder.row(mind).coverage.promised == 1
   })

@@ -1,10 +1,7 @@
 import test_tabs { BrowserTab, css }
 import server/scenarios { wait }
-import ./loads { positions }
 import ./main { play }
-import ./scenes { figures, mark_left, open_2028 }
-import ./undo { Pair, colleague_of, four_titles, load, load_and_move_on, undo_load }
-import ./undo_bound { mistaken_keep }
+import ./scenes { Shelves, figures, five_titles, mark_left, mistaken_keep, open_2028 }
 
 with scenarios, test_tabs
 
@@ -14,24 +11,24 @@ fn left_alone(tab: BrowserTab) -> List<Text> {
 
 test "a librarian is offered the undo, is asked first, and is told what went back" {
   play(() => {
-    Pair { alder, mind, nature, isis, .. } = four_titles()
+    Shelves { alder, mind, nature, isis, .. } = five_titles()
     alder.answer(mind, :wish_to_discard)
     alder.answer(nature, :keep)
-    load(alder, "Mind,Keep\nNature,Don't hold\nIsis,Keep")
-    tab = colleague_of(alder).client.open_tab("/questionnaire")
+    alder.load("Mind,Keep\nNature,Don't hold\nIsis,Keep")
+    tab = alder.add_colleague().client.open_tab("/questionnaire")
     expect tab.texts(css(".last-load span"))
       == ["alder saved the last load on Mar 1, 2027, 9:00 AM. It answered 3 titles."]
 
     tab.click("Undo last load")
     tab.click("Cancel")
-    expect figures(tab) == ["3 of 4", "5.00 m", "0.00 m"]
+    expect figures(tab) == ["3 of 5", "5.00 m", "0.00 m"]
 
     tab.click("Undo last load")
     tab.set_network(:lost_reply(1))
     tab.click("Undo it")
     wait(1m)
     expect tab.is_visible("The load is undone, and 3 titles went back.")
-    expect figures(tab) == ["2 of 4", "10.00 m", "2.00 m"]
+    expect figures(tab) == ["2 of 5", "10.00 m", "2.00 m"]
     expect left_alone(tab).is_empty() and not tab.is_visible("Undo last load")
 
     tab.visit("/titles/{mind}")
@@ -44,9 +41,9 @@ test "a librarian is offered the undo, is asked first, and is told what went bac
 
 test "the librarian is told which titles didn't go back, and why" {
   play(() => {
-    pair = four_titles()
-    ash = colleague_of(pair.alder)
-    load_and_move_on(pair, ash)
+    shelves = five_titles()
+    ash = shelves.alder.add_colleague()
+    shelves.load_and_move_on(ash)
     tab = ash.client.open_tab("/questionnaire")
     tab.click("Undo last load")
     tab.click("Undo it")
@@ -77,16 +74,16 @@ test "a librarian whose promise stays is told that it counts, and to report a se
 
 test "an undo is refused if a colleague loads or undoes while the librarian is being asked" {
   play(() => {
-    alder = four_titles().alder
-    ash = colleague_of(alder)
-    load(alder, "Mind,Keep")
+    alder = five_titles().alder
+    ash = alder.add_colleague()
+    alder.load("Mind,Keep")
     tab = alder.client.open_tab("/questionnaire")
     tab.click("Undo last load")
 
     (loads_another, has_heard) = (each(true, false), each(true, false))
     if not has_heard { tab.set_network(:offline) }
-    if loads_another { load(ash, "Nature,Keep") } else { _ = undo_load(ash) }
-    before = positions(alder)
+    if loads_another { ash.load("Nature,Keep") } else { _ = ash.undo_load() }
+    before = alder.positions()
     wait(3s)
 
     // Stet withdraws a question once its button has gone.
@@ -100,15 +97,15 @@ test "an undo is refused if a colleague loads or undoes while the librarian is b
         .contains(if loads_another { "Another load" } else { "already been undone" })
     }
 
-    expect positions(alder) == before and not tab.screen().contains("went back")
+    expect alder.positions() == before and not tab.screen().contains("went back")
     expect tab.is_visible("Undo last load") == loads_another
   })
 }
 
 test "no undo is shown with no load, after leaving or in the next year" {
   play(() => {
-    Pair { office, alder, birch, .. } = four_titles()
-    load(alder, "Mind,Keep")
+    Shelves { office, alder, birch, .. } = five_titles()
+    alder.load("Mind,Keep")
     expect not birch.client.open_tab("/questionnaire").is_visible("Undo last load")
     expect not office.open_tab("/questionnaire").is_visible("Undo last load")
     if each(true, false) { mark_left(office, alder) } else { open_2028(office) }
