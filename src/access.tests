@@ -76,7 +76,7 @@ fn set_up_library(name: Str) -> Customer {
   _ = office.send(Server.catalog.update(office.send(Server.catalog.add(weekly)), longer))
   _ = office.send(Server.spreadsheets.import_titles("Title,Meters,Copies\n{name} Review,1,1"))
 
-  (signed_out, _) = invited("old-{name}", library_id: librarian.library_id)
+  signed_out = librarian.add_colleague(name: "old-{name}").client
   expect signed_out.post("/_calls/sign_out", "").status() == 204
   (leaver, leaver_id) = invited("left-{name}", :coordinator, librarian.library_id)
   office.send(Server.people.set_disabled(leaver_id, true))

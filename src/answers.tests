@@ -2,7 +2,6 @@ import test_tabs { becomes_true, css, in_row }
 import server/scenarios { anonymous }
 import ./account { joined, signed_in }
 import ./main { play }
-import ./people { invited }
 import ./scenes { add_library, add_title, figures, open_2028, open_office }
 
 with scenarios
@@ -36,9 +35,9 @@ test "an old screen can't overwrite a colleague's answer, or promise for a new y
   play(() => {
     office = open_office()
     (alder, mind) = (add_library(office, "Alder"), add_title(office, "Mind", 1))
-    (colleague, _) = invited("ann", library_id: alder.library_id)
+    colleague = alder.add_colleague()
     late_promise = alder.answering(mind, :keep)
-    colleague.send(alder.answering(mind, :not_held))
+    colleague.answer(mind, :not_held)
     expect alder.client.send(late_promise) fails e and e.code == "changed_elsewhere"
 
     open_2028(office)
@@ -108,7 +107,7 @@ test "a selection can't overwrite what a colleague answered after it was ticked"
   play(() => {
     office = open_office()
     (alder, mind) = (add_library(office, "Alder"), add_title(office, "Mind", 1))
-    tab = invited("ann", library_id: alder.library_id).0.open_tab("/questionnaire")
+    tab = alder.add_colleague().client.open_tab("/questionnaire")
     tab.click("Select Mind")
     alder.answer(mind, :keep)
     scenarios.wait(3s)

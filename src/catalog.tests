@@ -1,8 +1,8 @@
 import test_tabs
 import server/scenarios
-import ./account { joined, signed_in }
+import ./account { signed_in }
 import ./main { play }
-import ./scenes { add_library, add_title, open_office }
+import ./scenes { add_library, add_title, open_office, remove_title }
 
 with scenarios
 
@@ -39,7 +39,7 @@ test "a title isn't edited or removed from a screen that's out of date" {
     expect office.send(Server.catalog.remove(Seen.of(seen))) fails e
       and e.code == "changed_elsewhere"
 
-    office.send(Server.catalog.remove(Seen.of(office.send(Server.catalog.listing(seen.id)))))
+    remove_title(office, seen.id)
     expect office.send(Server.catalog.listing(seen.id)) fails e and e.kind is :not_found
   })
 }

@@ -1,11 +1,11 @@
 // A discard and the removal of a title can't be undone, so each has to rest on what was shown.
-import calls { Edit }
 import test_tabs
 import server/scenarios { TestClient, wait }
-import ./catalog { Details }
 import ./history
 import ./main { play }
-import ./scenes { Librarian, add_library, add_title, open_2028, open_office, three_libraries }
+import ./scenes {
+  Librarian, add_library, add_title, edit_title, open_2028, open_office, rename, three_libraries,
+}
 import ./titles
 
 with scenarios
@@ -26,7 +26,6 @@ fn set_scene() -> Scene {
 }
 
 fn Scene.bring(self, news: News) {
-  seen = copy @office.send(Server.catalog.listing(@id)).details
   match news {
     :note => @keeper.client.send(Server.history.add_note(@id, "Ours has gaps."))
     :promise => @silent.answer(@id, :keep)
@@ -35,17 +34,13 @@ fn Scene.bring(self, news: News) {
       @silent.answer(@id, :keep)
       @keeper.answer(@id, :not_held)
     }
-    :lower_minimum => @change_details(seen, Details { ..seen, minimum: 1 })
-    :other_name => @change_details(seen, Details { ..seen, title: "Isis" })
+    :lower_minimum => edit_title(@office, @id, it => { it.minimum = 1 })
+    :other_name => rename(@office, @id, "Isis")
     :new_year => {
       open_2028(@office)
       for library in [copy @keeper, copy @silent] { library.answer(@id, :keep) }
     }
   }
-}
-
-fn Scene.change_details(self, seen: Details, edited: Details) {
-  _ = @office.send(Server.catalog.update(@id, Edit.of(seen, edited)))
 }
 
 test "no discard is saved if its row changes after the librarian has agreed" with test_tabs {

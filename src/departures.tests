@@ -1,11 +1,10 @@
-import tasks
 import test_tabs { css }
 import server/scenarios { checkpoint, kill, start }
 import ./holdings { Choice }
 import ./main { play }
 import ./scenes {
-  Start, add_library, add_title, ask_to_keep, letter_counts, mark_left, open_2028, open_office,
-  suggested_for, three_libraries, undo_mark, usual_start,
+  Start, add_library, add_title, ask_to_keep, letter_counts, mark_left, marking_left, open_2028,
+  open_office, race, suggested_for, three_libraries, undo_mark, usual_start,
 }
 import ./overview
 import ./spreadsheets
@@ -109,8 +108,7 @@ test "a library that has left gets no letter, even one that was waiting" {
 test "only a coordinator marks a library, and only on a warning that's still true" {
   play(() => {
     Start { office, alder, .. } = usual_start()
-    marking =
-      Server.departures.mark(Seen.of(office.send(Server.departures.warning(alder.library_id))))
+    marking = marking_left(office, alder)
     expect alder.client.send(marking) fails e and e.kind is :forbidden
     alder.answer(add_title(office, "Isis", 1), :keep)
     alder.answer(add_title(office, "Nature", 2), :keep)
@@ -124,10 +122,7 @@ test "when a discard races its only keeper's departure, it's saved first or not 
   play(() => {
     Start { office, alder, cedar, mind, .. } = usual_start()
     cedar.answer(mind, :wish_to_discard)
-    marking =
-      Server.departures.mark(Seen.of(office.send(Server.departures.warning(alder.library_id))))
-    race = [(copy office, marking), (cedar.client, cedar.discarding(mind))]
-    replies = simulate(only: [], () => tasks.map_index(2, i => race[i].0.post_call(race[i].1)))
+    replies = race((office, marking_left(office, alder)), (cedar.client, cedar.discarding(mind)))
     expect replies[0].status() == 200
     if replies[1].status() == 200 {
       expect office.send(Server.history.of_title(mind))[0].change == :discarded(["Alder"])

@@ -1,5 +1,4 @@
 import calls { Edit }
-import tasks
 import test_tabs { css }
 import server/scenarios { kill, start, wait }
 import ./catalog { Details }
@@ -8,7 +7,7 @@ import ./holdings { Choice }
 import ./main { play }
 import ./scenes {
   Librarian, Start, add_library, add_title, day, edit_title, figures, mark_left, open_2028,
-  open_office, rename, three_libraries, usual_start,
+  open_office, race, rename, three_libraries, usual_start,
 }
 import ./years
 
@@ -126,16 +125,14 @@ test "of two libraries that withdraw at once, only the one that can be spared do
   play(() => {
     office = open_office()
     ((alder, birch, cedar), mind) = (three_libraries(office), add_title(office, "Mind", 1))
-    keepers = [alder, birch]
-    for keeper in keepers { keeper.answer(mind, :keep) }
+    for keeper in [alder, birch] { keeper.answer(mind, :keep) }
     cedar.discard(mind)
 
-    withdrawals = keepers.map(keeper => keeper.answering(mind, :wish_to_discard))
-    simulate(only: [], () => {
-      replies = tasks.map_index(2, i => keepers[i].client.post_call(withdrawals[i]))
-      expect replies.count(reply => reply.contains("relies on your promise")) == 1
-    })
-
+    replies = race(
+      (alder.client, alder.answering(mind, :wish_to_discard)),
+      (birch.client, birch.answering(mind, :wish_to_discard)),
+    )
+    expect replies.count(reply => reply.contains("relies on your promise")) == 1
     expect cedar.row(mind).coverage.promised == 1
   })
 }
@@ -143,11 +140,10 @@ test "of two libraries that withdraw at once, only the one that can be spared do
 test "when a discard races the withdrawal of the promise that it needs, just one happens" {
   play(() => {
     (alder, birch, mind) = ready_to_discard()
-    race = [
+    _ = race(
       (alder.client, alder.answering(mind, :not_held)),
       (birch.client, birch.discarding(mind)),
-    ]
-    _ = simulate(only: [], () => tasks.map_index(2, i => race[i].0.post_call(race[i].1)))
+    )
     outcome = (alder.row(mind).position, birch.row(mind).position)
     expect outcome is (:promised, :discarded) | (:not_held, :wishes_to_discard)
   })

@@ -2,24 +2,20 @@
 import test_tabs { BrowserTab, css }
 import server/scenarios { TestClient, wait }
 import ./main { play }
-import ./scenes { figures, five_titles, open_office }
+import ./scenes { csv_file, drop_files, figures, five_titles, open_office }
 import ./titles
 
 with scenarios, test_tabs
 
-fn drop(tab: BrowserTab, names: [Str]) { tab.drop_files(css(".drop-zone"), names) }
-
 fn alerts(tab: BrowserTab) -> Text { tab.texts(css("[role=alert]")).join(" ") }
 
-fn importing(office: TestClient) -> BrowserTab {
+fn open_import(office: TestClient) -> BrowserTab {
   tab = office.open_tab("/titles")
-  tab.add_file("part1.csv", "text/csv", "Title,Meters,Copies\nMind,2,1\nIsis,10,1")
-  tab.add_file("part2.csv", "text/csv", "Title,Meters,Copies\nNature,9.5,1")
   tab.click("Import")
   tab
 }
 
-fn listed(office: TestClient) -> List<Text> {
+fn title_names(office: TestClient) -> List<Text> {
   office.send(Server.titles.list()).map(it => it.title)
 }
 
@@ -28,24 +24,26 @@ const one_at_a_time = "None of those files was read. Choose one at a time."
 test "two files on Import are refused together, and imported one after the other" {
   play(() => {
     office = open_office()
-    tab = importing(office)
-    drop(tab, ["part1.csv", "part2.csv"])
-    expect listed(office).is_empty() and alerts(tab) == one_at_a_time
+    tab = open_import(office)
+    part1 = csv_file("part1.csv", "Title,Meters,Copies\nMind,2,1\nIsis,10,1")
+    part2 = csv_file("part2.csv", "Title,Meters,Copies\nNature,9.5,1")
+    drop_files(tab, [part1, part2])
+    expect title_names(office).is_empty() and alerts(tab) == one_at_a_time
 
-    drop(tab, ["part1.csv"])
+    drop_files(tab, [part1])
     expect tab.is_visible("Added 2 titles.") and alerts(tab).is_empty()
-    drop(tab, ["part2.csv"])
-    expect tab.is_visible("Added 1 title.") and listed(office) == ["Mind", "Isis", "Nature"]
+    drop_files(tab, [part2])
+    expect tab.is_visible("Added 1 title.") and title_names(office) == ["Mind", "Isis", "Nature"]
   })
 }
 
 test "two sheets of answers are refused together, and leave no preview" {
   play(() => {
     tab = five_titles().alder.client.open_tab("/questionnaire/load")
-    tab.add_file("first.csv", "text/csv", "Title,Answer\nMind,Keep")
-    tab.add_file("second.csv", "text/csv", "Title,Answer\nIsis,Keep")
-    if each(false, true) { drop(tab, ["first.csv"]) }
-    drop(tab, ["first.csv", "second.csv"])
+    first = csv_file("first.csv", "Title,Answer\nMind,Keep")
+    second = csv_file("second.csv", "Title,Answer\nIsis,Keep")
+    if each(false, true) { drop_files(tab, [first]) }
+    drop_files(tab, [first, second])
     expect alerts(tab) == one_at_a_time and figures(tab).is_empty()
   })
 }
@@ -69,11 +67,7 @@ fn is_warned(tab: BrowserTab) -> Bool { tab.count(css(".alert.danger, [data-kind
 
 // Drops a file for each of these titles, which has just that title's line.
 fn drop_titles(tab: BrowserTab, titles: [Str], heading: Str, cells: Str) {
-  for title in titles {
-    tab.add_file("{title}.csv", "text/csv", "{heading}\n{title},{cells}")
-  }
-
-  drop(tab, titles.map(title => "{title}.csv").map(name => name[..]))
+  drop_files(tab, titles.map(title => csv_file("{title}.csv", "{heading}\n{title},{cells}")))
 }
 
 const three_titles: [Str] = ["Nature", "Isis", "Gazette"]
@@ -82,7 +76,7 @@ test "the coordinator is warned exactly when a dropped file isn't imported" {
   set_time_limit(3m)
   play(() => {
     office = open_office()
-    tab = importing(office)
+    tab = open_import(office)
     tab.set_network(each(:ok, :late_request(5s), :late_reply(5s)), optional: true)
     if each(false, true) { drop_titles(tab, ["Mind"], "Title,Meters,Copies", "2,1") }
 
@@ -97,7 +91,7 @@ test "the coordinator is warned exactly when a dropped file isn't imported" {
     }
 
     wait(10s)
-    expect (is_seen or is_warned(tab)) == dropped.any(title => not listed(office).has(title))
+    expect (is_seen or is_warned(tab)) == dropped.any(title => not title_names(office).has(title))
   })
 }
 

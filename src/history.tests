@@ -3,9 +3,7 @@ import test_tabs { css }
 import server/scenarios
 import ./catalog { Details }
 import ./main { play }
-import ./scenes { add_title, open_2028, open_office, three_libraries }
-import ./people
-import ./libraries
+import ./scenes { add_title, open_2028, open_office, remove_library, three_libraries }
 
 test "a title's history has each change once, and whom a discard relied on"
     with scenarios, test_tabs {
@@ -82,8 +80,7 @@ test "a note still reads as a library's after that library is removed" with scen
     office = open_office()
     ((alder, birch, _), mind) = (three_libraries(office), add_title(office, "Mind", 1))
     alder.client.send(Server.history.add_note(mind, "Volume 3 is missing."))
-    office.send(Server.people.place(alder.user_id, none))
-    office.send(Server.libraries.remove(calls.Seen.of(office.send(Server.libraries.names())[0])))
+    remove_library(office, alder)
     expect birch.client.open_tab("/titles/{mind}").texts(css(".notes li span"))
       == ["A former library: Volume 3 is missing."]
   })

@@ -129,9 +129,9 @@ test "a reminder is accepted exactly when someone then gets it" {
   play(() => {
     office = open_office()
     (alder, _) = (add_library(office, "Alder"), add_title(office, "Mind", 1))
-    (_, colleague_id) = invited("ann", library_id: alder.library_id)
+    colleague = alder.add_colleague()
     elsewhere = office.send(Server.libraries.add("Birch"))
-    for id in [alder.user_id, colleague_id] { meet(office, id, each(Fate.all), elsewhere) }
+    for id in [alder.user_id, colleague.user_id] { meet(office, id, each(Fate.all), elsewhere) }
 
     since = checkpoint()
     reply = office.post_call(Server.libraries.remind(alder.library_id))

@@ -2,28 +2,19 @@ import test_tabs { BrowserTab, css }
 import server/scenarios { wait }
 import ./main { play }
 import ./scenes {
-  Librarian, Shelves, catalog_export, doubtful_sheet, figures, five_titles, mark_left, open_2028,
-  refused_sheet, swap, tied_up,
+  Librarian, Shelves, catalog_export, cells_under, doubtful_sheet, drop_file, figures, five_titles,
+  mark_left, open_2028, refused_sheet, swap, tied_up,
 }
 
 with scenarios, test_tabs
 
 const box = "Answer “Don't hold” for the unanswered titles that aren't in this sheet"
 
-fn choose(tab: BrowserTab, name: Str, sheet: [u8]) {
-  tab.add_file(name, "text/csv", sheet)
-  tab.drop_files(css(".drop-zone"), [name])
-}
-
 fn loading(library: Librarian, sheet: Str) -> BrowserTab {
   tab = library.client.open_tab("/questionnaire")
   tab.click("Load a spreadsheet")
-  choose(tab, "holdings.csv", sheet)
+  drop_file(tab, "holdings.csv", sheet)
   tab
-}
-
-fn listed(tab: BrowserTab, heading: Str) -> List<Text> {
-  tab.texts(css("section[aria-label='{heading}'] tbody td"))
 }
 
 test "a librarian picks an answer for a catalog's export, previews it and saves it" {
@@ -39,9 +30,9 @@ test "a librarian picks an answer for a catalog's export, previews it and saves 
     expect tab.is_visible("Preview of your answers for 2027")
     expect tab.texts(css(".stats dd"))
       == ["2 titles", "13.00 m", "0 titles", "0.00 m", "3 titles", "7.00 m"]
-    expect listed(tab, "Matched by ISSN under another name")
+    expect cells_under(tab, "Matched by ISSN under another name")
       == ["2", "Nature (London)", "1476-4687; 0028-0836", "Nature"]
-    expect listed(tab, "Ignored lines") == ["5", "Science", "0036-8075"]
+    expect cells_under(tab, "Ignored lines") == ["5", "Science", "0036-8075"]
     expect alder.positions().all(it => it is :silent)
 
     tab.click("Save 5 answers")
@@ -49,7 +40,7 @@ test "a librarian picks an answer for a catalog's export, previews it and saves 
       and figures(tab) == ["5 of 5", "13.00 m", "0.00 m"]
 
     tab.click("Load a spreadsheet")
-    choose(tab, "again.csv", catalog_export)
+    drop_file(tab, "again.csv", catalog_export)
     expect not tab.is_checked("Keep") and not tab.is_checked(box)
     tab.click("Keep")
     expect tab.is_visible("There's nothing to save.") and tab.count(css("button.primary")) == 0
@@ -60,8 +51,8 @@ test "the preview gives each reason, and the answers that it would replace" {
   play(() => {
     tab = loading(tied_up().alder, refused_sheet)
     tab.click(box)
-    expect listed(tab, "Answers to be replaced") == ["Isis", "Keep", "Wish to discard"]
-    expect listed(tab, "Lines set aside") == [
+    expect cells_under(tab, "Answers to be replaced") == ["Isis", "Keep", "Wish to discard"]
+    expect cells_under(tab, "Lines set aside") == [
       "2",
       "Mind",
       "",
@@ -76,9 +67,9 @@ test "the preview gives each reason, and the answers that it would replace" {
       "Your set is already discarded",
     ]
 
-    choose(tab, "doubtful.csv", doubtful_sheet)
+    drop_file(tab, "doubtful.csv", doubtful_sheet)
     expect not tab.is_checked(box) and tab.is_visible("There's nothing to save.")
-    expect listed(tab, "Lines set aside").chunks(4).map(row => "{row[0]}: {row[3]}") == [
+    expect cells_under(tab, "Lines set aside").chunks(4).map(row => "{row[0]}: {row[3]}") == [
       "2: The listed title of this name has another ISSN",
       "3: Its ISSNs belong to two titles",
       "4: Another line gives this title a different answer",
@@ -102,8 +93,8 @@ test "a save that's out of date shows a new preview, which can then be saved" {
     tab.click("Save 4 answers")
     expect tab.has_text(css(".alert"), "Nothing was saved") and alder.row(isis).position is :silent
     expect tab.is_visible("Preview of your answers for 2028")
-    expect listed(tab, "Lines set aside")[..2] == ["2", "Mind"]
-    expect listed(tab, "Titles passed over") == ["Nature", "0028-0836"]
+    expect cells_under(tab, "Lines set aside")[..2] == ["2", "Mind"]
+    expect cells_under(tab, "Titles passed over") == ["Nature", "0028-0836"]
 
     tab.set_network(:lost_reply(1))
     tab.click("Save 3 answers")
@@ -122,7 +113,7 @@ test "a file that can't be used is refused, and takes the last preview away" {
       (concat(["Title\n", [0xc9], "tudes"]), "Save it as CSV in UTF-8"),
       (List.filled(4_000_001, u8('x')), "over 4 MB"),
     )
-    choose(tab, "wrong.csv", sheet)
+    drop_file(tab, "wrong.csv", sheet)
     expect tab.has_text(css(".alert"), reason) and tab.count(css("button.primary")) == 0
   })
 }

@@ -1,15 +1,12 @@
-import calls { ExportCall }
-import tasks
 import test_tabs { css }
-import server/scenarios { TestClient }
+import server/scenarios
 import ./account { signed_in }
-import ./catalog { Details }
 import ./main { play }
-import ./people { invited }
 import ./scenes {
   Shelves, add_library, add_title, catalog_export, doubtful_sheet, edit_title, five_titles,
-  mark_left, open_2028, refused_sheet, rename, swap, tied_up,
+  mark_left, open_2028, race, refused_sheet, remove_title, rename, swap, tied_up,
 }
+import ./people
 
 with scenarios
 
@@ -170,8 +167,7 @@ test "nothing is saved if the preview is no longer true" {
       :isis_is_renamed => rename(office, isis, each("Osiris", "ISIS"))
       :isis_gets_an_issn => edit_title(office, isis, it => { it.issn = "0021-1753" })
       :isis_grows => edit_title(office, isis, it => { it.length = 30 })
-      :isis_is_removed =>
-        office.send(Server.catalog.remove(Seen.of(office.send(Server.catalog.listing(isis)))))
+      :isis_is_removed => remove_title(office, isis)
       :year_opens => open_2028(office)
       :librarian_moves => office.send(Server.people.place(alder.user_id, cedar.library_id))
     }
@@ -221,9 +217,7 @@ test "of two keepers that save a withdrawal at once, just one saves its sheet" {
     for keeper in keepers { keeper.answer(mind, :keep) }
     birch.discard(mind)
 
-    saves = keepers.map(keeper => keeper.saving(swap))
-    replies =
-      simulate(only: [], () => tasks.map_index(2, i => keepers[i].client.post_call(saves[i])))
+    replies = race((alder.client, alder.saving(swap)), (cedar.client, cedar.saving(swap)))
     expect replies.count(reply => reply.status() == 200) == 1
     for i, keeper in keepers {
       expect (keeper.row(mind).position, keeper.row(isis).position)

@@ -2,15 +2,15 @@ import ./answer_sheets
 import ./holdings { Holdings }
 import ./journal { Issn, Title }
 
-fn listed(title: Title, number: Issn?) -> (Text, Journal) {
+fn title_row(title: Title, number: Issn?) -> (Text, Journal) {
   (Text(title), Journal { title, issn: number, length: 1, holdings: Holdings { minimum: 1 } })
 }
 
 // Each title's id is its name. An earlier release saved the zeros, and listed both Annals.
 fn matched(lines: Str) -> List<Match> {
   titles = [
-    listed("Mind", "0026-4423"), listed("Nature", "0028-0836"), listed("Isis", none),
-    listed("Gazette", "0000-0000"), listed("Annals A", none), listed("Annals  A", none),
+    title_row("Mind", "0026-4423"), title_row("Nature", "0028-0836"), title_row("Isis", none),
+    title_row("Gazette", "0000-0000"), title_row("Annals A", none), title_row("Annals  A", none),
   ]
   match_all(titles, answer_sheets.read("Title,ISSN,Answer\n{lines}").lines, none)
 }

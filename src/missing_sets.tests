@@ -1,9 +1,10 @@
-import tasks
 import test_tabs { css }
 import server/scenarios { kill, start }
 import ./holdings { Choice }
 import ./main { play }
-import ./scenes { Start, add_title, ask_to_keep, figures, open_2028, suggested_for, usual_start }
+import ./scenes {
+  Start, add_title, ask_to_keep, figures, open_2028, race, suggested_for, usual_start,
+}
 import ./spreadsheets
 import ./overview
 import ./requests
@@ -102,11 +103,10 @@ test "a report that races a withdrawal is accepted, and no discard follows" {
   play(() => {
     Start { alder, cedar, mind, .. } = usual_start()
     cedar.answer(mind, :keep)
-    race = [
+    replies = race(
       (alder.client, alder.reporting(mind)),
       (cedar.client, cedar.answering(mind, :wish_to_discard)),
-    ]
-    replies = simulate(only: [], () => tasks.map_index(2, i => race[i].0.post_call(race[i].1)))
+    )
     expect replies[0].status() == 200
 
     latest = copy alder.client.send(Server.history.of_title(mind))[..2]

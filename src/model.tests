@@ -364,7 +364,7 @@ fn compare_library(librarian: Librarian, library: Int, titles: [ModelTitle], yea
   expect librarian.client.send(Server.libraries.list())[library].tally == tally
 }
 
-fn list_title(office: TestClient, name: Str, length: SetLength) -> ModelTitle {
+fn model_title(office: TestClient, name: Str, length: SetLength) -> ModelTitle {
   id = add_title(office, name, 1, length: length)
   ModelTitle { id, name, length, minimum: 1, sets: List.filled(4, ModelSet {}) }
 }
@@ -374,7 +374,10 @@ test "the server agrees with a plain model through two years" (seed: u64) with s
   play(() => {
     office = open_office()
     librarians = ["Alder", "Birch", "Cedar", "Dogwood"].map(name => add_library(office, name))
-    var titles: List<ModelTitle> = [list_title(office, "Isis", 2), list_title(office, "Mind", 3.5)]
+    var titles: List<ModelTitle> = [
+      model_title(office, "Isis", 2),
+      model_title(office, "Mind", 3.5),
+    ]
     var dice = random.new(seed)
     for year in [2027, 2028] {
       for _ in 0..40 {

@@ -1,12 +1,11 @@
 // What becomes of a title's answers when the coordinator changes its name or ISSN.
-import tasks
 import test_tabs { css }
 import server/scenarios { checkpoint, last_as_reply }
 import ./catalog { Details }
 import ./main { play }
 import ./scenes {
-  Start, add_title, ask_to_keep, edit_title, letter_counts, mark_left, open_office, rename,
-  suggested_for, three_libraries, undo_mark, usual_start,
+  Start, add_title, ask_to_keep, edit_title, editing_title, letter_counts, mark_left, open_office,
+  race, rename, suggested_for, three_libraries, undo_mark, usual_start,
 }
 import ./spreadsheets
 
@@ -105,14 +104,9 @@ test "withdrawing an outdated promise declines a request only if it had granted 
 test "a promise that races a renaming never counts for the new name" {
   play(() => {
     Start { office, cedar, mind, .. } = usual_start()
-    promising = cedar.answering(mind, :keep)
-    simulate(only: [], () => {
-      _ = tasks.map_index(2, i => {
-        if i == 0 { rename(office, mind, "Nature") } else { _ = cedar.client.post_call(promising) }
-      })
-    })
-
-    expect cedar.row(mind).coverage.promised == 0
+    renaming = editing_title(office, mind, it => { it.title = "Nature" })
+    replies = race((office, renaming), (cedar.client, cedar.answering(mind, :keep)))
+    expect replies[0].status() == 200 and cedar.row(mind).coverage.promised == 0
   })
 }
 

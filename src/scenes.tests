@@ -1,9 +1,11 @@
-// What the scenes share: a small consortium, and short ways to act in it.
+// What the scenes share: a small consortium, and short ways to act in it. A helper whose name ends
+// in -ing returns a call without sending it, so that a test can send it late or race it.
 import calls { Edit, ExportCall, Seen }
+import tasks
 import test_tabs { BrowserTab, css }
 import time
 import extra/data_table { Query }
-import server/scenarios { Checkpoint, TestClient, wait }
+import server/scenarios { Checkpoint, Reply, TestClient, wait }
 import ./account { signed_in }
 import ./answers { Question }
 import ./catalog { Details }
@@ -64,15 +66,35 @@ pub fn add_title(
   office.send(Server.catalog.add(Details { title, issn, length, minimum }))
 }
 
-pub fn edit_title(office: TestClient, id: Str, change: fn(edit Details)) {
+pub fn editing_title(office: TestClient, id: Str, change: fn(edit Details)) -> ExportCall<Details> {
   seen = copy office.send(Server.catalog.listing(id)).details
   var edited = copy seen
   change(edit edited)
-  _ = office.send(Server.catalog.update(id, Edit.of(seen, edited)))
+  Server.catalog.update(id, Edit.of(seen, edited))
+}
+
+pub fn edit_title(office: TestClient, id: Str, change: fn(edit Details)) {
+  _ = office.send(editing_title(office, id, change))
 }
 
 pub fn rename(office: TestClient, id: Str, title: journal.Title) {
   edit_title(office, id, it => { it.title = title })
+}
+
+pub fn remove_title(office: TestClient, id: Str) {
+  office.send(Server.catalog.remove(Seen.of(office.send(Server.catalog.listing(id)))))
+}
+
+// Its librarian is unplaced first, as that requires.
+pub fn remove_library(office: TestClient, library: Librarian) {
+  office.send(Server.people.place(library.user_id, none))
+  names = office.send(Server.libraries.names())
+  seen = names.first_where(it => it.id == library.library_id) else panic("it isn't listed")
+  office.send(Server.libraries.remove(Seen.of(seen)))
+}
+
+pub fn marking_left(office: TestClient, library: Librarian) -> ExportCall<()> {
+  Server.departures.mark(Seen.of(office.send(Server.departures.warning(library.library_id))))
 }
 
 // Returns how many titles the coordinator was told would fall short.
@@ -89,7 +111,6 @@ pub fn undo_mark(office: TestClient, library: Librarian) {
 }
 
 // ## What a librarian does
-// A name that ends in -ing returns the call, for a test to send later or to race.
 
 pub fn Librarian.answering(self, id: Str, choice: Choice) -> ExportCall<()> {
   questions: List<Question> = [@row(id).question]
@@ -178,7 +199,7 @@ pub fn end_request(office: TestClient, asked: Librarian, other: Librarian, id: S
       library_id: asked.library_id,
     }))
     :covered => other.answer(id, :keep)
-    :removed => office.send(Server.catalog.remove(Seen.of(office.send(Server.catalog.listing(id)))))
+    :removed => remove_title(office, id)
     :year_closed => open_2028(office)
   }
 }
@@ -231,8 +252,40 @@ pub fn letter_counts(since: Checkpoint) -> List<Int> {
   ["alder", "birch", "cedar"].map(name => Int(since.outgoing_calls("MAIL {name}@example.com").size))
 }
 
+// ## Pages
+
 // Returns the large figures at the top of a screen.
 pub fn figures(tab: BrowserTab) -> List<Text> { tab.texts(css(".stats dt + dd")) }
+
+// Returns the cells of the table that has this heading, row after row.
+pub fn cells_under(tab: BrowserTab, heading: Str) -> List<Text> {
+  tab.texts(css("section[aria-label='{heading}'] tbody td"))
+}
+
+pub data CsvFile { name: Text, contents: List<u8> }
+
+pub fn csv_file(name: Str, contents: [u8]) -> CsvFile { CsvFile { name, contents } }
+
+pub fn drop_files(tab: BrowserTab, files: [CsvFile]) {
+  for file in files { tab.add_file(file.name, "text/csv", file.contents) }
+  tab.drop_files(css(".drop-zone"), files.map(file => file.name[..]))
+}
+
+pub fn drop_file(tab: BrowserTab, name: Str, contents: [u8]) {
+  drop_files(tab, [csv_file(name, contents)])
+}
+
+// ## Races
+
+// Sends both calls at once, and returns their replies. The test is run again for other orders.
+pub fn race<A: Owned, B: Owned>(
+  first: (TestClient, ExportCall<A>),
+  second: (TestClient, ExportCall<B>),
+) -> List<Reply> {
+  simulate(only: [], () => tasks.map_index(2, i => {
+    if i == 0 { first.0.post_call(first.1) } else { second.0.post_call(second.1) }
+  }))
+}
 
 // ## Where scenes start
 

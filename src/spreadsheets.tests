@@ -3,7 +3,7 @@ import unicode
 import server/scenarios { TestClient }
 import ./catalog
 import ./main { play }
-import ./scenes { add_title, open_office, three_libraries }
+import ./scenes { add_title, drop_file, open_office, three_libraries }
 import ./titles
 
 with scenarios
@@ -246,9 +246,8 @@ test "the coordinator imports a file, and is told what was already listed" with 
     _ = add_title(office, "Mind", 1)
     tab = office.open_tab("/titles")
     sheet = "Title,ISSN,Meters,Copies\nMIND,,1,2\nNature,00280836,38.5,3\nNatur,0028-0836,1,1\n"
-    tab.add_file("titles.csv", "text/csv", sheet)
     tab.click("Import")
-    tab.drop_files(css(".drop-zone"), ["titles.csv"])
+    drop_file(tab, "titles.csv", sheet)
     expect tab.is_visible("Added 1 title.") and tab.has_text(css("summary"), "Skipped 2")
     tab.click("Close")
     expect tab.texts(css(".tally")) == ["0 of 1", "0 of 3"]

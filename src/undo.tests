@@ -1,17 +1,13 @@
-import calls { ExportCall, Seen }
-import tasks
 import extra/data_table { Query }
 import server/scenarios { TestClient, kill, start, wait }
-import ./access { NamedLibrary }
 import ./coverage { EarlierAnswer }
 import ./loads { Load }
 import ./main { play }
-import ./people { invited }
 import ./scenes {
-  Shelves, add_title, ask_to_keep, five_titles, mark_left, open_2028, rename, undo_mark,
+  Shelves, add_title, ask_to_keep, five_titles, mark_left, open_2028, race, remove_library,
+  remove_title, rename, undo_mark,
 }
 import ./shortfalls
-import ./catalog
 import ./libraries
 
 with scenarios
@@ -133,7 +129,7 @@ test "a removed title isn't mentioned, and a name that was changed back is still
   play(() => {
     Shelves { office, alder, mind, isis, .. } = five_titles()
     alder.load("Mind,Keep\nIsis,Keep")
-    office.send(Server.catalog.remove(Seen.of(office.send(Server.catalog.listing(mind)))))
+    remove_title(office, mind)
     alder.answer(add_title(office, "Mind", 1), :keep)
     rename(office, isis, "Osiris")
     rename(office, isis, "Isis")
@@ -274,12 +270,7 @@ test "a library whose only answers were undone can be removed, and its history s
     Shelves { office, alder, mind, .. } = five_titles()
     alder.load("Mind,Keep")
     _ = alder.undo_load()
-    office.send(Server.people.place(alder.user_id, none))
-    office.send(Server.libraries.remove(Seen.of(NamedLibrary {
-      id: alder.library_id,
-      name: "Alder",
-    })))
-
+    remove_library(office, alder)
     expect office.send(Server.history.of_title(mind)).map(it => it.library)
       == ["A former library", "A former library", none]
   })
@@ -289,13 +280,8 @@ test "a library can be removed along with a load whose titles have all been remo
   play(() => {
     Shelves { office, alder, mind, .. } = five_titles()
     alder.load("Mind,Keep")
-    office.send(Server.catalog.remove(Seen.of(office.send(Server.catalog.listing(mind)))))
-    office.send(Server.people.place(alder.user_id, none))
-    office.send(Server.libraries.remove(Seen.of(NamedLibrary {
-      id: alder.library_id,
-      name: "Alder",
-    })))
-
+    remove_title(office, mind)
+    remove_library(office, alder)
     expect office.send(Server.libraries.names()).map(it => it.name) == ["Birch", "Cedar"]
   })
 }
@@ -306,16 +292,16 @@ test "only the latest load can be undone, by just one of two librarians who try 
   set_time_limit(2m)
   play(() => {
     Shelves { alder, birch, .. } = five_titles()
-    staff = [copy alder, alder.add_colleague()]
+    ash = alder.add_colleague()
     alder.load("Mind,Keep")
     stale = alder.undoing()
-    staff[1].load("Nature,Keep")
+    ash.load("Nature,Keep")
     expect alder.client.send(stale) fails e and e.message.contains("Another load")
     expect alder.history_sizes() == [2, 2, 1, 1, 1]
 
     birch.load("Nature,Keep")
     call = alder.undoing()
-    replies = simulate(only: [], () => tasks.map_index(2, i => staff[i].client.post_call(call)))
+    replies = race((alder.client, call), (ash.client, call))
     expect replies.map(it => it.status()).sorted() == [200, 400]
     expect alder.positions() == [:promised, :silent, :silent, :silent, :silent]
       and alder.undo_offer() is none
@@ -331,10 +317,7 @@ test "an undo and a discard that would rely on its promise never both go through
     Shelves { alder, birch, mind, .. } = five_titles()
     alder.load("Mind,Keep")
     birch.answer(mind, :wish_to_discard)
-    (undo, discard) = (alder.undoing(), birch.discarding(mind))
-    _ = simulate(only: [], () => tasks.map_index(2, i => {
-      if i == 0 { alder.client.post_call(undo) } else { birch.client.post_call(discard) }
-    }))
+    _ = race((alder.client, alder.undoing()), (birch.client, birch.discarding(mind)))
 
     expect alder.undo_offer() is none
     expect (alder.row(mind).position, birch.row(mind).position) is (:promised, :discarded)

@@ -1,11 +1,10 @@
 // Undoing a load whose Keep has bound its library, since the title was discarded in an earlier
 // year.
-import tasks
 import server/scenarios
 import ./coverage { EarlierAnswer }
 import ./main { play }
 import ./scenes {
-  Start, add_library, add_title, edit_title, mark_left, mistaken_keep, open_2028, open_office,
+  Start, add_library, add_title, edit_title, mark_left, mistaken_keep, open_2028, open_office, race,
   three_libraries,
 }
 
@@ -76,17 +75,11 @@ test "an undo and the earlier keeper's withdrawal never both go through" {
   set_time_limit(2m)
   play(() => {
     Start { alder, cedar, mind, .. } = mistaken_keep()
-    (undo, wish) = (cedar.undoing(), alder.answering(mind, :wish_to_discard))
-    replies = simulate(only: [], () => tasks.map_index(2, i => {
-      if i == 0 { cedar.client.post_call(undo) } else { alder.client.post_call(wish) }
-    }))
-
+    wish = alder.answering(mind, :wish_to_discard)
+    replies = race((cedar.client, cedar.undoing()), (alder.client, wish))
     expect replies[0].status() == 200
-    expect (replies[1].status(), alder.row(mind).position, cedar.row(mind).position) is (
-      400,
-      :held_over,
-      :silent,
-    ) | (200, :wishes_to_discard, :promised)
+    outcome = (replies[1].status(), alder.row(mind).position, cedar.row(mind).position)
+    expect outcome is (400, :held_over, :silent) | (200, :wishes_to_discard, :promised)
   })
 }
 
@@ -94,11 +87,11 @@ test "of two libraries that undo at once, the one that's left as the only keeper
   set_time_limit(2m)
   play(() => {
     Start { office, alder, cedar, mind, .. } = mistaken_keep()
-    loaders = [copy cedar, add_library(office, "Elm")]
-    loaders[1].load("Mind,Keep")
+    elm = add_library(office, "Elm")
+    elm.load("Mind,Keep")
     alder.answer(mind, :not_held)
-    undos = loaders.map(it => it.undoing())
-    reports = simulate(only: [], () => tasks.map_index(2, i => loaders[i].client.send(undos[i])))
-    expect reports.sum(it => it.went_back) == 1 and alder.row(mind).coverage.promised == 1
+    replies = race((cedar.client, cedar.undoing()), (elm.client, elm.undoing()))
+    expect replies.all(it => it.status() == 200)
+    expect replies.sum(it => it.int_at("went_back")) == 1 and alder.row(mind).coverage.promised == 1
   })
 }

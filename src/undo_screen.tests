@@ -1,13 +1,11 @@
 import test_tabs { BrowserTab, css }
 import server/scenarios { wait }
 import ./main { play }
-import ./scenes { Shelves, figures, five_titles, mark_left, mistaken_keep, open_2028 }
+import ./scenes { Shelves, cells_under, figures, five_titles, mark_left, mistaken_keep, open_2028 }
 
 with scenarios, test_tabs
 
-fn left_alone(tab: BrowserTab) -> List<Text> {
-  tab.texts(css("section[aria-label='Titles that did not go back'] tbody td"))
-}
+fn left_alone(tab: BrowserTab) -> List<Text> { cells_under(tab, "Titles that did not go back") }
 
 test "a librarian is offered the undo, is asked first, and is told what went back" {
   play(() => {
