@@ -1,3 +1,4 @@
+// Undoing a load. undo_bound.tests has what happens if the library is bound.
 import extra/data_table { Query }
 import server/scenarios { TestClient, kill, start, wait }
 import ./coverage { EarlierAnswer }
@@ -165,35 +166,6 @@ test "an undo reverses no discard, no report and no finding" {
   })
 }
 
-test "a promise that a discard relies on stays, unless another library has taken its place" {
-  play(() => {
-    Shelves { office, alder, birch, cedar, mind, .. } = five_titles()
-    if each(false, true) { alder.answer(mind, each(Choice.keep, :wish_to_discard)) }
-    open_2028(office)
-    alder.load("Mind,Keep\nNature,Keep")
-    birch.discard(mind)
-
-    if each(false, true) {
-      cedar.answer(mind, :keep)
-      expect alder.undo_load() == (2, []) and alder.row(mind).position is :silent
-    } else {
-      expect alder.undo_load() == (1, [("Mind", :bound)]) and alder.row(mind).position is :promised
-    }
-  })
-}
-
-test "a bound library's renewal of its promise stays once it has cleared a discard" {
-  play(() => {
-    Shelves { office, alder, birch, cedar, mind, .. } = five_titles()
-    alder.answer(mind, :keep)
-    birch.discard(mind)
-    open_2028(office)
-    alder.load("Mind,Keep")
-    cedar.discard(mind)
-    expect alder.undo_load() == (0, [("Mind", :bound)]) and alder.row(mind).position is :promised
-  })
-}
-
 test "no undo is accepted with no load, after leaving, in the next year or from outside" {
   play(() => {
     Shelves { office, alder, birch, .. } = five_titles()
@@ -308,20 +280,6 @@ test "only the latest load can be undone, by just one of two librarians who try 
     expect alder.client.send(stale) fails e and e.kind is :invalid
     expect birch.positions() == [:silent, :promised, :silent, :silent, :silent]
     expect birch.undo_load() == (1, [])
-  })
-}
-
-test "an undo and a discard that would rely on its promise never both go through" {
-  set_time_limit(2m)
-  play(() => {
-    Shelves { alder, birch, mind, .. } = five_titles()
-    alder.load("Mind,Keep")
-    birch.answer(mind, :wish_to_discard)
-    _ = race((alder.client, alder.undoing()), (birch.client, birch.discarding(mind)))
-
-    expect alder.undo_offer() is none
-    expect (alder.row(mind).position, birch.row(mind).position) is (:promised, :discarded)
-      | (:silent, :wishes_to_discard)
   })
 }
 

@@ -1,14 +1,48 @@
-// Undoing a load whose Keep has bound its library, since the title was discarded in an earlier
-// year.
+// Undoing a load whose Keep has bound its library. undo.tests has the rest of undoing.
 import server/scenarios
 import ./coverage { EarlierAnswer }
 import ./main { play }
 import ./scenes {
-  Start, add_library, add_title, edit_title, mark_left, mistaken_keep, open_2028, open_office, race,
-  three_libraries,
+  Shelves, Start, add_library, add_title, edit_title, five_titles, mark_left, mistaken_keep,
+  open_2028, open_office, race, three_libraries,
 }
+import ./holdings { Choice }
 
 with scenarios
+
+// ## After a discard in the open year
+
+test "a promise that a discard relies on stays, unless another library has taken its place" {
+  play(() => {
+    Shelves { office, alder, birch, cedar, mind, .. } = five_titles()
+    if each(false, true) { alder.answer(mind, each(Choice.keep, :wish_to_discard)) }
+
+    open_2028(office)
+    alder.load("Mind,Keep\nNature,Keep")
+    birch.discard(mind)
+
+    if each(false, true) {
+      cedar.answer(mind, :keep)
+      expect alder.undo_load() == (2, []) and alder.row(mind).position is :silent
+    } else {
+      expect alder.undo_load() == (1, [("Mind", :bound)]) and alder.row(mind).position is :promised
+    }
+  })
+}
+
+test "a bound library's renewal of its promise stays once it has cleared a discard" {
+  play(() => {
+    Shelves { office, alder, birch, cedar, mind, .. } = five_titles()
+    alder.answer(mind, :keep)
+    birch.discard(mind)
+    open_2028(office)
+    alder.load("Mind,Keep")
+    cedar.discard(mind)
+    expect alder.undo_load() == (0, [("Mind", :bound)]) and alder.row(mind).position is :promised
+  })
+}
+
+// ## After a discard in an earlier year
 
 test "a mistaken Keep goes back, and the earlier keeper is bound again" {
   play(() => {
@@ -68,6 +102,22 @@ test "promises that count and libraries that are bound make up the minimum toget
     } else {
       expect cedar.undo_load() == (1, []) and elm.row(isis).position is :held_over
     }
+  })
+}
+
+// ## Races
+
+test "an undo and a discard that would rely on its promise never both go through" {
+  set_time_limit(2m)
+  play(() => {
+    Shelves { alder, birch, mind, .. } = five_titles()
+    alder.load("Mind,Keep")
+    birch.answer(mind, :wish_to_discard)
+    _ = race((alder.client, alder.undoing()), (birch.client, birch.discarding(mind)))
+
+    expect alder.undo_offer() is none
+    expect (alder.row(mind).position, birch.row(mind).position) is (:promised, :discarded)
+      | (:silent, :wishes_to_discard)
   })
 }
 
