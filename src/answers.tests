@@ -2,7 +2,7 @@ import test_tabs { becomes_true, css, in_row }
 import server/scenarios { anonymous }
 import ./account { joined, signed_in }
 import ./main { play }
-import ./scenes { add_library, add_title, figures, open_2028, open_office }
+import ./scenes { Start, add_library, add_title, figures, open_2028, open_office, usual_start }
 
 with scenarios
 
@@ -79,6 +79,18 @@ test "a librarian answers for several titles at once, even if the reply is lost"
     tab.click(css(".bulk-bar button", text: "Don't hold"))
     expect becomes_true(45s, () => tab.is_visible("Answered for 2 titles."))
     expect ids.map(id => alder.row(id).position) == [:not_held, :silent, :not_held]
+  })
+}
+
+test "an answer to every row skips a set that's been discarded" with test_tabs {
+  play(() => {
+    Start { office, birch, mind, .. } = usual_start()
+    _ = add_title(office, "Isis", 1, length: 3)
+    tab = birch.client.open_tab("/questionnaire")
+    tab.click(css("thead input"))
+    tab.click(css(".bulk-bar button", text: "Keep"))
+    expect tab.is_visible("Answered for 1 title.") and birch.row(mind).position is :discarded
+    expect figures(tab) == ["2 of 2", "3.00 m", "0.00 m"]
   })
 }
 

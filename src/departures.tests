@@ -2,7 +2,10 @@ import test_tabs { css }
 import server/scenarios { checkpoint, kill, start }
 import ./holdings { Choice }
 import ./main { play }
-import ./scenes { Start, add_library, add_title, ask_to_keep, letter_counts, mark_left, marking_left, open_2028, open_office, race, suggested_for, three_libraries, undo_mark, usual_start }
+import ./scenes {
+  Start, add_library, add_title, ask_to_keep, letter_counts, mark_left, marking_left, open_2028,
+  open_office, race, suggested_for, three_libraries, undo_mark, usual_start,
+}
 import ./overview
 import ./spreadsheets
 import ./history
@@ -157,5 +160,23 @@ test "the coordinator is warned, marks a library and undoes it, and everyone see
     tab.click("Change Alder")
     tab.click("Undo its leaving")
     expect tab.texts(css(".load"))[0] == "2.00 m in 1 title"
+  })
+}
+
+test "a library that has left still writes notes, but isn't counted as holding its set"
+    with test_tabs {
+  play(() => {
+    Start { office, alder, cedar, mind, .. } = usual_start()
+    mark_left(office, alder)
+    leaver = alder.client.open_tab("/titles/{mind}")
+    leaver.type(css("textarea"), "Ours went to Elm.")
+    leaver.click("Add note")
+
+    tab = cedar.client.open_tab("/titles/{mind}")
+    expect tab.texts(css(".notes li span")) == ["Alder: Ours went to Elm."]
+    tab.click("Don't hold Mind")
+    expect tab.is_visible(
+      "Nobody has promised to keep this. It needs 1 more promise before any set can go. No library holds it."
+    )
   })
 }

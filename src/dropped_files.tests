@@ -2,7 +2,7 @@
 import test_tabs { BrowserTab, css }
 import server/scenarios { TestClient, wait }
 import ./main { play }
-import ./scenes { csv_file, drop_files, figures, five_titles, open_office }
+import ./scenes { csv_file, drop_file, drop_files, figures, five_titles, open_office }
 import ./titles
 
 with scenarios, test_tabs
@@ -34,6 +34,27 @@ test "two files on Import are refused together, and imported one after the other
     expect tab.is_visible("Added 2 titles.") and alerts(tab).is_empty()
     drop_files(tab, [part2])
     expect tab.is_visible("Added 1 title.") and title_names(office) == ["Mind", "Isis", "Nature"]
+  })
+}
+
+test "Import refuses a file that's empty, over 1 MB or not UTF-8, and takes one of just 1 MB" {
+  set_time_limit(2m)
+  play(() => {
+    office = open_office()
+    tab = open_import(office)
+    largest = "Title,Meters,Copies,Note\nMind,2,1,".pad_end(1_000_000, 'x')
+    in_latin_1 = concat(["Title,Meters,Copies\n", [0xc9], "tudes,2,1"])
+    for (file, refusal) in [
+      (csv_file("empty.csv", "Title,Meters,Copies"), "That file has no titles in it."),
+      (csv_file("large.csv", "{largest}x"), "That file is over 1 MB. Split it in parts."),
+      (csv_file("old.csv", in_latin_1), "That file can't be read. Save it as CSV in UTF-8."),
+    ] {
+      drop_files(tab, [file])
+      expect alerts(tab) == refusal and title_names(office).is_empty()
+    }
+
+    drop_file(tab, "largest.csv", largest)
+    expect tab.is_visible("Added 1 title.") and title_names(office) == ["Mind"]
   })
 }
 

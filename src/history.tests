@@ -3,7 +3,7 @@ import test_tabs { css }
 import server/scenarios
 import ./catalog { Details }
 import ./main { play }
-import ./scenes { add_title, open_2028, open_office, remove_library, three_libraries }
+import ./scenes { add_library, add_title, open_2028, open_office, remove_library, three_libraries }
 
 test "a title's history has each change once, and whom a discard relied on"
     with scenarios, test_tabs {
@@ -27,6 +27,24 @@ test "a title's history has each change once, and whom a discard relied on"
       "Listed as “Mind”, no ISSN, 1.00 m a set, needing 1 copy.",
     ]
     expect tab.texts(css(".history small"))[0].starts_with("cedar · Mar 1, 2027")
+  })
+}
+
+test "a long history shows its latest eight entries, and the rest on request"
+    with scenarios, test_tabs {
+  play(() => {
+    office = open_office()
+    (alder, mind) = (add_library(office, "Alder"), add_title(office, "Mind", 1, length: 2))
+    for _ in 0..4 {
+      alder.answer(mind, :keep)
+      alder.answer(mind, :not_held)
+    }
+
+    tab = alder.client.open_tab("/titles/{mind}")
+    expect tab.count(css(".history li")) == 8
+    tab.click("Show all 9")
+    expect tab.texts(css(".history span"))[8..]
+      == ["Listed as “Mind”, no ISSN, 2.00 m a set, needing 1 copy."]
   })
 }
 

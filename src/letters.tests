@@ -2,7 +2,10 @@ import test_tabs { css }
 import server/scenarios { Checkpoint, TestClient, checkpoint, kill, last_as_reply, start, wait }
 import ./main { play }
 import ./people { invited }
-import ./scenes { Ending, Start, add_library, add_title, ask_to_keep, end_request, letter_counts, open_2028, open_office, three_libraries, usual_start }
+import ./scenes {
+  Ending, Start, add_library, add_title, ask_to_keep, end_request, letter_counts, open_2028,
+  open_office, three_libraries, usual_start,
+}
 import ./libraries
 
 with scenarios
@@ -154,6 +157,23 @@ test "each coordinator gets one letter that names a library's missing sets" {
     letter = last_as_reply(since.outgoing_calls("MAIL admin"))
     expect ["Alder has reported", "- Isis", "- Mind"].all(words => letter.contains(words))
     expect not letter.contains("Nature")
+  })
+}
+
+test "a set that's found before the letter goes isn't named in it" {
+  play(() => {
+    Start { alder, mind, .. } = usual_start()
+    since = checkpoint()
+    alder.report(mind)
+    wait(1m)
+    alder.find(mind)
+    wait(30m)
+
+    sent = since.outgoing_calls("MAIL admin")
+    letter = last_as_reply(sent)
+    expect sent.size == 1
+      and letter.contains("Alder has reported one or more promised sets missing.")
+    expect not letter.contains("Still missing") and not letter.contains("Mind")
   })
 }
 

@@ -46,6 +46,29 @@ test "a coordinator invites another, demotes them, and disables them" with scena
   })
 }
 
+test "a withdrawn invitation leaves nothing behind, and can be sent again"
+    with scenarios, test_tabs {
+  play(() => {
+    (admin, since) = (signed_in("admin"), checkpoint())
+    alder = admin.send(Server.libraries.add("Alder"))
+    admin.send(Server.people.invite("ann", "ann@example.com", :librarian, alder))
+    first_code = mailed_code("ann", since)
+
+    office = admin.open_tab("/people")
+    office.click("Change ann@example.com")
+    office.click("Withdraw invitation")
+    expect office.texts(css("td b")) == ["Coordinator"]
+    office.click("Libraries")
+    expect office.is_visible("Nobody has been placed here yet")
+    office.close()
+    expect anonymous().send(Server.reset.set_password(first_code, "a-password")) fails _
+
+    wait(1h)
+    (ann, _) = invited("ann", library_id: alder)
+    expect ann.send(Server.account.me()).library == "Alder"
+  })
+}
+
 test "a newcomer sees nothing until they're placed at a library" with scenarios, test_tabs {
   play(() => {
     (admin, ann) = (signed_in("admin"), joined("ann"))

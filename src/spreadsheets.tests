@@ -70,6 +70,23 @@ test "two journals of one name are a wrong line, even after a line or a title wi
   })
 }
 
+test "a refusal says where a line's namesake is, unless some line can't be read" {
+  play(() => {
+    office = open_office()
+    _ = add_title(office, "Acta", 1, issn: "0007-4977")
+    (same, other, nameless) = ("Acta,0007-4977,1,1", "Acta,0036-8075,1,1", "\u{a0},,1,1")
+    advice = "If this is another journal, add its place or years."
+    expect import_lines(office, [other, same]) fails e
+      and e.message == "Nothing was imported. See line 2: That title is already listed. {advice}"
+    expect import_lines(office, [same, other]) fails e
+      and e.message
+        == "Nothing was imported. See line 3: An earlier line has that title with a different ISSN. {advice}"
+    expect import_lines(office, [other, nameless]) fails e
+      and e.message
+        == "Nothing was imported. See line 3, under “title”: Enter a title of up to 300 characters."
+  })
+}
+
 test "0000-0000 is no ISSN, so two titles can have it" {
   play(() => {
     (office, sheet) = (open_office(), "{headings}\nAnnals,0000-0000,1,1\nGazette,0000-0000,2,2")

@@ -4,7 +4,7 @@ import ./coverage { EarlierAnswer }
 import ./main { play }
 import ./scenes {
   Shelves, Start, add_library, add_title, edit_title, five_titles, mark_left, mistaken_keep,
-  open_2028, open_office, race, three_libraries,
+  open_2028, open_office, race, rename, three_libraries, usual_start,
 }
 import ./holdings { Choice }
 
@@ -62,6 +62,21 @@ test "a mistaken Keep goes back, and the earlier keeper is bound again" {
     elm = add_library(office, "Elm")
     elm.answer(mind, :wish_to_discard)
     expect elm.stages() == [:waiting]
+  })
+}
+
+test "a mistaken Keep goes back to a promise that a renaming has outdated" {
+  play(() => {
+    Start { office, alder, cedar, mind, .. } = usual_start()
+    open_2028(office)
+    alder.answer(mind, :keep)
+    rename(office, mind, "Brain")
+    cedar.load("Brain,Keep")
+    expect not alder.row(mind).is_bound
+
+    expect cedar.undo_load() == (1, [])
+    expect alder.row(mind).is_bound and alder.row(mind).position is :held_over
+    expect (alder.committed(), cedar.committed()) == (2, 0)
   })
 }
 
