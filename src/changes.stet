@@ -224,7 +224,7 @@ fn describes(event: Event, was: Journal?, now: Journal, after: State) -> Bool {
     :reported_missing(_) => said is some(:missing)
     :found(year) => said == some(:answered(:keep, year)) and was_missing
     :discarded(keepers) => said is some(:discarded(_, _))
-      and keepers == promisers(after.libraries, now.holdings, after.round())
+      and keepers == keepers_of(after.libraries, now.holdings, after.round())
     :undid_load(choice, year) => event.library_id is some(id)
       and now.holdings.by_library.get(id) != holdings_of(was).by_library.get(id)
       and year == after.year()
@@ -247,8 +247,8 @@ fn new_holding(was: Journal?, now: Journal, library_id: Text?) -> Holding? {
 
 pub type Libraries = store.Table<Text, state.Library, store.InMemory, state.LibraryIndexes>
 
-// The names of the libraries that have promised in that year, and haven't left.
-pub fn promisers(libraries: Libraries, held: Holdings, round: Round) -> List<Text> {
+// The names of the libraries whose promises count.
+pub fn keepers_of(libraries: Libraries, held: Holdings, round: Round) -> List<Text> {
   held.by_library.keys()
     .filter(
       id => held.by_library.get(id) == some(:answered(:keep, round.year))

@@ -1,9 +1,9 @@
 // Where each library stands on a title this year, and whether that's enough.
-import ./holdings { Choice, Holdings, Round, promise_binds }
+import ./holdings { Choice, Holdings, Round, promise_binds, says_keep }
 import ./safeguards { backs_its_discards }
 
-// A library is `held_over` if it hasn't answered this year, but a discard still relies on its
-// earlier promise. One that has left is `left`, whatever it said, unless it has discarded its set.
+// A library is `held_over` if it hasn't answered this year, but is bound by an earlier promise.
+// One that has left is `left`, whatever it said, unless it has discarded its set.
 pub type Position =
   | promised
   | held_over
@@ -14,7 +14,8 @@ pub type Position =
   | discarded
   | left
 
-// The worst comes first.
+// The worst comes first. A title that has no keeper is only called `no_keeper` if no library is
+// held over either.
 pub type Status = no_keeper | short | covered
 
 // How many libraries take each position that could leave a copy on a shelf.
@@ -73,30 +74,25 @@ pub fn measure(holdings: Holdings, libraries: [Text], round: Round) -> Coverage 
 
   positions = libraries.map(library => position(holdings, library, round))
   promised = holdings.by_library.count((id, holding) => round.counts(id, holding))
-
-  // Earlier promises bind all together or not at all.
-  binding = holdings.by_library.count((id, it) => {
-    it is :answered(:keep, _) | :outdated(:keep, _) and not round.departed.has(id)
-  })
-
-  prove if promised < holdings.minimum and holdings.has_discard() {
-    binding == holdings.by_library.count((library, _) => is_keeper(holdings, library, round))
-  }
-
-  held_over = if promised < holdings.minimum and holdings.has_discard() {
-    binding - promised
-  } else {
-    0
-  }
-
+  committed = count_committed(holdings, round)
   Coverage {
-    status: status_of(is_enough: promised >= holdings.minimum, is_kept: promised + held_over > 0),
+    status: status_of(is_enough: promised >= holdings.minimum, is_kept: committed > 0),
     minimum: holdings.minimum,
     promised,
-    held_over,
+    held_over: committed - promised,
     wishing: positions.count(it => it is :wishes_to_discard),
     silent: positions.count(it => it is :silent),
   }
+}
+
+pub fn count_committed(holdings: Holdings, round: Round) -> Int {
+  claim result == holdings.by_library.count((library, _) => is_committed(holdings, library, round))
+
+  promised = holdings.by_library.count((id, holding) => round.counts(id, holding))
+  if promised >= holdings.minimum or not holdings.has_discard() { return promised }
+
+  // Earlier promises bind all together or not at all.
+  holdings.by_library.count((id, holding) => says_keep(holding) and not round.departed.has(id))
 }
 
 table status_of(is_enough: Bool, is_kept: Bool) -> Status {
@@ -130,9 +126,9 @@ pub spec fn is_true_coverage(shown: Coverage, holdings: Holdings, round: Round) 
   shown.minimum == holdings.minimum
     and shown.promised == promises(holdings, round)
     and shown.promised + shown.held_over
-      == holdings.by_library.count((library, _) => is_keeper(holdings, library, round))
+      == holdings.by_library.count((library, _) => is_committed(holdings, library, round))
     and (shown.status is :covered) == (promises(holdings, round) >= holdings.minimum)
-    and (shown.status is :no_keeper) == (not has_keeper(holdings, round))
+    and (shown.status is :no_keeper) == (not has_commitment(holdings, round))
 }
 
 pub spec fn promises(holdings: Holdings, round: Round) -> Int {
@@ -141,11 +137,11 @@ pub spec fn promises(holdings: Holdings, round: Round) -> Int {
   )
 }
 
-pub spec fn has_keeper(holdings: Holdings, round: Round) -> Bool {
-  any library, _ in holdings.by_library { is_keeper(holdings, library, round) }
+pub spec fn has_commitment(holdings: Holdings, round: Round) -> Bool {
+  any library, _ in holdings.by_library { is_committed(holdings, library, round) }
 }
 
-pub spec fn is_keeper(holdings: Holdings, library: Str, round: Round) -> Bool {
+pub spec fn is_committed(holdings: Holdings, library: Str, round: Round) -> Bool {
   (holdings.by_library.get(library) == some(:answered(:keep, round.year))
       and not round.departed.has(library))
     or promise_binds(holdings, library, round)

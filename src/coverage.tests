@@ -16,7 +16,7 @@ test "a title that everyone leaves to the others has no keeper" {
   expect measure(title, everyone, in_2027).status is :covered
 }
 
-test "in a new year, a promise lapses unless a discard relies on it" {
+test "in a new year, a promise lapses unless the title has a discard" {
   var title = Holdings { minimum: 1 }
   title.answer("alder", :keep, in_2027)
   title.answer("birch", :wish_to_discard, in_2027)
@@ -31,7 +31,7 @@ test "in a new year, a promise lapses unless a discard relies on it" {
     == Coverage { status: :short, minimum: 1, promised: 0, held_over: 1, wishing: 0, silent: 2 }
 }
 
-test "a bound library is a keeper, whichever libraries are listed" {
+test "a bound library is committed, whichever libraries are listed" {
   var title = Holdings { minimum: 1 }
   title.answer("elm", :keep, in_2027)
   title.answer("birch", :wish_to_discard, in_2027)

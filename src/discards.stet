@@ -16,7 +16,7 @@ pub type Stage = cleared | waiting | discarded
 // `keepers` names the libraries whose promises count. The page sends all of this back with
 // a confirmation, since a note or a change of keeper could be a reason to hold on to the set. Once
 // it's confirmed, `question` keeps the name and ISSN that it then had, and `is_at_risk` says
-// whether fewer libraries now promise or are bound than it relied on.
+// whether fewer libraries are now committed than it relied on.
 pub data Discard {
   question: Question,
   stage: Stage,
@@ -51,14 +51,14 @@ spec fn is_up_to_date(shown: Discard, db: State, user_id: Str) -> Bool {
     and (shown.stage is :discarded
       or (shown.question.title == saved.title and shown.question.issn == saved.issn))
     and shown.minimum == saved.holdings.minimum
-    and shown.keepers == changes.promisers(db.libraries, saved.holdings, db.round())
+    and shown.keepers == changes.keepers_of(db.libraries, saved.holdings, db.round())
     and shown.notes == db.note_count(id)
-    and shown.is_at_risk == has_lost_keepers(saved.holdings, own, db.round())
+    and shown.is_at_risk == has_lost_commitments(saved.holdings, own, db.round())
 }
 
-spec fn has_lost_keepers(held: Holdings, library_id: Str, round: Round) -> Bool {
+spec fn has_lost_commitments(held: Holdings, library_id: Str, round: Round) -> Bool {
   held.by_library.get(library_id) is some(:discarded(relied_on, _))
-    and held.by_library.count((id, _) => coverage.is_keeper(held, id, round)) < relied_on
+    and held.by_library.count((id, _) => coverage.is_committed(held, id, round)) < relied_on
 }
 
 export query list(user: User, db: State) -> List<Discard> {
@@ -131,11 +131,10 @@ fn row_for(
 }
 
 fn is_at_risk(held: Holdings, library_id: Str, round: Round) -> Bool {
-  claim result == has_lost_keepers(held, library_id, round)
+  claim result == has_lost_commitments(held, library_id, round)
 
   some(:discarded(relied_on, _)) = held.by_library.get(library_id) else return false
-  kept = coverage.measure(held, [], round)
-  kept.promised + kept.held_over < relied_on
+  coverage.count_committed(held, round) < relied_on
 }
 
 // The promises are counted here, whatever the page showed. Changes take effect one at a time, so
@@ -168,7 +167,7 @@ export mutation confirm(edit db: State, edit tx: Tx, seen: Seen<Discard>) {
 }
 
 fn keeper_names(db: State, held: Holdings, round: Round) -> List<Text> {
-  claim result == changes.promisers(db.libraries, held, round)
+  claim result == changes.keepers_of(db.libraries, held, round)
 
   ids = held.by_library.keys()
     .filter(id => held.by_library.get(id) is some(holding) and round.counts(id, holding))

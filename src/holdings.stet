@@ -1,5 +1,14 @@
 // What each library has said about one title, and what it may say next. These are plain values,
 // with no idea of who is signed in.
+//
+// Every file uses these words in the same way:
+// - A promise *stands* until it's withdrawn, even while its set is missing.
+// - A library *says Keep* if its promise stands and its set isn't missing.
+// - Its promise *counts* if it also hasn't left, and promised this year and since any renaming.
+//   These libraries are the *keepers*, which a discard names.
+// - It's *bound* if it says Keep and hasn't left, the title has a discard, and too few others'
+//   promises count. It's *held over* if it's bound and its own promise doesn't count.
+// - It's *committed* if its promise counts or it's bound.
 import ./coverage
 import ./safeguards { backs_its_discards }
 
@@ -40,8 +49,7 @@ pub fn Holdings.has_discard(self) -> Bool {
   @by_library.any((_, holding) => holding is :discarded(_, _))
 }
 
-// Whether this is an answer of Keep, of whatever year, for a set that isn't missing.
-fn is_promise(holding: Holding?) -> Bool {
+pub fn says_keep(holding: Holding?) -> Bool {
   holding is some(:answered(:keep, _) | :outdated(:keep, _))
 }
 
@@ -71,11 +79,11 @@ pub fn Holdings.is_cleared(self, library: Str, round: Round) -> Bool {
     and @can_spare(library, round)
 }
 
-// Whether a discard relies on this library's promise, which may be from an earlier year.
+// The promise may be from an earlier year, and needn't be one that any discard relied on.
 pub fn Holdings.is_bound(self, library: Str, round: Round) -> Bool {
   claim result == promise_binds(self, library, round)
 
-  is_promise(@by_library.get(library))
+  says_keep(@by_library.get(library))
     and not round.departed.has(library)
     and @has_discard()
     and not @can_spare(library, round)
@@ -101,7 +109,7 @@ pub fn Holdings.answer(edit self, library: Str, choice: Choice, round: Round) {
 }
 
 // A load's own Keep can be what binds its library. That may still be undone if no discard can have
-// relied on it, and enough libraries would be left keeping the title.
+// relied on it, and enough libraries would still be committed.
 pub fn Holdings.may_go_back(self, library: Str, replaced: Replacement, round: Round) -> Bool {
   claim result == not has_to_stay(self, library, replaced, round)
 
@@ -109,9 +117,9 @@ pub fn Holdings.may_go_back(self, library: Str, replaced: Replacement, round: Ro
   if @by_library.any((_, it) => it is :discarded(_, year) and year == round.year) { return false }
 
   // Too few promises count, so each of these would be bound.
-  keepers =
-    @by_library.count((id, it) => id != library and is_promise(it) and not round.departed.has(id))
-  keepers + Int(is_promise(replaced.was)) >= @minimum
+  committed =
+    @by_library.count((id, it) => id != library and says_keep(it) and not round.departed.has(id))
+  committed + Int(says_keep(replaced.was)) >= @minimum
 }
 
 // Undoes a load's answer. That takes back this year's promise even if an earlier one returns, since
@@ -121,18 +129,18 @@ pub fn Holdings.go_back(edit self, library: Str, replaced: Replacement, round: R
   proved require not round.departed.has(library) and not has_to_stay(self, library, replaced, round)
   spec was = old self
   claim safeguards.goes_back(was, self, library, replaced, round)
-  claim safeguards.keeps_promises(was, self, round)
-  claim if promise_binds(was, library, round) { is_still_kept(self, round) }
+  claim safeguards.respects_discards_and_reports(was, self, round)
+  claim if promise_binds(was, library, round) { has_enough_committed(self, round) }
 
   match replaced.was {
     some(holding) => @by_library[library] = holding
     none => _ = @by_library.swap_remove(library)
   }
 
-  prove promisers(self, round)
-    == promisers(was, round) - Int(is_promise(replaced.now)) + Int(is_promise(replaced.was))
-  prove if promise_binds(was, library, round) { promisers(self, round) >= @minimum }
-  proof if promise_binds(was, library, round) { promisers_are_keepers(self, round) }
+  prove bindable(self, round)
+    == bindable(was, round) - Int(says_keep(replaced.now)) + Int(says_keep(replaced.was))
+  prove if promise_binds(was, library, round) { bindable(self, round) >= @minimum }
+  proof if promise_binds(was, library, round) { bindable_are_committed(self, round) }
 }
 
 // This is never refused for want of other promises, since the set is gone either way.
@@ -144,7 +152,7 @@ pub fn Holdings.report_missing(edit self, library: Str) {
   claim every round: Round { frees_nobody(was, round, self, round) }
 
   if @by_library.get(library) is some(:missing) { fail Refusal.set_is_missing }
-  if not is_promise(@by_library.get(library)) { fail Refusal.not_promised }
+  if not says_keep(@by_library.get(library)) { fail Refusal.not_promised }
   @by_library[library] = :missing
 }
 
@@ -222,19 +230,21 @@ pub proof fn leaving_frees_nobody(holdings: Holdings, before: Round, after: Roun
   claim frees_nobody(holdings, before, holdings, after)
 }
 
-proof fn promisers_are_keepers(held: Holdings, round: Round) {
-  require held.has_discard() and promisers(held, round) >= held.minimum
-  claim held.by_library.count((id, _) => coverage.is_keeper(held, id, round)) >= held.minimum
+proof fn bindable_are_committed(held: Holdings, round: Round) {
+  require held.has_discard() and bindable(held, round) >= held.minimum
+  claim held.by_library.count((id, _) => coverage.is_committed(held, id, round)) >= held.minimum
 
   prove if coverage.promises(held, round) < held.minimum {
-    promisers(held, round) == held.by_library.count((id, _) => coverage.is_keeper(held, id, round))
+    bindable(held, round)
+      == held.by_library.count((id, _) => coverage.is_committed(held, id, round))
   }
 }
 
 // ## The words that claims are written in
 
-spec fn promisers(held: Holdings, round: Round) -> Int {
-  held.by_library.count((id, it) => is_promise(it) and not round.departed.has(id))
+// How many libraries are committed whenever a title with a discard falls short.
+spec fn bindable(held: Holdings, round: Round) -> Int {
+  held.by_library.count((id, it) => says_keep(it) and not round.departed.has(id))
 }
 
 // No discard has become ready. Whoever was bound still is, or else can't answer at all.
@@ -262,21 +272,22 @@ pub spec fn promise_binds(holdings: Holdings, library: Str, round: Round) -> Boo
     and any _, holding in holdings.by_library { holding is :discarded(_, _) }
 }
 
-// Without a bound library's promise too few count, so every promise that's left is keeping the
-// title.
+// Without a bound library's promise too few count, so every library that still says Keep is
+// committed, unless it has left.
 pub spec fn has_to_stay(held: Holdings, own: Str, replaced: Replacement, round: Round) -> Bool {
-  keepers = held.by_library.count((id, holding) => {
+  committed = held.by_library.count((id, holding) => {
     left = if id == own { replaced.was } else { some(holding) }
     left is some(:answered(:keep, _) | :outdated(:keep, _)) and not round.departed.has(id)
   })
 
-  promise_binds(held, own, round) and (is_discarded_in(held, round.year) or keepers < held.minimum)
+  promise_binds(held, own, round)
+    and (is_discarded_in(held, round.year) or committed < held.minimum)
 }
 
-// Nobody has discarded the title in the open year, and its minimum of libraries are keeping it.
-pub spec fn is_still_kept(held: Holdings, round: Round) -> Bool {
+// Nobody has discarded the title in the open year, and its minimum of libraries are committed.
+pub spec fn has_enough_committed(held: Holdings, round: Round) -> Bool {
   not is_discarded_in(held, round.year)
-    and held.by_library.count((id, _) => coverage.is_keeper(held, id, round)) >= held.minimum
+    and held.by_library.count((id, _) => coverage.is_committed(held, id, round)) >= held.minimum
 }
 
 spec fn is_discarded_in(held: Holdings, year: Int) -> Bool {

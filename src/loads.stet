@@ -9,6 +9,7 @@ import ./coverage
 import ./holdings { Choice, Holding, Holdings, Round }
 import ./journal { Journal }
 import ./matching { Match, Reason, Verdict }
+import ./safeguards
 import ./state { State }
 import ./undo
 import ./years
@@ -90,7 +91,7 @@ export mutation save(edit db: State, edit tx: Tx, load: Load, seen: Seen<Plan>) 
     every it in shown.answers {
       db.last_loads.row(own) is some(last)
         and last.replaced.get(it.question.journal_id) is some(replaced)
-        and replaced.was == entry(was, it.question.journal_id, own)
+        and replaced.was == was.holding_on_file(it.question.journal_id, own)
     }
   }
 
@@ -98,10 +99,10 @@ export mutation save(edit db: State, edit tx: Tx, load: Load, seen: Seen<Plan>) 
   claim if succeeds {
     every id: Text {
       every library_id: Text {
-        entry(db, id, library_id) == entry(was, id, library_id)
+        db.holding_on_file(id, library_id) == was.holding_on_file(id, library_id)
           or (library_id == own
-            and entry(was, id, own) is not some(:discarded(_, _) | :missing)
-            and entry(db, id, own) is some(:answered(_, _)))
+            and was.holding_on_file(id, own) is not some(:discarded(_, _) | :missing)
+            and db.holding_on_file(id, own) is some(:answered(_, _)))
       }
     }
   }
@@ -109,7 +110,8 @@ export mutation save(edit db: State, edit tx: Tx, load: Load, seen: Seen<Plan>) 
   // A promise is only made or taken back by a line that gives its title that answer.
   claim if succeeds {
     every it in shown.answers {
-      (it.choice != :keep and not is_promise(entry(was, it.question.journal_id, own)))
+      (it.choice != :keep
+          and not safeguards.promise_stands(was.holding_on_file(it.question.journal_id, own)))
         or is_written(it, match_sheet(was.journals.entries(), load).0)
     }
   }
@@ -265,14 +267,6 @@ fn Preview.add_line(edit self, found: Match) {
 }
 
 // ## The words that claims are written in
-
-spec fn entry(db: State, journal_id: Str, library_id: Str) -> Holding? {
-  (try db.journals.row(journal_id)).holdings.by_library.get(library_id)
-}
-
-spec fn is_promise(holding: Holding?) -> Bool {
-  holding is some(:answered(:keep, _) | :outdated(:keep, _) | :missing)
-}
 
 spec fn is_written(answer: Answer, matches: [Match]) -> Bool {
   any it in matches {

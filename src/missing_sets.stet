@@ -16,10 +16,11 @@ export mutation report(edit db: State, edit tx: Tx, seen: Seen<Question>, reason
 
   // Any promise can be reported from an up-to-date screen, however much relies on it.
   claim if answers.are_put_to(old db, (old tx).user_id, [seen.value]) {
-    succeeds == (entry(old db, asked, own) is some(:answered(:keep, _) | :outdated(:keep, _)))
+    succeeds
+      == ((old db).holding_on_file(asked, own) is some(:answered(:keep, _) | :outdated(:keep, _)))
   }
 
-  claim if succeeds { entry(db, asked, own) is some(:missing) }
+  claim if succeeds { db.holding_on_file(asked, own) is some(:missing) }
 
   (library_id, id) = (access.active_library(db, tx.user_id), seen.value.journal_id)
   var saved = access.title_to_change(db, id)
@@ -37,7 +38,7 @@ export mutation report(edit db: State, edit tx: Tx, seen: Seen<Question>, reason
 export mutation mark_found(edit db: State, edit tx: Tx, seen: Seen<Question>) {
   spec own = (old db).placements.row((old tx).user_id) else ""
   claim if succeeds {
-    entry(db, seen.value.journal_id, own) == some(:answered(:keep, db.year()))
+    db.holding_on_file(seen.value.journal_id, own) == some(:answered(:keep, db.year()))
   }
 
   (library_id, id) = (access.active_library(db, tx.user_id), seen.value.journal_id)
@@ -49,8 +50,4 @@ export mutation mark_found(edit db: State, edit tx: Tx, seen: Seen<Question>) {
 
   db.journals.put(id, saved)
   history.record(edit db, edit tx, id, library_id, :found(db.year()))
-}
-
-spec fn entry(db: State, journal_id: Str, library_id: Str) -> Holding? {
-  (try db.journals.row(journal_id)).holdings.by_library.get(library_id)
 }

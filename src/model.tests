@@ -103,7 +103,7 @@ fn ModelTitle.position(self, set: ModelSet, year: Int) -> Position {
   }
 }
 
-fn ModelTitle.keepers(self, year: Int) -> Size {
+fn ModelTitle.committed(self, year: Int) -> Size {
   @sets.count(it => @position(it, year) is :promised | :held_over)
 }
 
@@ -300,7 +300,7 @@ fn ModelTitle.undo(edit self, library: Int, loaded: Loaded, year: Int) -> Bool {
   if @is_bound(@sets[library], year) {
     var after = copy self
     after.sets[library] = set
-    if @sets.any(it => it.discarded_in == year) or after.keepers(year) < @minimum { return false }
+    if @sets.any(it => it.discarded_in == year) or after.committed(year) < @minimum { return false }
   }
 
   if loaded.declined { set.asking = :asked }
@@ -349,7 +349,7 @@ fn compare_library(librarian: Librarian, library: Int, titles: [ModelTitle], yea
     expect (row.position, row.is_bound) == (position, title.is_bound(set, year))
 
     if set.asking is :asked and title.could_help(set, year) { asked.push(title.name) }
-    if title.keepers(year) < set.relied_on { to_hold_on_to += 1 }
+    if title.committed(year) < set.relied_on { to_hold_on_to += 1 }
 
     if position is :silent | :held_over { tally.unanswered += 1 }
     if position is :discarded { tally.freed += title.length }

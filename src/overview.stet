@@ -55,7 +55,8 @@ export query consortium(user: User, db: State) -> Overview {
 
 spec fn counts_every_title(outcome: Outcome, listed: [(Text, Journal)], round: Round) -> Bool {
   outcome.covered + outcome.short + outcome.no_keeper == listed.size
-    and outcome.no_keeper == listed.count(((_, it)) => not coverage.has_keeper(it.holdings, round))
+    and outcome.no_keeper
+      == listed.count(((_, it)) => not coverage.has_commitment(it.holdings, round))
     and outcome.covered
       == listed.count(((_, it)) => coverage.promises(it.holdings, round) >= it.holdings.minimum)
 }

@@ -7,11 +7,11 @@ import ./holdings { Holding, Holdings, Replacement, Round }
 pub spec fn all_pass(was: Holdings, now: Holdings, library: Text, round: Round) -> Bool {
   speaks_for_itself(was, now, library, round.year)
     and leaves_enough(was, now, round)
-    and keeps_promises(was, now, round)
+    and respects_discards_and_reports(was, now, round)
 }
 
-// These are the tests that an undo has to pass too.
-pub spec fn keeps_promises(was: Holdings, now: Holdings, round: Round) -> Bool {
+// These are the tests that an undo has to pass too. They don't limit a withdrawal.
+pub spec fn respects_discards_and_reports(was: Holdings, now: Holdings, round: Round) -> Bool {
   discards_were_wished(was, now, round.year)
     and discards_are_cleared(was, now, round)
     and reports_hold_promises(was, now, round.year)
@@ -34,7 +34,7 @@ pub fn speaks_for_itself(was: Holdings, now: Holdings, library: Text?, year: Int
 
 // What an undo has to do: `library`'s entry goes from the load's answer to the one that it
 // replaced, and no other changes. Once there's a discard, undoing a promise has to leave the title
-// covered, or else held over.
+// covered, or else resting on earlier promises.
 pub fn goes_back(
   was: Holdings,
   now: Holdings,
@@ -48,9 +48,9 @@ pub fn goes_back(
     and now.minimum == was.minimum
     and was.by_library.all((id, holding) => id == library or now.by_library.get(id) == holding)
     and now.by_library.all((id, _) => was.by_library.has(id))
-    and (not (is_relied_on and stands(replaced.now))
+    and (not (is_relied_on and promise_stands(replaced.now))
       or is_covered(now, round)
-      or is_held_over(now, round))
+      or rests_on_earlier_promises(now, round))
 }
 
 // What a renaming has to do: each of this year's answers is outdated, and no other entry changes.
@@ -81,8 +81,9 @@ pub fn discards_are_cleared(was: Holdings, now: Holdings, round: Round) -> Bool 
 // Once there's a discard, a withdrawal has to leave the title covered.
 pub fn leaves_enough(was: Holdings, now: Holdings, round: Round) -> Bool {
   is_relied_on = now.by_library.any((_, holding) => holding is :discarded(_, _))
-  is_withdrawn =
-    was.by_library.any((id, holding) => stands(holding) and not stands(now.by_library.get(id)))
+  is_withdrawn = was.by_library.any(
+    (id, holding) => promise_stands(holding) and not promise_stands(now.by_library.get(id))
+  )
 
   not (is_relied_on and is_withdrawn) or is_covered(now, round)
 }
@@ -91,7 +92,7 @@ pub fn leaves_enough(was: Holdings, now: Holdings, round: Round) -> Bool {
 pub fn reports_hold_promises(was: Holdings, now: Holdings, year: Int) -> Bool {
   now.by_library.all((id, holding) => {
     earlier = was.by_library.get(id)
-    if holding is :missing { return stands(earlier) }
+    if holding is :missing { return promise_stands(earlier) }
     earlier is not some(:missing) or holding == :answered(:keep, year)
   })
 }
@@ -104,15 +105,15 @@ pub fn discards_are_final(was: Holdings, now: Holdings) -> Bool {
 
 // Neither the standing promises nor the minimum is below what any discard relied on.
 pub fn backs_its_discards(holdings: Holdings) -> Bool {
-  standing = holdings.by_library.count((_, holding) => stands(holding))
+  standing = holdings.by_library.count((_, holding) => promise_stands(holding))
   holdings.by_library.all((_, holding) => {
     :discarded(relied_on, _) = holding else return true
     relied_on <= standing and relied_on <= holdings.minimum
   })
 }
 
-// A promise stands until it's withdrawn, whether or not it counts.
-fn stands(holding: Holding?) -> Bool {
+// It stands until it's withdrawn, whether or not it counts.
+pub fn promise_stands(holding: Holding?) -> Bool {
   holding is some(:answered(:keep, _) | :outdated(:keep, _) | :missing)
 }
 
@@ -125,11 +126,11 @@ fn is_covered(holdings: Holdings, round: Round) -> Bool {
 }
 
 // Every discard is an earlier year's, and promises of any year make up the minimum.
-fn is_held_over(holdings: Holdings, round: Round) -> Bool {
-  keeping = holdings.by_library.count((id, holding) => {
-    stands(holding) and holding is not :missing and not round.departed.has(id)
+fn rests_on_earlier_promises(holdings: Holdings, round: Round) -> Bool {
+  committed = holdings.by_library.count((id, holding) => {
+    promise_stands(holding) and holding is not :missing and not round.departed.has(id)
   })
 
-  keeping >= holdings.minimum
+  committed >= holdings.minimum
     and not holdings.by_library.any((_, it) => it is :discarded(_, year) and year == round.year)
 }

@@ -142,12 +142,14 @@ pub fn State.round(self) -> Round {
 pub fn State.library_name(self, id: Str) -> Text { @libraries.get(id)?.name else "" }
 
 pub fn State.holding(self, journal_id: Str, library_id: Str) -> Holding? {
-  claim result == match @journals.row(journal_id) {
-    some(saved) => saved.holdings.by_library.get(library_id)
-    none => none
-  }
+  claim result == @holding_on_file(journal_id, library_id)
 
   try @journals.read(journal_id, saved => saved.holdings.by_library.get(library_id).map(it => it))
+}
+
+// What claims use in place of `holding`.
+pub spec fn State.holding_on_file(self, journal_id: Str, library_id: Str) -> Holding? {
+  (try @journals.row(journal_id)).holdings.by_library.get(library_id)
 }
 
 pub fn State.note_count(self, journal_id: Str) -> Int {

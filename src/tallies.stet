@@ -26,6 +26,6 @@ pub fn of_library(titles: [(Text, Journal)], library_id: Str, round: Round) -> T
 // The length of the promises that count and of earlier ones that still bind, in centimeters.
 pub spec fn commitment(titles: [(Text, Journal)], library_id: Str, round: Round) -> Int {
   titles.sum(((_, saved)) => {
-    if coverage.is_keeper(saved.holdings, library_id, round) { saved.length.units } else { 0 }
+    if coverage.is_committed(saved.holdings, library_id, round) { saved.length.units } else { 0 }
   })
 }

@@ -52,7 +52,7 @@ pub fn rows(db: State, viewer: Viewer) -> List<TitleRow> {
   })
 }
 
-// The keepers come first.
+// The libraries that are committed come first.
 export query standing(user: User, db: State, id: Text) -> Standing {
   claim if succeeds {
     db.journals.row(id) is some(saved)

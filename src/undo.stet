@@ -55,7 +55,7 @@ export mutation last_load(edit db: State, edit tx: Tx, load_id: Text) -> Report 
       if was.journals.row(id) is some(before)
           and db.journals.row(id) is some(after)
           and holdings.promise_binds(before.holdings, own, was.round()) {
-        identical(after, before) or holdings.is_still_kept(after.holdings, was.round())
+        identical(after, before) or holdings.has_enough_committed(after.holdings, was.round())
       }
     }
   }
