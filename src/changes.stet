@@ -48,33 +48,6 @@ pub fn only_replies_for(before: State, after: State, library_id: Text?) -> Bool 
 
 // ## Promises and discards
 
-pub fn only_answers_for(before: State, after: State, library_id: Text?, year: Int) -> Bool {
-  after.journals.all_changes(before.journals, (_, was, now) => {
-    listed = now else return true  // Removing a title takes its answers with it.
-    safeguards.speaks_for_itself(holdings_of(was), listed.holdings, library_id, year)
-      or is_renamed(was, now)
-  })
-}
-
-pub fn renaming_outdates(before: State, after: State, year: Int) -> Bool {
-  after.journals.all_changes(before.journals, (_, was, now) => {
-    not is_renamed(was, now)
-      or safeguards.outdates_this_year(holdings_of(was), holdings_of(now), year)
-  })
-}
-
-pub fn is_renamed(old_journal: Journal?, new_journal: Journal?) -> Bool {
-  (some(was), some(now)) = (old_journal, new_journal) else return false
-  (was.title != now.title and naming.key(was.title) != naming.key(now.title))
-    or issn.identifying(was.issn) != issn.identifying(now.issn)
-}
-
-// `only_answers_for` covers every library but this one.
-pub fn leaves_departed_alone(before: State, after: State, library_id: Text?) -> Bool {
-  id = library_id else return true
-  not before.departures.has(id) or only_answers_for(before, after, none, after.year())
-}
-
 // Tests each journal that has changed.
 pub fn all_holdings(before: State, after: State, rule: fn(Holdings, Holdings) -> Bool) -> Bool {
   after.journals.all_changes(before.journals, (_, was, now) => {
@@ -82,8 +55,38 @@ pub fn all_holdings(before: State, after: State, rule: fn(Holdings, Holdings) ->
   })
 }
 
+// Tests only those that have been renamed.
+pub fn all_renamed(before: State, after: State, rule: fn(Holdings, Holdings) -> Bool) -> Bool {
+  after.journals.all_changes(before.journals, (_, was, now) => {
+    not is_renamed(was, now) or rule(holdings_of(was), holdings_of(now))
+  })
+}
+
+// Tests the others, apart from any that's been removed, which takes its answers with it.
+pub fn all_unrenamed(before: State, after: State, rule: fn(Holdings, Holdings) -> Bool) -> Bool {
+  after.journals.all_changes(before.journals, (_, was, now) => {
+    listed = now else return true
+    rule(holdings_of(was), listed.holdings) or is_renamed(was, now)
+  })
+}
+
 // A journal that isn't listed yet, or any longer, has no answers.
 fn holdings_of(row: Journal?) -> Holdings { row?.holdings else Holdings { minimum: 1 } }
+
+pub fn is_renamed(old_journal: Journal?, new_journal: Journal?) -> Bool {
+  (some(was), some(now)) = (old_journal, new_journal) else return false
+  (was.title != now.title and naming.key(was.title) != naming.key(now.title))
+    or issn.identifying(was.issn) != issn.identifying(now.issn)
+}
+
+// Other rules keep a change from touching any library's answers but this one's.
+pub fn leaves_departed_alone(before: State, after: State, library_id: Text?) -> Bool {
+  id = library_id else return true
+  not before.departures.has(id)
+    or all_unrenamed(before, after, (was, now) => {
+      safeguards.speaks_for_itself(was, now, none, after.year())
+    })
+}
 
 // ## Loads
 
@@ -107,20 +110,26 @@ pub fn is_undo(before: State, after: State, library_id: Text?) -> Bool {
   library_id is some(id) and before.last_loads.has(id) and not after.last_loads.has(id)
 }
 
-// This stands in for `only_answers_for` and `safeguards.leaves_enough`, since an undo may bring
-// back an earlier year's answer, and may leave a title to earlier promises.
+// Each title that has changed has gone back from the load's answer, and has an entry that says so.
 pub fn undoes_truly(before: State, after: State, library_id: Text?) -> Bool {
-  if not is_undo(before, after, library_id) { return true }
   own = library_id else return false
-  (load, round) = (before.last_loads.get(own) else return false, after.round())
+  load = before.last_loads.get(own) else return false
   after.journals.all_changes(before.journals, (id, was, now) => {
-    load.year == round.year
+    load.year == after.year()
       and not before.departures.has(own)
       and has_same_terms(was, now)
       and load.replaced.get(id) is some(replaced)
-      and safeguards.goes_back(holdings_of(was), holdings_of(now), own, replaced, round)
+      and safeguards.goes_back(holdings_of(was), holdings_of(now), own, replaced)
       and not has_later_entry(before.history, id, own, load.id)
       and has_new_entry(before, after, id, own)
+  })
+}
+
+pub fn undo_leaves_enough(before: State, after: State, library_id: Text?) -> Bool {
+  (own, round) = (library_id else return false, after.round())
+  after.journals.all_changes(before.journals, (_, old_journal, new_journal) => {
+    (some(was), some(now)) = (old_journal, new_journal) else return false
+    safeguards.undo_leaves_enough(was.holdings, now.holdings, own, round)
   })
 }
 

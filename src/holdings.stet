@@ -128,7 +128,8 @@ pub fn Holdings.go_back(edit self, library: Str, replaced: Replacement, round: R
   proved require @by_library.get(library) == replaced.now
   proved require not round.departed.has(library) and not has_to_stay(self, library, replaced, round)
   spec was = old self
-  claim safeguards.goes_back(was, self, library, replaced, round)
+  claim safeguards.goes_back(was, self, library, replaced)
+  claim safeguards.undo_leaves_enough(was, self, library, round)
   claim safeguards.respects_discards_and_reports(was, self, round)
   claim if promise_binds(was, library, round) { has_enough_committed(self, round) }
 

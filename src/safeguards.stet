@@ -33,24 +33,13 @@ pub fn speaks_for_itself(was: Holdings, now: Holdings, library: Text?, year: Int
 }
 
 // What an undo has to do: `library`'s entry goes from the load's answer to the one that it
-// replaced, and no other changes. Once there's a discard, undoing a promise has to leave the title
-// covered, or else resting on earlier promises.
-pub fn goes_back(
-  was: Holdings,
-  now: Holdings,
-  library: Str,
-  replaced: Replacement,
-  round: Round,
-) -> Bool {
-  is_relied_on = was.by_library.any((_, holding) => holding is :discarded(_, _))
+// replaced, and no other changes.
+pub fn goes_back(was: Holdings, now: Holdings, library: Str, replaced: Replacement) -> Bool {
   was.by_library.get(library) == replaced.now
     and now.by_library.get(library) == replaced.was
     and now.minimum == was.minimum
     and was.by_library.all((id, holding) => id == library or now.by_library.get(id) == holding)
     and now.by_library.all((id, _) => was.by_library.has(id))
-    and (not (is_relied_on and promise_stands(replaced.now))
-      or is_covered(now, round)
-      or rests_on_earlier_promises(now, round))
 }
 
 // What a renaming has to do: each of this year's answers is outdated, and no other entry changes.
@@ -86,6 +75,14 @@ pub fn leaves_enough(was: Holdings, now: Holdings, round: Round) -> Bool {
   )
 
   not (is_relied_on and is_withdrawn) or is_covered(now, round)
+}
+
+// Undoing `library`'s promise may instead leave the title resting on earlier promises.
+pub fn undo_leaves_enough(was: Holdings, now: Holdings, library: Str, round: Round) -> Bool {
+  is_relied_on = was.by_library.any((_, holding) => holding is :discarded(_, _))
+  not (is_relied_on and promise_stands(was.by_library.get(library)))
+    or is_covered(now, round)
+    or rests_on_earlier_promises(now, round)
 }
 
 // A report is of a promised set and only ends in a promise, so it's no way out of one.

@@ -7,7 +7,7 @@ import server/members
 import server/private_rows { Private }
 import server/saved_state
 import server/store
-import ./changes { all_holdings }
+import ./changes { all_holdings, all_renamed, all_unrenamed }
 import ./holdings { Choice, Holding, Replacement, Round }
 import ./journal { Journal, JournalIndexes, Meters, Terms }
 import ./roles { Role }
@@ -187,18 +187,42 @@ pub State is saved_state.Stored {
     is_coordinator = tx.role >= Role.coordinator.rank()
     (own_library, year, round) = (before.placements.get(tx.user_id), after.year(), after.round())
 
-    own_answers = tx.keeps_rule(
-      "only a library answers for itself, and for this year",
-      changes.is_undo(before, after, own_library)
-        or changes.only_answers_for(before, after, own_library, year),
-    )
-    proved require own_answers
+    // Two rules say which answers may change, and what a withdrawal has to leave. An undo has its
+    // own pair, since it may bring back an earlier year's answer.
+    if changes.is_undo(before, after, own_library) {
+      true_undo = tx.keeps_rule(
+        "an undo only puts back what its library's last load replaced, and records that",
+        changes.undoes_truly(before, after, own_library),
+      )
+      proved require true_undo
 
-    true_undo = tx.keeps_rule(
-      "an undo only puts back what its library's last load replaced, and records that",
-      changes.undoes_truly(before, after, own_library),
+      undo_leaves_enough = tx.keeps_rule(
+        "after a discard, no undo leaves too few libraries committed",
+        changes.undo_leaves_enough(before, after, own_library),
+      )
+      proved require undo_leaves_enough
+    } else {
+      own_answers = tx.keeps_rule(
+        "only a library answers for itself, and for this year",
+        all_unrenamed(before, after, (was, now) => {
+          safeguards.speaks_for_itself(was, now, own_library, year)
+        }),
+      )
+      proved require own_answers
+
+      enough_left = tx.keeps_rule(
+        "after a discard, no withdrawal goes below the minimum",
+        all_holdings(before, after, (was, now) => safeguards.leaves_enough(was, now, round)),
+      )
+      proved require enough_left
+    }
+
+    // From here on, every change has the same rules.
+    renamed = tx.keeps_rule(
+      "a renaming outdates this year's answers, and changes no others",
+      all_renamed(before, after, (was, now) => safeguards.outdates_this_year(was, now, year)),
     )
-    proved require true_undo
+    proved require renamed
 
     still_member = tx.keeps_rule(
       "a library that has left doesn't answer, discard or report",
@@ -212,12 +236,6 @@ pub State is saved_state.Stored {
     )
     proved require true_loads
 
-    renamed = tx.keeps_rule(
-      "a renaming outdates this year's answers, and changes no others",
-      changes.renaming_outdates(before, after, year),
-    )
-    proved require renamed
-
     wished = tx.keeps_rule(
       "a discard follows this year's wish to discard",
       all_holdings(before, after, (was, now) => safeguards.discards_were_wished(was, now, year)),
@@ -229,13 +247,6 @@ pub State is saved_state.Stored {
       all_holdings(before, after, (was, now) => safeguards.discards_are_cleared(was, now, round)),
     )
     proved require cleared
-
-    enough_left = tx.keeps_rule(
-      "after a discard, no withdrawal goes below the minimum",
-      changes.is_undo(before, after, own_library)
-        or all_holdings(before, after, (was, now) => safeguards.leaves_enough(was, now, round)),
-    )
-    proved require enough_left
 
     still_promised = tx.keeps_rule(
       "a missing set was promised, and is promised when it's found",

@@ -393,7 +393,6 @@ test "an undo only puts back what its library's last load replaced" {
     broken_by_undo(old_promise, db => force(edit db, "Isis", "birch", wish)),
     broken_by_undo(old_promise, db => record(edit db, "Isis", "birch", :answered(:keep, 2027))),
     broken_by_undo(old_promise, db => force_year(edit db, 2028)),
-    broken_by_undo(old_promise, db => force(edit db, "Isis", "cedar", :discarded(2, 2027))),
     broken_by_undo(old_promise, db => db.last_loads.put("birch", LastLoad {
       ..renewal(),
       replaced: Map(),
@@ -405,7 +404,10 @@ test "an undo only puts back what its library's last load replaced" {
 }
 
 test "an undo leaves a title to earlier promises only if they're enough, and no discard is this year's" {
-  rule = "an undo only puts back what its library's last load replaced, and records that"
+  rule = "after a discard, no undo leaves too few libraries committed"
+  expect broken_by_undo(old_promise, db => force(edit db, "Isis", "cedar", :discarded(2, 2027)))
+    == rule
+
   slip = each(0..=6)
   was = if slip == 1 { none } else { some(old_promise) }
   broken = broken_by_undo(was, db => {

@@ -188,7 +188,8 @@ spec fn is_settled(was: State, now: State, id: Text, own: Text, load: LastLoad) 
       and not holdings.has_to_stay(before.holdings, own, replaced, was.round()) {
     now.journals.row(id) is some(after)
       and after.terms() == before.terms()
-      and safeguards.goes_back(before.holdings, after.holdings, own, replaced, was.round())
+      and safeguards.goes_back(before.holdings, after.holdings, own, replaced)
+      and safeguards.undo_leaves_enough(before.holdings, after.holdings, own, was.round())
   } else {
     identical(now.journals.row(id), was.journals.row(id))
   }
