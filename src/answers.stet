@@ -9,6 +9,7 @@ import ./coverage { Coverage, EarlierAnswer, Position }
 import ./history
 import ./holdings { Choice, Refusal, Round }
 import ./journal { Journal, Meters }
+import ./request_stages { Event }
 import ./requests
 import ./state { State }
 import ./years
@@ -145,7 +146,7 @@ export mutation give(edit db: State, edit tx: Tx, seen: Seen<List<Question>>, ch
 
 // The buttons and a spreadsheet both answer through this. `choices` is by title id.
 pub fn save_all(edit db: State, edit tx: Tx, library_id: Str, choices: Map<Text, Choice>) {
-  (year, round) = (db.year(), db.round())
+  (viewer, year, round) = (access.librarian(db, tx.user_id), db.year(), db.round())
   for id, choice in choices {
     invariant every earlier, given in choices {
       _rest.has(earlier)
@@ -183,7 +184,8 @@ pub fn save_all(edit db: State, edit tx: Tx, library_id: Str, choices: Map<Text,
     db.journals.put(id, saved)
     history.record(edit db, edit tx, id, library_id, :answered(choice, year))
     if choice != :keep {
-      requests.note_withdrawal(edit db, tx.user_id, library_id, id, replaced)
+      event: Event = if replaced == :keep { :withdrawal } else { :other_answer }
+      requests.move_on(edit db, viewer, library_id, id, event)
     }
   }
 }

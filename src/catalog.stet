@@ -101,7 +101,7 @@ fn ask_again(edit db: State, edit tx: Tx, staff: Staff, id: Str, held: Holdings)
   viewer = access.viewer(db, User.of_staff(staff))
   for library_id in held.by_library.keys() {
     choice = held.choice_in(library_id, db.year()) else continue
-    if choice is :keep { requests.note_grant(edit db, viewer, library_id, id) }
+    if choice is :keep { requests.move_on(edit db, viewer, library_id, id, :renaming) }
     letters.write_to(db, edit tx, library_id, :renamed)
   }
 }

@@ -1,13 +1,15 @@
 // The coordinator asks a library to keep a title. It agrees by answering Keep, or else declines.
+// request_stages.stet has the stages that a request goes through.
 import calls { Seen }
 import server/backend { Staff, Tx, User }
 import server/private_rows { Private }
 import ./access { Viewer }
 import ./answers { Question }
 import ./coverage
-import ./holdings { Choice, Holdings, Round }
+import ./holdings { Holdings, Round }
 import ./journal { Journal }
 import ./letters
+import ./request_stages { Event }
 import ./state { Request, State }
 import ./years
 
@@ -100,32 +102,14 @@ export mutation decline(
     fail calls.invalid("Your library has already declined that.")
   }
 
-  db.requests.put((library_id, id), Private(library_id, Request { ..request, declined: reason }))
+  move_on(edit db, viewer, library_id, id, :refusal(reason))
 }
 
-// Declines the request, if a library that now won't keep the title had granted it. `replaced` is
-// its last answer of this year. It isn't asked while it's promising, so a promise followed the
-// request.
-pub fn note_withdrawal(edit db: State, user_id: Str, library_id: Str, id: Str, replaced: Choice?) {
-  request = access.request(db, access.librarian(db, user_id), library_id, id) else return
-  declines = request.declined is none and (replaced == :keep or request.was_granted)
-  var noted = Request { ..request, just_withdrawn: declines }
-  if declines { noted.declined = "Withdrew its promise" }
-  if noted != request {
-    db.requests.put((library_id, id), Private(library_id, noted))
-  }
-}
-
-// Call this as an answer other than Keep is undone. A refusal that it didn't make stays.
-pub fn undo_withdrawal(edit db: State, user_id: Str, library_id: Str, id: Str) {
-  request = access.request(db, access.librarian(db, user_id), library_id, id) else return
-  if not request.just_withdrawn { return }
-  granted = Request { ..request, declined: none, just_withdrawn: false }
-  db.requests.put((library_id, id), Private(library_id, granted))
-}
-
-// Call this as a promise is outdated, since the library's answer will no longer show the grant.
-pub fn note_grant(edit db: State, viewer: Viewer, library_id: Str, id: Str) {
+// Does nothing unless the library has been asked for that title this year.
+pub fn move_on(edit db: State, viewer: Viewer, library_id: Str, id: Str, event: Event) {
   request = access.request(db, viewer, library_id, id) else return
-  db.requests.put((library_id, id), Private(library_id, Request { ..request, was_granted: true }))
+  moved = request_stages.after(request, event)
+  if moved != request {
+    db.requests.put((library_id, id), Private(library_id, moved))
+  }
 }

@@ -79,9 +79,8 @@ pub EventIndexes is store.Indexes<(Text, Text), Event> {
   }
 }
 
-// The coordinator's request that a library keep a title. `declined` is the library's reason.
-// `was_granted` is set when a renaming outdates the promise that granted it. `just_withdrawn` is
-// set if the library's latest answer other than Keep is what declined it.
+// The coordinator's request that a library keep a title. `declined` is the library's reason. The
+// last three fields together give its stage, and only request_stages.stet changes them.
 pub data Request {
   year: Int,
   declined: Remark? = none,

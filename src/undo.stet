@@ -102,7 +102,7 @@ export mutation last_load(edit db: State, edit tx: Tx, load_id: Text) -> Report 
     db.journals.put(id, saved)
     history.record(edit db, edit tx, id, library_id, :undid_load(choice, round.year))
     if replaced.now is not :answered(:keep, _) {
-      requests.undo_withdrawal(edit db, tx.user_id, library_id, id)
+      requests.move_on(edit db, access.librarian(db, tx.user_id), library_id, id, :undo)
     }
 
     report.went_back += 1
