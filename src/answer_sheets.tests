@@ -1,9 +1,7 @@
 import test_tabs
 import server/scenarios
 import ./main { play }
-import ./scenes {
-  Librarian, Start, add_title, edit_title, mark_left, open_2028, rename, usual_start,
-}
+import ./scenes { Librarian, Start, add_title, edit_title, mark_left, open_2028, rename, usual_start }
 
 with scenarios
 

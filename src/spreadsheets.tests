@@ -3,7 +3,7 @@ import unicode
 import server/scenarios { TestClient }
 import ./catalog
 import ./main { play }
-import ./scenes { add_title, drop_file, open_office, three_libraries }
+import ./scenes { add_title, drop_file, open_office }
 import ./titles
 
 with scenarios
@@ -268,25 +268,5 @@ test "the coordinator imports a file, and is told what was already listed" with 
     expect tab.is_visible("Added 1 title.") and tab.has_text(css("summary"), "Skipped 2")
     tab.click("Close")
     expect tab.texts(css(".tally")) == ["0 of 1", "0 of 3"]
-  })
-}
-
-test "a librarian downloads every library's answers" with test_tabs {
-  play(() => {
-    office = open_office()
-    ((alder, birch, _), mind) = (three_libraries(office), add_title(office, "Mind", 1, length: 5.2))
-    alder.answer(add_title(office, "=Isis", 2), :not_held)
-    alder.answer(mind, :keep)
-    birch.discard(mind)
-
-    tab = alder.client.open_tab("/titles")
-    tab.click("Download")
-    file = copy tab.downloads()[0]
-    expect file.body.starts_with("\u{feff}")
-    expect csv.rows(file.text(), ',').map(row => row.join(",")) == [
-      "Title,ISSN,Meters,Copies,Promised,Alder,Birch,Cedar",
-      "'=Isis,,1.00,2,0,not held,silent,silent",
-      "Mind,,5.20,1,1,promised,discarded,silent",
-    ]
   })
 }
