@@ -41,8 +41,8 @@ export mutation add(_: Staff, edit db: State, edit tx: Tx, details: Details) -> 
 }
 
 pub fn insert(edit db: State, edit tx: Tx, details: Details) -> Text {
+  if clash(db, details) is some(refusal) { fail refusal }
   id = tx.new_id()
-  if clash(db, id, details) is some(refusal) { fail refusal }
   added = details.journal(Holdings { minimum: details.minimum })
   db.journals.insert(id, added)
   history.record(edit db, edit tx, id, none, :set_terms(none, added.terms()))
@@ -72,7 +72,7 @@ export mutation update(
 
   saved = access.title_to_change(db, id)
   details = change.over(details_of(saved))
-  if clash(db, id, details) is some(refusal) { fail refusal }
+  if clash(db, details, edited_id: id) is some(refusal) { fail refusal }
 
   var held = copy saved.holdings
   held.set_minimum(details.minimum) catch _ {
@@ -128,27 +128,26 @@ fn Details.journal(self, take held: Holdings) -> Journal {
 
 fn Details.usual_issn(self) -> Issn? { Issn.of(try issn.identifying(@issn)) }
 
-pub fn is_listed(db: State, details: Details) -> Bool { clash(db, "", details) is not none }
+pub fn is_listed(db: State, details: Details) -> Bool { clash(db, details) is not none }
 
-// Whether the title is listed, but its ISSN shows that this is another journal.
-pub fn is_namesake(db: State, details: Details) -> Bool {
-  number = issn.identifying(details.issn) else return false
-  listed = db.journals.all_with_key(it => it.reads_as, naming.key(details.title)).values()
-  numbers = listed.filter_map(other => issn.identifying(other.issn))
-  not numbers.is_empty() and not numbers.has(number)
+// Returns the ISSNs of the titles whose names have this `naming.key`.
+pub fn issns_under(db: State, name_key: Text) -> List<Text> {
+  listed = db.journals.all_with_key(it => it.reads_as, name_key).values()
+  listed.filter_map(other => issn.identifying(other.issn))
 }
 
 pub const name_is_taken =
   "That title is already listed. If this is another journal, add its place or years."
 
-// Says why these details can't be saved under `id`, if another journal has their title or ISSN.
-fn clash(db: State, id: Str, details: Details) -> calls.CallError? {
+// Says why these details can't be saved, if a journal other than the one that's being edited has
+// their title or ISSN.
+fn clash(db: State, details: Details, edited_id: Text? = none) -> calls.CallError? {
   namesakes = db.journals.all_with_key(it => it.reads_as, naming.key(details.title)).keys()
-  if namesakes.any(other_id => other_id != id) {
+  if namesakes.any(other_id => edited_id != other_id) {
     return calls.invalid(name_is_taken, field: "title")
   }
 
   (other_id, other) = try db.journals.find(it => it.issn, try details.usual_issn())
-  if other_id == id { return none }
+  if edited_id == other_id { return none }
   calls.invalid("“{other.title}” already has that ISSN.", field: "issn")
 }

@@ -4,7 +4,8 @@ import icons { Icon }
 import uploads
 import widgets/toasts
 import ../../src/answer_sheets
-import ../../src/spreadsheets { Imported }
+import ../../src/spreadsheets
+import ../../src/title_import { Imported }
 import ./layout { FormDialog }
 
 const most_bytes = 1_000_000

@@ -1,17 +1,13 @@
 import test_tabs { css }
 import unicode
 import server/scenarios { TestClient }
-import ./catalog
+import ./journal { Issn }
 import ./main { play }
 import ./scenes { add_title, drop_file, open_office }
+import ./spreadsheets
 import ./titles
 
 with scenarios
-
-test "a sheet may have semicolons, decimal commas, blank rows and other columns" {
-  expect read_lines("Copies; TITLE ;Shelfmark;Meters\n2; Mind ;B1;5,2\n;;;\n")
-    == [(2, Line { title: "Mind", issn: none, meters: 5.2, copies: 2 })]
-}
 
 test "one wrong line stops an import, and is named" {
   play(() => {
