@@ -66,7 +66,7 @@ pub data Line { number: Int, title: Text, issn: Text, answer: AnswerCell }
 pub data Sheet { has_answers: Bool, lines: List<Line> }
 
 pub fn read(text: Str) -> Sheet fails calls.CallError {
-  if text.size > sheet_size.most_bytes { fail calls.invalid(sheet_size.too_large) }
+  sheet_size.check(:answers, text.size)
   read_rows(text, separator_of(text)) catch csv.ParseError(row) {
     fail calls.invalid("That sheet can't be read. See line {row.line}: {row.kind.message()}")
   }

@@ -1,7 +1,9 @@
 import test_tabs
 import server/scenarios
 import ./main { play }
-import ./scenes { Librarian, Start, add_title, edit_title, mark_left, open_2028, rename, usual_start }
+import ./scenes {
+  Librarian, Start, add_title, edit_title, mark_left, open_2028, rename, usual_start,
+}
 
 with scenarios
 

@@ -1,7 +1,10 @@
 import test_tabs { BrowserTab, css }
 import server/scenarios { wait }
 import ./main { play }
-import ./scenes { Librarian, Shelves, catalog_export, cells_under, doubtful_sheet, drop_file, figures, five_titles, mark_left, open_2028, refused_sheet, swap, tied_up }
+import ./scenes {
+  Librarian, Shelves, catalog_export, cells_under, doubtful_sheet, drop_file, figures, five_titles,
+  mark_left, open_2028, refused_sheet, swap, tied_up,
+}
 
 with scenarios, test_tabs
 

@@ -2,11 +2,11 @@
 import calls
 import router
 import widgets/toasts
-import ../../share/sheet_size
 import ../../src/holdings { Choice }
 import ../../src/loads { Load, Preview }
+import ./downloads { WorksheetButton }
 import ./load_preview { PreviewFigures, PreviewLists }
-import ./sheet_buttons { SheetChooser, WorksheetButton, read_sheet }
+import ./sheet_chooser { SheetChooser, read_sheet }
 import ./shell { Shell }
 import ./words { choice_label }
 
@@ -21,12 +21,7 @@ view LoadScreen() at "/questionnaire/load" in Shell {
     skip if running
 
     (@chosen, @problem) = (none, "")
-    if Files.size(file) > sheet_size.most_bytes {
-      @problem = sheet_size.too_large
-      return
-    }
-
-    sheet = await read_sheet(file) catch refusal {
+    sheet = await read_sheet(file, :answers) catch refusal {
       @problem = refusal.message
       return
     }

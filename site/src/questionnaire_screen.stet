@@ -10,7 +10,7 @@ import ../../src/holdings { Choice }
 import ../../src/undo
 import ../../src/years
 import ./answer_buttons { AnswerButtons }
-import ./sheet_buttons { WorksheetButton }
+import ./downloads { WorksheetButton }
 import ./shell { Shell }
 import ./title_parts { CoverageCell, TitleLink }
 import ./undo_load { UndoLoad }

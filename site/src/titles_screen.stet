@@ -2,7 +2,8 @@
 import extra/data_table { DataTable, Query }
 import ../../src/account
 import ../../src/titles
-import ./sheet_buttons { DownloadButton, ImportButton }
+import ./downloads { DownloadButton }
+import ./import_dialog { ImportButton }
 import ./shell { Shell }
 import ./title_forms { NewTitleDialog }
 import ./title_parts { CoverageCell, TitleLink }
