@@ -1,7 +1,10 @@
 import test_tabs { becomes_true, css, in_row, wait }
 import server/scenarios { TestClient }
 import ./main { play }
-import ./scenes { Librarian, add_library, add_title, ask_to_keep, open_2028, open_office, suggested_for, three_libraries }
+import ./scenes {
+  Librarian, add_library, add_title, ask_to_keep, open_2028, open_office, suggested_for,
+  three_libraries,
+}
 
 with scenarios
 

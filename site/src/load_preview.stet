@@ -1,10 +1,10 @@
 // What saving a sheet would do, and what in it deserves a second look.
-import fields
-import extra/data_table { Column, DataTable }
+import extra/data_table
 import ../../src/answers { Question }
 import ../../src/holdings { Choice }
 import ../../src/loads { Answer, Preview, ShownLine }
 import ../../src/matching { Reason }
+import ./tables { TitledTable, filter_options }
 import ./words { choice_label, meters }
 
 table reason_label(reason: Reason) -> Str {
@@ -33,17 +33,15 @@ pub view PreviewFigures(answers: [Answer]) {
 }
 
 pub view PreviewLists(preview: Preview) {
-  live choices =
-    Choice.all.map(it => data_table.FilterOption { value: it.name, label: choice_label(it) })
-  live reasons =
-    Reason.all.map(it => data_table.FilterOption { value: it.name, label: reason_label(it) })
+  live choices = filter_options(Choice.all, choice_label)
+  live reasons = filter_options(Reason.all, reason_label)
   live written = [
     data_table.column("number", "Line"),
     data_table.column("title", "In the sheet", cell_class: "wrap"),
     data_table.column("issn", "ISSN", cell_class: "wrap"),
   ]
 
-  <Listing
+  <TitledTable
     heading="Answers to be replaced"
     advice="These replace what your library has already said this year."
     rows={preview.plan.answers.filter(it => it.question.choice is not none)}
@@ -54,7 +52,7 @@ pub view PreviewLists(preview: Preview) {
       data_table.column("choice", "New answer", options: @choices),
     ]}
   />
-  <Listing
+  <TitledTable
     heading="Lines set aside"
     advice="These answer nothing."
     rows={preview.set_aside}
@@ -63,14 +61,14 @@ pub view PreviewLists(preview: Preview) {
       @written + [data_table.column("reason", "Reason", options: @reasons, cell_class: "wrap")]
     }
   />
-  <Listing
+  <TitledTable
     heading="Matched by ISSN under another name"
     advice="Check that each pair is one journal."
     rows={preview.other_names}
     id_of={line_id}
     columns={@written + [data_table.column("listed_as", "Listed as", cell_class: "wrap")]}
   />
-  <Listing
+  <TitledTable
     heading="Titles passed over"
     advice="These aren't in the sheet, but you last said that you have them, so they stay unanswered."
     rows={preview.passed_over}
@@ -80,7 +78,7 @@ pub view PreviewLists(preview: Preview) {
       data_table.column("issn", "ISSN"),
     ]}
   />
-  <Listing
+  <TitledTable
     heading="Ignored lines"
     advice="These match none of the shared titles."
     rows={preview.ignored}
@@ -92,20 +90,3 @@ pub view PreviewLists(preview: Preview) {
 fn answer_id(answer: Answer) -> Text { answer.question.journal_id }
 fn question_id(question: Question) -> Text { question.journal_id }
 fn line_id(line: ShownLine) -> Text { "{line.number}" }
-
-pub view Listing<T: fields.Fields + Owned + Copy>(
-  heading: Str,
-  advice: Str,
-  rows: List<T>,
-  id_of: fn(T) -> Text,
-  columns: List<Column>,
-) {
-  live table = data_table.table(rows, id_of, columns)
-
-  if not rows.is_empty() {
-    <section class="stack" aria-label={heading}>
-      <hgroup><h2>"{heading} ({rows.size.with_commas()})"</h2><p>{advice}</p></hgroup>
-      <DataTable table={@table} label={heading}/>
-    </section>
-  }
-}

@@ -1,20 +1,21 @@
 // Where a librarian answers for their library, one title or many at a time.
 import calls
 import icons { Icon }
-import extra/data_table { DataTable, FilterOption }
+import extra/data_table { DataTable }
 import widgets/toasts
 import ../../src/account
 import ../../src/answers { Row }
-import ../../src/coverage { Position }
+import ../../src/coverage { Position, Status }
 import ../../src/holdings { Choice }
 import ../../src/undo
 import ../../src/years
 import ./answer_buttons { AnswerButtons }
 import ./downloads { WorksheetButton }
 import ./shell { Shell }
+import ./tables { filter_options }
 import ./title_parts { CoverageCell, TitleLink }
 import ./undo_load { UndoLoad }
-import ./words { choice_label, meters, position_label, status_options }
+import ./words { choice_label, meters, position_label, status_label }
 import ./year_forms { DueDate }
 
 view QuestionnaireScreen() at "/questionnaire" in Shell {
@@ -68,13 +69,12 @@ view Totals(rows: [Row]) {
 }
 
 view Questions(rows: List<Row>) {
-  live positions =
-    Position.all.map(it => FilterOption { value: it.name, label: position_label(it) })
-  live choices = Choice.all.map(it => FilterOption { value: it.name, label: choice_label(it) })
+  live positions = filter_options(Position.all, position_label)
+  live choices = filter_options(Choice.all, choice_label)
   live columns = [
     data_table.column("question.title", "Title", cell_class: "wrap", also_shows: ["question.issn"]),
     data_table.column("question.length", "Length"),
-    data_table.column("coverage.status", "Promises", options: status_options()),
+    data_table.column("coverage.status", "Promises", options: filter_options(Status.all, status_label)),
     data_table.column("earlier.choice", "Earlier answer", options: @choices, hidden: true),
     data_table.column("position", "Our answer", options: @positions),
   ]

@@ -1,11 +1,12 @@
 // Where the coordinator sees whom to ask about each title that falls short, and asks them.
 import icons { Icon }
-import extra/data_table { DataTable, FilterOption, Query }
+import extra/data_table { DataTable }
 import widgets/dialog
 import widgets/menus
 import ../../src/requests { Ask }
 import ../../src/shortfalls { NextStep, Prospect, Shortfall }
 import ./shell { Shell }
+import ./tables { filter_options, query_from }
 import ./title_parts { CoverageCell, TitleLink }
 import ./words { meters }
 
@@ -22,23 +23,10 @@ view ShortfallsScreen(
   edit page: Int = 1,
   edit page_size: Int = 25,
 ) at "/shortfalls" in Shell {
-  live found = await Server.shortfalls.list(Query {
-    search: @search,
-    filter: @filter,
-    sort: @sort,
-    page: @page,
-    page_size: @page_size,
-  })
-
-  live query = Query {
-    search: @search,
-    filter: @filter,
-    sort: @sort,
-    page: @page,
-    page_size: @page_size,
-  }
-
-  live steps = NextStep.all.map(step => FilterOption { value: step.name, label: step_label(step) })
+  // An awaited call may only use the screen's parameters, so it can't be given `@query`.
+  live found = await Server.shortfalls.list(query_from(@search, @filter, @sort, @page, @page_size))
+  live query = query_from(@search, @filter, @sort, @page, @page_size)
+  live steps = filter_options(NextStep.all, step_label)
   live columns = [
     data_table.column("title", "Title", sortable: false, cell_class: "wrap"),
     data_table.column("coverage", "Promises", sortable: false),

@@ -1,13 +1,15 @@
 // Every shared title, with the worst covered first.
-import extra/data_table { DataTable, Query }
+import extra/data_table { DataTable }
 import ../../src/account
+import ../../src/coverage { Status }
 import ../../src/titles
 import ./downloads { DownloadButton }
 import ./import_dialog { ImportButton }
 import ./shell { Shell }
+import ./tables { filter_options, query_from }
 import ./title_forms { NewTitleDialog }
 import ./title_parts { CoverageCell, TitleLink }
-import ./words { meters, status_options }
+import ./words { meters, status_label }
 
 view TitlesScreen(
   edit search: Text = "",
@@ -18,17 +20,11 @@ view TitlesScreen(
 ) at "/titles" in Shell {
   live me = await Server.account.me()
   live rows = await Server.titles.list()
-  live query = Query {
-    search: @search,
-    filter: @filter,
-    sort: @sort,
-    page: @page,
-    page_size: @page_size,
-  }
+  live query = query_from(@search, @filter, @sort, @page, @page_size)
 
   live columns = [
     data_table.column("title", "Title", cell_class: "wrap", also_shows: ["issn"]),
-    data_table.column("coverage.status", "Promises", options: status_options()),
+    data_table.column("coverage.status", "Promises", options: filter_options(Status.all, status_label)),
     data_table.column("coverage.wishing", "Wish to discard"),
     data_table.column("coverage.silent", "No answer"),
     data_table.column("length", "Length"),

@@ -4,7 +4,7 @@ import locale
 import extra/data_table
 import widgets/dialog
 import ../../src/undo { LeftAlone, Offer, Reason, Report }
-import ./load_preview { Listing }
+import ./tables { TitledTable, filter_options }
 
 table reason_label(reason: Reason) -> Str {
   :changed   => "Your library has answered it again since"
@@ -50,8 +50,7 @@ fn summary(load: Offer) -> Text {
 fn titles(count: Int) -> Text { count.with_noun("title", "titles") }
 
 view UndoReport(report: Report) {
-  live reasons =
-    Reason.all.map(it => data_table.FilterOption { value: it.name, label: reason_label(it) })
+  live reasons = filter_options(Reason.all, reason_label)
 
   <p
     class="alert verdict {if report.left_alone.is_empty() { "success" } else { "warning" }}"
@@ -59,7 +58,7 @@ view UndoReport(report: Report) {
   >
     "The load is undone, and {titles(report.went_back)} went back."
   </p>
-  <Listing
+  <TitledTable
     heading="Titles that did not go back"
     advice="The undo left these as they are. This list goes when you leave this screen."
     rows={report.left_alone}

@@ -1,6 +1,5 @@
 // How the screens word lengths, answers and statuses.
 import locale
-import extra/data_table { FilterOption }
 import ../../src/coverage { Position, Status }
 import ../../src/holdings { Choice }
 import ../../src/journal { Meters }
@@ -34,8 +33,4 @@ pub table status_tone(status: Status) -> Literal {
   :no_keeper => "danger"
   :short     => "warning"
   :covered   => "success"
-}
-
-pub fn status_options() -> List<FilterOption> {
-  Status.all.map(status => FilterOption { value: status.name, label: status_label(status) })
 }
