@@ -82,10 +82,9 @@ pub fn is_renamed(old_journal: Journal?, new_journal: Journal?) -> Bool {
 // Other rules keep a change from touching any library's answers but this one's.
 pub fn leaves_departed_alone(before: State, after: State, library_id: Text?) -> Bool {
   id = library_id else return true
-  not before.departures.has(id)
-    or all_unrenamed(before, after, (was, now) => {
-      safeguards.speaks_for_itself(was, now, none, after.year())
-    })
+  not before.departures.has(id) or all_unrenamed(before, after, (was, now) => {
+    safeguards.speaks_for_itself(was, now, none, after.year())
+  })
 }
 
 // ## Loads

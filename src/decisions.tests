@@ -3,7 +3,9 @@ import test_tabs
 import server/scenarios { TestClient, wait }
 import ./history
 import ./main { play }
-import ./scenes { Librarian, add_library, add_title, edit_title, open_2028, open_office, rename, three_libraries }
+import ./scenes {
+  Librarian, add_library, add_title, edit_title, open_2028, open_office, rename, three_libraries,
+}
 import ./titles
 
 with scenarios

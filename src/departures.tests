@@ -2,7 +2,10 @@ import test_tabs { css }
 import server/scenarios { checkpoint, kill, start }
 import ./holdings { Choice }
 import ./main { play }
-import ./scenes { Start, add_library, add_title, ask_to_keep, letter_counts, mark_left, marking_left, open_2028, open_office, race, suggested_for, three_libraries, undo_mark, usual_start }
+import ./scenes {
+  Start, add_library, add_title, ask_to_keep, letter_counts, mark_left, marking_left, open_2028,
+  open_office, race, suggested_for, three_libraries, undo_mark, usual_start,
+}
 import ./overview
 import ./spreadsheets
 import ./history

@@ -5,7 +5,10 @@ import ./catalog { Details }
 import ./history
 import ./holdings { Choice }
 import ./main { play }
-import ./scenes { Librarian, Start, add_library, add_title, day, edit_title, figures, mark_left, open_2028, open_office, race, rename, three_libraries, usual_start }
+import ./scenes {
+  Librarian, Start, add_library, add_title, day, edit_title, figures, mark_left, open_2028,
+  open_office, race, rename, three_libraries, usual_start,
+}
 import ./years
 
 with scenarios

@@ -2,7 +2,10 @@ import test_tabs { css }
 import server/scenarios { Checkpoint, TestClient, checkpoint, kill, last_as_reply, start, wait }
 import ./main { play }
 import ./people { invited }
-import ./scenes { Ending, Start, add_library, add_title, ask_to_keep, end_request, letter_counts, open_2028, open_office, three_libraries, usual_start }
+import ./scenes {
+  Ending, Start, add_library, add_title, ask_to_keep, end_request, letter_counts, open_2028,
+  open_office, three_libraries, usual_start,
+}
 import ./libraries
 
 with scenarios

@@ -2,7 +2,10 @@ import test_tabs { css }
 import server/scenarios
 import ./account { signed_in }
 import ./main { play }
-import ./scenes { Shelves, add_library, add_title, catalog_export, doubtful_sheet, edit_title, five_titles, mark_left, open_2028, race, refused_sheet, remove_title, rename, swap, tied_up }
+import ./scenes {
+  Shelves, add_library, add_title, catalog_export, doubtful_sheet, edit_title, five_titles,
+  mark_left, open_2028, race, refused_sheet, remove_title, rename, swap, tied_up,
+}
 import ./people
 
 with scenarios

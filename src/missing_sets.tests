@@ -2,7 +2,9 @@ import test_tabs { css }
 import server/scenarios { kill, start }
 import ./holdings { Choice }
 import ./main { play }
-import ./scenes { Start, add_title, ask_to_keep, figures, open_2028, race, suggested_for, usual_start }
+import ./scenes {
+  Start, add_title, ask_to_keep, figures, open_2028, race, suggested_for, usual_start,
+}
 import ./spreadsheets
 import ./overview
 import ./requests

@@ -9,7 +9,9 @@ import ./journal { Meters, SetLength }
 import ./loads { Load }
 import ./main { play }
 import ./requests { Ask }
-import ./scenes { Librarian, add_library, add_title, edit_title, mark_left, open_2028, open_office, undo_mark }
+import ./scenes {
+  Librarian, add_library, add_title, edit_title, mark_left, open_2028, open_office, undo_mark,
+}
 import ./shortfalls { NextStep }
 import ./tallies { Tally }
 import ./titles

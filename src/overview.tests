@@ -1,7 +1,10 @@
 import test_tabs { css }
 import server/scenarios { TestClient }
 import ./main { play }
-import ./scenes { Librarian, Start, add_title, figures, mark_left, open_2028, open_office, three_libraries, undo_mark, usual_start }
+import ./scenes {
+  Librarian, Start, add_title, figures, mark_left, open_2028, open_office, three_libraries,
+  undo_mark, usual_start,
+}
 
 with scenarios, test_tabs
 

@@ -3,7 +3,10 @@ import test_tabs { css }
 import server/scenarios { checkpoint, last_as_reply }
 import ./catalog { Details }
 import ./main { play }
-import ./scenes { Start, add_title, ask_to_keep, edit_title, editing_title, letter_counts, mark_left, open_office, race, rename, suggested_for, three_libraries, undo_mark, usual_start }
+import ./scenes {
+  Start, add_title, ask_to_keep, edit_title, editing_title, letter_counts, mark_left, open_office,
+  race, rename, suggested_for, three_libraries, undo_mark, usual_start,
+}
 import ./spreadsheets
 
 with scenarios

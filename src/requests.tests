@@ -4,7 +4,9 @@ import server/two_worlds
 import ./holdings { Choice }
 import ./loads { Load }
 import ./main { play }
-import ./scenes { Ending, add_title, ask_to_keep, end_request, open_2028, open_office, three_libraries }
+import ./scenes {
+  Ending, add_title, ask_to_keep, end_request, open_2028, open_office, three_libraries,
+}
 
 with scenarios
 

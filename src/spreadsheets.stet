@@ -10,7 +10,9 @@ import ./title_sheets
 
 // If any line is wrong, nothing is listed.
 export mutation import_titles(_: Staff, edit db: State, edit tx: Tx, sheet: Text) -> Imported {
-  claim if succeeds { title_import.gives_each_name_one_issn(title_sheets.read(sheet)) }
+  claim if succeeds {
+    title_import.gives_each_name_one_issn(title_sheets.read(sheet))
+  }
 
   lines = title_sheets.read(sheet)
   title_import.check_for_namesakes(db, lines)

@@ -4,7 +4,10 @@ import server/scenarios { TestClient, kill, start, wait }
 import ./coverage { EarlierAnswer }
 import ./loads { Load }
 import ./main { play }
-import ./scenes { Shelves, add_title, ask_to_keep, five_titles, mark_left, open_2028, race, remove_library, remove_title, rename, undo_mark }
+import ./scenes {
+  Shelves, add_title, ask_to_keep, five_titles, mark_left, open_2028, race, remove_library,
+  remove_title, rename, undo_mark,
+}
 import ./shortfalls
 import ./libraries
 

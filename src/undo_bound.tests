@@ -2,7 +2,10 @@
 import server/scenarios
 import ./coverage { EarlierAnswer }
 import ./main { play }
-import ./scenes { Shelves, Start, add_library, add_title, edit_title, five_titles, mark_left, mistaken_keep, open_2028, open_office, race, rename, three_libraries, usual_start }
+import ./scenes {
+  Shelves, Start, add_library, add_title, edit_title, five_titles, mark_left, mistaken_keep,
+  open_2028, open_office, race, rename, three_libraries, usual_start,
+}
 import ./holdings { Choice }
 
 with scenarios

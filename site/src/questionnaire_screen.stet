@@ -74,7 +74,11 @@ view Questions(rows: List<Row>) {
   live columns = [
     data_table.column("question.title", "Title", cell_class: "wrap", also_shows: ["question.issn"]),
     data_table.column("question.length", "Length"),
-    data_table.column("coverage.status", "Promises", options: filter_options(Status.all, status_label)),
+    data_table.column(
+      "coverage.status",
+      "Promises",
+      options: filter_options(Status.all, status_label),
+    ),
     data_table.column("earlier.choice", "Earlier answer", options: @choices, hidden: true),
     data_table.column("position", "Our answer", options: @positions),
   ]

@@ -24,7 +24,11 @@ view TitlesScreen(
 
   live columns = [
     data_table.column("title", "Title", cell_class: "wrap", also_shows: ["issn"]),
-    data_table.column("coverage.status", "Promises", options: filter_options(Status.all, status_label)),
+    data_table.column(
+      "coverage.status",
+      "Promises",
+      options: filter_options(Status.all, status_label),
+    ),
     data_table.column("coverage.wishing", "Wish to discard"),
     data_table.column("coverage.silent", "No answer"),
     data_table.column("length", "Length"),
