@@ -10,12 +10,6 @@ import ./holdings { Choice }
 import ./naming
 import ./state { State }
 
-table word_for(choice: Choice) -> Str {
-  :keep            => "Keep"
-  :wish_to_discard => "Wish to discard"
-  :not_held        => "Don't hold"
-}
-
 // ## Writing
 
 // Gives a CSV file with a row for each title. Only this year's answers are under Answer, so loading
@@ -30,7 +24,7 @@ export query worksheet(user: User, db: State) -> Text {
     sheet.write_cell(row.question.title)
     sheet.write_cell(row.question.issn else "")
     sheet.write_cell("{row.question.length}")
-    sheet.write_cell(if row.question.choice is some(choice) { word_for(choice) } else { "" })
+    sheet.write_cell(if row.question.choice is some(choice) { choice.label } else { "" })
     sheet.write_cell(earlier_answer(row))
     sheet.write_cell(status(row))
     sheet.end_row()
@@ -47,7 +41,7 @@ fn earlier_answer(row: Row) -> Text {
     "in {earlier.year}"
   }
 
-  "{word_for(earlier.choice)}, {when}"
+  "{earlier.choice.label}, {when}"
 }
 
 fn status(row: Row) -> Text {
@@ -134,7 +128,5 @@ fn cell(row: [Text], column: Int?) -> Text {
 fn read_answer(cell: Str) -> AnswerCell {
   typed = naming.key(cell.replace("’", "'"))
   if typed.is_empty() { return :blank }
-  :known(
-    Choice.all.first_where(it => typed.equals_no_case_ascii(word_for(it))) else return :unknown
-  )
+  :known(Choice.all.first_where(it => typed.equals_no_case_ascii(it.label)) else return :unknown)
 }

@@ -14,7 +14,12 @@ import ./safeguards { backs_its_discards }
 
 pub type Copies = Int where 1 <= it <= 99, "Enter a number of copies from 1 to 99."
 
-pub type Choice = keep | wish_to_discard | not_held
+// The label is how the screens and the spreadsheets both word it.
+pub table Choice  | label: Str {
+  keep            | "Keep"
+  wish_to_discard | "Wish to discard"
+  not_held        | "Don't hold"
+}
 
 // `relied_on` is the title's minimum when the discard was cleared. A `missing` set was promised,
 // and that promise stands, but counts for nothing until the set is found. An `outdated` answer was

@@ -5,7 +5,6 @@ import ../../src/answers { Question, Row }
 import ../../src/holdings { Choice }
 import ../../src/missing_sets
 import ./layout { DialogButtons, Field, FormDialog }
-import ./words { choice_label }
 
 pub view AnswerButtons(row: Row) {
   live questions: List<Question> = [row.question]
@@ -24,12 +23,12 @@ pub view AnswerButtons(row: Row) {
         for choice in Choice.all key choice {
           <button
             class="small choice-{choice.name}"
-            aria-label="{choice_label(choice)} {row.question.title}"
+            aria-label="{choice.label} {row.question.title}"
             aria-pressed={row.question.choice == choice}
             disabled={row.is_bound and choice != :keep}
             on.click={await Server.answers.give(@decision.seen, choice)}
           >
-            {choice_label(choice)}
+            {choice.label}
           </button>
         }
       </div>
@@ -50,7 +49,7 @@ pub view AnswerButtons(row: Row) {
         } else {
           "In {earlier.year}"
         }
-        " you said: {choice_label(earlier.choice)}"
+        " you said: {earlier.choice.label}"
       </small>
     }
   </div>

@@ -2,7 +2,7 @@
 import locale
 import ../../src/history { Entry }
 import ../../src/journal { Terms }
-import ./words { choice_label, meters }
+import ./words { meters }
 
 const shown_at_first = 8
 
@@ -54,7 +54,7 @@ fn sentence(entry: Entry) -> Text {
     :reported_missing(reason) => "{library} reported its set missing: {reason}"
     :found(year) => "{library} found its set, and promised to keep it in {year}."
     :undid_load(some(choice), year) =>
-      "{library} undid a load, so its answer for {year} is “{choice_label(choice)}” again."
+      "{library} undid a load, so its answer for {year} is “{choice.label}” again."
     :undid_load(none, year) => "{library} undid a load, so it has no answer for {year}."
     :noted(text) => "{library}: {text}"
   }

@@ -5,7 +5,7 @@ import ../../src/holdings { Choice }
 import ../../src/loads { Answer, Preview, ShownLine }
 import ../../src/matching { Reason }
 import ./tables { TitledTable, filter_options }
-import ./words { choice_label, meters }
+import ./words { choice_options, meters }
 
 table reason_label(reason: Reason) -> Str {
   :issns_of_two_titles => "Its ISSNs belong to two titles"
@@ -24,7 +24,7 @@ pub view PreviewFigures(answers: [Answer]) {
     for choice in Choice.all key choice {
       given = answers.filter(it => it.choice == choice)
       <div>
-        <dt>{choice_label(choice)}</dt>
+        <dt>{choice.label}</dt>
         <dd>{given.size.with_noun("title", "titles")}</dd>
         <dd>{meters(given.sum(it => it.question.length))}</dd>
       </div>
@@ -33,7 +33,7 @@ pub view PreviewFigures(answers: [Answer]) {
 }
 
 pub view PreviewLists(preview: Preview) {
-  live choices = filter_options(Choice.all, choice_label)
+  live choices = choice_options()
   live reasons = filter_options(Reason.all, reason_label)
   live written = [
     data_table.column("number", "Line"),

@@ -8,7 +8,6 @@ import ./downloads { WorksheetButton }
 import ./load_preview { PreviewFigures, PreviewLists }
 import ./sheet_chooser { SheetChooser, read_sheet }
 import ./shell { Shell }
-import ./words { choice_label }
 
 data ChosenFile { name: Text, sheet: Text }
 
@@ -104,7 +103,7 @@ view LoadForm(file: ChosenFile, edit is_saving: Bool) {
               checked={@picked == choice}
               on.change={@picked = choice}
             />
-            {choice_label(choice)}
+            {choice.label}
           </label>
         }
         <small>"It only fills titles that you haven't answered this year."</small>

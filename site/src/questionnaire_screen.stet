@@ -5,7 +5,7 @@ import extra/data_table { DataTable }
 import widgets/toasts
 import ../../src/account
 import ../../src/answers { Row }
-import ../../src/coverage { Position, Status }
+import ../../src/coverage { Position }
 import ../../src/holdings { Choice }
 import ../../src/undo
 import ../../src/years
@@ -15,7 +15,7 @@ import ./shell { Shell }
 import ./tables { filter_options }
 import ./title_parts { CoverageCell, TitleLink }
 import ./undo_load { UndoLoad }
-import ./words { choice_label, meters, position_label, status_label }
+import ./words { choice_options, meters, position_label, status_options }
 import ./year_forms { DueDate }
 
 view QuestionnaireScreen() at "/questionnaire" in Shell {
@@ -70,15 +70,11 @@ view Totals(rows: [Row]) {
 
 view Questions(rows: List<Row>) {
   live positions = filter_options(Position.all, position_label)
-  live choices = filter_options(Choice.all, choice_label)
+  live choices = choice_options()
   live columns = [
     data_table.column("question.title", "Title", cell_class: "wrap", also_shows: ["question.issn"]),
     data_table.column("question.length", "Length"),
-    data_table.column(
-      "coverage.status",
-      "Promises",
-      options: filter_options(Status.all, status_label),
-    ),
+    data_table.column("coverage.status", "Promises", options: status_options()),
     data_table.column("earlier.choice", "Earlier answer", options: @choices, hidden: true),
     data_table.column("position", "Our answer", options: @positions),
   ]
@@ -117,9 +113,7 @@ view Questions(rows: List<Row>) {
         <div class="bulk-bar" role="group" aria-label="Answer for the selected titles">
           <b>"{@table.selected.size} selected"</b>
           for choice in Choice.all key choice {
-            <button class="small" on.click={await answer_selected(choice)}>
-              {choice_label(choice)}
-            </button>
+            <button class="small" on.click={await answer_selected(choice)}>{choice.label}</button>
           }
         </div>
       }

@@ -1,15 +1,14 @@
 // Every shared title, with the worst covered first.
 import extra/data_table { DataTable }
 import ../../src/account
-import ../../src/coverage { Status }
 import ../../src/titles
 import ./downloads { DownloadButton }
 import ./import_dialog { ImportButton }
 import ./shell { Shell }
-import ./tables { filter_options, query_from }
+import ./tables { query_from }
 import ./title_forms { NewTitleDialog }
 import ./title_parts { CoverageCell, TitleLink }
-import ./words { meters, status_label }
+import ./words { meters, status_options }
 
 view TitlesScreen(
   edit search: Text = "",
@@ -24,11 +23,7 @@ view TitlesScreen(
 
   live columns = [
     data_table.column("title", "Title", cell_class: "wrap", also_shows: ["issn"]),
-    data_table.column(
-      "coverage.status",
-      "Promises",
-      options: filter_options(Status.all, status_label),
-    ),
+    data_table.column("coverage.status", "Promises", options: status_options()),
     data_table.column("coverage.wishing", "Wish to discard"),
     data_table.column("coverage.silent", "No answer"),
     data_table.column("length", "Length"),

@@ -1,16 +1,14 @@
 // How the screens word lengths, answers and statuses.
 import locale
+import extra/data_table { FilterOption }
 import ../../src/coverage { Position, Status }
 import ../../src/holdings { Choice }
 import ../../src/journal { Meters }
+import ./tables { filter_options }
 
 pub fn meters(length: Meters) -> Text { "{locale.number(length, decimals: 2)} m" }
 
-pub table choice_label(choice: Choice) -> Str {
-  :keep            => "Keep"
-  :wish_to_discard => "Wish to discard"
-  :not_held        => "Don't hold"
-}
+pub fn choice_options() -> List<FilterOption> { filter_options(Choice.all, it => it.label) }
 
 pub table position_label(position: Position) -> Str {
   :promised          => "Promised to keep"
@@ -28,6 +26,8 @@ pub table status_label(status: Status) -> Str {
   :short     => "Short"
   :covered   => "Covered"
 }
+
+pub fn status_options() -> List<FilterOption> { filter_options(Status.all, status_label) }
 
 pub table status_tone(status: Status) -> Literal {
   :no_keeper => "danger"
