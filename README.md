@@ -72,7 +72,7 @@ The proofs are about promises, and not shelves. A promise of a lost set counts u
 
 The proofs take Stet's sign-in and store on trust, including that a refused change leaves nothing behind. They don't rule out a panic, which ends that request and saves nothing. Nor do they vouch for the entries that an earlier release saved, which have no ISSN or length.
 
-Everything else is only tested. That includes how the page draws what it's sent, the other figures, what each kind of person may read, that a withdrawal declines a request, mail, the rest of importing titles, dropping files, downloads, lost replies and crashes. src/model.tests compares the server with a plain model through two years of random steps, sheets and undos. The Python scripts in test/ and slow/ run the built server at large sizes, though with only one caller. The gate leaves out slow/largest_consortium.py, which says how to run it.
+Everything else is only tested. That includes how the page draws what it's sent, the other figures, what each kind of person may read, that a withdrawal declines a request, mail, the rest of importing titles, dropping files, downloads, lost replies and crashes. src/model.tests compares the server with a plain model through two years of random steps, sheets and undos. The Python scripts in test/ and slow/ run the built server at large sizes, though with only one caller. The gate leaves out slow/every_screen_works_at_full_size.py, which says how to run it.
 
     stet prove --thorough
     stet test --thorough --scripts

@@ -1,7 +1,5 @@
-"""What the scripts share: starting the built server, and calling it as its coordinator."""
+"""Starting the built server, and calling it as its coordinator."""
 import contextlib
-import csv
-import io
 import json
 import os
 import subprocess
@@ -55,43 +53,3 @@ def running():
     finally:
         server.terminate()
         server.wait()
-
-
-def issn(n):
-    """Returns a valid ISSN, which is different for each number."""
-    digits = f"{n + 1:07}"
-    check = -sum(int(digit) * (8 - i) for i, digit in enumerate(digits)) % 11
-    return f"{digits[:4]}-{digits[4:]}{'0123456789X'[check]}"
-
-
-def open_this_year():
-    year = time.gmtime().tm_year
-    call("years/open", year=year, due=f"{year + 1}-06-01")
-    return year
-
-
-def join_new_library(name):
-    """Lists a library, and places the coordinator at it."""
-    call("people/place", id=call("people/list")[0]["id"], library_id=call("libraries/add", name=name))
-
-
-def load_sheet(sheet, **options):
-    """Previews a sheet of answers, saves it and returns the preview."""
-    load = {"sheet": sheet, **options}
-    preview = timed("loads/preview", load=load)
-    timed("loads/save", load=load, seen=preview["plan"])
-    return preview
-
-
-def filled_worksheet(answer):
-    """Downloads the worksheet, and gives each title the same answer."""
-    heading, *rows = csv.reader(io.StringIO(timed("answer_sheets/worksheet")))
-    sheet = io.StringIO()
-    csv.writer(sheet).writerows([heading] + [row[:3] + [answer] + row[4:] for row in rows])
-    return sheet.getvalue()
-
-
-def undo_load():
-    """Undoes the library's last load, and returns how many titles went back and why the others didn't."""
-    report = timed("undo/last_load", load_id=timed("undo/offer")["load_id"])
-    return report["went_back"], [title["reason"] for title in report["left_alone"]]

@@ -1,16 +1,9 @@
 #!/usr/bin/env python3
-"""Runs the built server with 5,000 titles and 30 libraries, and prints how long each query takes."""
-from built_server import call, open_this_year, running, timed
+"""The queries give the right totals for 5,000 titles and 30 libraries. This prints how long each takes."""
+from built_server import running, timed
+from consortium import answer_everything, join_new_library, open_this_year
 
 TITLES, LIBRARIES = 5_000, 30
-
-
-def answer_everything(library, choice):
-    """Lists a library, places the coordinator at it, and gives one answer to every title."""
-    me = call("people/list")[0]["id"]
-    call("people/place", id=me, library_id=call("libraries/add", name=library))
-    call("answers/give", seen=[row["question"] for row in call("answers/list")], choice=choice)
-
 
 with running():
     year = open_this_year()
@@ -19,7 +12,8 @@ with running():
 
     # Every title is left one promise short, which is the most work for the suggestions.
     for n in range(LIBRARIES):
-        answer_everything(f"Library {n}", "keep" if n < 2 else "wish_to_discard")
+        join_new_library(f"Library {n}")
+        answer_everything("keep" if n < 2 else "wish_to_discard")
 
     assert timed("overview/consortium")["outcome"]["short"] == TITLES
     assert timed("libraries/list")[0]["tally"]["committed"] == 2 * TITLES

@@ -1,23 +1,20 @@
 #!/usr/bin/env python3
-"""Runs every query that reads all the titles, at the largest size that README.md gives.
+"""Every query that reads all the titles works at the largest size that README.md gives.
 
 After `stet build`, run it from an empty folder:
-    PROGRAM=PROJECT/tmp/main PORT=8099 URL=http://127.0.0.1:8099 PROJECT/slow/largest_consortium.py
+    PROGRAM=PROJECT/tmp/main PORT=8099 URL=http://127.0.0.1:8099 PROJECT/slow/every_screen_works_at_full_size.py
 """
 import pathlib
 import sys
 
 sys.path.append(str(pathlib.Path(__file__).resolve().parent.parent / "test"))
-from built_server import call, filled_worksheet, load_sheet, open_this_year, running, timed, undo_load
+from built_server import call, running, timed
+from consortium import (
+    answer_everything, filled_worksheet, join_library, join_new_library, load_sheet, open_this_year,
+    rename, undo_load,
+)
 
 TITLES, LIBRARIES = 20_000, 50
-
-
-def answer_everything(library, choice):
-    me = call("people/list")[0]["id"]
-    call("people/place", id=me, library_id=call("libraries/add", name=library))
-    questions = [row["question"] for row in call("answers/list")]
-    call("answers/give", seen=questions, choice=choice)
 
 
 def read_everything(covered, discards, cleared):
@@ -31,24 +28,19 @@ def read_everything(covered, discards, cleared):
     assert timed("requests/ours") == []
 
 
-def rename(id):
-    was = call("catalog/listing", id=id)["details"]
-    call("catalog/update", id=id, change={"was": was, "now": {**was, "title": was["title"] + " (Leeds)"}})
-
-
 def lose_copies():
     """Renames, reports and marks, and puts it all back but for one discard and its new name."""
     discard = call("discards/list")[0]
     id = discard["question"]["journal_id"]
     timed("discards/confirm", seen=discard)
-    rename(id)
+    rename(id, discard["question"]["title"] + " (Leeds)")
     assert timed("discards/list")[0]["question"]["title"] == discard["question"]["title"]
 
-    me, libraries = call("people/list")[0]["id"], call("libraries/list")
-    call("people/place", id=me, library_id=libraries[0]["id"])
+    libraries = call("libraries/list")
+    join_library(libraries[0]["id"])
     timed("missing_sets/report", seen=call("answers/one", id=id)["question"], reason="Flood")
     timed("missing_sets/mark_found", seen=call("answers/one", id=id)["question"])
-    call("people/place", id=me, library_id=discard["question"]["library_id"])
+    join_library(discard["question"]["library_id"])
 
     # Two keepers are left, so the last to go takes every covered title below its minimum.
     keepers = [it["id"] for it in libraries if it["id"] != discard["question"]["library_id"]]
@@ -70,8 +62,8 @@ with running():
 
     # The last library's discards have the most keepers to name.
     for n in range(1, LIBRARIES + 1):
-        choice = "wish_to_discard" if n == LIBRARIES else "keep"
-        answer_everything(f"The Library of University {n}", choice)
+        join_new_library(f"The Library of University {n}")
+        answer_everything("wish_to_discard" if n == LIBRARIES else "keep")
     read_everything(covered=TITLES, discards=TITLES, cleared=TITLES)
     lose_copies()
 

@@ -1,6 +1,7 @@
 #!/usr/bin/env python3
-"""Runs the built server with the largest sheet that the page imports, and 40 silent libraries."""
-from built_server import call, open_this_year, running, timed
+"""Whom to ask fits in a request's memory after the page's largest import, with 40 silent libraries."""
+from built_server import call, running, timed
+from consortium import open_this_year
 
 TITLES, LIBRARIES = 20_000, 40
 
