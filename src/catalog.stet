@@ -12,7 +12,7 @@ import ./letters
 import ./naming
 import ./requests
 import ./safeguards
-import ./state { State }
+import ./state { Event, State }
 
 pub data Details { title: Title, issn: Issn? = none, length: SetLength, minimum: Copies = 2 }
 
@@ -68,6 +68,22 @@ export mutation update(
       } else {
         now.holdings.by_library == was.holdings.by_library
       }
+  }
+
+  // New terms get an entry in the history, and nothing else there changes.
+  claim if succeeds {
+    (old db).journals.row(id) is some(was)
+      and db.journals.row(id) is some(now)
+      and records_edit(old db, db, id, Event {
+        at: (old tx).now,
+        user_id: (old tx).user_id,
+        library_id: none,
+        change: :set_terms(was.terms(), now.terms()),
+      })
+      and (was.terms() == now.terms()
+        or changes.gains_entry((old db).history, db.history, id, none))
+      and (safeguards.backs_its_discards(now.holdings)
+        or not safeguards.backs_its_discards(was.holdings))
   }
 
   saved = access.title_to_change(db, id)
@@ -150,4 +166,14 @@ fn clash(db: State, details: Details, edited_id: Text? = none) -> calls.CallErro
   (other_id, other) = try db.journals.find(it => it.issn, try details.usual_issn())
   if edited_id == other_id { return none }
   calls.invalid("“{other.title}” already has that ISSN.", field: "issn")
+}
+
+spec fn records_edit(was: State, now: State, id: Text, entry: Event) -> Bool {
+  every key: (Text, Text) {
+    if was.history.row(key) is none and now.history.row(key) is some(event) {
+      key.0 == id and event == entry
+    } else {
+      identical(now.history.row(key), was.history.row(key))
+    }
+  }
 }
