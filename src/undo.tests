@@ -5,8 +5,8 @@ import ./coverage { EarlierAnswer }
 import ./loads { Load }
 import ./main { play }
 import ./scenes {
-  Shelves, add_title, ask_to_keep, five_titles, mark_left, open_2028, race, remove_library,
-  remove_title, rename, undo_mark,
+  Shelves, add_library, add_title, ask_to_keep, five_titles, mark_left, open_2028, open_office,
+  race, remove_library, remove_title, rename, undo_mark,
 }
 import ./shortfalls
 import ./libraries
@@ -263,22 +263,23 @@ test "a library can be removed along with a load whose titles have all been remo
 test "only the latest load can be undone, by just one of two librarians who try at once" {
   set_time_limit(2m)
   play(() => {
-    Shelves { alder, birch, .. } = five_titles()
+    office = open_office()  // A race is tried in more orders if its scene is short.
+    (alder, birch) = (add_library(office, "Alder"), add_library(office, "Birch"))
+    for title in ["Mind", "Nature", "Isis"] { _ = add_title(office, title, 1) }
     ash = alder.add_colleague()
     alder.load("Mind,Keep")
     stale = alder.undoing()
     ash.load("Nature,Keep")
     expect alder.client.send(stale) fails e and e.message.contains("Another load")
-    expect alder.history_sizes() == [2, 2, 1, 1, 1]
+    expect alder.history_sizes() == [2, 2, 1]
 
     birch.load("Nature,Keep")
     call = alder.undoing()
     replies = race((alder.client, call), (ash.client, call))
     expect replies.map(it => it.status()).sorted() == [200, 400]
-    expect alder.positions() == [:promised, :silent, :silent, :silent, :silent]
-      and alder.undo_offer() is none
+    expect alder.positions() == [:promised, :silent, :silent] and alder.undo_offer() is none
     expect alder.client.send(stale) fails e and e.kind is :invalid
-    expect birch.positions() == [:silent, :promised, :silent, :silent, :silent]
+    expect birch.positions() == [:silent, :promised, :silent]
     expect birch.undo_load() == (1, [])
   })
 }

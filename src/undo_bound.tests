@@ -125,7 +125,9 @@ test "promises that count and libraries that are bound make up the minimum toget
 test "an undo and a discard that would rely on its promise never both go through" {
   set_time_limit(2m)
   play(() => {
-    Shelves { alder, birch, mind, .. } = five_titles()
+    office = open_office()
+    (alder, birch) = (add_library(office, "Alder"), add_library(office, "Birch"))
+    mind = add_title(office, "Mind", 1)
     alder.load("Mind,Keep")
     birch.answer(mind, :wish_to_discard)
     _ = race((alder.client, alder.undoing()), (birch.client, birch.discarding(mind)))
